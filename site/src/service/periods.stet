@@ -1,0 +1,56 @@
+// What is on a member's record: periods of work, of unpaid leave, and of service transferred in.
+import json { Json }
+import ./days { Day, Span }
+
+// A share of full time is in hundredths of a percent, so that no credit is ever rounded.
+pub const full_time = 10_000
+pub type Share = Int where 0 <= it <= full_time
+
+pub type EmployerId = Int
+
+pub table Reason | label: Str {
+  parental       | "Parental"
+  medical        | "Medical"
+  military       | "Military"
+  study          | "Study"
+  personal       | "Personal"
+}
+
+// What a period says about each of its days.
+pub type Fact =
+  | work(employer: EmployerId, share: Share)
+  | leave(employer: EmployerId, reason: Reason)
+  | transfer(fund: Text, share: Share)
+
+// `reference` says where the report came from, such as a payroll return.
+pub data Period { span: Span, fact: Fact, reference: Text = "" }
+pub Period is Json
+
+// Returns all that the record says about one day. It's sorted, so that the order in which the
+// periods were entered makes no difference.
+pub fn facts_on(periods: [Period], day: Int) -> List<Fact> {
+  periods.filter(period => period.span.has(day)).map(period => period.fact).sorted_by(Fact.order)
+}
+
+fn Fact.order(self) -> (Int, Int, Text, Int) {
+  match self {
+    :work(employer, share) => (0, employer, "", share)
+    :leave(employer, reason) => (1, employer, "", Int(reason))
+    :transfer(fund, share) => (2, 0, fund, share)
+  }
+}
+
+pub fn Period.can_split_at(self, day: Int) -> Bool { @span.from < day < @span.until }
+
+// Cuts the period at `index` in two. The second part begins on `day`.
+pub fn split(periods: [Period], index: Size, day: Day) -> List<Period> {
+  require index < periods.size and periods[index].can_split_at(day)
+  claim result.size == periods.size + 1
+  claim result[index].span.until == day and result[index + 1].span.from == day
+  claim every other: Int { facts_on(result, other) == facts_on(periods, other) }
+
+  whole = periods[index]
+  before = Period { ..whole, span: Span { from: whole.span.from, until: day } }
+  after = Period { ..whole, span: Span { from: day, until: whole.span.until } }
+  periods[..index] + [before, after] + periods[index + 1..]
+}
