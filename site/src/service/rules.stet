@@ -1,0 +1,97 @@
+// The rules that each fund sets for itself.
+import json { Json }
+import ./periods { Reason, Share, full_time }
+
+pub const days_in_year = 365
+
+// Credit is counted in ten-thousandths of a day, so a day at some share earns just that share.
+pub const full_day = full_time
+pub const full_year = days_in_year * full_day
+
+// Eligibility decides whether there is a pension, and benefit service decides how large it is.
+pub table Measure | label: Str {
+  eligibility     | "Eligibility"
+  benefit         | "Benefit"
+}
+
+// What a kind of time counts toward, from the least generous to the most.
+pub table Counts | label: Str {
+  nothing        | "Nothing"
+  eligibility    | "Eligibility only"
+  both           | "Eligibility and benefit"
+}
+
+// How jobs held at the same time count toward the benefit.
+pub table Overlap | label: Str {
+  add_up          | "Add up, to a full day at most"
+  largest         | "Only the largest counts"
+}
+
+// What a break does to the service before it, if the member isn't vested.
+pub table Forfeiture | label: Str {
+  kept               | "Is kept"
+  parity             | "Is forfeited if the break is at least as long"
+  forfeited          | "Is forfeited"
+}
+
+pub type DayCount = Int where 0 <= it <= 36_500, "Enter from 0 to 36,500 days."
+pub type Years = Int where 1 <= it <= 60, "Enter from 1 to 60 years."
+pub type Threshold = Share where it > 0
+pub type Name = Text where not it.is_blank(), "Enter a name."
+
+// Only the first `limit` days of each unbroken spell count, or all of them if that's none.
+pub data LeaveRule { reason: Reason, counts: Counts, limit: DayCount? = none }
+
+pub data Milestone { name: Name, years: Years, measure: Measure }
+
+pub data Rules {
+  // A day worked at this share or more is a whole day of eligibility.
+  whole_day_from: Threshold,
+  overlap: Overlap,
+  transfers: Counts,
+  leave: List<LeaveRule>,
+  // A gap of up to this many days counts toward eligibility, once the member is back.
+  bridge_days: DayCount,
+  // A gap of at least this many days is a break.
+  break_days: DayCount,
+  forfeiture: Forfeiture,
+  vesting_years: Years,
+  milestones: List<Milestone>,
+  // The worklist asks about gaps that are longer than this, and jobs that add up to more than that.
+  query_gap_days: DayCount,
+  query_share: Int,
+} where bridge_days < break_days, "A break has to be longer than a gap that's bridged."
+
+pub Rules is Json
+
+pub fn Rules.for_leave(self, reason: Reason) -> LeaveRule {
+  @leave.first_where(rule => rule.reason == reason) else LeaveRule { reason, counts: :nothing }
+}
+
+pub fn Rules.is_vested(self, eligibility: Int) -> Bool { eligibility >= @vesting_years * full_year }
+
+// A new register begins with these.
+pub fn usual_rules() -> Rules {
+  Rules {
+    whole_day_from: 5000,
+    overlap: :add_up,
+    transfers: :both,
+    leave: [
+      LeaveRule { reason: :parental, counts: :eligibility, limit: 365 },
+      LeaveRule { reason: :medical, counts: :eligibility, limit: 180 },
+      LeaveRule { reason: :military, counts: :both },
+      LeaveRule { reason: :study, counts: :nothing },
+      LeaveRule { reason: :personal, counts: :nothing },
+    ],
+    bridge_days: 31,
+    break_days: 365,
+    forfeiture: :parity,
+    vesting_years: 5,
+    milestones: [
+      Milestone { name: "Early retirement", years: 20, measure: :eligibility },
+      Milestone { name: "Full pension", years: 30, measure: :benefit },
+    ],
+    query_gap_days: 14,
+    query_share: 15_000,
+  }
+}
