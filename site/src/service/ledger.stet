@@ -1,0 +1,124 @@
+// A member's history as stretches, with the totals that they add up to.
+import ./days { Day, dawn }
+import ./periods { Period, facts_on, split }
+import ./rules { Rules, full_day }
+import ./runs { Run, cut, cut_is_unique }
+import ./stretches { Credit, Stretch, gap_stretch, is_fair, recorded_stretch }
+
+// The stretches run from `start` up to `end`. Those before `kept_from` have been forfeited.
+pub type Ledger {
+  pub readonly start: Day,
+  pub readonly end: Day,
+  pub readonly stretches: List<Stretch> = [],
+  pub readonly kept_from: Size = 0,
+  pub readonly total: Credit = Credit {},
+}
+  // Each day is in exactly one stretch, whose Rate can't be more than a day.
+  claim if @stretches.is_empty() {
+    @end == @start and @total == Credit {}
+  } else {
+    @stretches[0].span.from == @start
+      and @stretches[0].before == Credit {}
+      and @stretches[@stretches.size - 1].span.until == @end
+      and @stretches[@stretches.size - 1].after() == @total
+  }
+  claim every i in 1..@stretches.size {
+    @stretches[i].span.from == @stretches[i - 1].span.until
+      and @stretches[i].before == @stretches[i - 1].after()
+  }
+  // Nobody has more service than there were days to serve it in.
+  claim 0 <= @total.benefit <= @total.eligibility <= (@end - @start) * full_day
+  // Each total is the sum of its own column, since the last break that forfeited anything.
+  claim @kept_from <= @stretches.size and (@kept_from == 0 or @stretches[@kept_from - 1].forfeits())
+  claim @total.eligibility == @stretches[@kept_from..].sum(stretch => stretch.earned().eligibility)
+  claim @total.benefit == @stretches[@kept_from..].sum(stretch => stretch.earned().benefit)
+
+pub fn Ledger.is_forfeited(self, index: Size) -> Bool { index < @kept_from }
+
+fn Ledger.add(edit self, take stretch: Stretch) {
+  proved require stretch.span.from == @end and stretch.before == @total
+  claim @stretches == old @stretches + [stretch] and @end == stretch.span.until
+  claim @start == old @start
+
+  @end = stretch.span.until
+  @total = stretch.after()
+  if stretch.forfeits() { @kept_from = @stretches.size + 1 }
+  @stretches.push(stretch)
+}
+
+// The stretch is fair, and has just what the record says about each of its days.
+spec fn is_true_to(stretch: Stretch, periods: [Period], rules: Rules) -> Bool {
+  is_fair(stretch, rules) and every day in stretch.span.from..stretch.span.until {
+    facts_on(periods, day) == stretch.facts
+  }
+}
+
+// Counts the service on every day before `until`.
+pub fn ledger_of(periods: [Period], rules: Rules, until: Day) -> Ledger {
+  claim result.end == until
+  claim every day in dawn..result.start { facts_on(periods, day).is_empty() }
+  claim every stretch in result.stretches { is_true_to(stretch, periods, rules) }
+
+  post(cut(periods, until), rules)
+}
+
+fn post(runs: [Run], rules: Rules) -> Ledger {
+  proved require are_joined(runs)
+  claim result.end == end_of(runs, runs.size)
+  claim result.start == dawn or (runs[0].facts.is_empty() and result.start == runs[0].span.until)
+  claim every stretch in result.stretches { is_fair(stretch, rules) and is_in_a_run(stretch, runs) }
+
+  // The time before the first period isn't a gap.
+  first = if runs.size > 0 and runs[0].facts.is_empty() { 1 } else { 0 }
+  start = if first == 1 { runs[0].span.until } else { dawn }
+  var ledger = Ledger { start, end: start }
+  for index in first..runs.size {
+    invariant ledger.start == start and ledger.end == end_of(runs, index)
+    invariant every stretch in ledger.stretches {
+      is_fair(stretch, rules) and is_in_a_run(stretch, runs)
+    }
+
+    run = runs[index]
+    if run.facts.is_empty() {
+      ledger.add(gap_stretch(run.span, index + 1 < runs.size, ledger.total, rules))
+      continue
+    }
+
+    while ledger.end < run.span.until {
+      invariant ledger.start == start and run.span.from <= ledger.end <= run.span.until
+      invariant every stretch in ledger.stretches {
+        is_fair(stretch, rules) and is_in_a_run(stretch, runs)
+      }
+
+      ledger.add(recorded_stretch(runs[..index + 1], ledger.end, ledger.total, rules))
+    }
+  }
+
+  ledger
+}
+
+spec fn end_of(runs: [Run], count: Int) -> Int {
+  if count == 0 { dawn } else { runs[count - 1].span.until }
+}
+
+spec fn are_joined(runs: [Run]) -> Bool {
+  every i in 0..runs.size { runs[i].span.from == end_of(runs, i) }
+}
+
+spec fn is_in_a_run(stretch: Stretch, runs: [Run]) -> Bool {
+  any run in runs { run.span.covers(stretch.span) and run.facts == stretch.facts }
+}
+
+// Splitting a period in two changes nothing: no total, no stretch and no forfeiture.
+pub proof fn splitting_changes_nothing(
+  periods: [Period],
+  index: Size,
+  day: Day,
+  rules: Rules,
+  until: Day,
+) {
+  require index < periods.size and periods[index].can_split_at(day)
+  claim ledger_of(split(periods, index, day), rules, until) == ledger_of(periods, rules, until)
+
+  cut_is_unique(split(periods, index, day), periods, until)
+}

@@ -1,0 +1,83 @@
+import ./fixtures { day, leave, span, transfer, work }
+import ./rules { usual_rules }
+import ./stretches { Kind }
+
+fn ledger_to(last: Str, periods: [Period], rules: Rules = usual_rules()) -> Ledger {
+  ledger_of(periods, rules, day(last) + 1)
+}
+
+// Returns the whole days of eligibility and of benefit service.
+fn Ledger.days(self) -> (Int, Int) { (@total.eligibility / full_day, @total.benefit / full_day) }
+
+fn Ledger.kinds(self) -> List<Kind> { @stretches.map(stretch => stretch.kind) }
+
+// A year's work in 2001, a gap of this many days, and ten more days of work.
+fn after_gap(days: Int, rules: Rules = usual_rules(), since: Str = "2001-01-01") -> Ledger {
+  var back = work(1, 100, "2002-01-01", "")
+  back.span.from += days
+  ledger_of([work(1, 100, since, "2001-12-31"), back], rules, back.span.from + 10)
+}
+
+test "nothing on record, or nothing yet, is no service" {
+  expect ledger_to("2020-12-31", []).stretches.is_empty()
+  expect ledger_to("2020-12-31", [work(1, 100, "2021-01-01", "")]).stretches.is_empty()
+  expect ledger_to("2021-01-01", [work(1, 100, "2021-01-01", "")]).days() == (1, 1)
+}
+
+test "three full-time reports of one year earn one year" {
+  year = [
+    work(1, 100, "2021-01-01", ""), work(2, 100, "2021-01-01", ""),
+    transfer("Old", 100, "2021-01-01", ""),
+  ]
+  expect ledger_to("2021-12-31", year).days() == (365, 365)
+}
+
+test "a short gap is bridged for eligibility, and never for the benefit" {
+  expect after_gap(31).kinds() == [:on_record, :bridged, :on_record]
+  expect after_gap(31).days() == (406, 375)
+  expect after_gap(32).kinds() == [:on_record, :gap, :on_record]
+  expect after_gap(32).days() == (375, 375)
+}
+
+test "a gap isn't bridged until the member is back" {
+  periods = [work(1, 100, "2001-01-01", "2001-12-31"), work(1, 100, "2002-01-11", "")]
+  expect ledger_to("2002-01-10", periods).kinds() == [:on_record, :away]
+  expect ledger_to("2002-01-10", periods).days() == (365, 365)
+  expect ledger_to("2002-01-11", periods).days() == (376, 366)
+}
+
+test "by parity, a break forfeits service that's no longer than it" {
+  expect after_gap(364).days() == (375, 375)
+  expect after_gap(365).kinds()[1] == :service_break(:forfeited)
+  expect after_gap(365).days() == (10, 10)
+  expect after_gap(365).is_forfeited(0) and not after_gap(365).is_forfeited(2)
+  expect after_gap(365, since: "2000-12-31").kinds()[1] == :service_break(:longer_than_break)
+}
+
+test "a fund can keep all service over a break, or only vested service" {
+  expect after_gap(9000, rules: Rules { ..usual_rules(), forfeiture: :kept }).days() == (375, 375)
+
+  // From 2 January 1997 to the end of 2001 is 1,825 days, which is just five years.
+  strict = Rules { ..usual_rules(), forfeiture: :forfeited }
+  expect after_gap(365, rules: strict, since: "1997-01-02").days() == (1835, 1835)
+  expect after_gap(365, rules: strict, since: "1997-01-03").days() == (10, 10)
+}
+
+test "a leave's limit runs on across reports, and starts again after a day back" {
+  job = work(1, 100, "2021-01-01", "")
+  first_half = leave(1, :medical, "2021-01-01", "2021-04-30")
+  unbroken = ledger_to("2021-12-31", [job, first_half, leave(1, :medical, "2021-05-01", "")])
+  expect unbroken.days() == (180, 0)
+  expect unbroken.stretches.map(stretch => stretch.span) == [
+    span("2021-01-01", "2021-06-29"),
+    span("2021-06-30", "2021-12-31"),
+  ]
+
+  broken = ledger_to("2021-12-31", [job, first_half, leave(1, :medical, "2021-05-02", "")])
+  expect broken.days() == (120 + 1 + 180, 1)
+}
+
+test "years of leave that earn nothing are still not a break" {
+  periods = [work(1, 100, "2001-01-01", ""), leave(1, :study, "2002-01-01", "2009-12-31")]
+  expect ledger_to("2010-01-10", periods).days() == (375, 375)
+}

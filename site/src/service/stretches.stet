@@ -1,0 +1,124 @@
+// A stretch is a span of days that all earn the same credit, for the same reason.
+import ./daily { Rate, eligibility_only, no_credit, rate_of }
+import ./days { Day, Span }
+import ./periods { Fact, Reason }
+import ./rules { Measure, Rules, full_day }
+import ./runs { Run }
+
+// The two kinds of service, in ten-thousandths of a day. They're never added together.
+pub data Credit { eligibility: Int = 0, benefit: Int = 0 }
+
+pub fn Credit.toward(self, measure: Measure) -> Int {
+  match measure {
+    :eligibility => @eligibility
+    :benefit => @benefit
+  }
+}
+
+// What became of the service before a break.
+pub type Outcome = vested | kept_by_rule | longer_than_break | forfeited
+
+// `away` is a gap that hasn't ended, and is still too short to be a break.
+pub type Kind = on_record | bridged | gap | away | service_break(Outcome)
+
+// `spent` has the kinds of leave that are past their limit, and `before` is the running total.
+pub data Stretch {
+  span: Span,
+  facts: List<Fact>,
+  spent: List<Reason>,
+  kind: Kind,
+  rate: Rate,
+  before: Credit,
+}
+
+pub fn Stretch.forfeits(self) -> Bool { @kind is :service_break(:forfeited) }
+
+pub fn Stretch.earned(self) -> Credit {
+  Credit { eligibility: @rate.eligibility * @span.days(), benefit: @rate.benefit * @span.days() }
+}
+
+// Returns the running total at the end of the stretch.
+pub fn Stretch.after(self) -> Credit {
+  if @forfeits() { return Credit {} }
+  Credit {
+    eligibility: @before.eligibility + @earned().eligibility,
+    benefit: @before.benefit + @earned().benefit,
+  }
+}
+
+// What a member can rely on of any stretch, whichever rules the fund has chosen.
+pub spec fn is_fair(stretch: Stretch, rules: Rules) -> Bool {
+  days = stretch.span.days()
+  if not stretch.facts.is_empty() {
+    return stretch.kind is :on_record
+      and stretch.rate == rate_of(stretch.facts, stretch.spent, rules)
+  }
+
+  stretch.rate.benefit == 0
+    and (stretch.rate.eligibility == 0 or days <= rules.bridge_days)
+    and if stretch.forfeits() {
+      days >= rules.break_days and stretch.before.eligibility < rules.vesting_years * 365 * full_day
+    }
+}
+
+pub fn gap_stretch(span: Span, has_ended: Bool, before: Credit, rules: Rules) -> Stretch {
+  claim result.span == span and result.before == before and result.facts.is_empty()
+  claim is_fair(result, rules)
+
+  kind: Kind = if span.days() >= rules.break_days {
+    :service_break(outcome_of(span, before.eligibility, rules))
+  } else if not has_ended {
+    :away
+  } else if span.days() <= rules.bridge_days {
+    :bridged
+  } else {
+    :gap
+  }
+
+  rate = if kind is :bridged { eligibility_only } else { no_credit }
+  Stretch { span, facts: [], spent: [], kind, rate, before }
+}
+
+// Only eligibility decides this, so benefit service isn't even passed in.
+fn outcome_of(gap: Span, eligibility: Int, rules: Rules) -> Outcome {
+  if rules.is_vested(eligibility) { return :vested }
+  match rules.forfeiture {
+    :kept => :kept_by_rule
+    :parity if gap.days() * full_day < eligibility => :longer_than_break
+    :parity | :forfeited => :forfeited
+  }
+}
+
+// Returns the stretch that begins on `from`, in the last of `runs`. It ends with that run, or
+// sooner if some leave reaches its limit.
+pub fn recorded_stretch(runs: [Run], from: Day, before: Credit, rules: Rules) -> Stretch {
+  require runs.size > 0 and runs[runs.size - 1].span.has(from)
+  claim result.span.from == from and result.span.until <= runs[runs.size - 1].span.until
+  claim result.facts == runs[runs.size - 1].facts and result.before == before
+  claim result.facts.is_empty() or is_fair(result, rules)
+
+  run = runs[runs.size - 1]
+  var until = run.span.until, spent = List<Reason>()
+  for reason in Reason.all {
+    invariant from < until <= run.span.until
+
+    limit = rules.for_leave(reason).limit else continue
+    runs_out = (spell_began(runs, reason) else continue) + limit
+    if runs_out <= from { spent.push(reason) } else if runs_out < until { until = runs_out }
+  }
+
+  rate = rate_of(run.facts, spent, rules)
+  Stretch { span: Span { from, until }, facts: run.facts, spent, kind: :on_record, rate, before }
+}
+
+// Returns the first day of the unbroken spell of this leave that the last run is in. A spell goes
+// on across reports, so splitting a leave doesn't start its limit again.
+fn spell_began(runs: [Run], reason: Reason) -> Day? {
+  var began: Day? = none
+  for run in reverse runs {
+    if not run.facts.any(fact => fact is :leave(_, taken) and taken == reason) { break }
+    began = run.span.from
+  }
+
+  began
+}
