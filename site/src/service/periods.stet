@@ -54,3 +54,29 @@ pub fn split(periods: [Period], index: Size, day: Day) -> List<Period> {
   after = Period { ..whole, span: Span { from: day, until: whole.span.until } }
   periods[..index] + [before, after] + periods[index + 1..]
 }
+
+// Returns what's left of a period once the days in `hole` are taken out of it.
+pub fn Period.without(self, hole: Span) -> List<Period> {
+  claim every rest in result { rest.fact == @fact }
+  claim every day: Int {
+    result.count(rest => rest.span.has(day))
+      == if @span.has(day) and not hole.has(day) { 1 } else { 0 }
+  }
+
+  var rest = List<Period>()
+  if @span.from < hole.from {
+    rest.push(Period {
+      ..self,
+      span: Span { from: @span.from, until: min(@span.until, hole.from) },
+    })
+  }
+
+  if hole.until < @span.until {
+    rest.push(Period {
+      ..self,
+      span: Span { from: max(@span.from, hole.until), until: @span.until },
+    })
+  }
+
+  rest
+}
