@@ -1,0 +1,135 @@
+// What the worklist asks about: gaps in a record, and reports that can't both be right.
+import json { Json }
+import ./daily { Source, parts_of, reasons_for_leave, report_in }
+import ./days { Day, Span, end_of_time }
+import ./periods { EmployerId, Fact, Period, Reason, Share, split }
+import ./rules { Name, Rules }
+import ./runs { Run, cut, cut_is_unique }
+
+pub type Concern =
+  | gap
+  | shares_differ(source: Source, shares: List<Share>)
+  | reasons_differ(employer: EmployerId, reasons: List<Reason>)
+  | leave_without_job(employer: EmployerId)
+  | overbooked(total: Int)
+  | transfer_overlaps(fund: Text)
+
+pub data Finding { concern: Concern, span: Span }
+
+// A clerk's account of a finding. It takes that off the worklist, and has no effect on credit.
+pub data Note { finding: Finding, text: Name }
+pub Note is Json
+
+// The finding comes back if it grows past the days that were explained, or its figures change.
+pub fn Note.explains(self, finding: Finding) -> Bool {
+  @finding.concern == finding.concern and @finding.span.covers(finding.span)
+}
+
+// Returns what is odd about the whole record, past and future, in the order that it begins.
+pub fn findings_of(periods: [Period], rules: Rules) -> List<Finding> {
+  findings_in(cut(periods, end_of_time), rules)
+}
+
+fn findings_in(runs: [Run], rules: Rules) -> List<Finding> {
+  var findings = List<Finding>()
+  for index, run in runs {
+    if is_long_gap(runs, index, rules) { findings.push(Finding { concern: :gap, span: run.span }) }
+    for concern in contradictions(run.facts, rules) {
+      add_or_extend(edit findings, concern, run.span)
+    }
+  }
+
+  findings
+}
+
+// The first run and the last are the time before joining and after leaving, which aren't gaps.
+fn is_long_gap(runs: [Run], index: Size, rules: Rules) -> Bool {
+  0 < index < runs.size - 1
+    and runs[index].facts.is_empty()
+    and runs[index].span.days() > rules.query_gap_days
+}
+
+// A contradiction is one finding for as long as it lasts, whatever else changes meanwhile.
+fn add_or_extend(edit findings: List<Finding>, concern: Concern, span: Span) {
+  if findings.find_last_where(it => it.concern == concern and it.span.until == span.from)
+      is some(index) {
+    findings[index].span.until = span.until
+  } else {
+    findings.push(Finding { concern, span })
+  }
+}
+
+fn contradictions(facts: [Fact], rules: Rules) -> List<Concern> {
+  parts = parts_of(facts, [], rules)
+  var concerns = List<Concern>()
+  for part in parts {
+    shares = shares_from(part.source, facts)
+    if shares.size > 1 { concerns.push(:shares_differ(part.source, shares)) }
+    if part.source is :fund(fund) and parts.size > 1 { concerns.push(:transfer_overlaps(fund)) }
+  }
+
+  for employer in Set.of(facts.filter_map(fact => if fact is :leave(from, _) {
+    from
+  } else {
+    none
+  })) {
+    reasons = reasons_for_leave(facts, employer)
+    if not parts.any(part => part.source == :employer(employer)) {
+      concerns.push(:leave_without_job(employer))
+    } else if reasons.size > 1 {
+      concerns.push(:reasons_differ(employer, reasons))
+    }
+  }
+
+  jobs = parts.filter(part => part.source is :employer(_) and part.leave is none)
+  total = jobs.sum(job => Int(job.share))
+  if jobs.size > 1 and total > rules.query_share { concerns.push(:overbooked(total)) }
+
+  concerns
+}
+
+fn shares_from(source: Source, facts: [Fact]) -> List<Share> {
+  var shares = List<Share>()
+  for (reporter, share) in facts.filter_map(report_in) {
+    if reporter == source and not shares.has(share) { shares.push(share) }
+  }
+
+  shares
+}
+
+// Whether the concern is about this fact, and not just about the same days.
+pub fn Concern.involves(self, fact: Fact) -> Bool {
+  match self {
+    :gap => false
+    :shares_differ(source, _) => report_in(fact) is some((reporter, _)) and reporter == source
+    :reasons_differ(employer, _) | :leave_without_job(employer) =>
+      fact is :leave(from, _) and from == employer
+    :overbooked(_) => fact is :work(_, _)
+    :transfer_overlaps(_) => fact is not :leave(_, _)
+  }
+}
+
+// Returns the reports behind a finding.
+pub fn Finding.evidence(self, periods: [Period]) -> List<Period> {
+  periods.filter(period => period.span.overlaps(@span) and @concern.involves(period.fact))
+}
+
+// Whether it's one source contradicting itself, so that the clerk can choose between its reports.
+pub fn Concern.is_a_choice(self) -> Bool { self is :shares_differ(_, _) | :reasons_differ(_, _) }
+
+// Settles a finding in favor of one fact, by taking the finding's days out of the reports against
+// it.
+pub fn settle(periods: [Period], finding: Finding, accepted: Fact) -> List<Period> {
+  periods.flat_map(period => {
+    is_overruled = finding.concern.involves(period.fact) and period.fact != accepted
+    if is_overruled { period.without(finding.span) } else { [period] }
+  })
+}
+
+// Splitting a period neither raises a finding nor hides one.
+pub proof fn splitting_finds_the_same(periods: [Period], index: Size, day: Day, rules: Rules) {
+  require index < periods.size and periods[index].can_split_at(day)
+  claim findings_of(split(periods, index, day), rules) == findings_of(periods, rules)
+
+  cut_is_unique(split(periods, index, day), periods, end_of_time)
+}
