@@ -22,6 +22,13 @@ pub type Fact =
   | leave(employer: EmployerId, reason: Reason)
   | transfer(fund: Text, share: Share)
 
+pub fn Fact.employer(self) -> EmployerId? {
+  match self {
+    :work(employer, _) | :leave(employer, _) => employer
+    :transfer(_, _) => none
+  }
+}
+
 // `reference` says where the report came from, such as a payroll return.
 pub data Period { span: Span, fact: Fact, reference: Text = "" }
 pub Period is Json

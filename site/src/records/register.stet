@@ -1,0 +1,153 @@
+// Everything that the page saves: the fund's rules, its employers and its members.
+import json { Json }
+import unicode
+import ../service/days { Day }
+import ../service/findings { Finding, Note, findings_of, settle }
+import ../service/periods { EmployerId, Fact, Period, split }
+import ../service/rules { Name, Rules, usual_rules }
+
+// A member's number is the fund's own, such as "HC-1042". It's kept in capitals.
+pub type MemberId = Text
+
+pub data Person { name: Name, born: Day? = none }
+pub data Member { person: Person, periods: List<Period> = [], notes: List<Note> = [] }
+
+// Returns none unless it has a letter or a digit, since it has to work in an address.
+pub fn member_id(typed: Str) -> MemberId? {
+  id = unicode.upper(unicode.trim(typed))
+  if id.bytes.any(c => c is 'A'..='Z' | '0'..='9') { id } else { none }
+}
+
+pub table Refusal | message: Str {
+  number_taken    | "Another member has that number."
+  name_taken      | "Another employer has that name."
+  employer_in_use | "That employer still has periods on record."
+  no_employer     | "That employer is no longer on the register."
+  no_member       | "That member is no longer on the register."
+  outdated        | "That has been changed since you opened it. Close this and look again."
+}
+
+pub type Register {
+  pub fund: Name = "Our pension fund",
+  pub rules: Rules,
+  pub is_sample: Bool = false,
+  pub readonly employers: Map<EmployerId, Name> = Map(),
+  pub readonly members: Map<MemberId, Member> = Map(),
+  next_employer: Int = 1,
+}
+  // No period names an employer that isn't on the register.
+  claim every _, member in @members {
+    every period in member.periods { is_known(period.fact, @employers) }
+  }
+  claim every id, _ in @employers { id < @next_employer }
+
+pub Register is Json
+
+pub fn Register.new() -> Register { Register { rules: usual_rules() } }
+
+fn is_known(fact: Fact, employers: Map<EmployerId, Name>) -> Bool {
+  employers.has(fact.employer() else return true)
+}
+
+pub fn Register.employer_name(self, id: EmployerId) -> Text {
+  @employers.get(id) else "A former employer"
+}
+
+pub fn Register.employer_named(self, name: Str) -> EmployerId? {
+  for id, known in @employers {
+    if unicode.name_key(known) == unicode.name_key(name) { return id }
+  }
+
+  none
+}
+
+pub fn Register.add_employer(edit self, name: Name) -> EmployerId {
+  if @employer_named(name) is not none { fail Refusal.name_taken }
+  @employers[@next_employer] = name
+  @next_employer += 1
+  @next_employer - 1
+}
+
+pub fn Register.rename_employer(edit self, id: EmployerId, name: Name) {
+  if not @employers.has(id) { fail Refusal.no_employer }
+  if (@employer_named(name) else id) != id { fail Refusal.name_taken }
+  @employers[id] = name
+}
+
+pub fn Register.remove_employer(edit self, id: EmployerId) {
+  if @members.any((_, member) => member.is_with(id)) { fail Refusal.employer_in_use }
+  _ = @employers.swap_remove(id)
+}
+
+pub fn Member.is_with(self, employer: EmployerId) -> Bool {
+  @periods.any(period => period.fact.employer() == employer)
+}
+
+pub fn Register.add_member(edit self, id: MemberId, person: Person) {
+  // Nobody's record is ever overwritten by a newcomer's.
+  claim every other, member in old @members { @members.get(other) == member }
+
+  if @members.has(id) { fail Refusal.number_taken }
+  @members[id] = Member { person }
+}
+
+pub fn Register.amend_member(edit self, id: MemberId, new_id: MemberId, person: Person) {
+  claim every other, member in old @members { other == id or @members.get(other) == member }
+  claim if succeeds {
+    @members.get(new_id)?.periods == (old @members).get(id)?.periods
+  }
+
+  if new_id != id and @members.has(new_id) { fail Refusal.number_taken }
+  member = @members.swap_remove(id) else fail Refusal.no_member
+  @members[new_id] = Member { ..member, person }
+}
+
+pub fn Register.remove_member(edit self, id: MemberId) { _ = @members.swap_remove(id) }
+
+pub fn Register.member(self, id: MemberId) -> Member {
+  @members.get(id) else fail Refusal.no_member
+}
+
+fn Register.set_periods(edit self, id: MemberId, take periods: List<Period>) {
+  if not periods.all(period => is_known(period.fact, @employers)) { fail Refusal.no_employer }
+  @members[id] = Member { ..@member(id), periods }
+}
+
+pub fn Register.add_period(edit self, id: MemberId, period: Period) {
+  @set_periods(id, @member(id).periods + [period])
+}
+
+// A period is known by its value, so a change to one that another tab has changed is refused.
+pub fn Register.replace_period(edit self, id: MemberId, was: Period, now: [Period]) {
+  periods = @member(id).periods
+  index = periods.find(was) else fail Refusal.outdated
+  @set_periods(id, periods[..index] + now + periods[index + 1..])
+}
+
+pub fn Register.split_period(edit self, id: MemberId, period: Period, day: Day) {
+  require period.can_split_at(day)
+
+  periods = @member(id).periods
+  @set_periods(id, split(periods, periods.find(period) else fail Refusal.outdated, day))
+}
+
+pub fn Register.settle(edit self, id: MemberId, finding: Finding, accepted: Period) {
+  periods = @member(id).periods
+  if not findings_of(periods, @rules).has(finding) or not periods.has(accepted) {
+    fail Refusal.outdated
+  }
+
+  @set_periods(id, settle(periods, finding, accepted.fact))
+}
+
+// Replaces any note that explains the finding. With no text, it goes back on the worklist.
+pub fn Register.explain(edit self, id: MemberId, finding: Finding, text: Name?) {
+  var member = @member(id)
+  member.notes.retain(note => not note.explains(finding))
+  if text is some(words) { member.notes.push(Note { finding, text: words }) }
+  @members[id] = member
+}
+
+pub fn Member.note_on(self, finding: Finding) -> Text? {
+  @notes.last_where(note => note.explains(finding))?.text
+}

@@ -1,0 +1,55 @@
+import ../service/fixtures { day, span, work }
+
+// Employer 1 is the library, and M-1 is Ada, who has worked there since 2001.
+fn small_register() -> Register {
+  var register = Register()
+  library = register.add_employer("Library")
+  register.add_member("M-1", Person { name: "Ada" })
+  register.add_period("M-1", work(library, 100, "2001-01-01", ""))
+  register
+}
+
+expect member_id(" hc-1 ") == "HC-1"
+expect member_id("..") is none
+
+test "a name or a number can't be taken twice" {
+  var register = small_register()
+  expect register.add_employer("LIBRARY") fails Refusal.name_taken
+  expect register.add_member("M-1", Person { name: "Bo" }) fails Refusal.number_taken
+  register.add_member("M-2", Person { name: "Bo" })
+  expect register.amend_member("M-2", "M-1", Person { name: "Bo" }) fails Refusal.number_taken
+  register.amend_member("M-1", "M-3", Person { name: "Ada King" })
+  expect register.member("M-3").periods.size == 1 and not register.members.has("M-1")
+}
+
+test "an employer can be removed only when no period names it" {
+  var register = small_register()
+  expect register.remove_employer(1) fails Refusal.employer_in_use
+  register.replace_period("M-1", work(1, 100, "2001-01-01", ""), [])
+  register.remove_employer(1)
+  expect register.add_period("M-1", work(1, 100, "2001-01-01", "")) fails Refusal.no_employer
+}
+
+test "a change to a period that has since changed is refused" {
+  var register = small_register()
+  seen = work(1, 100, "2001-01-01", "")
+  register.split_period("M-1", seen, day("2005-01-01"))
+  expect register.replace_period("M-1", seen, []) fails Refusal.outdated
+  expect register.split_period("M-1", seen, day("2006-01-01")) fails Refusal.outdated
+}
+
+test "a note can be replaced and withdrawn" {
+  var register = small_register()
+  gap = Finding { concern: :gap, span: span("2000-01-01", "2000-12-31") }
+  register.explain("M-1", gap, "Abroad")
+  register.explain("M-1", gap, "At sea")
+  expect register.member("M-1").notes.size == 1 and register.member("M-1").note_on(gap) == "At sea"
+  register.explain("M-1", gap, none)
+  expect register.member("M-1").note_on(gap) is none
+}
+
+test "saved text is read back, unless it names an unknown employer" {
+  text = json.encode(small_register())
+  expect json.try_decode<Register>(text) == small_register()
+  expect json.try_decode<Register>(text.replace(`"work":[1,`, `"work":[7,`)) is none
+}
