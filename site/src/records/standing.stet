@@ -1,0 +1,66 @@
+// Where each member stands on a given day, as the lists show it.
+import fields
+import time
+import ../service/days { Day, date_of }
+import ../service/findings { Finding, findings_of }
+import ../service/ledger { Ledger, ledger_of }
+import ../service/projection { project }
+import ../service/rules { Rules }
+import ./register { Member, MemberId, Register }
+
+pub table Activity | label: Str {
+  working          | "Working"
+  on_leave         | "On leave"
+  not_working      | "Not working"
+}
+
+pub data Standing {
+  id: MemberId,
+  name: Text,
+  activity: Activity,
+  eligibility: Int,
+  benefit: Int,
+  is_vested: Bool,
+  next_milestone: Text,
+  next_date: time.Date?,
+  open_findings: Int,
+}
+
+pub Standing is fields.Fields
+
+// Counts the member's service up to the end of `as_of`.
+pub fn ledger_to(member: Member, rules: Rules, as_of: Day) -> Ledger {
+  ledger_of(member.periods, rules, as_of + 1)
+}
+
+pub fn standings(register: Register, as_of: Day) -> List<Standing> {
+  register.members.map((id, member) => {
+    ledger = ledger_to(member, register.rules, as_of)
+    next = project(member.periods, register.rules, ledger, :as_recorded).next()
+    Standing {
+      id,
+      name: member.person.name,
+      activity: activity_in(ledger),
+      eligibility: ledger.total.eligibility,
+      benefit: ledger.total.benefit,
+      is_vested: register.rules.is_vested(ledger.total.eligibility),
+      next_milestone: next.map(((milestone, _)) => milestone.name) else "",
+      next_date: next.map(((_, day)) => date_of(day)),
+      open_findings: open_findings(member, register.rules).size,
+    }
+  })
+}
+
+// Someone is on leave only if that's from every job that they have.
+pub fn activity_in(ledger: Ledger) -> Activity {
+  facts = ledger.stretches.last()?.facts else return :not_working
+  jobs = facts.filter(fact => fact is :work(_, _))
+  if jobs.is_empty() { return :not_working }
+
+  away_from = facts.filter(fact => fact is :leave(_, _)).map(fact => fact.employer())
+  if jobs.all(job => away_from.has(job.employer())) { :on_leave } else { :working }
+}
+
+pub fn open_findings(member: Member, rules: Rules) -> List<Finding> {
+  findings_of(member.periods, rules).filter(finding => member.note_on(finding) is none)
+}

@@ -1,0 +1,25 @@
+import ../service/fixtures { day, leave, work }
+import ../service/periods { Period }
+import ../service/rules { usual_rules }
+import ./register { Person }
+import ./sample { sample_register }
+
+fn activity_of(periods: List<Period>) -> Activity {
+  activity_in(
+    ledger_to(Member { person: Person { name: "Ada" }, periods }, usual_rules(), day("2020-06-30"))
+  )
+}
+
+test "a member is on leave only when away from every job" {
+  (job, away) = (work(1, 50, "2020-01-01", ""), leave(1, :study, "2020-06-01", ""))
+  expect activity_of([]) == :not_working
+  expect activity_of([work(1, 50, "2020-01-01", "2020-06-29")]) == :not_working
+  expect activity_of([work(1, 50, "2020-01-01", "2020-06-30")]) == :working
+  expect activity_of([job, away]) == :on_leave
+  expect activity_of([job, away, work(2, 10, "2020-01-01", "")]) == :working
+}
+
+test "a gap that has been explained isn't counted as open" {
+  rows = standings(sample_register(), day("2026-12-31"))
+  expect rows.map(row => row.open_findings) == [1, 1, 1, 0, 0, 1, 1, 1, 1, 0]
+}
