@@ -1,0 +1,49 @@
+// The frame round every screen.
+import icons { Icon }
+import router
+import time
+import ../service/days { Day, date_of, day_of }
+import ../store
+
+pub view Layout(children: view()) {
+  live section = router.segments().first() else "members"
+
+  <div class="shell">
+    <header>
+      <a class="brand" href="/"><Icon name={icons.landmark}/><span>"Service Record"</span></a>
+      <nav>
+        <a href="/" aria-current={if @section == "members" { "page" }}>
+          <Icon name={icons.users}/>"Members"
+        </a>
+      </nav>
+      <div class="row tools"><CountedTo/></div>
+    </header>
+    <main class="flow">children()</main>
+  </div>
+}
+
+// The count follows the date as it's typed. If the field is left without a usable date, the count
+// goes back to where it was, and doesn't stay on one of the half-typed ones.
+view CountedTo() {
+  var typed: time.Date? = date_of(store.as_of)
+  var settled = store.as_of
+  live typed_day = if @typed is some(date) { day_of(date) } else { none }
+
+  fn settle_on(day: Day) {
+    store.count_to(day)
+    (@typed, @settled) = (date_of(day), day)
+  }
+
+  <label class="counted-to" class.is-moved={store.as_of != store.today}>
+    <span>"Counted to"</span>
+    <input
+      type="date"
+      value={edit @typed}
+      on.input={store.count_to(@typed_day else return)}
+      on.blur={settle_on(@typed_day else @settled)}
+    />
+  </label>
+  if store.as_of != store.today {
+    <button class="ghost small" on.click={settle_on(store.today)}>"Today"</button>
+  }
+}

@@ -1,0 +1,95 @@
+// The first screen: every member, with their service so far.
+import avatar { Avatar }
+import locale
+import extra/data_table { DataTable, FilterOption }
+import ../records/standing { Activity, Standing, standings }
+import ../store
+import ./layout { Layout }
+import ./words { day_text, service_text }
+
+fn columns() -> List<data_table.Column> {
+  activities = Activity.all.map(it => FilterOption { value: it.name, label: it.label })
+  [
+    data_table.column("name", "Member", also_shows: ["id"]),
+    data_table.column("activity", "Status", options: activities),
+    data_table.column("eligibility", "Eligibility", searchable: false),
+    data_table.column("benefit", "Benefit", searchable: false),
+    data_table.column("next_date", "Next milestone", also_shows: ["next_milestone"]),
+    data_table.column("open_findings", "To review", searchable: false),
+  ]
+}
+
+view Members() at "/" in Layout {
+  live rows = standings(store.register, store.as_of)
+  live table = data_table.table(@rows, row => row.id, columns(), default_sort: "name")
+
+  <title>"Members · Service Record"</title>
+  <header>
+    <hgroup>
+      <h1>{store.register.fund}</h1>
+      <p>"Credited service to {day_text(store.as_of)}"</p>
+    </hgroup>
+  </header>
+  <Totals rows={@rows}/>
+  <DataTable
+    table={@table}
+    label="Members"
+    class="members"
+    empty="Nobody is on the register yet."
+    cell={MemberCell}
+  />
+}
+
+view Totals(rows: [Standing]) {
+  year_on = store.as_of + 365
+
+  <dl class="stats">
+    <div><dt>"Members"</dt><dd>{rows.size.with_commas()}</dd></div>
+    <div><dt>"Vested"</dt><dd>{rows.count(row => row.is_vested).with_commas()}</dd></div>
+    <div>
+      <dt>"Milestone within a year"</dt>
+      <dd>
+        {
+          rows
+            .count(row => row.next_date is some(date) and date.day_number() <= year_on)
+            .with_commas()
+        }
+      </dd>
+    </div>
+    <div>
+      <dt>"Findings to review"</dt><dd>{rows.sum(row => row.open_findings).with_commas()}</dd>
+    </div>
+  </dl>
+}
+
+view MemberCell(row: Standing, field: Text) {
+  match field {
+    "name" => {
+      <div class="person">
+        <Avatar name={row.name} aria-hidden="true"/>
+        <div>
+          <a class="row-link" href="/members/{row.id}">{row.name}</a><small>{row.id}</small>
+        </div>
+      </div>
+    }
+    "activity" => <ActivityStatus activity={row.activity}/>
+    "eligibility" => <span class="amount eligibility">{service_text(row.eligibility)}</span>
+    "benefit" => <span class="amount benefit">{service_text(row.benefit)}</span>
+    "next_date" => {
+      if row.next_date is some(date) {
+        <div class="two-lines next">
+          <span>{row.next_milestone}</span><small>{locale.date(date)}</small>
+        </div>
+      } else {
+        <span class="muted next">"None ahead"</span>
+      }
+    }
+    else => if row.open_findings > 0 { <span class="badge warning">"{row.open_findings}"</span> }
+  }
+}
+
+pub view ActivityStatus(activity: Activity) {
+  <span class="status" class.success={activity is :working} class.warning={activity is :on_leave}>
+    {activity.label}
+  </span>
+}
