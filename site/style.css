@@ -34,3 +34,27 @@ main.flow { --gap: 1.75rem }
 .person { display: flex; align-items: center; gap: 0.75rem }
 .person > div, .two-lines { display: grid; line-height: 1.35 }
 .person small, .two-lines small { color: var(--muted-foreground); font-weight: 400 }
+
+.person.large { gap: 1rem }
+.person.large .avatar { width: 3.5rem; height: 3.5rem; font-size: 1.2rem }
+.person.large .row { --gap: 0.25rem 1rem }
+
+.figures { display: grid; grid-template-columns: repeat(auto-fit, minmax(15rem, 1fr)); gap: 1rem; margin: 0 }
+.figure {
+  display: grid;
+  align-content: start;
+  gap: 0.15rem;
+  padding: 1rem 1.25rem;
+  border: 1px solid var(--border);
+  border-top: 3px solid var(--fill, var(--input));
+  border-radius: var(--radius);
+  background: var(--card);
+}
+.figure dt { color: var(--foreground); font-weight: 600 }
+.figure dd { margin: 0 }
+.figure .amount { font: 600 2.3rem/1.2 var(--font-heading); font-variant-numeric: lining-nums }
+
+.stretches td { vertical-align: top; padding-block: 0.6rem }
+.why strong { font-weight: 600 }
+.earned.is-nothing .amount { color: var(--muted-foreground); font-weight: 400 }
+.amount.is-forfeited { color: var(--muted-foreground); text-decoration: line-through var(--alarm) 2px }

@@ -1,6 +1,7 @@
 // Pension Service Record. Each screen has an address, and a file of its own in ui/.
 import calls { CallError }
 import ./ui/layout { Layout }
+import ./ui/member
 import ./ui/members
 
 view NotFound(error: CallError) at else in Layout {
