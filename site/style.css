@@ -11,13 +11,20 @@
   --benefit: light-dark(#a15c07, #f0b253);
   --benefit-fill: light-dark(#dd9a2b, #d99a35);
   --alarm: light-dark(#b4342a, #f58a7f);
+
+  --work: light-dark(#4b5a68, #9aabbb);
+  --transfer: light-dark(#6b5aa6, #b1a3e6);
+  --leave: light-dark(#f3d5e2, #5b3044);
+  --leave-shade: light-dark(#e3aac3, #854563);
+  --leave-text: light-dark(#5c1435, #ffe3ef);
+  --leave-stripes: repeating-linear-gradient(135deg, var(--leave) 0 4px, var(--leave-shade) 4px 8px);
 }
 
 .eligibility { --tone: var(--eligibility); --fill: var(--eligibility) }
 .benefit { --tone: var(--benefit); --fill: var(--benefit-fill) }
 
 h1 { font-size: 2rem; font-weight: 600 }
-h2 { font-size: 1.35rem; font-weight: 600 }
+h2 { font-family: var(--font-heading); font-size: 1.4rem; font-weight: 600 }
 
 main.flow { --gap: 1.75rem }
 
@@ -39,7 +46,7 @@ main.flow { --gap: 1.75rem }
 .person.large .avatar { width: 3.5rem; height: 3.5rem; font-size: 1.2rem }
 .person.large .row { --gap: 0.25rem 1rem }
 
-.figures { display: grid; grid-template-columns: repeat(auto-fit, minmax(15rem, 1fr)); gap: 1rem; margin: 0 }
+.figures { display: grid; grid-template-columns: repeat(auto-fit, minmax(15rem, 1fr)); gap: 1rem }
 .figure {
   display: grid;
   align-content: start;

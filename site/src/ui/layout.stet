@@ -2,6 +2,7 @@
 import icons { Icon }
 import router
 import time
+import widgets/tooltips
 import ../service/days { Day, date_of, day_of }
 import ../store
 
@@ -19,6 +20,7 @@ pub view Layout(children: view()) {
       <div class="row tools"><CountedTo/></div>
     </header>
     <main class="flow">children()</main>
+    <tooltips.Tooltips/>
   </div>
 }
 

@@ -8,6 +8,7 @@ import ../store
 import ./layout { Layout }
 import ./members { ActivityStatus }
 import ./stretch_table { StretchTable }
+import ./timeline { Timeline }
 import ./words { credit_text, day_text, service_text }
 
 view MemberScreen(id: Text) at "/members/{id}" in Layout {
@@ -50,6 +51,7 @@ view Record(id: MemberId, member: Member) {
     />
     <Figure total={@ledger.total} measure={:benefit} purpose="Decides how large it is"/>
   </dl>
+  if not member.periods.is_empty() { <Timeline periods={member.periods} ledger={@ledger}/> }
   <section>
     <h2>"How it adds up"</h2>
     <StretchTable ledger={@ledger}/>

@@ -2,16 +2,31 @@
 import avatar { Avatar }
 import locale
 import extra/data_table { DataTable, FilterOption }
-import ../records/standing { Activity, Standing, standings }
+import ../records/register { MemberId, Register }
+import ../records/standing { Activity, Standing, ledger_to, standings }
+import ../service/days { Day }
 import ../store
+import ./geometry { scale_over }
 import ./layout { Layout }
+import ./timeline { Strip }
 import ./words { day_text, service_text }
+
+// All the histories are drawn on one axis, so that they can be compared.
+live history_scale = scale_over(first_day(store.register) else store.as_of, store.as_of)
+
+fn first_day(register: Register) -> Day? {
+  register.members
+    .map((_, member) => member.periods.map(it => it.span.from))
+    .flat_map(days => days)
+    .min()
+}
 
 fn columns() -> List<data_table.Column> {
   activities = Activity.all.map(it => FilterOption { value: it.name, label: it.label })
   [
     data_table.column("name", "Member", also_shows: ["id"]),
     data_table.column("activity", "Status", options: activities),
+    data_table.column("history", "History", cell_class: "wide-only", has_data: false),
     data_table.column("eligibility", "Eligibility", searchable: false),
     data_table.column("benefit", "Benefit", searchable: false),
     data_table.column("next_date", "Next milestone", also_shows: ["next_milestone"]),
@@ -73,6 +88,7 @@ view MemberCell(row: Standing, field: Text) {
       </div>
     }
     "activity" => <ActivityStatus activity={row.activity}/>
+    "history" => <History id={row.id}/>
     "eligibility" => <span class="amount eligibility">{service_text(row.eligibility)}</span>
     "benefit" => <span class="amount benefit">{service_text(row.benefit)}</span>
     "next_date" => {
@@ -86,6 +102,12 @@ view MemberCell(row: Standing, field: Text) {
     }
     else => if row.open_findings > 0 { <span class="badge warning">"{row.open_findings}"</span> }
   }
+}
+
+view History(id: MemberId) {
+  member = store.register.members.get(id) else return
+
+  <Strip ledger={ledger_to(member, store.rules, store.as_of)} scale={@history_scale}/>
 }
 
 pub view ActivityStatus(activity: Activity) {

@@ -1,6 +1,7 @@
 // How the page writes dates, shares and lengths of service.
 import locale
 import ../service/days { Day, Span, date_of }
+import ../service/periods { Fact }
 import ../service/rules { days_in_year, full_day }
 
 pub fn day_text(day: Day) -> Text { locale.date(date_of(day)) }
@@ -21,6 +22,14 @@ pub fn service_text(credit: Int) -> Text {
 pub fn credit_text(credit: Int) -> Text { decimal_text(credit, 4) }
 
 pub fn percent_text(share: Int) -> Text { "{decimal_text(share, 2)}%" }
+
+pub fn fact_text(fact: Fact) -> Text {
+  match fact {
+    :work(_, share) => "Work at {percent_text(share)}"
+    :leave(_, reason) => "{reason.label} leave"
+    :transfer(_, share) => "Transfer at {percent_text(share)}"
+  }
+}
 
 pub fn days_text(days: Int) -> Text { days.with_noun("day", "days") }
 
