@@ -5,6 +5,7 @@ import ../service/days { Day }
 import ../service/findings { Finding, Note, findings_of, settle }
 import ../service/periods { EmployerId, Fact, Period, split }
 import ../service/rules { Name, Rules, usual_rules }
+import ./refusals { Refusal }
 
 // A member's number is the fund's own, such as "HC-1042". It's kept in capitals.
 pub type MemberId = Text
@@ -18,22 +19,13 @@ pub fn member_id(typed: Str) -> MemberId? {
   if id.bytes.any(c => c is 'A'..='Z' | '0'..='9') { id } else { none }
 }
 
-pub table Refusal | message: Str {
-  number_taken    | "Another member has that number."
-  name_taken      | "Another employer has that name."
-  employer_in_use | "That employer still has periods on record."
-  no_employer     | "That employer is no longer on the register."
-  no_member       | "That member is no longer on the register."
-  outdated        | "That has been changed since you opened it. Close this and look again."
-}
-
 pub type Register {
   pub fund: Name = "Our pension fund",
   pub rules: Rules,
   pub is_sample: Bool = false,
   pub readonly employers: Map<EmployerId, Name> = Map(),
   pub readonly members: Map<MemberId, Member> = Map(),
-  next_employer: Int = 1,
+  pub readonly next_employer: EmployerId = 1,
 }
   // No period names an employer that isn't on the register.
   claim every _, member in @members {

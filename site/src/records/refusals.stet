@@ -1,0 +1,19 @@
+// Every reason for which the register turns down an entry or a change.
+
+pub table Refusal    | message: Str {
+  number_taken       | "Another member has that number."
+  name_taken         | "Another employer has that name."
+  employer_in_use    | "That employer still has periods on record."
+  no_employer        | "That employer is no longer on the register."
+  no_member          | "That member is no longer on the register."
+  outdated           | "That has been changed since you opened it. Close this and look again."
+  no_employer_named  | "Enter the employer."
+  no_fund_named      | "Enter the fund that the service came from."
+  no_first_day       | "Enter the first day."
+  ends_too_soon      | "The last day can't be before the first."
+  open_transfer      | "Enter the last day of the transferred service."
+  year_out_of_range  | "Dates have to be in the years 1900 to 2199."
+  before_birth       | "Service can't begin before the member was born."
+  bad_share          | "The share of full time has to be over 0%, and at most 100%."
+  bad_transfer_share | "The share that counts toward the benefit has to be from 0% to 100%."
+}
