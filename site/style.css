@@ -65,3 +65,12 @@ main.flow { --gap: 1.75rem }
 .why strong { font-weight: 600 }
 .earned.is-nothing .amount { color: var(--muted-foreground); font-weight: 400 }
 .amount.is-forfeited { color: var(--muted-foreground); text-decoration: line-through var(--alarm) 2px }
+
+.row-buttons { display: flex; justify-content: end }
+
+.form-dialog { width: min(36rem, 100vw - 2rem) }
+.form-dialog form { max-width: none }
+.pair { display: grid; grid-template-columns: repeat(auto-fit, minmax(11rem, 1fr)); align-items: start; gap: 1rem }
+
+.effect { display: grid; grid-template-columns: 1fr 1fr; gap: 1rem; padding: 0.6rem 0.9rem; border-radius: var(--radius); background: var(--muted) }
+.changed small { color: var(--muted-foreground); white-space: nowrap }

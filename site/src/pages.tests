@@ -18,6 +18,10 @@ pub fn open_with(register: Register, address: Str) -> BrowserTab {
 
 pub fn open_sample(address: Str) -> BrowserTab { open_with(sample_register(), address) }
 
+pub fn totals(tab: BrowserTab) -> List<Text> {
+  tab.texts(css(".figure.eligibility .amount, .figure.benefit .amount"))
+}
+
 // Employer 1 is the Library and 2 is the School. The only member is Ada, whose number is M-1.
 pub fn register_with(periods: [Period]) -> Register {
   var register = Register()

@@ -1,14 +1,29 @@
 // The page's state: the register, which the browser saves, and the day that service is counted to.
 import locale
 import storage
+import extra/undo
+import widgets/toasts
+import ./records/changes { Change, apply }
 import ./records/register { Register }
 import ./records/sample { sample_register }
 import ./service/days { Day, day_of }
 
-live slot = storage.slot("register", sample_register(), shows_notice: false)
+// Each step of Undo is a whole register, so only so many are kept.
+var history = undo.History<Register>.new(max_steps: 30)
+
+live slot = storage.slot(
+  "register",
+  sample_register(),
+  shows_notice: false,
+  on.outside_change: forget_history(),
+)
 
 pub live register = @slot.value
 pub live rules = @register.rules
+pub live has_save_failed = @slot.has_failed
+pub live is_unreadable = @slot.is_unreadable
+pub live can_undo = @history.can_undo()
+pub live can_redo = @history.can_redo()
 
 pub var today = read_today()
 pub var as_of = @today
@@ -19,3 +34,45 @@ fn read_today() -> Day {
 }
 
 pub fn count_to(day: Day) { @as_of = day }
+
+// Makes and announces a change. If it's refused, this returns why.
+pub fn attempt(change: Change) -> Text? {
+  @slot.read_again()
+  before = copy @register
+  @slot.change(saved => apply(edit saved, change)) catch refusal { return refusal.message }
+  if before != @register {
+    @history.record(before)
+    announce(change.news())
+  }
+
+  none
+}
+
+// The same, for a change that has no form to show a refusal in.
+pub fn make(change: Change) {
+  if attempt(change) is some(problem) { toasts.show(problem, kind: :error) }
+}
+
+// Only the latest change has a toast, since its button undoes whatever was done last.
+action announce(news: Text) {
+  restart if running
+
+  if await toasts.show_with_button(news, "Undo", duration: 6s) { step_back() }
+}
+
+pub fn step_back() { travel(is_back: true) }
+pub fn step_forward() { travel(is_back: false) }
+
+fn travel(is_back: Bool = true) {
+  @slot.read_again()
+  var shown = copy @register
+  has_moved = if is_back { @history.undo(edit shown) } else { @history.redo(edit shown) }
+  if has_moved { @slot.set(shown) }
+  announce.stop()
+}
+
+// An Undo after another tab's change would erase that tab's work.
+fn forget_history() {
+  @history.clear()
+  announce.stop()
+}

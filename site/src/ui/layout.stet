@@ -2,6 +2,7 @@
 import icons { Icon }
 import router
 import time
+import widgets/toasts
 import widgets/tooltips
 import ../service/days { Day, date_of, day_of }
 import ../store
@@ -17,9 +18,13 @@ pub view Layout(children: view()) {
           <Icon name={icons.users}/>"Members"
         </a>
       </nav>
-      <div class="row tools"><CountedTo/></div>
+      <div class="row tools"><CountedTo/><UndoButtons/></div>
     </header>
-    <main class="flow">children()</main>
+    <main class="flow">
+      <StorageWarnings/>
+      children()
+    </main>
+    <toasts.ToastList/>
     <tooltips.Tooltips/>
   </div>
 }
@@ -47,5 +52,39 @@ view CountedTo() {
   </label>
   if store.as_of != store.today {
     <button class="ghost small" on.click={settle_on(store.today)}>"Today"</button>
+  }
+}
+
+view UndoButtons() {
+  <button
+    class="ghost icon"
+    aria-label="Undo last change"
+    data-tip="Undo"
+    disabled={not store.can_undo}
+    on.click={store.step_back()}
+  >
+    <Icon name={icons.undo_2}/>
+  </button>
+  <button
+    class="ghost icon wide-only"
+    aria-label="Redo"
+    data-tip="Redo"
+    disabled={not store.can_redo}
+    on.click={store.step_forward()}
+  >
+    <Icon name={icons.redo_2}/>
+  </button>
+}
+
+view StorageWarnings() {
+  if store.has_save_failed {
+    <p class="alert danger" role="alert">
+      "This browser couldn't save the last change. Download a backup before you leave."
+    </p>
+  }
+  if store.is_unreadable {
+    <p class="alert danger" role="alert">
+      "The saved register can't be read, so this is the sample. Restore a backup if you have one."
+    </p>
   }
 }

@@ -1,12 +1,16 @@
 // One member's service record.
 import avatar { Avatar }
+import icons { Icon }
 import ../records/register { Member, MemberId }
 import ../records/standing { activity_in, ledger_to }
+import ../service/periods { Period }
 import ../service/rules { Measure }
 import ../service/stretches { Credit }
 import ../store
 import ./layout { Layout }
 import ./members { ActivityStatus }
+import ./period_form { PeriodForm }
+import ./period_table { PeriodTable }
 import ./stretch_table { StretchTable }
 import ./timeline { Timeline }
 import ./words { credit_text, day_text, service_text }
@@ -24,7 +28,10 @@ view MemberScreen(id: Text) at "/members/{id}" in Layout {
   }
 }
 
+type OpenForm = period(Period?)
+
 view Record(id: MemberId, member: Member) {
+  var open_form: OpenForm? = none
   live ledger = ledger_to(member, store.rules, store.as_of)
 
   <header>
@@ -42,6 +49,9 @@ view Record(id: MemberId, member: Member) {
         </p>
       </hgroup>
     </div>
+    <button class="primary" on.click={@open_form = :period(none)}>
+      <Icon name={icons.plus}/>"Add period"
+    </button>
   </header>
   <dl class="figures">
     <Figure
@@ -51,11 +61,34 @@ view Record(id: MemberId, member: Member) {
     />
     <Figure total={@ledger.total} measure={:benefit} purpose="Decides how large it is"/>
   </dl>
-  if not member.periods.is_empty() { <Timeline periods={member.periods} ledger={@ledger}/> }
-  <section>
-    <h2>"How it adds up"</h2>
-    <StretchTable ledger={@ledger}/>
-  </section>
+  if member.periods.is_empty() {
+    <p class="empty">
+      "Nothing is on record yet. Add a period of work, or service transferred in."
+    </p>
+  } else {
+    <Timeline periods={member.periods} ledger={@ledger}/>
+    <section>
+      <h2>"How it adds up"</h2>
+      <StretchTable ledger={@ledger}/>
+    </section>
+    <section tabindex="-1">
+      <h2>"Periods on record"</h2>
+      <PeriodTable
+        periods={member.periods}
+        on.correct={@open_form = :period(value)}
+        on.remove={store.make(:remove_period(id, value))}
+      />
+    </section>
+  }
+  match @open_form {
+    some(:period(was)) => <PeriodForm
+      id={id}
+      periods={member.periods}
+      was={was}
+      on.close={@open_form = none}
+    />
+    none => {}
+  }
 }
 
 view Figure(total: Credit, measure: Measure, purpose: Str) {

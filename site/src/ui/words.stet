@@ -21,6 +21,11 @@ pub fn service_text(credit: Int) -> Text {
 // Gives the credit in days, exactly.
 pub fn credit_text(credit: Int) -> Text { decimal_text(credit, 4) }
 
+pub fn change_text(credit: Int) -> Text {
+  if credit == 0 { return "no change" }
+  "{if credit > 0 { "+" } else { "−" }}{credit_text(credit.abs())} d"
+}
+
 pub fn percent_text(share: Int) -> Text { "{decimal_text(share, 2)}%" }
 
 pub fn fact_text(fact: Fact) -> Text {

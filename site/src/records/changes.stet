@@ -1,0 +1,33 @@
+// Everything that a clerk can do to the register. Each is one step of Undo.
+import ../service/periods { Period }
+import ./register { MemberId, Register }
+import ./reports { Report, file_report }
+
+pub type Change =
+  | file_report(id: MemberId, report: Report, was: Period?)
+  | remove_period(id: MemberId, period: Period)
+
+// A change that's refused leaves the register as it was, however far it had got.
+pub fn apply(edit register: Register, change: Change) {
+  claim if fails { identical(register, old register) }
+
+  var draft = register
+  carry_out(edit draft, change)
+  register = draft
+}
+
+fn carry_out(edit register: Register, change: Change) {
+  match change {
+    :file_report(id, report, was) => file_report(edit register, id, report, was)
+    :remove_period(id, period) => register.replace_period(id, period, [])
+  }
+}
+
+// What the page says once it's done.
+pub fn Change.news(self) -> Text {
+  match self {
+    :file_report(_, _, none) => "Period added"
+    :file_report(_, _, some(_)) => "Period corrected"
+    :remove_period(_, _) => "Period removed"
+  }
+}
