@@ -1,10 +1,13 @@
 // Everything that a clerk can do to the register. Each is one step of Undo.
+import time
 import ../service/periods { Period }
+import ./refusals { Refusal }
 import ./register { MemberId, Register }
-import ./reports { Report, file_report }
+import ./reports { Report, day_in_range, file_report }
 
 pub type Change =
   | file_report(id: MemberId, report: Report, was: Period?)
+  | split_period(id: MemberId, period: Period, date: time.Date?)
   | remove_period(id: MemberId, period: Period)
 
 // A change that's refused leaves the register as it was, however far it had got.
@@ -19,6 +22,8 @@ pub fn apply(edit register: Register, change: Change) {
 fn carry_out(edit register: Register, change: Change) {
   match change {
     :file_report(id, report, was) => file_report(edit register, id, report, was)
+    :split_period(id, period, date) =>
+      register.split_period(id, period, day_in_range(date else fail Refusal.split_outside))
     :remove_period(id, period) => register.replace_period(id, period, [])
   }
 }
@@ -28,6 +33,7 @@ pub fn Change.news(self) -> Text {
   match self {
     :file_report(_, _, none) => "Period added"
     :file_report(_, _, some(_)) => "Period corrected"
+    :split_period(_, _, _) => "Period split"
     :remove_period(_, _) => "Period removed"
   }
 }

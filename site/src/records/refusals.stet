@@ -13,6 +13,7 @@ pub table Refusal    | message: Str {
   ends_too_soon      | "The last day can't be before the first."
   open_transfer      | "Enter the last day of the transferred service."
   year_out_of_range  | "Dates have to be in the years 1900 to 2199."
+  split_outside      | "Choose a day in the period, after its first."
   before_birth       | "Service can't begin before the member was born."
   bad_share          | "The share of full time has to be over 0%, and at most 100%."
   bad_transfer_share | "The share that counts toward the benefit has to be from 0% to 100%."

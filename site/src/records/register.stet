@@ -117,8 +117,7 @@ pub fn Register.replace_period(edit self, id: MemberId, was: Period, now: [Perio
 }
 
 pub fn Register.split_period(edit self, id: MemberId, period: Period, day: Day) {
-  require period.can_split_at(day)
-
+  if not period.can_split_at(day) { fail Refusal.split_outside }
   periods = @member(id).periods
   @set_periods(id, split(periods, periods.find(period) else fail Refusal.outdated, day))
 }

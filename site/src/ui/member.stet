@@ -11,6 +11,7 @@ import ./layout { Layout }
 import ./members { ActivityStatus }
 import ./period_form { PeriodForm }
 import ./period_table { PeriodTable }
+import ./split_form { SplitForm }
 import ./stretch_table { StretchTable }
 import ./timeline { Timeline }
 import ./words { credit_text, day_text, service_text }
@@ -28,7 +29,7 @@ view MemberScreen(id: Text) at "/members/{id}" in Layout {
   }
 }
 
-type OpenForm = period(Period?)
+type OpenForm = period(Period?) | split(Period)
 
 view Record(id: MemberId, member: Member) {
   var open_form: OpenForm? = none
@@ -76,6 +77,7 @@ view Record(id: MemberId, member: Member) {
       <PeriodTable
         periods={member.periods}
         on.correct={@open_form = :period(value)}
+        on.split={@open_form = :split(value)}
         on.remove={store.make(:remove_period(id, value))}
       />
     </section>
@@ -85,6 +87,12 @@ view Record(id: MemberId, member: Member) {
       id={id}
       periods={member.periods}
       was={was}
+      on.close={@open_form = none}
+    />
+    some(:split(period)) => <SplitForm
+      id={id}
+      periods={member.periods}
+      period={period}
       on.close={@open_form = none}
     />
     none => {}

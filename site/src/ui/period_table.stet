@@ -1,13 +1,13 @@
 // The periods on a member's record, as they were reported.
 import fields
-import icons { Icon }
+import icons
 import extra/data_table
 import ../records/register { Register }
 import ../service/periods { Period }
 import ../store
 import ./explanations { source_name }
 import ./geometry { source_of }
-import ./tables { one_page }
+import ./tables { RowButton, one_page }
 import ./words { fact_text, span_text }
 
 data PeriodRow { index: Size, from: Int, what: Text, source: Text, reference: Text }
@@ -27,7 +27,7 @@ fn rows_of(periods: [Period], register: Register) -> List<PeriodRow> {
   })
 }
 
-pub view PeriodTable(periods: [Period], on.correct: Period, on.remove: Period) {
+pub view PeriodTable(periods: [Period], on.correct: Period, on.split: Period, on.remove: Period) {
   live rows = rows_of(periods, store.register)
   live columns = [
     data_table.column("dates", "Dates", has_data: false),
@@ -51,22 +51,9 @@ pub view PeriodTable(periods: [Period], on.correct: Period, on.remove: Period) {
         "dates" => "{span_text(period.span)}"
         "actions" => {
           <div class="row-buttons">
-            <button
-              class="ghost icon small"
-              aria-label="Correct {name}"
-              data-tip="Correct"
-              on.click={on.correct(period)}
-            >
-              <Icon name={icons.pencil}/>
-            </button>
-            <button
-              class="ghost icon small"
-              aria-label="Remove {name}"
-              data-tip="Remove"
-              on.click={on.remove(period)}
-            >
-              <Icon name={icons.trash_2}/>
-            </button>
+            <RowButton verb="Correct" row={name} icon={icons.pencil} on.click={on.correct(period)}/>
+            <RowButton verb="Split" row={name} icon={icons.scissors} on.click={on.split(period)}/>
+            <RowButton verb="Remove" row={name} icon={icons.trash_2} on.click={on.remove(period)}/>
           </div>
         }
         else => "{@table.cell_text(row, field)}"
