@@ -74,3 +74,6 @@ main.flow { --gap: 1.75rem }
 
 .effect { display: grid; grid-template-columns: 1fr 1fr; gap: 1rem; padding: 0.6rem 0.9rem; border-radius: var(--radius); background: var(--muted) }
 .changed small { color: var(--muted-foreground); white-space: nowrap }
+
+@media screen { .print-only { display: none } }
+@media print { .screen-only, .tools, .row-buttons { display: none } }

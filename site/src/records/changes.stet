@@ -1,11 +1,14 @@
 // Everything that a clerk can do to the register. Each is one step of Undo.
 import time
 import ../service/periods { Period }
+import ./details { Details, save_member }
 import ./refusals { Refusal }
 import ./register { MemberId, Register }
 import ./reports { Report, day_in_range, file_report }
 
 pub type Change =
+  | save_member(was: MemberId?, details: Details)
+  | remove_member(id: MemberId)
   | file_report(id: MemberId, report: Report, was: Period?)
   | split_period(id: MemberId, period: Period, date: time.Date?)
   | remove_period(id: MemberId, period: Period)
@@ -21,6 +24,8 @@ pub fn apply(edit register: Register, change: Change) {
 
 fn carry_out(edit register: Register, change: Change) {
   match change {
+    :save_member(was, details) => save_member(edit register, was, details)
+    :remove_member(id) => register.remove_member(id)
     :file_report(id, report, was) => file_report(edit register, id, report, was)
     :split_period(id, period, date) =>
       register.split_period(id, period, day_in_range(date else fail Refusal.split_outside))
@@ -31,6 +36,9 @@ fn carry_out(edit register: Register, change: Change) {
 // What the page says once it's done.
 pub fn Change.news(self) -> Text {
   match self {
+    :save_member(none, _) => "Member added"
+    :save_member(some(_), _) => "Details changed"
+    :remove_member(_) => "Member removed"
     :file_report(_, _, none) => "Period added"
     :file_report(_, _, some(_)) => "Period corrected"
     :split_period(_, _, _) => "Period split"

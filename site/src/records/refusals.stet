@@ -7,6 +7,8 @@ pub table Refusal    | message: Str {
   no_employer        | "That employer is no longer on the register."
   no_member          | "That member is no longer on the register."
   outdated           | "That has been changed since you opened it. Close this and look again."
+  no_name            | "Enter a name."
+  no_number          | "Enter a member number, with a letter or a digit in it."
   no_employer_named  | "Enter the employer."
   no_fund_named      | "Enter the fund that the service came from."
   no_first_day       | "Enter the first day."

@@ -2,6 +2,7 @@
 import icons { Icon }
 import router
 import time
+import widgets/dialog
 import widgets/toasts
 import widgets/tooltips
 import ../service/days { Day, date_of, day_of }
@@ -24,6 +25,7 @@ pub view Layout(children: view()) {
       <StorageWarnings/>
       children()
     </main>
+    <dialog.ConfirmDialog/>
     <toasts.ToastList/>
     <tooltips.Tooltips/>
   </div>

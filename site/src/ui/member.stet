@@ -1,13 +1,18 @@
 // One member's service record.
 import avatar { Avatar }
 import icons { Icon }
-import ../records/register { Member, MemberId }
+import router
+import widgets/dialog
+import widgets/menus
+import ../records/register { Member, MemberId, Person }
 import ../records/standing { activity_in, ledger_to }
+import ../service/ledger { Ledger }
 import ../service/periods { Period }
 import ../service/rules { Measure }
 import ../service/stretches { Credit }
 import ../store
 import ./layout { Layout }
+import ./member_form { MemberForm }
 import ./members { ActivityStatus }
 import ./period_form { PeriodForm }
 import ./period_table { PeriodTable }
@@ -29,30 +34,20 @@ view MemberScreen(id: Text) at "/members/{id}" in Layout {
   }
 }
 
-type OpenForm = period(Period?) | split(Period)
+type OpenForm = details | period(Period?) | split(Period)
 
 view Record(id: MemberId, member: Member) {
   var open_form: OpenForm? = none
   live ledger = ledger_to(member, store.rules, store.as_of)
 
   <header>
-    <div class="person large">
-      <Avatar name={member.person.name} aria-hidden="true"/>
-      <hgroup>
-        <h1>{member.person.name}</h1>
-        <p class="row">
-          <span>{id}</span>
-          if member.person.born is some(born) { <span>"Born {day_text(born)}"</span> }
-          <ActivityStatus activity={activity_in(@ledger)}/>
-          if store.rules.is_vested(@ledger.total.eligibility) {
-            <span class="badge success">"Vested"</span>
-          }
-        </p>
-      </hgroup>
+    <Identity id={id} person={member.person} ledger={@ledger}/>
+    <div class="row screen-only">
+      <MemberMenu id={id} member={member} on.amend={@open_form = :details}/>
+      <button class="primary" on.click={@open_form = :period(none)}>
+        <Icon name={icons.plus}/>"Add period"
+      </button>
     </div>
-    <button class="primary" on.click={@open_form = :period(none)}>
-      <Icon name={icons.plus}/>"Add period"
-    </button>
   </header>
   <dl class="figures">
     <Figure
@@ -83,6 +78,7 @@ view Record(id: MemberId, member: Member) {
     </section>
   }
   match @open_form {
+    some(:details) => <MemberForm was={(id, member.person)} on.close={@open_form = none}/>
     some(:period(was)) => <PeriodForm
       id={id}
       periods={member.periods}
@@ -97,6 +93,46 @@ view Record(id: MemberId, member: Member) {
     />
     none => {}
   }
+}
+
+view Identity(id: MemberId, person: Person, ledger: Ledger) {
+  <div class="person large">
+    <Avatar name={person.name} aria-hidden="true"/>
+    <hgroup>
+      <h1>{person.name}</h1>
+      <p class="row">
+        <span class="print-only">{store.register.fund}</span>
+        <span>{id}</span>
+        if person.born is some(born) { <span>"Born {day_text(born)}"</span> }
+        <ActivityStatus activity={activity_in(ledger)}/>
+        if store.rules.is_vested(ledger.total.eligibility) {
+          <span class="badge success">"Vested"</span>
+        }
+      </p>
+    </hgroup>
+  </div>
+}
+
+view MemberMenu(id: MemberId, member: Member, on.amend) {
+  fn remove() {
+    detail = "Their {member.periods.size.with_noun("period", "periods")} will be removed too."
+    if await dialog.confirm(
+      "Remove {member.person.name}?",
+      detail,
+      accept: "Remove",
+      is_destructive: true,
+    ) {
+      store.make(:remove_member(id))
+      router.replace("/")
+    }
+  }
+
+  <button class="ghost" on.click={Window.print()}><Icon name={icons.printer}/>"Print"</button>
+  <menus.Menu aria-label="More for this member" class="ghost icon">
+    view label() { <Icon name={icons.ellipsis}/> }
+    <menus.MenuItem on.click={on.amend()}>"Change details"</menus.MenuItem>
+    <menus.MenuItem on.click={await remove()}>"Remove member"</menus.MenuItem>
+  </menus.Menu>
 }
 
 view Figure(total: Credit, measure: Measure, purpose: Str) {

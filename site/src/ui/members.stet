@@ -1,5 +1,6 @@
 // The first screen: every member, with their service so far.
 import avatar { Avatar }
+import icons { Icon }
 import locale
 import extra/data_table { DataTable, FilterOption }
 import ../records/register { MemberId, Register }
@@ -8,6 +9,7 @@ import ../service/days { Day }
 import ../store
 import ./geometry { scale_over }
 import ./layout { Layout }
+import ./member_form { MemberForm }
 import ./timeline { Strip }
 import ./words { day_text, service_text }
 
@@ -35,6 +37,7 @@ fn columns() -> List<data_table.Column> {
 }
 
 view Members() at "/" in Layout {
+  var is_adding = false
   live rows = standings(store.register, store.as_of)
   live table = data_table.table(@rows, row => row.id, columns(), default_sort: "name")
 
@@ -44,7 +47,11 @@ view Members() at "/" in Layout {
       <h1>{store.register.fund}</h1>
       <p>"Credited service to {day_text(store.as_of)}"</p>
     </hgroup>
+    <button class="primary" on.click={@is_adding = true}>
+      <Icon name={icons.user_plus}/>"Add member"
+    </button>
   </header>
+  if @is_adding { <MemberForm was={none} on.close={@is_adding = false}/> }
   <Totals rows={@rows}/>
   <DataTable
     table={@table}
