@@ -42,7 +42,7 @@ main.flow { --gap: 1.75rem }
 .person > div, .two-lines { display: grid; line-height: 1.35 }
 .person small, .two-lines small { color: var(--muted-foreground); font-weight: 400 }
 
-.person.large { gap: 1rem }
+.person.large { gap: 1rem; margin-right: auto }
 .person.large .avatar { width: 3.5rem; height: 3.5rem; font-size: 1.2rem }
 .person.large .row { --gap: 0.25rem 1rem }
 
@@ -64,7 +64,7 @@ main.flow { --gap: 1.75rem }
 .stretches td { vertical-align: top; padding-block: 0.6rem }
 .why strong { font-weight: 600 }
 .earned.is-nothing .amount { color: var(--muted-foreground); font-weight: 400 }
-.amount.is-forfeited { color: var(--muted-foreground); text-decoration: line-through var(--alarm) 2px }
+.amount.is-forfeited { color: var(--muted-foreground); text-decoration: line-through var(--alarm) 1px }
 
 .row-buttons { display: flex; justify-content: end }
 

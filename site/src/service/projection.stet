@@ -12,6 +12,13 @@ pub type Plan = as_recorded | working(Share)
 
 pub type Status = reached(Day) | expected(Day) | out_of_reach
 
+pub fn Status.day(self) -> Day? {
+  match self {
+    :reached(day) | :expected(day) => day
+    :out_of_reach => none
+  }
+}
+
 pub data Forecast { milestone: Milestone, status: Status }
 
 // `ledger` goes on into the future, and has what was counted so far at its start.

@@ -14,6 +14,7 @@ import ../store
 import ./layout { Layout }
 import ./member_form { MemberForm }
 import ./members { ActivityStatus }
+import ./outlook { NextMilestone, Outlook }
 import ./period_form { PeriodForm }
 import ./period_table { PeriodTable }
 import ./split_form { SplitForm }
@@ -56,6 +57,7 @@ view Record(id: MemberId, member: Member) {
       purpose="Decides whether a pension is due"
     />
     <Figure total={@ledger.total} measure={:benefit} purpose="Decides how large it is"/>
+    <NextMilestone member={member} counted={@ledger}/>
   </dl>
   if member.periods.is_empty() {
     <p class="empty">
@@ -63,6 +65,10 @@ view Record(id: MemberId, member: Member) {
     </p>
   } else {
     <Timeline periods={member.periods} ledger={@ledger}/>
+    <section>
+      <h2>"Milestones"</h2>
+      <Outlook member={member} counted={@ledger}/>
+    </section>
     <section>
       <h2>"How it adds up"</h2>
       <StretchTable ledger={@ledger}/>
