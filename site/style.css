@@ -66,7 +66,15 @@ main.flow { --gap: 1.75rem }
 .earned.is-nothing .amount { color: var(--muted-foreground); font-weight: 400 }
 .amount.is-forfeited { color: var(--muted-foreground); text-decoration: line-through var(--alarm) 1px }
 
-.row-buttons { display: flex; justify-content: end }
+.row-buttons { display: flex; justify-content: end; gap: 0.15rem }
+
+.findings { display: grid; gap: 0.5rem; padding: 0; list-style: none }
+.findings li { display: flex; flex-wrap: wrap; align-items: center; gap: 0.25rem 1rem; margin: 0; padding: 0.6rem 1.25rem; border: 1px solid var(--border); border-radius: var(--radius) }
+.findings li.is-open { border-color: var(--benefit-fill); background: var(--card) }
+.findings .finding { flex: 1 1 14rem }
+.finding q { margin-top: 0.15rem; font-style: italic; overflow-wrap: anywhere }
+.evidence { display: grid; gap: 0.6rem }
+div.evidence { padding-left: 0.9rem; border-left: 2px solid var(--border) }
 
 .form-dialog { width: min(36rem, 100vw - 2rem) }
 .form-dialog form { max-width: none }

@@ -3,6 +3,7 @@ import calls { CallError }
 import ./ui/layout { Layout }
 import ./ui/member
 import ./ui/members
+import ./ui/worklist_screen
 
 view NotFound(error: CallError) at else in Layout {
   <title>"Not found"</title>

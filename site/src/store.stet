@@ -6,6 +6,7 @@ import widgets/toasts
 import ./records/changes { Change, apply }
 import ./records/register { Register }
 import ./records/sample { sample_register }
+import ./records/worklist { worklist_of }
 import ./service/days { Day, day_of }
 
 // Each step of Undo is a whole register, so only so many are kept.
@@ -20,6 +21,7 @@ live slot = storage.slot(
 
 pub live register = @slot.value
 pub live rules = @register.rules
+pub live worklist = worklist_of(@register)
 pub live has_save_failed = @slot.has_failed
 pub live is_unreadable = @slot.is_unreadable
 pub live can_undo = @history.can_undo()

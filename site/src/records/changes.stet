@@ -1,7 +1,8 @@
 // Everything that a clerk can do to the register. Each is one step of Undo.
 import time
+import ../service/findings { Finding }
 import ../service/periods { Period }
-import ./details { Details, save_member }
+import ./details { Details, name_from, save_member }
 import ./refusals { Refusal }
 import ./register { MemberId, Register }
 import ./reports { Report, day_in_range, file_report }
@@ -12,6 +13,9 @@ pub type Change =
   | file_report(id: MemberId, report: Report, was: Period?)
   | split_period(id: MemberId, period: Period, date: time.Date?)
   | remove_period(id: MemberId, period: Period)
+  | settle(id: MemberId, finding: Finding, accepted: Period)
+  | explain(id: MemberId, finding: Finding, note: Text)
+  | reopen(id: MemberId, finding: Finding)
 
 // A change that's refused leaves the register as it was, however far it had got.
 pub fn apply(edit register: Register, change: Change) {
@@ -30,6 +34,10 @@ fn carry_out(edit register: Register, change: Change) {
     :split_period(id, period, date) =>
       register.split_period(id, period, day_in_range(date else fail Refusal.split_outside))
     :remove_period(id, period) => register.replace_period(id, period, [])
+    :settle(id, finding, accepted) => register.settle(id, finding, accepted)
+    :explain(id, finding, note) =>
+      register.explain(id, finding, name_from(note) catch _ { fail Refusal.no_note })
+    :reopen(id, finding) => register.explain(id, finding, none)
   }
 }
 
@@ -43,5 +51,8 @@ pub fn Change.news(self) -> Text {
     :file_report(_, _, some(_)) => "Period corrected"
     :split_period(_, _, _) => "Period split"
     :remove_period(_, _) => "Period removed"
+    :settle(_, _, _) => "Reports settled"
+    :explain(_, _, _) => "Note saved"
+    :reopen(_, _) => "Put back on the worklist"
   }
 }

@@ -2,11 +2,11 @@
 import fields
 import time
 import ../service/days { Day, date_of }
-import ../service/findings { Finding, findings_of }
 import ../service/ledger { Ledger, ledger_of }
 import ../service/projection { project }
 import ../service/rules { Rules }
 import ./register { Member, MemberId, Register }
+import ./worklist { items_for }
 
 pub table Activity | label: Str {
   working          | "Working"
@@ -46,7 +46,7 @@ pub fn standings(register: Register, as_of: Day) -> List<Standing> {
       is_vested: register.rules.is_vested(ledger.total.eligibility),
       next_milestone: next.map(((milestone, _)) => milestone.name) else "",
       next_date: next.map(((_, day)) => date_of(day)),
-      open_findings: open_findings(member, register.rules).size,
+      open_findings: items_for(id, member, register.rules).count(item => item.note is none),
     }
   })
 }
@@ -59,8 +59,4 @@ pub fn activity_in(ledger: Ledger) -> Activity {
 
   away_from = facts.filter(fact => fact is :leave(_, _)).map(fact => fact.employer())
   if jobs.all(job => away_from.has(job.employer())) { :on_leave } else { :working }
-}
-
-pub fn open_findings(member: Member, rules: Rules) -> List<Finding> {
-  findings_of(member.periods, rules).filter(finding => member.note_on(finding) is none)
 }

@@ -9,16 +9,10 @@ import ../service/days { Day, date_of, day_of }
 import ../store
 
 pub view Layout(children: view()) {
-  live section = router.segments().first() else "members"
-
   <div class="shell">
     <header>
       <a class="brand" href="/"><Icon name={icons.landmark}/><span>"Service Record"</span></a>
-      <nav>
-        <a href="/" aria-current={if @section == "members" { "page" }}>
-          <Icon name={icons.users}/>"Members"
-        </a>
-      </nav>
+      <Navigation/>
       <div class="row tools"><CountedTo/><UndoButtons/></div>
     </header>
     <main class="flow">
@@ -29,6 +23,22 @@ pub view Layout(children: view()) {
     <toasts.ToastList/>
     <tooltips.Tooltips/>
   </div>
+}
+
+view Navigation() {
+  live section = router.segments().first() else "members"
+  live open_count = store.worklist.count(item => item.note is none)
+
+  <nav>
+    <a href="/" aria-current={if @section == "members" { "page" }}>
+      <Icon name={icons.users}/>"Members"
+    </a>
+    <a href="/worklist" aria-current={if @section == "worklist" { "page" }}>
+      <Icon name={icons.list_checks}/>
+      "Worklist"
+      if @open_count > 0 { <span class="badge warning">"{@open_count}"</span> }
+    </a>
+  </nav>
 }
 
 // The count follows the date as it's typed. If the field is left without a usable date, the count

@@ -6,6 +6,7 @@ import widgets/dialog
 import widgets/menus
 import ../records/register { Member, MemberId, Person }
 import ../records/standing { activity_in, ledger_to }
+import ../records/worklist { items_for }
 import ../service/ledger { Ledger }
 import ../service/periods { Period }
 import ../service/rules { Measure }
@@ -21,6 +22,7 @@ import ./split_form { SplitForm }
 import ./stretch_table { StretchTable }
 import ./timeline { Timeline }
 import ./words { credit_text, day_text, service_text }
+import ./worklist_screen { ItemList }
 
 view MemberScreen(id: Text) at "/members/{id}" in Layout {
   if store.register.members.get(id) is some(member) {
@@ -59,6 +61,7 @@ view Record(id: MemberId, member: Member) {
     <Figure total={@ledger.total} measure={:benefit} purpose="Decides how large it is"/>
     <NextMilestone member={member} counted={@ledger}/>
   </dl>
+  <ItemList items={items_for(id, member, store.rules)}/>
   if member.periods.is_empty() {
     <p class="empty">
       "Nothing is on record yet. Add a period of work, or service transferred in."

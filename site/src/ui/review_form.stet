@@ -1,0 +1,102 @@
+// The form for dealing with one finding: choosing the report that's right, or explaining it.
+import locale
+import ../records/changes { Change }
+import ../records/register { Register }
+import ../records/worklist { Item, topic_of }
+import ../service/findings { Finding, settle }
+import ../service/periods { Period }
+import ../store
+import ./effect { Effect }
+import ./explanations { source_name }
+import ./form_dialog { FormDialog }
+import ./geometry { source_of }
+import ./words { days_text, fact_text, percent_text, span_text }
+
+pub fn finding_text(finding: Finding, register: Register) -> Text {
+  match finding.concern {
+    :gap => "Nothing is on record for {days_text(finding.span.days())}."
+    :shares_differ(source, shares) => {
+      "{source_name(source, register)} reports {locale.list(shares.map(it => percent_text(it)))} for the same days."
+    }
+    :reasons_differ(employer, reasons) => {
+      "{register.employer_name(employer)} reports {locale.list(reasons.map(it => it.name))} leave for the same days."
+    }
+    :leave_without_job(employer) => "{register.employer_name(employer)} reports leave, but no job."
+    :overbooked(total) => "Employers report {percent_text(total)} of full time between them."
+    :transfer_overlaps(fund) => "The transfer from {fund} covers days that have other service."
+  }
+}
+
+pub view ReviewForm(item: Item, on.close) {
+  var accepted: Period? = none
+  var note: Text = item.note else ""
+  live periods = store.register.members.get(item.id)?.periods else []
+  live is_a_choice = item.finding.concern.is_a_choice()
+  live change: Change = if @accepted is some(period) {
+    :settle(item.id, item.finding, period)
+  } else {
+    :explain(item.id, item.finding, @note)
+  }
+
+  <FormDialog
+    title="{topic_of(item.finding.concern).label}: {store.register.members.get(item.id)?.person.name else item.id}"
+    accept={if @accepted is none { "Save note" } else { "Settle" }}
+    change={@change}
+    on.close={on.close()}
+  >
+    <p>
+      <strong>"{span_text(item.finding.span)}."</strong>
+      " {finding_text(item.finding, store.register)}"
+    </p>
+    if @is_a_choice {
+      <fieldset class="evidence">
+        <legend>"Which is right for these days?"</legend>
+        for i, period in item.finding.evidence(@periods) key i {
+          <label>
+            <input
+              type="radio"
+              name="answer"
+              checked={@accepted == period}
+              on.change={@accepted = period}
+            />
+            <Evidence period={period}/>
+          </label>
+        }
+        <label>
+          <input
+            type="radio"
+            name="answer"
+            checked={@accepted is none}
+            on.change={@accepted = none}
+          />
+          "Leave them as they are, with a note"
+        </label>
+      </fieldset>
+    } else if item.finding.concern is not :gap {
+      <div class="evidence">
+        for i, period in item.finding.evidence(@periods) key i { <Evidence period={period}/> }
+      </div>
+    }
+    if @accepted is some(period) {
+      <p class="muted">"These days will be taken out of the reports that disagree with it."</p>
+      <Effect before={@periods} after={settle(@periods, item.finding, period.fact)}/>
+    } else {
+      <label>
+        "Explanation"
+        <textarea aria-label="Explanation" value={edit @note}></textarea>
+        <small>
+          "A note takes this off the worklist, and changes no credit. If a period is wrong or missing, mend that instead."
+        </small>
+      </label>
+    }
+  </FormDialog>
+}
+
+view Evidence(period: Period) {
+  <span class="two-lines">
+    <span>"{fact_text(period.fact)}, {source_name(source_of(period.fact), store.register)}"</span>
+    <small>
+      {span_text(period.span)} if period.reference != "" { " · {period.reference}" }
+    </small>
+  </span>
+}
