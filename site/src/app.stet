@@ -1,5 +1,6 @@
 // Pension Service Record. Each screen has an address, and a file of its own in ui/.
 import calls { CallError }
+import ./ui/employers
 import ./ui/layout { Layout }
 import ./ui/member
 import ./ui/members

@@ -1,13 +1,16 @@
 // Everything that a clerk can do to the register. Each is one step of Undo.
 import time
 import ../service/findings { Finding }
-import ../service/periods { Period }
+import ../service/periods { EmployerId, Period }
 import ./details { Details, name_from, save_member }
 import ./refusals { Refusal }
 import ./register { MemberId, Register }
 import ./reports { Report, day_in_range, file_report }
 
 pub type Change =
+  | add_employer(name: Text)
+  | rename_employer(id: EmployerId, name: Text)
+  | remove_employer(id: EmployerId)
   | save_member(was: MemberId?, details: Details)
   | remove_member(id: MemberId)
   | file_report(id: MemberId, report: Report, was: Period?)
@@ -28,6 +31,9 @@ pub fn apply(edit register: Register, change: Change) {
 
 fn carry_out(edit register: Register, change: Change) {
   match change {
+    :add_employer(name) => _ = register.add_employer(name_from(name))
+    :rename_employer(id, name) => register.rename_employer(id, name_from(name))
+    :remove_employer(id) => register.remove_employer(id)
     :save_member(was, details) => save_member(edit register, was, details)
     :remove_member(id) => register.remove_member(id)
     :file_report(id, report, was) => file_report(edit register, id, report, was)
@@ -44,6 +50,9 @@ fn carry_out(edit register: Register, change: Change) {
 // What the page says once it's done.
 pub fn Change.news(self) -> Text {
   match self {
+    :add_employer(_) => "Employer added"
+    :rename_employer(_, _) => "Employer renamed"
+    :remove_employer(_) => "Employer removed"
     :save_member(none, _) => "Member added"
     :save_member(some(_), _) => "Details changed"
     :remove_member(_) => "Member removed"

@@ -1,5 +1,6 @@
 // The findings of the whole register, gathered in one list.
 import ../service/findings { Concern, Finding, findings_of }
+import ../service/periods { EmployerId }
 import ../service/rules { Rules }
 import ./register { Member, MemberId, Register }
 
@@ -23,6 +24,12 @@ pub fn topic_of(concern: Concern) -> Topic {
 
 // An item is open until it has a note.
 pub data Item { id: MemberId, finding: Finding, note: Text? }
+
+// Whether any of the reports behind the item is this employer's.
+pub fn Item.is_about(self, employer: EmployerId, register: Register) -> Bool {
+  member = register.members.get(@id) else return false
+  @finding.evidence(member.periods).any(period => period.fact.employer() == employer)
+}
 
 pub fn items_for(id: MemberId, member: Member, rules: Rules) -> List<Item> {
   findings_of(member.periods, rules)

@@ -38,6 +38,9 @@ view Navigation() {
       "Worklist"
       if @open_count > 0 { <span class="badge warning">"{@open_count}"</span> }
     </a>
+    <a href="/employers" aria-current={if @section == "employers" { "page" }}>
+      <Icon name={icons.building_2}/>"Employers"
+    </a>
   </nav>
 }
 
