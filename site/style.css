@@ -85,3 +85,8 @@ div.evidence { padding-left: 0.9rem; border-left: 2px solid var(--border) }
 
 @media screen { .print-only { display: none } }
 @media print { .screen-only, .tools, .row-buttons { display: none } }
+
+.impact { display: grid; gap: 0.75rem; max-height: 50vh; margin: 0; padding: 0; overflow: auto; list-style: none }
+.impact:empty { display: none }
+.impact li { margin: 0 }
+.impact li > div { display: flex; justify-content: space-between; gap: 0.5rem }

@@ -4,6 +4,7 @@ import ./ui/employers
 import ./ui/layout { Layout }
 import ./ui/member
 import ./ui/members
+import ./ui/rules_screen
 import ./ui/worklist_screen
 
 view NotFound(error: CallError) at else in Layout {

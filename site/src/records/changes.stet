@@ -2,12 +2,16 @@
 import time
 import ../service/findings { Finding }
 import ../service/periods { EmployerId, Period }
+import ../service/rules { Name, Rules }
 import ./details { Details, name_from, save_member }
 import ./refusals { Refusal }
 import ./register { MemberId, Register }
 import ./reports { Report, day_in_range, file_report }
 
+pub data Settings { fund: Name, rules: Rules }
+
 pub type Change =
+  | adopt(Settings)
   | add_employer(name: Text)
   | rename_employer(id: EmployerId, name: Text)
   | remove_employer(id: EmployerId)
@@ -31,6 +35,7 @@ pub fn apply(edit register: Register, change: Change) {
 
 fn carry_out(edit register: Register, change: Change) {
   match change {
+    :adopt(settings) => (register.fund, register.rules) = (settings.fund, settings.rules)
     :add_employer(name) => _ = register.add_employer(name_from(name))
     :rename_employer(id, name) => register.rename_employer(id, name_from(name))
     :remove_employer(id) => register.remove_employer(id)
@@ -50,6 +55,7 @@ fn carry_out(edit register: Register, change: Change) {
 // What the page says once it's done.
 pub fn Change.news(self) -> Text {
   match self {
+    :adopt(_) => "Rules adopted"
     :add_employer(_) => "Employer added"
     :rename_employer(_, _) => "Employer renamed"
     :remove_employer(_) => "Employer removed"

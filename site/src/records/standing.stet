@@ -5,6 +5,7 @@ import ../service/days { Day, date_of }
 import ../service/ledger { Ledger, ledger_of }
 import ../service/projection { project }
 import ../service/rules { Rules }
+import ../service/stretches { Credit }
 import ./register { Member, MemberId, Register }
 import ./worklist { items_for }
 
@@ -59,4 +60,36 @@ pub fn activity_in(ledger: Ledger) -> Activity {
 
   away_from = facts.filter(fact => fact is :leave(_, _)).map(fact => fact.employer())
   if jobs.all(job => away_from.has(job.employer())) { :on_leave } else { :working }
+}
+
+// How other rules would move one member's service.
+pub data Shift {
+  id: MemberId,
+  name: Text,
+  was: Credit,
+  now: Credit,
+  was_vested: Bool,
+  is_vested: Bool,
+}
+
+// Leaves out whoever isn't affected. Those who would lose their vesting come first, and then those
+// who would lose the most eligibility.
+pub fn shifts_under(rules: Rules, register: Register, as_of: Day) -> List<Shift> {
+  shifts = register.members.map((id, member) => {
+    was = ledger_to(member, register.rules, as_of).total
+    now = ledger_to(member, rules, as_of).total
+    was_vested = register.rules.is_vested(was.eligibility)
+    Shift {
+      id,
+      name: member.person.name,
+      was,
+      now,
+      was_vested,
+      is_vested: rules.is_vested(now.eligibility),
+    }
+  })
+
+  shifts
+    .filter(it => it.was != it.now or it.was_vested != it.is_vested)
+    .sorted_by(it => (it.is_vested or not it.was_vested, it.now.eligibility - it.was.eligibility))
 }

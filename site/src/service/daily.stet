@@ -38,7 +38,7 @@ fn combine(parts: [Part], rules: Rules) -> Rate {
   }
 
   Rate {
-    eligibility: if eligible >= rules.whole_day_from { full_day } else { eligible },
+    eligibility: if eligible >= rules.whole_day_from() { full_day } else { eligible },
     benefit: min(benefit, full_day),
   }
 }

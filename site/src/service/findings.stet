@@ -83,7 +83,7 @@ fn contradictions(facts: [Fact], rules: Rules) -> List<Concern> {
 
   jobs = parts.filter(part => part.source is :employer(_) and part.leave is none)
   total = jobs.sum(job => Int(job.share))
-  if jobs.size > 1 and total > rules.query_share { concerns.push(:overbooked(total)) }
+  if jobs.size > 1 and total > rules.query_percent * 100 { concerns.push(:overbooked(total)) }
 
   concerns
 }

@@ -111,7 +111,7 @@ fn earned_on(facts: [Fact], days_on_leave: [Int], rules: Rules) -> (Int, Int) {
   }
 
   benefit = if rules.overlap is :add_up { shares.sum() } else { shares.sorted().last() else 0 }
-  (if eligible >= rules.whole_day_from { 10_000 } else { eligible }, min(benefit, 10_000))
+  (if eligible >= rules.whole_day_percent * 100 { 10_000 } else { eligible }, min(benefit, 10_000))
 }
 
 test "the ledger agrees with a count made a day at a time" (

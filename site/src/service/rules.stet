@@ -1,6 +1,6 @@
 // The rules that each fund sets for itself.
 import json { Json }
-import ./periods { Reason, Share, full_time }
+import ./periods { Reason, full_time }
 
 pub const days_in_year = 365
 
@@ -36,17 +36,18 @@ pub table Forfeiture | label: Str {
 
 pub type DayCount = Int where 0 <= it <= 36_500, "Enter from 0 to 36,500 days."
 pub type Years = Int where 1 <= it <= 60, "Enter from 1 to 60 years."
-pub type Threshold = Share where it > 0
+pub type Threshold = Int where 1 <= it <= 100, "Enter from 1 to 100."
+pub type Workload = Int where 100 <= it <= 1000, "Enter from 100 to 1,000."
 pub type Name = Text where not it.is_blank(), "Enter a name."
 
 // Only the first `limit` days of each unbroken spell count, or all of them if that's none.
 pub data LeaveRule { reason: Reason, counts: Counts, limit: DayCount? = none }
 
-pub data Milestone { name: Name, years: Years, measure: Measure }
+pub data Milestone { key id: Int = 0, name: Name, years: Years, measure: Measure }
 
 pub data Rules {
-  // A day worked at this share or more is a whole day of eligibility.
-  whole_day_from: Threshold,
+  // A day worked at this much of full time or more is a whole day of eligibility.
+  whole_day_percent: Threshold,
   overlap: Overlap,
   transfers: Counts,
   leave: List<LeaveRule>,
@@ -59,10 +60,12 @@ pub data Rules {
   milestones: List<Milestone>,
   // The worklist asks about gaps that are longer than this, and jobs that add up to more than that.
   query_gap_days: DayCount,
-  query_share: Int,
+  query_percent: Workload,
 } where bridge_days < break_days, "A break has to be longer than a gap that's bridged."
 
 pub Rules is Json
+
+pub fn Rules.whole_day_from(self) -> Int { @whole_day_percent * 100 }
 
 pub fn Rules.for_leave(self, reason: Reason) -> LeaveRule {
   @leave.first_where(rule => rule.reason == reason) else LeaveRule { reason, counts: :nothing }
@@ -73,7 +76,7 @@ pub fn Rules.is_vested(self, eligibility: Int) -> Bool { eligibility >= @vesting
 // A new register begins with these.
 pub fn usual_rules() -> Rules {
   Rules {
-    whole_day_from: 5000,
+    whole_day_percent: 50,
     overlap: :add_up,
     transfers: :both,
     leave: [
@@ -88,10 +91,10 @@ pub fn usual_rules() -> Rules {
     forfeiture: :parity,
     vesting_years: 5,
     milestones: [
-      Milestone { name: "Early retirement", years: 20, measure: :eligibility },
-      Milestone { name: "Full pension", years: 30, measure: :benefit },
+      Milestone { id: 1, name: "Early retirement", years: 20, measure: :eligibility },
+      Milestone { id: 2, name: "Full pension", years: 30, measure: :benefit },
     ],
     query_gap_days: 14,
-    query_share: 15_000,
+    query_percent: 150,
   }
 }

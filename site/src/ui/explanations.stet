@@ -137,8 +137,8 @@ fn threshold_reason(parts: [Part], rules: Rules) -> List<Text> {
   share = parts.sum(part => Int(part.eligible_share()))
   if share == 0 or share >= full_time { return [] }
 
-  verdict = if share >= rules.whole_day_from { "meets" } else { "is under" }
+  verdict = if share >= rules.whole_day_from() { "meets" } else { "is under" }
   [
-    "{percent_text(share)} {verdict} the {percent_text(rules.whole_day_from)} that makes a whole day of eligibility.",
+    "{percent_text(share)} {verdict} the {percent_text(rules.whole_day_from())} that makes a whole day of eligibility.",
   ]
 }

@@ -41,6 +41,9 @@ view Navigation() {
     <a href="/employers" aria-current={if @section == "employers" { "page" }}>
       <Icon name={icons.building_2}/>"Employers"
     </a>
+    <a href="/rules" aria-current={if @section == "rules" { "page" }}>
+      <Icon name={icons.scale}/>"Rules"
+    </a>
   </nav>
 }
 

@@ -1,0 +1,43 @@
+// Whose service would change if the fund adopted other rules.
+import ../records/standing { shifts_under }
+import ../service/rules { Measure, Rules }
+import ../store
+import ./effect { Changed }
+
+const most_listed = 50
+
+pub view Impact(rules: Rules) {
+  live shifts = shifts_under(rules, store.register, store.as_of)
+
+  <p role="status">
+    if @shifts.is_empty() {
+      "Nobody's service or vesting would change."
+    } else {
+      "This would affect {@shifts.size.with_noun("member", "members")}."
+    }
+  </p>
+  <ul class="impact">
+    for shift in @shifts[..min(@shifts.size, most_listed)] key shift.id {
+      <li>
+        <strong>
+          {shift.name}
+          if shift.was_vested and not shift.is_vested {
+            " " <span class="badge danger">"No longer vested"</span>
+          }
+          if shift.is_vested and not shift.was_vested {
+            " " <span class="badge success">"Newly vested"</span>
+          }
+        </strong>
+        for measure in Measure.all if shift.now.toward(measure) != shift.was.toward(measure) {
+          <div>
+            <span class="muted">{measure.label}</span>
+            <Changed was={shift.was} now={shift.now} measure={measure}/>
+          </div>
+        }
+      </li>
+    }
+    if @shifts.size > most_listed {
+      <li class="muted">"And {(@shifts.size - most_listed).with_commas()} more."</li>
+    }
+  </ul>
+}

@@ -1,0 +1,215 @@
+// The fund's rules. A change to them is tried on every member before it's adopted.
+import editing { Draft }
+import icons { Icon }
+import router
+import ../records/changes { Settings }
+import ../service/rules { Counts, Forfeiture, Measure, Milestone, Overlap, Rules }
+import ../store
+import ./impact { Impact }
+import ./layout { Layout }
+
+view RulesScreen() at "/rules" in Layout {
+  live settings = Settings { fund: store.register.fund, rules: store.rules }
+  var draft = Draft.of(@settings)
+  live proposed = @draft.value()
+  live is_changed = @proposed != @settings
+
+  task guard_draft {
+    run while @is_changed
+
+    await router.ask_before_leaving("Leave without adopting the new rules?")
+  }
+
+  <title>"Rules · Service Record"</title>
+  <header>
+    <hgroup>
+      <h1>"Rules"</h1>
+      <p>"How this fund turns time into service. A year of service is 365 credited days."</p>
+    </hgroup>
+  </header>
+  <form
+    class="rules"
+    edits={edit @draft}
+    key="rules"
+    on.submit={
+      adopt(form)
+      form.reset()
+    }
+  >
+    <div class="groups">
+      <label class="fund">"Name of the fund" <input value={edit @draft.fund}/></label>
+      <WorkRules rules={edit @draft.rules}/>
+      <LeaveRules rules={edit @draft.rules}/>
+      <BreakRules rules={edit @draft.rules}/>
+      <Milestones rules={edit @draft.rules}/>
+      <WorklistRules rules={edit @draft.rules}/>
+    </div>
+    <aside class="card stack">
+      <h2>"What would change"</h2>
+      if not @is_changed {
+        <p class="muted">
+          "Try changing a rule. You'll see whose service it moves, before anything is saved."
+        </p>
+      } else if @proposed is some(next) {
+        <Impact rules={next.rules}/>
+      } else {
+        <p class="muted">
+          "Some of the rules are blank or don't fit. Press Adopt rules to see which."
+        </p>
+      }
+      <div class="row">
+        <button class="primary" disabled={not @is_changed}>"Adopt rules"</button>
+        <button type="button" disabled={not @is_changed} on.click={form.reset()}>"Discard"</button>
+      </div>
+    </aside>
+  </form>
+}
+
+fn adopt(settings: Settings) { store.make(:adopt(settings)) }
+
+view WorkRules(edit rules: Draft<Rules>) {
+  <fieldset>
+    <legend>"Part time, overlaps and transfers"</legend>
+    <NumberField
+      label="A whole day of eligibility needs"
+      unit="%"
+      hint="Less than this counts in proportion, as it always does for the benefit."
+      value={edit @rules.whole_day_percent}
+    />
+    <label>
+      "Overlapping jobs, for the benefit"
+      <select value={edit @rules.overlap}>
+        for choice in Overlap.all { <option value={choice.name}>{choice.label}</option> }
+      </select>
+    </label>
+    <label>"Transfers count toward" <CountsSelect value={edit @rules.transfers}/></label>
+  </fieldset>
+}
+
+view LeaveRules(edit rules: Draft<Rules>) {
+  <fieldset>
+    <legend>"Unpaid leave"</legend>
+    <p class="muted whole">"What each kind counts toward, and for how many days in a row."</p>
+    for i, rule in @rules.leave key i {
+      label = (rule.reason.value() else continue).label
+      <div class="leave-rule whole">
+        <span>{label}</span>
+        <CountsSelect aria-label="{label} leave counts toward" value={edit @rules.leave[i].counts}/>
+        <span class="input">
+          <input
+            aria-label="{label} leave limit"
+            inputmode="numeric"
+            placeholder="No limit"
+            value={edit @rules.leave[i].limit}
+          />
+          "days"
+        </span>
+      </div>
+    }
+  </fieldset>
+}
+
+view BreakRules(edit rules: Draft<Rules>) {
+  <fieldset>
+    <legend>"Gaps and breaks"</legend>
+    <NumberField
+      label="Bridge a gap of up to"
+      unit="days"
+      hint="It counts toward eligibility, once the member is back."
+      value={edit @rules.bridge_days}
+    />
+    <NumberField
+      label="A gap is a break from"
+      unit="days"
+      hint="A shorter one never costs earlier service."
+      value={edit @rules.break_days}
+    />
+    <NumberField
+      label="A member is vested after"
+      unit="years"
+      hint="That's of eligibility. No break can take vested service."
+      value={edit @rules.vesting_years}
+    />
+    <label>
+      "At a break, unvested service"
+      <select value={edit @rules.forfeiture}>
+        for choice in Forfeiture.all { <option value={choice.name}>{choice.label}</option> }
+      </select>
+    </label>
+  </fieldset>
+}
+
+view Milestones(edit rules: Draft<Rules>) {
+  fn add() {
+    @rules.milestones.push(Draft.of(Milestone {
+      id: Random.below(1 << 50),
+      name: "Long service",
+      years: 25,
+      measure: :eligibility,
+    }))
+  }
+
+  <fieldset>
+    <legend>"Milestones after vesting"</legend>
+    for i, milestone in @rules.milestones {
+      <div class="milestone-rule whole">
+        <input aria-label="Name of milestone {i + 1}" value={edit @rules.milestones[i].name}/>
+        <span class="input">
+          <input
+            aria-label="Years for milestone {i + 1}"
+            inputmode="numeric"
+            value={edit @rules.milestones[i].years}
+          />
+          "years"
+        </span>
+        <select
+          aria-label="Service for milestone {i + 1}"
+          value={edit @rules.milestones[i].measure}
+        >
+          for choice in Measure.all { <option value={choice.name}>{choice.label}</option> }
+        </select>
+        <button
+          type="button"
+          class="ghost icon"
+          aria-label="Remove {milestone.name.text()}"
+          on.click={_ = @rules.milestones.remove(i)}
+        >
+          <Icon name={icons.trash_2}/>
+        </button>
+      </div>
+    }
+    <div class="whole">
+      <button type="button" on.click={add()}><Icon name={icons.plus}/>"Add milestone"</button>
+    </div>
+  </fieldset>
+}
+
+view WorklistRules(edit rules: Draft<Rules>) {
+  <fieldset>
+    <legend>"The worklist"</legend>
+    <NumberField
+      label="Ask about a gap of more than"
+      unit="days"
+      value={edit @rules.query_gap_days}
+    />
+    <NumberField
+      label="Ask when jobs add up to more than"
+      unit="%"
+      value={edit @rules.query_percent}
+    />
+  </fieldset>
+}
+
+view NumberField(label: Str, unit: Str, hint: Str = "", ...input) {
+  <label>
+    {label}
+    <span class="input"><input aria-label={label} inputmode="numeric" .../>{unit}</span>
+    if hint != "" { <small>{hint}</small> }
+  </label>
+}
+
+view CountsSelect(edit value: Draft<Counts>, ...select) {
+  <select value={edit @value} ...>
+    for choice in Counts.all { <option value={choice.name}>{choice.label}</option> }
+  </select>
+}

@@ -1,0 +1,73 @@
+import test_tabs { BrowserTab, css }
+import ../pages { open_sample, open_with, register_with }
+import ../service/fixtures { work }
+
+with test_tabs
+
+fn open_rules() -> BrowserTab {
+  open_with(register_with([work(1, 60, "2021-01-01", "")]), "/rules")
+}
+
+test "a rule's effect is shown first, and applies once it's adopted" {
+  tab = open_rules()
+  expect tab.is_disabled("Adopt rules")
+  tab.type("A whole day of eligibility needs", "75")
+  expect tab.is_visible("This would affect 1 member.") and tab.is_visible("No longer vested")
+  expect tab.texts(css(".changed")) == ["3 y 219 d (−876.4 d)"]
+
+  tab.click("Adopt rules")
+  expect tab.is_disabled("Adopt rules")
+  tab.click("Members")
+  expect tab.texts(css(".members .amount")) == ["3 y 219 d", "3 y 219 d"]
+}
+
+test "each field changes the rule that it names" {
+  tab = open_sample("/rules")
+  for (label, typed, affected) in [
+    ("Overlapping jobs, for the benefit", "Only the largest counts", "Amara Okafor, Elif Demir"),
+    ("Transfers count toward", "Eligibility only", "Amara Okafor, Ines Navarro"),
+    ("Military leave counts toward", "Nothing", "Bruno Silva"),
+    ("Medical leave limit", "", "Farid Haddad"),
+    ("Bridge a gap of up to", "21", "Bruno Silva"),
+    ("A gap is a break from", "1585", "Dana Kowalski"),
+    ("At a break, unvested service", "Is kept", "Dana Kowalski"),
+    ("A member is vested after", "4", "Elif Demir Newly vested"),
+  ] {
+    tab.type(label, typed)
+    expect tab.texts(css(".impact strong")).join(", ") == affected
+    tab.click("Discard")
+  }
+}
+
+test "rules that don't fit are refused" {
+  tab = open_rules()
+  tab.type("Bridge a gap of up to", "365")
+  tab.click("Adopt rules")
+  expect tab.has_text(css("form"), "A break has to be longer than a gap that's bridged.")
+  tab.type("Bridge a gap of up to", "30")
+  tab.type("A member is vested after", "0")
+  tab.click("Adopt rules")
+  expect tab.has_text(css("form"), "Enter from 1 to 60 years.")
+    and tab.is_disabled("Undo last change")
+}
+
+test "leaving with rules that aren't adopted asks first" {
+  tab = open_rules()
+  tab.type("Name of the fund", "New name")
+  tab.click("Members")
+  expect tab.address() == "/rules"
+}
+
+test "milestones can be added and removed, and the form follows Undo" {
+  tab = open_rules()
+  tab.click("Remove Early retirement")
+  tab.click("Add milestone")
+  tab.type("Years for milestone 2", "10")
+  tab.click("Adopt rules")
+  tab.click("Undo last change")
+  expect tab.value("Name of milestone 1") == "Early retirement" and tab.is_disabled("Adopt rules")
+
+  tab.click("Redo")
+  tab.click("Members")
+  expect tab.texts(css(".members .next > *")) == ["Long service", "Dec 29, 2030"]
+}
