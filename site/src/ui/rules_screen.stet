@@ -1,4 +1,5 @@
 // The fund's rules. A change to them is tried on every member before it's adopted.
+import calls
 import editing { Draft }
 import icons { Icon }
 import router
@@ -8,8 +9,9 @@ import ../store
 import ./impact { Impact }
 import ./layout { Layout }
 
+live settings = Settings { fund: store.register.fund, rules: store.rules }
+
 view RulesScreen() at "/rules" in Layout {
-  live settings = Settings { fund: store.register.fund, rules: store.rules }
   var draft = Draft.of(@settings)
   live proposed = @draft.value()
   live is_changed = @proposed != @settings
@@ -65,7 +67,8 @@ view RulesScreen() at "/rules" in Layout {
   </form>
 }
 
-fn adopt(settings: Settings) { store.make(:adopt(settings)) }
+// Another tab's changes to other rules are kept.
+fn adopt(change: calls.Edit<Settings>) { store.make(:adopt(change.over(@settings))) }
 
 view WorkRules(edit rules: Draft<Rules>) {
   <fieldset>

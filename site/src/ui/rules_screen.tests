@@ -1,4 +1,4 @@
-import test_tabs { BrowserTab, css }
+import test_tabs { BrowserTab, css, open_tab, wait }
 import ../pages { open_sample, open_with, register_with }
 import ../service/fixtures { work }
 
@@ -70,4 +70,19 @@ test "milestones can be added and removed, and the form follows Undo" {
   tab.click("Redo")
   tab.click("Members")
   expect tab.texts(css(".members .next > *")) == ["Long service", "Dec 29, 2030"]
+}
+
+test "two tabs that change different rules keep both changes" {
+  (tab, other) = (open_rules(), open_tab("/rules"))
+  tab.type("A gap is a break from", "400")
+  other.type("Bridge a gap of up to", "10")
+  other.click("Adopt rules")
+
+  // The first press stops to show what the other tab has changed.
+  tab.click("Adopt rules")
+  expect other.value("A gap is a break from") == "365"
+  wait(2s)
+  tab.click("Adopt rules")
+  expect other.value("A gap is a break from") == "400"
+    and other.value("Bridge a gap of up to") == "10"
 }
