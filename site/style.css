@@ -90,3 +90,7 @@ div.evidence { padding-left: 0.9rem; border-left: 2px solid var(--border) }
 .impact:empty { display: none }
 .impact li { margin: 0 }
 .impact li > div { display: flex; justify-content: space-between; gap: 0.5rem }
+
+.sample-notice { display: flex; flex-wrap: wrap; align-items: center; gap: 0.5rem 1rem }
+.sample-notice span { flex: 1 1 18rem }
+.drop-zone.empty { padding-block: 1.5rem }

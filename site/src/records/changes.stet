@@ -11,6 +11,7 @@ import ./reports { Report, day_in_range, file_report }
 pub data Settings { fund: Name, rules: Rules }
 
 pub type Change =
+  | replace_all(Register)
   | adopt(Settings)
   | add_employer(name: Text)
   | rename_employer(id: EmployerId, name: Text)
@@ -35,6 +36,7 @@ pub fn apply(edit register: Register, change: Change) {
 
 fn carry_out(edit register: Register, change: Change) {
   match change {
+    :replace_all(other) => register = other
     :adopt(settings) => (register.fund, register.rules) = (settings.fund, settings.rules)
     :add_employer(name) => _ = register.add_employer(name_from(name))
     :rename_employer(id, name) => register.rename_employer(id, name_from(name))
@@ -55,6 +57,7 @@ fn carry_out(edit register: Register, change: Change) {
 // What the page says once it's done.
 pub fn Change.news(self) -> Text {
   match self {
+    :replace_all(_) => "Register replaced"
     :adopt(_) => "Rules adopted"
     :add_employer(_) => "Employer added"
     :rename_employer(_, _) => "Employer renamed"

@@ -7,13 +7,14 @@ import widgets/toasts
 import widgets/tooltips
 import ../service/days { Day, date_of, day_of }
 import ../store
+import ./backups { FilesMenu }
 
 pub view Layout(children: view()) {
   <div class="shell">
     <header>
       <a class="brand" href="/"><Icon name={icons.landmark}/><span>"Service Record"</span></a>
       <Navigation/>
-      <div class="row tools"><CountedTo/><UndoButtons/></div>
+      <div class="row tools"><CountedTo/><UndoButtons/><FilesMenu/></div>
     </header>
     <main class="flow">
       <StorageWarnings/>

@@ -7,6 +7,7 @@ import ../records/register { MemberId, Register }
 import ../records/standing { Activity, Standing, ledger_to, standings }
 import ../service/days { Day }
 import ../store
+import ./backups { SampleNotice }
 import ./geometry { scale_over }
 import ./layout { Layout }
 import ./member_form { MemberForm }
@@ -52,6 +53,7 @@ view Members() at "/" in Layout {
     </button>
   </header>
   if @is_adding { <MemberForm was={none} on.close={@is_adding = false}/> }
+  <SampleNotice/>
   <Totals rows={@rows}/>
   <DataTable
     table={@table}

@@ -1,0 +1,66 @@
+import test_tabs { BrowserTab, css, open_blank_tab }
+import ../pages { open_sample, open_with, register_with }
+import ../records/register { Person }
+import ../service/fixtures { work }
+
+with test_tabs
+
+fn choose(tab: BrowserTab, item: Str) {
+  tab.click("Files")
+  tab.click(item)
+}
+
+fn restore(tab: BrowserTab, contents: [u8]) {
+  choose(tab, "Restore a backup")
+  tab.add_file("backup.json", "application/json", contents)
+  tab.drop_files(css(".drop-zone"), ["backup.json"])
+}
+
+test "a backup brings the register back" {
+  tab = open_with(register_with([work(1, 60, "2023-01-01", "")]), "/")
+  choose(tab, "Download a backup")
+  choose(tab, "Start an empty register")
+  tab.click("Replace")
+  expect tab.is_visible("Nobody is on the register yet.")
+
+  restore(tab, tab.downloads()[0].body)
+  expect tab.texts(css(".members .amount")) == ["4 y 1 d", "2 y 146 d"]
+}
+
+test "a clerk's own register is replaced only if they agree" {
+  tab = open_with(register_with([]), "/")
+  choose(tab, "Load the sample fund")
+  tab.click("Cancel")
+  expect tab.is_visible("Ada")
+}
+
+test "the untouched sample goes without a question" {
+  tab = open_sample("/")
+  tab.click("Start my own register")
+  expect tab.is_visible("Nobody is on the register yet.")
+    and not tab.is_visible("Start my own register")
+}
+
+test "a file that isn't a backup changes nothing" {
+  tab = open_sample("/")
+  restore(tab, `{"members": 3}`.bytes)
+  expect tab.has_text(css("dialog"), "That isn't a backup") and tab.is_disabled("Undo last change")
+}
+
+test "a saved register that can't be read is reported" {
+  tab = open_blank_tab()
+  tab.store(:local, "register", "not a register")
+  tab.visit("/")
+  expect tab.has_text(css("main > .danger"), "can't be read")
+}
+
+test "the CSV has exact days, and no name in it can run as a formula" {
+  var register = register_with([work(1, 60, "2021-01-01", "")])
+  register.add_member("M-2", Person { name: "=1+1" })
+  tab = open_with(register, "/")
+  choose(tab, "Download service as CSV")
+  expect tab.downloads()[0].text().lines()[1..] == [
+    "M-1,Ada,2026-12-31,2191.0000,1314.6000,yes,0",
+    `"M-2","'=1+1","2026-12-31","0.0000","0.0000","no","0"`,
+  ]
+}
