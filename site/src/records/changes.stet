@@ -7,6 +7,7 @@ import ./details { Details, name_from, save_member }
 import ./refusals { Refusal }
 import ./register { MemberId, Register }
 import ./reports { Report, day_in_range, file_report }
+import ./returns { file_return }
 
 pub data Settings { fund: Name, rules: Rules }
 
@@ -18,6 +19,7 @@ pub type Change =
   | remove_employer(id: EmployerId)
   | save_member(was: MemberId?, details: Details)
   | remove_member(id: MemberId)
+  | file_return(text: Text)
   | file_report(id: MemberId, report: Report, was: Period?)
   | split_period(id: MemberId, period: Period, date: time.Date?)
   | remove_period(id: MemberId, period: Period)
@@ -43,6 +45,7 @@ fn carry_out(edit register: Register, change: Change) {
     :remove_employer(id) => register.remove_employer(id)
     :save_member(was, details) => save_member(edit register, was, details)
     :remove_member(id) => register.remove_member(id)
+    :file_return(text) => file_whole_return(edit register, text)
     :file_report(id, report, was) => file_report(edit register, id, report, was)
     :split_period(id, period, date) =>
       register.split_period(id, period, day_in_range(date else fail Refusal.split_outside))
@@ -52,6 +55,11 @@ fn carry_out(edit register: Register, change: Change) {
       register.explain(id, finding, name_from(note) catch _ { fail Refusal.no_note })
     :reopen(id, finding) => register.explain(id, finding, none)
   }
+}
+
+fn file_whole_return(edit register: Register, text: Str) {
+  if text.is_blank() { fail Refusal.no_file }
+  if not file_return(edit register, text).problems.is_empty() { fail Refusal.bad_file }
 }
 
 // What the page says once it's done.
@@ -65,6 +73,7 @@ pub fn Change.news(self) -> Text {
     :save_member(none, _) => "Member added"
     :save_member(some(_), _) => "Details changed"
     :remove_member(_) => "Member removed"
+    :file_return(_) => "Return imported"
     :file_report(_, _, none) => "Period added"
     :file_report(_, _, some(_)) => "Period corrected"
     :split_period(_, _, _) => "Period split"

@@ -20,4 +20,10 @@ pub table Refusal    | message: Str {
   before_birth       | "Service can't begin before the member was born."
   bad_share          | "The share of full time has to be over 0%, and at most 100%."
   bad_transfer_share | "The share that counts toward the benefit has to be from 0% to 100%."
+  other_name         | "That number belongs to a member with another name."
+  unknown_kind       | "The kind has to be work, leave or transfer."
+  unknown_reason     | "The reason has to be parental, medical, military, study or personal."
+  unreadable_date    | "Write dates as year-month-day, as in 2020-03-31."
+  no_file            | "Choose a file to import."
+  bad_file           | "Nothing was imported. Mend the file, and choose it again."
 }

@@ -9,6 +9,7 @@ import ../service/days { Day }
 import ../store
 import ./backups { SampleNotice }
 import ./geometry { scale_over }
+import ./import_form { ImportForm }
 import ./layout { Layout }
 import ./member_form { MemberForm }
 import ./timeline { Strip }
@@ -39,6 +40,7 @@ fn columns() -> List<data_table.Column> {
 
 view Members() at "/" in Layout {
   var is_adding = false
+  var is_importing = false
   live rows = standings(store.register, store.as_of)
   live table = data_table.table(@rows, row => row.id, columns(), default_sort: "name")
 
@@ -48,11 +50,17 @@ view Members() at "/" in Layout {
       <h1>{store.register.fund}</h1>
       <p>"Credited service to {day_text(store.as_of)}"</p>
     </hgroup>
-    <button class="primary" on.click={@is_adding = true}>
-      <Icon name={icons.user_plus}/>"Add member"
-    </button>
+    <div class="row screen-only">
+      <button class="ghost" on.click={@is_importing = true}>
+        <Icon name={icons.file_up}/>"Import a return"
+      </button>
+      <button class="primary" on.click={@is_adding = true}>
+        <Icon name={icons.user_plus}/>"Add member"
+      </button>
+    </div>
   </header>
   if @is_adding { <MemberForm was={none} on.close={@is_adding = false}/> }
+  if @is_importing { <ImportForm on.close={@is_importing = false}/> }
   <SampleNotice/>
   <Totals rows={@rows}/>
   <DataTable

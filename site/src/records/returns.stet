@@ -1,0 +1,118 @@
+// Reads an employer's return, which is a CSV file with a row for each period.
+import csv
+import time
+import unicode
+import ../service/periods { Reason }
+import ./details { Details, save_member }
+import ./refusals { Refusal }
+import ./register { MemberId, Register, member_id }
+import ./reports { Kind, Percent, Report, file_report }
+
+pub const example_return = """
+  number,name,kind,employer,first_day,last_day,percent,reason,reference
+  A-100,Sam Example,work,City Library,2019-03-01,,80,,Return 2026
+  A-100,Sam Example,leave,City Library,2022-01-10,2022-06-30,,parental,
+  A-100,Sam Example,transfer,Teachers' Fund,2014-09-01,2019-02-28,100,,
+
+  """
+
+const needed_columns: List<Text> = ["number", "employer", "first_day", "last_day", "percent"]
+
+// What a return adds. `repeats` counts the rows that were on record already.
+pub data Tally {
+  periods: Int = 0,
+  repeats: Int = 0,
+  members: Int = 0,
+  employers: List<Text> = [],
+  problems: List<Text> = [],
+}
+
+// Files every row that it can, and lists what's wrong with the others.
+pub fn file_return(edit register: Register, text: Str) -> Tally {
+  (members, employers) = (register.members.size, register.employers.size)
+  var tally = Tally {}
+  file_rows(edit register, text, edit tally) catch error {
+    tally.problems.push("It can't be read as CSV: {error}")
+  }
+
+  tally.members = register.members.size - members
+  tally.employers = register.employers.values()[employers..]
+  tally
+}
+
+fn file_rows(edit register: Register, text: Str, edit tally: Tally) {
+  var rows = csv.named_reader(text, csv.guess_separator(text))
+  rows.rename_columns(name => name.trim().lower_ascii().replace(" ", "_"))
+  missing = needed_columns.filter(name => not rows.names.has(name))
+  if not missing.is_empty() {
+    return tally.problems.push("Its first row doesn't name these columns: {missing.join(", ")}.")
+  }
+
+  while rows.next() {
+    if rows.row.all(cell => cell.is_blank()) { continue }
+    is_new = file_row(edit register, rows) catch refusal {
+      tally.problems.push("Line {rows.line}: {refusal.message}")
+      continue
+    }
+
+    if is_new { tally.periods += 1 } else { tally.repeats += 1 }
+  }
+}
+
+// Returns false if the same period is on record already, so that a file can be sent twice.
+fn file_row(edit register: Register, row: csv.Reader) -> Bool {
+  id = member_id(cell(row, "number")) else fail Refusal.no_number
+  find_or_add_member(edit register, id, cell(row, "name"))
+
+  report = report_in(row)
+  period = report.period(register, id)
+  if register.member(id).periods.any(it => it.span == period.span and it.fact == period.fact) {
+    return false
+  }
+
+  file_report(edit register, id, report, none)
+  true
+}
+
+// A name that doesn't match may mean a mistyped number, which would credit the wrong person.
+fn find_or_add_member(edit register: Register, id: MemberId, name: Str) {
+  if register.members.get(id) is some(member) {
+    if name != "" and unicode.name_key(name) != unicode.name_key(member.person.name) {
+      fail Refusal.other_name
+    }
+  } else {
+    save_member(edit register, none, Details { name, number: id })
+  }
+}
+
+fn report_in(row: csv.Reader) -> Report {
+  kind_name = cell(row, "kind").lower_ascii()
+  kind = if kind_name == "" {
+    Kind.work
+  } else {
+    Kind.from_name(kind_name) else fail Refusal.unknown_kind
+  }
+
+  var report = Report {
+    kind,
+    source: cell(row, "employer"),
+    first: date_in(cell(row, "first_day")),
+    last: date_in(cell(row, "last_day")),
+    percent: Percent.read(cell(row, "percent").replace("%", "").replace(",", ".").trim()),
+    reference: cell(row, "reference"),
+  }
+
+  if kind is :leave {
+    report.reason =
+      Reason.from_name(cell(row, "reason").lower_ascii()) else fail Refusal.unknown_reason
+  }
+
+  report
+}
+
+// Other ways to write a date are refused, since 03/04/2020 is two different days.
+fn date_in(text: Str) -> time.Date? {
+  if text == "" { none } else { time.Date.parse(text) else fail Refusal.unreadable_date }
+}
+
+fn cell(row: csv.Reader, column: Str) -> Text { unicode.trim(row.get(column) else "") }

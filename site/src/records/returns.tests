@@ -1,0 +1,52 @@
+import ../pages { register_with }
+import ../service/fixtures { work }
+
+const heading = "Number,Name,Kind,Employer,First day,Last day,Percent,Reason\n"
+
+test "the example is filed, and filing it again adds nothing" {
+  var register = register_with([])
+  expect file_return(edit register, example_return)
+    == Tally { periods: 3, members: 1, employers: ["City Library"] }
+  expect file_return(edit register, example_return) == Tally { repeats: 3 }
+}
+
+test "a spreadsheet's marks, semicolons and blank rows are taken in stride" {
+  var register = register_with([])
+  text = "\u{feff}number;employer;first_day;last_day;percent\r\nm-1; LIBRARY ;2020-01-01;;60,0%\r\n;;;;\r\n"
+  expect file_return(edit register, text) == Tally { periods: 1 }
+  expect register.member("M-1").periods == [work(1, 60, "2020-01-01", "")]
+}
+
+test "each bad row is reported with its line" {
+  var register = register_with([])
+  rows = [
+    "M-1,Bo,,Library,2020-01-01,,100,",
+    "M-2,,,Library,2020-01-01,,100,",
+    "M-1,,,Library,2020-01-01,03/04/2020,100,",
+    "M-1,,,Library,2020-01-01,,,",
+    "M-1,,holiday,Library,2020-01-01,,,",
+    "M-1,,leave,Library,2020-01-01,,,",
+  ]
+  expect file_return(edit register, heading + rows.join("\n")).problems == [
+    "Line 2: That number belongs to a member with another name.",
+    "Line 3: Enter a name.",
+    "Line 4: Write dates as year-month-day, as in 2020-03-31.",
+    "Line 5: The share of full time has to be over 0%, and at most 100%.",
+    "Line 6: The kind has to be work, leave or transfer.",
+    "Line 7: The reason has to be parental, medical, military, study or personal.",
+  ]
+}
+
+test "a file of something else is turned down" {
+  var register = register_with([])
+  expect file_return(edit register, "number,employer,percent\n").problems
+    == ["Its first row doesn't name these columns: first_day, last_day."]
+  expect file_return(edit register, heading + "M-1,\"Ada").problems[0]
+    .starts_with("It can't be read as CSV")
+}
+
+test "any text at all gets an answer" (text: Text) {
+  var register = register_with([])
+  _ = file_return(edit register, heading + text)
+  _ = file_return(edit register, text)
+}
