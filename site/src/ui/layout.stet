@@ -3,23 +3,44 @@ import icons { Icon }
 import router
 import time
 import widgets/dialog
+import widgets/shortcuts
 import widgets/toasts
 import widgets/tooltips
 import ../service/days { Day, date_of, day_of }
 import ../store
 import ./backups { FilesMenu }
+import ./commands
 
 pub view Layout(children: view()) {
-  <div class="shell">
+  var keys = shortcuts.Listener()
+
+  <div
+    class="shell"
+    on.keydown={if @keys.press(event, commands.keyed) is some(id) { commands.run(id) }}
+  >
     <header>
       <a class="brand" href="/"><Icon name={icons.landmark}/><span>"Service Record"</span></a>
       <Navigation/>
-      <div class="row tools"><CountedTo/><UndoButtons/><FilesMenu/></div>
+      <div class="row tools">
+        <CountedTo/>
+        <button
+          class="ghost icon wide-only"
+          aria-label="Find a member"
+          data-tip="Find a member"
+          data-tip-keys="Ctrl+K"
+          on.click={commands.run(:find)}
+        >
+          <Icon name={icons.search}/>
+        </button>
+        <UndoButtons/>
+        <FilesMenu/>
+      </div>
     </header>
     <main class="flow">
       <StorageWarnings/>
       children()
     </main>
+    <commands.MemberFinder/>
     <dialog.ConfirmDialog/>
     <toasts.ToastList/>
     <tooltips.Tooltips/>

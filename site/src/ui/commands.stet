@@ -1,0 +1,38 @@
+// The keyboard's shortcuts, and the palette that jumps to a member from any screen.
+import router
+import widgets/shortcuts
+import ../records/register { MemberId }
+import ../store
+
+pub type Action = find | undo | redo | open_member(MemberId)
+
+pub const keyed: List<shortcuts.Command<Action>> = [
+  shortcuts.Command { id: Action.find, label: "Find a member", keys: "mod+k" },
+  shortcuts.Command { id: Action.undo, label: "Undo", keys: "mod+z" },
+  shortcuts.Command { id: Action.redo, label: "Redo", keys: "mod+shift+z" },
+]
+
+var is_finding = false
+
+pub fn run(action: Action) {
+  match action {
+    :find => @is_finding = true
+    :undo => store.step_back()
+    :redo => store.step_forward()
+    :open_member(id) => router.push("/members/{id}")
+  }
+}
+
+pub view MemberFinder() {
+  if @is_finding {
+    members = store.register.members.map((id, member) => {
+      shortcuts.Command { id: Action.open_member(id), label: "{member.person.name}, {id}" }
+    })
+
+    <shortcuts.Palette
+      commands={members.sorted_by(it => it.label[..])}
+      on.run={run(value)}
+      on.close={@is_finding = false}
+    />
+  }
+}
