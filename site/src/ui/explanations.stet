@@ -1,7 +1,8 @@
-// Says in words what a stretch is, and why it earns what it does.
+// Says in words what a stretch is, why it earns what it does, and what a finding is about.
 import locale
 import ../records/register { Register }
 import ../service/daily { Part, Source, parts_of, report_in }
+import ../service/findings { Finding }
 import ../service/periods { Fact, Reason, full_time }
 import ../service/rules { Rules }
 import ../service/stretches { Credit, Outcome, Stretch }
@@ -141,4 +142,19 @@ fn threshold_reason(parts: [Part], rules: Rules) -> List<Text> {
   [
     "{percent_text(share)} {verdict} the {percent_text(rules.whole_day_from())} that makes a whole day of eligibility.",
   ]
+}
+
+pub fn finding_text(finding: Finding, register: Register) -> Text {
+  match finding.concern {
+    :gap => "Nothing is on record for {days_text(finding.span.days())}."
+    :shares_differ(source, shares) => {
+      "{source_name(source, register)} reports {locale.list(shares.map(it => percent_text(it)))} for the same days."
+    }
+    :reasons_differ(employer, reasons) => {
+      "{register.employer_name(employer)} reports {locale.list(reasons.map(it => it.name))} leave for the same days."
+    }
+    :leave_without_job(employer) => "{register.employer_name(employer)} reports leave, but no job."
+    :overbooked(total) => "Employers report {percent_text(total)} of full time between them."
+    :transfer_overlaps(fund) => "The transfer from {fund} covers days that have other service."
+  }
 }

@@ -42,6 +42,7 @@ type OpenForm = details | period(Period?) | split(Period)
 view Record(id: MemberId, member: Member) {
   var open_form: OpenForm? = none
   live ledger = ledger_to(member, store.rules, store.as_of)
+  live items = items_for(id, member, store.rules)
 
   <header>
     <Identity id={id} person={member.person} ledger={@ledger}/>
@@ -61,13 +62,18 @@ view Record(id: MemberId, member: Member) {
     <Figure total={@ledger.total} measure={:benefit} purpose="Decides how large it is"/>
     <NextMilestone member={member} counted={@ledger}/>
   </dl>
-  <ItemList items={items_for(id, member, store.rules)}/>
+  <ItemList items={@items}/>
   if member.periods.is_empty() {
     <p class="empty">
       "Nothing is on record yet. Add a period of work, or service transferred in."
     </p>
   } else {
-    <Timeline periods={member.periods} ledger={@ledger}/>
+    <Timeline
+      periods={member.periods}
+      ledger={@ledger}
+      open_findings={@items.filter(item => item.note is none).map(item => item.finding)}
+      on.open={@open_form = :period(value)}
+    />
     <section>
       <h2>"Milestones"</h2>
       <Outlook member={member} counted={@ledger}/>

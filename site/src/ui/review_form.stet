@@ -1,31 +1,14 @@
 // The form for dealing with one finding: choosing the report that's right, or explaining it.
-import locale
 import ../records/changes { Change }
-import ../records/register { Register }
 import ../records/worklist { Item, topic_of }
-import ../service/findings { Finding, settle }
+import ../service/findings { settle }
 import ../service/periods { Period }
 import ../store
 import ./effect { Effect }
-import ./explanations { source_name }
+import ./explanations { finding_text, source_name }
 import ./form_dialog { FormDialog }
 import ./geometry { source_of }
-import ./words { days_text, fact_text, percent_text, span_text }
-
-pub fn finding_text(finding: Finding, register: Register) -> Text {
-  match finding.concern {
-    :gap => "Nothing is on record for {days_text(finding.span.days())}."
-    :shares_differ(source, shares) => {
-      "{source_name(source, register)} reports {locale.list(shares.map(it => percent_text(it)))} for the same days."
-    }
-    :reasons_differ(employer, reasons) => {
-      "{register.employer_name(employer)} reports {locale.list(reasons.map(it => it.name))} leave for the same days."
-    }
-    :leave_without_job(employer) => "{register.employer_name(employer)} reports leave, but no job."
-    :overbooked(total) => "Employers report {percent_text(total)} of full time between them."
-    :transfer_overlaps(fund) => "The transfer from {fund} covers days that have other service."
-  }
-}
+import ./words { fact_text, span_text }
 
 pub view ReviewForm(item: Item, on.close) {
   var accepted: Period? = none

@@ -33,7 +33,10 @@
 .bar {
   position: absolute;
   inset-block: 0;
+  display: block;
   min-width: 3px;
+  cursor: pointer;
+  text-align: start;
   container-type: inline-size;
   border-radius: 4px;
   box-shadow: inset -1px 0 var(--card);
@@ -53,13 +56,16 @@
 @container (width < 2.4rem) { .bar span { display: none } }
 @container (width < 4rem) { .bar.is-leave span { display: none } }
 
+.flags .lane-name { color: var(--alarm) }
+.flag { position: absolute; inset-block: 0.5rem; min-width: 0.6rem; border-radius: 0.3rem; background: var(--alarm) }
+
 .credit { margin-top: 0.5rem }
 .credit .lane-name { display: grid; align-items: center }
 .credit .track { height: 6rem }
 
 .column { position: absolute; inset-block: 0; display: grid; grid-template: 1fr 1fr / 100%; gap: 4px; min-width: 2px; border-radius: 0 }
 button.column { align-items: stretch; cursor: pointer }
-button.column:hover .level { filter: brightness(1.15) }
+button.column:hover .level, .bar:hover { filter: brightness(1.15) }
 .band { display: flex; align-items: end }
 .level { width: 100%; background: var(--fill) }
 button.column .level { box-shadow: inset -1px 0 var(--card) }

@@ -1,16 +1,17 @@
 // A drawing of a member's history: what was reported above, and what it earns below.
 import icons { Icon }
 import ../service/days { Day }
+import ../service/findings { Finding }
 import ../service/ledger { Ledger }
 import ../service/periods { Fact, Period }
 import ../service/rules { Measure }
 import ../service/stretches { Stretch }
 import ../store
-import ./explanations { source_name, stretch_reasons, stretch_title }
+import ./explanations { finding_text, source_name, stretch_reasons, stretch_title }
 import ./geometry { Lane, Scale, lanes_of, scale_for }
 import ./words { credit_text, days_text, fact_text, percent_text, service_text, span_text }
 
-pub view Timeline(periods: [Period], ledger: Ledger) {
+pub view Timeline(periods: [Period], ledger: Ledger, open_findings: [Finding], on.open: Period) {
   // The choice is kept as a day, so that it stays in place when the stretches are cut anew.
   var chosen_day: Day? = none
   live scale = scale_for(periods, store.as_of)
@@ -23,7 +24,7 @@ pub view Timeline(periods: [Period], ledger: Ledger) {
   <div class="timeline">
     <div class="legend">
       <span class="hint">
-        "Choose a stretch in the lower bands to see why it earns what it does."
+        "Choose a bar to correct it, or a stretch of credit to have it explained."
       </span>
       <span class="key">"Work"</span>
       <span class="key is-leave">"Unpaid leave"</span>
@@ -42,7 +43,10 @@ pub view Timeline(periods: [Period], ledger: Ledger) {
           ></div>
         }
       </div>
-      for i, lane in lanes_of(periods) key i { <ReportLane lane={lane} scale={@scale}/> }
+      for i, lane in lanes_of(periods) key i {
+        <ReportLane lane={lane} scale={@scale} on.open={on.open(value)}/>
+      }
+      if not open_findings.is_empty() { <FindingLane findings={open_findings} scale={@scale}/> }
       <div class="lane credit">
         <div class="lane-name">
           for measure in Measure.all { <span class="amount {measure.name}">{measure.label}</span> }
@@ -78,7 +82,7 @@ pub view YearLines(scale: Scale) {
   }
 }
 
-view ReportLane(lane: Lane, scale: Scale) {
+view ReportLane(lane: Lane, scale: Scale, on.open: Period) {
   name = source_name(lane.source, store.register)
 
   <div class="lane">
@@ -87,19 +91,37 @@ view ReportLane(lane: Lane, scale: Scale) {
       for i, row in lane.rows key i {
         <div class="track">
           for j, period in row key j {
-            <div
-              class="bar"
+            <button
+              class="plain bar"
               class.is-leave={period.fact is :leave(_, _)}
               class.is-transfer={period.fact is :transfer(_, _)}
               class.is-open={period.span.is_open()}
               style.left="{scale.at(period.span.from)}%"
               style.width="{scale.width(period.span)}%"
               data-tip="{fact_text(period.fact)}, {span_text(period.span)}"
+              aria-label="{name}: {fact_text(period.fact)}, {span_text(period.span)}"
+              on.click={on.open(period)}
             >
               <span>{bar_label(period.fact)}</span>
-            </div>
+            </button>
           }
         </div>
+      }
+    </div>
+  </div>
+}
+
+view FindingLane(findings: [Finding], scale: Scale) {
+  <div class="lane flags">
+    <div class="lane-name">"To review"</div>
+    <div class="track">
+      for finding in findings key finding {
+        <div
+          class="flag"
+          style.left="{scale.at(finding.span.from)}%"
+          style.width="{scale.width(finding.span)}%"
+          data-tip={finding_text(finding, store.register)}
+        ></div>
       }
     </div>
   </div>

@@ -51,3 +51,10 @@ test "a stretch is explained when it's chosen" {
   expect tab.texts(css(".gain .amount")) == ["−365 d", "−219 d"]
   expect tab.texts(css(".gain small:last-child")) == ["making 0 y 0 d", "making 0 y 0 d"]
 }
+
+test "an open finding is marked over its days, and a bar opens its period" {
+  tab = open_history()
+  expect extents(tab, css(".flag")) == [(25.0, 50.0)]
+  tab.click(css(".bar", text: "60%"))
+  expect tab.value("Last day") == "2023-12-31"
+}

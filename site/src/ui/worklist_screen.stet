@@ -5,8 +5,9 @@ import widgets/tabs
 import ../records/register { Register }
 import ../records/worklist { Item, Topic, topic_of }
 import ../store
+import ./explanations { finding_text }
 import ./layout { Layout }
-import ./review_form { ReviewForm, finding_text }
+import ./review_form { ReviewForm }
 import ./words { span_text }
 
 type Shelf = open | explained
