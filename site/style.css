@@ -26,7 +26,7 @@
 h1 { font-size: 2rem; font-weight: 600 }
 h2 { font-family: var(--font-heading); font-size: 1.4rem; font-weight: 600 }
 
-main.flow { --gap: 1.75rem }
+main.flow > :is(.stats, .sample-notice) { margin-bottom: 1.75rem }
 
 .brand { font-family: var(--font-heading); font-size: 1.15rem; white-space: nowrap }
 
@@ -46,7 +46,7 @@ main.flow { --gap: 1.75rem }
 .person.large .avatar { width: 3.5rem; height: 3.5rem; font-size: 1.2rem }
 .person.large .row { --gap: 0.25rem 1rem }
 
-.figures { display: grid; grid-template-columns: repeat(auto-fit, minmax(15rem, 1fr)); gap: 1rem }
+.figures { display: grid; grid-template-columns: repeat(auto-fit, minmax(13rem, 1fr)); gap: 1rem }
 .figure {
   display: grid;
   align-content: start;
@@ -62,6 +62,7 @@ main.flow { --gap: 1.75rem }
 .figure .amount { font: 600 2.3rem/1.2 var(--font-heading); font-variant-numeric: lining-nums }
 
 .stretches td { vertical-align: top; padding-block: 0.6rem }
+.dates { white-space: nowrap }
 .why strong { font-weight: 600 }
 .earned.is-nothing .amount { color: var(--muted-foreground); font-weight: 400 }
 .amount.is-forfeited { color: var(--muted-foreground); text-decoration: line-through var(--alarm) 1px }
@@ -78,6 +79,7 @@ div.evidence { padding-left: 0.9rem; border-left: 2px solid var(--border) }
 
 .form-dialog { width: min(36rem, 100vw - 2rem) }
 .form-dialog form { max-width: none }
+.form-dialog p { margin: 0 }
 .pair { display: grid; grid-template-columns: repeat(auto-fit, minmax(11rem, 1fr)); align-items: start; gap: 1rem }
 
 .effect { display: grid; grid-template-columns: 1fr 1fr; gap: 1rem; padding: 0.6rem 0.9rem; border-radius: var(--radius); background: var(--muted) }
@@ -95,3 +97,30 @@ div.evidence { padding-left: 0.9rem; border-left: 2px solid var(--border) }
 .sample-notice span { flex: 1 1 18rem }
 .drop-zone.empty { padding-block: 1.5rem }
 .preview ul { margin: 0.25rem 0 0 }
+
+/* The top bar gives up its words before it runs out of room. */
+@media (width < 72rem) {
+  .brand span, .counted-to span { position: absolute; width: 1px; overflow: hidden; clip-path: inset(50%) }
+}
+
+@media (width < 62rem) {
+  .tools .wide-only { display: none }
+}
+
+@media (40rem <= width < 62rem) {
+  .shell > header nav svg { display: none }
+  .stats { grid-template-columns: repeat(4, 1fr) }
+
+  /* The figures matter more than the drawing, so its column goes before any of them is cut off. */
+  .members:has(td:nth-child(3) .strip) :is(th, td):nth-child(3) { display: none }
+}
+
+@media screen and (width < 40rem) {
+  h1 { font-size: 1.6rem }
+  .figures { grid-template-columns: 1fr 1fr; gap: 0.6rem }
+  .figure { padding: 0.75rem }
+  .figure.next { grid-column: 1 / -1 }
+  .figure .amount { font-size: 1.55rem }
+  .stretches td { padding-block: 0.15rem }
+  .stretches td.wrap { flex-basis: 100% }
+}

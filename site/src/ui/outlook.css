@@ -25,3 +25,8 @@ polyline.past.benefit { stroke-width: 4.5px }
 .what-if small { color: var(--muted-foreground) }
 
 @media (width < 56rem) { .outlook { grid-template-columns: 100%; gap: 1rem } }
+
+@media (width < 28rem) {
+  .milestones li { display: grid; grid-template-columns: auto 1fr; row-gap: 0.25rem }
+  .when { grid-column: 2; margin-left: 0; text-align: start }
+}

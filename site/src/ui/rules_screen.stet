@@ -105,7 +105,7 @@ view LeaveRules(edit rules: Draft<Rules>) {
             placeholder="No limit"
             value={edit @rules.leave[i].limit}
           />
-          "days"
+          <span>"days"</span>
         </span>
       </div>
     }
@@ -163,7 +163,7 @@ view Milestones(edit rules: Draft<Rules>) {
             inputmode="numeric"
             value={edit @rules.milestones[i].years}
           />
-          "years"
+          <span>"years"</span>
         </span>
         <select
           aria-label="Service for milestone {i + 1}"
@@ -206,7 +206,7 @@ view WorklistRules(edit rules: Draft<Rules>) {
 view NumberField(label: Str, unit: Str, hint: Str = "", ...input) {
   <label>
     {label}
-    <span class="input"><input aria-label={label} inputmode="numeric" .../>{unit}</span>
+    <span class="input"><input aria-label={label} inputmode="numeric" .../><span>{unit}</span></span>
     if hint != "" { <small>{hint}</small> }
   </label>
 }

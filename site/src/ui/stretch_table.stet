@@ -32,7 +32,7 @@ pub view StretchTable(ledger: Ledger) {
     data_table.column("dates", "Dates", has_data: false),
     data_table.column(
       "title",
-      "What it is, and why it earns this",
+      "What it is, and why",
       sortable: false,
       cell_class: "wrap",
     ),

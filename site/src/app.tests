@@ -1,0 +1,75 @@
+// Tests of the page as a whole. Each screen's own are beside it, in ui/.
+import json
+import test_tabs { css, open_tab }
+import ./pages { open_sample, open_with, register_with, totals }
+import ./records/register { Person }
+import ./service/fixtures { transfer, work }
+
+with test_tabs
+
+const screens: List<Text> = ["/", "/members/HC-1042", "/worklist", "/employers", "/rules"]
+
+test "every screen fits a phone and a tablet" {
+  set_time_limit(120s)
+  tab = open_sample("/")
+  for width in [360, 780, 1000] {
+    tab.resize(width, 800)
+    for address in screens {
+      tab.visit(address)
+      tab.type("Counted to", "2026-12-31")
+      expect not tab.overflows_horizontally(css("html"))
+    }
+  }
+}
+
+test "an unknown address leads back to the members" {
+  tab = open_tab("/nowhere")
+  tab.click("See all members")
+  expect tab.address() == "/"
+}
+
+test "random clicks and typing break nothing" {
+  set_time_limit(5m)
+  for address in screens {
+    tab = open_tab(address)
+    tab.run_random_steps(40)
+    tab.close()
+  }
+}
+
+test "the earliest and latest dates can be drawn, counted to either end" {
+  periods = [transfer("Old", 0, "1900-01-01", "1900-01-01"), work(1, 100, "2199-12-31", "")]
+  for register in [register_with(periods), register_with(periods[1..])] {
+    tab = open_with(register, "/members/M-1")
+    for date in ["1900-01-01", "2199-12-31"] {
+      tab.type("Counted to", date)
+      tab.click("Try different hours")
+      expect tab.count(css(".past")) == 2 and tab.count(css(".milestones li")) == 3
+    }
+
+    expect totals(tab) == ["0 y 1 d", "0 y 1 d"]
+    tab.close()
+  }
+}
+
+test "Undo doesn't erase a change from another tab that hasn't been heard of yet" {
+  var register = register_with([work(1, 100, "2026-01-01", "")])
+  tab = open_with(register, "/members/M-1")
+  tab.click("Remove Work at 100%, Jan 1, 2026 onward")
+  register.add_member("M-2", Person { name: "Bo" })
+  tab.store(:local, "register", json.encode(register), is_heard: false)
+  tab.click("Undo last change")
+  expect tab.stored(:local, "register") == json.encode(register)
+}
+
+test "changes that couldn't be saved are still in a backup" {
+  tab = open_with(register_with([]), "/employers")
+  tab.set_storage_full(true)
+  tab.click("Remove Library")
+  tab.click("Rename School")
+  tab.type("Name", "College")
+  tab.click("Save employer")
+  tab.click("Files")
+  tab.click("Download a backup")
+  expect tab.downloads()[0].text().contains(`"employers":[[2,"College"]]`)
+}
