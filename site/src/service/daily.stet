@@ -1,6 +1,6 @@
 // What one day earns, given all that the record says about it.
 import ./periods { EmployerId, Fact, Reason, Share }
-import ./rules { Counts, Measure, Rules, full_day }
+import ./rules { Counts, Measure, Overlap, Rules, full_day }
 
 pub type Source = employer(EmployerId) | fund(Text)
 
@@ -55,29 +55,31 @@ pub fn Part.benefit_share(self) -> Share {
 // Where reports from one source disagree, the least generous counts until that's settled. So a
 // report that's sent twice earns nothing more, and nor does leave from a job that isn't on record.
 pub fn parts_of(facts: [Fact], spent: [Reason], rules: Rules) -> List<Part> {
-  var parts = List<Part>()
-  for (source, share) in lowest_shares(facts) {
-    parts.push(match source {
-      :fund(_) => Part { source, share, leave: none, counts: rules.transfers }
-      :employer(id) => {
-        leave =
-          reasons_for_leave(facts, id).min_by(reason => Int(leave_counts(reason, spent, rules)))
-        counts = leave.map(reason => leave_counts(reason, spent, rules)) else Counts.both
-        Part { source, share, leave, counts }
-      }
-    })
-  }
-
-  parts
+  lowest_shares(facts).map(((source, share)) => part_of(source, share, facts, spent, rules))
 }
 
+fn part_of(source: Source, share: Share, facts: [Fact], spent: [Reason], rules: Rules) -> Part {
+  :employer(id) = source else return Part { source, share, leave: none, counts: rules.transfers }
+  leave = reasons_for_leave(facts, id).min_by(reason => Int(leave_counts(reason, spent, rules)))
+  counts = leave.map(reason => leave_counts(reason, spent, rules)) else Counts.both
+  Part { source, share, leave, counts }
+}
+
+// Each source that reports service is listed once, with the lowest share that it reports.
 fn lowest_shares(facts: [Fact]) -> List<(Source, Share)> {
+  claim result.size <= facts.size
+  claim every listed in result { facts.any(fact => report_in(fact) == listed) }
+  claim every fact in facts { is_covered(fact, result) }
   claim every later in 0..result.size {
     every earlier in 0..later { result[earlier].0 != result[later].0 }
   }
 
   var lowest = List<(Source, Share)>()
-  for fact in facts {
+  for at, fact in facts {
+    invariant lowest.size <= at
+    invariant every listed in lowest { facts.any(it => report_in(it) == listed) }
+    invariant every seen in facts[..at] { is_covered(seen, lowest) }
+
     (source, share) = report_in(fact) else continue
     if lowest.find_where(known => known.0 == source) is some(index) {
       lowest[index].1 = min(lowest[index].1, share)
@@ -87,6 +89,11 @@ fn lowest_shares(facts: [Fact]) -> List<(Source, Share)> {
   }
 
   lowest
+}
+
+spec fn is_covered(fact: Fact, lowest: [(Source, Share)]) -> Bool {
+  (source, share) = report_in(fact) else return true
+  any listed in lowest { listed.0 == source and listed.1 <= share }
 }
 
 // Returns who reports service, and at what share. Leave isn't service, so it has neither.
@@ -104,4 +111,16 @@ pub fn reasons_for_leave(facts: [Fact], employer: EmployerId) -> List<Reason> {
 
 fn leave_counts(reason: Reason, spent: [Reason], rules: Rules) -> Counts {
   if spent.has(reason) { :nothing } else { rules.for_leave(reason).counts }
+}
+
+// One job by itself earns just its share of the benefit, and at least that much eligibility.
+pub proof fn one_job_earns_its_share(employer: EmployerId, share: Share, rules: Rules) {
+  spec rate = rate_of([:work(employer, share)], [], rules)
+  claim rate.benefit == share
+  claim rate.eligibility == if share >= rules.whole_day_percent * 100 { full_day } else { share }
+}
+
+// How overlapping jobs count toward the benefit has no bearing on a day's eligibility.
+pub proof fn overlap_leaves_eligibility_alone(parts: [Part], rules: Rules, overlap: Overlap) {
+  claim combine(parts, Rules { ..rules, overlap }).eligibility == combine(parts, rules).eligibility
 }

@@ -30,6 +30,7 @@ pub type Ledger {
   claim 0 <= @total.benefit <= @total.eligibility <= (@end - @start) * full_day
   // Each total is the sum of its own column, since the last break that forfeited anything.
   claim @kept_from <= @stretches.size and (@kept_from == 0 or @stretches[@kept_from - 1].forfeits())
+  claim every stretch in @stretches[@kept_from..] { not stretch.forfeits() }
   claim @total.eligibility == @stretches[@kept_from..].sum(stretch => stretch.earned().eligibility)
   claim @total.benefit == @stretches[@kept_from..].sum(stretch => stretch.earned().benefit)
 

@@ -206,7 +206,9 @@ view WorklistRules(edit rules: Draft<Rules>) {
 view NumberField(label: Str, unit: Str, hint: Str = "", ...input) {
   <label>
     {label}
-    <span class="input"><input aria-label={label} inputmode="numeric" .../><span>{unit}</span></span>
+    <span class="input">
+      <input aria-label={label} inputmode="numeric" .../><span>{unit}</span>
+    </span>
     if hint != "" { <small>{hint}</small> }
   </label>
 }

@@ -30,12 +30,7 @@ pub view StretchTable(ledger: Ledger) {
   live rows = rows_of(ledger, store.register)
   live columns = [
     data_table.column("dates", "Dates", has_data: false),
-    data_table.column(
-      "title",
-      "What it is, and why",
-      sortable: false,
-      cell_class: "wrap",
-    ),
+    data_table.column("title", "What it is, and why", sortable: false, cell_class: "wrap"),
     data_table.column("eligibility", "Eligibility days", sortable: false),
     data_table.column("benefit", "Benefit days", sortable: false),
   ]
