@@ -43,20 +43,28 @@ pub fn stretch_reasons(stretch: Stretch, register: Register) -> Text {
     :gap => "It's too long to be bridged, so it earns nothing. It's too short to be a break, so earlier service is kept."
     :away => "Nothing is on record for these days. It becomes a break if it lasts {days_text(rules.break_days)}."
     :service_break(outcome) => {
-      "A gap of {days_text(rules.break_days)} or more is a break. {outcome_reason(outcome, stretch.before)}"
+      "A gap of {days_text(rules.break_days)} or more is a break. {outcome_reason(outcome, stretch.before, rules)}"
     }
     :on_record => recorded_reasons(stretch, register).join(" ")
   }
 }
 
-fn outcome_reason(outcome: Outcome, before: Credit) -> Text {
+fn outcome_reason(outcome: Outcome, before: Credit, rules: Rules) -> Text {
   if before.eligibility == 0 { return "There was no earlier service to lose." }
   earlier = "the earlier {service_text(before.eligibility)} of eligibility"
   match outcome {
     :vested => "The member was vested, so earlier service is kept."
     :kept_by_rule => "This fund keeps earlier service over any break."
     :longer_than_break => "It's shorter than {earlier}, so earlier service is kept."
-    :forfeited => "The member wasn't vested, so it forfeits {earlier} and {service_text(before.benefit)} of benefit service."
+    :forfeited => {
+      parity = if rules.forfeiture is :parity {
+        " and was away at least as long as they had served"
+      } else {
+        ""
+      }
+
+      "The member wasn't vested{parity}, so it forfeits {earlier} and {service_text(before.benefit)} of benefit service."
+    }
   }
 }
 

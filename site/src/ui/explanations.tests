@@ -56,7 +56,7 @@ test "leave and transfers" {
 
 test "a break says what became of earlier service" {
   expect told([work(1, 50, "2001-01-01", "2001-12-31")])[1].ends_with(
-    "so it forfeits the earlier 1 y 0 d of eligibility and 0 y 182 d of benefit service."
+    "away at least as long as they had served, so it forfeits the earlier 1 y 0 d of eligibility and 0 y 182 d of benefit service."
   )
   expect told([work(1, 50, "2001-01-01", "2003-12-31")])[1]
     .ends_with("It's shorter than the earlier 3 y 0 d of eligibility, so earlier service is kept.")

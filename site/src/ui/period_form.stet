@@ -28,6 +28,11 @@ pub view PeriodForm(id: MemberId, periods: [Period], was: Period?, on.close) {
     </div>
     <ReportFields report={edit @report}/>
     if @proposed is some(period) {
+      if all_but(periods, was).any(other => are_same_job(other, period)) {
+        <p class="alert warning">
+          "This employer already reports work on some of these days, and only the lowest report counts. For two posts with one employer, enter their total as one period."
+        </p>
+      }
       <Effect before={periods} after={all_but(periods, was) + [period]}/>
     }
   </FormDialog>
@@ -35,6 +40,13 @@ pub view PeriodForm(id: MemberId, periods: [Period], was: Period?, on.close) {
 
 fn period_if_valid(report: Report, id: MemberId) -> Period? {
   report.period(store.register, id) catch _ { none }
+}
+
+fn are_same_job(a: Period, b: Period) -> Bool {
+  a.fact is :work(employer, _)
+    and b.fact is :work(other, _)
+    and employer == other
+    and a.span.overlaps(b.span)
 }
 
 fn all_but(periods: [Period], period: Period?) -> List<Period> {

@@ -64,6 +64,16 @@ test "a mistake is explained, and what was typed stays" {
   expect totals(tab) == ["2 y 0 d", "2 y 0 d"] and tab.is_disabled("Undo last change")
 }
 
+test "a second report of the same job gets a warning" {
+  tab = open_ada()
+  tab.click("Add period")
+  tab.type("First day", "2026-01-01")
+  tab.type("Employer", "School")
+  expect tab.count(css("dialog .warning")) == 0
+  tab.type("Employer", "Library")
+  expect tab.has_text(css("dialog .warning"), "only the lowest report counts")
+}
+
 test "a correction replaces the period" {
   tab = open_ada()
   tab.click("Correct {job}")
