@@ -20,6 +20,7 @@ test "each stretch has its days and credit, and they add up to the totals" {
     == ["8,796 days to Dec 31, 2026", "7,048.35 days to Dec 31, 2026"]
   expect totals(tab) == ["24 y 36 d", "19 y 113 d"]
   expect tab.texts(css(".dates span"))[2] == "Mar 1, 2009 – Feb 28, 2010"
+  expect tab.texts(css(".earned small"))[..2] == ["at 100%", "at 75%"]
   expect tab.is_visible("Vested")
 }
 

@@ -53,3 +53,17 @@ test "the next morning, Today counts one more day" {
   tab.click("Today")
   expect day(tab.value("Counted to")) == day(yesterday) + 1
 }
+
+test "a row has its findings, and its history in miniature" {
+  periods = [
+    work(1, 100, "2023-01-01", "2023-09-30"), work(1, 100, "2024-01-01", "2025-09-30"),
+    work(1, 100, "2026-01-01", ""),
+  ]
+  tab = open_with(register_with(periods), "/")
+  expect tab.texts(css(".members .badge")) == ["2"] and tab.texts(css(".stats dd"))[3] == "2"
+
+  // The strip is four years wide, and each stretch is a whole number of quarters.
+  whole = tab.bounding_box(css(".strip")).width
+  expect tab.bounding_boxes(css(".strip .column")).map(box => (box.width * 16.0 / whole).round())
+    == [3.0, 1.0, 7.0, 1.0, 4.0]
+}

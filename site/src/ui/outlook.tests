@@ -40,3 +40,22 @@ test "a forfeiture takes the line back to nothing" {
   expect tab.attribute(css(".past.eligibility"), "points")
     == "0.00,100.00 25.05,79.95 25.05,100.00 75.02,100.00"
 }
+
+test "part of a day that's still to serve is shown as a day" {
+  // Half time from 2 January 2025 is 364.5 days, which is 10,585.5 short of 30 years.
+  tab = open_with(register_with([work(1, 50, "2025-01-02", "")]), "/members/M-1")
+  expect tab.texts(css(".when small"))[2] == "at age 104, 29 y 1 d to go"
+}
+
+test "each milestone's dot is at its date and its years" {
+  tab = open_with(register_with([work(1, 50, "2017-01-01", "")]), "/members/M-1")
+  chart = tab.bounding_box(css(".growth"))
+
+  // The chart is 60 years wide and 65 tall.
+  places = tab.bounding_boxes(css(".dot")).map(dot => {
+    (x, y) = (dot.x + dot.width / 2.0 - chart.x, chart.y + chart.height - dot.y - dot.height / 2.0)
+    ((x * 60.0 / chart.width).round(), (y * 65.0 / chart.height).round())
+  })
+
+  expect places == [(5.0, 5.0), (20.0, 20.0), (60.0, 30.0)]
+}
