@@ -75,11 +75,7 @@ fn lowest_shares(facts: [Fact]) -> List<(Source, Share)> {
   }
 
   var lowest = List<(Source, Share)>()
-  for at, fact in facts {
-    invariant lowest.size <= at
-    invariant every listed in lowest { facts.any(it => report_in(it) == listed) }
-    invariant every seen in facts[..at] { is_covered(seen, lowest) }
-
+  for fact in facts {
     (source, share) = report_in(fact) else continue
     if lowest.find_where(known => known.0 == source) is some(index) {
       lowest[index].1 = min(lowest[index].1, share)

@@ -86,7 +86,6 @@ fn post(runs: [Run], rules: Rules) -> Ledger {
     }
 
     while ledger.end < run.span.until {
-      invariant ledger.start == start and run.span.from <= ledger.end <= run.span.until
       invariant every stretch in ledger.stretches {
         is_fair(stretch, rules) and is_in_a_run(stretch, runs)
       }

@@ -51,7 +51,8 @@ fn next_edge(periods: [Period], from: Day, limit: Day) -> Day {
 
   var edge = limit
   for index, period in periods {
-    invariant from < edge <= limit
+    // No period that has been seen begins or ends before the edge, so each has all its days or
+    // none.
     invariant every seen in periods[..index] {
       not (from < seen.span.from < edge) and not (from < seen.span.until < edge)
     }

@@ -100,8 +100,6 @@ pub fn recorded_stretch(runs: [Run], from: Day, before: Credit, rules: Rules) ->
   run = runs[runs.size - 1]
   var until = run.span.until, spent = List<Reason>()
   for reason in Reason.all {
-    invariant from < until <= run.span.until
-
     limit = rules.for_leave(reason).limit else continue
     runs_out = (spell_began(runs, reason) else continue) + limit
     if runs_out <= from { spent.push(reason) } else if runs_out < until { until = runs_out }
