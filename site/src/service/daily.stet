@@ -55,6 +55,8 @@ pub fn Part.benefit_share(self) -> Share {
 // Where reports from one source disagree, the least generous counts until that's settled. So a
 // report that's sent twice earns nothing more, and nor does leave from a job that isn't on record.
 pub fn parts_of(facts: [Fact], spent: [Reason], rules: Rules) -> List<Part> {
+  claim result.map(part => (part.source, part.share)) == lowest_shares(facts)
+
   lowest_shares(facts).map(((source, share)) => part_of(source, share, facts, spent, rules))
 }
 
