@@ -1,5 +1,6 @@
-import test_tabs { css }
+import test_tabs { BrowserTab, css }
 import ../pages { open_sample, open_with, register_with, totals }
+import ../records/register { Register }
 import ../service/fixtures { work }
 
 with test_tabs
@@ -53,4 +54,41 @@ test "choosing a report takes the disputed days out of the other" {
   expect tab.texts(css(".periods td:first-child"))
     == ["Jan 1, 2025 – Jun 30, 2025", "Jul 1, 2025 – Jul 10, 2025", "Jul 11, 2025 onward"]
   expect totals(tab) == ["2 y 0 d", "1 y 361 d"] and tab.count(css(".findings li")) == 0
+}
+
+const job_goes_on = "A-1,Ann,work,Library,2019-01-01,,100,"
+const job_ends = "A-1,Ann,work,Library,2019-01-01,2022-06-30,100,"
+
+fn import_return(tab: BrowserTab, rows: [Str]) {
+  text = "number,name,kind,employer,first_day,last_day,percent,reason\n{rows.join("\n")}\n"
+  tab.click(css("nav a", showing: "Members"))
+  tab.click("Import a return")
+  tab.add_file("return.csv", "text/csv", text.bytes)
+  tab.drop_files(css(".drop-zone"), ["return.csv"])
+  tab.click("Import periods")
+}
+
+fn open_record(tab: BrowserTab) {
+  tab.click(css("nav a", showing: "Members"))
+  tab.click("Ann")
+}
+
+// Eligibility and benefit service, in days.
+fn exact_totals(tab: BrowserTab) -> List<Text> {
+  tab.texts(css(".figure.eligibility .exact, .figure.benefit .exact")).map(it => it.cut(' ').0)
+}
+
+test "a job that's reported as ending and as going on is asked about, in either order" {
+  (first, second) = each((job_goes_on, job_ends), (job_ends, job_goes_on))
+  tab = open_with(Register(), "/")
+  import_return(tab, [first])
+  import_return(tab, [second])
+  open_record(tab)
+  expect exact_totals(tab) == ["2,922", "2,922"]
+
+  tab.click(css("nav a", showing: "Worklist"))
+  expect tab.texts(css(".finding span"))
+    == ["Library reports this job as ending on Jun 30, 2022, and as still going on."]
+  expect tab.texts(css(".finding small")) == ["Jul 1, 2022 onward"]
+  expect tab.texts(css(".worklist .badge")) == ["Conflicting reports"]
 }
