@@ -126,6 +126,20 @@ pub fn settle(periods: [Period], finding: Finding, accepted: Fact) -> List<Perio
   })
 }
 
+// No job or leave runs on for ever, past a last day that its employer gave, without being asked
+// about.
+pub proof fn no_end_is_overlooked(periods: [Period], ended: Period, open: Period, rules: Rules) {
+  require periods.has(ended) and periods.has(open)
+  require ended.fact == open.fact and ended.fact is not :transfer(_, _)
+  require open.span.is_open() and open.span.has(ended.span.until)
+  require not periods.any(next => next.fact == ended.fact and next.span.from == ended.span.until)
+  claim any finding in findings_of(periods, rules) {
+    finding.concern.involves(ended.fact)
+      and finding.span.is_open()
+      and finding.span.from >= ended.span.until
+  }
+}
+
 // Splitting a period neither raises a finding nor hides one.
 pub proof fn splitting_finds_the_same(periods: [Period], index: Size, day: Day, rules: Rules) {
   require index < periods.size and periods[index].can_split_at(day)
