@@ -46,6 +46,7 @@ The brief is silent on these, so a fund should check that it agrees.
 - A transfer that counts gives whole days of eligibility. Its percentage is what it bought toward the benefit.
 - A short gap is bridged only once the member is back. A break forfeits service as soon as it's long enough, whether or not they come back.
 - The worklist covers the whole record, whatever day is counted to. A note changes no credit, and its finding comes back if it grows or its figures change.
+- The worklist asks when one of an employer's reports ends, with none like it taking over the next day, while another like it goes on with no last day. Alike means work at the same percent, or leave for the same reason. Only the latest such end is asked about, and a different last day brings it back after a note. **Reports at different percents, or that both have a last day, don't raise this finding.**
 - A projection looks 60 years ahead, and assumes that periods with no last day go on.
 - An import is taken whole or not at all. It leaves out rows that are already on record, and refuses a known number with another name.
 - Undo goes back 30 steps, and is forgotten at a reload or when another tab makes a change. A browser has room for about 5 MB, and may clear it, so download backups.

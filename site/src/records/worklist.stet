@@ -15,7 +15,7 @@ pub table Topic | label: Str {
 pub fn topic_of(concern: Concern) -> Topic {
   match concern {
     :gap => :gap
-    :shares_differ(_, _) | :reasons_differ(_, _) => :conflict
+    :shares_differ(_, _) | :reasons_differ(_, _) | :ends_differ(_, _) => :conflict
     :leave_without_job(_) => :stray_leave
     :overbooked(_) => :overbooked
     :transfer_overlaps(_) => :overlap

@@ -2,6 +2,7 @@
 import json { Json }
 import ./daily { Source, parts_of, reasons_for_leave, report_in }
 import ./days { Day, Span, end_of_time }
+import ./endings { disputed_end }
 import ./periods { EmployerId, Fact, Period, Reason, Share, split }
 import ./rules { Name, Rules }
 import ./runs { Run, cut, cut_is_unique }
@@ -13,6 +14,7 @@ pub type Concern =
   | leave_without_job(employer: EmployerId)
   | overbooked(total: Int)
   | transfer_overlaps(fund: Text)
+  | ends_differ(fact: Fact, last_day: Day)
 
 pub data Finding { concern: Concern, span: Span }
 
@@ -27,7 +29,23 @@ pub fn Note.explains(self, finding: Finding) -> Bool {
 
 // Returns what is odd about the whole record, past and future, in the order that it begins.
 pub fn findings_of(periods: [Period], rules: Rules) -> List<Finding> {
-  findings_in(cut(periods, end_of_time), rules)
+  runs = cut(periods, end_of_time)
+  (ends_in(runs) + findings_in(runs, rules)).sorted_by(finding => finding.span.from)
+}
+
+// The last run has whatever goes on with no last day.
+fn ends_in(runs: [Run]) -> List<Finding> {
+  var findings = List<Finding>()
+  for fact in Set.of(runs.last()?.facts else []) {
+    if fact is :transfer(_, _) { continue }
+    from = disputed_end(runs, fact) else continue
+    findings.push(Finding {
+      concern: :ends_differ(fact, from - 1),
+      span: Span { from, until: end_of_time },
+    })
+  }
+
+  findings
 }
 
 fn findings_in(runs: [Run], rules: Rules) -> List<Finding> {
@@ -106,12 +124,20 @@ pub fn Concern.involves(self, fact: Fact) -> Bool {
       fact is :leave(from, _) and from == employer
     :overbooked(_) => fact is :work(_, _)
     :transfer_overlaps(_) => fact is not :leave(_, _)
+    :ends_differ(disputed, _) => fact == disputed
   }
 }
 
 // Returns the reports behind a finding.
 pub fn Finding.evidence(self, periods: [Period]) -> List<Period> {
-  periods.filter(period => period.span.overlaps(@span) and @concern.involves(period.fact))
+  // The report that gives a last day is over just before the finding begins.
+  days = if @concern is :ends_differ(_, last_day) {
+    Span { from: last_day, until: end_of_time }
+  } else {
+    @span
+  }
+
+  periods.filter(period => period.span.overlaps(days) and @concern.involves(period.fact))
 }
 
 // Whether it's one source contradicting itself, so that the clerk can choose between its reports.

@@ -6,7 +6,8 @@ import ../service/findings { Finding }
 import ../service/periods { Fact, Reason, full_time }
 import ../service/rules { Rules }
 import ../service/stretches { Credit, Outcome, Stretch }
-import ./words { days_text, percent_text, service_text }
+import ./geometry { source_of }
+import ./words { day_text, days_text, percent_text, service_text }
 
 pub fn source_name(source: Source, register: Register) -> Text {
   match source {
@@ -164,5 +165,9 @@ pub fn finding_text(finding: Finding, register: Register) -> Text {
     :leave_without_job(employer) => "{register.employer_name(employer)} reports leave, but no job."
     :overbooked(total) => "Employers report {percent_text(total)} of full time between them."
     :transfer_overlaps(fund) => "The transfer from {fund} covers days that have other service."
+    :ends_differ(fact, last_day) => {
+      what = if fact is :leave(_, _) { "leave" } else { "job" }
+      "{source_name(source_of(fact), register)} reports this {what} as ending on {day_text(last_day)}, and as still going on."
+    }
   }
 }

@@ -92,3 +92,24 @@ test "a job that's reported as ending and as going on is asked about, in either 
   expect tab.texts(css(".finding small")) == ["Jul 1, 2022 onward"]
   expect tab.texts(css(".worklist .badge")) == ["Conflicting reports"]
 }
+
+test "only the latest end is asked about, and another last day undoes its note" {
+  tab = open_with(Register(), "/")
+  import_return(tab, [
+    job_goes_on,
+    "A-1,Ann,work,Library,2023-01-01,2023-12-31,100,",
+    "A-1,Ann,work,Library,2024-01-01,2024-12-31,100,",
+  ])
+  open_record(tab)
+  expect tab.texts(css(".is-open .finding small")) == ["Jan 1, 2025 onward"]
+  tab.click("Review Jan 1, 2025 onward")
+  expect tab.texts(css(".evidence small")) == ["Jan 1, 2019 onward", "Jan 1, 2024 – Dec 31, 2024"]
+  tab.type("Explanation", "A yearly return")
+  tab.click("Save note")
+  expect tab.count(css(".findings .is-open")) == 0 and exact_totals(tab) == ["2,922", "2,922"]
+
+  import_return(tab, ["A-1,Ann,work,Library,2025-01-01,2025-09-30,100,"])
+  open_record(tab)
+  expect tab.texts(css(".is-open .finding small")) == ["Oct 1, 2025 onward"]
+  expect tab.count(css(".findings li")) == 1
+}
