@@ -2,7 +2,7 @@
 import json { Json }
 import unicode
 import ../service/days { Day }
-import ../service/findings { Finding, Note, findings_of, settle }
+import ../service/findings { Finding, Note, accept_last_day, findings_of, settle }
 import ../service/periods { EmployerId, Fact, Period, split }
 import ../service/rules { Name, Rules, usual_rules }
 import ./refusals { Refusal }
@@ -129,6 +129,12 @@ pub fn Register.settle(edit self, id: MemberId, finding: Finding, accepted: Peri
   }
 
   @set_periods(id, settle(periods, finding, accepted.fact))
+}
+
+pub fn Register.accept_last_day(edit self, id: MemberId, finding: Finding) {
+  periods = @member(id).periods
+  if not findings_of(periods, @rules).has(finding) { fail Refusal.outdated }
+  @set_periods(id, accept_last_day(periods, finding))
 }
 
 // Replaces any note that explains the finding. With no text, it goes back on the worklist.

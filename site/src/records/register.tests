@@ -53,3 +53,11 @@ test "saved text is read back, unless it names an unknown employer" {
   expect json.try_decode<Register>(text) == small_register()
   expect json.try_decode<Register>(text.replace(`"work":[1,`, `"work":[7,`)) is none
 }
+
+test "a last day can't be accepted once a later one has been reported" {
+  var register = small_register()
+  register.add_period("M-1", work(1, 100, "2001-01-01", "2001-12-31"))
+  seen = findings_of(register.member("M-1").periods, register.rules)[0]
+  register.add_period("M-1", work(1, 100, "2002-01-01", "2002-12-31"))
+  expect register.accept_last_day("M-1", seen) fails Refusal.outdated
+}

@@ -1,8 +1,8 @@
 // The rule for a disputed end, against a slow model that pieces split reports together again.
-import ./days { Span, end_of_time }
-import ./findings { Finding, findings_of }
+import ./findings { Finding, accept_last_day, findings_of }
 import ./fixtures { day, leave, span, work }
-import ./periods { Period }
+import ./ledger { ledger_of }
+import ./periods { facts_on, split }
 import ./rules { usual_rules }
 
 // A few days and a few facts, so that like reports often meet and overlap.
@@ -13,7 +13,8 @@ type Subject = job | same_job | fewer_hours | other_job | parental | medical
 data Sketch { subject: Subject, start: Start, length: Length? }
 
 fn history(sketches: [Sketch]) -> List<Period> {
-  sketches.map(sketch => {
+  List.filled_by(sketches.size, index => {
+    sketch = sketches[index]
     fact: Fact = match sketch.subject {
       :job | :same_job => :work(1, 10_000)
       :fewer_hours => :work(1, 6000)
@@ -23,8 +24,21 @@ fn history(sketches: [Sketch]) -> List<Period> {
     }
 
     until = sketch.length.map(days => sketch.start + days) else end_of_time
-    Period { span: Span { from: sketch.start, until }, fact }
+    Period { span: Span { from: sketch.start, until }, fact, reference: "Return {index}" }
   })
+}
+
+// Each cut chooses one of the periods that can be split after its day.
+fn split_up(periods: [Period], cuts: [(u8, Start)]) -> List<Period> {
+  var parts = periods.list()
+  for (choice, start) in cuts {
+    whole = parts.filter(it => it.can_split_at(start + 1))
+    if whole.is_empty() { continue }
+    parts =
+      split(parts, parts.find(whole[Int(choice) % whole.size]) else panic("it's there"), start + 1)
+  }
+
+  parts
 }
 
 // Joins each report to a like one that takes over from it on the next day.
@@ -91,4 +105,94 @@ test "one report can't take over from two, since that's just how a split record 
   ends = work(1, 100, "2019-01-01", "2022-06-30")
   expect ends_found([ends, ends, work(1, 100, "2022-07-01", "")]).map(it => it.span)
     == [span("2022-07-01", "")]
+}
+
+test "accepting ends the reports that ran on, and no others, however they've been split" (
+  sketches: List<Sketch>,
+  cuts: List<(u8, Start)>,
+) {
+  periods = history(sketches)
+  parts = split_up(periods, cuts)
+  expect ends_found(parts) == ends_found(periods)
+
+  for finding in ends_found(periods) {
+    from = finding.span.from
+    accepted = accept_last_day(parts, finding)
+    expected = joined(periods).flat_map(it => {
+      has_run_on = finding.concern.involves(it.fact) and it.span.has(from)
+      if has_run_on {
+        [Period { ..it, span: Span { from: it.span.from, until: from } }]
+      } else {
+        [it]
+      }
+    })
+
+    for day in 0..10 { expect facts_on(accepted, day) == facts_on(expected, day) }
+    expect ends_found(accepted) == ends_found(periods).filter(it => it != finding)
+
+    // A rehire keeps its own report, even if it begins on the day of a split.
+    for rehire in periods.filter(it => it.span.from > from) {
+      if periods.any(it => it.fact == rehire.fact and it.span.until == rehire.span.from) {
+        continue
+      }
+
+      expect accepted.filter(it => it.reference == rehire.reference)
+        == parts.filter(it => it.reference == rehire.reference)
+    }
+  }
+}
+
+// Accepts the record's one disputed last day.
+fn once_accepted(periods: [Period]) -> List<Period> {
+  [finding] = ends_found(periods) else panic("there should be just one")
+  accept_last_day(periods, finding)
+}
+
+// Eligibility and benefit service, in days.
+fn totals_to(last: Str, periods: [Period]) -> (F64, F64) {
+  total = ledger_of(periods, usual_rules(), day(last) + 1).total
+  (F64(total.eligibility) / 10_000.0, F64(total.benefit) / 10_000.0)
+}
+
+test "a leaver's service stops on the last day, whether or not the open report was split" {
+  whole = [work(1, 100, "2019-01-01", ""), work(1, 100, "2019-01-01", "2022-06-30")]
+  parts = split(split(whole, 0, day("2022-07-01")), 1, day("2024-01-01"))
+  expect findings_of(parts, usual_rules()) == findings_of(whole, usual_rules())
+  for periods in [whole.list(), parts] {
+    expect totals_to("2026-12-31", periods) == (2922.0, 2922.0)
+    accepted = once_accepted(periods)
+    expect findings_of(accepted, usual_rules()).is_empty()
+    expect totals_to("2026-12-31", accepted) == (0.0, 0.0)
+    expect totals_to("2022-12-31", accepted) == (1277.0, 1277.0)
+  }
+}
+
+test "accepting the end of the old hours also settles their conflict with the new ones" {
+  periods = [
+    work(1, 60, "2019-01-01", ""),
+    work(1, 60, "2019-01-01", "2021-12-31"),
+    work(1, 100, "2022-01-01", ""),
+  ]
+  onward = span("2022-01-01", "")
+  expect findings_of(periods, usual_rules()) == [
+    Finding { concern: :ends_differ(:work(1, 6000), day("2021-12-31")), span: onward },
+    Finding { concern: :shares_differ(:employer(1), [6000, 10_000]), span: onward },
+  ]
+  expect totals_to("2026-12-31", periods).1 == 1753.2
+  expect findings_of(once_accepted(periods), usual_rules()).is_empty()
+  expect totals_to("2026-12-31", once_accepted(periods)) == (2922.0, 2483.6)
+}
+
+test "a rehire stays, even if the first report was split on the day that it began" {
+  rehire = Period { ..work(1, 100, "2024-01-01", ""), reference: "Rehired" }
+  ends = work(1, 100, "2019-01-01", "2022-06-30")
+  whole = [rehire, work(1, 100, "2019-01-01", ""), ends]
+  for periods in [whole.list(), split(whole, 1, day("2024-01-01"))] {
+    expect ends_found(periods).map(it => it.span) == [span("2022-07-01", "")]
+    accepted = once_accepted(periods)
+    expect accepted == [rehire, ends, ends]
+    expect totals_to("2026-12-31", accepted) == (2373.0, 2373.0)
+    expect findings_of(accepted, usual_rules()).map(it => (it.concern, it.span.days()))
+      == [(:gap, 549)]
+  }
 }

@@ -2,7 +2,7 @@
 import json { Json }
 import ./daily { Source, parts_of, reasons_for_leave, report_in }
 import ./days { Day, Span, end_of_time }
-import ./endings { disputed_end }
+import ./endings { disputed_end, end_reports }
 import ./periods { EmployerId, Fact, Period, Reason, Share, split }
 import ./rules { Name, Rules }
 import ./runs { Run, cut, cut_is_unique }
@@ -150,6 +150,12 @@ pub fn settle(periods: [Period], finding: Finding, accepted: Fact) -> List<Perio
     is_overruled = finding.concern.involves(period.fact) and period.fact != accepted
     if is_overruled { period.without(finding.span) } else { [period] }
   })
+}
+
+// Settles a finding about a last day in favor of that day. No other finding has one to accept.
+pub fn accept_last_day(periods: [Period], finding: Finding) -> List<Period> {
+  :ends_differ(fact, _) = finding.concern else return periods
+  end_reports(periods, fact, finding.span.from)
 }
 
 // No job or leave runs on for ever, past a last day that its employer gave, without being asked

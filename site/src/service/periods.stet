@@ -47,6 +47,8 @@ fn Fact.order(self) -> (Int, Int, Text, Int) {
   }
 }
 
+pub fn Period.reports(self, fact: Fact, day: Int) -> Bool { @fact == fact and @span.has(day) }
+
 pub fn Period.can_split_at(self, day: Int) -> Bool { @span.from < day < @span.until }
 
 // Cuts the period at `index` in two. The second part begins on `day`.
