@@ -24,6 +24,7 @@ pub type Change =
   | split_period(id: MemberId, period: Period, date: time.Date?)
   | remove_period(id: MemberId, period: Period)
   | settle(id: MemberId, finding: Finding, accepted: Period)
+  | accept_last_day(id: MemberId, finding: Finding)
   | explain(id: MemberId, finding: Finding, note: Text)
   | reopen(id: MemberId, finding: Finding)
 
@@ -51,6 +52,7 @@ fn carry_out(edit register: Register, change: Change) {
       register.split_period(id, period, day_in_range(date else fail Refusal.split_outside))
     :remove_period(id, period) => register.replace_period(id, period, [])
     :settle(id, finding, accepted) => register.settle(id, finding, accepted)
+    :accept_last_day(id, finding) => register.accept_last_day(id, finding)
     :explain(id, finding, note) =>
       register.explain(id, finding, name_from(note) catch _ { fail Refusal.no_note })
     :reopen(id, finding) => register.explain(id, finding, none)
@@ -79,6 +81,7 @@ pub fn Change.news(self) -> Text {
     :split_period(_, _, _) => "Period split"
     :remove_period(_, _) => "Period removed"
     :settle(_, _, _) => "Reports settled"
+    :accept_last_day(_, _) => "Last day accepted"
     :explain(_, _, _) => "Note saved"
     :reopen(_, _) => "Put back on the worklist"
   }

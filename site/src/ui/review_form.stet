@@ -1,29 +1,31 @@
-// The form for dealing with one finding: choosing the report that's right, or explaining it.
+// The form for dealing with one finding: choosing the report or the last day that's right, or explaining it.
 import ../records/changes { Change }
 import ../records/worklist { Item, topic_of }
-import ../service/findings { settle }
+import ../service/findings { accept_last_day, settle }
 import ../service/periods { Period }
 import ../store
 import ./effect { Effect }
 import ./explanations { finding_text, source_name }
 import ./form_dialog { FormDialog }
 import ./geometry { source_of }
-import ./words { fact_text, span_text }
+import ./words { day_text, fact_text, span_text }
+
+type Answer = note | report(Period) | last_day
 
 pub view ReviewForm(item: Item, on.close) {
-  var accepted: Period? = none
+  var answer = Answer.note
   var note: Text = item.note else ""
   live periods = store.register.members.get(item.id)?.periods else []
   live is_a_choice = item.finding.concern.is_a_choice()
-  live change: Change = if @accepted is some(period) {
-    :settle(item.id, item.finding, period)
-  } else {
-    :explain(item.id, item.finding, @note)
+  live change: Change = match @answer {
+    :note => :explain(item.id, item.finding, @note)
+    :report(period) => :settle(item.id, item.finding, period)
+    :last_day => :accept_last_day(item.id, item.finding)
   }
 
   <FormDialog
     title="{topic_of(item.finding.concern).label}: {store.register.members.get(item.id)?.person.name else item.id}"
-    accept={if @accepted is none { "Save note" } else { "Settle" }}
+    accept={if @answer is :note { "Save note" } else { "Settle" }}
     change={@change}
     on.close={on.close()}
   >
@@ -35,34 +37,28 @@ pub view ReviewForm(item: Item, on.close) {
       <fieldset class="evidence">
         <legend>"Which is right for these days?"</legend>
         for i, period in item.finding.evidence(@periods) key i {
-          <label>
-            <input
-              type="radio"
-              name="answer"
-              checked={@accepted == period}
-              on.change={@accepted = period}
-            />
-            <Evidence period={period}/>
-          </label>
+          <Choice answer={:report(period)} chosen={edit @answer}><Evidence period={period}/></Choice>
         }
-        <label>
-          <input
-            type="radio"
-            name="answer"
-            checked={@accepted is none}
-            on.change={@accepted = none}
-          />
-          "Leave them as they are, with a note"
-        </label>
+        <Choice answer={:note} chosen={edit @answer}>"Leave them as they are, with a note"</Choice>
       </fieldset>
     } else if item.finding.concern is not :gap {
       <div class="evidence">
         for i, period in item.finding.evidence(@periods) key i { <Evidence period={period}/> }
       </div>
     }
-    if @accepted is some(period) {
+    if item.finding.concern is :ends_differ(_, last_day) {
+      <fieldset class="evidence">
+        <legend>"Did it end on {day_text(last_day)}?"</legend>
+        <Choice answer={:last_day} chosen={edit @answer}>"Accept the last day"</Choice>
+        <Choice answer={:note} chosen={edit @answer}>"Leave them as they are, with a note"</Choice>
+      </fieldset>
+    }
+    if @answer is :report(period) {
       <p class="muted">"These days will be taken out of the reports that disagree with it."</p>
       <Effect before={@periods} after={settle(@periods, item.finding, period.fact)}/>
+    } else if @answer is :last_day {
+      <p class="muted">"The reports that ran on past that day will end on it. One that began later, as for a rehire, stays."</p>
+      <Effect before={@periods} after={accept_last_day(@periods, item.finding)}/>
     } else {
       <label>
         "Explanation"
@@ -73,6 +69,13 @@ pub view ReviewForm(item: Item, on.close) {
       </label>
     }
   </FormDialog>
+}
+
+view Choice(answer: Answer, edit chosen: Answer, children: view()) {
+  <label>
+    <input type="radio" name="answer" checked={@chosen == answer} on.change={@chosen = answer}/>
+    children()
+  </label>
 }
 
 view Evidence(period: Period) {

@@ -1,3 +1,4 @@
+import json
 import test_tabs { BrowserTab, css }
 import ../pages { open_sample, open_with, register_with, totals }
 import ../records/register { Register }
@@ -112,4 +113,74 @@ test "only the latest end is asked about, and another last day undoes its note" 
   open_record(tab)
   expect tab.texts(css(".is-open .finding small")) == ["Oct 1, 2025 onward"]
   expect tab.count(css(".findings li")) == 1
+}
+
+test "accepting a leaver's last day is previewed, stops their service, and can be undone" {
+  (first, second) = each((job_goes_on, job_ends), (job_ends, job_goes_on))
+  tab = open_with(Register(), "/")
+  import_return(tab, [first])
+  import_return(tab, [second])
+  open_record(tab)
+  tab.click("Review Jul 1, 2022 onward")
+  expect tab.texts(css(".evidence small")).sorted()
+    == ["Jan 1, 2019 onward", "Jan 1, 2019 – Jun 30, 2022"]
+  expect tab.texts(css("legend")) == ["Did it end on Jun 30, 2022?"]
+  tab.click("Accept the last day")
+  expect tab.texts(css(".changed")) == ["0 y 0 d (−2,922 d)", "0 y 0 d (−2,922 d)"]
+  expect exact_totals(tab) == ["2,922", "2,922"] and tab.is_visible("Working")
+  expect tab.texts(css(".person .badge")) == ["Vested"]
+
+  tab.click("Settle")
+  expect exact_totals(tab) == ["0", "0"] and tab.is_visible("Not working")
+  expect tab.count(css(".person .badge, .findings li, nav .badge")) == 0
+  expect tab.texts(css(".periods td:first-child"))
+    == ["Jan 1, 2019 – Jun 30, 2022", "Jan 1, 2019 – Jun 30, 2022"]
+  expect tab.texts(css(".story small"))
+    == ["Stretch 2 of 2 · Jul 1, 2022 – Dec 31, 2026 · 1,645 days"]
+  tab.type("Counted to", "2022-12-31")
+  expect exact_totals(tab) == ["1,277", "1,277"]
+
+  tab.type("Counted to", "2026-12-31")
+  tab.click("Undo last change")
+  expect exact_totals(tab) == ["2,922", "2,922"]
+  expect tab.texts(css(".is-open .finding small")) == ["Jul 1, 2022 onward"]
+}
+
+test "accepting the last day of a leave puts the member back at work" {
+  tab = open_with(Register(), "/")
+  import_return(tab, [job_goes_on, "A-1,Ann,leave,Library,2023-03-01,,,parental"])
+  import_return(tab, ["A-1,Ann,leave,Library,2023-03-01,2023-08-31,,parental"])
+  open_record(tab)
+  expect tab.texts(css(".finding span"))
+    == ["Library reports this leave as ending on Aug 31, 2023, and as still going on."]
+  expect exact_totals(tab) == ["1,885", "1,520"] and tab.is_visible("On leave")
+
+  tab.click("Review Sep 1, 2023 onward")
+  expect tab.texts(css(".evidence small")) == ["Mar 1, 2023 onward", "Mar 1, 2023 – Aug 31, 2023"]
+  tab.click("Accept the last day")
+  tab.click("Settle")
+  expect exact_totals(tab) == ["2,922", "2,738"] and tab.is_visible("Working")
+}
+
+test "a last day that another tab has overtaken is refused, and changes nothing" {
+  periods = [work(1, 100, "2019-01-01", ""), work(1, 100, "2019-01-01", "2022-06-30")]
+  tab = open_with(register_with(periods), "/worklist")
+  tab.click("Review Ada, Jul 1, 2022 onward")
+  tab.click("Accept the last day")
+
+  newer = json.encode(register_with(periods + [work(1, 100, "2022-07-01", "2023-12-31")]))
+  tab.store(:local, "register", newer, is_heard: each(true, false))
+  tab.click("Settle")
+  expect tab.is_visible("That has been changed since you opened it. Close this and look again.")
+  expect tab.stored(:local, "register") == newer
+}
+
+test "the latest last day that can be entered is asked about, and its note is saved" {
+  periods = [work(1, 100, "2019-01-01", ""), work(1, 100, "2199-12-31", "2199-12-31")]
+  tab = open_with(register_with(periods), "/members/M-1")
+  tab.click("Review Jan 1, 2200 onward")
+  tab.type("Explanation", "A placeholder")
+  tab.click("Save note")
+  tab.reload()
+  expect tab.texts(css(".findings q")) == ["A placeholder"]
 }
