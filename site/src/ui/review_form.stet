@@ -1,4 +1,5 @@
-// The form for dealing with one finding: choosing the report or the last day that's right, or explaining it.
+// The form for dealing with one finding: choosing the report or the last day that's right, or
+// explaining it.
 import ../records/changes { Change }
 import ../records/worklist { Item, topic_of }
 import ../service/findings { accept_last_day, settle }
@@ -37,7 +38,9 @@ pub view ReviewForm(item: Item, on.close) {
       <fieldset class="evidence">
         <legend>"Which is right for these days?"</legend>
         for i, period in item.finding.evidence(@periods) key i {
-          <Choice answer={:report(period)} chosen={edit @answer}><Evidence period={period}/></Choice>
+          <Choice answer={:report(period)} chosen={edit @answer}>
+            <Evidence period={period}/>
+          </Choice>
         }
         <Choice answer={:note} chosen={edit @answer}>"Leave them as they are, with a note"</Choice>
       </fieldset>
@@ -57,7 +60,9 @@ pub view ReviewForm(item: Item, on.close) {
       <p class="muted">"These days will be taken out of the reports that disagree with it."</p>
       <Effect before={@periods} after={settle(@periods, item.finding, period.fact)}/>
     } else if @answer is :last_day {
-      <p class="muted">"The reports that ran on past that day will end on it. One that began later, as for a rehire, stays."</p>
+      <p class="muted">
+        "The reports that ran on past that day will end on it. One that began later, as for a rehire, stays."
+      </p>
       <Effect before={@periods} after={accept_last_day(@periods, item.finding)}/>
     } else {
       <label>
