@@ -139,6 +139,9 @@ pub fn Register.accept_last_day(edit self, id: MemberId, finding: Finding) {
 
 // Replaces any note that explains the finding. With no text, it goes back on the worklist.
 pub fn Register.explain(edit self, id: MemberId, finding: Finding, text: Name?) {
+  // A note changes nobody's periods, and so no credit.
+  claim every other, was in old @members { @members.get(other)?.periods == was.periods }
+
   var member = @member(id)
   member.notes.retain(note => not note.explains(finding))
   if text is some(words) { member.notes.push(Note { finding, text: words }) }

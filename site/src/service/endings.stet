@@ -3,15 +3,53 @@
 //
 // A split ends one report and begins another on the next day. So what matters is how many like
 // reports each day has, and never where one of them happens to stop.
-import ./days { Day, Span, end_of_time }
-import ./periods { Fact, Period }
-import ./runs { Run }
+import ./days { Day, Span, dawn, end_of_time }
+import ./periods { Fact, Period, facts_on, same_facts }
+import ./runs { Run, is_cut }
+
+pub spec fn count_on(periods: [Period], fact: Fact, day: Int) -> Int {
+  periods.count(period => period.reports(fact, day))
+}
+
+// Fewer reports go on into `from` than there were the day before, but some go on for ever.
+pub spec fn is_disputed(periods: [Period], fact: Fact, from: Int) -> Bool {
+  dawn < from < end_of_time
+    and count_on(periods, fact, from - 1) > count_on(periods, fact, from) > 0
+    and none_ends(periods, fact, from)
+}
+
+// From this day on, no report ends without another taking over.
+spec fn none_ends(periods: [Period], fact: Fact, from: Int) -> Bool {
+  every day in from..end_of_time {
+    every later in day..end_of_time {
+      count_on(periods, fact, day) <= count_on(periods, fact, later)
+    }
+  }
+}
 
 // Returns the day after the latest end that no like report takes over from, unless the others have
 // all ended by then too.
 pub fn disputed_end(runs: [Run], fact: Fact) -> Day? {
+  claim every periods: List<Period> {
+    if is_cut(runs, periods, end_of_time) {
+      every day: Day { (result == day) == is_disputed(periods, fact, day) }
+    }
+  }
+
   for index in reverse 1..runs.size {
+    invariant every periods: List<Period> {
+      if is_cut(runs, periods, end_of_time) { none_ends(periods, fact, runs[index - 1].span.from) }
+    }
+
     reports = runs[index].facts.count(it => it == fact)
+    prove every periods: List<Period> {
+      if is_cut(runs, periods, end_of_time) {
+        count_on(periods, fact, runs[index].span.from) == reports
+          and count_on(periods, fact, runs[index].span.from - 1)
+            == runs[index - 1].facts.count(it => it == fact)
+      }
+    }
+
     if reports == 0 { return none }
     if runs[index - 1].facts.count(it => it == fact) > reports { return runs[index].span.from }
   }
@@ -22,26 +60,183 @@ pub fn disputed_end(runs: [Run], fact: Fact) -> Day? {
 // Ends each report of `fact` that runs on into `from`, along with those that take over from it. One
 // that only began later stays.
 pub fn end_reports(periods: [Period], fact: Fact, from: Day) -> List<Period> {
+  claim keeps_the_rest(periods, result, fact, from)
+  claim if is_disputed(periods, fact, from) {
+    every day in from..end_of_time {
+      count_on(result, fact, day) == count_on(periods, fact, day) - count_on(periods, fact, from)
+    }
+  }
+
   var rest = periods.list()
-  for _ in 0..periods.count(period => period.reports(fact, from)) {
+  for ended in 0..periods.count(period => period.reports(fact, from)) {
+    invariant keeps_the_rest(periods, rest, fact, from)
+    invariant if is_disputed(periods, fact, from) {
+      every day in from..end_of_time {
+        count_on(rest, fact, day) == count_on(periods, fact, day) - ended
+      }
+    }
+
     end_one_report(edit rest, fact, from)
   }
 
   rest
 }
 
+// No day before `from` has changed, and nor has any other job or leave.
+pub spec fn keeps_the_rest(before: [Period], after: [Period], fact: Fact, from: Day) -> Bool {
+  after.filter(it => it.fact != fact) == before.filter(it => it.fact != fact)
+    and every day in dawn..from { facts_on(after, day) == facts_on(before, day) }
+}
+
 // Takes one report's worth out of every day from `from` on, following it across any splits.
 fn end_one_report(edit periods: List<Period>, fact: Fact, from: Day) {
+  spec goes_on = every later in from..end_of_time { count_on(old periods, fact, later) > 0 }
+  claim keeps_the_rest(old periods, periods, fact, from)
+  claim if goes_on {
+    every later in from..end_of_time {
+      count_on(periods, fact, later) == count_on(old periods, fact, later) - 1
+    }
+  }
+
   var day = from, reference = ""
   while day < end_of_time {
+    invariant from <= day and keeps_the_rest(old periods, periods, fact, from)
+    invariant every later in from..end_of_time {
+      count_on(periods, fact, later) == count_on(old periods, fact, later) - Int(later < day)
+    }
+
     // A rehire may begin on the day of a split, but only the split's parts share a reference.
     part = periods
         .filter(period => period.reports(fact, day))
         .max_by(period => (period.span.from, period.reference == reference))
       else return
-    index = periods.find(part) else panic("it's one of the periods")
-    periods =
-      periods[..index] + part.without(Span { from: day, until: end_of_time }) + periods[index + 1..]
+    periods = stopped(periods, periods.find(part) else panic("it's one of the periods"), day)
     (day, reference) = (part.span.until, part.reference)
+  }
+}
+
+// Takes `from` and all later days out of the period at `index`.
+fn stopped(periods: [Period], index: Size, from: Day) -> List<Period> {
+  require index < periods.size and periods[index].span.has(from)
+  spec fact = periods[index].fact
+  claim keeps_the_rest(periods, result, fact, from)
+  claim every day in from..end_of_time {
+    count_on(result, fact, day)
+      == count_on(periods, fact, day) - Int(day < periods[index].span.until)
+  }
+
+  whole = periods[index]
+  rest = whole.without(Span { from, until: end_of_time })
+  prove rest
+    == if whole.span.from < from {
+      [Period { ..whole, span: Span { from: whole.span.from, until: from } }]
+    } else {
+      []
+    }
+
+  prove periods == periods[..index] + [whole] + periods[index + 1..]
+  prove every day in dawn..from {
+    rest.filter(period => period.span.has(day)).map(period => period.fact)
+      == [whole].filter(period => period.span.has(day)).map(period => period.fact)
+  }
+
+  prove every day in from..end_of_time { count_on(rest, fact, day) == 0 }
+  periods[..index] + rest + periods[index + 1..]
+}
+
+// The rest of this file is only for the prover.
+
+pub proof fn facts_are_counted(periods: [Period], fact: Fact, day: Int) {
+  about count_on
+  claim facts_on(periods, day).count(it => it == fact) == count_on(periods, fact, day)
+
+  unsorted = periods.filter(period => period.span.has(day)).map(period => period.fact)
+  prove unsorted.count(it => it == fact) == count_on(periods, fact, day) by {
+    unsorted_count(periods, fact, day)
+  }
+
+  permutation_filter(facts_on(periods, day), unsorted, it => it == fact)
+}
+
+proof fn unsorted_count(periods: [Period], fact: Fact, day: Int) {
+  claim periods
+      .filter(period => period.span.has(day))
+      .map(period => period.fact)
+      .count(it => it == fact)
+    == count_on(periods, fact, day)
+
+  if periods.size > 0 { unsorted_count(periods[..periods.size - 1], fact, day) }
+}
+
+// If a report ends while a like one is open, then that end or a later one is disputed.
+pub proof fn last_end_is_disputed(periods: [Period], ended: Period, open: Period) {
+  spec until = ended.span.until
+
+  require periods.has(ended) and periods.has(open)
+  require open.span.is_open() and open.reports(ended.fact, until)
+  require not periods.any(next => next.fact == ended.fact and next.span.from == until)
+
+  claim any from in until..end_of_time { is_disputed(periods, ended.fact, from) }
+
+  falls_where_one_ends(periods, ended.fact, until)
+  prove every day in until..end_of_time { count_on(periods, ended.fact, day) > 0 }
+  search_back(periods, ended.fact, until, end_of_time - 1)
+}
+
+proof fn falls_where_one_ends(periods: [Period], fact: Fact, day: Day) {
+  require every period in periods { period.fact != fact or period.span.from != day }
+  claim count_on(periods, fact, day - 1)
+    == count_on(periods, fact, day) + periods.count(it => it.fact == fact and it.span.until == day)
+
+  if periods.size > 0 { falls_where_one_ends(periods[..periods.size - 1], fact, day) }
+}
+
+proof fn search_back(periods: [Period], fact: Fact, first: Int, day: Int) {
+  require dawn < first <= day < end_of_time and none_ends(periods, fact, day)
+  require count_on(periods, fact, first - 1) > count_on(periods, fact, first)
+  require every later in first..end_of_time { count_on(periods, fact, later) > 0 }
+  claim any from in first..end_of_time { is_disputed(periods, fact, from) }
+  decreases day - first
+
+  if count_on(periods, fact, day - 1) > count_on(periods, fact, day) {
+    prove is_disputed(periods, fact, day)
+  } else {
+    search_back(periods, fact, first, day - 1)
+  }
+}
+
+// Two records that agree about every day still do, once the same last day is accepted in both.
+pub proof fn ends_the_same(x: [Period], y: [Period], fact: Fact, from: Day, day: Int) {
+  require every other: Int { facts_on(x, other) == facts_on(y, other) }
+  require is_disputed(y, fact, from)
+  claim facts_on(end_reports(x, fact, from), day) == facts_on(end_reports(y, fact, from), day)
+
+  (a, b) = (end_reports(x, fact, from), end_reports(y, fact, from))
+  prove every other: Fact {
+    every when: Int { count_on(x, other, when) == count_on(y, other, when) }
+  }
+
+  prove is_disputed(x, fact, from)
+  prove every other: Fact { count_on(a, other, day) == count_on(b, other, day) } by {
+    others_are_kept(a, fact, other, day)
+    others_are_kept(b, fact, other, day)
+    others_are_kept(x, fact, other, day)
+    others_are_kept(y, fact, other, day)
+  }
+
+  prove every other: Fact {
+    facts_on(a, day).count(it => it == other) == facts_on(b, day).count(it => it == other)
+  }
+
+  same_facts(a, b, day)
+}
+
+proof fn others_are_kept(periods: [Period], fact: Fact, other: Fact, day: Int) {
+  claim if other != fact {
+    count_on(periods.filter(it => it.fact != fact), other, day) == count_on(periods, other, day)
+  }
+
+  if periods.size > 0 {
+    others_are_kept(periods[..periods.size - 1], fact, other, day)
   }
 }

@@ -1,9 +1,13 @@
 // What the worklist asks about: gaps in a record, and reports that can't both be right.
 import json { Json }
 import ./daily { Source, parts_of, reasons_for_leave, report_in }
-import ./days { Day, Span, end_of_time }
-import ./endings { disputed_end, end_reports }
-import ./periods { EmployerId, Fact, Period, Reason, Share, split }
+import ./days { Day, Span, dawn, end_of_time }
+import ./endings {
+  disputed_end, end_reports, ends_the_same, keeps_the_rest, facts_are_counted, is_disputed,
+  last_end_is_disputed,
+}
+import ./ledger { ledger_of }
+import ./periods { EmployerId, Fact, Period, Reason, Share, facts_on, split }
 import ./rules { Name, Rules }
 import ./runs { Run, cut, cut_is_unique }
 
@@ -35,20 +39,32 @@ pub fn findings_of(periods: [Period], rules: Rules) -> List<Finding> {
 
 // The last run has whatever goes on with no last day.
 fn ends_in(runs: [Run]) -> List<Finding> {
+  claim every fact in runs.last()?.facts else [] {
+    if fact is not :transfer(_, _) and disputed_end(runs, fact) is some(from) {
+      result.has(end_finding(fact, from))
+    }
+  }
+
+  claim every finding in result {
+    finding.concern is :ends_differ(fact, _) and disputed_end(runs, fact) == finding.span.from
+  }
+
   var findings = List<Finding>()
   for fact in Set.of(runs.last()?.facts else []) {
     if fact is :transfer(_, _) { continue }
-    from = disputed_end(runs, fact) else continue
-    findings.push(Finding {
-      concern: :ends_differ(fact, from - 1),
-      span: Span { from, until: end_of_time },
-    })
+    findings.push(end_finding(fact, disputed_end(runs, fact) else continue))
   }
 
   findings
 }
 
+fn end_finding(fact: Fact, from: Day) -> Finding {
+  Finding { concern: :ends_differ(fact, from - 1), span: Span { from, until: end_of_time } }
+}
+
 fn findings_in(runs: [Run], rules: Rules) -> List<Finding> {
+  claim every finding in result { finding.concern is not :ends_differ(_, _) }
+
   var findings = List<Finding>()
   for index, run in runs {
     if is_long_gap(runs, index, rules) { findings.push(Finding { concern: :gap, span: run.span }) }
@@ -78,6 +94,8 @@ fn add_or_extend(edit findings: List<Finding>, concern: Concern, span: Span) {
 }
 
 fn contradictions(facts: [Fact], rules: Rules) -> List<Concern> {
+  claim every concern in result { concern is not :ends_differ(_, _) }
+
   parts = parts_of(facts, [], rules)
   var concerns = List<Concern>()
   for part in parts {
@@ -154,6 +172,10 @@ pub fn settle(periods: [Period], finding: Finding, accepted: Fact) -> List<Perio
 
 // Settles a finding about a last day in favor of that day. No other finding has one to accept.
 pub fn accept_last_day(periods: [Period], finding: Finding) -> List<Period> {
+  claim if finding.concern is :ends_differ(fact, _) {
+    keeps_the_rest(periods, result, fact, finding.span.from)
+  }
+
   :ends_differ(fact, _) = finding.concern else return periods
   end_reports(periods, fact, finding.span.from)
 }
@@ -170,6 +192,27 @@ pub proof fn no_end_is_overlooked(periods: [Period], ended: Period, open: Period
       and finding.span.is_open()
       and finding.span.from >= ended.span.until
   }
+
+  last_end_is_disputed(periods, ended, open)
+  prove every from: Day {
+    if is_disputed(periods, ended.fact, from) {
+      findings_of(periods, rules).has(end_finding(ended.fact, from))
+    }
+  } by {
+    just_disputed_ends_are_found(periods, ended.fact, from, rules)
+  }
+}
+
+// The worklist has every disputed end, and no other.
+pub proof fn just_disputed_ends_are_found(periods: [Period], fact: Fact, from: Day, rules: Rules) {
+  require fact is not :transfer(_, _) and from > dawn and from < end_of_time
+  claim findings_of(periods, rules).has(end_finding(fact, from)) == is_disputed(periods, fact, from)
+
+  runs = cut(periods, end_of_time)
+  prove (disputed_end(runs, fact) == from) == is_disputed(periods, fact, from)
+  facts_are_counted(periods, fact, end_of_time - 1)
+  prove if is_disputed(periods, fact, from) { runs[runs.size - 1].facts.has(fact) }
+  prove ends_in(runs).has(end_finding(fact, from)) == is_disputed(periods, fact, from)
 }
 
 // Splitting a period neither raises a finding nor hides one.
@@ -178,4 +221,31 @@ pub proof fn splitting_finds_the_same(periods: [Period], index: Size, day: Day, 
   claim findings_of(split(periods, index, day), rules) == findings_of(periods, rules)
 
   cut_is_unique(split(periods, index, day), periods, end_of_time)
+}
+
+// Nor does it change any total or stretch once a last day has been accepted.
+pub proof fn splitting_accepts_the_same(
+  periods: [Period],
+  index: Size,
+  day: Day,
+  finding: Finding,
+  rules: Rules,
+  until: Day,
+) {
+  require index < periods.size and periods[index].can_split_at(day)
+  require findings_of(periods, rules).has(finding) and finding.concern is :ends_differ(_, _)
+  claim ledger_of(accept_last_day(split(periods, index, day), finding), rules, until)
+    == ledger_of(accept_last_day(periods, finding), rules, until)
+
+  if finding.concern is :ends_differ(fact, _) {
+    (parts, from) = (split(periods, index, day), finding.span.from)
+    prove ends_in(cut(periods, end_of_time)).has(finding)
+    prove is_disputed(periods, fact, from)
+    (a, b) = (end_reports(parts, fact, from), end_reports(periods, fact, from))
+    prove every other: Int { facts_on(a, other) == facts_on(b, other) } by {
+      ends_the_same(parts, periods, fact, from, other)
+    }
+
+    cut_is_unique(a, b, until)
+  }
 }

@@ -47,6 +47,23 @@ fn Fact.order(self) -> (Int, Int, Text, Int) {
   }
 }
 
+// A day's facts are sorted, so they only depend on how often each is reported.
+pub proof fn same_facts(a: [Period], b: [Period], day: Int) {
+  require every fact: Fact {
+    facts_on(a, day).count(it => it == fact) == facts_on(b, day).count(it => it == fact)
+  }
+
+  claim facts_on(a, day) == facts_on(b, day)
+
+  (x, y) = (facts_on(a, day), facts_on(b, day))
+  prove every fact: Fact { x.count_of(fact) == y.count_of(fact) } by {
+    prove x.count_of(fact) == x.count(it => it == fact)
+    prove y.count_of(fact) == y.count(it => it == fact)
+  }
+
+  permutation_sorted(x, y, (first, second) => first.order() < second.order())
+}
+
 pub fn Period.reports(self, fact: Fact, day: Int) -> Bool { @fact == fact and @span.has(day) }
 
 pub fn Period.can_split_at(self, day: Int) -> Bool { @span.from < day < @span.until }
