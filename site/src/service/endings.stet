@@ -7,6 +7,7 @@ import ./days { Day, Span, dawn, end_of_time }
 import ./periods { Fact, Period, facts_on, same_facts }
 import ./runs { Run, is_cut }
 
+// How many like reports the day has.
 pub spec fn count_on(periods: [Period], fact: Fact, day: Int) -> Int {
   periods.count(period => period.reports(fact, day))
 }
@@ -69,7 +70,6 @@ pub fn end_reports(periods: [Period], fact: Fact, from: Day) -> List<Period> {
 
   var rest = periods.list()
   for ended in 0..periods.count(period => period.reports(fact, from)) {
-    invariant keeps_the_rest(periods, rest, fact, from)
     invariant if is_disputed(periods, fact, from) {
       every day in from..end_of_time {
         count_on(rest, fact, day) == count_on(periods, fact, day) - ended
@@ -151,21 +151,8 @@ pub proof fn facts_are_counted(periods: [Period], fact: Fact, day: Int) {
   claim facts_on(periods, day).count(it => it == fact) == count_on(periods, fact, day)
 
   unsorted = periods.filter(period => period.span.has(day)).map(period => period.fact)
-  prove unsorted.count(it => it == fact) == count_on(periods, fact, day) by {
-    unsorted_count(periods, fact, day)
-  }
-
+  prove unsorted.count(it => it == fact) == count_on(periods, fact, day)
   permutation_filter(facts_on(periods, day), unsorted, it => it == fact)
-}
-
-proof fn unsorted_count(periods: [Period], fact: Fact, day: Int) {
-  claim periods
-      .filter(period => period.span.has(day))
-      .map(period => period.fact)
-      .count(it => it == fact)
-    == count_on(periods, fact, day)
-
-  if periods.size > 0 { unsorted_count(periods[..periods.size - 1], fact, day) }
 }
 
 // If a report ends while a like one is open, then that end or a later one is disputed.
@@ -178,19 +165,10 @@ pub proof fn last_end_is_disputed(periods: [Period], ended: Period, open: Period
 
   claim any from in until..end_of_time { is_disputed(periods, ended.fact, from) }
 
-  falls_where_one_ends(periods, ended.fact, until)
-  prove every day in until..end_of_time { count_on(periods, ended.fact, day) > 0 }
   search_back(periods, ended.fact, until, end_of_time - 1)
 }
 
-proof fn falls_where_one_ends(periods: [Period], fact: Fact, day: Day) {
-  require every period in periods { period.fact != fact or period.span.from != day }
-  claim count_on(periods, fact, day - 1)
-    == count_on(periods, fact, day) + periods.count(it => it.fact == fact and it.span.until == day)
-
-  if periods.size > 0 { falls_where_one_ends(periods[..periods.size - 1], fact, day) }
-}
-
+// Going back from `day`, the first fall in the count is the disputed end.
 proof fn search_back(periods: [Period], fact: Fact, first: Int, day: Int) {
   require dawn < first <= day < end_of_time and none_ends(periods, fact, day)
   require count_on(periods, fact, first - 1) > count_on(periods, fact, first)
@@ -198,11 +176,7 @@ proof fn search_back(periods: [Period], fact: Fact, first: Int, day: Int) {
   claim any from in first..end_of_time { is_disputed(periods, fact, from) }
   decreases day - first
 
-  if count_on(periods, fact, day - 1) > count_on(periods, fact, day) {
-    prove is_disputed(periods, fact, day)
-  } else {
-    search_back(periods, fact, first, day - 1)
-  }
+  if not is_disputed(periods, fact, day) { search_back(periods, fact, first, day - 1) }
 }
 
 // Two records that agree about every day still do, once the same last day is accepted in both.
@@ -216,16 +190,11 @@ pub proof fn ends_the_same(x: [Period], y: [Period], fact: Fact, from: Day, day:
     every when: Int { count_on(x, other, when) == count_on(y, other, when) }
   }
 
-  prove is_disputed(x, fact, from)
   prove every other: Fact { count_on(a, other, day) == count_on(b, other, day) } by {
     others_are_kept(a, fact, other, day)
     others_are_kept(b, fact, other, day)
     others_are_kept(x, fact, other, day)
     others_are_kept(y, fact, other, day)
-  }
-
-  prove every other: Fact {
-    facts_on(a, day).count(it => it == other) == facts_on(b, day).count(it => it == other)
   }
 
   same_facts(a, b, day)

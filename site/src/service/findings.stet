@@ -211,7 +211,6 @@ pub proof fn just_disputed_ends_are_found(periods: [Period], fact: Fact, from: D
   runs = cut(periods, end_of_time)
   prove (disputed_end(runs, fact) == from) == is_disputed(periods, fact, from)
   facts_are_counted(periods, fact, end_of_time - 1)
-  prove if is_disputed(periods, fact, from) { runs[runs.size - 1].facts.has(fact) }
   prove ends_in(runs).has(end_finding(fact, from)) == is_disputed(periods, fact, from)
 }
 

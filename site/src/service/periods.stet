@@ -56,12 +56,7 @@ pub proof fn same_facts(a: [Period], b: [Period], day: Int) {
   claim facts_on(a, day) == facts_on(b, day)
 
   (x, y) = (facts_on(a, day), facts_on(b, day))
-  prove every fact: Fact { x.count_of(fact) == y.count_of(fact) } by {
-    prove x.count_of(fact) == x.count(it => it == fact)
-    prove y.count_of(fact) == y.count(it => it == fact)
-  }
-
-  permutation_sorted(x, y, (first, second) => first.order() < second.order())
+  prove every fact: Fact { x.count_of(fact) == y.count_of(fact) }
 }
 
 pub fn Period.reports(self, fact: Fact, day: Int) -> Bool { @fact == fact and @span.has(day) }
