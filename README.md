@@ -31,16 +31,11 @@ The rest is only tested:
 
 To check it all, run `stet prove --thorough` and `stet test --thorough --scripts`.
 
-## Open questions
-
-The brief is silent on these, so a fund should check that it agrees.
-
-- **Is a year of service 365 credited days?** It is here, so leap days count, and 30 calendar years are 30 years and about 7 days.
-- **Can someone hold two posts with one employer?** Here, that employer's reports for the same day are taken to be about one job, and the lowest counts. Enter two posts as one period with their total.
-- **Do rules change over time?** One set applies to the whole of every history, so adopting a stricter rule reaches back, and can undo someone's vesting. The preview says when it would.
-
 ## Other rules that you'd notice
 
+- A year of service is 365 credited days. So leap days count, and 30 calendar years are 30 years and about 7 days.
+- One employer's overlapping reports are one job, and the lowest counts. Enter two posts with one employer as one period with their total.
+- One set of rules covers all of history, so adopting a stricter rule reaches back, and can undo someone's vesting. The preview says when it would.
 - A period includes its first and last days. Dates are in the years 1900 to 2199, and shares have up to two decimals. Credit is exact, and is rounded down only where it's shown as years and days.
 - Leave suspends only the job that it's from, and is never a gap. Its limit runs over an unbroken spell with one reason, however many reports that's in. Leave with no job behind it earns nothing, and if two reasons are reported, the less generous counts.
 - A transfer that counts gives whole days of eligibility. Its percentage is what it bought toward the benefit.
