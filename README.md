@@ -7,7 +7,7 @@ A register for pension clerks, which turns overlapping jobs, part-time spells, u
 It opens on an invented fund. Look round that, and then press **Start my own register**.
 
 - **Members** lists everyone's service. Open a record to add, correct or split periods, see why each stretch earns what it does, and see when each milestone falls, at today's hours or at others. **Import a return** reads an employer's CSV file.
-- **Worklist** gathers gaps and reports that contradict each other. Choose the report that's right, or explain the finding in a note.
+- **Worklist** gathers gaps and reports that contradict each other. Choose the report that's right, accept a last day, or explain the finding in a note.
 - **Rules** has the fund's rules for part time, leave, transfers, breaks and milestones, and shows whom a change would affect before it's adopted.
 - **Counted to**, in the top bar, gives every total as of another day. Beside it are Undo, and a menu with backups and a CSV of everyone's service.
 
@@ -20,16 +20,28 @@ These are proved, for every history and every choice of rules. The proofs are ab
 - **Eligibility is kept apart from benefit service.** Each total is the sum of its own credit since the last forfeiture. A gap never adds to the benefit, benefit service is never more than eligibility, and the rule for overlapping jobs has no bearing on a day's eligibility.
 - **Vested service is never forfeited,** and nor is any service by a gap that's shorter than a break.
 - **One job by itself earns just its share** toward the benefit, and a whole day of eligibility if it meets the fund's threshold. An employer that reports a day more than once is counted once, at its lowest share.
+- **A job or leave that's reported as ending and as still going on is found,** at its latest such end, by the rule under "A last day that's in dispute". No other end raises that finding, and a note changes no period.
+- **Accepting a last day changes no earlier day's reports, and no other job or leave.** Each later day loses just as many like reports as ran on past it. Splitting a period first makes no difference to the totals afterwards.
 - **No period names an employer that isn't on the register,** and a change that's refused leaves the register as it was.
 
 The rest is only tested:
 
 - Which periods cover a day, what leave and transfers earn, when a leave's limit runs out, just when a gap is bridged or a break forfeits, and the dates of milestones. These are compared with a separate count that's made a day at a time, on generated histories.
 - That the order of entry doesn't matter, and that no rule about the benefit changes a whole history's eligibility.
-- What the worklist finds, settling a conflict, imports, backups, Undo and the use of two tabs at once.
+- What else the worklist finds, when a note stops explaining a finding, choosing between reports, and that it's a rehire's own report that stays when a last day is accepted.
+- Imports, backups, Undo and the use of two tabs at once.
 - All that the page shows. Page tests read back its figures, sentences and drawings.
 
 To check it all, run `stet prove --thorough` and `stet test --thorough --scripts`.
+
+## A last day that's in dispute
+
+The worklist asks when one of an employer's reports ends, with none like it taking over the next day, while another like it goes on with no last day. Alike means work at the same percent, or leave for the same reason. Among like reports, only the latest such end is asked about.
+
+No credit changes until the clerk accepts the last day, which ends the like reports that ran on past it. One that began later, as for a rehire, stays. Or the clerk leaves a note, and a different last day brings the finding back.
+
+- **Reports at different percents, or that both have a last day, don't raise this finding.**
+- Like reports that meet are taken as one, since that's just how a split period looks. So accepting also removes a report that took over from one that ran on, and its reference with it. And each report takes over from only one: if two end on a day and one begins on the next, with no last day, that's asked about.
 
 ## Other rules that you'd notice
 
@@ -41,7 +53,6 @@ To check it all, run `stet prove --thorough` and `stet test --thorough --scripts
 - A transfer that counts gives whole days of eligibility. Its percentage is what it bought toward the benefit.
 - A short gap is bridged only once the member is back. A break forfeits service as soon as it's long enough, whether or not they come back.
 - The worklist covers the whole record, whatever day is counted to. A note changes no credit, and its finding comes back if it grows or its figures change.
-- The worklist asks when one of an employer's reports ends, with none like it taking over the next day, while another like it goes on with no last day. Alike means work at the same percent, or leave for the same reason. Only the latest such end is asked about, and a different last day brings it back after a note. **Reports at different percents, or that both have a last day, don't raise this finding.**
 - A projection looks 60 years ahead, and assumes that periods with no last day go on.
 - An import is taken whole or not at all. It leaves out rows that are already on record, and refuses a known number with another name.
 - Undo goes back 30 steps, and is forgotten at a reload or when another tab makes a change. A browser has room for about 5 MB, and may clear it, so download backups.
