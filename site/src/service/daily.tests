@@ -12,6 +12,13 @@ test "part time is a whole day of eligibility from the threshold up" {
   expect earned([:work(1, 3000), :work(2, 2000)]) == (100, 50)
 }
 
+test "two small jobs that fall short of the threshold earn just their sum" {
+  expect earned([:work(1, 3000), :work(2, 1900)]) == (49, 49)
+  strict = Rules { ..usual_rules(), whole_day_percent: 100 }
+  expect earned([:work(1, 5000), :work(2, 4900)], rules: strict) == (99, 99)
+  expect earned([:work(1, 5000), :work(2, 5000)], rules: strict) == (100, 100)
+}
+
 test "overlapping jobs earn a day at most" {
   expect earned([:work(1, 8000), :work(2, 6000)]) == (100, 100)
   expect earned([:work(1, 10_000), :transfer("Old", 10_000)]) == (100, 100)
