@@ -2,8 +2,8 @@
 import ./days { Day, dawn }
 import ./periods { Period, facts_on, split }
 import ./rules { Rules, full_day }
-import ./runs { Run, cut, cut_is_unique }
-import ./stretches { Credit, Stretch, gap_stretch, is_fair, recorded_stretch }
+import ./runs { Run, cut, cut_is_unique, no_run_ends_later }
+import ./stretches { Credit, Stretch, gap_stretch, is_fair, is_ruled_gap, recorded_stretch }
 
 // The stretches run from `start` up to `end`. Those before `kept_from` have been forfeited.
 pub type Ledger {
@@ -54,13 +54,27 @@ spec fn is_true_to(stretch: Stretch, periods: [Period], rules: Rules) -> Bool {
   }
 }
 
+// A gap is judged whole, from the day after one on record up to the next such day, or to `end`.
+spec fn is_judged_whole(gap: Stretch, periods: [Period], end: Int, rules: Rules) -> Bool {
+  has_ended = gap.span.until < end
+  is_ruled_gap(gap, has_ended, rules)
+    and not facts_on(periods, gap.span.from - 1).is_empty()
+    and if has_ended { not facts_on(periods, gap.span.until).is_empty() }
+}
+
 // Counts the service on every day before `until`.
 pub fn ledger_of(periods: [Period], rules: Rules, until: Day) -> Ledger {
   claim result.end == until
   claim every day in dawn..result.start { facts_on(periods, day).is_empty() }
   claim every stretch in result.stretches { is_true_to(stretch, periods, rules) }
+  claim every stretch in result.stretches {
+    if stretch.facts.is_empty() { is_judged_whole(stretch, periods, until, rules) }
+  }
 
-  post(cut(periods, until), rules)
+  runs = cut(periods, until)
+  proof no_run_ends_later(runs, periods, until)
+  prove every i in 1..runs.size { (runs[i].span.until < until) == (i + 1 < runs.size) }
+  post(runs, rules)
 }
 
 fn post(runs: [Run], rules: Rules) -> Ledger {
@@ -68,6 +82,7 @@ fn post(runs: [Run], rules: Rules) -> Ledger {
   claim result.end == end_of(runs, runs.size)
   claim result.start == dawn or (runs[0].facts.is_empty() and result.start == runs[0].span.until)
   claim every stretch in result.stretches { is_fair(stretch, rules) and is_in_a_run(stretch, runs) }
+  claim every stretch in result.stretches { is_a_run_if_gap(stretch, runs, rules) }
 
   // The time before the first period isn't a gap.
   first = if runs.size > 0 and runs[0].facts.is_empty() { 1 } else { 0 }
@@ -79,6 +94,8 @@ fn post(runs: [Run], rules: Rules) -> Ledger {
       is_fair(stretch, rules) and is_in_a_run(stretch, runs)
     }
 
+    invariant every stretch in ledger.stretches { is_a_run_if_gap(stretch, runs, rules) }
+
     run = runs[index]
     if run.facts.is_empty() {
       ledger.add(gap_stretch(run.span, index + 1 < runs.size, ledger.total, rules))
@@ -89,6 +106,8 @@ fn post(runs: [Run], rules: Rules) -> Ledger {
       invariant every stretch in ledger.stretches {
         is_fair(stretch, rules) and is_in_a_run(stretch, runs)
       }
+
+      invariant every stretch in ledger.stretches { is_a_run_if_gap(stretch, runs, rules) }
 
       ledger.add(recorded_stretch(runs[..index + 1], ledger.end, ledger.total, rules))
     }
@@ -107,6 +126,16 @@ spec fn are_joined(runs: [Run]) -> Bool {
 
 spec fn is_in_a_run(stretch: Stretch, runs: [Run]) -> Bool {
   any run in runs { run.span.covers(stretch.span) and run.facts == stretch.facts }
+}
+
+spec fn is_a_run_if_gap(stretch: Stretch, runs: [Run], rules: Rules) -> Bool {
+  if stretch.facts.is_empty() {
+    any i in 1..runs.size {
+      runs[i].span == stretch.span
+        and runs[i].facts.is_empty()
+        and is_ruled_gap(stretch, i + 1 < runs.size, rules)
+    }
+  }
 }
 
 // Splitting a period in two changes nothing: no total, no stretch and no forfeiture.

@@ -68,6 +68,15 @@ fn next_edge(periods: [Period], from: Day, limit: Day) -> Day {
   edge
 }
 
+pub proof fn no_run_ends_later(runs: [Run], periods: [Period], until: Int) {
+  require is_cut(runs, periods, until)
+  claim every run in runs { run.span.until <= until }
+
+  if runs.size > 0 {
+    no_run_ends_later(runs[..runs.size - 1], periods, runs[runs.size - 1].span.from)
+  }
+}
+
 // Two histories that agree about every day are cut in the same way.
 pub proof fn cut_is_unique(a: [Period], b: [Period], until: Day) {
   require every day: Int { facts_on(a, day) == facts_on(b, day) }

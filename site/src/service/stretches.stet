@@ -61,9 +61,32 @@ pub spec fn is_fair(stretch: Stretch, rules: Rules) -> Bool {
     }
 }
 
+// Just what the fund's rules make of a gap: when it has to be bridged, and when it has to forfeit.
+pub spec fn is_ruled_gap(gap: Stretch, has_ended: Bool, rules: Rules) -> Bool {
+  (days, served) = (gap.span.until - gap.span.from, gap.before.eligibility)
+  is_vested = served >= rules.vesting_years * 365 * full_day
+  is_named_rightly = match gap.kind {
+    :on_record => false
+    :bridged => has_ended and days <= rules.bridge_days
+    :gap => has_ended and rules.bridge_days < days < rules.break_days
+    :away => not has_ended and days < rules.break_days
+    :service_break(outcome) => days >= rules.break_days and match outcome {
+      :vested => is_vested
+      :kept_by_rule => not is_vested and rules.forfeiture is :kept
+      :longer_than_break =>
+        not is_vested and rules.forfeiture is :parity and served > days * full_day
+      :forfeited => not is_vested
+        and (rules.forfeiture is :forfeited
+          or (rules.forfeiture is :parity and served <= days * full_day))
+    }
+  }
+
+  is_named_rightly and gap.rate.eligibility == if gap.kind is :bridged { full_day } else { 0 }
+}
+
 pub fn gap_stretch(span: Span, has_ended: Bool, before: Credit, rules: Rules) -> Stretch {
   claim result.span == span and result.before == before and result.facts.is_empty()
-  claim is_fair(result, rules)
+  claim is_fair(result, rules) and is_ruled_gap(result, has_ended, rules)
 
   kind: Kind = if span.days() >= rules.break_days {
     :service_break(outcome_of(span, before.eligibility, rules))
