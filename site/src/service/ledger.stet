@@ -2,8 +2,10 @@
 import ./days { Day, dawn }
 import ./periods { Period, facts_on, split }
 import ./rules { Rules, full_day }
-import ./runs { Run, cut, cut_is_unique, no_run_ends_later }
-import ./stretches { Credit, Stretch, gap_stretch, is_fair, is_ruled_gap, recorded_stretch }
+import ./runs { Run, cut, cut_is_unique, is_cut, no_run_ends_later }
+import ./stretches {
+  Credit, Stretch, gap_stretch, is_fair, is_ruled_gap, keeps_the_limits, recorded_stretch,
+}
 
 // The stretches run from `start` up to `end`. Those before `kept_from` have been forfeited.
 pub type Ledger {
@@ -68,7 +70,11 @@ pub fn ledger_of(periods: [Period], rules: Rules, until: Day) -> Ledger {
   claim every day in dawn..result.start { facts_on(periods, day).is_empty() }
   claim every stretch in result.stretches { is_true_to(stretch, periods, rules) }
   claim every stretch in result.stretches {
-    if stretch.facts.is_empty() { is_judged_whole(stretch, periods, until, rules) }
+    if stretch.facts.is_empty() {
+      is_judged_whole(stretch, periods, until, rules)
+    } else {
+      keeps_the_limits(stretch, periods, rules)
+    }
   }
 
   runs = cut(periods, until)
@@ -82,7 +88,7 @@ fn post(runs: [Run], rules: Rules) -> Ledger {
   claim result.end == end_of(runs, runs.size)
   claim result.start == dawn or (runs[0].facts.is_empty() and result.start == runs[0].span.until)
   claim every stretch in result.stretches { is_fair(stretch, rules) and is_in_a_run(stretch, runs) }
-  claim every stretch in result.stretches { is_a_run_if_gap(stretch, runs, rules) }
+  claim every stretch in result.stretches { is_ruled_by(stretch, runs, rules) }
 
   // The time before the first period isn't a gap.
   first = if runs.size > 0 and runs[0].facts.is_empty() { 1 } else { 0 }
@@ -94,7 +100,7 @@ fn post(runs: [Run], rules: Rules) -> Ledger {
       is_fair(stretch, rules) and is_in_a_run(stretch, runs)
     }
 
-    invariant every stretch in ledger.stretches { is_a_run_if_gap(stretch, runs, rules) }
+    invariant every stretch in ledger.stretches { is_ruled_by(stretch, runs, rules) }
 
     run = runs[index]
     if run.facts.is_empty() {
@@ -107,7 +113,7 @@ fn post(runs: [Run], rules: Rules) -> Ledger {
         is_fair(stretch, rules) and is_in_a_run(stretch, runs)
       }
 
-      invariant every stretch in ledger.stretches { is_a_run_if_gap(stretch, runs, rules) }
+      invariant every stretch in ledger.stretches { is_ruled_by(stretch, runs, rules) }
 
       ledger.add(recorded_stretch(runs[..index + 1], ledger.end, ledger.total, rules))
     }
@@ -128,12 +134,19 @@ spec fn is_in_a_run(stretch: Stretch, runs: [Run]) -> Bool {
   any run in runs { run.span.covers(stretch.span) and run.facts == stretch.facts }
 }
 
-spec fn is_a_run_if_gap(stretch: Stretch, runs: [Run], rules: Rules) -> Bool {
+// A gap is one whole run, and any other stretch keeps the limits in the history that was cut.
+spec fn is_ruled_by(stretch: Stretch, runs: [Run], rules: Rules) -> Bool {
   if stretch.facts.is_empty() {
     any i in 1..runs.size {
       runs[i].span == stretch.span
         and runs[i].facts.is_empty()
         and is_ruled_gap(stretch, i + 1 < runs.size, rules)
+    }
+  } else {
+    every periods: List<Period> {
+      if is_cut(runs, periods, end_of(runs, runs.size)) {
+        keeps_the_limits(stretch, periods, rules)
+      }
     }
   }
 }

@@ -1,9 +1,9 @@
 // A stretch is a span of days that all earn the same credit, for the same reason.
 import ./daily { Rate, eligibility_only, no_credit, rate_of }
 import ./days { Day, Span }
-import ./periods { Fact, Reason }
+import ./periods { Fact, Period, Reason, facts_on }
 import ./rules { Measure, Rules, full_day }
-import ./runs { Run }
+import ./runs { Run, is_cut }
 
 // The two kinds of service, in ten-thousandths of a day. They're never added together.
 pub data Credit { eligibility: Int = 0, benefit: Int = 0 }
@@ -112,6 +112,25 @@ fn outcome_of(gap: Span, eligibility: Int, rules: Rules) -> Outcome {
   }
 }
 
+// On each of the stretch's days, `spent` has just the kinds of leave that are past their limit.
+pub spec fn keeps_the_limits(stretch: Stretch, periods: [Period], rules: Rules) -> Bool {
+  every reason: Reason {
+    every day in stretch.span.from..stretch.span.until {
+      stretch.spent.has(reason) == is_past_limit(periods, reason, day, rules)
+    }
+  }
+}
+
+// The member is on this leave, and has been on each of the `limit` days before.
+spec fn is_past_limit(periods: [Period], reason: Reason, day: Int, rules: Rules) -> Bool {
+  limit = rules.leave.first_where(rule => rule.reason == reason)?.limit else return false
+  every earlier in day - limit..day + 1 { is_on_leave(periods, reason, earlier) }
+}
+
+spec fn is_on_leave(periods: [Period], reason: Reason, day: Int) -> Bool {
+  any fact in facts_on(periods, day) { fact is :leave(_, taken) and taken == reason }
+}
+
 // Returns the stretch that begins on `from`, in the last of `runs`. It ends with that run, or
 // sooner if some leave reaches its limit.
 pub fn recorded_stretch(runs: [Run], from: Day, before: Credit, rules: Rules) -> Stretch {
@@ -119,10 +138,26 @@ pub fn recorded_stretch(runs: [Run], from: Day, before: Credit, rules: Rules) ->
   claim result.span.from == from and result.span.until <= runs[runs.size - 1].span.until
   claim result.facts == runs[runs.size - 1].facts and result.before == before
   claim result.facts.is_empty() or is_fair(result, rules)
+  claim every periods: List<Period> {
+    if is_cut(runs, periods, runs[runs.size - 1].span.until) {
+      keeps_the_limits(result, periods, rules)
+    }
+  }
 
   run = runs[runs.size - 1]
   var until = run.span.until, spent = List<Reason>()
-  for reason in Reason.all {
+  for index, reason in Reason.all {
+    invariant every taken in spent { Int(taken) < index }
+    invariant every periods: List<Period> {
+      if is_cut(runs, periods, run.span.until) {
+        every seen: Reason {
+          every day in from..until {
+            if Int(seen) < index { spent.has(seen) == is_past_limit(periods, seen, day, rules) }
+          }
+        }
+      }
+    }
+
     limit = rules.for_leave(reason).limit else continue
     runs_out = (spell_began(runs, reason) else continue) + limit
     if runs_out <= from { spent.push(reason) } else if runs_out < until { until = runs_out }
@@ -135,8 +170,29 @@ pub fn recorded_stretch(runs: [Run], from: Day, before: Credit, rules: Rules) ->
 // Returns the first day of the unbroken spell of this leave that the last run is in. A spell goes
 // on across reports, so splitting a leave doesn't start its limit again.
 fn spell_began(runs: [Run], reason: Reason) -> Day? {
+  require runs.size > 0
+  spec last = runs[runs.size - 1].span
+  claim every periods: List<Period> {
+    if is_cut(runs, periods, last.until) {
+      if result is some(first) {
+        first <= last.from
+          and not is_on_leave(periods, reason, first - 1)
+          and every day in first..last.until { is_on_leave(periods, reason, day) }
+      } else {
+        every day in last.from..last.until { not is_on_leave(periods, reason, day) }
+      }
+    }
+  }
+
   var began: Day? = none
-  for run in reverse runs {
+  for index, run in reverse runs {
+    invariant if index == runs.size { began is none } else { began == runs[index].span.from }
+    invariant every periods: List<Period> {
+      if is_cut(runs, periods, last.until) and began is some(first) {
+        first <= last.from and every day in first..last.until { is_on_leave(periods, reason, day) }
+      }
+    }
+
     if not run.facts.any(fact => fact is :leave(_, taken) and taken == reason) { break }
     began = run.span.from
   }
