@@ -7,7 +7,9 @@ import ./endings {
   last_end_is_disputed,
 }
 import ./ledger { ledger_of }
-import ./periods { EmployerId, Fact, Period, Reason, Share, facts_on, split }
+import ./periods {
+  EmployerId, Fact, Period, Reason, Share, any_order_has_the_same_facts, facts_on, split,
+}
 import ./rules { Name, Rules }
 import ./runs { Run, cut, cut_is_unique }
 
@@ -247,4 +249,18 @@ pub proof fn splitting_accepts_the_same(
 
     cut_is_unique(a, b, until)
   }
+}
+
+// The order in which the periods were entered changes no total, stretch or finding.
+pub proof fn order_changes_nothing(a: [Period], b: [Period], rules: Rules, until: Day) {
+  require is_permutation(a, b)
+  claim ledger_of(a, rules, until) == ledger_of(b, rules, until)
+  claim findings_of(a, rules) == findings_of(b, rules)
+
+  prove every day: Int { facts_on(a, day) == facts_on(b, day) } by {
+    any_order_has_the_same_facts(a, b, day)
+  }
+
+  cut_is_unique(a, b, until)
+  cut_is_unique(a, b, end_of_time)
 }

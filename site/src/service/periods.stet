@@ -59,6 +59,29 @@ pub proof fn same_facts(a: [Period], b: [Period], day: Int) {
   prove every fact: Fact { x.count_of(fact) == y.count_of(fact) }
 }
 
+// A day has one fact for each period that covers it, and no others.
+pub proof fn days_have_their_periods(periods: [Period], fact: Fact, day: Int) {
+  claim facts_on(periods, day).count(it => it == fact)
+    == periods.count(it => it.fact == fact and it.span.from <= day and day < it.span.until)
+
+  unsorted = periods.filter(period => period.span.has(day)).map(period => period.fact)
+  permutation_filter(facts_on(periods, day), unsorted, it => it == fact)
+}
+
+pub proof fn any_order_has_the_same_facts(a: [Period], b: [Period], day: Int) {
+  require is_permutation(a, b)
+  claim facts_on(a, day) == facts_on(b, day)
+
+  prove every fact: Fact {
+    facts_on(a, day).count(it => it == fact) == facts_on(b, day).count(it => it == fact)
+  } by {
+    days_have_their_periods(a, fact, day)
+    days_have_their_periods(b, fact, day)
+  }
+
+  same_facts(a, b, day)
+}
+
 pub fn Period.reports(self, fact: Fact, day: Int) -> Bool { @fact == fact and @span.has(day) }
 
 pub fn Period.can_split_at(self, day: Int) -> Bool { @span.from < day < @span.until }

@@ -34,6 +34,11 @@ pub data Stretch {
 pub fn Stretch.forfeits(self) -> Bool { @kind is :service_break(:forfeited) }
 
 pub fn Stretch.earned(self) -> Credit {
+  // Every day counts once, and each column comes from its own rate.
+  claim every measure: Measure {
+    result.toward(measure) == @rate.toward(measure) * (@span.until - @span.from)
+  }
+
   Credit { eligibility: @rate.eligibility * @span.days(), benefit: @rate.benefit * @span.days() }
 }
 
