@@ -1,6 +1,6 @@
 // A slow count of service, a day at a time. It shares no code with the ledger, which is compared
 // with it on small, crowded histories.
-import ./days { Span }
+import ./days { Span, end_of_time }
 import ./ledger { ledger_of }
 import ./periods { Fact, Period, Reason, split }
 import ./rules { Counts, Forfeiture, LeaveRule, Overlap, Rules, usual_rules }
@@ -10,57 +10,121 @@ pub type Small = Int where 0 <= it <= 11
 pub type Pick = Int where 0 <= it <= 2
 pub type Sort = work | more_work | leave | transfer
 
-pub data Entry { sort: Sort, source: Pick, choice: Pick, start: Small, length: Pick, is_late: Bool }
+pub data Entry {
+  sort: Sort,
+  source: Pick,
+  choice: Pick,
+  reason: Reason,
+  start: Small,
+  length: Pick,
+  is_late: Bool,
+}
+
+// Some steps of the grid, or a day less, so that a limit falls on either side of a period's edge.
+pub data Stride { steps: Pick, is_short: Bool }
+
+pub data LeaveChoice { counts: Counts, limit: Stride? }
 
 pub data Choices {
   overlap: Overlap,
   forfeiture: Forfeiture,
   transfers: Counts,
-  leave: [Counts; 3],
-  limit: Pick?,
-  bridge: Pick,
+  // A fund may have no rule for some kind of leave.
+  leave: [LeaveChoice?; 5],
+  bridge: Stride,
   slack: Pick,
+  threshold: Small,
+  vesting: Pick,
 }
 
 // Histories are on a grid of this many days, so that they can last long enough to vest.
 const step = 73
 pub const last_day = 16 * step
 
+// Most are just at, or just past, what some jobs add up to.
+const thresholds = [50, 25, 75, 100, 51, 26, 76, 49, 24, 74, 99, 1]
+
+fn Stride.days(self) -> Int { max(0, @steps * step - Int(@is_short)) }
+
+fn Entry.fact(self) -> Fact {
+  share = [2500, 5000, 10_000][@choice]
+  match @sort {
+    :work | :more_work => :work(@source, share)
+    :leave => :leave(@source, @reason)
+    :transfer => :transfer("Fund {@source}", share)
+  }
+}
+
 pub fn history(entries: [Entry]) -> List<Period> {
   entries.map(entry => {
-    share = [2500, 5000, 10_000][entry.choice]
-    fact: Fact = match entry.sort {
-      :work | :more_work => :work(entry.source, share)
-      :leave => :leave(entry.source, Reason.all[entry.choice])
-      :transfer => :transfer("Fund {entry.source}", share)
-    }
-
     from = entry.start * step + if entry.is_late { 1 } else { 0 }
-    Period { span: Span { from, until: (entry.start + 1 + entry.length) * step }, fact }
+    Period {
+      span: Span { from, until: (entry.start + 1 + entry.length) * step },
+      fact: entry.fact(),
+    }
   })
 }
 
+// A crowded history seldom has a gap after years of service. In a career, each job follows the one
+// before it or overlaps its end, each leave is from the latest job, and the last may still go on.
+pub data Career { entries: List<Entry>, goes_on: Bool } where entries.size <= 7
+
+pub fn Career.periods(self) -> List<Period> {
+  var periods = List<Period>(), end = 0, employer = 0
+  for entry in @entries {
+    if entry.sort is :leave {
+      from = max(0, end - (1 + entry.start % 4) * step) + Int(entry.is_late)
+      span = Span { from, until: from + (1 + entry.length) * step }
+      periods.push(Period { span, fact: :leave(employer, entry.reason) })
+      continue
+    }
+
+    from = max(0, end + [0, 1, 2, 5, -1, -5, 3, 4, 10, -2, 1, 6][entry.start] * step)
+    until = from + [5, 10, 2][entry.length] * step
+    periods.push(Period {
+      span: Span { from: from + Int(entry.is_late), until },
+      fact: entry.fact(),
+    })
+
+    (end, employer) = (max(end, until), entry.source)
+  }
+
+  if @goes_on and not periods.is_empty() { periods[periods.size - 1].span.until = end_of_time }
+  periods
+}
+
+// Returns a day that's well past the last on which a period begins or ends.
+pub fn horizon_of(periods: [Period]) -> Int {
+  edges = periods.map(it => if it.span.until == end_of_time { it.span.from } else { it.span.until })
+  (edges.max() else 0) + 6 * step
+}
+
 pub fn Choices.rules(self) -> Rules {
-  limit = @limit.map(steps => steps * step)
+  leave = Reason.all.filter_map(reason => {
+    choice = try @leave[Int(reason)]
+    LeaveRule { reason, counts: choice.counts, limit: choice.limit.map(it => it.days()) }
+  })
+
   Rules {
     ..usual_rules(),
+    whole_day_percent: thresholds[@threshold],
     overlap: @overlap,
     forfeiture: @forfeiture,
     transfers: @transfers,
-    leave: List.filled_by(3, i => LeaveRule { reason: Reason.all[i], counts: @leave[i], limit }),
-    bridge_days: @bridge * step,
-    break_days: @bridge * step + max(1, @slack * step),
-    vesting_years: 1,
+    leave: leave.reversed(),
+    bridge_days: @bridge.days(),
+    break_days: @bridge.days() + max(1, @slack * step),
+    vesting_years: 1 + @vesting,
   }
 }
 
 // Returns the eligibility and the benefit service at the end of each day, from day 0.
-pub fn count_by_day(periods: [Period], rules: Rules) -> List<(Int, Int)> {
+pub fn count_by_day(periods: [Period], rules: Rules, last: Int = last_day) -> List<(Int, Int)> {
   var totals = List<(Int, Int)>(), eligibility = 0, benefit = 0
-  var has_begun = false, days_away = 0, days_on_leave = [0; 3]
-  for day in 0..=last_day {
+  var has_begun = false, days_away = 0, days_on_leave = [0; 5]
+  for day in 0..=last {
     facts = periods.filter(it => it.span.from <= day < it.span.until).map(it => it.fact)
-    for i in 0..3 {
+    for i in 0..5 {
       is_on_leave = facts.any(fact => fact is :leave(_, reason) and Int(reason) == i)
       days_on_leave[i] = if is_on_leave { days_on_leave[i] + 1 } else { 0 }
     }
@@ -96,8 +160,9 @@ fn earned_on(facts: [Fact], days_on_leave: [Int], rules: Rules) -> (Int, Int) {
         :work(employer, share) if employer == source => job = min(job else share, share)
         :transfer(fund, share) if fund == "Fund {source}" => bought = min(bought else share, share)
         :leave(employer, reason) if employer == source => {
-          rule = rules.leave[Int(reason)]
-          if days_on_leave[Int(reason)] > (rule.limit else last_day + 1) { counts = :nothing }
+          rule = rules.leave.first_where(it => it.reason == reason)
+            else LeaveRule { reason, counts: :nothing }
+          if rule.limit is some(limit) and days_on_leave[Int(reason)] > limit { counts = :nothing }
           if Int(rule.counts) < Int(counts) { counts = rule.counts }
         }
         else => {}
@@ -128,6 +193,17 @@ test "the ledger agrees with a count made a day at a time" (
   }
 }
 
+test "so does a career's ledger, on each side of every edge" (career: Career, choices: Choices) {
+  (periods, rules) = (career.periods(), choices.rules())
+  expected = count_by_day(periods, rules, last: horizon_of(periods) + step)
+  for edge in step..horizon_of(periods) by step {
+    for day in edge - 2..=edge + 1 {
+      total = ledger_of(periods, rules, day + 1).total
+      expect (total.eligibility, total.benefit) == expected[day]
+    }
+  }
+}
+
 test "the halves of a period can be entered in any order" (entries: List<Entry>, choices: Choices) {
   if entries.is_empty() { return }
   (periods, rules) = (history(entries), choices.rules())
@@ -136,7 +212,11 @@ test "the halves of a period can be entered in any order" (entries: List<Entry>,
   expect ledger_of(shuffled, rules, last_day) == ledger_of(periods, rules, last_day)
 }
 
-test "the benefit's rules never change eligibility" (entries: List<Entry>, choices: Choices) {
+test "the benefit's rules never change eligibility" (
+  entries: List<Entry>,
+  career: Career,
+  choices: Choices,
+) {
   rules = choices.rules()
   var stingy = Rules { ..rules, overlap: :largest }
   if stingy.transfers is :both { stingy.transfers = :eligibility }
@@ -144,7 +224,11 @@ test "the benefit's rules never change eligibility" (entries: List<Entry>, choic
     if rule.counts is :both { rule.counts = :eligibility }
   }
 
-  periods = history(entries)
-  expect ledger_of(periods, stingy, last_day).total.eligibility
-    == ledger_of(periods, rules, last_day).total.eligibility
+  for (periods, until) in [
+    (history(entries), last_day),
+    (career.periods(), horizon_of(career.periods())),
+  ] {
+    expect ledger_of(periods, stingy, until).total.eligibility
+      == ledger_of(periods, rules, until).total.eligibility
+  }
 }
