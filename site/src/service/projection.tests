@@ -1,5 +1,5 @@
 import ./fixtures { day, leave, work }
-import ./model { Choices, Entry, Small, count_by_day, history }
+import ./model { Career, Choices, Entry, Pick, Small, count_by_day, history, horizon_of }
 import ./rules { usual_rules }
 
 // The milestones are 5 and 20 years of eligibility, and 30 of benefit service.
@@ -64,4 +64,64 @@ test "a date is the first on which a daily count has enough" (
 
   counted = ledger_of(periods, rules, as_of + 1)
   expect project(periods, rules, counted, :as_recorded).forecasts[1].status == expected
+}
+
+type Elapsed = Int where 0 <= it <= 2400
+
+// `totals` is the daily count, as it's planned to go on after `as_of`.
+fn modeled_status(milestone: Milestone, totals: [(Int, Int)], as_of: Int) -> Status {
+  has_enough = totals.map(((eligibility, benefit)) => {
+    (if milestone.measure is :benefit { benefit } else { eligibility })
+      >= milestone.years * 3_650_000
+  })
+
+  if has_enough[as_of] {
+    return :reached((has_enough[..as_of].find_last_where(it => not it) else -1) + 1)
+  }
+
+  :expected(as_of + (has_enough[as_of..].find(true) else return :out_of_reach))
+}
+
+test "a career's milestones fall as a daily count says, at its own hours or at others" (
+  career: Career,
+  choices: Choices,
+  years: Pick,
+  hours: Pick?,
+  as_of: Elapsed,
+) {
+  periods = career.periods()
+  size = Milestone { name: "Size", years: 1 + years, measure: :benefit }
+  rules = Rules { ..choices.rules(), milestones: [size] }
+  vesting = Milestone { name: "Vesting", years: rules.vesting_years, measure: :eligibility }
+
+  var plan = Plan.as_recorded, to_come = copy periods
+  if hours is some(choice) {
+    share = [2500, 5000, 10_000][choice]
+    plan = :working(share)
+    to_come.retain(it => it.span.from <= as_of)
+    for edit period in to_come { period.span.until = min(period.span.until, as_of + 1) }
+    to_come.push(Period {
+      span: Span { from: as_of + 1, until: end_of_time },
+      fact: :work(2, share),
+    })
+  }
+
+  // Whatever goes on earns a quarter of each day or nothing, so three years take twelve at most.
+  totals = count_by_day(to_come, rules, last: max(as_of, horizon_of(periods)) + 12 * 365)
+  expected = [vesting, size].map(milestone => Forecast {
+    milestone,
+    status: modeled_status(milestone, totals, as_of),
+  })
+
+  projection = project(periods, rules, ledger_of(periods, rules, as_of + 1), plan)
+  expect projection.forecasts == expected
+
+  days = expected.filter(it => it.status is :expected(_)).filter_map(it => it.status.day())
+  expect projection.next().map(((_, day)) => day) == days.min()
+}
+
+test "a projection looks sixty years ahead, and no further" {
+  job = [work(1, 50, "2001-01-01", "")]
+  expect statuses(job, "2000-12-16")[2] == :expected(day("2060-12-16"))
+  expect statuses(job, "2000-12-15")[2] == :out_of_reach
 }
