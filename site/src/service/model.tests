@@ -35,6 +35,8 @@ pub data Choices {
   slack: Pick,
   threshold: Small,
   vesting: Pick,
+  query_gap: Stride,
+  query_load: Small,
 }
 
 // Histories are on a grid of this many days, so that they can last long enough to vest.
@@ -115,6 +117,8 @@ pub fn Choices.rules(self) -> Rules {
     bridge_days: @bridge.days(),
     break_days: @bridge.days() + max(1, @slack * step),
     vesting_years: 1 + @vesting,
+    query_gap_days: @query_gap.days(),
+    query_percent: [150, 100, 125, 175, 200, 250, 149, 124, 174, 199, 299, 300][@query_load],
   }
 }
 
