@@ -1,11 +1,11 @@
 // Everything that a clerk can do to the register. Each is one step of Undo.
 import time
-import ../service/findings { Finding }
+import ../service/findings { Finding, is_accepted }
 import ../service/periods { EmployerId, Period }
 import ../service/rules { Name, Rules }
 import ./details { Details, name_from, save_member }
 import ./refusals { Refusal }
-import ./register { MemberId, Register }
+import ./register { MemberId, Register, differ_only_in_periods }
 import ./reports { Report, day_in_range, file_report }
 import ./returns { file_return }
 
@@ -31,13 +31,37 @@ pub type Change =
 // A change that's refused leaves the register as it was, however far it had got.
 pub fn apply(edit register: Register, change: Change) {
   claim if fails { identical(register, old register) }
+  claim if succeeds { is_carried_out(change, old register, register) }
+  claim if is_sound(change, old register) { succeeds }
 
   var draft = register
   carry_out(edit draft, change)
   register = draft
 }
 
+// What a change has done to the register, if it wasn't refused.
+spec fn is_carried_out(change: Change, was: Register, now: Register) -> Bool {
+  match change {
+    :accept_last_day(id, finding) => differ_only_in_periods(was, now, id)
+      and if finding.concern is :ends_differ(_, _) {
+        is_accepted(was.periods_of(id), now.periods_of(id), finding)
+      }
+    else => true
+  }
+}
+
+// These changes are never refused.
+spec fn is_sound(change: Change, register: Register) -> Bool {
+  match change {
+    :accept_last_day(id, finding) => register.has_finding(id, finding)
+    else => false
+  }
+}
+
 fn carry_out(edit register: Register, change: Change) {
+  claim if succeeds { is_carried_out(change, old register, register) }
+  claim if is_sound(change, old register) { succeeds }
+
   match change {
     :replace_all(other) => register = other
     :adopt(settings) => (register.fund, register.rules) = (settings.fund, settings.rules)

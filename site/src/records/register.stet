@@ -2,7 +2,9 @@
 import json { Json }
 import unicode
 import ../service/days { Day }
-import ../service/findings { Finding, Note, accept_last_day, findings_of, settle }
+import ../service/findings {
+  Finding, Note, accept_last_day, findings_of, found_ends_are_disputed, is_accepted, settle,
+}
 import ../service/periods { EmployerId, Fact, Period, split }
 import ../service/rules { Name, Rules, usual_rules }
 import ./refusals { Refusal }
@@ -100,6 +102,28 @@ pub fn Register.member(self, id: MemberId) -> Member {
   @members.get(id) else fail Refusal.no_member
 }
 
+// The member's periods, or none at all for a number that isn't on the register.
+pub spec fn Register.periods_of(self, id: MemberId) -> List<Period> {
+  @members.get(id)?.periods else []
+}
+
+// The registers differ in nothing but this member's periods.
+pub spec fn differ_only_in_periods(was: Register, now: Register, id: MemberId) -> Bool {
+  now.fund == was.fund
+    and now.rules == was.rules
+    and now.employers == was.employers
+    and now.members.get(id)?.person == was.members.get(id)?.person
+    and now.members.get(id)?.notes == was.members.get(id)?.notes
+    and every other: MemberId {
+      other == id or now.members.get(other) == was.members.get(other)
+    }
+}
+
+// It's on the member's worklist, with or without a note.
+pub spec fn Register.has_finding(self, id: MemberId, finding: Finding) -> Bool {
+  @members.has(id) and findings_of(@periods_of(id), @rules).has(finding)
+}
+
 fn Register.set_periods(edit self, id: MemberId, take periods: List<Period>) {
   if not periods.all(period => is_known(period.fact, @employers)) { fail Refusal.no_employer }
   @members[id] = Member { ..@member(id), periods }
@@ -132,8 +156,15 @@ pub fn Register.settle(edit self, id: MemberId, finding: Finding, accepted: Peri
 }
 
 pub fn Register.accept_last_day(edit self, id: MemberId, finding: Finding) {
+  claim succeeds == (old self).has_finding(id, finding)
+  claim differ_only_in_periods(old self, self, id)
+  claim if succeeds and finding.concern is :ends_differ(_, _) {
+    is_accepted((old self).periods_of(id), @periods_of(id), finding)
+  }
+
   periods = @member(id).periods
   if not findings_of(periods, @rules).has(finding) { fail Refusal.outdated }
+  proof found_ends_are_disputed(periods, finding, @rules)
   @set_periods(id, accept_last_day(periods, finding))
 }
 

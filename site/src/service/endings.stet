@@ -62,11 +62,7 @@ pub fn disputed_end(runs: [Run], fact: Fact) -> Day? {
 // that only began later stays.
 pub fn end_reports(periods: [Period], fact: Fact, from: Day) -> List<Period> {
   claim keeps_the_rest(periods, result, fact, from)
-  claim if is_disputed(periods, fact, from) {
-    every day in from..end_of_time {
-      count_on(result, fact, day) == count_on(periods, fact, day) - count_on(periods, fact, from)
-    }
-  }
+  claim if is_disputed(periods, fact, from) { loses_what_ran_on(periods, result, fact, from) }
 
   var rest = periods.list()
   for ended in 0..periods.count(period => period.reports(fact, from)) {
@@ -86,6 +82,13 @@ pub fn end_reports(periods: [Period], fact: Fact, from: Day) -> List<Period> {
 pub spec fn keeps_the_rest(before: [Period], after: [Period], fact: Fact, from: Day) -> Bool {
   after.filter(it => it.fact != fact) == before.filter(it => it.fact != fact)
     and every day in dawn..from { facts_on(after, day) == facts_on(before, day) }
+}
+
+// Each day from `from` on has lost just as many like reports as ran on into `from`.
+pub spec fn loses_what_ran_on(before: [Period], after: [Period], fact: Fact, from: Day) -> Bool {
+  every day in from..end_of_time {
+    count_on(after, fact, day) == count_on(before, fact, day) - count_on(before, fact, from)
+  }
 }
 
 // Takes one report's worth out of every day from `from` on, following it across any splits.

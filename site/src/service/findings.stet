@@ -4,7 +4,7 @@ import ./daily { Source, parts_of, reasons_for_leave, report_in }
 import ./days { Day, Span, dawn, end_of_time }
 import ./endings {
   disputed_end, end_reports, ends_the_same, keeps_the_rest, facts_are_counted, is_disputed,
-  last_end_is_disputed,
+  last_end_is_disputed, loses_what_ran_on,
 }
 import ./ledger { ledger_of }
 import ./periods {
@@ -39,6 +39,11 @@ pub fn findings_of(periods: [Period], rules: Rules) -> List<Finding> {
   (ends_in(runs) + findings_in(runs, rules)).sorted_by(finding => finding.span.from)
 }
 
+pub spec fn is_a_disputed_end(finding: Finding, periods: [Period]) -> Bool {
+  :ends_differ(fact, last_day) = finding.concern else return false
+  finding.span.from == last_day + 1 and is_disputed(periods, fact, finding.span.from)
+}
+
 // The last run has whatever goes on with no last day.
 fn ends_in(runs: [Run]) -> List<Finding> {
   claim every fact in runs.last()?.facts else [] {
@@ -48,7 +53,9 @@ fn ends_in(runs: [Run]) -> List<Finding> {
   }
 
   claim every finding in result {
-    finding.concern is :ends_differ(fact, _) and disputed_end(runs, fact) == finding.span.from
+    finding.concern is :ends_differ(fact, last_day)
+      and disputed_end(runs, fact) == finding.span.from
+      and finding.span.from == last_day + 1
   }
 
   var findings = List<Finding>()
@@ -172,11 +179,24 @@ pub fn settle(periods: [Period], finding: Finding, accepted: Fact) -> List<Perio
   })
 }
 
+// It's a finding about a last day, and just the reports that ran on past that day have ended.
+pub spec fn is_accepted(before: [Period], after: [Period], finding: Finding) -> Bool {
+  :ends_differ(fact, last_day) = finding.concern else return false
+  from = finding.span.from
+  from == last_day + 1
+    and keeps_the_rest(before, after, fact, from)
+    and loses_what_ran_on(before, after, fact, from)
+}
+
 // Settles a finding about a last day in favor of that day. No other finding has one to accept.
 pub fn accept_last_day(periods: [Period], finding: Finding) -> List<Period> {
   claim if finding.concern is :ends_differ(fact, _) {
     keeps_the_rest(periods, result, fact, finding.span.from)
+  } else {
+    result == periods
   }
+
+  claim if is_a_disputed_end(finding, periods) { is_accepted(periods, result, finding) }
 
   :ends_differ(fact, _) = finding.concern else return periods
   end_reports(periods, fact, finding.span.from)
@@ -216,6 +236,18 @@ pub proof fn just_disputed_ends_are_found(periods: [Period], fact: Fact, from: D
   prove ends_in(runs).has(end_finding(fact, from)) == is_disputed(periods, fact, from)
 }
 
+// So a last day that's on the worklist is one that can be accepted.
+pub proof fn found_ends_are_disputed(periods: [Period], finding: Finding, rules: Rules) {
+  require findings_of(periods, rules).has(finding)
+  claim if finding.concern is :ends_differ(_, _) { is_a_disputed_end(finding, periods) }
+
+  if finding.concern is :ends_differ(fact, _) {
+    runs = cut(periods, end_of_time)
+    prove (ends_in(runs) + findings_in(runs, rules)).has(finding)
+    prove ends_in(runs).has(finding)
+  }
+}
+
 // Splitting a period neither raises a finding nor hides one.
 pub proof fn splitting_finds_the_same(periods: [Period], index: Size, day: Day, rules: Rules) {
   require index < periods.size and periods[index].can_split_at(day)
@@ -240,8 +272,7 @@ pub proof fn splitting_accepts_the_same(
 
   if finding.concern is :ends_differ(fact, _) {
     (parts, from) = (split(periods, index, day), finding.span.from)
-    prove ends_in(cut(periods, end_of_time)).has(finding)
-    prove is_disputed(periods, fact, from)
+    found_ends_are_disputed(periods, finding, rules)
     (a, b) = (end_reports(parts, fact, from), end_reports(periods, fact, from))
     prove every other: Int { facts_on(a, other) == facts_on(b, other) } by {
       ends_the_same(parts, periods, fact, from, other)
