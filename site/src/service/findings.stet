@@ -3,8 +3,8 @@ import json { Json }
 import ./daily { Source, parts_of, reasons_for_leave, report_in }
 import ./days { Day, Span, dawn, end_of_time }
 import ./endings {
-  disputed_end, end_reports, ends_the_same, keeps_the_rest, facts_are_counted, is_disputed,
-  last_end_is_disputed, loses_what_ran_on,
+  count_on, disputed_end, end_reports, ends_the_same, keeps_the_rest, facts_are_counted,
+  is_disputed, last_end_is_disputed, loses_what_ran_on,
 }
 import ./ledger { ledger_of }
 import ./periods {
@@ -170,13 +170,56 @@ pub fn Finding.evidence(self, periods: [Period]) -> List<Period> {
 // Whether it's one source contradicting itself, so that the clerk can choose between its reports.
 pub fn Concern.is_a_choice(self) -> Bool { self is :shares_differ(_, _) | :reasons_differ(_, _) }
 
+// Two reports are rivals if one source gives them for the same thing, and they differ.
+pub spec fn are_rivals(a: Fact, b: Fact) -> Bool {
+  a != b and match (a, b) {
+    (:work(one, _), :work(other, _)) | (:leave(one, _), :leave(other, _)) => one == other
+    (:transfer(one, _), :transfer(other, _)) => one == other
+    else => false
+  }
+}
+
+// The rivals of the accepted fact have lost just the days in `span`, and no other period is
+// touched.
+pub spec fn is_settled(before: [Period], after: [Period], span: Span, accepted: Fact) -> Bool {
+  after.filter(it => not are_rivals(it.fact, accepted))
+      == before.filter(it => not are_rivals(it.fact, accepted))
+    and every fact: Fact {
+      every day: Int {
+        is_overruled = are_rivals(fact, accepted) and span.from <= day < span.until
+        count_on(after, fact, day) == if is_overruled { 0 } else { count_on(before, fact, day) }
+      }
+    }
+}
+
 // Settles a finding in favor of one fact, by taking the finding's days out of the reports against
 // it.
 pub fn settle(periods: [Period], finding: Finding, accepted: Fact) -> List<Period> {
-  periods.flat_map(period => {
+  claim if finding.concern.is_a_choice() and finding.concern.involves(accepted) {
+    is_settled(periods, result, finding.span, accepted)
+  }
+
+  var settled = List<Period>()
+  for index, period in periods {
+    invariant if finding.concern.is_a_choice() and finding.concern.involves(accepted) {
+      is_settled(periods[..index], settled, finding.span, accepted)
+    }
+
     is_overruled = finding.concern.involves(period.fact) and period.fact != accepted
-    if is_overruled { period.without(finding.span) } else { [period] }
-  })
+    rest = if is_overruled { period.without(finding.span) } else { [period] }
+    prove if finding.concern.is_a_choice() and finding.concern.involves(accepted) {
+      is_overruled == are_rivals(period.fact, accepted)
+    }
+
+    prove if finding.concern.is_a_choice() and finding.concern.involves(accepted) {
+      is_settled([period], rest, finding.span, accepted)
+    }
+
+    prove periods[..index + 1] == periods[..index] + [period]
+    settled.append(rest)
+  }
+
+  settled
 }
 
 // It's a finding about a last day, and just the reports that ran on past that day have ended.
