@@ -11,7 +11,7 @@ import ./periods {
   EmployerId, Fact, Period, Reason, Share, any_order_has_the_same_facts, facts_on, split,
 }
 import ./rules { Name, Rules }
-import ./runs { Run, cut, cut_is_unique }
+import ./runs { Run, cut, cut_is_unique, run_with }
 
 pub type Concern =
   | gap
@@ -73,16 +73,29 @@ fn end_finding(fact: Fact, from: Day) -> Finding {
 
 fn findings_in(runs: [Run], rules: Rules) -> List<Finding> {
   claim every finding in result { finding.concern is not :ends_differ(_, _) }
+  claim lists_the_gaps(result, runs, runs.size, rules)
 
   var findings = List<Finding>()
   for index, run in runs {
+    invariant lists_the_gaps(findings, runs, index, rules)
+
     if is_long_gap(runs, index, rules) { findings.push(Finding { concern: :gap, span: run.span }) }
     for concern in contradictions(run.facts, rules) {
+      invariant lists_the_gaps(findings, runs, index + 1, rules)
+
       add_or_extend(edit findings, concern, run.span)
     }
   }
 
   findings
+}
+
+// The gaps that are listed are just the long ones among the first `count` runs.
+spec fn lists_the_gaps(findings: [Finding], runs: [Run], count: Int, rules: Rules) -> Bool {
+  every span: Span {
+    findings.has(Finding { concern: :gap, span })
+      == any i in 0..count { runs[i].span == span and is_long_gap(runs, i, rules) }
+  }
 }
 
 // The first run and the last are the time before joining and after leaving, which aren't gaps.
@@ -94,6 +107,10 @@ fn is_long_gap(runs: [Run], index: Size, rules: Rules) -> Bool {
 
 // A contradiction is one finding for as long as it lasts, whatever else changes meanwhile.
 fn add_or_extend(edit findings: List<Finding>, concern: Concern, span: Span) {
+  claim every other: Finding {
+    if other.concern != concern { findings.has(other) == (old findings).has(other) }
+  }
+
   if findings.find_last_where(it => it.concern == concern and it.span.until == span.from)
       is some(index) {
     findings[index].span.until = span.until
@@ -103,7 +120,7 @@ fn add_or_extend(edit findings: List<Finding>, concern: Concern, span: Span) {
 }
 
 fn contradictions(facts: [Fact], rules: Rules) -> List<Concern> {
-  claim every concern in result { concern is not :ends_differ(_, _) }
+  claim every concern in result { concern is not :ends_differ(_, _) | :gap }
 
   parts = parts_of(facts, [], rules)
   var concerns = List<Concern>()
@@ -277,6 +294,30 @@ pub proof fn just_disputed_ends_are_found(periods: [Period], fact: Fact, from: D
   prove (disputed_end(runs, fact) == from) == is_disputed(periods, fact, from)
   facts_are_counted(periods, fact, end_of_time - 1)
   prove ends_in(runs).has(end_finding(fact, from)) == is_disputed(periods, fact, from)
+}
+
+// The worklist has every gap that's longer than the fund's limit, whole, and no other.
+pub proof fn just_long_gaps_are_found(periods: [Period], span: Span, rules: Rules) {
+  spec is_a_gap = (every day in span.from..span.until { facts_on(periods, day).is_empty() })
+    and not facts_on(periods, span.from - 1).is_empty()
+    and not facts_on(periods, span.until).is_empty()
+  claim findings_of(periods, rules).has(Finding { concern: :gap, span })
+    == (is_a_gap and span.until - span.from > rules.query_gap_days)
+
+  runs = cut(periods, end_of_time)
+  gap = Finding { concern: :gap, span }
+  prove findings_of(periods, rules).has(gap) == (ends_in(runs) + findings_in(runs, rules)).has(gap)
+  prove findings_of(periods, rules).has(gap) == findings_in(runs, rules).has(gap)
+  i = run_with(runs, span.from)
+  prove runs[i].span.has(span.from)
+  if is_a_gap {
+    prove runs[i].facts.is_empty()
+    prove runs[i].span.from == span.from
+    prove runs[i].span.until <= span.until
+    prove i + 1 < runs.size
+    prove not facts_on(periods, runs[i + 1].span.from).is_empty()
+    prove runs[i].span == span
+  }
 }
 
 // So a last day that's on the worklist is one that can be accepted.

@@ -2,7 +2,7 @@
 //
 // All credit is worked out from the runs, and never from the periods. There is only one way to cut
 // a history, so where one period happens to end and the next to begin can't affect anything.
-import ./days { Day, Span, dawn }
+import ./days { Day, Span, dawn, end_of_time }
 import ./periods { Fact, Period, facts_on }
 
 // A run with no facts is time that the record says nothing about.
@@ -66,6 +66,17 @@ fn next_edge(periods: [Period], from: Day, limit: Day) -> Day {
   }
 
   edge
+}
+
+// Returns the position of the run that has the day.
+pub spec fn run_with(runs: [Run], day: Int) -> Int {
+  claim every periods: List<Period> {
+    if is_cut(runs, periods, end_of_time) and dawn <= day < end_of_time {
+      0 <= result < runs.size and runs[result].span.has(day)
+    }
+  }
+
+  runs.find_where(run => day < run.span.until) else 0
 }
 
 pub proof fn no_run_ends_later(runs: [Run], periods: [Period], until: Int) {
