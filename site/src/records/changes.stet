@@ -1,6 +1,6 @@
 // Everything that a clerk can do to the register. Each is one step of Undo.
 import time
-import ../service/findings { Finding, is_accepted }
+import ../service/findings { Finding, is_accepted, is_offered, is_settled, leaves_no_day_bare }
 import ../service/periods { EmployerId, Period }
 import ../service/rules { Name, Rules }
 import ./details { Details, name_from, save_member }
@@ -42,6 +42,9 @@ pub fn apply(edit register: Register, change: Change) {
 // What a change has done to the register, if it wasn't refused.
 spec fn is_carried_out(change: Change, was: Register, now: Register) -> Bool {
   match change {
+    :settle(id, finding, accepted) => differ_only_in_periods(was, now, id)
+      and is_settled(was.periods_of(id), now.periods_of(id), finding.span, accepted.fact)
+      and leaves_no_day_bare(now.periods_of(id), finding.span, accepted.fact)
     :accept_last_day(id, finding) => differ_only_in_periods(was, now, id)
       and if finding.concern is :ends_differ(_, _) {
         is_accepted(was.periods_of(id), now.periods_of(id), finding)
@@ -53,6 +56,8 @@ spec fn is_carried_out(change: Change, was: Register, now: Register) -> Bool {
 // These changes are never refused.
 spec fn is_sound(change: Change, register: Register) -> Bool {
   match change {
+    :settle(id, finding, accepted) =>
+      register.has_finding(id, finding) and is_offered(accepted, finding, register.periods_of(id))
     :accept_last_day(id, finding) => register.has_finding(id, finding)
     else => false
   }

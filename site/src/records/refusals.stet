@@ -7,6 +7,7 @@ pub table Refusal    | message: Str {
   no_employer        | "That employer is no longer on the register."
   no_member          | "That member is no longer on the register."
   outdated           | "That has been changed since you opened it. Close this and look again."
+  not_a_choice       | "That isn't one of the reports to choose between."
   no_name            | "Enter a name."
   no_number          | "Enter a member number, with a letter or a digit in it."
   no_note            | "Write an explanation."

@@ -3,7 +3,8 @@ import json { Json }
 import unicode
 import ../service/days { Day }
 import ../service/findings {
-  Finding, Note, accept_last_day, findings_of, found_ends_are_disputed, is_accepted, settle,
+  Finding, Note, accept_last_day, choices_cover_their_days, findings_of, found_ends_are_disputed,
+  is_accepted, is_offered, is_settled, leaves_no_day_bare, settle,
 }
 import ../service/periods { EmployerId, Fact, Period, split }
 import ../service/rules { Name, Rules, usual_rules }
@@ -147,11 +148,27 @@ pub fn Register.split_period(edit self, id: MemberId, period: Period, day: Day) 
 }
 
 pub fn Register.settle(edit self, id: MemberId, finding: Finding, accepted: Period) {
+  spec was = (old self).periods_of(id)
+  claim succeeds == ((old self).has_finding(id, finding) and is_offered(accepted, finding, was))
+  claim differ_only_in_periods(old self, self, id)
+  claim if succeeds {
+    is_settled(was, @periods_of(id), finding.span, accepted.fact)
+  }
+
+  claim if succeeds {
+    leaves_no_day_bare(@periods_of(id), finding.span, accepted.fact)
+  }
+
   periods = @member(id).periods
   if not findings_of(periods, @rules).has(finding) or not periods.has(accepted) {
     fail Refusal.outdated
   }
 
+  if not finding.concern.is_a_choice() or not finding.evidence(periods).has(accepted) {
+    fail Refusal.not_a_choice
+  }
+
+  proof choices_cover_their_days(periods, finding, accepted, @rules)
   @set_periods(id, settle(periods, finding, accepted.fact))
 }
 

@@ -61,3 +61,19 @@ test "a last day can't be accepted once a later one has been reported" {
   register.add_period("M-1", work(1, 100, "2002-01-01", "2002-12-31"))
   expect register.accept_last_day("M-1", seen) fails Refusal.outdated
 }
+
+test "a finding is settled only for one of the reports that it offers" {
+  var register = small_register()
+  (halved, elsewhere) = (work(1, 50, "2002-01-01", "2002-12-31"), work(2, 100, "2005-01-01", ""))
+  earlier = work(1, 80, "2000-01-01", "2000-12-31")
+  _ = register.add_employer("School")
+  for period in [halved, elsewhere, earlier] { register.add_period("M-1", period) }
+  [conflict, overbooked] =
+    findings_of(register.member("M-1").periods, register.rules) else panic("there should be two")
+
+  // The first two would leave 2002 with no report at all, and the last would end another job.
+  expect register.settle("M-1", conflict, elsewhere) fails Refusal.not_a_choice
+  expect register.settle("M-1", conflict, earlier) fails Refusal.not_a_choice
+  expect register.settle("M-1", overbooked, elsewhere) fails Refusal.not_a_choice
+  expect register.settle("M-1", conflict, halved) succeeds
+}

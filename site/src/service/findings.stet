@@ -329,15 +329,27 @@ pub spec fn is_settled(before: [Period], after: [Period], span: Span, accepted: 
     }
 }
 
+// The period is one of those that the finding's review lets the clerk choose between.
+pub spec fn is_offered(period: Period, finding: Finding, periods: [Period]) -> Bool {
+  finding.concern.is_a_choice() and finding.evidence(periods).has(period)
+}
+
+// Each day that was in dispute has the accepted report, so settling can't open a gap.
+pub spec fn leaves_no_day_bare(after: [Period], span: Span, accepted: Fact) -> Bool {
+  every day in span.from..span.until { count_on(after, accepted, day) > 0 }
+}
+
 // Settles a finding in favor of one fact, by taking the finding's days out of the reports against
 // it.
 pub fn settle(periods: [Period], finding: Finding, accepted: Fact) -> List<Period> {
+  claim every rest in result { periods.any(it => it.fact == rest.fact) }
   claim if finding.concern.is_a_choice() and finding.concern.involves(accepted) {
     is_settled(periods, result, finding.span, accepted)
   }
 
   var settled = List<Period>()
   for index, period in periods {
+    invariant every kept in settled { periods.any(it => it.fact == kept.fact) }
     invariant if finding.concern.is_a_choice() and finding.concern.involves(accepted) {
       is_settled(periods[..index], settled, finding.span, accepted)
     }
@@ -469,8 +481,7 @@ pub proof fn choices_cover_their_days(
   chosen: Period,
   rules: Rules,
 ) {
-  require findings_of(periods, rules).has(finding) and finding.concern.is_a_choice()
-  require finding.evidence(periods).has(chosen)
+  require findings_of(periods, rules).has(finding) and is_offered(chosen, finding, periods)
   claim every day in finding.span.from..finding.span.until {
     count_on(periods, chosen.fact, day) > 0
   }
