@@ -1,11 +1,13 @@
 // Everything that a clerk can do to the register. Each is one step of Undo.
 import time
 import ../service/findings { Finding, is_accepted, is_offered, is_settled, leaves_no_day_bare }
-import ../service/periods { EmployerId, Period }
+import ../service/periods { EmployerId, Period, agree_on_every_day }
 import ../service/rules { Name, Rules }
 import ./details { Details, name_from, save_member }
 import ./refusals { Refusal }
-import ./register { MemberId, Register, differ_only_in_periods }
+import ./register {
+  MemberId, Register, differ_only_in_periods, keeps_the_others, member_id, only_adds,
+}
 import ./reports { Report, day_in_range, file_report }
 import ./returns { file_return }
 
@@ -39,9 +41,25 @@ pub fn apply(edit register: Register, change: Change) {
   register = draft
 }
 
-// What a change has done to the register, if it wasn't refused.
+// What a change has done to the register, if it wasn't refused. A new kind of change has to say
+// here whose record it may touch.
 spec fn is_carried_out(change: Change, was: Register, now: Register) -> Bool {
   match change {
+    :replace_all(other) => now == other
+    :adopt(settings) => now.rules == settings.rules and now.members == was.members
+    :add_employer(_) | :rename_employer(_, _) | :remove_employer(_) =>
+      now.rules == was.rules and now.members == was.members
+    :save_member(none, _) | :file_return(_) => only_adds(was, now)
+    :save_member(some(id), details) => keeps_the_others(was, now, id)
+      and member_id(details.number) is some(new_id)
+      and now.periods_of(new_id) == was.periods_of(id)
+    :remove_member(id) => keeps_the_others(was, now, id) and not now.members.has(id)
+    :file_report(id, _, none) => keeps_the_others(was, now, id) and only_adds(was, now)
+    :file_report(id, _, some(_)) => keeps_the_others(was, now, id)
+    :split_period(id, _, _) => differ_only_in_periods(was, now, id)
+      and agree_on_every_day(was.periods_of(id), now.periods_of(id))
+    :remove_period(id, period) => differ_only_in_periods(was, now, id)
+      and is_permutation(now.periods_of(id) + [period], was.periods_of(id))
     :settle(id, finding, accepted) => differ_only_in_periods(was, now, id)
       and is_settled(was.periods_of(id), now.periods_of(id), finding.span, accepted.fact)
       and leaves_no_day_bare(now.periods_of(id), finding.span, accepted.fact)
@@ -49,7 +67,8 @@ spec fn is_carried_out(change: Change, was: Register, now: Register) -> Bool {
       and if finding.concern is :ends_differ(_, _) {
         is_accepted(was.periods_of(id), now.periods_of(id), finding)
       }
-    else => true
+    :explain(id, _, _) | :reopen(id, _) =>
+      keeps_the_others(was, now, id) and now.periods_of(id) == was.periods_of(id)
   }
 }
 

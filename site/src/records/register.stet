@@ -6,7 +6,7 @@ import ../service/findings {
   Finding, Note, accept_last_day, choices_cover_their_days, findings_of, found_ends_are_disputed,
   is_accepted, is_offered, is_settled, leaves_no_day_bare, settle,
 }
-import ../service/periods { EmployerId, Fact, Period, split }
+import ../service/periods { EmployerId, Fact, Period, agree_on_every_day, split }
 import ../service/rules { Name, Rules, usual_rules }
 import ./refusals { Refusal }
 
@@ -108,6 +108,23 @@ pub spec fn Register.periods_of(self, id: MemberId) -> List<Period> {
   @members.get(id)?.periods else []
 }
 
+// The rules are the same, and so is every other member's record.
+pub spec fn keeps_the_others(was: Register, now: Register, id: MemberId) -> Bool {
+  now.rules == was.rules
+    and every other, member in was.members { other == id or now.members.get(other) == member }
+}
+
+// The rules are the same, and every member still has all that they had, with any new periods last.
+pub spec fn only_adds(was: Register, now: Register) -> Bool {
+  now.rules == was.rules and every id, member in was.members {
+    now.members.get(id) is some(kept)
+      and kept.person == member.person
+      and kept.notes == member.notes
+      and kept.periods.size >= member.periods.size
+      and every i in 0..member.periods.size { kept.periods[i] == member.periods[i] }
+  }
+}
+
 // The registers differ in nothing but this member's periods.
 pub spec fn differ_only_in_periods(was: Register, now: Register, id: MemberId) -> Bool {
   now.fund == was.fund
@@ -136,12 +153,22 @@ pub fn Register.add_period(edit self, id: MemberId, period: Period) {
 
 // A period is known by its value, so a change to one that another tab has changed is refused.
 pub fn Register.replace_period(edit self, id: MemberId, was: Period, now: [Period]) {
+  claim differ_only_in_periods(old self, self, id)
+  claim if succeeds {
+    is_permutation(@periods_of(id) + [was], (old self).periods_of(id) + now)
+  }
+
   periods = @member(id).periods
   index = periods.find(was) else fail Refusal.outdated
   @set_periods(id, periods[..index] + now + periods[index + 1..])
 }
 
 pub fn Register.split_period(edit self, id: MemberId, period: Period, day: Day) {
+  spec was = (old self).periods_of(id)
+  claim succeeds == (was.has(period) and period.span.from < day < period.span.until)
+  claim differ_only_in_periods(old self, self, id)
+  claim if succeeds { agree_on_every_day(was, @periods_of(id)) }
+
   if not period.can_split_at(day) { fail Refusal.split_outside }
   periods = @member(id).periods
   @set_periods(id, split(periods, periods.find(period) else fail Refusal.outdated, day))

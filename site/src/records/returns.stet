@@ -5,7 +5,7 @@ import unicode
 import ../service/periods { Reason }
 import ./details { Details, save_member }
 import ./refusals { Refusal }
-import ./register { MemberId, Register, member_id }
+import ./register { MemberId, Register, member_id, only_adds }
 import ./reports { Kind, Percent, Report, file_report }
 
 pub const example_return = """
@@ -29,6 +29,8 @@ pub data Tally {
 
 // Files every row that it can, and lists what's wrong with the others.
 pub fn file_return(edit register: Register, text: Str) -> Tally {
+  claim only_adds(old register, register)
+
   (members, employers) = (register.members.size, register.employers.size)
   var tally = Tally {}
   file_rows(edit register, text, edit tally) catch error {
@@ -41,6 +43,8 @@ pub fn file_return(edit register: Register, text: Str) -> Tally {
 }
 
 fn file_rows(edit register: Register, text: Str, edit tally: Tally) {
+  claim only_adds(old register, register)
+
   var rows = csv.named_reader(text, csv.guess_separator(text))
   rows.rename_columns(name => name.trim().lower_ascii().replace(" ", "_"))
   missing = needed_columns.filter(name => not rows.names.has(name))
@@ -49,6 +53,8 @@ fn file_rows(edit register: Register, text: Str, edit tally: Tally) {
   }
 
   while rows.next() {
+    invariant only_adds(old register, register)
+
     if rows.row.all(cell => cell.is_blank()) { continue }
     is_new = file_row(edit register, rows) catch refusal {
       tally.problems.push("Line {rows.line}: {refusal.message}")
@@ -61,6 +67,8 @@ fn file_rows(edit register: Register, text: Str, edit tally: Tally) {
 
 // Returns false if the same period is on record already, so that a file can be sent twice.
 fn file_row(edit register: Register, row: csv.Reader) -> Bool {
+  claim only_adds(old register, register)
+
   id = member_id(cell(row, "number")) else fail Refusal.no_number
   find_or_add_member(edit register, id, cell(row, "name"))
 

@@ -8,7 +8,8 @@ import ./endings {
 }
 import ./ledger { ledger_of }
 import ./periods {
-  EmployerId, Fact, Period, Reason, Share, any_order_has_the_same_facts, facts_on, split,
+  EmployerId, Fact, Period, Reason, Share, agree_on_every_day, any_order_has_the_same_facts,
+  facts_on, split,
 }
 import ./rules { Name, Rules }
 import ./runs { Run, cut, cut_is_unique, run_with }
@@ -564,6 +565,15 @@ pub proof fn order_changes_nothing(a: [Period], b: [Period], rules: Rules, until
   prove every day: Int { facts_on(a, day) == facts_on(b, day) } by {
     any_order_has_the_same_facts(a, b, day)
   }
+
+  agreeing_records_count_alike(a, b, rules, until)
+}
+
+// Only what's said of each day matters, and not which periods say it.
+pub proof fn agreeing_records_count_alike(a: [Period], b: [Period], rules: Rules, until: Day) {
+  require agree_on_every_day(a, b)
+  claim ledger_of(a, rules, until) == ledger_of(b, rules, until)
+  claim findings_of(a, rules) == findings_of(b, rules)
 
   cut_is_unique(a, b, until)
   cut_is_unique(a, b, end_of_time)

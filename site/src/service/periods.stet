@@ -47,6 +47,10 @@ fn Fact.order(self) -> (Int, Int, Text, Int) {
   }
 }
 
+pub spec fn agree_on_every_day(a: [Period], b: [Period]) -> Bool {
+  every day: Int { facts_on(a, day) == facts_on(b, day) }
+}
+
 // A day's facts are sorted, so they only depend on how often each is reported.
 pub proof fn same_facts(a: [Period], b: [Period], day: Int) {
   require every fact: Fact {
@@ -90,6 +94,7 @@ pub fn Period.can_split_at(self, day: Int) -> Bool { @span.from < day < @span.un
 pub fn split(periods: [Period], index: Size, day: Day) -> List<Period> {
   require index < periods.size and periods[index].can_split_at(day)
   claim result.size == periods.size + 1
+  claim every part in result { periods.any(it => it.fact == part.fact) }
   claim result[index].span.until == day and result[index + 1].span.from == day
   claim every other: Int { facts_on(result, other) == facts_on(periods, other) }
 
