@@ -108,14 +108,29 @@ fn end_one_report(edit periods: List<Period>, fact: Fact, from: Day) {
       count_on(periods, fact, later) == count_on(old periods, fact, later) - Int(later < day)
     }
 
-    // A rehire may begin on the day of a split, but only the split's parts share a reference.
+    // A rehire may begin, or have been split, on the same day. Only a split's parts share a
+    // reference, so this follows its own report if it can, and leaves another's alone.
     part = periods
         .filter(period => period.reports(fact, day))
-        .max_by(period => (period.span.from, period.reference == reference))
+        .max_by(
+          period => (
+            period.span.from,
+            period.reference == reference,
+            not is_a_later_part(period, periods),
+          )
+        )
       else return
     periods = stopped(periods, periods.find(part) else panic("it's one of the periods"), day)
     (day, reference) = (part.span.until, part.reference)
   }
+}
+
+fn is_a_later_part(part: Period, periods: [Period]) -> Bool {
+  periods.any(
+    it => it.fact == part.fact
+      and it.reference == part.reference
+      and it.span.until == part.span.from
+  )
 }
 
 // Takes `from` and all later days out of the period at `index`.

@@ -112,7 +112,28 @@ test "accepting ends the reports that ran on, and no others, however they've bee
   cuts: List<(u8, Start)>,
 ) {
   periods = history(sketches)
-  parts = split_up(periods, cuts)
+  check_accepting(periods, split_up(periods, cuts))
+}
+
+// Generated records seldom have several like reports meeting on the very day of a split.
+test "so it does for every four like reports, in either order, with any one of them split" {
+  lengths: [Length?] = [1, 2, 3, none]
+  shapes = List.filled_by(16, i => Sketch { subject: :job, start: i / 4, length: lengths[i % 4] })
+  for code in 0..16 * 16 * 16 * 16 {
+    picks = [code / 4096, code / 256 % 16, code / 16 % 16, code % 16]
+    if picks != picks.sorted() and picks != picks.sorted().reversed() { continue }
+    periods = history(picks.map(pick => shapes[pick]))
+    if ends_found(periods).is_empty() { continue }
+    for index, period in periods {
+      for day in 1..6 {
+        if period.can_split_at(day) { check_accepting(periods, split(periods, index, day)) }
+      }
+    }
+  }
+}
+
+// `parts` is the same record as `periods`, once some of those have been split.
+fn check_accepting(periods: [Period], parts: [Period]) {
   expect ends_found(parts) == ends_found(periods)
 
   for finding in ends_found(periods) {
@@ -195,4 +216,15 @@ test "a rehire stays, even if the first report was split on the day that it bega
     expect findings_of(accepted, usual_rules()).map(it => (it.concern, it.span.days()))
       == [(:gap, 549)]
   }
+}
+
+test "a rehire stays whole, even if it was split on the day that another report took over" {
+  ends = work(1, 100, "2019-01-01", "2019-12-31")
+  runs_on = Period { ..work(1, 100, "2019-01-01", "2022-12-31"), reference: "First return" }
+  takes_over = Period { ..work(1, 100, "2023-01-01", ""), reference: "Second return" }
+  rehire =
+    split([Period { ..work(1, 100, "2022-01-01", ""), reference: "Rehired" }], 0, day("2023-01-01"))
+  cut_short = Period { ..runs_on, span: ends.span }
+  expect once_accepted(rehire + [ends, runs_on, takes_over]) == rehire + [ends, cut_short]
+  expect once_accepted([takes_over, ends, runs_on] + rehire) == [ends, cut_short] + rehire
 }
