@@ -90,6 +90,7 @@ pub fn Register.amend_member(edit self, id: MemberId, new_id: MemberId, person: 
   claim every other, member in old @members { other == id or @members.get(other) == member }
   claim if succeeds {
     @members.get(new_id)?.periods == (old @members).get(id)?.periods
+      and @members.get(new_id)?.notes == (old @members).get(id)?.notes
   }
 
   if new_id != id and @members.has(new_id) { fail Refusal.number_taken }
@@ -216,6 +217,11 @@ pub fn Register.accept_last_day(edit self, id: MemberId, finding: Finding) {
 pub fn Register.explain(edit self, id: MemberId, finding: Finding, text: Name?) {
   // A note changes nobody's periods, and so no credit.
   claim every other, was in old @members { @members.get(other)?.periods == was.periods }
+
+  // The notes on the member's other findings stay.
+  claim every note in (old @members).get(id)?.notes else [] {
+    note.explains(finding) or (@members.get(id)?.notes else []).has(note)
+  }
 
   var member = @member(id)
   member.notes.retain(note => not note.explains(finding))

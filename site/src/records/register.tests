@@ -1,4 +1,5 @@
 import ../service/fixtures { day, span, work }
+import ../service/model { Career, Choices }
 
 // Employer 1 is the library, and M-1 is Ada, who has worked there since 2001.
 fn small_register() -> Register {
@@ -46,6 +47,42 @@ test "a note can be replaced and withdrawn" {
   expect register.member("M-1").notes.size == 1 and register.member("M-1").note_on(gap) == "At sea"
   register.explain("M-1", gap, none)
   expect register.member("M-1").note_on(gap) is none
+}
+
+test "a note outlasts the others, and a change of the member's number" {
+  var register = small_register()
+  first = Finding { concern: :gap, span: span("1998-01-01", "1998-12-31") }
+  second = Finding { concern: :gap, span: span("2000-01-01", "2000-12-31") }
+  register.explain("M-1", first, "Abroad")
+  register.explain("M-1", second, "At sea")
+  register.explain("M-1", second, none)
+  register.amend_member("M-1", "M-2", Person { name: "Ada King" })
+  expect register.member("M-2").notes == [Note { finding: first, text: "Abroad" }]
+}
+
+test "any record is read back whole, with its rules and a note on each kind of finding" (
+  career: Career,
+  choices: Choices,
+) {
+  var register = small_register()
+  register.rules = choices.rules()
+  for name in ["School", "Zoo"] { _ = register.add_employer(name) }
+  for period in career.periods() {
+    // A generated record's employers are numbered from 0, and a register's from 1.
+    fact: Fact = match period.fact {
+      :work(employer, share) => :work(employer + 1, share)
+      :leave(employer, reason) => :leave(employer + 1, reason)
+      :transfer(_, _) => period.fact
+    }
+
+    register.add_period("M-1", Period { ..period, fact, reference: "Return \"7\"" })
+  }
+
+  for finding in findings_of(register.member("M-1").periods, register.rules) {
+    register.explain("M-1", finding, "Checked")
+  }
+
+  expect json.try_decode<Register>(json.encode(register)) == register
 }
 
 test "saved text is read back, unless it names an unknown employer" {

@@ -31,6 +31,13 @@ pub Note is Json
 
 // The finding comes back if it grows past the days that were explained, or its figures change.
 pub fn Note.explains(self, finding: Finding) -> Bool {
+  // A note never hides a day or a figure that its writer didn't see, and holds for all that they
+  // did.
+  spec seen = @finding.span
+  claim result
+    == (@finding.concern == finding.concern
+      and every day in finding.span.from..finding.span.until { seen.from <= day < seen.until })
+
   @finding.concern == finding.concern and @finding.span.covers(finding.span)
 }
 
