@@ -30,6 +30,15 @@ test "a report that makes no sense is refused" {
   }
 }
 
+test "service can begin on the day of birth, and a transfer can't buy over 100%" {
+  register = register_with([])
+  expect report("1980-06-15", "").period(register, "M-1") == work(1, 100, "1980-06-15", "")
+  bought = Report { ..report("2001-01-01", "2001-12-31"), kind: :transfer }
+  for percent in [none, some(Percent.units(-1)), some(Percent.units(10_001))] {
+    expect Report { ..bought, percent }.period(register, "M-1") fails Refusal.bad_transfer_share
+  }
+}
+
 test "filing a report adds its employer only if that's new" {
   var register = register_with([])
   file_report(edit register, "M-1", report("2001-01-01", ""), none)

@@ -1,5 +1,6 @@
 import ../pages { register_with }
-import ../service/fixtures { work }
+import ../service/fixtures { leave, transfer, work }
+import ../service/periods { Period }
 
 const heading = "Number,Name,Kind,Employer,First day,Last day,Percent,Reason\n"
 
@@ -15,6 +16,37 @@ test "a spreadsheet's marks, semicolons and blank rows are taken in stride" {
   text = "\u{feff}number;employer;first_day;last_day;percent\r\nm-1; LIBRARY ;2020-01-01;;60,0%\r\n;;;;\r\n"
   expect file_return(edit register, text) == Tally { periods: 1 }
   expect register.member("M-1").periods == [work(1, 60, "2020-01-01", "")]
+}
+
+test "each kind of row is filed as it's written, under a name in any case" {
+  var register = register_with([])
+  text = """
+    number,name,kind,employer,first_day,last_day,percent,reason,reference
+    M-1,ADA,work,Library,2020-01-01,,60,,Return 7
+    M-1,ada,leave,School,2021-01-01,2021-06-30,,Military,Form 3
+    M-1,,transfer,Old,2010-01-01,2019-12-31,25,,
+    """
+  expect file_return(edit register, text) == Tally { periods: 3 }
+  expect register.member("M-1").periods == [
+    Period { ..work(1, 60, "2020-01-01", ""), reference: "Return 7" },
+    Period { ..leave(2, :military, "2021-01-01", "2021-06-30"), reference: "Form 3" },
+    transfer("Old", 25, "2010-01-01", "2019-12-31"),
+  ]
+}
+
+test "a row is a repeat only if its days and its fact are on record, whatever the reference" {
+  known = Period { ..work(1, 60, "2020-01-01", "2020-12-31"), reference: "Return 7" }
+  for (row, tally) in [
+    ("M-1,,,Library,2020-01-01,2020-12-31,60,", Tally { repeats: 1 }),
+    ("M-1,,,Library,2020-01-02,2020-12-31,60,", Tally { periods: 1 }),
+    ("M-1,,,Library,2020-01-01,2020-12-30,60,", Tally { periods: 1 }),
+    ("M-1,,,Library,2020-01-01,2020-12-31,61,", Tally { periods: 1 }),
+    ("M-1,,,School,2020-01-01,2020-12-31,60,", Tally { periods: 1 }),
+    ("M-2,Bo,,Library,2020-01-01,2020-12-31,60,", Tally { periods: 1, members: 1 }),
+  ] {
+    var register = register_with([known])
+    expect file_return(edit register, heading + row) == tally
+  }
 }
 
 test "each bad row is reported with its line" {
