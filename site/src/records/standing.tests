@@ -23,3 +23,21 @@ test "a gap that has been explained isn't counted as open" {
   rows = standings(sample_register(), day("2026-12-31"))
   expect rows.map(row => row.open_findings) == [1, 1, 1, 0, 0, 1, 1, 1, 1, 0]
 }
+
+test "a stricter rule lists whoever would lose their vesting first, and then the largest loss" {
+  var register = Register()
+  library = register.add_employer("Library")
+  for (id, period) in [
+    ("unaffected", work(library, 100, "2001-01-01", "")),
+    ("loses a little", work(library, 50, "2026-01-01", "")),
+    ("loses most", work(library, 50, "2001-01-01", "")),
+    ("loses vesting", work(library, 50, "2021-01-01", "")),
+  ] {
+    register.add_member(id, Person { name: "Ada" })
+    register.add_period(id, period)
+  }
+
+  shifts =
+    shifts_under(Rules { ..usual_rules(), whole_day_percent: 60 }, register, day("2026-12-31"))
+  expect shifts.map(it => it.id) == ["loses vesting", "loses most", "loses a little"]
+}

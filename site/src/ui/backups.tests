@@ -64,3 +64,14 @@ test "the CSV has exact days, and no name in it can run as a formula" {
     `"M-2","'=1+1","2026-12-31","0.0000","0.0000","no","0"`,
   ]
 }
+
+test "the CSV is in order of number, and counts each member's open findings" {
+  var register = register_with([work(1, 100, "2026-01-01", ""), work(2, 100, "2026-01-01", "")])
+  register.add_member("A-1", Person { name: "Bo" })
+  tab = open_with(register, "/")
+  choose(tab, "Download service as CSV")
+  expect tab.downloads()[0].text().lines()[1..] == [
+    "A-1,Bo,2026-12-31,0.0000,0.0000,no,0",
+    "M-1,Ada,2026-12-31,365.0000,365.0000,no,1",
+  ]
+}
