@@ -1,6 +1,6 @@
 // Tests of the page as a whole. Each screen's own are beside it, in ui/.
 import json
-import test_tabs { css, open_tab }
+import test_tabs { css, open_tab, wait }
 import ./pages { open_sample, open_with, register_with, totals }
 import ./records/register { Person }
 import ./service/fixtures { transfer, work }
@@ -60,6 +60,30 @@ test "Undo doesn't erase a change from another tab that hasn't been heard of yet
   tab.store(:local, "register", json.encode(register), is_heard: false)
   tab.click("Undo last change")
   expect tab.stored(:local, "register") == json.encode(register)
+}
+
+test "nor does undoing a change that was made after it" {
+  var register = register_with([work(1, 100, "2026-01-01", "")])
+  tab = open_with(register, "/members/M-1")
+  register.add_member("M-2", Person { name: "Bo" })
+  tab.store(:local, "register", json.encode(register), is_heard: false)
+  tab.click("Remove Work at 100%, Jan 1, 2026 onward")
+  tab.click("Undo last change")
+  expect tab.stored(:local, "register") == json.encode(register)
+}
+
+test "Undo goes back 30 steps, and no further" {
+  var register = register_with([])
+  for number in 1..=31 { _ = register.add_employer("Firm {number.zero_pad(2)}") }
+  tab = open_with(register, "/employers")
+  for number in 1..=31 {
+    tab.click("Remove Firm {number.zero_pad(2)}")
+    wait(1s)
+  }
+
+  for _ in 0..30 { tab.press("control+z") }
+  expect tab.is_disabled("Undo last change")
+  expect tab.is_visible("Remove Firm 02") and not tab.is_visible("Remove Firm 01")
 }
 
 test "changes that couldn't be saved are still in a backup" {
