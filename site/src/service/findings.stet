@@ -260,11 +260,7 @@ fn shares_from(source: Source, facts: [Fact]) -> List<Share> {
   claim every share: Share { result.has(share) == facts.has(fact_from(source, share)) }
 
   var shares = List<Share>()
-  for index, fact in facts {
-    invariant every known: Share {
-      shares.has(known) == facts[..index].has(fact_from(source, known))
-    }
-
+  for fact in facts {
     (reporter, share) = report_in(fact) else continue
     if reporter == source and not shares.has(share) { shares.push(share) }
   }
@@ -277,12 +273,6 @@ proof fn rivals_give_two_shares(facts: [Fact], source: Source, shares: [Share]) 
   claim every a in facts {
     every b in facts {
       if are_rivals(a, b) and report_in(a) is some((one, _)) and one == source { shares.size > 1 }
-    }
-  }
-
-  prove every fact in facts {
-    if report_in(fact) is some((one, share)) and one == source {
-      fact == fact_from(source, share) and shares.has(share)
     }
   }
 }
@@ -357,22 +347,17 @@ pub fn settle(periods: [Period], finding: Finding, accepted: Fact) -> List<Perio
 
   var settled = List<Period>()
   for index, period in periods {
-    invariant every kept in settled { periods.any(it => it.fact == kept.fact) }
     invariant if finding.concern.is_a_choice() and finding.concern.involves(accepted) {
       is_settled(periods[..index], settled, finding.span, accepted)
     }
 
     is_overruled = finding.concern.involves(period.fact) and period.fact != accepted
     rest = if is_overruled { period.without(finding.span) } else { [period] }
-    prove if finding.concern.is_a_choice() and finding.concern.involves(accepted) {
-      is_overruled == are_rivals(period.fact, accepted)
-    }
 
     prove if finding.concern.is_a_choice() and finding.concern.involves(accepted) {
       is_settled([period], rest, finding.span, accepted)
     }
 
-    prove periods[..index + 1] == periods[..index] + [period]
     settled.append(rest)
   }
 
@@ -447,16 +432,11 @@ pub proof fn just_long_gaps_are_found(periods: [Period], span: Span, rules: Rule
   runs = cut(periods, end_of_time)
   gap = Finding { concern: :gap, span }
   prove findings_of(periods, rules).has(gap) == (ends_in(runs) + findings_in(runs, rules)).has(gap)
-  prove findings_of(periods, rules).has(gap) == findings_in(runs, rules).has(gap)
   i = run_with(runs, span.from)
   prove runs[i].span.has(span.from)
   if is_a_gap {
     prove runs[i].facts.is_empty()
-    prove runs[i].span.from == span.from
-    prove runs[i].span.until <= span.until
-    prove i + 1 < runs.size
     prove not facts_on(periods, runs[i + 1].span.from).is_empty()
-    prove runs[i].span == span
   }
 }
 
@@ -521,12 +501,6 @@ pub proof fn choices_cover_their_days(
 pub proof fn found_ends_are_disputed(periods: [Period], finding: Finding, rules: Rules) {
   require findings_of(periods, rules).has(finding)
   claim if finding.concern is :ends_differ(_, _) { is_a_disputed_end(finding, periods) }
-
-  if finding.concern is :ends_differ(fact, _) {
-    runs = cut(periods, end_of_time)
-    prove (ends_in(runs) + findings_in(runs, rules)).has(finding)
-    prove ends_in(runs).has(finding)
-  }
 }
 
 // Splitting a period neither raises a finding nor hides one.

@@ -80,7 +80,7 @@ pub proof fn any_order_has_the_same_facts(a: [Period], b: [Period], day: Int) {
     facts_on(a, day).count(it => it == fact) == facts_on(b, day).count(it => it == fact)
   } by {
     days_have_their_periods(a, fact, day)
-    days_have_their_periods(b, fact, day)
+    days_have_their_periods(b, fact, day)  // Both count the same periods.
   }
 
   same_facts(a, b, day)
