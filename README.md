@@ -13,24 +13,41 @@ It opens on an invented fund. Look round that, and then press **Start my own reg
 
 ## The rules that it keeps
 
-These are proved, for every history and every choice of rules. The proofs are about calls that return.
+These are proved, for every history and every choice of rules. The proofs are about calls that return, so they don't rule out a panic.
 
-- **No calendar day earns more than one day of credit.** Each day is in just one stretch, no stretch earns more than a day for each of its days, and neither total is more than the days since the record began.
-- **Splitting a period in two never changes the total,** or any stretch, forfeiture or finding.
+**Counting** (service/)
+
+- **No calendar day earns more than one day of credit.** Each day since the record began is in just one stretch, which has just what the periods report for that day. No stretch earns more than a day for each of its days, and neither total is more than the days since the record began.
+- **Splitting a period in two never changes the total,** or any stretch, forfeiture or finding. Nor does the order in which periods were entered.
 - **Eligibility is kept apart from benefit service.** Each total is the sum of its own credit since the last forfeiture. A gap never adds to the benefit, benefit service is never more than eligibility, and the rule for overlapping jobs has no bearing on a day's eligibility.
-- **Vested service is never forfeited,** and nor is any service by a gap that's shorter than a break.
-- **One job by itself earns just its share** toward the benefit, and a whole day of eligibility if it meets the fund's threshold. An employer that reports a day more than once is counted once, at its lowest share.
-- **A job or leave that's reported as ending and as still going on is found,** at its latest such end, by the rule under "A last day that's in dispute". No other end raises that finding, and a note changes no period.
-- **Accepting a last day changes no earlier day's reports, and no other job or leave.** Each later day loses just as many like reports as ran on past it. Splitting a period first makes no difference to the totals afterwards.
+- **A day earns just what its jobs and transfers add up to.** Eligibility is their sum, and a whole day from the fund's threshold up, so jobs that fall short of it between them never earn a whole day. The benefit is their sum or their largest, as the fund chooses, up to a day. A source that reports a day more than once is counted once, at its lowest share, and a job that isn't on leave always earns at least that.
+- **Leave and transfers count as the fund's rules say.** Leave suspends only the job that it's from, and the least generous reason counts. It stops counting just when its unbroken spell passes the limit.
+- **A gap is judged whole.** It's bridged just when it's short enough and the member is back. It forfeits just when it's a break, the member isn't vested, and the fund's rule says so. So vested service is never forfeited, and nor is any service by a shorter gap.
+
+**The worklist** (service/findings.stet)
+
+- **It has every gap that's longer than the fund's limit,** and no other.
+- **It asks about every day for which one source gives two shares, or two reasons for leave.**
+- **A job or leave that's reported as ending and as still going on is found,** at its latest such end, by the rule under "A last day that's in dispute". No other end raises that finding.
+- **A note explains a finding just while** its figures are the same, and it has no day that the note didn't cover.
+
+**Changes** (`apply` in records/changes.stet, which makes every change but Undo and Redo)
+
+- **Choosing a report takes just the disputed days out of just its rivals,** and each of those days keeps the chosen report. A choice that the review offers is never refused, unless the record or the rules have changed since.
+- **Accepting a last day changes no earlier day's reports, and no other job or leave.** Each later day loses just as many like reports as ran on past it. It's never refused while it's on the worklist, and splitting a period first makes no difference to the totals afterwards.
+- **A change to one member's record leaves every other member's alone.** A note changes no period, and a split changes no day's reports. An import never alters or removes a period, a note or a member's details. Changing the rules or the employers changes nobody's record.
 - **No period names an employer that isn't on the register,** and a change that's refused leaves the register as it was.
 
-The rest is only tested:
+The proofs stop at the ledger, the findings and `apply`. The rest is only tested:
 
-- Which periods cover a day, what leave and transfers earn, when a leave's limit runs out, just when a gap is bridged or a break forfeits, and the dates of milestones. These are compared with a separate count that's made a day at a time, on generated histories.
-- That the order of entry doesn't matter, and that no rule about the benefit changes a whole history's eligibility.
-- What else the worklist finds, when a note stops explaining a finding, choosing between reports, and that it's a rehire's own report that stays when a last day is accepted.
-- Imports, backups, Undo and the use of two tabs at once.
-- All that the page shows. Page tests read back its figures, sentences and drawings.
+- The dates of milestones, and that no rule about the benefit changes a whole history's eligibility. The dates and both totals are compared with a separate count that's made a day at a time, on generated histories. Its threshold, vesting period, gaps and each kind of leave's limit are generated too.
+- Findings of overbooked jobs, overlapping transfers and leave with no job, that a contradiction is one finding for as long as it lasts, and which reports a review shows. These are compared with a separate search of each day.
+- That it's a rehire's own report that stays when a last day is accepted. That's tried on generated records, and on small ones with four like reports.
+- That a form or an import files what was written, which rows are repeats, and which entries are refused.
+- Saving, backups, Undo and the use of two tabs at once.
+- The lists of members, the preview of a rule, the CSV and all that the page shows. Page tests read back its figures, sentences and drawings.
+
+Dates, shares and the numbers in the rules are kept in range by their types, which are checked at run time wherever that isn't proved.
 
 To check it all, run `stet prove --thorough` and `stet test --thorough --scripts`.
 
@@ -49,7 +66,7 @@ No credit changes until the clerk accepts the last day, which ends the like repo
 - One employer's overlapping reports are one job, and the lowest counts. Enter two posts with one employer as one period with their total.
 - One set of rules covers all of history, so adopting a stricter rule reaches back, and can undo someone's vesting. The preview says when it would.
 - A period includes its first and last days. Dates are in the years 1900 to 2199, and shares have up to two decimals. Credit is exact, and is rounded down only where it's shown as years and days.
-- Leave suspends only the job that it's from, and is never a gap. Its limit runs over an unbroken spell with one reason, however many reports that's in. Leave with no job behind it earns nothing, and if two reasons are reported, the less generous counts.
+- Leave suspends only the job that it's from, and is never a gap. Its limit runs over an unbroken spell with one reason, however many reports that's in, and whichever employers give them. Leave with no job behind it earns nothing, and if two reasons are reported, the less generous counts.
 - A transfer that counts gives whole days of eligibility. Its percentage is what it bought toward the benefit.
 - A short gap is bridged only once the member is back. A break forfeits service as soon as it's long enough, whether or not they come back.
 - The worklist covers the whole record, whatever day is counted to. A note changes no credit, and its finding comes back if it grows or its figures change.

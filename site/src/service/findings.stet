@@ -387,6 +387,8 @@ pub fn accept_last_day(periods: [Period], finding: Finding) -> List<Period> {
   end_reports(periods, fact, finding.span.from)
 }
 
+// The rest of this file is only for the prover.
+
 // No job or leave runs on for ever, past a last day that its employer gave, without being asked
 // about.
 pub proof fn no_end_is_overlooked(periods: [Period], ended: Period, open: Period, rules: Rules) {
