@@ -1,6 +1,7 @@
 import ../pages { register_with }
-import ../service/fixtures { leave, transfer, work }
+import ../service/fixtures { day, leave, span, transfer, work }
 import ../service/periods { Period }
+import ./worklist { worklist_of }
 
 const heading = "Number,Name,Kind,Employer,First day,Last day,Percent,Reason\n"
 
@@ -47,6 +48,24 @@ test "a row is a repeat only if its days and its fact are on record, whatever th
     var register = register_with([known])
     expect file_return(edit register, heading + row) == tally
   }
+}
+
+test "a last day is asked about, even if the job had been split on the day after it" {
+  job = work(1, 100, "2019-01-01", "")
+  var register = register_with([job])
+  register.split_period("M-1", job, day("2022-07-01"))
+  expect file_return(edit register, heading + "M-1,,,Library,2019-01-01,2022-06-30,100,")
+    == Tally { periods: 1 }
+  expect worklist_of(register).map(it => it.finding.span) == [span("2022-07-01", "")]
+}
+
+test "a row is still a repeat once its period has been split" {
+  first = work(1, 100, "2019-01-01", "2022-06-30")
+  var register = register_with([first, work(1, 100, "2022-07-01", "")])
+  register.split_period("M-1", first, day("2020-07-01"))
+  expect file_return(edit register, heading + "M-1,,,Library,2019-01-01,2022-06-30,100,")
+    == Tally { repeats: 1 }
+  expect worklist_of(register).is_empty()
 }
 
 test "each bad row is reported with its line" {
