@@ -1,6 +1,6 @@
 import ../pages { register_with }
 import ../service/fixtures { day, leave, span, transfer, work }
-import ../service/periods { Period }
+import ../service/periods { Period, facts_on }
 import ./worklist { worklist_of }
 
 const heading = "Number,Name,Kind,Employer,First day,Last day,Percent,Reason\n"
@@ -66,6 +66,47 @@ test "a row is still a repeat once its period has been split" {
   expect file_return(edit register, heading + "M-1,,,Library,2019-01-01,2022-06-30,100,")
     == Tally { repeats: 1 }
   expect worklist_of(register).is_empty()
+}
+
+// A few days of January 2020, so that rows often repeat, meet and fall on a split.
+type Date = Int where 1 <= it <= 4
+type Length = Int where 1 <= it <= 3
+data Row { first: Date, length: Length?, is_half_time: Bool }
+
+fn return_of(rows: [Row]) -> Text {
+  lines = rows.map(row => {
+    last = row.length.map(days => "2020-01-0{row.first + days - 1}") else ""
+    "M-1,,,Library,2020-01-0{row.first},{last},{if row.is_half_time { 50 } else { 100 }},"
+  })
+
+  heading + lines.join("\n")
+}
+
+// Each cut chooses one of the periods that can be split after its date.
+fn split_up(edit register: Register, cuts: [(u8, Date)]) {
+  for (choice, date) in cuts {
+    at = day("2020-01-0{date + 1}")
+    whole = register.member("M-1").periods.filter(it => it.can_split_at(at))
+    if not whole.is_empty() {
+      register.split_period("M-1", whole[Int(choice) % whole.size], at)
+    }
+  }
+}
+
+test "returns file the same rows, however the record is split between them" (
+  rounds: List<(List<Row>, List<(u8, Date)>)>,
+) {
+  var whole = register_with([]), parts = register_with([])
+  for (rows, cuts) in rounds {
+    expect file_return(edit parts, return_of(rows)) == file_return(edit whole, return_of(rows))
+    split_up(edit parts, cuts)
+    expect file_return(edit parts, return_of(rows)) == Tally { repeats: rows.size }
+  }
+
+  for date in day("2020-01-01")..day("2020-01-09") {
+    expect facts_on(parts.member("M-1").periods, date)
+      == facts_on(whole.member("M-1").periods, date)
+  }
 }
 
 test "each bad row is reported with its line" {
