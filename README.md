@@ -71,7 +71,7 @@ No credit changes until the clerk accepts the last day, which ends the like repo
 - A short gap is bridged only once the member is back. A break forfeits service as soon as it's long enough, whether or not they come back.
 - The worklist covers the whole record, whatever day is counted to. A note changes no credit, and its finding comes back if it grows or its figures change.
 - A projection looks 60 years ahead, and assumes that periods with no last day go on.
-- An import is taken whole or not at all. It leaves out rows that are already on record, and refuses a known number with another name.
+- An import is taken whole or not at all. It leaves out rows that are already on record, and refuses a known number with another name. For that, the parts of a split period are still one report, while they meet and are alike.
 - Undo goes back 30 steps, and is forgotten at a reload or when another tab makes a change. A browser has room for about 5 MB, and may clear it, so download backups.
 
 ## The code

@@ -6,7 +6,7 @@ import ../service/findings {
   Finding, Note, accept_last_day, choices_cover_their_days, findings_of, found_ends_are_disputed,
   is_accepted, is_offered, is_settled, leaves_no_day_bare, settle,
 }
-import ../service/periods { EmployerId, Fact, Period, agree_on_every_day, split }
+import ../service/periods { EmployerId, Fact, Period, agree_on_every_day, marked_for_split, split }
 import ../service/rules { Name, Rules, usual_rules }
 import ./refusals { Refusal }
 
@@ -172,7 +172,8 @@ pub fn Register.split_period(edit self, id: MemberId, period: Period, day: Day) 
 
   if not period.can_split_at(day) { fail Refusal.split_outside }
   periods = @member(id).periods
-  @set_periods(id, split(periods, periods.find(period) else fail Refusal.outdated, day))
+  index = periods.find(period) else fail Refusal.outdated
+  @set_periods(id, split(marked_for_split(periods, index), index, day))
 }
 
 pub fn Register.settle(edit self, id: MemberId, finding: Finding, accepted: Period) {

@@ -62,7 +62,7 @@ pub fn file_report(edit register: Register, id: MemberId, report: Report, was: P
   }
 
   if was is some(earlier) {
-    register.replace_period(id, earlier, [period])
+    register.replace_period(id, earlier, [Period { ..period, split_id: earlier.split_id }])
   } else {
     register.add_period(id, period)
   }

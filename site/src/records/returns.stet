@@ -2,7 +2,7 @@
 import csv
 import time
 import unicode
-import ../service/periods { Reason }
+import ../service/periods { Reason, reported_spans }
 import ./details { Details, save_member }
 import ./refusals { Refusal }
 import ./register { MemberId, Register, member_id, only_adds }
@@ -74,9 +74,7 @@ fn file_row(edit register: Register, row: csv.Reader) -> Bool {
 
   report = report_in(row)
   period = report.period(register, id)
-  if register.member(id).periods.any(it => it.span == period.span and it.fact == period.fact) {
-    return false
-  }
+  if reported_spans(register.member(id).periods, period.fact).has(period.span) { return false }
 
   file_report(edit register, id, report, none)
   true

@@ -1,6 +1,7 @@
 import ../pages { register_with }
 import ../service/fixtures { day, leave, span, transfer, work }
 import ../service/periods { Period, facts_on }
+import ./reports { report_of }
 import ./worklist { worklist_of }
 
 const heading = "Number,Name,Kind,Employer,First day,Last day,Percent,Reason\n"
@@ -66,6 +67,20 @@ test "a row is still a repeat once its period has been split" {
   expect file_return(edit register, heading + "M-1,,,Library,2019-01-01,2022-06-30,100,")
     == Tally { repeats: 1 }
   expect worklist_of(register).is_empty()
+}
+
+test "corrected parts are one report just while they're alike" {
+  job = work(1, 100, "2019-01-01", "")
+  first_part = heading + "M-1,,,Library,2019-01-01,2022-06-30,100,"
+  cases: [(Percent, Tally)] = [(100, Tally { periods: 1 }), (60, Tally { repeats: 1 })]
+  for (percent, tally) in cases {
+    var register = register_with([job])
+    register.split_period("M-1", job, day("2022-07-01"))
+    second = register.member("M-1").periods[1]
+    correction = Report { ..report_of(second, register), percent, reference: "Letter" }
+    file_report(edit register, "M-1", correction, second)
+    expect file_return(edit register, first_part) == tally
+  }
 }
 
 // A few days of January 2020, so that rows often repeat, meet and fall on a split.

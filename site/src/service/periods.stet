@@ -29,8 +29,9 @@ pub fn Fact.employer(self) -> EmployerId? {
   }
 }
 
-// `reference` says where the report came from, such as a payroll return.
-pub data Period { span: Span, fact: Fact, reference: Text = "" }
+// `reference` says where the report came from, such as a payroll return. The parts of a report that
+// has been split share a `split_id`, which has no bearing on credit or findings.
+pub data Period { span: Span, fact: Fact, reference: Text = "", split_id: Int? = none }
 pub Period is Json
 
 // Returns all that the record says about one day. It's sorted, so that the order in which the
@@ -102,6 +103,38 @@ pub fn split(periods: [Period], index: Size, day: Day) -> List<Period> {
   before = Period { ..whole, span: Span { from: whole.span.from, until: day } }
   after = Period { ..whole, span: Span { from: day, until: whole.span.until } }
   periods[..index] + [before, after] + periods[index + 1..]
+}
+
+// Gives the period at `index` a `split_id` of its own, unless it has one.
+pub fn marked_for_split(periods: [Period], index: Size) -> List<Period> {
+  require index < periods.size
+  claim result.size == periods.size
+  claim every i in 0..periods.size {
+    result[i].span == periods[i].span and result[i].fact == periods[i].fact
+  }
+
+  claim agree_on_every_day(result, periods)
+
+  unused = (periods.filter_map(period => period.split_id).max() else 0) + 1
+  whole = Period { ..periods[index], split_id: periods[index].split_id else unused }
+  periods[..index] + [whole] + periods[index + 1..]
+}
+
+// Returns the days of each report of `fact`. The parts of a split count as one where they still
+// meet.
+pub fn reported_spans(periods: [Period], fact: Fact) -> List<Span> {
+  var reports = List<Period>()
+  for period in periods.filter(it => it.fact == fact).sorted_by(it => it.span.from) {
+    if period.split_id is some(id)
+        and reports.find_where(it => it.split_id == id and it.span.until == period.span.from)
+          is some(index) {
+      reports[index].span.until = period.span.until
+    } else {
+      reports.push(period)
+    }
+  }
+
+  reports.map(report => report.span)
 }
 
 // Returns what's left of a period once the days in `hole` are taken out of it.
