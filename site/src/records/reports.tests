@@ -1,5 +1,6 @@
 import ../pages { register_with }
 import ../service/fixtures { day, leave, transfer, work }
+import ./standing { ledger_to }
 
 fn report(first: Str, last: Str) -> Report {
   Report { source: "library", first: time.Date.parse(first), last: time.Date.parse(last) }
@@ -46,4 +47,17 @@ test "filing a report adds its employer only if that's new" {
   expect register.employers.values() == ["Library", "School", "Zoo"]
   expect register.member("M-1").periods
     == [work(1, 100, "2001-01-01", ""), work(3, 100, "2002-01-01", "")]
+}
+
+test "a fund's name in another case is the same fund" {
+  bought = transfer("Old Fund", 50, "2001-01-01", "2001-12-31")
+  var register = register_with([bought])
+  file_report(
+    edit register,
+    "M-1",
+    Report { ..report_of(bought, register), source: "OLD FUND" },
+    none,
+  )
+  total = ledger_to(register.member("M-1"), register.rules, day("2001-12-31")).total
+  expect total.benefit == 365 * 5000
 }
