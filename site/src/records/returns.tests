@@ -124,6 +124,29 @@ test "returns file the same rows, however the record is split between them" (
   }
 }
 
+type Writing = plain | capitals | small | padded | decomposed
+
+fn written(cell: Str, writing: Writing) -> Text {
+  match writing {
+    :plain => cell
+    :capitals => unicode.upper(cell)
+    :small => unicode.lower(cell)
+    :padded => " {cell}\u{a0}"
+    :decomposed => cell.replace("é", "e\u{301}")
+  }
+}
+
+test "a name or a word means the same however it's written, in any column" (
+  kind: Kind,
+  writings: [Writing; 8],
+) {
+  cells: [Str] = ["M-2", "Zoé", kind.name, "Musée", "2020-01-01", "2020-12-31", "50", "study"]
+  var register = register_with([])
+  _ = file_return(edit register, heading + cells.join(","))
+  rewritten = List.filled_by(8, i => written(cells[i], writings[i]))
+  expect file_return(edit register, heading + rewritten.join(",")) == Tally { repeats: 1 }
+}
+
 test "each bad row is reported with its line" {
   var register = register_with([])
   rows = [
