@@ -67,7 +67,7 @@ No credit changes until the clerk accepts the last day, which ends the like repo
 - One set of rules covers all of history, so adopting a stricter rule reaches back, and can undo someone's vesting. The preview says when it would.
 - A period includes its first and last days. Dates are in the years 1900 to 2199, and shares have up to two decimals. Credit is exact, and is rounded down only where it's shown as years and days.
 - Leave suspends only the job that it's from, and is never a gap. Its limit runs over an unbroken spell with one reason, however many reports that's in, and whichever employers give them. Leave with no job behind it earns nothing, and if two reasons are reported, the less generous counts.
-- A transfer that counts gives whole days of eligibility. Its percentage is what it bought toward the benefit.
+- A transfer that counts gives whole days of eligibility. Its percentage is what it bought toward the benefit. A fund that's typed in another case takes the spelling that's on the member's record.
 - A short gap is bridged only once the member is back. A break forfeits service as soon as it's long enough, whether or not they come back.
 - The worklist covers the whole record, whatever day is counted to. A note changes no credit, and its finding comes back if it grows or its figures change.
 - A projection looks 60 years ahead, and assumes that periods with no last day go on.

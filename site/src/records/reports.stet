@@ -2,7 +2,7 @@
 import time
 import unicode
 import ../service/days { Day, Span, date_of, day_of, end_of_time }
-import ../service/periods { EmployerId, Fact, Period, Reason, Share }
+import ../service/periods { EmployerId, Fact, Period, Reason, Share, all_but }
 import ./refusals { Refusal }
 import ./register { MemberId, Register }
 
@@ -56,7 +56,7 @@ pub fn report_of(period: Period, register: Register) -> Report {
 // Puts a report on a member's record, in place of `was` if there's one. An employer that isn't on
 // the register yet is added.
 pub fn file_report(edit register: Register, id: MemberId, report: Report, was: Period?) {
-  period = report.period(register, id)
+  period = report.period(register, id, was: was)
   if period.fact.employer() == register.next_employer {
     _ = register.add_employer(unicode.trim(report.source))
   }
@@ -68,20 +68,28 @@ pub fn file_report(edit register: Register, id: MemberId, report: Report, was: P
   }
 }
 
-// A new employer gets the id that it would have if it were added now.
-pub fn Report.period(self, register: Register, id: MemberId) -> Period {
+// A new employer gets the id that it would have if it were added now. `was` is the period that this
+// one would replace.
+pub fn Report.period(self, register: Register, id: MemberId, was: Period? = none) -> Period {
   source = unicode.trim(@source)
   if source.is_blank() {
     fail if @kind is :transfer { Refusal.no_fund_named } else { Refusal.no_employer_named }
   }
 
   span = @span()
-  if register.member(id).person.born is some(born) and span.from < born {
-    fail Refusal.before_birth
-  }
+  member = register.member(id)
+  if member.person.born is some(born) and span.from < born { fail Refusal.before_birth }
 
   employer = register.employer_named(source) else register.next_employer
-  Period { span, fact: @fact(employer, source), reference: unicode.trim(@reference) }
+  fund = fund_named(source, all_but(member.periods, was))
+  Period { span, fact: @fact(employer, fund), reference: unicode.trim(@reference) }
+}
+
+// The count tells funds apart by their text, so one that's on the record keeps its spelling there.
+fn fund_named(name: Str, periods: [Period]) -> Text {
+  funds = periods.filter_map(it => if it.fact is :transfer(fund, _) { fund } else { none })
+  if funds.has(name) { return name }
+  funds.first_where(fund => unicode.name_key(fund) == unicode.name_key(name)) else name
 }
 
 fn Report.span(self) -> Span {
@@ -98,11 +106,11 @@ fn Report.span(self) -> Span {
 
 pub fn day_in_range(date: time.Date) -> Day { day_of(date) else fail Refusal.year_out_of_range }
 
-fn Report.fact(self, employer: EmployerId, source: Str) -> Fact {
+fn Report.fact(self, employer: EmployerId, fund: Str) -> Fact {
   share = Share.of(@percent?.units else -1)
   match @kind {
     :leave => :leave(employer, @reason)
-    :transfer => :transfer(source, share else fail Refusal.bad_transfer_share)
+    :transfer => :transfer(fund, share else fail Refusal.bad_transfer_share)
     :work if share is some(worked) and worked > 0 => :work(employer, worked)
     :work => fail Refusal.bad_share
   }

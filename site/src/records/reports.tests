@@ -61,3 +61,15 @@ test "a fund's name in another case is the same fund" {
   total = ledger_to(register.member("M-1"), register.rules, day("2001-12-31")).total
   expect total.benefit == 365 * 5000
 }
+
+test "a correction can respell a fund's only transfer, or join it to the fund's others" {
+  (loud, usual) = (
+    transfer("OLD", 50, "2001-01-01", "2001-12-31"),
+    transfer("Old", 50, "2001-01-01", "2001-12-31"),
+  )
+  for (periods, typed) in [([loud].list(), "Old"), ([loud, usual].list(), "old")] {
+    var register = register_with(periods)
+    file_report(edit register, "M-1", Report { ..report_of(loud, register), source: typed }, loud)
+    expect register.member("M-1").periods == periods.map(_ => usual)
+  }
+}

@@ -89,6 +89,12 @@ pub proof fn any_order_has_the_same_facts(a: [Period], b: [Period], day: Int) {
 
 pub fn Period.reports(self, fact: Fact, day: Int) -> Bool { @fact == fact and @span.has(day) }
 
+// Leaves out one copy of `period`, if there's one.
+pub fn all_but(periods: [Period], period: Period?) -> List<Period> {
+  index = periods.find_where(it => it == period) else return copy periods
+  periods[..index] + periods[index + 1..]
+}
+
 pub fn Period.can_split_at(self, day: Int) -> Bool { @span.from < day < @span.until }
 
 // Cuts the period at `index` in two. The second part begins on `day`.

@@ -3,7 +3,7 @@ import text_search
 import widgets/combobox
 import ../records/register { MemberId }
 import ../records/reports { Kind, Report, report_of }
-import ../service/periods { Period, Reason }
+import ../service/periods { Period, Reason, all_but }
 import ../store
 import ./effect { Effect }
 import ./form_dialog { FormDialog }
@@ -11,7 +11,7 @@ import ./form_dialog { FormDialog }
 // `was` is the period to correct, or none to add one.
 pub view PeriodForm(id: MemberId, periods: [Period], was: Period?, on.close) {
   var report = if was is some(period) { report_of(period, store.register) } else { Report {} }
-  live proposed = period_if_valid(@report, id)
+  live proposed = period_if_valid(@report, id, was)
 
   <FormDialog
     title={if was is none { "Add a period" } else { "Correct a period" }}
@@ -38,8 +38,8 @@ pub view PeriodForm(id: MemberId, periods: [Period], was: Period?, on.close) {
   </FormDialog>
 }
 
-fn period_if_valid(report: Report, id: MemberId) -> Period? {
-  report.period(store.register, id) catch _ { none }
+fn period_if_valid(report: Report, id: MemberId, was: Period?) -> Period? {
+  report.period(store.register, id, was: was) catch _ { none }
 }
 
 fn are_same_job(a: Period, b: Period) -> Bool {
@@ -47,11 +47,6 @@ fn are_same_job(a: Period, b: Period) -> Bool {
     and b.fact is :work(other, _)
     and employer == other
     and a.span.overlaps(b.span)
-}
-
-fn all_but(periods: [Period], period: Period?) -> List<Period> {
-  index = periods.find_where(it => it == period) else return copy periods
-  periods[..index] + periods[index + 1..]
 }
 
 view ReportFields(edit report: Report) {
