@@ -60,6 +60,21 @@ test "a note outlasts the others, and a change of the member's number" {
   expect register.member("M-2").notes == [Note { finding: first, text: "Abroad" }]
 }
 
+test "a note on a gap that has been cut in two stays on one half, when the other's is changed" {
+  var register = small_register()
+  register.explain(
+    "M-1",
+    Finding { concern: :gap, span: span("1997-01-01", "1999-12-31") },
+    "Abroad",
+  )
+  first = Finding { concern: :gap, span: span("1997-01-01", "1997-12-31") }
+  second = Finding { concern: :gap, span: span("1999-01-01", "1999-12-31") }
+  text: Name? = each(some("At sea"), none)
+  register.explain("M-1", first, text)
+  expect register.member("M-1").note_on(first) == text
+  expect register.member("M-1").note_on(second) == "Abroad"
+}
+
 test "any record is read back whole, with its rules and a note on each kind of finding" (
   career: Career,
   choices: Choices,
