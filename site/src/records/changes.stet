@@ -1,6 +1,8 @@
 // Everything that a clerk can do to the register. Each is one step of Undo.
 import time
-import ../service/findings { Finding, is_accepted, is_offered, is_settled, leaves_no_day_bare }
+import ../service/findings {
+  Finding, is_accepted, is_offered, is_settled, keeps_other_explanations, leaves_no_day_bare,
+}
 import ../service/periods { EmployerId, Period, agree_on_every_day }
 import ../service/rules { Name, Rules }
 import ./details { Details, name_from, save_member }
@@ -67,8 +69,9 @@ spec fn is_carried_out(change: Change, was: Register, now: Register) -> Bool {
       and if finding.concern is :ends_differ(_, _) {
         is_accepted(was.periods_of(id), now.periods_of(id), finding)
       }
-    :explain(id, _, _) | :reopen(id, _) =>
-      keeps_the_others(was, now, id) and now.periods_of(id) == was.periods_of(id)
+    :explain(id, finding, _) | :reopen(id, finding) => keeps_the_others(was, now, id)
+      and now.periods_of(id) == was.periods_of(id)
+      and keeps_other_explanations(was.notes_of(id), now.notes_of(id), finding)
   }
 }
 

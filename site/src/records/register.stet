@@ -4,7 +4,7 @@ import unicode
 import ../service/days { Day }
 import ../service/findings {
   Finding, Note, accept_last_day, choices_cover_their_days, findings_of, found_ends_are_disputed,
-  is_accepted, is_offered, is_settled, leaves_no_day_bare, settle,
+  is_accepted, is_offered, is_settled, keeps_other_explanations, leaves_no_day_bare, settle,
 }
 import ../service/periods { EmployerId, Fact, Period, agree_on_every_day, marked_for_split, split }
 import ../service/rules { Name, Rules, usual_rules }
@@ -108,6 +108,8 @@ pub fn Register.member(self, id: MemberId) -> Member {
 pub spec fn Register.periods_of(self, id: MemberId) -> List<Period> {
   @members.get(id)?.periods else []
 }
+
+pub spec fn Register.notes_of(self, id: MemberId) -> List<Note> { @members.get(id)?.notes else [] }
 
 // The rules are the same, and so is every other member's record.
 pub spec fn keeps_the_others(was: Register, now: Register, id: MemberId) -> Bool {
@@ -222,6 +224,11 @@ pub fn Register.explain(edit self, id: MemberId, finding: Finding, text: Name?) 
   // The notes on the member's other findings stay.
   claim every note in (old @members).get(id)?.notes else [] {
     note.explains(finding) or (@members.get(id)?.notes else []).has(note)
+  }
+
+  claim keeps_other_explanations((old self).notes_of(id), @notes_of(id), finding)
+  claim if succeeds {
+    @members.get(id) is some(noted) and noted.note_on(finding) == text
   }
 
   var member = @member(id)

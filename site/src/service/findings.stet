@@ -41,6 +41,18 @@ pub fn Note.explains(self, finding: Finding) -> Bool {
   @finding.concern == finding.concern and @finding.span.covers(finding.span)
 }
 
+// Whatever was explained still is, in the same words, if it's another concern or on other days.
+pub spec fn keeps_other_explanations(before: [Note], after: [Note], changed: Finding) -> Bool {
+  every note in before {
+    every other: Finding {
+      is_apart = other.concern != changed.concern or not other.span.overlaps(changed.span)
+      if is_apart and note.explains(other) {
+        any kept in after { kept.text == note.text and kept.explains(other) }
+      }
+    }
+  }
+}
+
 // Returns what is odd about the whole record, past and future, in the order that it begins.
 pub fn findings_of(periods: [Period], rules: Rules) -> List<Finding> {
   runs = cut(periods, end_of_time)
