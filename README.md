@@ -29,7 +29,7 @@ These are proved, for every history and every choice of rules. The proofs are ab
 - **It has every gap that's longer than the fund's limit,** and no other.
 - **It asks about every day for which one source gives two shares, or two reasons for leave.**
 - **A job or leave that's reported as ending and as still going on is found,** at its latest such end, by the rule under "A last day that's in dispute". No other end raises that finding.
-- **A note explains a finding just while** its figures are the same, and it has no day that the note didn't cover.
+- **A note explains a finding just while** its figures are the same, and it has no day that the note didn't cover. Writing or withdrawing one leaves every other finding explained, even the other half of a gap that has been cut in two.
 
 **Changes** (`apply` in records/changes.stet, which makes every change but Undo and Redo)
 

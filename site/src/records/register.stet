@@ -5,6 +5,7 @@ import ../service/days { Day }
 import ../service/findings {
   Finding, Note, accept_last_day, choices_cover_their_days, findings_of, found_ends_are_disputed,
   is_accepted, is_offered, is_settled, keeps_other_explanations, leaves_no_day_bare, settle,
+  withdraw_notes,
 }
 import ../service/periods { EmployerId, Fact, Period, agree_on_every_day, marked_for_split, split }
 import ../service/rules { Name, Rules, usual_rules }
@@ -216,7 +217,7 @@ pub fn Register.accept_last_day(edit self, id: MemberId, finding: Finding) {
   @set_periods(id, accept_last_day(periods, finding))
 }
 
-// Replaces any note that explains the finding. With no text, it goes back on the worklist.
+// Replaces any note on the finding's days. With no text, it goes back on the worklist.
 pub fn Register.explain(edit self, id: MemberId, finding: Finding, text: Name?) {
   // A note changes nobody's periods, and so no credit.
   claim every other, was in old @members { @members.get(other)?.periods == was.periods }
@@ -232,7 +233,7 @@ pub fn Register.explain(edit self, id: MemberId, finding: Finding, text: Name?) 
   }
 
   var member = @member(id)
-  member.notes.retain(note => not note.explains(finding))
+  member.notes = withdraw_notes(member.notes, finding)
   if text is some(words) { member.notes.push(Note { finding, text: words }) }
   @members[id] = member
 }

@@ -41,6 +41,26 @@ pub fn Note.explains(self, finding: Finding) -> Bool {
   @finding.concern == finding.concern and @finding.span.covers(finding.span)
 }
 
+// Takes the finding's days out of each note that explains it. A note may cover more than that, as
+// when its gap has been cut in two, and it stays on those other days.
+pub fn withdraw_notes(notes: [Note], finding: Finding) -> List<Note> {
+  claim every note in result { not note.explains(finding) }
+  claim every note in notes { note.explains(finding) or result.has(note) }
+  claim keeps_other_explanations(notes, result, finding)
+
+  notes.flat_map(note => if note.explains(finding) { note.around(finding.span) } else { [note] })
+}
+
+fn Note.around(self, hole: Span) -> List<Note> {
+  seen = @finding.span
+  var rest = List<Note>()
+  if seen.from < hole.from { rest.push(@over(Span { from: seen.from, until: hole.from })) }
+  if hole.until < seen.until { rest.push(@over(Span { from: hole.until, until: seen.until })) }
+  rest
+}
+
+fn Note.over(self, span: Span) -> Note { Note { ..self, finding: Finding { ..@finding, span } } }
+
 // Whatever was explained still is, in the same words, if it's another concern or on other days.
 pub spec fn keeps_other_explanations(before: [Note], after: [Note], changed: Finding) -> Bool {
   every note in before {
