@@ -1,5 +1,5 @@
-import test_tabs { css }
-import ../pages { open_sample }
+import test_tabs { css, open_tab }
+import ../pages { open_sample, open_with, register_with }
 
 with test_tabs
 
@@ -41,4 +41,15 @@ test "only an employer with no periods can be removed" {
   expect tab.count(column(1)) == 6
   tab.click("Remove Zoo")
   expect tab.count(column(1)) == 5
+}
+
+test "a name that another tab has changed meanwhile isn't overwritten" {
+  (tab, other) = (open_with(register_with([]), "/employers"), open_tab("/employers"))
+  tab.click("Rename School")
+  other.click("Rename School")
+  other.type("Name", "College")
+  other.click("Save employer")
+  tab.click("Save employer")
+  expect other.is_visible("Rename College")
+  expect tab.is_visible("That has been changed since you opened it. Close this and look again.")
 }

@@ -1,4 +1,4 @@
-import test_tabs { css }
+import test_tabs { css, open_tab }
 import ../pages { open_sample, open_with, register_with, totals }
 import ../service/fixtures { work }
 
@@ -49,4 +49,20 @@ test "removing a member is confirmed first, and can be undone" {
   expect tab.address() == "/" and not tab.is_visible("Amara Okafor")
   tab.click("Undo last change")
   expect tab.is_visible("Amara Okafor")
+}
+
+test "details that another tab has changed meanwhile aren't overwritten" {
+  tab = open_with(register_with([]), "/members/M-1")
+  other = open_tab("/members/M-1")
+  for each_tab in [tab, other] {
+    each_tab.click("More for this member")
+    each_tab.click("Change details")
+  }
+
+  other.type("Date of birth (optional)", "1990-01-02")
+  other.click("Save member")
+  tab.type("Name", "Ada King")
+  tab.click("Save member")
+  expect other.is_visible("Born Jan 2, 1990")
+  expect tab.is_visible("That has been changed since you opened it. Close this and look again.")
 }

@@ -1,5 +1,5 @@
 import json
-import test_tabs { BrowserTab, css }
+import test_tabs { BrowserTab, css, open_tab }
 import ../pages { open_sample, open_with, register_with, totals }
 import ../records/register { Register }
 import ../service/fixtures { work }
@@ -40,6 +40,20 @@ test "a note takes a gap off the list, until it's reopened" {
     and totals(tab) == ["1 y 303 d", "1 y 303 d"]
   tab.click("Reopen Jul 1, 2025 – Aug 31, 2025")
   expect tab.texts(css("nav .badge")) == ["1"]
+}
+
+test "a note that another tab has written meanwhile isn't overwritten" {
+  periods = [work(1, 100, "2025-01-01", "2025-06-30"), work(1, 100, "2025-09-01", "")]
+  (tab, other) = (open_with(register_with(periods), "/worklist"), open_tab("/members/M-1"))
+  tab.click("Review Ada, Jul 1, 2025 – Aug 31, 2025")
+  tab.type("Explanation", "No reply yet")
+  other.click("Review Jul 1, 2025 – Aug 31, 2025")
+  other.type("Explanation", "Summer at sea")
+  other.click("Save note")
+  tab.click("Save note")
+  expect other.texts(css(".findings q")) == ["Summer at sea"]
+  expect tab.is_visible("That has been changed since you opened it. Close this and look again.")
+  expect tab.value("Explanation") == "No reply yet"
 }
 
 test "choosing a report takes the disputed days out of the other" {
