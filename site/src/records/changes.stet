@@ -8,20 +8,21 @@ import ../service/rules { Name, Rules }
 import ./details { Details, name_from, save_member }
 import ./refusals { Refusal }
 import ./register {
-  MemberId, Register, differ_only_in_periods, keeps_the_others, member_id, only_adds,
+  MemberId, Person, Register, differ_only_in_periods, keeps_the_others, member_id, only_adds,
 }
 import ./reports { Report, day_in_range, file_report }
 import ./returns { file_return }
 
 pub data Settings { fund: Name, rules: Rules }
 
+// `was` is what the clerk saw, and means to replace.
 pub type Change =
   | replace_all(Register)
   | adopt(Settings)
   | add_employer(name: Text)
-  | rename_employer(id: EmployerId, name: Text)
+  | rename_employer(id: EmployerId, name: Text, was: Text)
   | remove_employer(id: EmployerId)
-  | save_member(was: MemberId?, details: Details)
+  | save_member(was: (MemberId, Person)?, details: Details)
   | remove_member(id: MemberId)
   | file_return(text: Text)
   | file_report(id: MemberId, report: Report, was: Period?)
@@ -29,13 +30,14 @@ pub type Change =
   | remove_period(id: MemberId, period: Period)
   | settle(id: MemberId, finding: Finding, accepted: Period)
   | accept_last_day(id: MemberId, finding: Finding)
-  | explain(id: MemberId, finding: Finding, note: Text)
-  | reopen(id: MemberId, finding: Finding)
+  | explain(id: MemberId, finding: Finding, note: Text, was: Text?)
+  | reopen(id: MemberId, finding: Finding, was: Text?)
 
 // A change that's refused leaves the register as it was, however far it had got.
 pub fn apply(edit register: Register, change: Change) {
   claim if fails { identical(register, old register) }
   claim if succeeds { is_carried_out(change, old register, register) }
+  claim if succeeds { replaces_what_was_seen(change, old register) }
   claim if is_sound(change, old register) { succeeds }
 
   var draft = register
@@ -49,10 +51,10 @@ spec fn is_carried_out(change: Change, was: Register, now: Register) -> Bool {
   match change {
     :replace_all(other) => now == other
     :adopt(settings) => now.rules == settings.rules and now.members == was.members
-    :add_employer(_) | :rename_employer(_, _) | :remove_employer(_) =>
+    :add_employer(_) | :rename_employer(_, _, _) | :remove_employer(_) =>
       now.rules == was.rules and now.members == was.members
     :save_member(none, _) | :file_return(_) => only_adds(was, now)
-    :save_member(some(id), details) => keeps_the_others(was, now, id)
+    :save_member(some((id, _)), details) => keeps_the_others(was, now, id)
       and member_id(details.number) is some(new_id)
       and now.periods_of(new_id) == was.periods_of(id)
     :remove_member(id) => keeps_the_others(was, now, id) and not now.members.has(id)
@@ -69,9 +71,27 @@ spec fn is_carried_out(change: Change, was: Register, now: Register) -> Bool {
       and if finding.concern is :ends_differ(_, _) {
         is_accepted(was.periods_of(id), now.periods_of(id), finding)
       }
-    :explain(id, finding, _) | :reopen(id, finding) => keeps_the_others(was, now, id)
+    :explain(id, finding, _, _) | :reopen(id, finding, _) => keeps_the_others(was, now, id)
       and now.periods_of(id) == was.periods_of(id)
       and keeps_other_explanations(was.notes_of(id), now.notes_of(id), finding)
+  }
+}
+
+// A form may have been open while another tab saved. So a new kind of change has to say here what
+// must still be as the clerk saw it.
+spec fn replaces_what_was_seen(change: Change, register: Register) -> Bool {
+  match change {
+    :rename_employer(id, _, was) => register.employers.get(id) == was
+    :save_member(some((id, was)), _) => register.members.get(id)?.person == was
+    :file_report(id, _, some(was)) | :split_period(id, was, _) | :remove_period(id, was) =>
+      register.periods_of(id).has(was)
+    :settle(id, finding, _) | :accept_last_day(id, finding) => register.has_finding(id, finding)
+    :explain(id, finding, _, was) | :reopen(id, finding, was) =>
+      register.members.get(id) is some(member) and member.note_on(finding) == was
+    // These only add.
+    :add_employer(_) | :save_member(none, _) | :file_return(_) | :file_report(_, _, none) => true
+    // These are meant to take all that's there, and the form for rules merges by itself.
+    :replace_all(_) | :remove_employer(_) | :remove_member(_) | :adopt(_) => true
   }
 }
 
@@ -87,15 +107,16 @@ spec fn is_sound(change: Change, register: Register) -> Bool {
 
 fn carry_out(edit register: Register, change: Change) {
   claim if succeeds { is_carried_out(change, old register, register) }
+  claim if succeeds { replaces_what_was_seen(change, old register) }
   claim if is_sound(change, old register) { succeeds }
 
   match change {
     :replace_all(other) => register = other
     :adopt(settings) => (register.fund, register.rules) = (settings.fund, settings.rules)
     :add_employer(name) => _ = register.add_employer(name_from(name))
-    :rename_employer(id, name) => register.rename_employer(id, name_from(name))
+    :rename_employer(id, name, _) => register.rename_employer(id, name_from(name))
     :remove_employer(id) => register.remove_employer(id)
-    :save_member(was, details) => save_member(edit register, was, details)
+    :save_member(was, details) => save_member(edit register, was?.0, details)
     :remove_member(id) => register.remove_member(id)
     :file_return(text) => file_whole_return(edit register, text)
     :file_report(id, report, was) => file_report(edit register, id, report, was)
@@ -104,9 +125,9 @@ fn carry_out(edit register: Register, change: Change) {
     :remove_period(id, period) => register.replace_period(id, period, [])
     :settle(id, finding, accepted) => register.settle(id, finding, accepted)
     :accept_last_day(id, finding) => register.accept_last_day(id, finding)
-    :explain(id, finding, note) =>
+    :explain(id, finding, note, _) =>
       register.explain(id, finding, name_from(note) catch _ { fail Refusal.no_note })
-    :reopen(id, finding) => register.explain(id, finding, none)
+    :reopen(id, finding, _) => register.explain(id, finding, none)
   }
 }
 
@@ -121,7 +142,7 @@ pub fn Change.news(self) -> Text {
     :replace_all(_) => "Register replaced"
     :adopt(_) => "Rules adopted"
     :add_employer(_) => "Employer added"
-    :rename_employer(_, _) => "Employer renamed"
+    :rename_employer(_, _, _) => "Employer renamed"
     :remove_employer(_) => "Employer removed"
     :save_member(none, _) => "Member added"
     :save_member(some(_), _) => "Details changed"
@@ -133,7 +154,7 @@ pub fn Change.news(self) -> Text {
     :remove_period(_, _) => "Period removed"
     :settle(_, _, _) => "Reports settled"
     :accept_last_day(_, _) => "Last day accepted"
-    :explain(_, _, _) => "Note saved"
-    :reopen(_, _) => "Put back on the worklist"
+    :explain(_, _, _, _) => "Note saved"
+    :reopen(_, _, _) => "Put back on the worklist"
   }
 }

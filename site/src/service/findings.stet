@@ -55,7 +55,10 @@ fn Note.around(self, hole: Span) -> List<Note> {
   seen = @finding.span
   var rest = List<Note>()
   if seen.from < hole.from { rest.push(@over(Span { from: seen.from, until: hole.from })) }
-  if hole.until < seen.until { rest.push(@over(Span { from: hole.until, until: seen.until })) }
+  if hole.until < seen.until {
+    rest.push(@over(Span { from: hole.until, until: seen.until }))
+  }
+
   rest
 }
 

@@ -85,7 +85,13 @@ view EmployerForm(was: EmployerRow?, on.close) {
   <FormDialog
     title={if was is none { "Add an employer" } else { "Rename an employer" }}
     accept="Save employer"
-    change={if was is some(row) { :rename_employer(row.id, @name) } else { :add_employer(@name) }}
+    change={
+      if was is some(row) {
+        :rename_employer(row.id, @name, row.name)
+      } else {
+        :add_employer(@name)
+      }
+    }
     on.close={on.close()}
   >
     <label>"Name" <input value={edit @name}/></label>

@@ -37,7 +37,7 @@ view MemberScreen(id: Text) at "/members/{id}" in Layout {
   }
 }
 
-type OpenForm = details | period(Period?) | split(Period)
+type OpenForm = details(Person) | period(Period?) | split(Period)
 
 view Record(id: MemberId, member: Member) {
   var open_form: OpenForm? = none
@@ -47,7 +47,7 @@ view Record(id: MemberId, member: Member) {
   <header>
     <Identity id={id} person={member.person} ledger={@ledger}/>
     <div class="row screen-only">
-      <MemberMenu id={id} member={member} on.amend={@open_form = :details}/>
+      <MemberMenu id={id} member={member} on.amend={@open_form = :details(member.person)}/>
       <button class="primary" on.click={@open_form = :period(none)}>
         <Icon name={icons.plus}/>"Add period"
       </button>
@@ -93,7 +93,7 @@ view Record(id: MemberId, member: Member) {
     </section>
   }
   match @open_form {
-    some(:details) => <MemberForm was={(id, member.person)} on.close={@open_form = none}/>
+    some(:details(person)) => <MemberForm was={(id, person)} on.close={@open_form = none}/>
     some(:period(was)) => <PeriodForm
       id={id}
       periods={member.periods}

@@ -17,7 +17,7 @@ pub view MemberForm(was: (MemberId, Person)?, on.close) {
   <FormDialog
     title={if was is none { "Add a member" } else { "Member's details" }}
     accept="Save member"
-    change={:save_member(was?.0, @details)}
+    change={:save_member(was, @details)}
     on.done={show_record()}
     on.close={on.close()}
   >

@@ -19,7 +19,7 @@ pub view ReviewForm(item: Item, on.close) {
   live periods = store.register.members.get(item.id)?.periods else []
   live is_a_choice = item.finding.concern.is_a_choice()
   live change: Change = match @answer {
-    :note => :explain(item.id, item.finding, @note)
+    :note => :explain(item.id, item.finding, @note, item.note)
     :report(period) => :settle(item.id, item.finding, period)
     :last_day => :accept_last_day(item.id, item.finding)
   }

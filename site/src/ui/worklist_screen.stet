@@ -161,7 +161,7 @@ view ItemButtons(item: Item, name: Str, on.review) {
       <button
         class="ghost small"
         aria-label="Reopen {name}"
-        on.click={store.make(:reopen(item.id, item.finding))}
+        on.click={store.make(:reopen(item.id, item.finding, item.note))}
       >
         "Reopen"
       </button>
