@@ -114,9 +114,16 @@ fn carry_out(edit register: Register, change: Change) {
     :replace_all(other) => register = other
     :adopt(settings) => (register.fund, register.rules) = (settings.fund, settings.rules)
     :add_employer(name) => _ = register.add_employer(name_from(name))
-    :rename_employer(id, name, _) => register.rename_employer(id, name_from(name))
+    :rename_employer(id, name, was) => {
+      check_unchanged(register.employers.get(id) else fail Refusal.no_employer, was)
+      register.rename_employer(id, name_from(name))
+    }
     :remove_employer(id) => register.remove_employer(id)
-    :save_member(was, details) => save_member(edit register, was?.0, details)
+    :save_member(none, details) => save_member(edit register, none, details)
+    :save_member(some((id, was)), details) => {
+      check_unchanged(register.member(id).person, was)
+      save_member(edit register, id, details)
+    }
     :remove_member(id) => register.remove_member(id)
     :file_return(text) => file_whole_return(edit register, text)
     :file_report(id, report, was) => file_report(edit register, id, report, was)
@@ -125,10 +132,19 @@ fn carry_out(edit register: Register, change: Change) {
     :remove_period(id, period) => register.replace_period(id, period, [])
     :settle(id, finding, accepted) => register.settle(id, finding, accepted)
     :accept_last_day(id, finding) => register.accept_last_day(id, finding)
-    :explain(id, finding, note, _) =>
+    :explain(id, finding, note, was) => {
+      check_unchanged(register.member(id).note_on(finding), was)
       register.explain(id, finding, name_from(note) catch _ { fail Refusal.no_note })
-    :reopen(id, finding, _) => register.explain(id, finding, none)
+    }
+    :reopen(id, finding, was) => {
+      check_unchanged(register.member(id).note_on(finding), was)
+      register.explain(id, finding, none)
+    }
   }
+}
+
+fn check_unchanged<T: Equal>(now: T, was: T) {
+  if now != was { fail Refusal.outdated }
 }
 
 fn file_whole_return(edit register: Register, text: Str) {

@@ -158,6 +158,7 @@ pub fn Register.add_period(edit self, id: MemberId, period: Period) {
 // A period is known by its value, so a change to one that another tab has changed is refused.
 pub fn Register.replace_period(edit self, id: MemberId, was: Period, now: [Period]) {
   claim differ_only_in_periods(old self, self, id)
+  claim if succeeds { (old self).periods_of(id).has(was) }
   claim if succeeds {
     is_permutation(@periods_of(id) + [was], (old self).periods_of(id) + now)
   }

@@ -198,3 +198,11 @@ test "the latest last day that can be entered is asked about, and its note is sa
   tab.reload()
   expect tab.texts(css(".findings q")) == ["A placeholder"]
 }
+
+test "a note can be rewritten from its review" {
+  tab = open_sample("/members/HC-1188")
+  tab.click("Review Dec 1, 2012 – Apr 2, 2017")
+  tab.type("Explanation", "Studied abroad")
+  tab.click("Save note")
+  expect tab.texts(css(".findings q")) == ["Studied abroad"]
+}
