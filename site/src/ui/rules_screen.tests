@@ -58,6 +58,35 @@ test "leaving with rules that aren't adopted asks first" {
   expect tab.address() == "/rules"
 }
 
+test "so does jumping to a member" {
+  tab = open_rules()
+  tab.type("Name of the fund", "New name")
+  for answer in ["Cancel", "Leave"] {
+    tab.click("Find a member")
+    tab.press("enter")
+    expect tab.address() == "/rules" and tab.value("Name of the fund") == "New name"
+    tab.click(answer)
+  }
+
+  expect tab.address() == "/members/M-1"
+
+  // Now there's nothing left to ask about.
+  tab.click("Members")
+  tab.click("Find a member")
+  tab.press("enter")
+  expect tab.address() == "/members/M-1"
+}
+
+test "and so does replacing a register that would otherwise go without a question" {
+  tab = open_sample("/rules")
+  tab.type("A gap is a break from", "400")
+  tab.click("Files")
+  tab.click("Start an empty register")
+  expect tab.address() == "/rules"
+  tab.click("Cancel")
+  expect tab.value("A gap is a break from") == "400"
+}
+
 test "milestones can be added and removed, and the form follows Undo" {
   tab = open_rules()
   tab.click("Remove Early retirement")
