@@ -5,6 +5,6 @@ limits site
   may connect to self
 
   // The browser doesn't ask about unsaved work when code changes the address.
-  only site/src/ui/leaving may use router.push, router.replace
+  only site/src/ui/leaving may use router.push, router.replace, router.ask_before_leaving
 
 ui site/

@@ -2,7 +2,6 @@
 import browser
 import icons { Icon }
 import json
-import router
 import uploads
 import widgets/dialog
 import widgets/menus
@@ -11,6 +10,7 @@ import ../records/register { Register }
 import ../records/sample { sample_register }
 import ../service/days { date_of }
 import ../store
+import ./leaving
 
 pub view FilesMenu() {
   var is_restoring = false
@@ -67,7 +67,7 @@ action replace_with(register: Register, name: Text) {
         is_destructive: true,
       ) {
     store.make(:replace_all(register))
-    router.push("/")
+    leaving.go_to("/")
   }
 }
 

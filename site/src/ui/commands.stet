@@ -1,8 +1,8 @@
 // The keyboard's shortcuts, and the palette that jumps to a member from any screen.
-import router
 import widgets/shortcuts
 import ../records/register { MemberId }
 import ../store
+import ./leaving
 
 pub type Action = find | undo | redo | open_member(MemberId)
 
@@ -19,7 +19,7 @@ pub fn run(action: Action) {
     :find => @is_finding = true
     :undo => store.step_back()
     :redo => store.step_forward()
-    :open_member(id) => router.push("/members/{id}")
+    :open_member(id) => leaving.go_to("/members/{id}")
   }
 }
 

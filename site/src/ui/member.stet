@@ -1,7 +1,6 @@
 // One member's service record.
 import avatar { Avatar }
 import icons { Icon }
-import router
 import widgets/dialog
 import widgets/menus
 import ../records/register { Member, MemberId, Person }
@@ -13,6 +12,7 @@ import ../service/rules { Measure }
 import ../service/stretches { Credit }
 import ../store
 import ./layout { Layout }
+import ./leaving
 import ./member_form { MemberForm }
 import ./members { ActivityStatus }
 import ./outlook { NextMilestone, Outlook }
@@ -138,7 +138,7 @@ view MemberMenu(id: MemberId, member: Member, on.amend) {
       is_destructive: true,
     ) {
       store.make(:remove_member(id))
-      router.replace("/")
+      leaving.go_to("/", is_replacing: true)
     }
   }
 

@@ -1,8 +1,8 @@
 // The form for adding a member, or changing who they are.
-import router
 import ../records/details { Details, details_of }
 import ../records/register { MemberId, Person, member_id }
 import ./form_dialog { FormDialog }
+import ./leaving
 
 // `was` is the member to change, or none to add one.
 pub view MemberForm(was: (MemberId, Person)?, on.close) {
@@ -11,7 +11,7 @@ pub view MemberForm(was: (MemberId, Person)?, on.close) {
   // The record's address has its number, which may be new.
   fn show_record() {
     id = member_id(@details.number) else return
-    if was is none { router.push("/members/{id}") } else { router.replace("/members/{id}") }
+    leaving.go_to("/members/{id}", is_replacing: was is not none)
   }
 
   <FormDialog

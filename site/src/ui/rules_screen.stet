@@ -2,12 +2,12 @@
 import calls
 import editing { Draft }
 import icons { Icon }
-import router
 import ../records/changes { Settings }
 import ../service/rules { Counts, Forfeiture, Measure, Milestone, Overlap, Rules }
 import ../store
 import ./impact { Impact }
 import ./layout { Layout }
+import ./leaving { AskBeforeLeaving }
 
 live settings = Settings { fund: store.register.fund, rules: store.rules }
 
@@ -16,13 +16,10 @@ view RulesScreen() at "/rules" in Layout {
   live proposed = @draft.value()
   live is_changed = @proposed != @settings
 
-  task guard_draft {
-    run while @is_changed
-
-    await router.ask_before_leaving("Leave without adopting the new rules?")
-  }
-
   <title>"Rules · Service Record"</title>
+  if @is_changed {
+    <AskBeforeLeaving words="Leave without adopting the new rules?"/>
+  }
   <header>
     <hgroup>
       <h1>"Rules"</h1>
