@@ -22,6 +22,16 @@ test "a new member needs a name and a number of their own" {
   )
 }
 
+test "a number that no address can hold is refused" {
+  tab = open_with(register_with([]), "/")
+  tab.click("Add member")
+  tab.type("Name", "Kim")
+  tab.type("Member number", "12/./345")
+  tab.click("Save member")
+  expect tab.has_text(css("dialog .danger"), "Enter a member number")
+  expect tab.is_disabled("Undo last change")
+}
+
 test "a record follows its member to a new number" {
   tab = open_with(register_with([work(1, 100, "2026-01-01", "")]), "/members/M-1")
   tab.click("More for this member")
