@@ -13,6 +13,16 @@ fn small_register() -> Register {
 expect member_id(" hc-1 ") == "HC-1"
 expect member_id("..") is none
 
+test "any number that's accepted can be in the address of its record" {
+  pieces = ["", "7", ".", "..", "/", "\\", "%2E", "?", "#", ";"]
+  for code in 0..10_000 {
+    typed = [1000, 100, 10, 1].map(place => pieces[code / place % 10]).join("")
+    id = member_id(typed) else continue
+    address: Href = "/members/{id}"
+    expect address.is_valid()
+  }
+}
+
 test "a name or a number can't be taken twice" {
   var register = small_register()
   expect register.add_employer("LIBRARY") fails Refusal.name_taken
