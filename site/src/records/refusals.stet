@@ -9,7 +9,7 @@ pub table Refusal    | message: Str {
   outdated           | "That has been changed since you opened it. Close this and look again."
   not_a_choice       | "That isn't one of the reports to choose between."
   no_name            | "Enter a name."
-  no_number          | "Enter a member number, with a letter or a digit in it."
+  no_number          | "Enter a member number, with a letter or a digit, and no part that's just dots."
   no_note            | "Write an explanation."
   no_employer_named  | "Enter the employer."
   no_fund_named      | "Enter the fund that the service came from."

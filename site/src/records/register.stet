@@ -17,10 +17,11 @@ pub type MemberId = Text
 pub data Person { name: Name, born: Day? = none }
 pub data Member { person: Person, periods: List<Period> = [], notes: List<Note> = [] }
 
-// Returns none unless it has a letter or a digit, since it has to work in an address.
+// Returns none unless it has a letter or a digit, and works in the address of the member's record.
 pub fn member_id(typed: Str) -> MemberId? {
   id = unicode.upper(unicode.trim(typed))
-  if id.bytes.any(c => c is 'A'..='Z' | '0'..='9') { id } else { none }
+  address: Href = "/members/{id}"
+  if address.is_valid() and id.bytes.any(c => c is 'A'..='Z' | '0'..='9') { id } else { none }
 }
 
 pub type Register {

@@ -12,6 +12,7 @@ fn small_register() -> Register {
 
 expect member_id(" hc-1 ") == "HC-1"
 expect member_id("..") is none
+expect member_id("12/345.6") == "12/345.6"
 
 test "any number that's accepted can be in the address of its record" {
   pieces = ["", "7", ".", "..", "/", "\\", "%2E", "?", "#", ";"]
