@@ -206,3 +206,25 @@ test "a note can be rewritten from its review" {
   tab.click("Save note")
   expect tab.texts(css(".findings q")) == ["Studied abroad"]
 }
+
+// A job that's reported as ending on 30 June 2022 and as going on, and a report of it at 60%.
+fn open_conflict_beside_an_end(first: Str, last: Str) -> BrowserTab {
+  periods = [
+    work(1, 100, "2019-01-01", ""),
+    work(1, 100, "2019-01-01", "2022-06-30"),
+    work(1, 60, first, last),
+  ]
+  tab = open_with(register_with(periods), "/members/M-1")
+  row = tab.texts(css(".finding span")).find_where(it => it.contains("60%"))
+    else panic("no conflict")
+  tab.click(css(".findings li:nth-child({row + 1}) button"))
+  tab
+}
+
+test "a choice that would take a disputed last day off the worklist says so first" {
+  tab = open_conflict_beside_an_end("2024-01-01", "2024-01-31")
+  tab.click(css("label", showing: "Work at 60%"))
+  expect tab.texts(css("dialog .warning")) == [
+    "Library reports this job as ending on Jun 30, 2022, and as still going on. That would leave the worklist unanswered, and the later days would still count. Review it first.",
+  ]
+}
