@@ -2,7 +2,7 @@ import json
 import test_tabs { BrowserTab, css, open_tab }
 import ../pages { open_sample, open_with, register_with, totals }
 import ../records/register { Register }
-import ../service/fixtures { work }
+import ../service/fixtures { day, work }
 
 with test_tabs
 
@@ -227,4 +227,20 @@ test "a choice that would take a disputed last day off the worklist says so firs
   expect tab.texts(css("dialog .warning")) == [
     "Library reports this job as ending on Jun 30, 2022, and as still going on. That would leave the worklist unanswered, and the later days would still count. Review it first.",
   ]
+}
+
+test "it says so just when the question goes and the job runs on, wherever the conflict falls" {
+  first = each("2021-01-01", "2022-06-30", "2022-07-01", "2022-07-02")
+  last = each("2021-01-31", "2022-06-30", "2022-07-01", "2024-01-31", "")
+  if last != "" and last < first { return }
+
+  tab = open_conflict_beside_an_end(first, last)
+  tab.click(css("label", showing: each("Work at 60%", "Jan 1, 2019 onward")))
+  was_warned = tab.count(css("dialog .warning")) == 1
+  tab.click("Settle")
+
+  saved = json.decode<Register>(tab.stored(:local, "register") else "").member("M-1").periods
+  runs_on = saved.any(it => it.fact == :work(1, 10_000) and it.span.last() > day("2022-06-30"))
+  is_asked = tab.texts(css(".finding span")).any(it => it.contains("as ending on Jun 30, 2022"))
+  expect was_warned == (runs_on and not is_asked)
 }
