@@ -59,6 +59,7 @@ The worklist asks when one of an employer's reports ends, with none like it taki
 No credit changes until the clerk accepts the last day, which ends the like reports that ran on past it. One that began later, as for a rehire, stays. Or the clerk leaves a note, and a different last day brings the finding back.
 
 - **Reports at different percents, or that both have a last day, don't raise this finding.**
+- Choosing a report at another percent, or for another reason, can cut a hole in the one that goes on. What follows then looks like a rehire, and the last day is no longer asked about. The review warns of that first.
 - Like reports that meet are taken as one, since that's just how a split period looks. So accepting also removes a report that took over from one that ran on, and its reference with it. And each report takes over from only one: if two end on a day and one begins on the next, with no last day, that's asked about.
 
 ## Other rules that you'd notice

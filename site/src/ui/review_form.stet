@@ -1,7 +1,8 @@
 // The form for dealing with one finding: choosing the report or the last day that's right, or
 // explaining it.
 import ../records/changes { Change }
-import ../records/worklist { Item, topic_of }
+import ../records/register { MemberId }
+import ../records/worklist { Item, ends_dropped_by, topic_of }
 import ../service/findings { accept_last_day, settle }
 import ../service/periods { Period }
 import ../store
@@ -58,7 +59,9 @@ pub view ReviewForm(item: Item, on.close) {
     }
     if @answer is :report(period) {
       <p class="muted">"These days will be taken out of the reports that disagree with it."</p>
-      <Effect before={@periods} after={settle(@periods, item.finding, period.fact)}/>
+      settled = settle(@periods, item.finding, period.fact)
+      <DroppedEnds id={item.id} settled={settled}/>
+      <Effect before={@periods} after={settled}/>
     } else if @answer is :last_day {
       <p class="muted">
         "The reports that ran on past that day will end on it. One that began later, as for a rehire, stays."
@@ -74,6 +77,16 @@ pub view ReviewForm(item: Item, on.close) {
       </label>
     }
   </FormDialog>
+}
+
+view DroppedEnds(id: MemberId, settled: [Period]) {
+  member = store.register.members.get(id) else return
+
+  for finding in ends_dropped_by(settled, member, store.rules) key finding {
+    <p class="alert warning">
+      "{finding_text(finding, store.register)} That would leave the worklist unanswered, and the later days would still count. Review it first."
+    </p>
+  }
 }
 
 view Choice(answer: Answer, edit chosen: Answer, children: view()) {
