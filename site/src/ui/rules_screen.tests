@@ -21,6 +21,15 @@ test "a rule's effect is shown first, and applies once it's adopted" {
   expect tab.texts(css(".members .amount")) == ["3 y 219 d", "3 y 219 d"]
 }
 
+test "a preview that's counted to an earlier day says what it leaves out" {
+  tab = open_rules()
+  tab.type("Counted to", "2020-01-01")
+  tab.type("A whole day of eligibility needs", "75")
+  expect tab.is_visible("Nobody's service or vesting would change.")
+  expect tab.texts(css("aside .warning"))
+    == ["This is counted to Jan 1, 2020, so it leaves out any effect since then."]
+}
+
 test "each field changes the rule that it names" {
   tab = open_sample("/rules")
   for (label, typed, affected) in [
