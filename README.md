@@ -66,7 +66,7 @@ No credit changes until the clerk accepts the last day, which ends the like repo
 
 - A year of service is 365 credited days. So leap days count, and 30 calendar years are 30 years and about 7 days.
 - One employer's overlapping reports are one job, and the lowest counts. Enter two posts with one employer as one period with their total.
-- One set of rules covers all of history, so adopting a stricter rule reaches back, and can undo someone's vesting. The preview says when it would.
+- One set of rules covers all of history, so adopting a stricter rule reaches back, and can undo someone's vesting. The preview says when it would. Like every preview, it's counted to the day in the top bar, and says so if that's before today.
 - A period includes its first and last days. Dates are in the years 1900 to 2199, and shares have up to two decimals. Credit is exact, and is rounded down only where it's shown as years and days.
 - Leave suspends only the job that it's from, and is never a gap. Its limit runs over an unbroken spell with one reason, however many reports that's in, and whichever employers give them. Leave with no job behind it earns nothing, and if two reasons are reported, the less generous counts.
 - A transfer that counts gives whole days of eligibility. Its percentage is what it bought toward the benefit. A fund that's typed in another case takes the spelling that's on the member's record.

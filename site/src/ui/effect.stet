@@ -4,7 +4,7 @@ import ../service/periods { Period }
 import ../service/rules { Measure }
 import ../service/stretches { Credit }
 import ../store
-import ./words { change_text, service_text }
+import ./words { change_text, day_text, service_text }
 
 pub view Effect(before: [Period], after: [Period]) {
   live was = ledger_of(before, store.rules, store.as_of + 1).total
@@ -18,6 +18,16 @@ pub view Effect(before: [Period], after: [Period]) {
       </div>
     }
   </div>
+  <EarlierCount/>
+}
+
+// A change can look harmless on an earlier day, and still take away service or vesting today.
+pub view EarlierCount() {
+  if store.as_of < store.today {
+    <p class="alert" role="note">
+      "This is counted to {day_text(store.as_of)}, so it leaves out any effect since then."
+    </p>
+  }
 }
 
 pub view Changed(was: Credit, now: Credit, measure: Measure) {

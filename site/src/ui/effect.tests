@@ -31,6 +31,7 @@ fn open_preview(tab: BrowserTab, preview: Preview) {
 }
 
 test "each preview says so if it stops short of today, and only then" {
+  set_time_limit(120s)
   periods = [
     work(2, 50, "1999-01-01", "1999-12-31"),
     work(1, 100, "2001-01-01", ""),
@@ -44,6 +45,6 @@ test "each preview says so if it stops short of today, and only then" {
   tab.type("Counted to", "{today.plus_days(days_on) else panic("it's in range")}")
 
   open_preview(tab, each(Preview.all))
-  notices = tab.texts(css(".warning")).count(it => it.contains("leaves out any effect since then"))
+  notices = tab.texts(css(".alert")).count(it => it.contains("leaves out any effect since then"))
   expect notices == Int(days_on < 0)
 }

@@ -2,7 +2,7 @@
 import ../records/standing { shifts_under }
 import ../service/rules { Measure, Rules }
 import ../store
-import ./effect { Changed }
+import ./effect { Changed, EarlierCount }
 
 const most_listed = 50
 
@@ -16,6 +16,7 @@ pub view Impact(rules: Rules) {
       "This would affect {@shifts.size.with_noun("member", "members")}."
     }
   </p>
+  <EarlierCount/>
   <ul class="impact">
     for shift in @shifts[..min(@shifts.size, most_listed)] key shift.id {
       <li>

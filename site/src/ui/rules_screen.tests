@@ -26,7 +26,7 @@ test "a preview that's counted to an earlier day says what it leaves out" {
   tab.type("Counted to", "2020-01-01")
   tab.type("A whole day of eligibility needs", "75")
   expect tab.is_visible("Nobody's service or vesting would change.")
-  expect tab.texts(css("aside .warning"))
+  expect tab.texts(css("aside .alert"))
     == ["This is counted to Jan 1, 2020, so it leaves out any effect since then."]
 }
 
