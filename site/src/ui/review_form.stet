@@ -84,7 +84,7 @@ view DroppedEnds(id: MemberId, settled: [Period]) {
 
   for finding in ends_dropped_by(settled, member, store.rules) key finding {
     <p class="alert warning">
-      "{finding_text(finding, store.register)} That would leave the worklist unanswered, and the later days would still count. Review it first."
+      "{finding_text(finding, store.register)} This choice would take that off the worklist unanswered, so review it first."
     </p>
   }
 }

@@ -225,7 +225,7 @@ test "a choice that would take a disputed last day off the worklist says so firs
   tab = open_conflict_beside_an_end("2024-01-01", "2024-01-31")
   tab.click(css("label", showing: "Work at 60%"))
   expect tab.texts(css("dialog .warning")) == [
-    "Library reports this job as ending on Jun 30, 2022, and as still going on. That would leave the worklist unanswered, and the later days would still count. Review it first.",
+    "Library reports this job as ending on Jun 30, 2022, and as still going on. This choice would take that off the worklist unanswered, so review it first.",
   ]
 }
 
