@@ -57,9 +57,13 @@ spec fn is_carried_out(change: Change, was: Register, now: Register) -> Bool {
     :save_member(some((id, _)), details) => keeps_the_others(was, now, id)
       and member_id(details.number) is some(new_id)
       and now.periods_of(new_id) == was.periods_of(id)
+      and now.notes_of(new_id) == was.notes_of(id)
     :remove_member(id) => keeps_the_others(was, now, id) and not now.members.has(id)
     :file_report(id, _, none) => keeps_the_others(was, now, id) and only_adds(was, now)
-    :file_report(id, _, some(_)) => keeps_the_others(was, now, id)
+    :file_report(id, _, some(corrected)) => keeps_the_others(was, now, id)
+      and now.members.get(id)?.person == was.members.get(id)?.person
+      and now.notes_of(id) == was.notes_of(id)
+      and replaces_one(was.periods_of(id), now.periods_of(id), corrected)
     :split_period(id, _, _) => differ_only_in_periods(was, now, id)
       and agree_on_every_day(was.periods_of(id), now.periods_of(id))
     :remove_period(id, period) => differ_only_in_periods(was, now, id)
@@ -75,6 +79,11 @@ spec fn is_carried_out(change: Change, was: Register, now: Register) -> Bool {
       and now.periods_of(id) == was.periods_of(id)
       and keeps_other_explanations(was.notes_of(id), now.notes_of(id), finding)
   }
+}
+
+// One copy of `period` has given way to another period, and the rest are as they were.
+spec fn replaces_one(before: [Period], after: [Period], period: Period) -> Bool {
+  any other: Period { is_permutation(after + [period], before + [other]) }
 }
 
 // A form may have been open while another tab saved. So a new kind of change has to say here what

@@ -562,8 +562,24 @@ pub proof fn splitting_accepts_the_same(
   claim ledger_of(accept_last_day(split(periods, index, day), finding), rules, until)
     == ledger_of(accept_last_day(periods, finding), rules, until)
 
+  agreeing_records_accept_alike(split(periods, index, day), periods, finding, rules, until)
+}
+
+// The page's split also marks the parts, so this is about any record that agrees on every day.
+pub proof fn agreeing_records_accept_alike(
+  parts: [Period],
+  periods: [Period],
+  finding: Finding,
+  rules: Rules,
+  until: Day,
+) {
+  require agree_on_every_day(parts, periods)
+  require findings_of(periods, rules).has(finding) and finding.concern is :ends_differ(_, _)
+  claim ledger_of(accept_last_day(parts, finding), rules, until)
+    == ledger_of(accept_last_day(periods, finding), rules, until)
+
   if finding.concern is :ends_differ(fact, _) {
-    (parts, from) = (split(periods, index, day), finding.span.from)
+    from = finding.span.from
     found_ends_are_disputed(periods, finding, rules)
     (a, b) = (end_reports(parts, fact, from), end_reports(periods, fact, from))
     prove every other: Int { facts_on(a, other) == facts_on(b, other) } by {
