@@ -11,6 +11,18 @@ It opens on an invented fund. Look round that, and then press **Start my own reg
 - **Rules** has the fund's rules for part time, leave, transfers, breaks and milestones, and shows whom a change would affect before it's adopted.
 - **Counted to**, in the top bar, gives every total as of another day. Beside it are Undo, and a menu with backups and a CSV of everyone's service.
 
+## Open questions
+
+The spec doesn't settle these, and each can change someone's service. Each says what the page does today.
+
+1. **Should an import remember what the clerk has overruled?** An old return that's imported again puts back a report that was corrected, settled or ended. The finding returns with it, but already explained if it once had a note, so a leaver can go on earning with nothing open. Leaving such rows out would hide an employer who means them. Or a note could lapse when its finding goes.
+2. **Should a renamed employer keep its old name for imports?** A return with the old name adds a new employer, as its preview says. A half-time job is then counted twice, with no finding.
+3. **Should accepting a last day keep just one of the two reports?** It keeps both. If a like report then begins on the very next day, the question comes back, and accepting again removes that report.
+4. **Should a choice be refused while it would drop a disputed last day?** The review only warns.
+5. **Is a leave's limit for each employer?** It's shared, and even leave from an employer with no job on record uses it up.
+6. **Should time that earns nothing prevent a break?** Leave with no job does, and so does a transfer in a fund that counts none. A short gap before either is bridged.
+7. **Should an import refuse cells that don't fit a row's kind?** A row with no kind is work, even if it gives a reason for leave. A leave's percent is ignored, so leave at 20% suspends the whole job.
+
 ## The rules that it keeps
 
 These are proved, for every history and every choice of rules. The proofs are about calls that return, so they don't rule out a panic.
@@ -44,7 +56,7 @@ The proofs stop at the ledger, the findings and `apply`. The rest is only tested
 - The dates of milestones, and that no rule about the benefit changes a whole history's eligibility. The dates and both totals are compared with a separate count that's made a day at a time, on generated histories. Its threshold, vesting period, gaps and each kind of leave's limit are generated too.
 - Findings of overbooked jobs, overlapping transfers and leave with no job, that a contradiction is one finding for as long as it lasts, and which reports a review shows. These are compared with a separate search of each day.
 - That it's a rehire's own report that stays when a last day is accepted. That's tried on generated records, and on small ones with four like reports.
-- That a form or an import files what was written, which rows are repeats, and which entries are refused.
+- That a form or an import files what was written, which rows are repeats, with or without a split, and which entries are refused. That two spellings are one employer or one fund is only tested too, since the proofs take each source as it was filed.
 - Saving, backups, Undo and the use of two tabs at once.
 - The lists of members, the preview of a rule, the CSV and all that the page shows. Page tests read back its figures, sentences and drawings.
 
