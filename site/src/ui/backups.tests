@@ -1,20 +1,9 @@
-import test_tabs { BrowserTab, css, open_blank_tab }
-import ../pages { open_sample, open_with, register_with }
+import test_tabs { css, open_blank_tab }
+import ../pages { choose, open_sample, open_with, register_with, restore }
 import ../records/register { Person }
 import ../service/fixtures { work }
 
 with test_tabs
-
-fn choose(tab: BrowserTab, item: Str) {
-  tab.click("Files")
-  tab.click(item)
-}
-
-fn restore(tab: BrowserTab, contents: [u8]) {
-  choose(tab, "Restore a backup")
-  tab.add_file("backup.json", "application/json", contents)
-  tab.drop_files(css(".drop-zone"), ["backup.json"])
-}
 
 test "a backup brings the register back" {
   tab = open_with(register_with([work(1, 60, "2023-01-01", "")]), "/")

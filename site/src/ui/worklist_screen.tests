@@ -1,6 +1,9 @@
 import json
 import test_tabs { BrowserTab, css, open_tab }
-import ../pages { open_sample, open_with, register_with, totals }
+import ../pages {
+  exact_totals, import_return, job_ends, job_goes_on, open_record, open_sample, open_with,
+  register_with, totals,
+}
 import ../records/register { Register }
 import ../service/fixtures { day, work }
 
@@ -71,28 +74,6 @@ test "choosing a report takes the disputed days out of the other" {
   expect totals(tab) == ["2 y 0 d", "1 y 361 d"] and tab.count(css(".findings li")) == 0
 }
 
-const job_goes_on = "A-1,Ann,work,Library,2019-01-01,,100,"
-const job_ends = "A-1,Ann,work,Library,2019-01-01,2022-06-30,100,"
-
-fn import_return(tab: BrowserTab, rows: [Str]) {
-  text = "number,name,kind,employer,first_day,last_day,percent,reason\n{rows.join("\n")}\n"
-  tab.click(css("nav a", showing: "Members"))
-  tab.click("Import a return")
-  tab.add_file("return.csv", "text/csv", text.bytes)
-  tab.drop_files(css(".drop-zone"), ["return.csv"])
-  tab.click("Import periods")
-}
-
-fn open_record(tab: BrowserTab) {
-  tab.click(css("nav a", showing: "Members"))
-  tab.click("Ann")
-}
-
-// Eligibility and benefit service, in days.
-fn exact_totals(tab: BrowserTab) -> List<Text> {
-  tab.texts(css(".figure.eligibility .exact, .figure.benefit .exact")).map(it => it.cut(' ').0)
-}
-
 test "a job that's reported as ending and as going on is asked about, in either order" {
   (first, second) = each((job_goes_on, job_ends), (job_ends, job_goes_on))
   tab = open_with(Register(), "/")
@@ -112,8 +93,8 @@ test "only the latest end is asked about, and another last day undoes its note" 
   tab = open_with(Register(), "/")
   import_return(tab, [
     job_goes_on,
-    "A-1,Ann,work,Library,2023-01-01,2023-12-31,100,",
-    "A-1,Ann,work,Library,2024-01-01,2024-12-31,100,",
+    "A-1,Ann,work,Library,2023-01-01,2023-12-31,100,,",
+    "A-1,Ann,work,Library,2024-01-01,2024-12-31,100,,",
   ])
   open_record(tab)
   expect tab.texts(css(".is-open .finding small")) == ["Jan 1, 2025 onward"]
@@ -123,7 +104,7 @@ test "only the latest end is asked about, and another last day undoes its note" 
   tab.click("Save note")
   expect tab.count(css(".findings .is-open")) == 0 and exact_totals(tab) == ["2,922", "2,922"]
 
-  import_return(tab, ["A-1,Ann,work,Library,2025-01-01,2025-09-30,100,"])
+  import_return(tab, ["A-1,Ann,work,Library,2025-01-01,2025-09-30,100,,"])
   open_record(tab)
   expect tab.texts(css(".is-open .finding small")) == ["Oct 1, 2025 onward"]
   expect tab.count(css(".findings li")) == 1
@@ -162,8 +143,8 @@ test "accepting a leaver's last day is previewed, stops their service, and can b
 
 test "accepting the last day of a leave puts the member back at work" {
   tab = open_with(Register(), "/")
-  import_return(tab, [job_goes_on, "A-1,Ann,leave,Library,2023-03-01,,,parental"])
-  import_return(tab, ["A-1,Ann,leave,Library,2023-03-01,2023-08-31,,parental"])
+  import_return(tab, [job_goes_on, "A-1,Ann,leave,Library,2023-03-01,,,parental,"])
+  import_return(tab, ["A-1,Ann,leave,Library,2023-03-01,2023-08-31,,parental,"])
   open_record(tab)
   expect tab.texts(css(".finding span"))
     == ["Library reports this leave as ending on Aug 31, 2023, and as still going on."]
