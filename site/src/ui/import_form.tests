@@ -1,5 +1,9 @@
 import test_tabs { BrowserTab, css }
-import ../pages { open_with, register_with }
+import ../pages {
+  choose, exact_totals, import_return, job_ends, job_goes_on, open_record, open_with, register_with,
+  restore,
+}
+import ../records/register { Register }
 
 with test_tabs
 
@@ -36,4 +40,90 @@ test "an empty file says so" {
   tab.click("Import periods")
   expect tab.is_visible("It's empty, or it wasn't saved as UTF-8.")
     and tab.is_visible("Choose a file to import.")
+}
+
+const the_job = "Work at 100%, Jan 1, 2019 onward"
+
+const left_out =
+  "Line 2: A-1 had this row before, and it has since been changed or removed. It's left out."
+
+fn totals_now(tab: BrowserTab) -> List<Text> {
+  open_record(tab)
+  tab.type("Counted to", "2026-12-31")
+  exact_totals(tab)
+}
+
+fn correct_first_day(tab: BrowserTab) {
+  open_record(tab)
+  tab.click("Correct {the_job}")
+  tab.type("First day", "2021-01-01")
+  tab.click("Save period")
+}
+
+fn type_the_job(tab: BrowserTab) {
+  open_record(tab)
+  tab.click("Add period")
+  tab.type("Employer", "Library")
+  tab.type("First day", "2019-01-01")
+  tab.click("Save period")
+}
+
+// The job has been imported as going on and as ending. That had a note, and was then accepted.
+fn open_a_leaver() -> BrowserTab {
+  tab = open_with(Register(), "/")
+  import_return(tab, [job_goes_on])
+  import_return(tab, [job_ends])
+  open_record(tab)
+  tab.click("Review Jul 1, 2022 onward")
+  tab.type("Explanation", "Asked the Library")
+  tab.click("Save note")
+  tab.click("Review Jul 1, 2022 onward")
+  tab.click("Accept the last day")
+  tab.click("Settle")
+  tab
+}
+
+type Meanwhile = nothing | reload | backup
+
+test "an old return doesn't undo an accepted last day, even after a reload or from a backup" {
+  set_time_limit(120s)
+  tab = open_a_leaver()
+  match each(Meanwhile.nothing, :reload, :backup) {
+    :nothing => {}
+    :reload => tab.reload()
+    :backup => {
+      choose(tab, "Download a backup")
+      choose(tab, "Start an empty register")
+      tab.click("Replace")
+      restore(tab, tab.downloads()[0].body)
+    }
+  }
+
+  expect import_return(tab, [job_goes_on]) == ["0 periods to add", left_out]
+  expect totals_now(tab) == ["0", "0"] and tab.count(css(".findings li")) == 0
+  tab.type("Counted to", "2022-12-31")
+  expect exact_totals(tab) == ["1,277", "1,277"]
+}
+
+test "a row whose period was corrected, or split and cut short, is left out, and the rest is filed" {
+  set_time_limit(120s)
+  tab = open_with(Register(), "/")
+  import_return(tab, [job_goes_on])
+  if each(true, false) {
+    correct_first_day(tab)
+  } else {
+    open_record(tab)
+    tab.click("Split {the_job}")
+    tab.type("The second part begins on", "2021-01-01")
+    tab.click("Split period")
+    tab.click("Remove Work at 100%, Jan 1, 2019 – Dec 31, 2020")
+  }
+
+  expect exact_totals(tab) == ["2,191", "2,191"]
+  rows: [Str] = [
+    "{job_goes_on}Return 2026",
+    "A-1,Ann,leave,Library,2023-01-01,2023-12-31,,personal,",
+  ]
+  expect import_return(tab, rows) == ["1 period to add", left_out]
+  expect totals_now(tab) == ["1,826", "1,826"]
 }
