@@ -1,0 +1,92 @@
+// Returns and a clerk's changes, made in any order to one member's record.
+import json
+import ../pages { register_with }
+import ../service/findings { findings_of }
+import ../service/periods { Reason }
+import ./reports { Kind, Percent }
+
+// A few days of January 2020, so that rows often repeat, meet and disagree.
+type Date = Int where 1 <= it <= 3
+data Line { kind: Kind, first: Date, length: Date?, is_other: Bool, is_in_capitals: Bool }
+type Lines = List<Line> where it.size <= 4
+
+fn january(date: Int) -> time.Date { time.Date.parse("2020-01-0{date}") else panic("not a date") }
+
+fn Line.report(self) -> Report {
+  length = if @kind is :transfer { some(@length else 1) } else { @length }
+  Report {
+    kind: @kind,
+    source: if @is_in_capitals { "LIBRARY" } else { "Library" },
+    first: january(@first),
+    last: length.map(days => january(@first + days - 1)),
+    percent: if @is_other and @kind is not :leave { 50 } else { 100 },
+    reason: if @is_other { :study } else { :medical },
+  }
+}
+
+fn return_of(lines: [Line], reference: Str) -> Text {
+  rows = lines.map(line => {
+    report = line.report()
+    last = report.last.map(date => "{date}") else ""
+    cells = "{january(line.first)},{last},{report.percent else 0},{report.reason.name}"
+    "M-1,{report.kind.name},{report.source},{cells},{reference}\n"
+  })
+
+  "number,kind,employer,first_day,last_day,percent,reason,reference\n" + rows.join("")
+}
+
+// A number chooses among the member's periods or findings.
+type Step =
+  | send(Lines)
+  | type_in(Line)
+  | correct(u8, Line)
+  | split(u8, Date)
+  | remove(u8)
+  | choose(u8, u8)
+  | accept(u8)
+
+type Steps = List<Step> where it.size <= 12
+
+fn pick<T: Copy>(items: [T], choice: u8) -> T? {
+  if items.is_empty() { none } else { items[Int(choice) % items.size] }
+}
+
+// Returns none if there's nothing for the step to act on.
+fn Step.change(self, register: Register) -> Change? {
+  periods = try register.members.get("M-1")?.periods
+  findings = findings_of(periods, register.rules)
+  match self {
+    :send(lines) => :file_return(return_of(lines, "First"))
+    :type_in(line) => :file_report("M-1", line.report(), none)
+    :correct(which, line) => :file_report("M-1", line.report(), some(try pick(periods, which)))
+    :split(which, date) => :split_period("M-1", try pick(periods, which), january(date + 1))
+    :remove(which) => :remove_period("M-1", try pick(periods, which))
+    :choose(which, report) => {
+      finding = try pick(findings.filter(it => it.concern.is_a_choice()), which)
+      :settle("M-1", finding, try pick(finding.evidence(periods), report))
+    }
+    :accept(which) => :accept_last_day(
+      "M-1",
+      try pick(findings.filter(it => it.concern is :ends_differ(_, _)), which),
+    )
+  }
+}
+
+test "whatever the clerk has done since, a return that's sent again changes no period" (
+  first: Lines,
+  steps: Steps,
+) {
+  var register = register_with([]), sent = List<Line>()
+  for step in [Step.send(first)] + steps {
+    _ = apply(edit register, step.change(register) else continue) catch refusal {
+      expect refusal is :split_outside
+    }
+
+    if step is :send(lines) { sent.extend(lines) }
+
+    var reloaded = json.decode<Register>(json.encode(register))
+    again = sent.map(line => Line { ..line, is_in_capitals: not line.is_in_capitals })
+    apply(edit reloaded, :file_return(return_of(again, "Again")))
+    expect reloaded.member("M-1").periods == register.member("M-1").periods
+  }
+}
