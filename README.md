@@ -15,13 +15,12 @@ It opens on an invented fund. Look round that, and then press **Start my own reg
 
 The spec doesn't settle these, and each can change someone's service. Each says what the page does today.
 
-1. **Should an import remember what the clerk has overruled?** An old return that's imported again puts back a report that was corrected, settled or ended. The finding returns with it, but already explained if it once had a note, so a leaver can go on earning with nothing open. Leaving such rows out would hide an employer who means them. Or a note could lapse when its finding goes.
-2. **Should a renamed employer keep its old name for imports?** A return with the old name adds a new employer, as its preview says. A half-time job is then counted twice, with no finding.
-3. **Should accepting a last day keep just one of the two reports?** It keeps both. If a like report then begins on the very next day, the question comes back, and accepting again removes that report.
-4. **Should a choice be refused while it would drop a disputed last day?** The review only warns.
-5. **Is a leave's limit for each employer?** It's shared, and even leave from an employer with no job on record uses it up.
-6. **Should time that earns nothing prevent a break?** Leave with no job does, and so does a transfer in a fund that counts none. A short gap before either is bridged.
-7. **Should an import refuse cells that don't fit a row's kind?** A row with no kind is work, even if it gives a reason for leave. A leave's percent is ignored, so leave at 20% suspends the whole job.
+1. **Should a renamed employer keep its old name for imports?** A return with the old name adds a new employer, as its preview says. A half-time job is then counted twice, with no finding.
+2. **Should accepting a last day keep just one of the two reports?** It keeps both. If a like report then begins on the very next day, the question comes back, and accepting again removes that report.
+3. **Should a choice be refused while it would drop a disputed last day?** The review only warns.
+4. **Is a leave's limit for each employer?** It's shared, and even leave from an employer with no job on record uses it up.
+5. **Should time that earns nothing prevent a break?** Leave with no job does, and so does a transfer in a fund that counts none. A short gap before either is bridged.
+6. **Should an import refuse cells that don't fit a row's kind?** A row with no kind is work, even if it gives a reason for leave. A leave's percent is ignored, so leave at 20% suspends the whole job.
 
 ## The rules that it keeps
 
@@ -47,7 +46,8 @@ These are proved, for every history and every choice of rules. The proofs are ab
 
 - **Choosing a report takes just the disputed days out of just its rivals,** and each of those days keeps the chosen report. A choice that the review offers is never refused, unless the record or the rules have changed since.
 - **Accepting a last day changes no earlier day's reports, and no other job or leave.** Each later day loses just as many like reports as ran on past it. It's never refused while it's on the worklist, and splitting a period first makes no difference to the totals afterwards.
-- **A change to one member's record leaves every other member's alone.** A correction replaces just its own period, a note changes no period, and a split changes no day's reports. An import never alters or removes a period, a note or a member's details. Changing the rules or the employers changes nobody's record.
+- **A change to one member's record leaves every other member's alone.** A correction replaces just its own period, a note changes no period, and a split changes no day's reports. An import never alters or removes a period, a note or a member's details. Changing the rules or the employers changes nobody's details, periods or notes.
+- **An import never files a row that's remembered, and remembers each that it files.** No other change remembers or forgets one, except that removing a member or an employer forgets just theirs, and replacing the register replaces them all. That a row which is found on record is remembered too is only tested.
 - **A change to a period, a note, a member's details or an employer's name is refused if that has changed since the clerk saw it,** as in another tab. That each form passes on what it showed is only tested.
 - **No period names an employer that isn't on the register,** and a change that's refused leaves the register as it was.
 
@@ -56,7 +56,7 @@ The proofs stop at the ledger, the findings and `apply`. The rest is only tested
 - The dates of milestones, and that no rule about the benefit changes a whole history's eligibility. The dates and both totals are compared with a separate count that's made a day at a time, on generated histories. Its threshold, vesting period, gaps and each kind of leave's limit are generated too.
 - Findings of overbooked jobs, overlapping transfers and leave with no job, that a contradiction is one finding for as long as it lasts, and which reports a review shows. These are compared with a separate search of each day.
 - That it's a rehire's own report that stays when a last day is accepted. That's tried on generated records, and on small ones with four like reports.
-- That a form or an import files what was written, which rows are repeats, with or without a split, and which entries are refused. That two spellings are one employer or one fund is only tested too, since the proofs take each source as it was filed.
+- That a form or an import files what was written, which rows are the same or are on record, with or without a split, and which entries are refused. That every row is filed, on record or named as left out, and that a return which is sent again changes no period, are tried on generated runs of imports and corrections. That two spellings are one employer or one fund is only tested too, since the proofs take each source as it was filed.
 - Saving, backups, Undo and the use of two tabs at once.
 - The lists of members, the preview of a rule, the CSV and all that the page shows. Page tests read back its figures, sentences and drawings.
 
@@ -74,6 +74,17 @@ No credit changes until the clerk accepts the last day, which ends the like repo
 - Choosing a report at another percent, or for another reason, can cut a hole in the one that goes on. What follows then looks like a rehire, and the last day is no longer asked about. The review warns of that first.
 - Like reports that meet are taken as one, since that's just how a split period looks. So accepting also removes a report that took over from one that ran on, and its reference with it. And each report takes over from only one: if two end on a day and one begins on the next, with no last day, that's asked about.
 
+## Importing a return
+
+One bad row keeps the whole file out, and a known number with another name is bad. Otherwise every row is filed, is already on record, or is named in the preview as left out. The parts of a split period are still one report on record, while they meet and are alike.
+
+**Importing a return again never undoes what the clerk did to a period.** An import remembers each row that it files or finds on record. A remembered row that's no longer on record is left out, even if it begins before a date of birth that was entered since. The clerk can still type it in.
+
+- Rows are the same if they'd give one member the same period, whatever the reference.
+- They're kept in the register, and so in its backups. Undoing an import forgets what it newly remembered, and removing a member or an employer forgets their rows.
+- **An older register remembers nothing until its returns are imported again.** That import still files a row whose period had already been changed or removed, so check its preview.
+- A member's rows follow them to a new number. A return that still has the old number adds a new member, as its preview says.
+
 ## Other rules that you'd notice
 
 - A year of service is 365 credited days. So leap days count, and 30 calendar years are 30 years and about 7 days.
@@ -85,7 +96,6 @@ No credit changes until the clerk accepts the last day, which ends the like repo
 - A short gap is bridged only once the member is back. A break forfeits service as soon as it's long enough, whether or not they come back.
 - The worklist covers the whole record, whatever day is counted to. A note changes no credit, and its finding comes back if it grows or its figures change.
 - A projection looks 60 years ahead, and assumes that periods with no last day go on.
-- An import is taken whole or not at all. It leaves out rows that are already on record, and refuses a known number with another name. For that, the parts of a split period are still one report, while they meet and are alike.
 - Undo goes back 30 steps, and is forgotten at a reload or when another tab makes a change. A browser has room for about 5 MB, and may clear it, so download backups.
 
 ## The code

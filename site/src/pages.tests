@@ -37,15 +37,15 @@ pub fn exact_totals(tab: BrowserTab) -> List<Text> {
   tab.texts(css(".figure.eligibility .exact, .figure.benefit .exact")).map(it => it.cut(' ').0)
 }
 
+pub const return_heading = "number,name,kind,employer,first_day,last_day,percent,reason,reference"
 pub const job_goes_on = "A-1,Ann,work,Library,2019-01-01,,100,,"
 pub const job_ends = "A-1,Ann,work,Library,2019-01-01,2022-06-30,100,,"
 
 // Presses Import periods, and returns what the preview said.
 pub fn import_return(tab: BrowserTab, rows: [Str]) -> ignorable List<Text> {
-  heading = "number,name,kind,employer,first_day,last_day,percent,reason,reference"
   tab.click(css("nav a", showing: "Members"))
   tab.click("Import a return")
-  tab.add_file("return.csv", "text/csv", "{heading}\n{rows.join("\n")}\n".bytes)
+  tab.add_file("return.csv", "text/csv", "{return_heading}\n{rows.join("\n")}\n".bytes)
   tab.drop_files(css(".drop-zone"), ["return.csv"])
   preview = tab.texts(css(".preview li"))
   tab.click("Import periods")

@@ -8,7 +8,8 @@ import ../service/rules { Name, Rules }
 import ./details { Details, name_from, save_member }
 import ./refusals { Refusal }
 import ./register {
-  MemberId, Person, Register, differ_only_in_periods, keeps_the_others, member_id, only_adds,
+  MemberId, Person, Register, differ_only_in_periods, files_only_new_rows, forgets_just_rows_from,
+  keeps_the_others, member_id, only_adds,
 }
 import ./reports { Report, day_in_range, file_report }
 import ./returns { file_return }
@@ -37,6 +38,7 @@ pub type Change =
 pub fn apply(edit register: Register, change: Change) {
   claim if fails { identical(register, old register) }
   claim if succeeds { is_carried_out(change, old register, register) }
+  claim if succeeds { remembers_imports(change, old register, register) }
   claim if succeeds { replaces_what_was_seen(change, old register) }
   claim if is_sound(change, old register) { succeeds }
 
@@ -51,8 +53,9 @@ spec fn is_carried_out(change: Change, was: Register, now: Register) -> Bool {
   match change {
     :replace_all(other) => now == other
     :adopt(settings) => now.rules == settings.rules and now.members == was.members
-    :add_employer(_) | :rename_employer(_, _, _) | :remove_employer(_) =>
+    :add_employer(_) | :rename_employer(_, _, _) =>
       now.rules == was.rules and now.members == was.members
+    :remove_employer(id) => now.rules == was.rules and forgets_just_rows_from(was, now, id)
     :save_member(none, _) | :file_return(_) => only_adds(was, now)
     :save_member(some((id, _)), details) => keeps_the_others(was, now, id)
       and member_id(details.number) is some(new_id)
@@ -78,6 +81,19 @@ spec fn is_carried_out(change: Change, was: Register, now: Register) -> Bool {
     :explain(id, finding, _, _) | :reopen(id, finding, _) => keeps_the_others(was, now, id)
       and now.periods_of(id) == was.periods_of(id)
       and keeps_other_explanations(was.notes_of(id), now.notes_of(id), finding)
+  }
+}
+
+// An import never files a row that's remembered, so a new kind of change has to say here if it
+// forgets any.
+spec fn remembers_imports(change: Change, was: Register, now: Register) -> Bool {
+  match change {
+    :file_return(_) => files_only_new_rows(was, now)
+    :save_member(some((id, _)), details) =>
+      member_id(details.number) is some(new_id) and now.imported_of(new_id) == was.imported_of(id)
+    // `is_carried_out` says just what these take away.
+    :replace_all(_) | :remove_employer(_) | :remove_member(_) => true
+    else => every id: MemberId { now.imported_of(id) == was.imported_of(id) }
   }
 }
 
@@ -116,6 +132,7 @@ spec fn is_sound(change: Change, register: Register) -> Bool {
 
 fn carry_out(edit register: Register, change: Change) {
   claim if succeeds { is_carried_out(change, old register, register) }
+  claim if succeeds { remembers_imports(change, old register, register) }
   claim if succeeds { replaces_what_was_seen(change, old register) }
   claim if is_sound(change, old register) { succeeds }
 

@@ -2,8 +2,8 @@
 import json
 import ../pages { register_with }
 import ../service/findings { findings_of }
-import ../service/periods { Reason }
-import ./reports { Kind, Percent }
+import ../service/periods { reported_spans }
+import ./reports { Kind }
 
 // A few days of January 2020, so that rows often repeat, meet and disagree.
 type Date = Int where 1 <= it <= 3
@@ -72,21 +72,55 @@ fn Step.change(self, register: Register) -> Change? {
   }
 }
 
+// A split is the only step that's ever refused, when its day is outside the period.
+fn Step.make(self, edit register: Register) {
+  _ = apply(edit register, @change(register) else return) catch refusal {
+    expect refusal is :split_outside
+  }
+}
+
 test "whatever the clerk has done since, a return that's sent again changes no period" (
   first: Lines,
   steps: Steps,
 ) {
   var register = register_with([]), sent = List<Line>()
   for step in [Step.send(first)] + steps {
-    _ = apply(edit register, step.change(register) else continue) catch refusal {
-      expect refusal is :split_outside
-    }
-
+    step.make(edit register)
     if step is :send(lines) { sent.extend(lines) }
 
     var reloaded = json.decode<Register>(json.encode(register))
     again = sent.map(line => Line { ..line, is_in_capitals: not line.is_in_capitals })
     apply(edit reloaded, :file_return(return_of(again, "Again")))
     expect reloaded.member("M-1").periods == register.member("M-1").periods
+  }
+}
+
+test "a row is filed just if it's new and isn't on record, and every row is accounted for" (
+  first: Lines,
+  steps: Steps,
+) {
+  var register = register_with([]), seen = List<Report>()
+  for step in [Step.send(first)] + steps + [Step.send(first)] {
+    :send(lines) = step else {
+      step.make(edit register)
+      continue
+    }
+
+    var whole = copy register
+    for line in lines {
+      before = register.member("M-1").periods
+      period = line.report().period(register, "M-1")
+      gist = Line { ..line, is_in_capitals: false }.report()
+      is_on_record = reported_spans(before, period.fact).has(period.span)
+      is_new = not is_on_record and not seen.has(gist)
+      tally = file_return(edit register, return_of([line], ""))
+      expect register.member("M-1").periods == if is_new { before + [period] } else { before }
+      expect (tally.periods, tally.repeats) == (Int(is_new), Int(is_on_record))
+      expect tally.left_out.size == Int(not is_new and not is_on_record)
+      seen.push(gist)
+    }
+
+    tally = file_return(edit whole, return_of(lines, ""))
+    expect whole == register and tally.periods + tally.repeats + tally.left_out.size == lines.size
   }
 }

@@ -1,7 +1,7 @@
 // Everything that the page saves: the fund's rules, its employers and its members.
 import json { Json }
 import unicode
-import ../service/days { Day }
+import ../service/days { Day, Span }
 import ../service/findings {
   Finding, Note, accept_last_day, choices_cover_their_days, findings_of, found_ends_are_disputed,
   is_accepted, is_offered, is_settled, keeps_other_explanations, leaves_no_day_bare, settle,
@@ -15,7 +15,24 @@ import ./refusals { Refusal }
 pub type MemberId = Text
 
 pub data Person { name: Name, born: Day? = none }
-pub data Member { person: Person, periods: List<Period> = [], notes: List<Note> = [] }
+
+// `imported` has each row that an import has filed for the member, or found on their record.
+pub data Member {
+  person: Person,
+  periods: List<Period> = [],
+  notes: List<Note> = [],
+  imported: List<ImportedRow> = [],
+}
+
+// Rows are the same if they'd give a member the same period, whatever the reference.
+pub data ImportedRow { span: Span, fact: Fact }
+
+// A fund's spelling comes from the member's other periods, which may have gone by the next import.
+pub fn row_for(period: Period) -> ImportedRow {
+  :transfer(fund, share) = period.fact
+    else return ImportedRow { span: period.span, fact: period.fact }
+  ImportedRow { span: period.span, fact: :transfer(unicode.name_key(fund), share) }
+}
 
 // Returns none unless it has a letter or a digit, and works in the address of the member's record.
 pub fn member_id(typed: Str) -> MemberId? {
@@ -71,9 +88,23 @@ pub fn Register.rename_employer(edit self, id: EmployerId, name: Name) {
   @employers[id] = name
 }
 
+// Each member's record is as it was, but that this employer's rows have been forgotten.
+pub spec fn forgets_just_rows_from(was: Register, now: Register, employer: EmployerId) -> Bool {
+  every id: MemberId {
+    now.members.get(id) == was.members.get(id).map(member => member.without_rows_from(employer))
+  }
+}
+
 pub fn Register.remove_employer(edit self, id: EmployerId) {
+  claim if succeeds { forgets_just_rows_from(old self, self, id) }
+
   if @members.any((_, member) => member.is_with(id)) { fail Refusal.employer_in_use }
   _ = @employers.swap_remove(id)
+  for _, edit member in @members { member = member.without_rows_from(id) }
+}
+
+fn Member.without_rows_from(take self, employer: EmployerId) -> Member {
+  Member { ..self, imported: @imported.filter(row => row.fact.employer() != employer) }
 }
 
 pub fn Member.is_with(self, employer: EmployerId) -> Bool {
@@ -93,6 +124,7 @@ pub fn Register.amend_member(edit self, id: MemberId, new_id: MemberId, person: 
   claim if succeeds {
     @members.get(new_id)?.periods == (old @members).get(id)?.periods
       and @members.get(new_id)?.notes == (old @members).get(id)?.notes
+      and @members.get(new_id)?.imported == (old @members).get(id)?.imported
   }
 
   if new_id != id and @members.has(new_id) { fail Refusal.number_taken }
@@ -113,6 +145,10 @@ pub spec fn Register.periods_of(self, id: MemberId) -> List<Period> {
 
 pub spec fn Register.notes_of(self, id: MemberId) -> List<Note> { @members.get(id)?.notes else [] }
 
+pub spec fn Register.imported_of(self, id: MemberId) -> List<ImportedRow> {
+  @members.get(id)?.imported else []
+}
+
 // The rules are the same, and so is every other member's record.
 pub spec fn keeps_the_others(was: Register, now: Register, id: MemberId) -> Bool {
   now.rules == was.rules
@@ -130,6 +166,17 @@ pub spec fn only_adds(was: Register, now: Register) -> Bool {
   }
 }
 
+// No row has been forgotten. Each new period's row was unknown until now, and is remembered.
+pub spec fn files_only_new_rows(was: Register, now: Register) -> Bool {
+  every id: MemberId {
+    (every row in was.imported_of(id) { now.imported_of(id).has(row) })
+      and every i in was.periods_of(id).size..now.periods_of(id).size {
+        row = row_for(now.periods_of(id)[i])
+        now.imported_of(id).has(row) and not was.imported_of(id).has(row)
+      }
+  }
+}
+
 // The registers differ in nothing but this member's periods.
 pub spec fn differ_only_in_periods(was: Register, now: Register, id: MemberId) -> Bool {
   now.fund == was.fund
@@ -137,6 +184,7 @@ pub spec fn differ_only_in_periods(was: Register, now: Register, id: MemberId) -
     and now.employers == was.employers
     and now.members.get(id)?.person == was.members.get(id)?.person
     and now.members.get(id)?.notes == was.members.get(id)?.notes
+    and now.members.get(id)?.imported == was.members.get(id)?.imported
     and every other: MemberId {
       other == id or now.members.get(other) == was.members.get(other)
     }
@@ -154,6 +202,11 @@ fn Register.set_periods(edit self, id: MemberId, take periods: List<Period>) {
 
 pub fn Register.add_period(edit self, id: MemberId, period: Period) {
   @set_periods(id, @member(id).periods + [period])
+}
+
+pub fn Register.remember(edit self, id: MemberId, row: ImportedRow) {
+  edit member = @members.get(id) else fail Refusal.no_member
+  if not member.imported.has(row) { member.imported.push(row) }
 }
 
 // A period is known by its value, so a change to one that another tab has changed is refused.

@@ -71,17 +71,29 @@ pub fn file_report(edit register: Register, id: MemberId, report: Report, was: P
 // A new employer gets the id that it would have if it were added now. `was` is the period that this
 // one would replace.
 pub fn Report.period(self, register: Register, id: MemberId, was: Period? = none) -> Period {
+  period = @period_at_any_age(register, id, was: was)
+  if register.member(id).person.born is some(born) and period.span.from < born {
+    fail Refusal.before_birth
+  }
+
+  period
+}
+
+// The same, though it may begin before the member was born.
+pub fn Report.period_at_any_age(
+  self,
+  register: Register,
+  id: MemberId,
+  was: Period? = none,
+) -> Period {
   source = unicode.trim(@source)
   if source.is_blank() {
     fail if @kind is :transfer { Refusal.no_fund_named } else { Refusal.no_employer_named }
   }
 
   span = @span()
-  member = register.member(id)
-  if member.person.born is some(born) and span.from < born { fail Refusal.before_birth }
-
   employer = register.employer_named(source) else register.next_employer
-  fund = fund_named(source, all_but(member.periods, was))
+  fund = fund_named(source, all_but(register.member(id).periods, was))
   Period { span, fact: @fact(employer, fund), reference: unicode.trim(@reference) }
 }
 

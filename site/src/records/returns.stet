@@ -5,7 +5,7 @@ import unicode
 import ../service/periods { Reason, reported_spans }
 import ./details { Details, save_member }
 import ./refusals { Refusal }
-import ./register { MemberId, Register, member_id, only_adds }
+import ./register { MemberId, Register, files_only_new_rows, member_id, only_adds, row_for }
 import ./reports { Kind, Percent, Report, file_report }
 
 pub const example_return = """
@@ -18,10 +18,12 @@ pub const example_return = """
 
 const needed_columns: List<Text> = ["number", "employer", "first_day", "last_day", "percent"]
 
-// What a return adds. `repeats` counts the rows that were on record already.
+// What a return adds. `repeats` counts the rows that were on record already, and `left_out`
+// names each of those that once were.
 pub data Tally {
   periods: Int = 0,
   repeats: Int = 0,
+  left_out: List<Text> = [],
   members: Int = 0,
   employers: List<Text> = [],
   problems: List<Text> = [],
@@ -29,7 +31,7 @@ pub data Tally {
 
 // Files every row that it can, and lists what's wrong with the others.
 pub fn file_return(edit register: Register, text: Str) -> Tally {
-  claim only_adds(old register, register)
+  claim only_adds(old register, register) and files_only_new_rows(old register, register)
 
   (members, employers) = (register.members.size, register.employers.size)
   var tally = Tally {}
@@ -43,7 +45,7 @@ pub fn file_return(edit register: Register, text: Str) -> Tally {
 }
 
 fn file_rows(edit register: Register, text: Str, edit tally: Tally) {
-  claim only_adds(old register, register)
+  claim only_adds(old register, register) and files_only_new_rows(old register, register)
 
   var rows = csv.named_reader(text, csv.guess_separator(text))
   rows.rename_columns(name => name.trim().lower_ascii().replace(" ", "_"))
@@ -53,31 +55,48 @@ fn file_rows(edit register: Register, text: Str, edit tally: Tally) {
   }
 
   while rows.next() {
-    invariant only_adds(old register, register)
+    invariant only_adds(old register, register) and files_only_new_rows(old register, register)
 
     if rows.row.all(cell => cell.is_blank()) { continue }
-    is_new = file_row(edit register, rows) catch refusal {
+    file_row(edit register, rows, edit tally) catch refusal {
       tally.problems.push("Line {rows.line}: {refusal.message}")
-      continue
     }
-
-    if is_new { tally.periods += 1 } else { tally.repeats += 1 }
   }
 }
 
-// Returns false if the same period is on record already, so that a file can be sent twice.
-fn file_row(edit register: Register, row: csv.Reader) -> Bool {
-  claim only_adds(old register, register)
+fn file_row(edit register: Register, row: csv.Reader, edit tally: Tally) {
+  claim only_adds(old register, register) and files_only_new_rows(old register, register)
 
   id = member_id(cell(row, "number")) else fail Refusal.no_number
   find_or_add_member(edit register, id, cell(row, "name"))
 
-  report = report_in(row)
-  period = report.period(register, id)
-  if reported_spans(register.member(id).periods, period.fact).has(period.span) { return false }
+  match file_once(edit register, id, report_in(row)) {
+    :filed => tally.periods += 1
+    :on_record => tally.repeats += 1
+    :left_out => tally.left_out.push(
+      "Line {row.line}: {id} had this row before, and it has since been changed or removed. It's left out."
+    )
+  }
+}
 
-  file_report(edit register, id, report, none)
-  true
+type Outcome = filed | on_record | left_out
+
+// Employers resend old rows, and filing one again would undo what the clerk has done to it. That
+// may have been to mend a first day from before the member was born, so only a new row is refused
+// for that.
+fn file_once(edit register: Register, id: MemberId, report: Report) -> Outcome {
+  claim only_adds(old register, register) and files_only_new_rows(old register, register)
+
+  period = report.period_at_any_age(register, id)
+  member = register.member(id)
+  is_on_record = reported_spans(member.periods, period.fact).has(period.span)
+  if not is_on_record {
+    if member.imported.has(row_for(period)) { return :left_out }
+    file_report(edit register, id, report, none)
+  }
+
+  register.remember(id, row_for(period))
+  if is_on_record { :on_record } else { :filed }
 }
 
 // A name that doesn't match may mean a mistyped number, which would credit the wrong person.

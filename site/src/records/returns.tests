@@ -1,6 +1,7 @@
 import ../pages { register_with }
 import ../service/fixtures { day, leave, span, transfer, work }
 import ../service/periods { Period, facts_on }
+import ./register { Person }
 import ./reports { report_of }
 import ./worklist { worklist_of }
 
@@ -122,6 +123,49 @@ test "returns file the same rows, however the record is split between them" (
     expect facts_on(parts.member("M-1").periods, date)
       == facts_on(whole.member("M-1").periods, date)
   }
+}
+
+fn left_out(line: Int, id: Str) -> Text {
+  "Line {line}: {id} had this row before, and it has since been changed or removed. It's left out."
+}
+
+test "a transfer that was removed is left out, however its fund is spelled" {
+  var register = register_with([])
+  row = "M-1,,transfer,Old Fund,2014-01-01,2018-12-31,100,"
+  _ = file_return(edit register, heading + row)
+  register.replace_period("M-1", transfer("Old Fund", 100, "2014-01-01", "2018-12-31"), [])
+  expect file_return(edit register, heading + row.replace("Old Fund", "OLD FUND"))
+    == Tally { left_out: [left_out(2, "M-1")] }
+  expect register.member("M-1").periods.is_empty()
+}
+
+test "a row is remembered for just its own member, under any number, until its employer goes" {
+  var register = register_with([])
+  first = heading + "M-1,,,Library,2020-01-01,,100,\nM-1,,,School,2020-01-01,,100,"
+  _ = file_return(edit register, first)
+  for period in register.member("M-1").periods { register.replace_period("M-1", period, []) }
+  register.amend_member("M-1", "M-2", Person { name: "Ada" })
+  renumbered = first.replace("M-1", "M-2")
+  expect file_return(edit register, renumbered)
+    == Tally { left_out: [left_out(2, "M-2"), left_out(3, "M-2")] }
+
+  register.remove_employer(1)
+  expect register.member("M-2").imported.map(row => row.fact) == [:work(2, 10_000)]
+  expect file_return(edit register, renumbered)
+    == Tally { periods: 1, left_out: [left_out(3, "M-2")], employers: ["Library"] }
+  expect file_return(edit register, heading + "M-1,Bo,,School,2020-01-01,,100,")
+    == Tally { periods: 1, members: 1 }
+}
+
+test "a row from before a birth that was entered later is left out, and only a new one is refused" {
+  var register = register_with([])
+  row = "M-2,Bo,,Library,1919-01-01,,100,"
+  _ = file_return(edit register, heading + row)
+  register.replace_period("M-2", work(1, 100, "1919-01-01", ""), [work(1, 100, "2019-01-01", "")])
+  register.amend_member("M-2", "M-2", Person { name: "Bo", born: day("1990-01-01") })
+  expect file_return(edit register, heading + row) == Tally { left_out: [left_out(2, "M-2")] }
+  expect file_return(edit register, heading + row.replace("1919", "1920")).problems
+    == ["Line 2: Service can't begin before the member was born."]
 }
 
 type Writing = plain | capitals | small | padded | decomposed

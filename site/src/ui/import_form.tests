@@ -1,9 +1,11 @@
-import test_tabs { BrowserTab, css }
+import json
+import test_tabs { BrowserTab, css, open_blank_tab }
 import ../pages {
   choose, exact_totals, import_return, job_ends, job_goes_on, open_record, open_with, register_with,
-  restore,
+  restore, return_heading,
 }
 import ../records/register { Register }
+import ../service/rules { usual_rules }
 
 with test_tabs
 
@@ -126,4 +128,58 @@ test "a row whose period was corrected, or split and cut short, is left out, and
   ]
   expect import_return(tab, rows) == ["1 period to add", left_out]
   expect totals_now(tab) == ["1,826", "1,826"]
+}
+
+test "an import is forgotten when it's undone, and when its member is removed" {
+  set_time_limit(120s)
+  tab = open_with(Register(), "/")
+  import_return(tab, [job_goes_on])
+  tab.click("Undo last change")
+  expect import_return(tab, [job_goes_on])[0] == "1 period to add"
+  expect totals_now(tab) == ["2,922", "2,922"]
+
+  tab.click("More for this member")
+  tab.click("Remove member")
+  tab.click("Remove")
+  expect import_return(tab, [job_goes_on]) == ["1 period to add", "1 new member"]
+  expect totals_now(tab) == ["2,922", "2,922"]
+}
+
+// Ann and her job, as they were saved before imports were remembered.
+fn open_an_older_register() -> BrowserTab {
+  tab = open_blank_tab()
+  tab.store(
+    :local,
+    "register",
+    `{"fund":"Mine","rules":` + json.encode(usual_rules()) + older_records,
+  )
+  tab.visit("/")
+  tab
+}
+
+const older_records = `,"is_sample":false,"employers":[[1,"Library"]],"members":{"A-1":{"person":{"name":"Ann"},"periods":[{"span":{"from":17897,"until":120530},"fact":{"work":[1,10000]},"reference":""}],"notes":[]}},"next_employer":2}`
+
+test "a row that's found on record is remembered too, whether it was typed or saved long ago" {
+  set_time_limit(120s)
+  tab = open_an_older_register()
+  if each(true, false) {
+    open_record(tab)
+    tab.click("Remove {the_job}")
+    type_the_job(tab)
+  }
+
+  expect import_return(tab, [job_goes_on])
+    == ["0 periods to add", "1 already on record, to leave out"]
+  correct_first_day(tab)
+  expect import_return(tab, [job_goes_on]) == ["0 periods to add", left_out]
+  expect totals_now(tab) == ["2,191", "2,191"]
+}
+
+test "the preview names every row that's left out, however many there are" {
+  rows = List.filled_by(9, i => "A-1,Ann,work,Library,201{i}-01-01,201{i}-12-31,100,,")
+  var register = Register()
+  _ = file_return(edit register, "{return_heading}\n{rows.join("\n")}")
+  for period in copy register.member("A-1").periods { register.replace_period("A-1", period, []) }
+  expect import_return(open_with(register, "/"), rows.map(row => row[..]))[1..]
+    == List.filled_by(9, i => left_out.replace("Line 2", "Line {i + 2}"))
 }
