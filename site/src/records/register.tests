@@ -125,6 +125,23 @@ test "a last day can't be accepted once a later one has been reported" {
   expect register.accept_last_day("M-1", seen) fails Refusal.outdated
 }
 
+test "a conflict that comes back after a report was chosen has no note, and other notes stay" {
+  var register = small_register()
+  halved = work(1, 50, "2002-01-01", "2002-12-31")
+  register.add_period("M-1", halved)
+  register.add_period("M-1", work(1, 100, "1999-01-01", "1999-12-31"))
+  [gap, conflict] =
+    findings_of(register.member("M-1").periods, register.rules) else panic("there should be two")
+  register.explain("M-1", gap, "Abroad")
+  register.explain("M-1", conflict, "Asked the Library")
+  register.settle("M-1", conflict, work(1, 100, "2001-01-01", ""))
+
+  register.add_period("M-1", halved)
+  member = register.member("M-1")
+  expect findings_of(member.periods, register.rules) == [gap, conflict]
+  expect member.note_on(conflict) is none and member.note_on(gap) == "Abroad"
+}
+
 test "a finding is settled only for one of the reports that it offers" {
   var register = small_register()
   (halved, elsewhere) = (work(1, 50, "2002-01-01", "2002-12-31"), work(2, 100, "2005-01-01", ""))

@@ -107,6 +107,16 @@ test "an old return doesn't undo an accepted last day, even after a reload or fr
   expect exact_totals(tab) == ["1,277", "1,277"]
 }
 
+test "a leaver's job can still be typed in, and its last day is then asked about afresh" {
+  set_time_limit(120s)
+  tab = open_a_leaver()
+  expect import_return(tab, [job_goes_on]) == ["0 periods to add", left_out]
+  type_the_job(tab)
+  expect exact_totals(tab) == ["2,922", "2,922"]
+  expect tab.texts(css(".is-open .finding small")) == ["Jul 1, 2022 onward"]
+  expect tab.count(css(".findings q")) == 0
+}
+
 test "a row whose period was corrected, or split and cut short, is left out, and the rest is filed" {
   set_time_limit(120s)
   tab = open_with(Register(), "/")
