@@ -1,7 +1,8 @@
 // Everything that a clerk can do to the register. Each is one step of Undo.
 import time
 import ../service/findings {
-  Finding, is_accepted, is_offered, is_settled, keeps_other_explanations, leaves_no_day_bare,
+  Finding, has_no_note, is_accepted, is_offered, is_settled, keeps_other_explanations,
+  leaves_no_day_bare,
 }
 import ../service/periods { EmployerId, Period, agree_on_every_day }
 import ../service/rules { Name, Rules }
@@ -72,9 +73,11 @@ spec fn is_carried_out(change: Change, was: Register, now: Register) -> Bool {
     :remove_period(id, period) => differ_only_in_periods(was, now, id)
       and is_permutation(now.periods_of(id) + [period], was.periods_of(id))
     :settle(id, finding, accepted) => differ_only_in_periods(was, now, id)
+      and has_no_note(now.notes_of(id), finding)
       and is_settled(was.periods_of(id), now.periods_of(id), finding.span, accepted.fact)
       and leaves_no_day_bare(now.periods_of(id), finding.span, accepted.fact)
     :accept_last_day(id, finding) => differ_only_in_periods(was, now, id)
+      and has_no_note(now.notes_of(id), finding)
       and if finding.concern is :ends_differ(_, _) {
         is_accepted(was.periods_of(id), now.periods_of(id), finding)
       }

@@ -64,6 +64,11 @@ fn Note.around(self, hole: Span) -> List<Note> {
 
 fn Note.over(self, span: Span) -> Note { Note { ..self, finding: Finding { ..@finding, span } } }
 
+// So the finding is open if it ever comes back.
+pub spec fn has_no_note(notes: [Note], finding: Finding) -> Bool {
+  every note in notes { not note.explains(finding) }
+}
+
 // Whatever was explained still is, in the same words, if it's another concern or on other days.
 pub spec fn keeps_other_explanations(before: [Note], after: [Note], changed: Finding) -> Bool {
   every note in before {
