@@ -46,6 +46,7 @@ These are proved, for every history and every choice of rules. The proofs are ab
 
 - **Choosing a report takes just the disputed days out of just its rivals,** and each of those days keeps the chosen report. A choice that the review offers is never refused, unless the record or the rules have changed since.
 - **Accepting a last day changes no earlier day's reports, and no other job or leave.** Each later day loses just as many like reports as ran on past it. It's never refused while it's on the worklist, and splitting a period first makes no difference to the totals afterwards.
+- **Choosing a report or accepting a last day withdraws that finding's note,** so it's open if it ever comes back. Other concerns, and other days, keep their notes.
 - **A change to one member's record leaves every other member's alone.** A correction replaces just its own period, a note changes no period, and a split changes no day's reports. An import never alters or removes a period, a note or a member's details. Changing the rules or the employers changes nobody's details, periods or notes.
 - **An import never files a row that's remembered, and remembers each that it files.** No other change remembers or forgets one, except that removing a member or an employer forgets just theirs, and replacing the register replaces them all. That a row which is found on record is remembered too is only tested.
 - **A change to a period, a note, a member's details or an employer's name is refused if that has changed since the clerk saw it,** as in another tab. That each form passes on what it showed is only tested.

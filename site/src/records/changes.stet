@@ -9,7 +9,7 @@ import ../service/rules { Name, Rules }
 import ./details { Details, name_from, save_member }
 import ./refusals { Refusal }
 import ./register {
-  MemberId, Person, Register, differ_only_in_periods, files_only_new_rows, forgets_just_rows_from,
+  MemberId, Person, Register, closes_finding, differ_only_in_periods, files_only_new_rows, forgets_just_rows_from,
   keeps_the_others, member_id, only_adds,
 }
 import ./reports { Report, day_in_range, file_report }
@@ -72,11 +72,11 @@ spec fn is_carried_out(change: Change, was: Register, now: Register) -> Bool {
       and agree_on_every_day(was.periods_of(id), now.periods_of(id))
     :remove_period(id, period) => differ_only_in_periods(was, now, id)
       and is_permutation(now.periods_of(id) + [period], was.periods_of(id))
-    :settle(id, finding, accepted) => differ_only_in_periods(was, now, id)
+    :settle(id, finding, accepted) => closes_finding(was, now, id, finding)
       and has_no_note(now.notes_of(id), finding)
       and is_settled(was.periods_of(id), now.periods_of(id), finding.span, accepted.fact)
       and leaves_no_day_bare(now.periods_of(id), finding.span, accepted.fact)
-    :accept_last_day(id, finding) => differ_only_in_periods(was, now, id)
+    :accept_last_day(id, finding) => closes_finding(was, now, id, finding)
       and has_no_note(now.notes_of(id), finding)
       and if finding.concern is :ends_differ(_, _) {
         is_accepted(was.periods_of(id), now.periods_of(id), finding)

@@ -179,11 +179,21 @@ pub spec fn files_only_new_rows(was: Register, now: Register) -> Bool {
 
 // The registers differ in nothing but this member's periods.
 pub spec fn differ_only_in_periods(was: Register, now: Register, id: MemberId) -> Bool {
+  differ_only_in_periods_and_notes(was, now, id) and now.notes_of(id) == was.notes_of(id)
+}
+
+// The same, but that the finding's note has been withdrawn.
+pub spec fn closes_finding(was: Register, now: Register, id: MemberId, finding: Finding) -> Bool {
+  differ_only_in_periods_and_notes(was, now, id)
+    and now.notes_of(id) == withdraw_notes(was.notes_of(id), finding)
+    and keeps_other_explanations(was.notes_of(id), now.notes_of(id), finding)
+}
+
+spec fn differ_only_in_periods_and_notes(was: Register, now: Register, id: MemberId) -> Bool {
   now.fund == was.fund
     and now.rules == was.rules
     and now.employers == was.employers
     and now.members.get(id)?.person == was.members.get(id)?.person
-    and now.members.get(id)?.notes == was.members.get(id)?.notes
     and now.members.get(id)?.imported == was.members.get(id)?.imported
     and every other: MemberId {
       other == id or now.members.get(other) == was.members.get(other)
@@ -237,7 +247,7 @@ pub fn Register.split_period(edit self, id: MemberId, period: Period, day: Day) 
 pub fn Register.settle(edit self, id: MemberId, finding: Finding, accepted: Period) {
   spec was = (old self).periods_of(id)
   claim succeeds == ((old self).has_finding(id, finding) and is_offered(accepted, finding, was))
-  claim differ_only_in_periods(old self, self, id)
+  claim if succeeds { closes_finding(old self, self, id, finding) } else { self == old self }
   claim if succeeds {
     is_settled(was, @periods_of(id), finding.span, accepted.fact)
   }
@@ -257,11 +267,12 @@ pub fn Register.settle(edit self, id: MemberId, finding: Finding, accepted: Peri
 
   proof choices_cover_their_days(periods, finding, accepted, @rules)
   @set_periods(id, settle(periods, finding, accepted.fact))
+  @explain(id, finding, none)
 }
 
 pub fn Register.accept_last_day(edit self, id: MemberId, finding: Finding) {
   claim succeeds == (old self).has_finding(id, finding)
-  claim differ_only_in_periods(old self, self, id)
+  claim if succeeds { closes_finding(old self, self, id, finding) } else { self == old self }
   claim if succeeds and finding.concern is :ends_differ(_, _) {
     is_accepted((old self).periods_of(id), @periods_of(id), finding)
   }
@@ -270,6 +281,7 @@ pub fn Register.accept_last_day(edit self, id: MemberId, finding: Finding) {
   if not findings_of(periods, @rules).has(finding) { fail Refusal.outdated }
   proof found_ends_are_disputed(periods, finding, @rules)
   @set_periods(id, accept_last_day(periods, finding))
+  @explain(id, finding, none)
 }
 
 // Replaces any note on the finding's days. With no text, it goes back on the worklist.
