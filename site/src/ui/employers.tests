@@ -1,5 +1,6 @@
-import test_tabs { css, open_tab }
-import ../pages { open_sample, open_with, register_with }
+import test_tabs { BrowserTab, css, open_tab }
+import ../pages { exact_totals, import_return, open_record, open_sample, open_with, register_with }
+import ../records/register { Register }
 
 with test_tabs
 
@@ -52,4 +53,52 @@ test "a name that another tab has changed meanwhile isn't overwritten" {
   tab.click("Save employer")
   expect other.is_visible("Rename College")
   expect tab.is_visible("That has been changed since you opened it. Close this and look again.")
+}
+
+fn rename(tab: BrowserTab, was: Str, name: Str) {
+  tab.click(css("nav a", showing: "Employers"))
+  tab.click("Rename {was}")
+  tab.type("Name", name)
+  tab.click("Save employer")
+}
+
+test "a return may use an employer's former names, until another employer is given one" {
+  set_time_limit(120s)
+  tab = open_with(Register(), "/")
+  import_return(tab, ["A-1,Ann,work,Library,2019-01-01,,50,,"])
+  rename(tab, "Library", "City Library")
+  rename(tab, "City Library", "Town Library")
+  preview = import_return(tab, [
+    "A-1,Ann,work,LIBRARY,2019-01-01,,50,,",
+    "A-1,Ann,leave,City Library,2020-01-01,2020-12-31,,personal,",
+  ])
+  expect preview == [
+    "1 period to add",
+    "1 already on record, to leave out",
+    "Library is now Town Library.",
+    "City Library is now Town Library.",
+  ]
+  open_record(tab)
+  expect exact_totals(tab) == ["2,556", "1,278"]
+
+  tab.click(css("nav a", showing: "Employers"))
+  tab.click("Add employer")
+  tab.type("Name", "Library")
+  tab.click("Save employer")
+  expect import_return(tab, ["B-2,Bo,work,Library,2019-01-01,,100,,"])
+    == ["1 period to add", "1 new member"]
+  tab.click(css("nav a", showing: "Employers"))
+  expect tab.texts(column(1)) == ["Library", "Town Library"] and tab.texts(column(3)) == ["1", "1"]
+}
+
+test "a former name that's typed for a period means that employer, even after a reload" {
+  tab = open_with(register_with([]), "/")
+  rename(tab, "Library", "City Library")
+  tab.visit("/members/M-1")
+  tab.click("Add period")
+  tab.type("Employer", "library")
+  expect tab.is_visible("Library is now City Library.")
+  tab.type("First day", "2025-01-01")
+  tab.click("Save period")
+  expect tab.texts(css(".periods td"))[2] == "City Library"
 }
