@@ -9,8 +9,8 @@ import ../service/rules { Name, Rules }
 import ./details { Details, name_from, save_member }
 import ./refusals { Refusal }
 import ./register {
-  MemberId, Person, Register, closes_finding, differ_only_in_periods, files_only_new_rows, forgets_just_rows_from,
-  keeps_the_others, member_id, only_adds,
+  MemberId, Person, Register, closes_finding, differ_only_in_periods, files_only_new_rows,
+  forgets_just_rows_from, keeps_the_others, member_id, only_adds,
 }
 import ./reports { Report, day_in_range, file_report }
 import ./returns { file_return }

@@ -1,4 +1,4 @@
-// Returns and a clerk's changes, made in any order to one member's record.
+// Returns and a clerk's changes, made in any order.
 import json
 import ../pages { register_with }
 import ../service/findings { findings_of }
@@ -123,4 +123,68 @@ test "a row is filed just if it's new and isn't on record, and every row is acco
     tally = file_return(edit whole, return_of(lines, ""))
     expect whole == register and tally.periods + tally.repeats + tally.left_out.size == lines.size
   }
+}
+
+type Title = library | school | zoo
+type Naming = add(Title) | rename(u8, Title) | remove(u8) | send(Title) | type_in(Title)
+type Namings = List<Naming> where it.size <= 16
+
+// Each period begins in a year of its own, and is removed again so that its employer can be.
+test "a name means the employer on the register that had it last, whether it's sent or typed" (
+  namings: Namings,
+) {
+  var register = register_with([])
+  var given: List<(Title, EmployerId)> = [(:library, 1), (:school, 2)]
+  for index, naming in namings {
+    next = register.next_employer
+    match naming {
+      :add(title) => {
+        is_taken = register.employers.values().any(name => name.lower_ascii() == title.name)
+        expect is_refused(edit register, :add_employer(title.name)) == is_taken
+        if not is_taken { given.push((title, next)) }
+      }
+      :rename(which, title) => {
+        id = pick(register.employers.keys(), which) else continue
+        is_taken =
+          register.employers.any((other, name) => other != id and name.lower_ascii() == title.name)
+        was = register.employer_name(id)
+        expect is_refused(edit register, :rename_employer(id, title.name, was)) == is_taken
+        if not is_taken { given.push((title, id)) }
+      }
+      :remove(which) => {
+        id = pick(register.employers.keys(), which) else continue
+        apply(edit register, :remove_employer(id))
+        given.retain(((_, other)) => other != id)
+      }
+      :send(title) | :type_in(title) => {
+        (source, first) = (title.name.upper_ascii(), "{2000 + index}-01-01")
+        apply(
+          edit register,
+          if naming is :send(_) {
+            :file_return("number,employer,first_day,last_day,percent\nM-1,{source},{first},,100")
+          } else {
+            :file_report("M-1", Report { source, first: time.Date.parse(first) }, none)
+          },
+        )
+
+        meant = given.last_where(((name, _)) => name == title)?.1 else next
+        if meant == next { given.push((title, next)) }
+        [period] = register.member("M-1").periods else panic("one period should have been filed")
+        expect period.fact.employer() == meant
+        apply(edit register, :remove_period("M-1", period))
+      }
+    }
+
+    expect Set.of(register.employers.keys()) == Set.of(given.map(((_, id)) => id))
+    register = json.decode<Register>(json.encode(register))
+  }
+}
+
+fn is_refused(edit register: Register, change: Change) -> Bool {
+  apply(edit register, change) catch refusal {
+    expect refusal is :name_taken
+    return true
+  }
+
+  false
 }
