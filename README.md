@@ -15,12 +15,11 @@ It opens on an invented fund. Look round that, and then press **Start my own reg
 
 The spec doesn't settle these, and each can change someone's service. Each says what the page does today.
 
-1. **Should a renamed employer keep its old name for imports?** A return with the old name adds a new employer, as its preview says. A half-time job is then counted twice, with no finding.
-2. **Should accepting a last day keep just one of the two reports?** It keeps both. If a like report then begins on the very next day, the question comes back, and accepting again removes that report.
-3. **Should a choice be refused while it would drop a disputed last day?** The review only warns.
-4. **Is a leave's limit for each employer?** It's shared, and even leave from an employer with no job on record uses it up.
-5. **Should time that earns nothing prevent a break?** Leave with no job does, and so does a transfer in a fund that counts none. A short gap before either is bridged.
-6. **Should an import refuse cells that don't fit a row's kind?** A row with no kind is work, even if it gives a reason for leave. A leave's percent is ignored, so leave at 20% suspends the whole job.
+1. **Should accepting a last day keep just one of the two reports?** It keeps both. If a like report then begins on the very next day, the question comes back, and accepting again removes that report.
+2. **Should a choice be refused while it would drop a disputed last day?** The review only warns.
+3. **Is a leave's limit for each employer?** It's shared, and even leave from an employer with no job on record uses it up.
+4. **Should time that earns nothing prevent a break?** Leave with no job does, and so does a transfer in a fund that counts none. A short gap before either is bridged.
+5. **Should an import refuse cells that don't fit a row's kind?** A row with no kind is work, even if it gives a reason for leave. A leave's percent is ignored, so leave at 20% suspends the whole job.
 
 ## The rules that it keeps
 
@@ -57,7 +56,7 @@ The proofs stop at the ledger, the findings and `apply`. The rest is only tested
 - The dates of milestones, and that no rule about the benefit changes a whole history's eligibility. The dates and both totals are compared with a separate count that's made a day at a time, on generated histories. Its threshold, vesting period, gaps and each kind of leave's limit are generated too.
 - Findings of overbooked jobs, overlapping transfers and leave with no job, that a contradiction is one finding for as long as it lasts, and which reports a review shows. These are compared with a separate search of each day.
 - That it's a rehire's own report that stays when a last day is accepted. That's tried on generated records, and on small ones with four like reports.
-- That a form or an import files what was written, which rows are the same or are on record, with or without a split, and which entries are refused. That every row is filed, on record or named as left out, and that a return which is sent again changes no period, are tried on generated runs of imports and corrections. That two spellings are one employer or one fund is only tested too, since the proofs take each source as it was filed.
+- That a form or an import files what was written, which rows are the same or are on record, with or without a split, and which entries are refused. That every row is filed, on record or named as left out, and that a return which is sent again changes no period, are tried on generated runs of imports and corrections. That two spellings are one employer or one fund, and whom a former name means, are only tested too, since the proofs take each source as it was filed.
 - Saving, backups, Undo and the use of two tabs at once.
 - The lists of members, the preview of a rule, the CSV and all that the page shows. Page tests read back its figures, sentences and drawings.
 
@@ -90,6 +89,7 @@ One bad row keeps the whole file out, and a known number with another name is ba
 
 - A year of service is 365 credited days. So leap days count, and 30 calendar years are 30 years and about 7 days.
 - One employer's overlapping reports are one job, and the lowest counts. Enter two posts with one employer as one period with their total.
+- In a return, or typed for a period, a name means the employer on the register that had it last, and the page says so, as in "Library is now City Library." A former name can still be given to another employer on the Employers screen. From then on it means that one, even in an old return. A name that was given up before the register kept them isn't known, until the employer is renamed to it and back.
 - One set of rules covers all of history, so adopting a stricter rule reaches back, and can undo someone's vesting. The preview says when it would. Like every preview, it's counted to the day in the top bar, and says so if that's before today.
 - A period includes its first and last days. Dates are in the years 1900 to 2199, and shares have up to two decimals. Credit is exact, and is rounded down only where it's shown as years and days.
 - Leave suspends only the job that it's from, and is never a gap. Its limit runs over an unbroken spell with one reason, however many reports that's in, and whichever employers give them. Leave with no job behind it earns nothing, and if two reasons are reported, the less generous counts.

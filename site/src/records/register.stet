@@ -41,6 +41,9 @@ pub fn member_id(typed: Str) -> MemberId? {
   if address.is_valid() and id.bytes.any(c => c is 'A'..='Z' | '0'..='9') { id } else { none }
 }
 
+data FormerName { name: Name, employer: EmployerId }
+
+// `former_names` are in the order that they were given up.
 pub type Register {
   pub fund: Name = "Our pension fund",
   pub rules: Rules,
@@ -48,6 +51,7 @@ pub type Register {
   pub readonly employers: Map<EmployerId, Name> = Map(),
   pub readonly members: Map<MemberId, Member> = Map(),
   pub readonly next_employer: EmployerId = 1,
+  former_names: List<FormerName> = [],
 }
   // No period names an employer that isn't on the register.
   claim every _, member in @members {
@@ -67,7 +71,23 @@ pub fn Register.employer_name(self, id: EmployerId) -> Text {
   @employers.get(id) else "A former employer"
 }
 
+// A name means the employer on the register that had it last.
 pub fn Register.employer_named(self, name: Str) -> EmployerId? {
+  @employer_now_named(name) else @former_name(name)?.employer
+}
+
+// Returns none unless the name means an employer that has since been given another.
+pub fn Register.news_of_name(self, name: Str) -> Text? {
+  if @employer_now_named(name) is not none { return none }
+  former = try @former_name(name)
+  "{former.name} is now {@employer_name(former.employer)}."
+}
+
+fn Register.former_name(self, name: Str) -> FormerName? {
+  @former_names.last_where(it => unicode.name_key(it.name) == unicode.name_key(name))
+}
+
+fn Register.employer_now_named(self, name: Str) -> EmployerId? {
   for id, known in @employers {
     if unicode.name_key(known) == unicode.name_key(name) { return id }
   }
@@ -76,15 +96,16 @@ pub fn Register.employer_named(self, name: Str) -> EmployerId? {
 }
 
 pub fn Register.add_employer(edit self, name: Name) -> EmployerId {
-  if @employer_named(name) is not none { fail Refusal.name_taken }
+  if @employer_now_named(name) is not none { fail Refusal.name_taken }
   @employers[@next_employer] = name
   @next_employer += 1
   @next_employer - 1
 }
 
 pub fn Register.rename_employer(edit self, id: EmployerId, name: Name) {
-  if not @employers.has(id) { fail Refusal.no_employer }
-  if (@employer_named(name) else id) != id { fail Refusal.name_taken }
+  was = @employers.get(id) else fail Refusal.no_employer
+  if (@employer_now_named(name) else id) != id { fail Refusal.name_taken }
+  if was != name { @former_names.push(FormerName { name: was, employer: id }) }
   @employers[id] = name
 }
 
@@ -100,6 +121,7 @@ pub fn Register.remove_employer(edit self, id: EmployerId) {
 
   if @members.any((_, member) => member.is_with(id)) { fail Refusal.employer_in_use }
   _ = @employers.swap_remove(id)
+  @former_names.retain(former => former.employer != id)
   for _, edit member in @members { member = member.without_rows_from(id) }
 }
 

@@ -19,13 +19,14 @@ pub const example_return = """
 const needed_columns: List<Text> = ["number", "employer", "first_day", "last_day", "percent"]
 
 // What a return adds. `repeats` counts the rows that were on record already, and `left_out`
-// names each of those that once were.
+// names each of those that once were. `renamed` tells of each employer's former name that it uses.
 pub data Tally {
   periods: Int = 0,
   repeats: Int = 0,
   left_out: List<Text> = [],
   members: Int = 0,
   employers: List<Text> = [],
+  renamed: List<Text> = [],
   problems: List<Text> = [],
 }
 
@@ -70,7 +71,14 @@ fn file_row(edit register: Register, row: csv.Reader, edit tally: Tally) {
   id = member_id(cell(row, "number")) else fail Refusal.no_number
   find_or_add_member(edit register, id, cell(row, "name"))
 
-  match file_once(edit register, id, report_in(row)) {
+  report = report_in(row)
+  if report.kind is not :transfer
+      and register.news_of_name(report.source) is some(news)
+      and not tally.renamed.has(news) {
+    tally.renamed.push(news)
+  }
+
+  match file_once(edit register, id, report) {
     :filed => tally.periods += 1
     :on_record => tally.repeats += 1
     :left_out => tally.left_out.push(

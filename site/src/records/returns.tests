@@ -168,6 +168,24 @@ test "a row from before a birth that was entered later is left out, and only a n
     == ["Line 2: Service can't begin before the member was born."]
 }
 
+test "a former name is told of once, still finds its remembered rows, and means nothing for a fund" {
+  var register = register_with([])
+  row = "M-1,,,Library,2020-01-01,,100,\n"
+  _ = file_return(edit register, heading + row)
+  register.replace_period("M-1", work(1, 100, "2020-01-01", ""), [])
+  register.rename_employer(1, "City Library")
+  register.rename_employer(2, "College")
+  rows = row + "M-1,,,library,2021-01-01,,100,\nM-1,,transfer,School,2010-01-01,2010-12-31,100,"
+  expect file_return(edit register, heading + rows) == Tally {
+    periods: 2,
+    left_out: [left_out(2, "M-1")],
+    renamed: ["Library is now City Library."],
+  }
+
+  expect register.member("M-1").periods
+    == [work(1, 100, "2021-01-01", ""), transfer("School", 100, "2010-01-01", "2010-12-31")]
+}
+
 type Writing = plain | capitals | small | padded | decomposed
 
 fn written(cell: Str, writing: Writing) -> Text {

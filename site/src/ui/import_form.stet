@@ -76,5 +76,5 @@ fn lines_of(tally: Tally) -> List<Text> {
   }
 
   if not tally.employers.is_empty() { lines.push("New employers: {locale.list(tally.employers)}") }
-  lines + tally.left_out
+  lines + tally.renamed + tally.left_out
 }

@@ -103,7 +103,7 @@ view EmployerField(edit name: Text) {
       if @is_new {
         "This will be added as a new employer."
       } else {
-        "Choose one, or type a new name."
+        {store.register.news_of_name(@name) else "Choose one, or type a new name."}
       }
     </small>
   </label>
