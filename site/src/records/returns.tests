@@ -1,8 +1,10 @@
 import ../pages { register_with }
 import ../service/fixtures { day, leave, span, transfer, work }
 import ../service/periods { Period, facts_on }
+import ./changes { apply }
 import ./register { Person }
 import ./reports { report_of }
+import ./standing { ledger_to }
 import ./worklist { worklist_of }
 
 const heading = "Number,Name,Kind,Employer,First day,Last day,Percent,Reason\n"
@@ -227,6 +229,46 @@ test "each bad row is reported with its line" {
     "Line 6: The kind has to be work, leave or transfer.",
     "Line 7: The reason has to be parental, medical, military, study or personal.",
   ]
+}
+
+const no_kind = "Give the kind, since this row has a reason."
+
+const part_time_leave =
+  "Leave suspends the whole job. Report part-time leave as work at a lower percent."
+
+// The job is on line 2, and line 3 is about all of 2020.
+fn job_and_2020(kind: Str, percent: Str, reason: Str) -> Text {
+  heading
+    + "A-1,Ann,work,Library,2019-01-01,,100,\nA-1,Ann,{kind},Library,2020-01-01,2020-12-31,{percent},{reason}"
+}
+
+test "a reason with no kind, or leave that's part time, keeps the whole file out" {
+  for (text, message) in [
+    (job_and_2020("", "100", "personal"), no_kind),
+    (job_and_2020("leave", "20", "personal"), part_time_leave),
+    (job_and_2020("leave", "0", "personal"), part_time_leave),
+    (job_and_2020("leave", "n/a", "personal"), part_time_leave),
+  ] {
+    var register = Register()
+    expect apply(edit register, :file_return(text)) fails Refusal.bad_file
+    expect register == Register()
+    expect file_return(edit register, text).problems == ["Line 3: {message}"]
+  }
+}
+
+test "leave is filed with a percent that's blank or 100, and work with no kind or with a reason" {
+  for (text, days) in [
+    (job_and_2020("leave", "", "personal"), 2556),
+    (job_and_2020("leave", "100", "personal"), 2556),
+    (job_and_2020("leave", "100%", "personal"), 2556),
+    (job_and_2020("", "100", ""), 2922),
+    (job_and_2020("work", "100", "resigned"), 2922),
+  ] {
+    var register = Register()
+    expect file_return(edit register, text).periods == 2
+    total = ledger_to(register.member("A-1"), register.rules, day("2026-12-31")).total
+    expect (total.eligibility, total.benefit) == (days * 10_000, days * 10_000)
+  }
 }
 
 test "a file of something else is turned down" {
