@@ -1,6 +1,6 @@
 import ../pages { register_with }
 import ../service/fixtures { day, leave, span, transfer, work }
-import ../service/periods { Period, facts_on }
+import ../service/periods { Fact, Period, facts_on }
 import ./changes { apply }
 import ./register { Person }
 import ./reports { report_of }
@@ -268,6 +268,32 @@ test "leave is filed with a percent that's blank or 100, and work with no kind o
     expect file_return(edit register, text).periods == 2
     total = ledger_to(register.member("A-1"), register.rules, day("2026-12-31")).total
     expect (total.eligibility, total.benefit) == (days * 10_000, days * 10_000)
+  }
+}
+
+test "a row is filed just when one period agrees with its kind, its percent and its reason" {
+  kind = each("", " ", "work", "leave", "transfer")
+  reason = each("", " ", "study", "resigned")
+  percents: [(Str, Int?)] = [
+    ("", none), (" ", none), ("100", 10_000), ("100.00 %", 10_000), (`"100,0"`, 10_000),
+    ("99.99", 9999), ("20", 2000), ("1", 100), ("0", 0), ("100.01", none), ("-100", none),
+    ("%", none), ("n/a", none),
+  ]
+
+  for (percent, share) in percents {
+    is_work = kind == "work" or (kind.is_blank() and reason.is_blank())
+    is_whole_job = percent.is_blank() or share == 10_000
+    meant: List<Fact> = match share {
+      _ if kind == "leave" and reason == "study" and is_whole_job => [:leave(1, :study)]
+      some(worked) if is_work and worked > 0 => [:work(1, worked)]
+      some(bought) if kind == "transfer" => [:transfer("Library", bought)]
+      else => []
+    }
+
+    var register = register_with([])
+    row = "M-1,,{kind},Library,2020-01-01,2020-12-31,{percent},{reason}"
+    expect file_return(edit register, heading + row).problems.size == 1 - meant.size
+    expect register.member("M-1").periods.map(period => period.fact) == meant
   }
 }
 
