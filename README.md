@@ -19,7 +19,6 @@ The spec doesn't settle these, and each can change someone's service. Each says 
 2. **Should a choice be refused while it would drop a disputed last day?** The review only warns.
 3. **Is a leave's limit for each employer?** It's shared, and even leave from an employer with no job on record uses it up.
 4. **Should time that earns nothing prevent a break?** Leave with no job does, and so does a transfer in a fund that counts none. A short gap before either is bridged.
-5. **Should an import refuse cells that don't fit a row's kind?** A row with no kind is work, even if it gives a reason for leave. A leave's percent is ignored, so leave at 20% suspends the whole job.
 
 ## The rules that it keeps
 
@@ -76,7 +75,7 @@ No credit changes until the clerk accepts the last day, which ends the like repo
 
 ## Importing a return
 
-One bad row keeps the whole file out, and a known number with another name is bad. Otherwise every row is filed, is already on record, or is named in the preview as left out. The parts of a split period are still one report on record, while they meet and are alike.
+One bad row keeps the whole file out. That includes a known number with another name, a reason with no kind, and leave whose percent is neither blank nor 100. A row with no kind and no reason is work. If none is bad, every row is filed, is already on record, or is named in the preview as left out. The parts of a split period are still one report on record, while they meet and are alike.
 
 **Importing a return again never undoes what the clerk did to a period.** An import remembers each row that it files or finds on record. A remembered row that's no longer on record is left out, even if it begins before a date of birth that was entered since. The clerk can still type it in.
 

@@ -24,6 +24,8 @@ pub table Refusal    | message: Str {
   other_name         | "That number belongs to a member with another name."
   unknown_kind       | "The kind has to be work, leave or transfer."
   unknown_reason     | "The reason has to be parental, medical, military, study or personal."
+  no_kind            | "Give the kind, since this row has a reason."
+  part_time_leave    | "Leave suspends the whole job. Report part-time leave as work at a lower percent."
   unreadable_date    | "Write dates as year-month-day, as in 2020-03-31."
   no_file            | "Choose a file to import."
   bad_file           | "Nothing was imported. Mend the file, and choose it again."

@@ -121,6 +121,7 @@ fn find_or_add_member(edit register: Register, id: MemberId, name: Str) {
 fn report_in(row: csv.Reader) -> Report {
   kind_name = cell(row, "kind").lower_ascii()
   kind = if kind_name == "" {
+    if cell(row, "reason") != "" { fail Refusal.no_kind }
     Kind.work
   } else {
     Kind.from_name(kind_name) else fail Refusal.unknown_kind
@@ -138,6 +139,7 @@ fn report_in(row: csv.Reader) -> Report {
   if kind is :leave {
     report.reason =
       Reason.from_name(cell(row, "reason").lower_ascii()) else fail Refusal.unknown_reason
+    if cell(row, "percent") != "" and report.percent != 100 { fail Refusal.part_time_leave }
   }
 
   report

@@ -204,7 +204,8 @@ test "a name or a word means the same however it's written, in any column" (
   kind: Kind,
   writings: [Writing; 8],
 ) {
-  cells: [Str] = ["M-2", "Zoé", kind.name, "Musée", "2020-01-01", "2020-12-31", "50", "study"]
+  percent = if kind is :leave { "100" } else { "50" }
+  cells: [Str] = ["M-2", "Zoé", kind.name, "Musée", "2020-01-01", "2020-12-31", percent, "study"]
   var register = register_with([])
   _ = file_return(edit register, heading + cells.join(","))
   rewritten = List.filled_by(8, i => written(cells[i], writings[i]))
