@@ -225,3 +225,57 @@ test "it says so just when the question goes and the job runs on, wherever the c
   is_asked = tab.texts(css(".finding span")).any(it => it.contains("as ending on Jun 30, 2022"))
   expect was_warned == (runs_on and not is_asked)
 }
+
+const last_day_first = "Review the disputed last day first."
+
+// A leaver may have come back at 20% for the first quarter of 2023.
+fn open_a_doubtful_leaver() -> BrowserTab {
+  periods = [
+    work(1, 100, "2019-01-01", ""),
+    work(1, 100, "2019-01-01", "2022-06-30"),
+    work(1, 20, "2023-01-01", "2023-03-31"),
+  ]
+  open_with(register_with(periods), "/members/M-1")
+}
+
+fn choose_report(tab: BrowserTab, days: Str, report: Str) {
+  tab.click("Review {days}")
+  tab.click(css("label", showing: report))
+  tab.click("Settle")
+}
+
+test "a choice that would drop a disputed last day is refused, until that day has a note" {
+  tab = open_a_doubtful_leaver()
+  saved = tab.stored(:local, "register")
+  expect exact_totals(tab) == ["2,850", "2,850"] and tab.count(css(".findings .is-open")) == 2
+  choose_report(tab, "Jan 1, 2023 – Mar 31, 2023", "Work at 20%")
+  expect tab.is_visible(last_day_first) and tab.stored(:local, "register") == saved
+  tab.click("Cancel")
+
+  tab.click("Review Jul 1, 2022 onward")
+  tab.type("Explanation", "A yearly return")
+  tab.click("Save note")
+  choose_report(tab, "Jan 1, 2023 – Mar 31, 2023", "Work at 20%")
+  expect exact_totals(tab) == ["2,850", "2,850"] and tab.count(css("dialog, .findings li")) == 0
+}
+
+test "accepting that last day instead leaves only a gap" {
+  tab = open_a_doubtful_leaver()
+  choose_report(tab, "Jul 1, 2022 onward", "Accept the last day")
+  expect exact_totals(tab) == ["0", "0"]
+  expect tab.texts(css(".finding span")) == ["Nothing is on record for 184 days."]
+}
+
+test "a choice that ends the old hours on their disputed last day is allowed" {
+  periods = [
+    work(1, 60, "2019-01-01", ""),
+    work(1, 60, "2019-01-01", "2021-12-31"),
+    work(1, 100, "2022-01-01", ""),
+  ]
+  tab = open_with(register_with(periods), "/members/M-1")
+  expect tab.count(css(".findings .is-open")) == 2
+  tab.click(css(".findings li:nth-child(2) button"))
+  tab.click(css("label", showing: "Work at 100%"))
+  tab.click("Settle")
+  expect exact_totals(tab) == ["2,922", "2,483.6"] and tab.count(css("dialog, .findings li")) == 0
+}
