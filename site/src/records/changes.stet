@@ -2,7 +2,7 @@
 import time
 import ../service/findings {
   Finding, has_no_note, is_accepted, is_offered, is_settled, keeps_other_explanations,
-  leaves_no_day_bare,
+  leaves_no_day_bare, runs_past,
 }
 import ../service/periods { EmployerId, Period, agree_on_every_day }
 import ../service/rules { Name, Rules }
@@ -74,6 +74,7 @@ spec fn is_carried_out(change: Change, was: Register, now: Register) -> Bool {
       and is_permutation(now.periods_of(id) + [period], was.periods_of(id))
     :settle(id, finding, accepted) => closes_finding(was, now, id, finding)
       and has_no_note(now.notes_of(id), finding)
+      and keeps_open_ends(was, now, id)
       and is_settled(was.periods_of(id), now.periods_of(id), finding.span, accepted.fact)
       and leaves_no_day_bare(now.periods_of(id), finding.span, accepted.fact)
     :accept_last_day(id, finding) => closes_finding(was, now, id, finding)
@@ -97,6 +98,17 @@ spec fn remembers_imports(change: Change, was: Register, now: Register) -> Bool 
     // `is_carried_out` says just what these take away.
     :replace_all(_) | :remove_employer(_) | :remove_member(_) => true
     else => every id: MemberId { now.imported_of(id) == was.imported_of(id) }
+  }
+}
+
+// A last day that had no answer is still open, if its job or leave is still reported after it.
+spec fn keeps_open_ends(was: Register, now: Register, id: MemberId) -> Bool {
+  every asked: Finding {
+    if was.has_finding(id, asked)
+        and has_no_note(was.notes_of(id), asked)
+        and runs_past(now.periods_of(id), asked) {
+      now.has_finding(id, asked) and has_no_note(now.notes_of(id), asked)
+    }
   }
 }
 

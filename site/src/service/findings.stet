@@ -92,6 +92,12 @@ pub spec fn is_a_disputed_end(finding: Finding, periods: [Period]) -> Bool {
   finding.span.from == last_day + 1 and is_disputed(periods, fact, finding.span.from)
 }
 
+// It's a finding about a last day, and that job or leave is reported on some later day.
+pub spec fn runs_past(periods: [Period], finding: Finding) -> Bool {
+  :ends_differ(fact, last_day) = finding.concern else return false
+  any period in periods { period.fact == fact and period.span.until - 1 > last_day }
+}
+
 // The last run has whatever goes on with no last day.
 fn ends_in(runs: [Run]) -> List<Finding> {
   claim every fact in runs.last()?.facts else [] {
