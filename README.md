@@ -16,9 +16,8 @@ It opens on an invented fund. Look round that, and then press **Start my own reg
 The spec doesn't settle these, and each can change someone's service. Each says what the page does today.
 
 1. **Should accepting a last day keep just one of the two reports?** It keeps both. If a like report then begins on the very next day, the question comes back, and accepting again removes that report.
-2. **Should a choice be refused while it would drop a disputed last day?** The review only warns.
-3. **Is a leave's limit for each employer?** It's shared, and even leave from an employer with no job on record uses it up.
-4. **Should time that earns nothing prevent a break?** Leave with no job does, and so does a transfer in a fund that counts none. A short gap before either is bridged.
+2. **Is a leave's limit for each employer?** It's shared, and even leave from an employer with no job on record uses it up.
+3. **Should time that earns nothing prevent a break?** Leave with no job does, and so does a transfer in a fund that counts none. A short gap before either is bridged.
 
 ## The rules that it keeps
 
@@ -42,7 +41,8 @@ These are proved, for every history and every choice of rules. The proofs are ab
 
 **Changes** (`apply` in records/changes.stet, which makes every change but Undo and Redo)
 
-- **Choosing a report takes just the disputed days out of just its rivals,** and each of those days keeps the chosen report. A choice that the review offers is never refused, unless the record or the rules have changed since.
+- **Choosing a report takes just the disputed days out of just its rivals,** and each of those days keeps the chosen report.
+- **No choice between reports takes an unanswered last day off the worklist while that job or leave is still reported after it.** That's checked on every choice, and one that would is refused. No other choice that the review offers is, unless the record or the rules have changed since.
 - **Accepting a last day changes no earlier day's reports, and no other job or leave.** Each later day loses just as many like reports as ran on past it. It's never refused while it's on the worklist, and splitting a period first makes no difference to the totals afterwards.
 - **Choosing a report or accepting a last day withdraws that finding's note,** so it's open if it ever comes back. Other concerns, and other days, keep their notes.
 - **A change to one member's record leaves every other member's alone.** A correction replaces just its own period, a note changes no period, and a split changes no day's reports. An import never alters or removes a period, a note or a member's details. Changing the rules or the employers changes nobody's details, periods or notes.
@@ -70,7 +70,7 @@ The worklist asks when one of an employer's reports ends, with none like it taki
 No credit changes until the clerk accepts the last day, which ends the like reports that ran on past it. One that began later, as for a rehire, stays. Or the clerk leaves a note, and a different last day brings the finding back.
 
 - **Reports at different percents, or that both have a last day, don't raise this finding.**
-- Choosing a report at another percent, or for another reason, can cut a hole in the one that goes on. What follows then looks like a rehire, and the last day is no longer asked about. The review warns of that first.
+- Choosing a report at another percent, or for another reason, can cut a hole in the one that goes on. What follows then looks like a rehire, and the last day would no longer be asked about. So the review warns of that choice, and it's refused until that day is accepted or has a note.
 - Like reports that meet are taken as one, since that's just how a split period looks. So accepting also removes a report that took over from one that ran on, and its reference with it. And each report takes over from only one: if two end on a day and one begins on the next, with no last day, that's asked about.
 
 ## Importing a return

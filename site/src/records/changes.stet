@@ -1,8 +1,7 @@
 // Everything that a clerk can do to the register. Each is one step of Undo.
 import time
 import ../service/findings {
-  Finding, has_no_note, is_accepted, is_offered, is_settled, keeps_other_explanations,
-  leaves_no_day_bare, runs_past,
+  Finding, has_no_note, is_accepted, is_settled, keeps_other_explanations, leaves_no_day_bare,
 }
 import ../service/periods { EmployerId, Period, agree_on_every_day }
 import ../service/rules { Name, Rules }
@@ -10,7 +9,7 @@ import ./details { Details, name_from, save_member }
 import ./refusals { Refusal }
 import ./register {
   MemberId, Person, Register, closes_finding, differ_only_in_periods, files_only_new_rows,
-  forgets_just_rows_from, keeps_the_others, member_id, only_adds,
+  forgets_just_rows_from, keeps_open_ends, keeps_the_others, member_id, only_adds,
 }
 import ./reports { Report, day_in_range, file_report }
 import ./returns { file_return }
@@ -101,17 +100,6 @@ spec fn remembers_imports(change: Change, was: Register, now: Register) -> Bool 
   }
 }
 
-// A last day that had no answer is still open, if its job or leave is still reported after it.
-spec fn keeps_open_ends(was: Register, now: Register, id: MemberId) -> Bool {
-  every asked: Finding {
-    if was.has_finding(id, asked)
-        and has_no_note(was.notes_of(id), asked)
-        and runs_past(now.periods_of(id), asked) {
-      now.has_finding(id, asked) and has_no_note(now.notes_of(id), asked)
-    }
-  }
-}
-
 // One copy of `period` has given way to another period, and the rest are as they were.
 spec fn replaces_one(before: [Period], after: [Period], period: Period) -> Bool {
   any other: Period { is_permutation(after + [period], before + [other]) }
@@ -138,8 +126,7 @@ spec fn replaces_what_was_seen(change: Change, register: Register) -> Bool {
 // These changes are never refused.
 spec fn is_sound(change: Change, register: Register) -> Bool {
   match change {
-    :settle(id, finding, accepted) =>
-      register.has_finding(id, finding) and is_offered(accepted, finding, register.periods_of(id))
+    :settle(id, finding, accepted) => register.can_settle(id, finding, accepted)
     :accept_last_day(id, finding) => register.has_finding(id, finding)
     else => false
   }

@@ -72,10 +72,10 @@ fn Step.change(self, register: Register) -> Change? {
   }
 }
 
-// A split is the only step that's ever refused, when its day is outside the period.
+// A step may be refused just for a day outside the period, or for a last day that's still open.
 fn Step.make(self, edit register: Register) {
   _ = apply(edit register, @change(register) else return) catch refusal {
-    expect refusal is :split_outside
+    expect (self, refusal) is (:split(_, _), :split_outside) | (:choose(_, _), :last_day_first)
   }
 }
 

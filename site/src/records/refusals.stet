@@ -8,6 +8,7 @@ pub table Refusal    | message: Str {
   no_member          | "That member is no longer on the register."
   outdated           | "That has been changed since you opened it. Close this and look again."
   not_a_choice       | "That isn't one of the reports to choose between."
+  last_day_first     | "Review the disputed last day first."
   no_name            | "Enter a name."
   no_number          | "Enter a member number, with a letter or a digit, and no part that's just dots."
   no_note            | "Write an explanation."

@@ -4,8 +4,8 @@ import unicode
 import ../service/days { Day, Span }
 import ../service/findings {
   Finding, Note, accept_last_day, choices_cover_their_days, findings_of, found_ends_are_disputed,
-  is_accepted, is_offered, is_settled, keeps_other_explanations, leaves_no_day_bare, settle,
-  withdraw_notes,
+  has_no_note, is_accepted, is_offered, is_settled, keeps_other_explanations, leaves_no_day_bare,
+  runs_past, settle, withdraw_notes,
 }
 import ../service/periods { EmployerId, Fact, Period, agree_on_every_day, marked_for_split, split }
 import ../service/rules { Name, Rules, usual_rules }
@@ -227,6 +227,25 @@ pub spec fn Register.has_finding(self, id: MemberId, finding: Finding) -> Bool {
   @members.has(id) and findings_of(@periods_of(id), @rules).has(finding)
 }
 
+// The review offers this choice, and no last day that's still open would go with it.
+pub spec fn Register.can_settle(self, id: MemberId, finding: Finding, accepted: Period) -> Bool {
+  @has_finding(id, finding)
+    and is_offered(accepted, finding, @periods_of(id))
+    and @members.get(id) is some(member)
+    and not member.would_drop_an_end(settle(member.periods, finding, accepted.fact), @rules)
+}
+
+// A last day that had no answer is still open, if its job or leave is still reported after it.
+pub spec fn keeps_open_ends(was: Register, now: Register, id: MemberId) -> Bool {
+  every asked: Finding {
+    if was.has_finding(id, asked)
+        and has_no_note(was.notes_of(id), asked)
+        and runs_past(now.periods_of(id), asked) {
+      now.has_finding(id, asked) and has_no_note(now.notes_of(id), asked)
+    }
+  }
+}
+
 fn Register.set_periods(edit self, id: MemberId, take periods: List<Period>) {
   if not periods.all(period => is_known(period.fact, @employers)) { fail Refusal.no_employer }
   @members[id] = Member { ..@member(id), periods }
@@ -268,7 +287,8 @@ pub fn Register.split_period(edit self, id: MemberId, period: Period, day: Day) 
 
 pub fn Register.settle(edit self, id: MemberId, finding: Finding, accepted: Period) {
   spec was = (old self).periods_of(id)
-  claim succeeds == ((old self).has_finding(id, finding) and is_offered(accepted, finding, was))
+  claim succeeds == (old self).can_settle(id, finding, accepted)
+  claim if succeeds { keeps_open_ends(old self, self, id) }
   claim if succeeds { closes_finding(old self, self, id, finding) } else { self == old self }
   claim if succeeds {
     is_settled(was, @periods_of(id), finding.span, accepted.fact)
@@ -288,7 +308,9 @@ pub fn Register.settle(edit self, id: MemberId, finding: Finding, accepted: Peri
   }
 
   proof choices_cover_their_days(periods, finding, accepted, @rules)
-  @set_periods(id, settle(periods, finding, accepted.fact))
+  settled = settle(periods, finding, accepted.fact)
+  if not @member(id).ends_dropped_by(settled, @rules).is_empty() { fail Refusal.last_day_first }
+  @set_periods(id, settled)
   @explain(id, finding, none)
 }
 
@@ -329,4 +351,27 @@ pub fn Register.explain(edit self, id: MemberId, finding: Finding, text: Name?) 
 
 pub fn Member.note_on(self, finding: Finding) -> Text? {
   @notes.last_where(note => note.explains(finding))?.text
+}
+
+// Returns the open findings about a last day that would go if these were the member's periods,
+// though the job or leave is still reported after that day. A hole in the open report does that,
+// since what follows it looks like a rehire.
+pub fn Member.ends_dropped_by(self, periods: [Period], rules: Rules) -> List<Finding> {
+  claim result.is_empty() == not @would_drop_an_end(periods, rules)
+
+  kept = findings_of(periods, rules)
+  findings_of(@periods, rules).filter(finding => {
+    finding.concern is :ends_differ(fact, last_day)
+      and @note_on(finding) is none
+      and not kept.has(finding)
+      and periods.any(it => it.fact == fact and it.span.last() > last_day)
+  })
+}
+
+spec fn Member.would_drop_an_end(self, periods: [Period], rules: Rules) -> Bool {
+  any asked in findings_of(@periods, rules) {
+    has_no_note(@notes, asked)
+      and runs_past(periods, asked)
+      and not findings_of(periods, rules).has(asked)
+  }
 }

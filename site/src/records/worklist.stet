@@ -1,6 +1,6 @@
 // The findings of the whole register, gathered in one list.
 import ../service/findings { Concern, Finding, findings_of }
-import ../service/periods { EmployerId, Period }
+import ../service/periods { EmployerId }
 import ../service/rules { Rules }
 import ./register { Member, MemberId, Register }
 
@@ -40,17 +40,4 @@ pub fn worklist_of(register: Register) -> List<Item> {
   var items = List<Item>()
   for id, member in register.members { items.append(items_for(id, member, register.rules)) }
   items
-}
-
-// Returns the open findings about a last day that would go if these were the member's periods,
-// though the job or leave is still reported after that day. A hole in the open report does that,
-// since what follows it looks like a rehire.
-pub fn ends_dropped_by(periods: [Period], member: Member, rules: Rules) -> List<Finding> {
-  kept = findings_of(periods, rules)
-  findings_of(member.periods, rules).filter(finding => {
-    finding.concern is :ends_differ(fact, _)
-      and member.note_on(finding) is none
-      and not kept.has(finding)
-      and periods.any(it => it.fact == fact and it.span.overlaps(finding.span))
-  })
 }

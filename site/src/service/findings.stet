@@ -47,6 +47,9 @@ pub fn withdraw_notes(notes: [Note], finding: Finding) -> List<Note> {
   claim every note in result { not note.explains(finding) }
   claim every note in notes { note.explains(finding) or result.has(note) }
   claim keeps_other_explanations(notes, result, finding)
+  claim every other: Finding {
+    if has_no_note(notes, other) { has_no_note(result, other) }
+  }
 
   notes.flat_map(note => if note.explains(finding) { note.around(finding.span) } else { [note] })
 }

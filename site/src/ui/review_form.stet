@@ -2,7 +2,7 @@
 // explaining it.
 import ../records/changes { Change }
 import ../records/register { MemberId }
-import ../records/worklist { Item, ends_dropped_by, topic_of }
+import ../records/worklist { Item, topic_of }
 import ../service/findings { accept_last_day, settle }
 import ../service/periods { Period }
 import ../store
@@ -82,7 +82,7 @@ pub view ReviewForm(item: Item, on.close) {
 view DroppedEnds(id: MemberId, settled: [Period]) {
   member = store.register.members.get(id) else return
 
-  for finding in ends_dropped_by(settled, member, store.rules) key finding {
+  for finding in member.ends_dropped_by(settled, store.rules) key finding {
     <p class="alert warning">
       "{finding_text(finding, store.register)} This choice would take that off the worklist unanswered, so review it first."
     </p>

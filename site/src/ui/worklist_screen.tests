@@ -5,7 +5,10 @@ import ../pages {
   register_with, totals,
 }
 import ../records/register { Register }
+import ../service/findings { findings_of, settle }
 import ../service/fixtures { day, work }
+import ../service/periods { Period }
+import ../service/rules { usual_rules }
 
 with test_tabs
 
@@ -210,20 +213,31 @@ test "a choice that would take a disputed last day off the worklist says so firs
   ]
 }
 
-test "it says so just when the question goes and the job runs on, wherever the conflict falls" {
+test "it's warned of and refused just when the question would go and the job run on" {
   first = each("2021-01-01", "2022-06-30", "2022-07-01", "2022-07-02")
   last = each("2021-01-31", "2022-06-30", "2022-07-01", "2024-01-31", "")
   if last != "" and last < first { return }
 
   tab = open_conflict_beside_an_end(first, last)
-  tab.click(css("label", showing: each("Work at 60%", "Jan 1, 2019 onward")))
+  before = saved_periods(tab)
+  (report, share) = each(("Work at 60%", 6000), ("Jan 1, 2019 onward", 10_000))
+  tab.click(css("label", showing: report))
   was_warned = tab.count(css("dialog .warning")) == 1
   tab.click("Settle")
 
-  saved = json.decode<Register>(tab.stored(:local, "register") else "").member("M-1").periods
-  runs_on = saved.any(it => it.fact == :work(1, 10_000) and it.span.last() > day("2022-06-30"))
-  is_asked = tab.texts(css(".finding span")).any(it => it.contains("as ending on Jun 30, 2022"))
+  conflict = findings_of(before, usual_rules()).first_where(it => it.concern.is_a_choice())
+    else panic("no conflict")
+  settled = settle(before, conflict, :work(1, share))
+  runs_on = settled.any(it => it.fact == :work(1, 10_000) and it.span.last() > day("2022-06-30"))
+  is_asked = findings_of(settled, usual_rules())
+    .any(it => it.concern == :ends_differ(:work(1, 10_000), day("2022-06-30")))
   expect was_warned == (runs_on and not is_asked)
+  expect tab.is_visible(last_day_first) == was_warned
+  expect saved_periods(tab) == if was_warned { before } else { settled }
+}
+
+fn saved_periods(tab: BrowserTab) -> List<Period> {
+  json.decode<Register>(tab.stored(:local, "register") else "").member("M-1").periods
 }
 
 const last_day_first = "Review the disputed last day first."
