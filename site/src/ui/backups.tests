@@ -1,4 +1,4 @@
-import test_tabs { css, open_blank_tab }
+import test_tabs { BrowserTab, css, open_blank_tab }
 import ../pages { choose, open_sample, open_with, register_with, restore }
 import ../records/register { Person }
 import ../service/fixtures { work }
@@ -41,6 +41,37 @@ test "a saved register that can't be read is reported" {
   tab.store(:local, "register", "not a register")
   tab.visit("/")
   expect tab.has_text(css("main > .danger"), "can't be read")
+}
+
+const download_unreadable = "Download the unreadable register"
+
+fn download(tab: BrowserTab, item: Str) -> Text? {
+  choose(tab, item)
+  tab.downloads().last()?.text()
+}
+
+test "an unreadable register can be downloaded, even after a fresh start and a reload" {
+  text = `{"fund":"Mine","members":`
+  tab = open_blank_tab()
+  tab.store(:local, "register", text)
+  tab.visit("/")
+  expect tab.has_text(css("main > .danger"), "choose “{download_unreadable}” in the Files menu")
+  expect download(tab, download_unreadable) == text
+
+  tab.click("Start my own register")
+  tab.click("Add member")
+  tab.type("Name", "Ann")
+  tab.type("Member number", "A-1")
+  tab.click("Save member")
+  tab.reload()
+  expect download(tab, download_unreadable) == text and tab.downloads().size == 2
+}
+
+test "a browser that has never held one has no such item" {
+  tab = open_sample("/")
+  tab.click("Start my own register")
+  tab.click("Files")
+  expect tab.is_visible("Download a backup") and not tab.is_visible(download_unreadable)
 }
 
 test "the CSV has exact days, and no name in it can run as a formula" {
