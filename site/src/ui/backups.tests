@@ -1,4 +1,4 @@
-import test_tabs { BrowserTab, css, open_blank_tab }
+import test_tabs { BrowserTab, css, open_blank_tab, open_tab }
 import ../pages { choose, open_sample, open_with, register_with, restore }
 import ../records/register { Person }
 import ../service/fixtures { work }
@@ -65,6 +65,37 @@ test "an unreadable register can be downloaded, even after a fresh start and a r
   tab.click("Save member")
   tab.reload()
   expect download(tab, download_unreadable) == text and tab.downloads().size == 2
+}
+
+// What comes after the page has found a text that it can't read.
+type Sequel = nothing | save | failed_save | save_in_another_tab
+
+test "each text that couldn't be read is offered just as it was, the latest first, whatever follows" {
+  set_time_limit(120s)
+  odd_texts: List<Text> = ["", " Zoé\r\n\t", `{"members": 3}`]
+  texts = (odd_texts + List.filled_by(8, i => "Text {i}"))[..each(1, 3, 11)]
+  tab = open_blank_tab()
+  for index, text in texts {
+    tab.store(:local, "register", text)
+    tab.visit("/")
+    if index < texts.size - 1 { tab.click("Start my own register") }
+  }
+
+  match each(Sequel.nothing, :save, :failed_save, :save_in_another_tab) {
+    :nothing => {}
+    :save => tab.click("Start my own register")
+    :failed_save => {
+      tab.set_storage_full(true)
+      tab.click("Start my own register")
+    }
+    :save_in_another_tab => open_tab("/").click("Start my own register")
+  }
+
+  tab.click("Files")
+  items = tab.texts(css("[role=menuitem]")).filter(item => item.contains("unreadable"))
+  tab.press("escape")
+  expect items.first() == download_unreadable
+  expect items.map(item => download(tab, item) else panic("no download")) == texts.reversed()
 }
 
 test "a browser that has never held one has no such item" {
