@@ -56,7 +56,7 @@ The proofs stop at the ledger, the findings and `apply`. The rest is only tested
 - Findings of overbooked jobs, overlapping transfers and leave with no job, that a contradiction is one finding for as long as it lasts, and which reports a review shows. These are compared with a separate search of each day.
 - That it's a rehire's own report that stays when a last day is accepted. That's tried on generated records, and on small ones with four like reports.
 - That a form or an import files what was written, which rows are the same or are on record, with or without a split, and which entries are refused. That every row is filed, on record or named as left out, and that a return which is sent again changes no period, are tried on generated runs of imports and corrections. That two spellings are one employer or one fund, and whom a former name means, are only tested too, since the proofs take each source as it was filed.
-- Saving, backups, Undo and the use of two tabs at once.
+- Saving, backups, the download of an unreadable register, Undo and the use of two tabs at once.
 - The lists of members, the preview of a rule, the CSV and all that the page shows. Page tests read back its figures, sentences and drawings.
 
 Dates, shares and the numbers in the rules are kept in range by their types, which are checked at run time wherever that isn't proved.
@@ -97,6 +97,7 @@ One bad row keeps the whole file out. That includes a known number with another 
 - The worklist covers the whole record, whatever day is counted to. A note changes no credit, and its finding comes back if it grows or its figures change.
 - A projection looks 60 years ahead, and assumes that periods with no last day go on.
 - Undo goes back 30 steps, and is forgotten at a reload or when another tab makes a change. A browser has room for about 5 MB, and may clear it, so download backups.
+- If the saved register can't be read, the page warns and opens the sample. While the browser holds that text, the Files menu offers it just as it was saved. If that has happened more than once, each earlier text has an item too.
 
 ## The code
 

@@ -12,8 +12,10 @@ import ./service/days { Day, day_of }
 // Each step of Undo is a whole register, so only so many are kept.
 var history = undo.History<Register>.new(max_steps: 30)
 
+const slot_key = "register"
+
 live slot = storage.slot(
-  "register",
+  slot_key,
   sample_register(),
   shows_notice: false,
   on.outside_change: forget_history(),
@@ -79,6 +81,15 @@ fn travel(is_back: Bool = true) {
   has_moved = if is_back { @history.undo(edit shown) } else { @history.redo(edit shown) }
   if has_moved { @slot.set(shown) }
   announce.stop()
+}
+
+// Returns each saved text that couldn't be read, the latest first. The slot leaves one where it is
+// until the next save, and then keeps it under "register.unread", "register.unread.2" and so on.
+pub fn unreadable_texts() -> List<Text> {
+  var keys = Storage.keys(:local).filter(key => key.starts_with("{slot_key}.unread"))
+  keys.sort_by(key => (key.size, key[..]))
+  if @is_unreadable { keys.push(slot_key) }
+  Set.of(keys.reversed().filter_map(key => Storage.get(:local, key))).into_list()
 }
 
 // An Undo after another tab's change would erase that tab's work.

@@ -20,6 +20,7 @@ pub view FilesMenu() {
     <menus.MenuItem on.click={download_service()}>"Download service as CSV"</menus.MenuItem>
     <menus.MenuItem on.click={download_backup()}>"Download a backup"</menus.MenuItem>
     <menus.MenuItem on.click={@is_restoring = true}>"Restore a backup"</menus.MenuItem>
+    <UnreadableItems/>
     <menus.MenuItem on.click={replace_with(Register(), "an empty one")}>
       "Start an empty register"
     </menus.MenuItem>
@@ -28,6 +29,21 @@ pub view FilesMenu() {
     </menus.MenuItem>
   </menus.Menu>
   if @is_restoring { <RestoreDialog on.close={@is_restoring = false}/> }
+}
+
+// This is only drawn while the menu is open, so storage is read afresh each time.
+view UnreadableItems() {
+  var texts = store.unreadable_texts()
+
+  for index, text in @texts key index {
+    <menus.MenuItem on.click={Files.download(File([text], "unreadable-register.txt"))}>
+      if index == 0 {
+        "Download the unreadable register"
+      } else {
+        "Download an earlier unreadable register ({index})"
+      }
+    </menus.MenuItem>
+  }
 }
 
 pub view SampleNotice() {

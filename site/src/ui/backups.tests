@@ -1,4 +1,4 @@
-import test_tabs { BrowserTab, css, open_blank_tab, open_tab }
+import test_tabs { BrowserTab, css, open_blank_tab, open_tab, wait }
 import ../pages { choose, open_sample, open_with, register_with, restore }
 import ../records/register { Person }
 import ../service/fixtures { work }
@@ -47,6 +47,7 @@ const download_unreadable = "Download the unreadable register"
 
 fn download(tab: BrowserTab, item: Str) -> Text? {
   choose(tab, item)
+  wait(200ms)  // Only ten downloads can begin every 1.2 s.
   tab.downloads().last()?.text()
 }
 

@@ -124,7 +124,7 @@ view StorageWarnings() {
   }
   if store.is_unreadable {
     <p class="alert danger" role="alert">
-      "The saved register can't be read, so this is the sample. Restore a backup if you have one."
+      "The saved register can't be read, so this is the sample. To get its text, choose “Download the unreadable register” in the Files menu, at the top right. Restore a backup if you have one."
     </p>
   }
 }
