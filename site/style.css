@@ -96,7 +96,7 @@ div.evidence { padding-left: 0.9rem; border-left: 2px solid var(--border) }
 .sample-notice { display: flex; flex-wrap: wrap; align-items: center; gap: 0.5rem 1rem }
 .sample-notice span { flex: 1 1 18rem }
 .drop-zone.empty { padding-block: 1.5rem }
-.preview ul { margin: 0.25rem 0 0 }
+.preview ul { margin: 0.25rem 0 0; max-height: 16rem; overflow-y: auto }
 
 /* The top bar gives up its words before it runs out of room. */
 @media (width < 72rem) {
