@@ -11,14 +11,6 @@ It opens on an invented fund. Look round that, and then press **Start my own reg
 - **Rules** has the fund's rules for part time, leave, transfers, breaks and milestones, and shows whom a change would affect before it's adopted.
 - **Counted to**, in the top bar, gives every total as of another day. Beside it are Undo, and a menu with backups and a CSV of everyone's service.
 
-## Open questions
-
-The spec doesn't settle these, and each can change someone's service. Each says what the page does today.
-
-1. **Should accepting a last day keep just one of the two reports?** It keeps both. If a like report then begins on the very next day, the question comes back, and accepting again removes that report.
-2. **Is a leave's limit for each employer?** It's shared, and even leave from an employer with no job on record uses it up.
-3. **Should time that earns nothing prevent a break?** Leave with no job does, and so does a transfer in a fund that counts none. A short gap before either is bridged.
-
 ## The rules that it keeps
 
 These are proved, for every history and every choice of rules. The proofs are about calls that return, so they don't rule out a panic.
@@ -69,6 +61,7 @@ The worklist asks when one of an employer's reports ends, with none like it taki
 
 No credit changes until the clerk accepts the last day, which ends the like reports that ran on past it. One that began later, as for a rehire, stays. Or the clerk leaves a note, and a different last day brings the finding back.
 
+- Accepting a last day keeps both reports. If a like job then begins on the very next day, with no last day, the question comes back. A note answers it, and accepting again would remove that job.
 - **Reports at different percents, or that both have a last day, don't raise this finding.**
 - Choosing a report at another percent, or for another reason, can cut a hole in the one that goes on. What follows then looks like a rehire, and the last day would no longer be asked about. So the review warns of that choice, and it's refused until that day is accepted or has a note.
 - Like reports that meet are taken as one, since that's just how a split period looks. So accepting also removes a report that took over from one that ran on, and its reference with it. And each report takes over from only one: if two end on a day and one begins on the next, with no last day, that's asked about.
@@ -91,12 +84,13 @@ One bad row keeps the whole file out. That includes a known number with another 
 - In a return, or typed for a period, a name means the employer on the register that had it last, and the page says so, as in "Library is now City Library." A former name can still be given to another employer on the Employers screen. From then on it means that one, even in an old return. A name that was given up before the register kept them isn't known, until the employer is renamed to it and back.
 - One set of rules covers all of history, so adopting a stricter rule reaches back, and can undo someone's vesting. The preview says when it would. Like every preview, it's counted to the day in the top bar, and says so if that's before today.
 - A period includes its first and last days. Dates are in the years 1900 to 2199, and shares have up to two decimals. Credit is exact, and is rounded down only where it's shown as years and days.
-- Leave suspends only the job that it's from, and is never a gap. Its limit runs over an unbroken spell with one reason, however many reports that's in, and whichever employers give them. Leave with no job behind it earns nothing, and if two reasons are reported, the less generous counts.
+- Leave suspends only the job that it's from, and is never a gap. Its limit is the member's, and is shared across employers: it runs over an unbroken spell with one reason, however many reports that's in. Leave with no job behind it earns nothing but still uses the limit up, and if two reasons are reported, the less generous counts.
 - A transfer that counts gives whole days of eligibility. Its percentage is what it bought toward the benefit. A fund that's typed in another case takes the spelling that's on the member's record.
+- Any leave or transfer on record prevents a break, even if it earns nothing, and a short gap before it is bridged.
 - A short gap is bridged only once the member is back. A break forfeits service as soon as it's long enough, whether or not they come back.
 - The worklist covers the whole record, whatever day is counted to. A note changes no credit, and its finding comes back if it grows or its figures change.
 - A projection looks 60 years ahead, and assumes that periods with no last day go on.
-- Undo goes back 30 steps, and is forgotten at a reload or when another tab makes a change. A browser has room for about 5 MB, and may clear it, so download backups.
+- Undo goes back 30 steps, and is forgotten at a reload or when another tab makes a change. A browser has room for about 5 MB, which is some 30,000 imported periods with their remembered rows. It may clear that, so download backups.
 - If the saved register can't be read, the page warns and opens the sample. While the browser holds that text, the Files menu offers it just as it was saved. If that has happened more than once, each earlier text has an item too.
 
 ## The code

@@ -81,3 +81,20 @@ test "years of leave that earn nothing are still not a break" {
   periods = [work(1, 100, "2001-01-01", ""), leave(1, :study, "2002-01-01", "2009-12-31")]
   expect ledger_to("2010-01-10", periods).days() == (375, 375)
 }
+
+test "a leave's limit is shared across employers, even one with no job on record" {
+  job = work(1, 100, "2021-01-01", "")
+  leaves = [leave(2, :medical, "2021-01-01", "2021-04-30"), leave(1, :medical, "2021-05-01", "")]
+  expect ledger_to("2021-12-31", [job] + leaves).days() == (180, 120)
+}
+
+test "leave with no job, or a transfer that counts for nothing, still prevents a break" {
+  rules = Rules { ..usual_rules(), transfers: :nothing }
+  jobs = [work(1, 100, "2001-01-01", "2001-12-31"), work(1, 100, "2010-01-01", "")]
+  between = each(
+    leave(2, :military, "2002-01-06", "2009-12-31"),
+    transfer("Old", 100, "2002-01-06", "2009-12-31"),
+  )
+  expect ledger_to("2010-01-10", jobs, rules: rules).days() == (10, 10)
+  expect ledger_to("2010-01-10", jobs + [between], rules: rules).days() == (365 + 5 + 10, 375)
+}
