@@ -78,8 +78,8 @@ pub fn Register.employer_named(self, name: Str) -> EmployerId? {
 
 // Returns none unless the name means an employer that has since been given another.
 pub fn Register.news_of_name(self, name: Str) -> Text? {
-  if @employer_now_named(name) is not none { return none }
   former = try @former_name(name)
+  if @employer_now_named(name) is not none { return none }
   "{former.name} is now {@employer_name(former.employer)}."
 }
 
@@ -126,6 +126,11 @@ pub fn Register.remove_employer(edit self, id: EmployerId) {
 }
 
 fn Member.without_rows_from(take self, employer: EmployerId) -> Member {
+  claim result.person == @person and result.periods == @periods and result.notes == @notes
+  claim every row: ImportedRow {
+    result.imported.has(row) == (@imported.has(row) and row.fact.employer() != employer)
+  }
+
   Member { ..self, imported: @imported.filter(row => row.fact.employer() != employer) }
 }
 
