@@ -55,6 +55,23 @@ Dates, shares and the numbers in the rules are kept in range by their types, whi
 
 To check it all, run `stet prove --thorough` and `stet test --thorough --scripts`.
 
+## Amending the rules
+
+An amendment is a whole set of the rules for part time, overlaps, transfers, leave, gaps, breaks and vesting. It's in force from its first day until the next begins, and only one can begin on a day. The fund's name, the other milestones and the worklist's limits have no date. An older register has no amendments, and counts as it did.
+
+- A new amendment starts as a copy of the set in force on its first day. Changing one set never alters another, so a correction that should last has to be made in each later set too.
+- **Correcting a set reaches back over its days,** and so can redating or removing one. That can undo someone's vesting, and the preview says when it would. The original rules can't be removed.
+- Each day of work, leave or transferred service earns by the rules in force on it, and its stretch ends where an amendment begins. A spell of leave goes on counting its days across an amendment, and each day is held to the limit in force on it.
+- A gap stays one stretch. The rules on its first day decide whether it's bridged, is a break, and forfeits.
+- **A member vests on the first day that has a period on record, and ends with their eligibility meeting the vesting period then in force.** So a longer period unvests nobody, and a shorter one reaches someone who's away only when they're back. The Vesting milestone gives the period that applied, or if it's out of reach, the one in force on the day counted to.
+- Projections use future amendments. So the preview of any change to the rules also gives each milestone whose date would move, with both dates.
+
+These always hold:
+
+- Counted to any day before an amendment begins, the totals, each stretch's credit and who is vested are the same with it as without it.
+- Once a member is vested, no amendment that begins later, and no break, takes their vesting or the service that they've earned.
+- An amendment that repeats the rules before it changes no total, and no milestone's date.
+
 ## A last day that's in dispute
 
 The worklist asks when one of an employer's reports ends, with none like it taking over the next day, while another like it goes on with no last day. Alike means work at the same percent, or leave for the same reason. Among like reports, only the latest such end is asked about.
@@ -82,7 +99,7 @@ One bad row keeps the whole file out. That includes a known number with another 
 - A year of service is 365 credited days. So leap days count, and 30 calendar years are 30 years and about 7 days.
 - One employer's overlapping reports are one job, and the lowest counts. Enter two posts with one employer as one period with their total.
 - In a return, or typed for a period, a name means the employer on the register that had it last, and the page says so, as in "Library is now City Library." A former name can still be given to another employer on the Employers screen. From then on it means that one, even in an old return. A name that was given up before the register kept them isn't known, until the employer is renamed to it and back.
-- One set of rules covers all of history, so adopting a stricter rule reaches back, and can undo someone's vesting. The preview says when it would. Like every preview, it's counted to the day in the top bar, and says so if that's before today.
+- Every preview is counted to the day in the top bar, and says so if that's before today.
 - A period includes its first and last days. Dates are in the years 1900 to 2199, and shares have up to two decimals. Credit is exact, and is rounded down only where it's shown as years and days.
 - Leave suspends only the job that it's from, and is never a gap. Its limit is the member's, and is shared across employers: it runs over an unbroken spell with one reason, however many reports that's in. Leave with no job behind it earns nothing but still uses the limit up, and if two reasons are reported, the less generous counts.
 - A transfer that counts gives whole days of eligibility. Its percentage is what it bought toward the benefit. A fund that's typed in another case takes the spelling that's on the member's record.
