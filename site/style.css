@@ -26,7 +26,7 @@
 h1 { font-size: 2rem; font-weight: 600 }
 h2 { font-family: var(--font-heading); font-size: 1.4rem; font-weight: 600 }
 
-main.flow > :is(.stats, .sample-notice) { margin-bottom: 1.75rem }
+main.flow > :is(.stats, .alert) { max-width: none; margin-bottom: 1.75rem }
 
 .brand { font-family: var(--font-heading); font-size: 1.15rem; white-space: nowrap }
 

@@ -43,6 +43,17 @@ test "a saved register that can't be read is reported" {
   expect tab.has_text(css("main > .danger"), "can't be read")
 }
 
+test "that warning is as wide as the sample's notice, and has as much room below it" {
+  tab = open_blank_tab()
+  tab.store(:local, "register", "not a register")
+  tab.visit("/")
+  [warning, heading, notice, figures] =
+    tab.bounding_boxes(css("main > :is(.alert, header, .stats)")) else panic("each is shown once")
+  expect warning.width == notice.width
+  expect (heading.y - warning.y - warning.height).round()
+    == (figures.y - notice.y - notice.height).round()
+}
+
 const download_unreadable = "Download the unreadable register"
 
 fn download(tab: BrowserTab, item: Str) -> Text? {
