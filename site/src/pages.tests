@@ -37,6 +37,9 @@ pub fn exact_totals(tab: BrowserTab) -> List<Text> {
   tab.texts(css(".figure.eligibility .exact, .figure.benefit .exact")).map(it => it.cut(' ').0)
 }
 
+// Rules as they were saved before there were amendments. None of them is the usual one.
+pub const older_rules = `{"whole_day_percent":70,"overlap":"largest","transfers":"eligibility","leave":[{"reason":"parental","counts":"both"},{"reason":"medical","counts":"both","limit":100},{"reason":"military","counts":"nothing"},{"reason":"study","counts":"eligibility"},{"reason":"personal","counts":"eligibility","limit":5}],"bridge_days":60,"break_days":200,"forfeiture":"forfeited","vesting_years":4,"milestones":[{"id":7,"name":"Long service","years":10,"measure":"benefit"}],"query_gap_days":90,"query_percent":110}`
+
 pub const return_heading = "number,name,kind,employer,first_day,last_day,percent,reason,reference"
 pub const job_goes_on = "A-1,Ann,work,Library,2019-01-01,,100,,"
 pub const job_ends = "A-1,Ann,work,Library,2019-01-01,2022-06-30,100,,"

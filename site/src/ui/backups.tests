@@ -1,5 +1,7 @@
 import test_tabs { BrowserTab, css, open_blank_tab, open_tab, wait }
-import ../pages { choose, open_sample, open_with, register_with, restore }
+import ../pages {
+  choose, exact_totals, older_rules, open_record, open_sample, open_with, register_with, restore,
+}
 import ../records/register { Person }
 import ../service/fixtures { work }
 
@@ -14,6 +16,19 @@ test "a backup brings the register back" {
 
   restore(tab, tab.downloads()[0].body)
   expect tab.texts(css(".members .amount")) == ["4 y 1 d", "2 y 146 d"]
+}
+
+// A year's work in 2010 is forfeited. Then come a transfer in 2018, a bridged gap of 40 days, 60%
+// at the Library, medical leave for all of 2022, and 20% at the School as well from 2025.
+const older_records = `"is_sample":false,"employers":[[1,"Library"],[2,"School"]],"members":{"A-1":{"person":{"name":"Ann"},"periods":[{"span":{"from":14610,"until":14975},"fact":{"work":[1,10000]},"reference":""},{"span":{"from":17532,"until":17857},"fact":{"transfer":["Old",10000]},"reference":""},{"span":{"from":17897,"until":120530},"fact":{"work":[1,6000]},"reference":""},{"span":{"from":18993,"until":19358},"fact":{"leave":[1,"medical"]},"reference":""},{"span":{"from":20089,"until":120530},"fact":{"work":[2,2000]},"reference":""}],"notes":[],"imported":[]}},"next_employer":3,"former_names":[]`
+
+test "a backup from before there were amendments has the totals and dates that it had" {
+  tab = open_sample("/")
+  restore(tab, (`{"fund":"Mine","rules":` + older_rules + "," + older_records + "}").bytes)
+  open_record(tab)
+  expect exact_totals(tab) == ["2,251.2", "1,594.2"]
+  expect tab.texts(css(".when span")) == ["Reached Sep 20, 2024", "Expected May 19, 2036"]
+  expect not tab.has_text(css(".stretches"), "Under the")
 }
 
 test "a clerk's own register is replaced only if they agree" {
