@@ -1,10 +1,11 @@
 // Everything that a clerk can do to the register. Each is one step of Undo.
+import format { Flat }
 import time
 import ../service/findings {
   Finding, has_no_note, is_accepted, is_settled, keeps_other_explanations, leaves_no_day_bare,
 }
 import ../service/periods { EmployerId, Period, agree_on_every_day }
-import ../service/rules { Name, Rules }
+import ../service/rules { DayCount, Milestone, Name, RuleSet, Rules, Workload }
 import ./details { Details, name_from, save_member }
 import ./refusals { Refusal }
 import ./register {
@@ -14,7 +15,33 @@ import ./register {
 import ./reports { Report, day_in_range, file_report }
 import ./returns { file_return }
 
-pub data Settings { fund: Name, rules: Rules }
+// The original rules, and all that has no date.
+pub data Settings {
+  fund: Name,
+  original: RuleSet,
+  milestones: List<Milestone>,
+  query_gap_days: DayCount,
+  query_percent: Workload,
+}
+
+pub fn settings_of(register: Register) -> Settings {
+  Settings {
+    fund: register.fund,
+    original: register.rules.original.value,
+    milestones: register.rules.milestones,
+    query_gap_days: register.rules.query_gap_days,
+    query_percent: register.rules.query_percent,
+  }
+}
+
+pub fn Settings.rules(self) -> Rules {
+  Rules {
+    original: Flat(@original),
+    milestones: @milestones,
+    query_gap_days: @query_gap_days,
+    query_percent: @query_percent,
+  }
+}
 
 // `was` is what the clerk saw, and means to replace.
 pub type Change =
@@ -52,7 +79,7 @@ pub fn apply(edit register: Register, change: Change) {
 spec fn is_carried_out(change: Change, was: Register, now: Register) -> Bool {
   match change {
     :replace_all(other) => now == other
-    :adopt(settings) => now.rules == settings.rules and now.members == was.members
+    :adopt(settings) => settings_of(now) == settings and now.members == was.members
     :add_employer(_) | :rename_employer(_, _, _) =>
       now.rules == was.rules and now.members == was.members
     :remove_employer(id) => now.rules == was.rules and forgets_just_rows_from(was, now, id)
@@ -140,7 +167,7 @@ fn carry_out(edit register: Register, change: Change) {
 
   match change {
     :replace_all(other) => register = other
-    :adopt(settings) => (register.fund, register.rules) = (settings.fund, settings.rules)
+    :adopt(settings) => (register.fund, register.rules) = (settings.fund, settings.rules())
     :add_employer(name) => _ = register.add_employer(name_from(name))
     :rename_employer(id, name, was) => {
       check_unchanged(register.employers.get(id) else fail Refusal.no_employer, was)

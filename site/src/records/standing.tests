@@ -1,6 +1,6 @@
-import ../service/fixtures { day, leave, work }
+import ../service/fixtures { day, leave, unamended, work }
 import ../service/periods { Period }
-import ../service/rules { usual_rules }
+import ../service/rules { RuleSet, usual_rules, usual_set }
 import ./register { Person }
 import ./sample { sample_register }
 
@@ -37,7 +37,10 @@ test "a stricter rule lists whoever would lose their vesting first, and then the
     register.add_period(id, period)
   }
 
-  shifts =
-    shifts_under(Rules { ..usual_rules(), whole_day_percent: 60 }, register, day("2026-12-31"))
+  shifts = shifts_under(
+    unamended(RuleSet { ..usual_set(), whole_day_percent: 60 }),
+    register,
+    day("2026-12-31"),
+  )
   expect shifts.map(it => it.id) == ["loses vesting", "loses most", "loses a little"]
 }

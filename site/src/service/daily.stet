@@ -1,6 +1,6 @@
 // What one day earns, given all that the record says about it.
 import ./periods { EmployerId, Fact, Reason, Share }
-import ./rules { Counts, Measure, Overlap, Rules, full_day }
+import ./rules { Counts, Measure, Overlap, RuleSet, full_day }
 
 pub type Source = employer(EmployerId) | fund(Text)
 
@@ -22,13 +22,13 @@ pub fn Rate.toward(self, measure: Measure) -> Int {
 }
 
 // `spent` has the kinds of leave that have run past their limit by this day.
-pub fn rate_of(facts: [Fact], spent: [Reason], rules: Rules) -> Rate {
+pub fn rate_of(facts: [Fact], spent: [Reason], rules: RuleSet) -> Rate {
   claim is_earned_by(result, parts_of(facts, spent, rules), rules)
 
   combine(parts_of(facts, spent, rules), rules)
 }
 
-fn combine(parts: [Part], rules: Rules) -> Rate {
+fn combine(parts: [Part], rules: RuleSet) -> Rate {
   // The benefit never has more than was worked or bought, and has at least the largest part.
   claim result.benefit <= parts.sum(Part.benefit_share)
   claim every part in parts { result.benefit >= part.benefit_share() }
@@ -48,7 +48,7 @@ fn combine(parts: [Part], rules: Rules) -> Rate {
 
 // Eligibility is the sum of the parts, and a whole day from the threshold up. The benefit is their
 // sum or their largest, up to a whole day.
-spec fn is_earned_by(rate: Rate, parts: [Part], rules: Rules) -> Bool {
+spec fn is_earned_by(rate: Rate, parts: [Part], rules: RuleSet) -> Bool {
   eligible = parts.sum(Part.eligible_share)
   rate.eligibility == (if eligible < rules.whole_day_percent * 100 { eligible } else { full_day })
     and match rules.overlap {
@@ -69,14 +69,14 @@ pub fn Part.benefit_share(self) -> Share {
 
 // Where reports from one source disagree, the least generous counts until that's settled. So a
 // report that's sent twice earns nothing more, and nor does leave from a job that isn't on record.
-pub fn parts_of(facts: [Fact], spent: [Reason], rules: Rules) -> List<Part> {
+pub fn parts_of(facts: [Fact], spent: [Reason], rules: RuleSet) -> List<Part> {
   claim result.map(part => (part.source, part.share)) == lowest_shares(facts)
   claim every part in result { counts_as_ruled(part, facts, spent, rules) }
 
   lowest_shares(facts).map(((source, share)) => part_of(source, share, facts, spent, rules))
 }
 
-fn part_of(source: Source, share: Share, facts: [Fact], spent: [Reason], rules: Rules) -> Part {
+fn part_of(source: Source, share: Share, facts: [Fact], spent: [Reason], rules: RuleSet) -> Part {
   claim result.source == source and result.share == share
   claim counts_as_ruled(result, facts, spent, rules)
 
@@ -88,7 +88,7 @@ fn part_of(source: Source, share: Share, facts: [Fact], spent: [Reason], rules: 
 
 // A transfer counts as the fund says. A job counts in full unless its own employer reports leave,
 // and then as the least generous of those reports.
-spec fn counts_as_ruled(part: Part, facts: [Fact], spent: [Reason], rules: Rules) -> Bool {
+spec fn counts_as_ruled(part: Part, facts: [Fact], spent: [Reason], rules: RuleSet) -> Bool {
   :employer(id) = part.source else return part.leave is none and part.counts == rules.transfers
   taken = part.leave
     else return part.counts is :both and every reason: Reason { not facts.has(:leave(id, reason)) }
@@ -102,7 +102,7 @@ spec fn counts_as_ruled(part: Part, facts: [Fact], spent: [Reason], rules: Rules
     }
 }
 
-spec fn allowed_for(reason: Reason, spent: [Reason], rules: Rules) -> Counts {
+spec fn allowed_for(reason: Reason, spent: [Reason], rules: RuleSet) -> Counts {
   rule = rules.leave.first_where(it => it.reason == reason) else return :nothing
   if spent.has(reason) { :nothing } else { rule.counts }
 }
@@ -156,12 +156,12 @@ pub fn reasons_for_leave(facts: [Fact], employer: EmployerId) -> List<Reason> {
   Reason.all.filter(reason => facts.has(:leave(employer, reason)))
 }
 
-fn leave_counts(reason: Reason, spent: [Reason], rules: Rules) -> Counts {
+fn leave_counts(reason: Reason, spent: [Reason], rules: RuleSet) -> Counts {
   if spent.has(reason) { :nothing } else { rules.for_leave(reason).counts }
 }
 
 // One job by itself earns just its share of the benefit, and at least that much eligibility.
-pub proof fn one_job_earns_its_share(employer: EmployerId, share: Share, rules: Rules) {
+pub proof fn one_job_earns_its_share(employer: EmployerId, share: Share, rules: RuleSet) {
   spec rate = rate_of([:work(employer, share)], [], rules)
   claim rate.benefit == share
   claim rate.eligibility == if share >= rules.whole_day_percent * 100 { full_day } else { share }
@@ -169,7 +169,7 @@ pub proof fn one_job_earns_its_share(employer: EmployerId, share: Share, rules: 
 
 // The fund never pays for more than was reported, and jobs that fall short of the threshold between
 // them never earn a whole day, however many there are.
-pub proof fn no_day_earns_more_than_reported(facts: [Fact], spent: [Reason], rules: Rules) {
+pub proof fn no_day_earns_more_than_reported(facts: [Fact], spent: [Reason], rules: RuleSet) {
   spec (rate, reported) = (rate_of(facts, spent, rules), facts.sum(reported_share))
   claim rate.benefit <= reported
   claim if reported < rules.whole_day_percent * 100 and not facts.any(it => it is :transfer(_, _)) {
@@ -184,7 +184,7 @@ pub proof fn no_job_goes_unpaid(
   employer: EmployerId,
   least: Share,
   spent: [Reason],
-  rules: Rules,
+  rules: RuleSet,
 ) {
   require facts.has(:work(employer, least))
   require every fact in facts {
@@ -208,6 +208,7 @@ pub proof fn parts_add_what_they_count(part: Part) {
 }
 
 // How overlapping jobs count toward the benefit has no bearing on a day's eligibility.
-pub proof fn overlap_leaves_eligibility_alone(parts: [Part], rules: Rules, overlap: Overlap) {
-  claim combine(parts, Rules { ..rules, overlap }).eligibility == combine(parts, rules).eligibility
+pub proof fn overlap_leaves_eligibility_alone(parts: [Part], rules: RuleSet, overlap: Overlap) {
+  claim combine(parts, RuleSet { ..rules, overlap }).eligibility
+    == combine(parts, rules).eligibility
 }

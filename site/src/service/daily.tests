@@ -1,7 +1,7 @@
-import ./rules { usual_rules }
+import ./rules { usual_set }
 
 // Returns the day's eligibility and benefit, in percent.
-fn earned(facts: [Fact], rules: Rules = usual_rules(), spent: [Reason] = []) -> (Int, Int) {
+fn earned(facts: [Fact], rules: RuleSet = usual_set(), spent: [Reason] = []) -> (Int, Int) {
   rate = rate_of(facts, spent, rules)
   (rate.eligibility / 100, rate.benefit / 100)
 }
@@ -14,7 +14,7 @@ test "part time is a whole day of eligibility from the threshold up" {
 
 test "two small jobs that fall short of the threshold earn just their sum" {
   expect earned([:work(1, 3000), :work(2, 1900)]) == (49, 49)
-  strict = Rules { ..usual_rules(), whole_day_percent: 100 }
+  strict = RuleSet { ..usual_set(), whole_day_percent: 100 }
   expect earned([:work(1, 5000), :work(2, 4900)], rules: strict) == (99, 99)
   expect earned([:work(1, 5000), :work(2, 5000)], rules: strict) == (100, 100)
 }
@@ -22,7 +22,7 @@ test "two small jobs that fall short of the threshold earn just their sum" {
 test "overlapping jobs earn a day at most" {
   expect earned([:work(1, 8000), :work(2, 6000)]) == (100, 100)
   expect earned([:work(1, 10_000), :transfer("Old", 10_000)]) == (100, 100)
-  largest = Rules { ..usual_rules(), overlap: :largest }
+  largest = RuleSet { ..usual_set(), overlap: :largest }
   expect earned([:work(1, 3000), :work(2, 4000)], rules: largest) == (100, 40)
 }
 
@@ -49,16 +49,16 @@ test "of two reasons for one leave, the less generous counts" {
 
 test "a transfer counts in full for eligibility, and by what it bought for the benefit" {
   expect earned([:transfer("Old", 2500)]) == (100, 25)
-  expect earned([:transfer("Old", 2500)], rules: Rules { ..usual_rules(), transfers: :eligibility })
+  expect earned([:transfer("Old", 2500)], rules: RuleSet { ..usual_set(), transfers: :eligibility })
     == (100, 0)
-  expect earned([:transfer("Old", 2500)], rules: Rules { ..usual_rules(), transfers: :nothing })
+  expect earned([:transfer("Old", 2500)], rules: RuleSet { ..usual_set(), transfers: :nothing })
     == (0, 0)
 }
 
 test "taking a job with a new employer never costs credit" (
   facts: List<Fact>,
   share: Share,
-  rules: Rules,
+  rules: RuleSet,
 ) {
   employer = 987_654
   if facts.any(fact => fact is :work(987_654, _)) { return }
@@ -67,6 +67,6 @@ test "taking a job with a new employer never costs credit" (
   expect after.eligibility >= before.eligibility and after.benefit >= before.benefit
 }
 
-test "reports that are all sent twice earn the same" (facts: List<Fact>, rules: Rules) {
+test "reports that are all sent twice earn the same" (facts: List<Fact>, rules: RuleSet) {
   expect rate_of(facts + facts, [], rules) == rate_of(facts, [], rules)
 }

@@ -1,7 +1,9 @@
 // Short ways to write dates and periods in tests.
+import format { Flat }
 import time
 import ./days { Day, Span, day_of, end_of_time }
 import ./periods { Fact, Period, Reason, Share }
+import ./rules { RuleSet, Rules, usual_rules }
 
 pub fn day(text: Str) -> Day {
   day_of(time.Date.parse(text) else panic("not a date")) else panic("out of range")
@@ -23,3 +25,5 @@ pub fn leave(employer: Int, reason: Reason, first: Str, last: Str) -> Period {
 pub fn transfer(fund: Str, percent: Int, first: Str, last: Str) -> Period {
   Period { span: span(first, last), fact: :transfer(fund, percent * 100) }
 }
+
+pub fn unamended(original: RuleSet) -> Rules { Rules { ..usual_rules(), original: Flat(original) } }

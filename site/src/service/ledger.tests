@@ -1,5 +1,5 @@
-import ./fixtures { day, leave, span, transfer, work }
-import ./rules { usual_rules }
+import ./fixtures { day, leave, span, transfer, unamended, work }
+import ./rules { RuleSet, usual_rules, usual_set }
 import ./stretches { Kind }
 
 fn ledger_to(last: Str, periods: [Period], rules: Rules = usual_rules()) -> Ledger {
@@ -55,10 +55,11 @@ test "by parity, a break forfeits service that's no longer than it" {
 }
 
 test "a fund can keep all service over a break, or only vested service" {
-  expect after_gap(9000, rules: Rules { ..usual_rules(), forfeiture: :kept }).days() == (375, 375)
+  expect after_gap(9000, rules: unamended(RuleSet { ..usual_set(), forfeiture: :kept })).days()
+    == (375, 375)
 
   // From 2 January 1997 to the end of 2001 is 1,825 days, which is just five years.
-  strict = Rules { ..usual_rules(), forfeiture: :forfeited }
+  strict = unamended(RuleSet { ..usual_set(), forfeiture: :forfeited })
   expect after_gap(365, rules: strict, since: "1997-01-02").days() == (1835, 1835)
   expect after_gap(365, rules: strict, since: "1997-01-03").days() == (10, 10)
 }
@@ -89,7 +90,7 @@ test "a leave's limit is shared across employers, even one with no job on record
 }
 
 test "leave with no job, or a transfer that counts for nothing, still prevents a break" {
-  rules = Rules { ..usual_rules(), transfers: :nothing }
+  rules = unamended(RuleSet { ..usual_set(), transfers: :nothing })
   jobs = [work(1, 100, "2001-01-01", "2001-12-31"), work(1, 100, "2010-01-01", "")]
   between = each(
     leave(2, :military, "2002-01-06", "2009-12-31"),

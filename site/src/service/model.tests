@@ -1,9 +1,10 @@
 // A slow count of service, a day at a time. It shares no code with the ledger, which is compared
 // with it on small, crowded histories.
 import ./days { Span, end_of_time }
+import ./fixtures { unamended }
 import ./ledger { ledger_of }
 import ./periods { Fact, Period, Reason, split }
-import ./rules { Counts, Forfeiture, LeaveRule, Overlap, Rules, usual_rules }
+import ./rules { Counts, Forfeiture, LeaveRule, Overlap, RuleSet, Rules }
 
 // Few choices, so that periods often meet, overlap and disagree.
 pub type Small = Int where 0 <= it <= 11
@@ -102,13 +103,20 @@ pub fn horizon_of(periods: [Period]) -> Int {
 }
 
 pub fn Choices.rules(self) -> Rules {
+  Rules {
+    ..unamended(@rule_set()),
+    query_gap_days: @query_gap.days(),
+    query_percent: [150, 100, 125, 175, 200, 250, 149, 124, 174, 199, 299, 300][@query_load],
+  }
+}
+
+fn Choices.rule_set(self) -> RuleSet {
   leave = Reason.all.filter_map(reason => {
     choice = try @leave[Int(reason)]
     LeaveRule { reason, counts: choice.counts, limit: choice.limit.map(it => it.days()) }
   })
 
-  Rules {
-    ..usual_rules(),
+  RuleSet {
     whole_day_percent: thresholds[@threshold],
     overlap: @overlap,
     forfeiture: @forfeiture,
@@ -117,13 +125,12 @@ pub fn Choices.rules(self) -> Rules {
     bridge_days: @bridge.days(),
     break_days: @bridge.days() + max(1, @slack * step),
     vesting_years: 1 + @vesting,
-    query_gap_days: @query_gap.days(),
-    query_percent: [150, 100, 125, 175, 200, 250, 149, 124, 174, 199, 299, 300][@query_load],
   }
 }
 
 // Returns the eligibility and the benefit service at the end of each day, from day 0.
-pub fn count_by_day(periods: [Period], rules: Rules, last: Int = last_day) -> List<(Int, Int)> {
+pub fn count_by_day(periods: [Period], all_rules: Rules, last: Int = last_day) -> List<(Int, Int)> {
+  rules = all_rules.original.value
   var totals = List<(Int, Int)>(), eligibility = 0, benefit = 0
   var has_begun = false, days_away = 0, days_on_leave = [0; 5]
   for day in 0..=last {
@@ -149,13 +156,13 @@ pub fn count_by_day(periods: [Period], rules: Rules, last: Int = last_day) -> Li
   totals
 }
 
-fn is_lost(days_away: Int, eligibility: Int, rules: Rules) -> Bool {
+fn is_lost(days_away: Int, eligibility: Int, rules: RuleSet) -> Bool {
   if days_away < rules.break_days or eligibility >= rules.vesting_years * 3_650_000 { return false }
   rules.forfeiture is :forfeited
     or (rules.forfeiture is :parity and days_away * 10_000 >= eligibility)
 }
 
-fn earned_on(facts: [Fact], days_on_leave: [Int], rules: Rules) -> (Int, Int) {
+fn earned_on(facts: [Fact], days_on_leave: [Int], rules: RuleSet) -> (Int, Int) {
   var eligible = 0, shares: List<Int> = [0]
   for source in 0..3 {
     var job: Int? = none, bought: Int? = none, counts = Counts.both
@@ -222,7 +229,7 @@ test "the benefit's rules never change eligibility" (
   choices: Choices,
 ) {
   rules = choices.rules()
-  var stingy = Rules { ..rules, overlap: :largest }
+  var stingy = RuleSet { ..rules.original.value, overlap: :largest }
   if stingy.transfers is :both { stingy.transfers = :eligibility }
   for edit rule in stingy.leave {
     if rule.counts is :both { rule.counts = :eligibility }
@@ -232,7 +239,7 @@ test "the benefit's rules never change eligibility" (
     (history(entries), last_day),
     (career.periods(), horizon_of(career.periods())),
   ] {
-    expect ledger_of(periods, stingy, until).total.eligibility
+    expect ledger_of(periods, unamended(stingy), until).total.eligibility
       == ledger_of(periods, rules, until).total.eligibility
   }
 }

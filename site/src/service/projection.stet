@@ -50,7 +50,7 @@ pub fn project(periods: [Period], rules: Rules, counted: Ledger, plan: Plan) -> 
 }
 
 pub fn milestones_of(rules: Rules) -> List<Milestone> {
-  [Milestone { name: "Vesting", years: rules.vesting_years, measure: :eligibility }]
+  [Milestone { name: "Vesting", years: rules.original.value.vesting_years, measure: :eligibility }]
     + rules.milestones
 }
 

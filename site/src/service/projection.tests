@@ -45,8 +45,7 @@ test "a date is the first on which a daily count has enough" (
 ) {
   (periods, as_of) = (history(entries), when * 73)
   rules = Rules {
-    ..choices.rules(),
-    vesting_years: 2,
+    ..Choices { ..choices, vesting: 1 }.rules(),
     milestones: [Milestone { name: "One", years: 1, measure }],
   }
 
@@ -92,7 +91,11 @@ test "a career's milestones fall as a daily count says, at its own hours or at o
   periods = career.periods()
   size = Milestone { name: "Size", years: 1 + years, measure: :benefit }
   rules = Rules { ..choices.rules(), milestones: [size] }
-  vesting = Milestone { name: "Vesting", years: rules.vesting_years, measure: :eligibility }
+  vesting = Milestone {
+    name: "Vesting",
+    years: rules.original.value.vesting_years,
+    measure: :eligibility,
+  }
 
   var plan = Plan.as_recorded, to_come = copy periods
   if hours is some(choice) {

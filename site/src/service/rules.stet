@@ -1,4 +1,5 @@
 // The rules that each fund sets for itself.
+import format { Flat }
 import json { Json }
 import ./periods { Reason, full_time }
 
@@ -45,7 +46,8 @@ pub data LeaveRule { reason: Reason, counts: Counts, limit: DayCount? = none }
 
 pub data Milestone { key id: Int = 0, name: Name, years: Years, measure: Measure }
 
-pub data Rules {
+// The rules by which time becomes service.
+pub data RuleSet {
   // A day worked at this much of full time or more is a whole day of eligibility.
   whole_day_percent: Threshold,
   overlap: Overlap,
@@ -57,25 +59,46 @@ pub data Rules {
   break_days: DayCount,
   forfeiture: Forfeiture,
   vesting_years: Years,
+} where bridge_days < break_days, "A break has to be longer than a gap that's bridged."
+
+pub RuleSet is Json
+
+pub data Rules {
+  // This is saved flat, as the registers from before there were amendments have it.
+  original: Flat<RuleSet>,
   milestones: List<Milestone>,
   // The worklist asks about gaps that are longer than this, and jobs that add up to more than that.
   query_gap_days: DayCount,
   query_percent: Workload,
-} where bridge_days < break_days, "A break has to be longer than a gap that's bridged."
+}
 
 pub Rules is Json
 
-pub fn Rules.whole_day_from(self) -> Int { @whole_day_percent * 100 }
+pub fn RuleSet.whole_day_from(self) -> Int { @whole_day_percent * 100 }
 
-pub fn Rules.for_leave(self, reason: Reason) -> LeaveRule {
+pub fn RuleSet.for_leave(self, reason: Reason) -> LeaveRule {
   @leave.first_where(rule => rule.reason == reason) else LeaveRule { reason, counts: :nothing }
 }
 
-pub fn Rules.is_vested(self, eligibility: Int) -> Bool { eligibility >= @vesting_years * full_year }
+pub fn RuleSet.is_vested(self, eligibility: Int) -> Bool {
+  eligibility >= @vesting_years * full_year
+}
 
 // A new register begins with these.
 pub fn usual_rules() -> Rules {
   Rules {
+    original: Flat(usual_set()),
+    milestones: [
+      Milestone { id: 1, name: "Early retirement", years: 20, measure: :eligibility },
+      Milestone { id: 2, name: "Full pension", years: 30, measure: :benefit },
+    ],
+    query_gap_days: 14,
+    query_percent: 150,
+  }
+}
+
+pub fn usual_set() -> RuleSet {
+  RuleSet {
     whole_day_percent: 50,
     overlap: :add_up,
     transfers: :both,
@@ -90,11 +113,5 @@ pub fn usual_rules() -> Rules {
     break_days: 365,
     forfeiture: :parity,
     vesting_years: 5,
-    milestones: [
-      Milestone { id: 1, name: "Early retirement", years: 20, measure: :eligibility },
-      Milestone { id: 2, name: "Full pension", years: 30, measure: :benefit },
-    ],
-    query_gap_days: 14,
-    query_percent: 150,
   }
 }

@@ -2,7 +2,7 @@
 import ./daily { Rate, eligibility_only, no_credit, rate_of }
 import ./days { Day, Span }
 import ./periods { Fact, Period, Reason, facts_on }
-import ./rules { Measure, Rules, full_day }
+import ./rules { Measure, RuleSet, full_day }
 import ./runs { Run, is_cut }
 
 // The two kinds of service, in ten-thousandths of a day. They're never added together.
@@ -52,7 +52,7 @@ pub fn Stretch.after(self) -> Credit {
 }
 
 // What a member can rely on of any stretch, whichever rules the fund has chosen.
-pub spec fn is_fair(stretch: Stretch, rules: Rules) -> Bool {
+pub spec fn is_fair(stretch: Stretch, rules: RuleSet) -> Bool {
   days = stretch.span.days()
   if not stretch.facts.is_empty() {
     return stretch.kind is :on_record
@@ -67,7 +67,7 @@ pub spec fn is_fair(stretch: Stretch, rules: Rules) -> Bool {
 }
 
 // Just what the fund's rules make of a gap: when it has to be bridged, and when it has to forfeit.
-pub spec fn is_ruled_gap(gap: Stretch, has_ended: Bool, rules: Rules) -> Bool {
+pub spec fn is_ruled_gap(gap: Stretch, has_ended: Bool, rules: RuleSet) -> Bool {
   (days, served) = (gap.span.until - gap.span.from, gap.before.eligibility)
   is_vested = served >= rules.vesting_years * 365 * full_day
   is_named_rightly = match gap.kind {
@@ -89,7 +89,7 @@ pub spec fn is_ruled_gap(gap: Stretch, has_ended: Bool, rules: Rules) -> Bool {
   is_named_rightly and gap.rate.eligibility == if gap.kind is :bridged { full_day } else { 0 }
 }
 
-pub fn gap_stretch(span: Span, has_ended: Bool, before: Credit, rules: Rules) -> Stretch {
+pub fn gap_stretch(span: Span, has_ended: Bool, before: Credit, rules: RuleSet) -> Stretch {
   claim result.span == span and result.before == before and result.facts.is_empty()
   claim is_fair(result, rules) and is_ruled_gap(result, has_ended, rules)
 
@@ -108,7 +108,7 @@ pub fn gap_stretch(span: Span, has_ended: Bool, before: Credit, rules: Rules) ->
 }
 
 // Only eligibility decides this, so benefit service isn't even passed in.
-fn outcome_of(gap: Span, eligibility: Int, rules: Rules) -> Outcome {
+fn outcome_of(gap: Span, eligibility: Int, rules: RuleSet) -> Outcome {
   if rules.is_vested(eligibility) { return :vested }
   match rules.forfeiture {
     :kept => :kept_by_rule
@@ -118,7 +118,7 @@ fn outcome_of(gap: Span, eligibility: Int, rules: Rules) -> Outcome {
 }
 
 // On each of the stretch's days, `spent` has just the kinds of leave that are past their limit.
-pub spec fn keeps_the_limits(stretch: Stretch, periods: [Period], rules: Rules) -> Bool {
+pub spec fn keeps_the_limits(stretch: Stretch, periods: [Period], rules: RuleSet) -> Bool {
   every reason: Reason {
     every day in stretch.span.from..stretch.span.until {
       stretch.spent.has(reason) == is_past_limit(periods, reason, day, rules)
@@ -127,7 +127,7 @@ pub spec fn keeps_the_limits(stretch: Stretch, periods: [Period], rules: Rules) 
 }
 
 // The member is on this leave, and has been on each of the `limit` days before.
-spec fn is_past_limit(periods: [Period], reason: Reason, day: Int, rules: Rules) -> Bool {
+spec fn is_past_limit(periods: [Period], reason: Reason, day: Int, rules: RuleSet) -> Bool {
   limit = rules.leave.first_where(rule => rule.reason == reason)?.limit else return false
   every earlier in day - limit..day + 1 { is_on_leave(periods, reason, earlier) }
 }
@@ -138,7 +138,7 @@ spec fn is_on_leave(periods: [Period], reason: Reason, day: Int) -> Bool {
 
 // Returns the stretch that begins on `from`, in the last of `runs`. It ends with that run, or
 // sooner if some leave reaches its limit.
-pub fn recorded_stretch(runs: [Run], from: Day, before: Credit, rules: Rules) -> Stretch {
+pub fn recorded_stretch(runs: [Run], from: Day, before: Credit, rules: RuleSet) -> Stretch {
   require runs.size > 0 and runs[runs.size - 1].span.has(from)
   claim result.span.from == from and result.span.until <= runs[runs.size - 1].span.until
   claim result.facts == runs[runs.size - 1].facts and result.before == before

@@ -4,7 +4,7 @@ import ../records/register { Register }
 import ../service/daily { Part, Source, parts_of, report_in }
 import ../service/findings { Finding }
 import ../service/periods { Fact, Reason, full_time }
-import ../service/rules { Rules }
+import ../service/rules { RuleSet }
 import ../service/stretches { Credit, Outcome, Stretch }
 import ./geometry { source_of }
 import ./words { day_text, days_text, percent_text, service_text }
@@ -23,7 +23,7 @@ pub fn stretch_title(stretch: Stretch, register: Register) -> Text {
     :away => "Out of service"
     :service_break(_) => "Break in service"
     :on_record => {
-      parts = parts_of(stretch.facts, stretch.spent, register.rules)
+      parts = parts_of(stretch.facts, stretch.spent, register.rules.original.value)
       if parts.is_empty() { return "Leave with no job on record" }
       parts.map(part => part_title(part, register)).join(" + ")
     }
@@ -38,7 +38,7 @@ fn part_title(part: Part, register: Register) -> Text {
 }
 
 pub fn stretch_reasons(stretch: Stretch, register: Register) -> Text {
-  rules = register.rules
+  rules = register.rules.original.value
   match stretch.kind {
     :bridged => "A gap of up to {days_text(rules.bridge_days)} counts toward eligibility, but not toward the benefit."
     :gap => "It's too long to be bridged, so it earns nothing. It's too short to be a break, so earlier service is kept."
@@ -50,7 +50,7 @@ pub fn stretch_reasons(stretch: Stretch, register: Register) -> Text {
   }
 }
 
-fn outcome_reason(outcome: Outcome, before: Credit, rules: Rules) -> Text {
+fn outcome_reason(outcome: Outcome, before: Credit, rules: RuleSet) -> Text {
   if before.eligibility == 0 { return "There was no earlier service to lose." }
   earlier = "the earlier {service_text(before.eligibility)} of eligibility"
   match outcome {
@@ -70,7 +70,7 @@ fn outcome_reason(outcome: Outcome, before: Credit, rules: Rules) -> Text {
 }
 
 fn recorded_reasons(stretch: Stretch, register: Register) -> List<Text> {
-  rules = register.rules
+  rules = register.rules.original.value
   parts = parts_of(stretch.facts, stretch.spent, rules)
   var reasons = List<Text>()
   for part in parts {
@@ -118,7 +118,7 @@ fn transfer_reason(part: Part) -> Text {
   }
 }
 
-fn leave_reason(reason: Reason, spent: [Reason], rules: Rules) -> Text {
+fn leave_reason(reason: Reason, spent: [Reason], rules: RuleSet) -> Text {
   rule = rules.for_leave(reason)
   limit = days_text(rule.limit else 0)
   if rule.counts is :nothing { return "{reason.label} leave earns nothing." }
@@ -130,7 +130,7 @@ fn leave_reason(reason: Reason, spent: [Reason], rules: Rules) -> Text {
   "{reason.label} leave counts {toward}{if rule.limit is none { "" } else { ", for up to {limit} in a row" }}."
 }
 
-fn overlap_reason(parts: [Part], rules: Rules) -> List<Text> {
+fn overlap_reason(parts: [Part], rules: RuleSet) -> List<Text> {
   shares = parts.map(part => Int(part.benefit_share())).filter(share => share > 0)
   if shares.size < 2 { return [] }
   if rules.overlap is :largest { return ["Only the largest share counts toward the benefit."] }
@@ -143,7 +143,7 @@ fn overlap_reason(parts: [Part], rules: Rules) -> List<Text> {
   }
 }
 
-fn threshold_reason(parts: [Part], rules: Rules) -> List<Text> {
+fn threshold_reason(parts: [Part], rules: RuleSet) -> List<Text> {
   share = parts.sum(part => Int(part.eligible_share()))
   if share == 0 or share >= full_time { return [] }
 

@@ -1,9 +1,9 @@
 import messages
 import ../pages { register_with }
-import ../service/fixtures { day, leave, transfer, work }
+import ../service/fixtures { day, leave, transfer, unamended, work }
 import ../service/ledger { ledger_of }
 import ../service/periods { Period }
-import ../service/rules { usual_rules }
+import ../service/rules { Rules, usual_rules, usual_set }
 
 with Intl = messages.English {}
 
@@ -26,7 +26,7 @@ test "part time and overlapping jobs" {
     "Library at 30% + School at 20%: Together that's 50%. 50% meets the 50% that makes a whole day of eligibility.",
     "Library at 30% + School at 80%: Together that's 110%, but no day earns more than one day.",
   ]
-  expect told(periods, rules: Rules { ..usual_rules(), overlap: :largest })[2]
+  expect told(periods, rules: unamended(RuleSet { ..usual_set(), overlap: :largest }))[2]
     .ends_with(": Only the largest share counts toward the benefit.")
 }
 

@@ -2,14 +2,14 @@
 import calls
 import editing { Draft }
 import icons { Icon }
-import ../records/changes { Settings }
-import ../service/rules { Counts, Forfeiture, Measure, Milestone, Overlap, Rules }
+import ../records/changes { Settings, settings_of }
+import ../service/rules { Counts, Forfeiture, Measure, Milestone, Overlap, RuleSet }
 import ../store
 import ./impact { Impact }
 import ./layout { Layout }
 import ./leaving { AskBeforeLeaving }
 
-live settings = Settings { fund: store.register.fund, rules: store.rules }
+live settings = settings_of(store.register)
 
 view RulesScreen() at "/rules" in Layout {
   var draft = Draft.of(@settings)
@@ -37,11 +37,11 @@ view RulesScreen() at "/rules" in Layout {
   >
     <div class="groups">
       <label class="fund">"Name of the fund" <input value={edit @draft.fund}/></label>
-      <WorkRules rules={edit @draft.rules}/>
-      <LeaveRules rules={edit @draft.rules}/>
-      <BreakRules rules={edit @draft.rules}/>
-      <Milestones rules={edit @draft.rules}/>
-      <WorklistRules rules={edit @draft.rules}/>
+      <WorkRules rules={edit @draft.original}/>
+      <LeaveRules rules={edit @draft.original}/>
+      <BreakRules rules={edit @draft.original}/>
+      <Milestones rules={edit @draft}/>
+      <WorklistRules rules={edit @draft}/>
     </div>
     <aside class="card stack">
       <h2>"What would change"</h2>
@@ -50,7 +50,7 @@ view RulesScreen() at "/rules" in Layout {
           "Try changing a rule. You'll see whose service it moves, before anything is saved."
         </p>
       } else if @proposed is some(next) {
-        <Impact rules={next.rules}/>
+        <Impact rules={next.rules()}/>
       } else {
         <p class="muted">
           "Some of the rules are blank or don't fit. Press Adopt rules to see which."
@@ -67,7 +67,7 @@ view RulesScreen() at "/rules" in Layout {
 // Another tab's changes to other rules are kept.
 fn adopt(change: calls.Edit<Settings>) { store.make(:adopt(change.over(@settings))) }
 
-view WorkRules(edit rules: Draft<Rules>) {
+view WorkRules(edit rules: Draft<RuleSet>) {
   <fieldset>
     <legend>"Part time, overlaps and transfers"</legend>
     <NumberField
@@ -86,7 +86,7 @@ view WorkRules(edit rules: Draft<Rules>) {
   </fieldset>
 }
 
-view LeaveRules(edit rules: Draft<Rules>) {
+view LeaveRules(edit rules: Draft<RuleSet>) {
   <fieldset>
     <legend>"Unpaid leave"</legend>
     <p class="muted whole">"What each kind counts toward, and for how many days in a row."</p>
@@ -109,7 +109,7 @@ view LeaveRules(edit rules: Draft<Rules>) {
   </fieldset>
 }
 
-view BreakRules(edit rules: Draft<Rules>) {
+view BreakRules(edit rules: Draft<RuleSet>) {
   <fieldset>
     <legend>"Gaps and breaks"</legend>
     <NumberField
@@ -139,7 +139,7 @@ view BreakRules(edit rules: Draft<Rules>) {
   </fieldset>
 }
 
-view Milestones(edit rules: Draft<Rules>) {
+view Milestones(edit rules: Draft<Settings>) {
   fn add() {
     @rules.milestones.push(Draft.of(Milestone {
       id: Random.below(1 << 50),
@@ -184,7 +184,7 @@ view Milestones(edit rules: Draft<Rules>) {
   </fieldset>
 }
 
-view WorklistRules(edit rules: Draft<Rules>) {
+view WorklistRules(edit rules: Draft<Settings>) {
   <fieldset>
     <legend>"The worklist"</legend>
     <NumberField
