@@ -34,8 +34,10 @@ pub fn settings_of(register: Register) -> Settings {
   }
 }
 
-pub fn Settings.rules(self) -> Rules {
+// The amendments stay as they are.
+pub fn Settings.over(self, take rules: Rules) -> Rules {
   Rules {
+    ..rules,
     original: Flat(@original),
     milestones: @milestones,
     query_gap_days: @query_gap_days,
@@ -79,7 +81,9 @@ pub fn apply(edit register: Register, change: Change) {
 spec fn is_carried_out(change: Change, was: Register, now: Register) -> Bool {
   match change {
     :replace_all(other) => now == other
-    :adopt(settings) => settings_of(now) == settings and now.members == was.members
+    :adopt(settings) => settings_of(now) == settings
+      and now.rules.amendments == was.rules.amendments
+      and now.members == was.members
     :add_employer(_) | :rename_employer(_, _, _) =>
       now.rules == was.rules and now.members == was.members
     :remove_employer(id) => now.rules == was.rules and forgets_just_rows_from(was, now, id)
@@ -167,7 +171,8 @@ fn carry_out(edit register: Register, change: Change) {
 
   match change {
     :replace_all(other) => register = other
-    :adopt(settings) => (register.fund, register.rules) = (settings.fund, settings.rules())
+    :adopt(settings) =>
+      (register.fund, register.rules) = (settings.fund, settings.over(register.rules))
     :add_employer(name) => _ = register.add_employer(name_from(name))
     :rename_employer(id, name, was) => {
       check_unchanged(register.employers.get(id) else fail Refusal.no_employer, was)

@@ -1,5 +1,6 @@
 import ../service/fixtures { day, span, work }
-import ../service/model { Career, Choices }
+import ../service/model { Career, Fund }
+import ../service/rules { Amendment, usual_set }
 
 // Employer 1 is the library, and M-1 is Ada, who has worked there since 2001.
 fn small_register() -> Register {
@@ -88,10 +89,10 @@ test "a note on a gap that has been cut in two stays on one half, when the other
 
 test "any record is read back whole, with its rules and a note on each kind of finding" (
   career: Career,
-  choices: Choices,
+  fund: Fund,
 ) {
   var register = small_register()
-  register.rules = choices.rules()
+  register.rules = fund.rules()
   for name in ["School", "Zoo"] { _ = register.add_employer(name) }
   for period in career.periods() {
     // A generated record's employers are numbered from 0, and a register's from 1.
@@ -115,6 +116,14 @@ test "saved text is read back, unless it names an unknown employer" {
   text = json.encode(small_register())
   expect json.try_decode<Register>(text) == small_register()
   expect json.try_decode<Register>(text.replace(`"work":[1,`, `"work":[7,`)) is none
+}
+
+test "saved amendments aren't read back if they're out of order, or if two share a day" {
+  var register = small_register()
+  register.rules.amendments = [7001, 7002].map(from => Amendment { from, rules: usual_set() })
+  text = json.encode(register)
+  expect json.try_decode<Register>(text) == register
+  expect json.try_decode<Register>(text.replace("7002", each("7000", "7001"))) is none
 }
 
 test "a last day can't be accepted once a later one has been reported" {

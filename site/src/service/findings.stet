@@ -247,6 +247,7 @@ fn contradictions(facts: [Fact], rules: Rules) -> List<Concern> {
   claim every concern in result { is_borne_out(concern, facts) }
   claim every fact in facts { covers_its_rivals(result, fact, facts) }
 
+  // Only the parts' sources, shares and whether they're on leave matter here, so any set will do.
   parts = parts_of(facts, [], rules.original.value)
   var concerns = List<Concern>()
   for index, part in parts {

@@ -2,7 +2,7 @@
 // compared with it. Disputed last days have a model of their own, in endings.tests.
 import ./days { Span, end_of_time }
 import ./findings { Concern, Finding, findings_of }
-import ./model { Career, Choices, Entry, history, horizon_of }
+import ./model { Career, Choices, Entry, Fund, history, horizon_of }
 import ./periods { Fact, Period, Reason, Share }
 import ./rules { Rules }
 
@@ -67,9 +67,9 @@ fn found_by_day(periods: [Period], rules: Rules) -> List<Finding> {
 test "the worklist has just what a search of each day finds, in the order that it begins" (
   entries: List<Entry>,
   career: Career,
-  choices: Choices,
+  fund: Fund,
 ) {
-  rules = choices.rules()
+  rules = fund.rules()
   for periods in [history(entries), career.periods()] {
     found = findings_of(periods, rules).filter(it => it.concern is not :ends_differ(_, _))
     expected = found_by_day(periods, rules)

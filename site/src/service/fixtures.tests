@@ -3,7 +3,7 @@ import format { Flat }
 import time
 import ./days { Day, Span, day_of, end_of_time }
 import ./periods { Fact, Period, Reason, Share }
-import ./rules { RuleSet, Rules, usual_rules }
+import ./rules { Amendment, RuleSet, Rules, usual_rules }
 
 pub fn day(text: Str) -> Day {
   day_of(time.Date.parse(text) else panic("not a date")) else panic("out of range")
@@ -27,3 +27,8 @@ pub fn transfer(fund: Str, percent: Int, first: Str, last: Str) -> Period {
 }
 
 pub fn unamended(original: RuleSet) -> Rules { Rules { ..usual_rules(), original: Flat(original) } }
+
+// The usual rules, with one amendment.
+pub fn amended(first: Str, rules: RuleSet) -> Rules {
+  Rules { ..usual_rules(), amendments: [Amendment { from: day(first), rules }] }
+}

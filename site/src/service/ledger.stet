@@ -51,7 +51,7 @@ fn Ledger.add(edit self, take stretch: Stretch) {
 
 // The stretch is fair, and has just what the record says about each of its days.
 spec fn is_true_to(stretch: Stretch, periods: [Period], rules: Rules) -> Bool {
-  is_fair(stretch, rules.original.value) and every day in stretch.span.from..stretch.span.until {
+  is_fair(stretch, rules) and every day in stretch.span.from..stretch.span.until {
     facts_on(periods, day) == stretch.facts
   }
 }
@@ -59,7 +59,7 @@ spec fn is_true_to(stretch: Stretch, periods: [Period], rules: Rules) -> Bool {
 // A gap is judged whole, from the day after one on record up to the next such day, or to `end`.
 spec fn is_judged_whole(gap: Stretch, periods: [Period], end: Int, rules: Rules) -> Bool {
   has_ended = gap.span.until < end
-  is_ruled_gap(gap, has_ended, rules.original.value)
+  is_ruled_gap(gap, has_ended, rules.in_force(gap.span.from))
     and not facts_on(periods, gap.span.from - 1).is_empty()
     and if has_ended { not facts_on(periods, gap.span.until).is_empty() }
 }
@@ -73,7 +73,7 @@ pub fn ledger_of(periods: [Period], rules: Rules, until: Day) -> Ledger {
     if stretch.facts.is_empty() {
       is_judged_whole(stretch, periods, until, rules)
     } else {
-      keeps_the_limits(stretch, periods, rules.original.value)
+      keeps_the_limits(stretch, periods, rules)
     }
   }
 
@@ -87,9 +87,7 @@ fn post(runs: [Run], rules: Rules) -> Ledger {
   proved require are_joined(runs)
   claim result.end == end_of(runs, runs.size)
   claim result.start == dawn or (runs[0].facts.is_empty() and result.start == runs[0].span.until)
-  claim every stretch in result.stretches {
-    is_fair(stretch, rules.original.value) and is_in_a_run(stretch, runs)
-  }
+  claim every stretch in result.stretches { is_fair(stretch, rules) and is_in_a_run(stretch, runs) }
 
   claim every stretch in result.stretches { is_ruled_by(stretch, runs, rules) }
 
@@ -100,27 +98,25 @@ fn post(runs: [Run], rules: Rules) -> Ledger {
   for index in first..runs.size {
     invariant ledger.start == start and ledger.end == end_of(runs, index)
     invariant every stretch in ledger.stretches {
-      is_fair(stretch, rules.original.value) and is_in_a_run(stretch, runs)
+      is_fair(stretch, rules) and is_in_a_run(stretch, runs)
     }
 
     invariant every stretch in ledger.stretches { is_ruled_by(stretch, runs, rules) }
 
     run = runs[index]
     if run.facts.is_empty() {
-      ledger.add(gap_stretch(run.span, index + 1 < runs.size, ledger.total, rules.original.value))
+      ledger.add(gap_stretch(run.span, index + 1 < runs.size, ledger.total, rules))
       continue
     }
 
     while ledger.end < run.span.until {
       invariant every stretch in ledger.stretches {
-        is_fair(stretch, rules.original.value) and is_in_a_run(stretch, runs)
+        is_fair(stretch, rules) and is_in_a_run(stretch, runs)
       }
 
       invariant every stretch in ledger.stretches { is_ruled_by(stretch, runs, rules) }
 
-      ledger.add(
-        recorded_stretch(runs[..index + 1], ledger.end, ledger.total, rules.original.value)
-      )
+      ledger.add(recorded_stretch(runs[..index + 1], ledger.end, ledger.total, rules))
     }
   }
 
@@ -145,12 +141,12 @@ spec fn is_ruled_by(stretch: Stretch, runs: [Run], rules: Rules) -> Bool {
     any i in 1..runs.size {
       runs[i].span == stretch.span
         and runs[i].facts.is_empty()
-        and is_ruled_gap(stretch, i + 1 < runs.size, rules.original.value)
+        and is_ruled_gap(stretch, i + 1 < runs.size, rules.in_force(stretch.span.from))
     }
   } else {
     every periods: List<Period> {
       if is_cut(runs, periods, end_of(runs, runs.size)) {
-        keeps_the_limits(stretch, periods, rules.original.value)
+        keeps_the_limits(stretch, periods, rules)
       }
     }
   }

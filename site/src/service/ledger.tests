@@ -1,4 +1,4 @@
-import ./fixtures { day, leave, span, transfer, unamended, work }
+import ./fixtures { amended, day, leave, span, transfer, unamended, work }
 import ./rules { RuleSet, usual_rules, usual_set }
 import ./stretches { Kind }
 
@@ -98,4 +98,48 @@ test "leave with no job, or a transfer that counts for nothing, still prevents a
   )
   expect ledger_to("2010-01-10", jobs, rules: rules).days() == (10, 10)
   expect ledger_to("2010-01-10", jobs + [between], rules: rules).days() == (365 + 5 + 10, 375)
+}
+
+test "each day earns by the rules in force on it, and its stretch ends where an amendment begins" {
+  job = [work(1, 60, "2019-01-01", "")]
+  rules = amended("2023-01-01", RuleSet { ..usual_set(), whole_day_percent: 75 })
+  ledger = ledger_to("2026-12-31", job, rules: rules)
+  expect ledger.total == Credit { eligibility: 2337_6000, benefit: 1753_2000 }
+  expect ledger.stretches.map(stretch => stretch.span.days()) == [1461, 1461]
+  expect ledger_to("2022-12-31", job, rules: rules) == ledger_to("2022-12-31", job)
+}
+
+fn with_medical_limit(first: Str, limit: Int) -> Ledger {
+  var rules = usual_set()
+  rules.leave[1].limit = limit
+  periods = [work(1, 100, "2019-01-01", ""), leave(1, :medical, "2022-01-01", "2022-12-31")]
+  ledger_to("2026-12-31", periods, rules: amended(first, rules))
+}
+
+test "a spell of leave runs on across an amendment, and each day is held to its own limit" {
+  raised = with_medical_limit("2022-10-01", 300)
+  expect raised.days() == (2764, 2557)
+  expect raised.stretches[1..5].map(stretch => (stretch.span, stretch.rate.eligibility)) == [
+    (span("2022-01-01", "2022-06-29"), full_day),
+    (span("2022-06-30", "2022-09-30"), 0),
+    (span("2022-10-01", "2022-10-27"), full_day),
+    (span("2022-10-28", "2022-12-31"), 0),
+  ]
+  expect with_medical_limit("2022-05-01", 90).days() == (2677, 2557)
+  expect with_medical_limit("2022-05-01", 180).days() == (2737, 2557)
+}
+
+test "the rules on a gap's first day decide whether it forfeits" {
+  jobs = [work(1, 100, "2015-01-01", "2017-12-31"), work(1, 100, "2019-07-01", "")]
+  strict = RuleSet { ..usual_set(), forfeiture: :forfeited }
+  spared = ledger_to("2026-12-31", jobs, rules: amended("2018-01-02", strict))
+  expect spared.days() == (3837, 3837) and spared.stretches[1].span.days() == 546
+  expect ledger_to("2026-12-31", jobs, rules: amended("2018-01-01", strict)).days() == (2741, 2741)
+}
+
+test "and whether it's bridged" {
+  jobs = [work(1, 100, "2019-01-01", "2022-12-21"), work(1, 100, "2023-01-11", "")]
+  strict = RuleSet { ..usual_set(), bridge_days: 0 }
+  expect ledger_to("2026-12-31", jobs, rules: amended("2023-01-01", strict)).days() == (2922, 2902)
+  expect ledger_to("2026-12-31", jobs, rules: amended("2022-12-22", strict)).days() == (2902, 2902)
 }

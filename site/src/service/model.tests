@@ -4,7 +4,7 @@ import ./days { Span, end_of_time }
 import ./fixtures { unamended }
 import ./ledger { ledger_of }
 import ./periods { Fact, Period, Reason, split }
-import ./rules { Counts, Forfeiture, LeaveRule, Overlap, RuleSet, Rules }
+import ./rules { Amendment, Counts, Forfeiture, LeaveRule, Overlap, RuleSet, Rules }
 
 // Few choices, so that periods often meet, overlap and disagree.
 pub type Small = Int where 0 <= it <= 11
@@ -128,12 +128,31 @@ fn Choices.rule_set(self) -> RuleSet {
   }
 }
 
+// An amendment begins on a step of the grid, or a day to either side of it.
+type Step = Int where 0 <= it <= 24
+pub data Amending { when: Step, shift: Pick, choices: Choices }
+pub data Fund { original: Choices, amendings: List<Amending> } where amendings.size <= 4
+
+pub fn Amending.day(self) -> Int { @when * step + @shift - 1 }
+
+pub fn Fund.rules(self) -> Rules {
+  by_day = Map.of(@amendings, it => (it.day(), it.choices.rule_set()))
+  amendments = by_day.map((from, rules) => Amendment { from, rules }).sorted_by(it => it.from)
+  Rules { ..@original.rules(), amendments }
+}
+
+pub fn set_on(day: Int, rules: Rules) -> RuleSet {
+  rules.amendments.filter(it => it.from <= day).max_by(it => it.from)?.rules
+    else rules.original.value
+}
+
 // Returns the eligibility and the benefit service at the end of each day, from day 0.
 pub fn count_by_day(periods: [Period], all_rules: Rules, last: Int = last_day) -> List<(Int, Int)> {
-  rules = all_rules.original.value
   var totals = List<(Int, Int)>(), eligibility = 0, benefit = 0
   var has_begun = false, days_away = 0, days_on_leave = [0; 5]
+  var gap_rules = all_rules.original.value
   for day in 0..=last {
+    rules = set_on(day, all_rules)
     facts = periods.filter(it => it.span.from <= day < it.span.until).map(it => it.fact)
     for i in 0..5 {
       is_on_leave = facts.any(fact => fact is :leave(_, reason) and Int(reason) == i)
@@ -141,13 +160,14 @@ pub fn count_by_day(periods: [Period], all_rules: Rules, last: Int = last_day) -
     }
 
     if not facts.is_empty() {
-      if days_away <= rules.bridge_days { eligibility += days_away * 10_000 }
+      if days_away <= gap_rules.bridge_days { eligibility += days_away * 10_000 }
       (has_begun, days_away) = (true, 0)
       earned = earned_on(facts, days_on_leave, rules)
       (eligibility, benefit) = (eligibility + earned.0, benefit + earned.1)
     } else if has_begun {
+      if days_away == 0 { gap_rules = rules }
       days_away += 1
-      if is_lost(days_away, eligibility, rules) { (eligibility, benefit) = (0, 0) }
+      if is_lost(days_away, eligibility, gap_rules) { (eligibility, benefit) = (0, 0) }
     }
 
     totals.push((eligibility, benefit))
@@ -190,11 +210,8 @@ fn earned_on(facts: [Fact], days_on_leave: [Int], rules: RuleSet) -> (Int, Int) 
   (if eligible >= rules.whole_day_percent * 100 { 10_000 } else { eligible }, min(benefit, 10_000))
 }
 
-test "the ledger agrees with a count made a day at a time" (
-  entries: List<Entry>,
-  choices: Choices,
-) {
-  (periods, rules) = (history(entries), choices.rules())
+test "the ledger agrees with a count made a day at a time" (entries: List<Entry>, fund: Fund) {
+  (periods, rules) = (history(entries), fund.rules())
   expected = count_by_day(periods, rules)
   for edge in 0..last_day by step {
     for day in [edge, edge + 1, edge + step - 1] {
@@ -204,8 +221,8 @@ test "the ledger agrees with a count made a day at a time" (
   }
 }
 
-test "so does a career's ledger, on each side of every edge" (career: Career, choices: Choices) {
-  (periods, rules) = (career.periods(), choices.rules())
+test "so does a career's ledger, on each side of every edge" (career: Career, fund: Fund) {
+  (periods, rules) = (career.periods(), fund.rules())
   expected = count_by_day(periods, rules, last: horizon_of(periods) + step)
   for edge in step..horizon_of(periods) by step {
     for day in edge - 2..=edge + 1 {
@@ -215,31 +232,40 @@ test "so does a career's ledger, on each side of every edge" (career: Career, ch
   }
 }
 
-test "the halves of a period can be entered in any order" (entries: List<Entry>, choices: Choices) {
+test "the halves of a period can be entered in any order" (entries: List<Entry>, fund: Fund) {
   if entries.is_empty() { return }
-  (periods, rules) = (history(entries), choices.rules())
+  (periods, rules) = (history(entries), fund.rules())
   halves = split(periods, 0, periods[0].span.from + 30)
   shuffled = halves[1..].reversed() + halves[..1]
   expect ledger_of(shuffled, rules, last_day) == ledger_of(periods, rules, last_day)
 }
 
-test "the benefit's rules never change eligibility" (
-  entries: List<Entry>,
-  career: Career,
-  choices: Choices,
-) {
-  rules = choices.rules()
-  var stingy = RuleSet { ..rules.original.value, overlap: :largest }
+fn stingier(rules: RuleSet) -> RuleSet {
+  var stingy = RuleSet { ..rules, overlap: :largest }
   if stingy.transfers is :both { stingy.transfers = :eligibility }
   for edit rule in stingy.leave {
     if rule.counts is :both { rule.counts = :eligibility }
+  }
+
+  stingy
+}
+
+test "the benefit's rules never change eligibility" (
+  entries: List<Entry>,
+  career: Career,
+  fund: Fund,
+) {
+  rules = fund.rules()
+  stingy = Rules {
+    ..unamended(stingier(rules.original.value)),
+    amendments: rules.amendments.map(it => Amendment { ..it, rules: stingier(it.rules) }),
   }
 
   for (periods, until) in [
     (history(entries), last_day),
     (career.periods(), horizon_of(career.periods())),
   ] {
-    expect ledger_of(periods, unamended(stingy), until).total.eligibility
+    expect ledger_of(periods, stingy, until).total.eligibility
       == ledger_of(periods, rules, until).total.eligibility
   }
 }

@@ -1,6 +1,7 @@
 // The rules that each fund sets for itself.
 import format { Flat }
 import json { Json }
+import ./days { Day, end_of_time }
 import ./periods { Reason, full_time }
 
 pub const days_in_year = 365
@@ -63,16 +64,34 @@ pub data RuleSet {
 
 pub RuleSet is Json
 
+// It's in force from its first day until the next amendment begins.
+pub data Amendment { from: Day, rules: RuleSet }
+
 pub data Rules {
   // This is saved flat, as the registers from before there were amendments have it.
   original: Flat<RuleSet>,
+  amendments: List<Amendment> = [],
   milestones: List<Milestone>,
   // The worklist asks about gaps that are longer than this, and jobs that add up to more than that.
   query_gap_days: DayCount,
   query_percent: Workload,
-}
+} where every i in 1..amendments.size { amendments[i - 1].from < amendments[i].from }
 
 pub Rules is Json
+
+pub fn Rules.in_force(self, day: Int) -> read RuleSet {
+  if @amendment_on(day) is some(amendment) { amendment.rules } else { @original.value }
+}
+
+// Returns none while the original rules are in force.
+pub fn Rules.amendment_on(self, day: Int) -> read Amendment? { @amendments.get(@begun_by(day) - 1) }
+
+// Returns the first day after this one on which an amendment begins.
+pub fn Rules.next_change(self, day: Int) -> Day {
+  @amendments.get(@begun_by(day))?.from else end_of_time
+}
+
+fn Rules.begun_by(self, day: Int) -> Size { @amendments.partition_point(it => it.from <= day) }
 
 pub fn RuleSet.whole_day_from(self) -> Int { @whole_day_percent * 100 }
 

@@ -2,7 +2,7 @@
 import ./daily { Rate, eligibility_only, no_credit, rate_of }
 import ./days { Day, Span }
 import ./periods { Fact, Period, Reason, facts_on }
-import ./rules { Measure, RuleSet, full_day }
+import ./rules { Measure, RuleSet, Rules, full_day }
 import ./runs { Run, is_cut }
 
 // The two kinds of service, in ten-thousandths of a day. They're never added together.
@@ -52,11 +52,12 @@ pub fn Stretch.after(self) -> Credit {
 }
 
 // What a member can rely on of any stretch, whichever rules the fund has chosen.
-pub spec fn is_fair(stretch: Stretch, rules: RuleSet) -> Bool {
-  days = stretch.span.days()
+pub spec fn is_fair(stretch: Stretch, all_rules: Rules) -> Bool {
+  (days, rules) = (stretch.span.days(), all_rules.in_force(stretch.span.from))
   if not stretch.facts.is_empty() {
     return stretch.kind is :on_record
       and stretch.rate == rate_of(stretch.facts, stretch.spent, rules)
+      and every day in stretch.span.from..stretch.span.until { all_rules.in_force(day) == rules }
   }
 
   stretch.rate.benefit == 0
@@ -89,10 +90,13 @@ pub spec fn is_ruled_gap(gap: Stretch, has_ended: Bool, rules: RuleSet) -> Bool 
   is_named_rightly and gap.rate.eligibility == if gap.kind is :bridged { full_day } else { 0 }
 }
 
-pub fn gap_stretch(span: Span, has_ended: Bool, before: Credit, rules: RuleSet) -> Stretch {
+// A gap is one stretch, and is judged by the rules in force on its first day.
+pub fn gap_stretch(span: Span, has_ended: Bool, before: Credit, all_rules: Rules) -> Stretch {
   claim result.span == span and result.before == before and result.facts.is_empty()
-  claim is_fair(result, rules) and is_ruled_gap(result, has_ended, rules)
+  claim is_fair(result, all_rules)
+  claim is_ruled_gap(result, has_ended, all_rules.in_force(span.from))
 
+  rules = all_rules.in_force(span.from)
   kind: Kind = if span.days() >= rules.break_days {
     :service_break(outcome_of(span, before.eligibility, rules))
   } else if not has_ended {
@@ -117,11 +121,12 @@ fn outcome_of(gap: Span, eligibility: Int, rules: RuleSet) -> Outcome {
   }
 }
 
-// On each of the stretch's days, `spent` has just the kinds of leave that are past their limit.
-pub spec fn keeps_the_limits(stretch: Stretch, periods: [Period], rules: RuleSet) -> Bool {
+// On each of the stretch's days, `spent` has just the kinds of leave that are past that day's
+// limit.
+pub spec fn keeps_the_limits(stretch: Stretch, periods: [Period], rules: Rules) -> Bool {
   every reason: Reason {
     every day in stretch.span.from..stretch.span.until {
-      stretch.spent.has(reason) == is_past_limit(periods, reason, day, rules)
+      stretch.spent.has(reason) == is_past_limit(periods, reason, day, rules.in_force(day))
     }
   }
 }
@@ -137,20 +142,21 @@ spec fn is_on_leave(periods: [Period], reason: Reason, day: Int) -> Bool {
 }
 
 // Returns the stretch that begins on `from`, in the last of `runs`. It ends with that run, or
-// sooner if some leave reaches its limit.
-pub fn recorded_stretch(runs: [Run], from: Day, before: Credit, rules: RuleSet) -> Stretch {
+// sooner if an amendment begins or some leave reaches its limit.
+pub fn recorded_stretch(runs: [Run], from: Day, before: Credit, all_rules: Rules) -> Stretch {
   require runs.size > 0 and runs[runs.size - 1].span.has(from)
   claim result.span.from == from and result.span.until <= runs[runs.size - 1].span.until
   claim result.facts == runs[runs.size - 1].facts and result.before == before
-  claim result.facts.is_empty() or is_fair(result, rules)
+  claim result.facts.is_empty() or is_fair(result, all_rules)
   claim every periods: List<Period> {
     if is_cut(runs, periods, runs[runs.size - 1].span.until) {
-      keeps_the_limits(result, periods, rules)
+      keeps_the_limits(result, periods, all_rules)
     }
   }
 
   run = runs[runs.size - 1]
-  var until = run.span.until, spent = List<Reason>()
+  rules = all_rules.in_force(from)
+  var until = min(run.span.until, all_rules.next_change(from)), spent = List<Reason>()
   for index, reason in Reason.all {
     invariant every taken in spent { Int(taken) < index }
     invariant every periods: List<Period> {

@@ -50,7 +50,7 @@ view RulesScreen() at "/rules" in Layout {
           "Try changing a rule. You'll see whose service it moves, before anything is saved."
         </p>
       } else if @proposed is some(next) {
-        <Impact rules={next.rules()}/>
+        <Impact rules={next.over(store.rules)}/>
       } else {
         <p class="muted">
           "Some of the rules are blank or don't fit. Press Adopt rules to see which."
