@@ -44,7 +44,7 @@ pub fn standings(register: Register, as_of: Day) -> List<Standing> {
       activity: activity_in(ledger),
       eligibility: ledger.total.eligibility,
       benefit: ledger.total.benefit,
-      is_vested: register.rules.original.value.is_vested(ledger.total.eligibility),
+      is_vested: ledger.is_vested(),
       next_milestone: next.map(((milestone, _)) => milestone.name) else "",
       next_date: next.map(((_, day)) => date_of(day)),
       open_findings: items_for(id, member, register.rules).count(item => item.note is none),
@@ -76,16 +76,14 @@ pub data Shift {
 // who would lose the most eligibility.
 pub fn shifts_under(rules: Rules, register: Register, as_of: Day) -> List<Shift> {
   shifts = register.members.map((id, member) => {
-    was = ledger_to(member, register.rules, as_of).total
-    now = ledger_to(member, rules, as_of).total
-    was_vested = register.rules.original.value.is_vested(was.eligibility)
+    (was, now) = (ledger_to(member, register.rules, as_of), ledger_to(member, rules, as_of))
     Shift {
       id,
       name: member.person.name,
-      was,
-      now,
-      was_vested,
-      is_vested: rules.original.value.is_vested(now.eligibility),
+      was: was.total,
+      now: now.total,
+      was_vested: was.is_vested(),
+      is_vested: now.is_vested(),
     }
   })
 

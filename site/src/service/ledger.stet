@@ -14,6 +14,7 @@ pub type Ledger {
   pub readonly stretches: List<Stretch> = [],
   pub readonly kept_from: Size = 0,
   pub readonly total: Credit = Credit {},
+  pub readonly vested_on: Day? = none,
 }
   // Each day is in exactly one stretch, whose Rate can't be more than a day.
   claim if @stretches.is_empty() {
@@ -38,7 +39,9 @@ pub type Ledger {
 
 pub fn Ledger.is_forfeited(self, index: Size) -> Bool { index < @kept_from }
 
-fn Ledger.add(edit self, take stretch: Stretch) {
+pub fn Ledger.is_vested(self) -> Bool { @vested_on is not none }
+
+fn Ledger.add(edit self, take stretch: Stretch, rules: Rules) {
   proved require stretch.span.from == @end and stretch.before == @total
   claim @stretches == old @stretches + [stretch] and @end == stretch.span.until
   claim @start == old @start
@@ -46,6 +49,7 @@ fn Ledger.add(edit self, take stretch: Stretch) {
   @end = stretch.span.until
   @total = stretch.after()
   if stretch.forfeits() { @kept_from = @stretches.size + 1 }
+  if @vested_on is none { @vested_on = stretch.vesting_day(rules) }
   @stretches.push(stretch)
 }
 
@@ -105,7 +109,8 @@ fn post(runs: [Run], rules: Rules) -> Ledger {
 
     run = runs[index]
     if run.facts.is_empty() {
-      ledger.add(gap_stretch(run.span, index + 1 < runs.size, ledger.total, rules))
+      has_ended = index + 1 < runs.size
+      ledger.add(gap_stretch(run.span, has_ended, ledger.total, ledger.is_vested(), rules), rules)
       continue
     }
 
@@ -116,7 +121,9 @@ fn post(runs: [Run], rules: Rules) -> Ledger {
 
       invariant every stretch in ledger.stretches { is_ruled_by(stretch, runs, rules) }
 
-      ledger.add(recorded_stretch(runs[..index + 1], ledger.end, ledger.total, rules))
+      next =
+        recorded_stretch(runs[..index + 1], ledger.end, ledger.total, ledger.is_vested(), rules)
+      ledger.add(next, rules)
     }
   }
 

@@ -143,3 +143,34 @@ test "and whether it's bridged" {
   expect ledger_to("2026-12-31", jobs, rules: amended("2023-01-01", strict)).days() == (2922, 2902)
   expect ledger_to("2026-12-31", jobs, rules: amended("2022-12-22", strict)).days() == (2902, 2902)
 }
+
+test "a longer vesting period unvests nobody" {
+  rules =
+    amended("2025-01-01", RuleSet { ..usual_set(), vesting_years: 10, forfeiture: :forfeited })
+  vested = ledger_to("2026-12-31", [work(1, 100, "2019-01-01", "2025-06-30")], rules: rules)
+  expect vested.days() == (2373, 2373) and vested.vested_on == day("2023-12-30")
+  expect ledger_to("2026-12-31", [work(1, 100, "2021-01-01", "2025-06-30")], rules: rules).days()
+    == (0, 0)
+}
+
+test "a shorter one reaches someone who's away only when they're back" {
+  rules = amended("2025-01-01", RuleSet { ..usual_set(), vesting_years: 3 })
+  stayed = [work(1, 100, "2021-01-01", "")]
+  expect not ledger_to("2024-12-31", stayed, rules: rules).is_vested()
+  expect ledger_to("2025-01-01", stayed, rules: rules).vested_on == day("2025-01-01")
+
+  left = [work(1, 100, "2021-01-01", "2024-12-31")]
+  expect ledger_to("2028-12-30", left, rules: rules).days() == (1461, 1461)
+  expect ledger_to("2028-12-31", left, rules: rules).days() == (0, 0)
+  back = ledger_to("2026-12-31", left + [work(1, 100, "2026-03-01", "")], rules: rules)
+  expect back.days() == (1767, 1767) and back.vested_on == day("2026-03-01")
+}
+
+test "a day on record vests even if it earns nothing, and a bridged one doesn't" {
+  rules = amended("2025-01-01", RuleSet { ..usual_set(), vesting_years: 3 })
+  left = work(1, 100, "2021-01-01", "2024-12-31")
+  for first in ["2025-01-01", "2025-01-11"] {
+    expect ledger_to("2026-12-31", [left, leave(1, :study, first, "")], rules: rules).vested_on
+      == day(first)
+  }
+}

@@ -2,7 +2,7 @@
 // with it on small, crowded histories.
 import ./days { Span, end_of_time }
 import ./fixtures { unamended }
-import ./ledger { ledger_of }
+import ./ledger { Ledger, ledger_of }
 import ./periods { Fact, Period, Reason, split }
 import ./rules { Amendment, Counts, Forfeiture, LeaveRule, Overlap, RuleSet, Rules }
 
@@ -146,9 +146,19 @@ pub fn set_on(day: Int, rules: Rules) -> RuleSet {
     else rules.original.value
 }
 
-// Returns the eligibility and the benefit service at the end of each day, from day 0.
-pub fn count_by_day(periods: [Period], all_rules: Rules, last: Int = last_day) -> List<(Int, Int)> {
-  var totals = List<(Int, Int)>(), eligibility = 0, benefit = 0
+pub data Count { eligibility: Int, benefit: Int, vested_on: Int? }
+
+fn count_in(ledger: Ledger) -> Count {
+  Count {
+    eligibility: ledger.total.eligibility,
+    benefit: ledger.total.benefit,
+    vested_on: ledger.vested_on.map(day => Int(day)),
+  }
+}
+
+// Returns the count at the end of each day, from day 0.
+pub fn count_by_day(periods: [Period], all_rules: Rules, last: Int = last_day) -> List<Count> {
+  var totals = List<Count>(), eligibility = 0, benefit = 0, vested_on: Int? = none
   var has_begun = false, days_away = 0, days_on_leave = [0; 5]
   var gap_rules = all_rules.original.value
   for day in 0..=last {
@@ -164,20 +174,23 @@ pub fn count_by_day(periods: [Period], all_rules: Rules, last: Int = last_day) -
       (has_begun, days_away) = (true, 0)
       earned = earned_on(facts, days_on_leave, rules)
       (eligibility, benefit) = (eligibility + earned.0, benefit + earned.1)
+      if vested_on is none and eligibility >= rules.vesting_years * 3_650_000 { vested_on = day }
     } else if has_begun {
       if days_away == 0 { gap_rules = rules }
       days_away += 1
-      if is_lost(days_away, eligibility, gap_rules) { (eligibility, benefit) = (0, 0) }
+      if vested_on is none and is_lost(days_away, eligibility, gap_rules) {
+        (eligibility, benefit) = (0, 0)
+      }
     }
 
-    totals.push((eligibility, benefit))
+    totals.push(Count { eligibility, benefit, vested_on })
   }
 
   totals
 }
 
 fn is_lost(days_away: Int, eligibility: Int, rules: RuleSet) -> Bool {
-  if days_away < rules.break_days or eligibility >= rules.vesting_years * 3_650_000 { return false }
+  if days_away < rules.break_days { return false }
   rules.forfeiture is :forfeited
     or (rules.forfeiture is :parity and days_away * 10_000 >= eligibility)
 }
@@ -215,8 +228,7 @@ test "the ledger agrees with a count made a day at a time" (entries: List<Entry>
   expected = count_by_day(periods, rules)
   for edge in 0..last_day by step {
     for day in [edge, edge + 1, edge + step - 1] {
-      total = ledger_of(periods, rules, day + 1).total
-      expect (total.eligibility, total.benefit) == expected[day]
+      expect count_in(ledger_of(periods, rules, day + 1)) == expected[day]
     }
   }
 }
@@ -226,8 +238,7 @@ test "so does a career's ledger, on each side of every edge" (career: Career, fu
   expected = count_by_day(periods, rules, last: horizon_of(periods) + step)
   for edge in step..horizon_of(periods) by step {
     for day in edge - 2..=edge + 1 {
-      total = ledger_of(periods, rules, day + 1).total
-      expect (total.eligibility, total.benefit) == expected[day]
+      expect count_in(ledger_of(periods, rules, day + 1)) == expected[day]
     }
   }
 }

@@ -21,7 +21,8 @@ pub fn Status.day(self) -> Day? {
 
 pub data Forecast { milestone: Milestone, status: Status }
 
-// `ledger` goes on into the future, and has what was counted so far at its start.
+// `ledger` goes on into the future, and has what was counted so far at its start. The first
+// forecast is of vesting.
 pub data Projection { ledger: Ledger, forecasts: List<Forecast> }
 
 // Projects from `counted`, which is the ledger of these periods so far.
@@ -32,26 +33,27 @@ pub fn project(periods: [Period], rules: Rules, counted: Ledger, plan: Plan) -> 
   // A milestone that was reached with service that has since been forfeited has to be reached
   // again.
   stretches = ledger.stretches[counted.kept_from..]
-  forecasts = milestones_of(rules).map(milestone => {
-    status: Status = match first_day_with(
-      stretches,
-      milestone.measure,
-      milestone.years * full_year,
-    ) {
-      some(day) if day < counted.end => :reached(day)
-      some(day) => :expected(day)
-      none => :out_of_reach
-    }
-
-    Forecast { milestone, status }
+  others = rules.milestones.map(milestone => {
+    day = first_day_with(stretches, milestone.measure, milestone.years * full_year)
+    Forecast { milestone, status: status_of(day, counted) }
   })
 
-  Projection { ledger, forecasts }
+  // If vesting is out of reach, its period is the one on the last day that was counted.
+  years = rules.in_force(ledger.vested_on else (counted.end - 1)).vesting_years
+  vesting = Forecast {
+    milestone: Milestone { name: "Vesting", years, measure: :eligibility },
+    status: status_of(ledger.vested_on, counted),
+  }
+
+  Projection { ledger, forecasts: [vesting] + others }
 }
 
-pub fn milestones_of(rules: Rules) -> List<Milestone> {
-  [Milestone { name: "Vesting", years: rules.original.value.vesting_years, measure: :eligibility }]
-    + rules.milestones
+fn status_of(day: Day?, counted: Ledger) -> Status {
+  match day {
+    some(on) if on < counted.end => :reached(on)
+    some(on) => :expected(on)
+    none => :out_of_reach
+  }
 }
 
 // Returns the milestone that's expected soonest, and its day.
@@ -75,13 +77,5 @@ fn first_day_with(stretches: [Stretch], measure: Measure, target: Int) -> Day? {
 
   // A gap's days are only credited on the day that the member comes back.
   if stretch.kind is :bridged { return stretch.span.until }
-  missing = target - stretch.before.toward(measure)
-  stretch.span.from + days_to_earn(missing, stretch.rate.toward(measure)) - 1
-}
-
-fn days_to_earn(credit: Int, rate: Int) -> Int {
-  require credit > 0 and rate > 0
-  claim (result - 1) * rate < credit <= result * rate
-
-  credit.ceil_div(rate)
+  stretch.first_day_with(measure, target)
 }

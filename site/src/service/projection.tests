@@ -1,10 +1,16 @@
-import ./fixtures { day, leave, work }
-import ./model { Career, Choices, Entry, Pick, Small, count_by_day, history, horizon_of }
-import ./rules { usual_rules }
+import ./fixtures { amended, day, leave, work }
+import ./model {
+  Career, Count, Entry, Fund, Pick, Small, count_by_day, history, horizon_of, set_on,
+}
+import ./rules { RuleSet, usual_rules, usual_set }
 
 // The milestones are 5 and 20 years of eligibility, and 30 of benefit service.
-fn statuses(periods: [Period], as_of: Str, plan: Plan = :as_recorded) -> List<Status> {
-  rules = usual_rules()
+fn statuses(
+  periods: [Period],
+  as_of: Str,
+  plan: Plan = :as_recorded,
+  rules: Rules = usual_rules(),
+) -> List<Status> {
   counted = ledger_of(periods, rules, day(as_of) + 1)
   project(periods, rules, counted, plan).forecasts.map(forecast => forecast.status)
 }
@@ -39,18 +45,15 @@ test "someone who has left gets no further, unless the plan is to come back" {
 
 test "a date is the first on which a daily count has enough" (
   entries: List<Entry>,
-  choices: Choices,
+  fund: Fund,
   measure: Measure,
   when: Small,
 ) {
   (periods, as_of) = (history(entries), when * 73)
-  rules = Rules {
-    ..Choices { ..choices, vesting: 1 }.rules(),
-    milestones: [Milestone { name: "One", years: 1, measure }],
-  }
+  rules = Rules { ..fund.rules(), milestones: [Milestone { name: "One", years: 1, measure }] }
 
-  has_enough = count_by_day(periods, rules).map(((eligibility, benefit)) => {
-    (if measure is :benefit { benefit } else { eligibility }) >= 3_650_000
+  has_enough = count_by_day(periods, rules).map(it => {
+    (if measure is :benefit { it.benefit } else { it.eligibility }) >= 3_650_000
   })
 
   expected: Status = if has_enough[as_of] {
@@ -68,9 +71,9 @@ test "a date is the first on which a daily count has enough" (
 type Elapsed = Int where 0 <= it <= 2400
 
 // `totals` is the daily count, as it's planned to go on after `as_of`.
-fn modeled_status(milestone: Milestone, totals: [(Int, Int)], as_of: Int) -> Status {
-  has_enough = totals.map(((eligibility, benefit)) => {
-    (if milestone.measure is :benefit { benefit } else { eligibility })
+fn modeled_status(milestone: Milestone, totals: [Count], as_of: Int) -> Status {
+  has_enough = totals.map(it => {
+    (if milestone.measure is :benefit { it.benefit } else { it.eligibility })
       >= milestone.years * 3_650_000
   })
 
@@ -81,21 +84,24 @@ fn modeled_status(milestone: Milestone, totals: [(Int, Int)], as_of: Int) -> Sta
   :expected(as_of + (has_enough[as_of..].find(true) else return :out_of_reach))
 }
 
+fn modeled_vesting(rules: Rules, totals: [Count], as_of: Int) -> Forecast {
+  day = totals[totals.size - 1].vested_on
+  years = set_on(day else as_of, rules).vesting_years
+  milestone = Milestone { name: "Vesting", years, measure: :eligibility }
+  first = day else return Forecast { milestone, status: :out_of_reach }
+  Forecast { milestone, status: if first <= as_of { :reached(first) } else { :expected(first) } }
+}
+
 test "a career's milestones fall as a daily count says, at its own hours or at others" (
   career: Career,
-  choices: Choices,
+  fund: Fund,
   years: Pick,
   hours: Pick?,
   as_of: Elapsed,
 ) {
   periods = career.periods()
   size = Milestone { name: "Size", years: 1 + years, measure: :benefit }
-  rules = Rules { ..choices.rules(), milestones: [size] }
-  vesting = Milestone {
-    name: "Vesting",
-    years: rules.original.value.vesting_years,
-    measure: :eligibility,
-  }
+  rules = Rules { ..fund.rules(), milestones: [size] }
 
   var plan = Plan.as_recorded, to_come = copy periods
   if hours is some(choice) {
@@ -110,11 +116,12 @@ test "a career's milestones fall as a daily count says, at its own hours or at o
   }
 
   // Whatever goes on earns a quarter of each day or nothing, so three years take twelve at most.
-  totals = count_by_day(to_come, rules, last: max(as_of, horizon_of(periods)) + 12 * 365)
-  expected = [vesting, size].map(milestone => Forecast {
-    milestone,
-    status: modeled_status(milestone, totals, as_of),
-  })
+  settled = max(max(as_of, horizon_of(periods)), rules.amendments.last()?.from else 0)
+  totals = count_by_day(to_come, rules, last: settled + 12 * 365)
+  expected = [
+    modeled_vesting(rules, totals, as_of),
+    Forecast { milestone: size, status: modeled_status(size, totals, as_of) },
+  ]
 
   projection = project(periods, rules, ledger_of(periods, rules, as_of + 1), plan)
   expect projection.forecasts == expected
@@ -127,4 +134,15 @@ test "a projection looks sixty years ahead, and no further" {
   job = [work(1, 50, "2001-01-01", "")]
   expect statuses(job, "2000-12-16")[2] == :expected(day("2060-12-16"))
   expect statuses(job, "2000-12-15")[2] == :out_of_reach
+}
+
+test "a projection uses future amendments, at other hours too" {
+  rules = amended("2030-01-01", RuleSet { ..usual_set(), whole_day_percent: 75 })
+  job = [work(1, 60, "2019-01-01", "")]
+  expect statuses(job, "2026-12-31", rules: rules)[1..]
+    == [:expected(day("2044-12-22")), :expected(day("2068-12-18"))]
+  for (share, date) in [(7000, "2042-11-02"), (7500, "2038-12-26")] {
+    expect statuses(job, "2026-12-31", plan: :working(share), rules: rules)[1]
+      == :expected(day(date))
+  }
 }

@@ -99,10 +99,6 @@ pub fn RuleSet.for_leave(self, reason: Reason) -> LeaveRule {
   @leave.first_where(rule => rule.reason == reason) else LeaveRule { reason, counts: :nothing }
 }
 
-pub fn RuleSet.is_vested(self, eligibility: Int) -> Bool {
-  eligibility >= @vesting_years * full_year
-}
-
 // A new register begins with these.
 pub fn usual_rules() -> Rules {
   Rules {

@@ -2,7 +2,7 @@
 import ./daily { Rate, eligibility_only, no_credit, rate_of }
 import ./days { Day, Span }
 import ./periods { Fact, Period, Reason, facts_on }
-import ./rules { Measure, RuleSet, Rules, full_day }
+import ./rules { Measure, RuleSet, Rules, full_day, full_year }
 import ./runs { Run, is_cut }
 
 // The two kinds of service, in ten-thousandths of a day. They're never added together.
@@ -22,6 +22,7 @@ pub type Outcome = vested | kept_by_rule | longer_than_break | forfeited
 pub type Kind = on_record | bridged | gap | away | service_break(Outcome)
 
 // `spent` has the kinds of leave that are past their limit, and `before` is the running total.
+// `was_vested` is whether the member had vested by the day before.
 pub data Stretch {
   span: Span,
   facts: List<Fact>,
@@ -29,6 +30,7 @@ pub data Stretch {
   kind: Kind,
   rate: Rate,
   before: Credit,
+  was_vested: Bool,
 }
 
 pub fn Stretch.forfeits(self) -> Bool { @kind is :service_break(:forfeited) }
@@ -51,6 +53,27 @@ pub fn Stretch.after(self) -> Credit {
   }
 }
 
+// Returns the first of the stretch's days that ends with this much service.
+pub fn Stretch.first_day_with(self, measure: Measure, target: Int) -> Day? {
+  missing = target - @before.toward(measure)
+  if missing <= 0 { return @span.from }
+  if missing > @earned().toward(measure) { return none }
+  @span.from + days_to_earn(missing, @rate.toward(measure)) - 1
+}
+
+fn days_to_earn(credit: Int, rate: Int) -> Int {
+  require credit > 0 and rate > 0
+  claim (result - 1) * rate < credit <= result * rate
+
+  credit.ceil_div(rate)
+}
+
+// Nobody vests in a gap, so a shorter vesting period only reaches them once they're back.
+pub fn Stretch.vesting_day(self, rules: Rules) -> Day? {
+  if @facts.is_empty() { return none }
+  @first_day_with(:eligibility, rules.in_force(@span.from).vesting_years * full_year)
+}
+
 // What a member can rely on of any stretch, whichever rules the fund has chosen.
 pub spec fn is_fair(stretch: Stretch, all_rules: Rules) -> Bool {
   (days, rules) = (stretch.span.days(), all_rules.in_force(stretch.span.from))
@@ -62,15 +85,13 @@ pub spec fn is_fair(stretch: Stretch, all_rules: Rules) -> Bool {
 
   stretch.rate.benefit == 0
     and (stretch.rate.eligibility == 0 or days <= rules.bridge_days)
-    and if stretch.forfeits() {
-      days >= rules.break_days and stretch.before.eligibility < rules.vesting_years * 365 * full_day
-    }
+    and if stretch.forfeits() { days >= rules.break_days and not stretch.was_vested }
 }
 
 // Just what the fund's rules make of a gap: when it has to be bridged, and when it has to forfeit.
 pub spec fn is_ruled_gap(gap: Stretch, has_ended: Bool, rules: RuleSet) -> Bool {
   (days, served) = (gap.span.until - gap.span.from, gap.before.eligibility)
-  is_vested = served >= rules.vesting_years * 365 * full_day
+  is_vested = gap.was_vested
   is_named_rightly = match gap.kind {
     :on_record => false
     :bridged => has_ended and days <= rules.bridge_days
@@ -91,14 +112,20 @@ pub spec fn is_ruled_gap(gap: Stretch, has_ended: Bool, rules: RuleSet) -> Bool 
 }
 
 // A gap is one stretch, and is judged by the rules in force on its first day.
-pub fn gap_stretch(span: Span, has_ended: Bool, before: Credit, all_rules: Rules) -> Stretch {
+pub fn gap_stretch(
+  span: Span,
+  has_ended: Bool,
+  before: Credit,
+  was_vested: Bool,
+  all_rules: Rules,
+) -> Stretch {
   claim result.span == span and result.before == before and result.facts.is_empty()
-  claim is_fair(result, all_rules)
+  claim result.was_vested == was_vested and is_fair(result, all_rules)
   claim is_ruled_gap(result, has_ended, all_rules.in_force(span.from))
 
   rules = all_rules.in_force(span.from)
   kind: Kind = if span.days() >= rules.break_days {
-    :service_break(outcome_of(span, before.eligibility, rules))
+    :service_break(outcome_of(span, before.eligibility, was_vested, rules))
   } else if not has_ended {
     :away
   } else if span.days() <= rules.bridge_days {
@@ -108,12 +135,12 @@ pub fn gap_stretch(span: Span, has_ended: Bool, before: Credit, all_rules: Rules
   }
 
   rate = if kind is :bridged { eligibility_only } else { no_credit }
-  Stretch { span, facts: [], spent: [], kind, rate, before }
+  Stretch { span, facts: [], spent: [], kind, rate, before, was_vested }
 }
 
 // Only eligibility decides this, so benefit service isn't even passed in.
-fn outcome_of(gap: Span, eligibility: Int, rules: RuleSet) -> Outcome {
-  if rules.is_vested(eligibility) { return :vested }
+fn outcome_of(gap: Span, eligibility: Int, is_vested: Bool, rules: RuleSet) -> Outcome {
+  if is_vested { return :vested }
   match rules.forfeiture {
     :kept => :kept_by_rule
     :parity if gap.days() * full_day < eligibility => :longer_than_break
@@ -143,10 +170,17 @@ spec fn is_on_leave(periods: [Period], reason: Reason, day: Int) -> Bool {
 
 // Returns the stretch that begins on `from`, in the last of `runs`. It ends with that run, or
 // sooner if an amendment begins or some leave reaches its limit.
-pub fn recorded_stretch(runs: [Run], from: Day, before: Credit, all_rules: Rules) -> Stretch {
+pub fn recorded_stretch(
+  runs: [Run],
+  from: Day,
+  before: Credit,
+  was_vested: Bool,
+  all_rules: Rules,
+) -> Stretch {
   require runs.size > 0 and runs[runs.size - 1].span.has(from)
   claim result.span.from == from and result.span.until <= runs[runs.size - 1].span.until
   claim result.facts == runs[runs.size - 1].facts and result.before == before
+  claim result.was_vested == was_vested
   claim result.facts.is_empty() or is_fair(result, all_rules)
   claim every periods: List<Period> {
     if is_cut(runs, periods, runs[runs.size - 1].span.until) {
@@ -175,7 +209,15 @@ pub fn recorded_stretch(runs: [Run], from: Day, before: Credit, all_rules: Rules
   }
 
   rate = rate_of(run.facts, spent, rules)
-  Stretch { span: Span { from, until }, facts: run.facts, spent, kind: :on_record, rate, before }
+  Stretch {
+    span: Span { from, until },
+    facts: run.facts,
+    spent,
+    kind: :on_record,
+    rate,
+    before,
+    was_vested,
+  }
 }
 
 // Returns the first day of the unbroken spell of this leave that the last run is in. A spell goes

@@ -120,7 +120,7 @@ view Identity(id: MemberId, person: Person, ledger: Ledger) {
         <span>{id}</span>
         if person.born is some(born) { <span>"Born {day_text(born)}"</span> }
         <ActivityStatus activity={activity_in(ledger)}/>
-        if store.rules.original.value.is_vested(ledger.total.eligibility) {
+        if ledger.is_vested() {
           <span class="badge success">"Vested"</span>
         }
       </p>
