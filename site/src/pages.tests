@@ -5,6 +5,7 @@ import ./records/register { Person, Register }
 import ./records/sample { sample_register }
 import ./service/fixtures { day }
 import ./service/periods { Period }
+import ./service/rules { Rules }
 
 // Opens the page on a saved register, with service counted to the end of 2026.
 pub fn open_with(register: Register, address: Str) -> BrowserTab {
@@ -30,6 +31,25 @@ pub fn register_with(periods: [Period]) -> Register {
   register.add_member("M-1", Person { name: "Ada", born: day("1980-06-15") })
   for period in periods { register.add_period("M-1", period) }
   register
+}
+
+// The members are Ann, Bo and Cy, as far as there are records, with the numbers A-1, B-2 and C-3.
+pub fn fund_with(rules: Rules, records: [List<Period>]) -> Register {
+  var register = register_with([])
+  register.remove_member("M-1")
+  register.rules = rules
+  for index, periods in records {
+    (id, name) = [("A-1", "Ann"), ("B-2", "Bo"), ("C-3", "Cy")][index]
+    register.add_member(id, Person { name })
+    for period in periods { register.add_period(id, period) }
+  }
+
+  register
+}
+
+// The Vesting milestone's period and its day.
+pub fn vesting(tab: BrowserTab) -> List<Text> {
+  [tab.texts(css(".milestones small"))[0], tab.texts(css(".when span"))[0]]
 }
 
 // Eligibility and benefit service, in days.

@@ -23,7 +23,7 @@ pub fn stretch_title(stretch: Stretch, register: Register) -> Text {
     :away => "Out of service"
     :service_break(_) => "Break in service"
     :on_record => {
-      parts = parts_of(stretch.facts, stretch.spent, register.rules.original.value)
+      parts = parts_of(stretch.facts, stretch.spent, register.rules.in_force(stretch.span.from))
       if parts.is_empty() { return "Leave with no job on record" }
       parts.map(part => part_title(part, register)).join(" + ")
     }
@@ -38,7 +38,16 @@ fn part_title(part: Part, register: Register) -> Text {
 }
 
 pub fn stretch_reasons(stretch: Stretch, register: Register) -> Text {
-  rules = register.rules.original.value
+  reasons = reasons_for(stretch, register)
+  if register.rules.amendments.is_empty() { return reasons }
+  match register.rules.amendment_on(stretch.span.from) {
+    some(amendment) => "{reasons} Under the rules from {day_text(amendment.from)}."
+    none => "{reasons} Under the original rules."
+  }
+}
+
+fn reasons_for(stretch: Stretch, register: Register) -> Text {
+  rules = register.rules.in_force(stretch.span.from)
   match stretch.kind {
     :bridged => "A gap of up to {days_text(rules.bridge_days)} counts toward eligibility, but not toward the benefit."
     :gap => "It's too long to be bridged, so it earns nothing. It's too short to be a break, so earlier service is kept."
@@ -70,7 +79,7 @@ fn outcome_reason(outcome: Outcome, before: Credit, rules: RuleSet) -> Text {
 }
 
 fn recorded_reasons(stretch: Stretch, register: Register) -> List<Text> {
-  rules = register.rules.original.value
+  rules = register.rules.in_force(stretch.span.from)
   parts = parts_of(stretch.facts, stretch.spent, rules)
   var reasons = List<Text>()
   for part in parts {

@@ -1,6 +1,6 @@
 import messages
 import ../pages { register_with }
-import ../service/fixtures { day, leave, transfer, unamended, work }
+import ../service/fixtures { amended, day, leave, transfer, unamended, work }
 import ../service/ledger { ledger_of }
 import ../service/periods { Period }
 import ../service/rules { Rules, usual_rules, usual_set }
@@ -62,4 +62,26 @@ test "a break says what became of earlier service" {
     .ends_with("It's shorter than the earlier 3 y 0 d of eligibility, so earlier service is kept.")
   expect told([work(1, 50, "1990-01-01", "1995-12-31")])[1]
     .ends_with("was vested, so earlier service is kept.")
+}
+
+test "where there are amendments, each stretch is explained by its own rules, and names them" {
+  var stricter = RuleSet { ..usual_set(), whole_day_percent: 75, break_days: 100 }
+  stricter.leave[1].limit = 90
+  rules = amended("2003-01-01", stricter)
+  expect told([work(1, 60, "2001-01-01", "2005-06-30")], rules: rules) == [
+    "Library at 60%: 60% meets the 50% that makes a whole day of eligibility. Under the original rules.",
+    "Library at 60%: 60% is under the 75% that makes a whole day of eligibility. Under the rules from Jan 1, 2003.",
+    "Break in service: A gap of 100 days or more is a break. It's shorter than the earlier 3 y 182 d of eligibility, so earlier service is kept. Under the rules from Jan 1, 2003.",
+  ]
+  expect told(
+    [work(1, 100, "2001-01-01", ""), leave(1, :medical, "2002-09-01", "")],
+    rules: rules,
+  )[1..]
+    == [
+      "Medical leave from Library: Medical leave counts toward eligibility only, for up to 180 days in a row. Under the original rules.",
+      "Medical leave from Library: Medical leave is past its limit of 90 days, so it earns nothing. Under the rules from Jan 1, 2003.",
+    ]
+
+  spanning = told([work(1, 100, "1990-01-01", "2002-12-30")], rules: rules)[1]
+  expect spanning.contains("A gap of 365 days") and spanning.ends_with("Under the original rules.")
 }

@@ -1,7 +1,10 @@
 import test_tabs { css }
-import ../pages { open_sample, open_with, register_with, totals }
+import ../pages {
+  choose, exact_totals, fund_with, open_sample, open_with, register_with, totals, vesting,
+}
 import ../records/register { Person }
-import ../service/fixtures { work }
+import ../service/fixtures { amended, work }
+import ../service/rules { RuleSet, usual_set }
 
 with test_tabs
 
@@ -48,4 +51,52 @@ test "a number with odd characters still has an address" {
 
 test "an unknown number says so" {
   expect open_sample("/members/X-9").is_visible("No member has the number X-9")
+}
+
+test "a stretch names its rules on the screen and in print" {
+  rules = amended("2023-01-01", RuleSet { ..usual_set(), whole_day_percent: 75 })
+  tab = open_with(fund_with(rules, [[work(1, 60, "2019-01-01", "")]]), "/members/A-1")
+  expect tab.texts(css(".story p"))[0].ends_with("Under the rules from Jan 1, 2023.")
+  tab.set_printing(true)
+  expect tab.texts(css(".dates small")) == ["1,461 days", "1,461 days"]
+  [first, second] = tab.texts(css(".why small")) else panic("there should be two")
+  expect first.ends_with("Under the original rules.")
+    and second.ends_with("Under the rules from Jan 1, 2023.")
+}
+
+test "after a longer vesting period, the record, the list and the CSV agree on who is vested" {
+  rules =
+    amended("2025-01-01", RuleSet { ..usual_set(), vesting_years: 10, forfeiture: :forfeited })
+  register = fund_with(rules, [
+    [work(1, 100, "2019-01-01", "2025-06-30")],
+    [work(1, 100, "2021-01-01", "2025-06-30")],
+    [work(1, 100, "2021-01-01", "")],
+  ])
+  tab = open_with(register, "/")
+  expect tab.texts(css(".stats dd"))[1] == "1"
+  expect tab.texts(css(".members .two-lines.next > *")) == ["Vesting", "Dec 29, 2030"]
+  choose(tab, "Download service as CSV")
+  expect tab.downloads()[0].text().lines()[1..] == [
+    "A-1,Ann,2026-12-31,2373.0000,2373.0000,yes,0",
+    "B-2,Bo,2026-12-31,0.0000,0.0000,no,0",
+    "C-3,Cy,2026-12-31,2191.0000,2191.0000,no,0",
+  ]
+
+  tab.click("Ann")
+  expect exact_totals(tab) == ["2,373", "2,373"] and tab.is_visible("Vested")
+  expect vesting(tab) == ["5 years of eligibility service", "Reached Dec 30, 2023"]
+  tab.back()
+  tab.click("Cy")
+  expect exact_totals(tab) == ["2,191", "2,191"] and not tab.is_visible("Vested")
+  expect vesting(tab) == ["10 years of eligibility service", "Expected Dec 29, 2030"]
+}
+
+test "vesting that's out of reach gives the period in force on the day counted to" {
+  rules = amended("2025-01-01", RuleSet { ..usual_set(), vesting_years: 3 })
+  tab = open_with(fund_with(rules, [[work(1, 100, "2021-01-01", "2024-12-31")]]), "/members/A-1")
+  expect exact_totals(tab) == ["1,461", "1,461"] and not tab.is_visible("Vested")
+  for (date, years) in [("2026-12-31", 3), ("2025-01-01", 3), ("2024-12-31", 5)] {
+    tab.type("Counted to", date)
+    expect vesting(tab) == ["{years} years of eligibility service", "Not within 60 years"]
+  }
 }
