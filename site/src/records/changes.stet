@@ -1,11 +1,13 @@
 // Everything that a clerk can do to the register. Each is one step of Undo.
 import format { Flat }
 import time
+import ../service/days { day_of }
 import ../service/findings {
   Finding, has_no_note, is_accepted, is_settled, keeps_other_explanations, leaves_no_day_bare,
 }
 import ../service/periods { EmployerId, Period, agree_on_every_day }
-import ../service/rules { DayCount, Milestone, Name, RuleSet, Rules, Workload }
+import ../service/rules { Amendment, DayCount, Milestone, Name, RuleSet, Rules, Workload }
+import ./amendments { with_amendment, without_amendment }
 import ./details { Details, name_from, save_member }
 import ./refusals { Refusal }
 import ./register {
@@ -49,6 +51,8 @@ pub fn Settings.over(self, take rules: Rules) -> Rules {
 pub type Change =
   | replace_all(Register)
   | adopt(Settings)
+  | save_amendment(was: Amendment?, first: time.Date?, rules: RuleSet)
+  | remove_amendment(was: Amendment)
   | add_employer(name: Text)
   | rename_employer(id: EmployerId, name: Text, was: Text)
   | remove_employer(id: EmployerId)
@@ -84,6 +88,10 @@ spec fn is_carried_out(change: Change, was: Register, now: Register) -> Bool {
     :adopt(settings) => settings_of(now) == settings
       and now.rules.amendments == was.rules.amendments
       and now.members == was.members
+    :save_amendment(corrected, first, rules) => first is some(date)
+      and day_of(date) is some(from)
+      and swaps_amendment(was, now, corrected, Amendment { from, rules })
+    :remove_amendment(removed) => swaps_amendment(was, now, removed, none)
     :add_employer(_) | :rename_employer(_, _, _) =>
       now.rules == was.rules and now.members == was.members
     :remove_employer(id) => now.rules == was.rules and forgets_just_rows_from(was, now, id)
@@ -118,6 +126,13 @@ spec fn is_carried_out(change: Change, was: Register, now: Register) -> Bool {
   }
 }
 
+// Every other set of rules is as it was, and so is all that has no date, and every member's record.
+spec fn swaps_amendment(was: Register, now: Register, gone: Amendment?, come: Amendment?) -> Bool {
+  settings_of(now) == settings_of(was) and now.members == was.members and every it: Amendment {
+    now.rules.amendments.has(it) == (it == come or (it != gone and was.rules.amendments.has(it)))
+  }
+}
+
 // An import never files a row that's remembered, so a new kind of change has to say here if it
 // forgets any.
 spec fn remembers_imports(change: Change, was: Register, now: Register) -> Bool {
@@ -140,6 +155,7 @@ spec fn replaces_one(before: [Period], after: [Period], period: Period) -> Bool 
 // must still be as the clerk saw it.
 spec fn replaces_what_was_seen(change: Change, register: Register) -> Bool {
   match change {
+    :save_amendment(some(was), _, _) | :remove_amendment(was) => register.rules.amendments.has(was)
     :rename_employer(id, _, was) => register.employers.get(id) == was
     :save_member(some((id, was)), _) => register.members.get(id)?.person == was
     :file_report(id, _, some(was)) | :split_period(id, was, _) | :remove_period(id, was) =>
@@ -148,6 +164,7 @@ spec fn replaces_what_was_seen(change: Change, register: Register) -> Bool {
     :explain(id, finding, _, was) | :reopen(id, finding, was) =>
       register.members.get(id) is some(member) and member.note_on(finding) == was
     // These only add.
+    :save_amendment(none, _, _) => true
     :add_employer(_) | :save_member(none, _) | :file_return(_) | :file_report(_, _, none) => true
     // These are meant to take all that's there, and the form for rules merges by itself.
     :replace_all(_) | :remove_employer(_) | :remove_member(_) | :adopt(_) => true
@@ -173,6 +190,9 @@ fn carry_out(edit register: Register, change: Change) {
     :replace_all(other) => register = other
     :adopt(settings) =>
       (register.fund, register.rules) = (settings.fund, settings.over(register.rules))
+    :save_amendment(was, first, rules) =>
+      register.rules = with_amendment(register.rules, was, first, rules)
+    :remove_amendment(was) => register.rules = without_amendment(register.rules, was)
     :add_employer(name) => _ = register.add_employer(name_from(name))
     :rename_employer(id, name, was) => {
       check_unchanged(register.employers.get(id) else fail Refusal.no_employer, was)
@@ -217,6 +237,9 @@ pub fn Change.news(self) -> Text {
   match self {
     :replace_all(_) => "Register replaced"
     :adopt(_) => "Rules adopted"
+    :save_amendment(none, _, _) => "Amendment adopted"
+    :save_amendment(some(_), _, _) => "Amendment corrected"
+    :remove_amendment(_) => "Amendment removed"
     :add_employer(_) => "Employer added"
     :rename_employer(_, _, _) => "Employer renamed"
     :remove_employer(_) => "Employer removed"

@@ -3,6 +3,7 @@
 pub table Refusal    | message: Str {
   number_taken       | "Another member has that number."
   name_taken         | "Another employer has that name."
+  day_taken          | "There's already an amendment from that day."
   employer_in_use    | "That employer still has periods on record."
   no_employer        | "That employer is no longer on the register."
   no_member          | "That member is no longer on the register."

@@ -91,6 +91,15 @@ pub fn Rules.next_change(self, day: Int) -> Day {
   @amendments.get(@begun_by(day))?.from else end_of_time
 }
 
+pub fn Rules.has_amendment_from(self, day: Int) -> Bool { @amendments.any(it => it.from == day) }
+
+pub fn Rules.adding(self, amendment: Amendment) -> Rules {
+  require not @has_amendment_from(amendment.from)
+
+  index = @begun_by(amendment.from)
+  Rules { ..self, amendments: @amendments[..index] + [amendment] + @amendments[index..] }
+}
+
 fn Rules.begun_by(self, day: Int) -> Size { @amendments.partition_point(it => it.from <= day) }
 
 pub fn RuleSet.whole_day_from(self) -> Int { @whole_day_percent * 100 }
