@@ -92,6 +92,8 @@ div.evidence { padding-left: 0.9rem; border-left: 2px solid var(--border) }
 .impact:empty { display: none }
 .impact li { margin: 0 }
 .impact li > div { display: flex; justify-content: space-between; gap: 0.5rem }
+.impact li > .move { flex-wrap: wrap; row-gap: 0 }
+.move > :last-child { margin-left: auto; text-align: end }
 
 .sample-notice { display: flex; flex-wrap: wrap; align-items: center; gap: 0.5rem 1rem }
 .sample-notice span { flex: 1 1 18rem }

@@ -13,7 +13,7 @@ pub fn with_amendment(rules: Rules, was: Amendment?, first: time.Date?, set: Rul
 }
 
 // An amendment is known by its value, so a change to one that another tab has changed is refused.
-pub fn without_amendment(take rules: Rules, was: Amendment) -> Rules {
+pub fn without_amendment(rules: Rules, was: Amendment) -> Rules {
   index = rules.amendments.find(was) else fail Refusal.outdated
-  Rules { ..rules, amendments: rules.amendments[..index] + rules.amendments[index + 1..] }
+  Rules { ..copy rules, amendments: rules.amendments[..index] + rules.amendments[index + 1..] }
 }

@@ -3,7 +3,7 @@ import fields
 import time
 import ../service/days { Day, date_of }
 import ../service/ledger { Ledger, ledger_of }
-import ../service/projection { project }
+import ../service/projection { Move, project }
 import ../service/rules { Rules }
 import ../service/stretches { Credit }
 import ./register { Member, MemberId, Register }
@@ -62,7 +62,7 @@ pub fn activity_in(ledger: Ledger) -> Activity {
   if jobs.all(job => away_from.has(job.employer())) { :on_leave } else { :working }
 }
 
-// How other rules would move one member's service.
+// How other rules would move one member's service and milestones.
 pub data Shift {
   id: MemberId,
   name: Text,
@@ -70,13 +70,17 @@ pub data Shift {
   now: Credit,
   was_vested: Bool,
   is_vested: Bool,
+  moves: List<Move>,
 }
 
+fn Shift.changes_service(self) -> Bool { @was != @now or @was_vested != @is_vested }
+
 // Leaves out whoever isn't affected. Those who would lose their vesting come first, and then those
-// who would lose the most eligibility.
+// who would lose the most eligibility. Those who would only have other dates come last.
 pub fn shifts_under(rules: Rules, register: Register, as_of: Day) -> List<Shift> {
   shifts = register.members.map((id, member) => {
     (was, now) = (ledger_to(member, register.rules, as_of), ledger_to(member, rules, as_of))
+    ahead = project(member.periods, register.rules, was, :as_recorded)
     Shift {
       id,
       name: member.person.name,
@@ -84,10 +88,17 @@ pub fn shifts_under(rules: Rules, register: Register, as_of: Day) -> List<Shift>
       now: now.total,
       was_vested: was.is_vested(),
       is_vested: now.is_vested(),
+      moves: project(member.periods, rules, now, :as_recorded).moves_from(ahead),
     }
   })
 
   shifts
-    .filter(it => it.was != it.now or it.was_vested != it.is_vested)
-    .sorted_by(it => (it.is_vested or not it.was_vested, it.now.eligibility - it.was.eligibility))
+    .filter(it => it.changes_service() or not it.moves.is_empty())
+    .sorted_by(
+      it => (
+        not it.changes_service(),
+        it.is_vested or not it.was_vested,
+        it.now.eligibility - it.was.eligibility,
+      )
+    )
 }

@@ -1,4 +1,5 @@
-import ../service/fixtures { day, leave, unamended, work }
+import ../pages { fund_with }
+import ../service/fixtures { amended, day, leave, unamended, work }
 import ../service/periods { Period }
 import ../service/rules { RuleSet, usual_rules, usual_set }
 import ./register { Person }
@@ -43,4 +44,14 @@ test "a stricter rule lists whoever would lose their vesting first, and then the
     day("2026-12-31"),
   )
   expect shifts.map(it => it.id) == ["loses vesting", "loses most", "loses a little"]
+}
+
+test "those who would only have other dates come after those who would gain" {
+  register = fund_with(usual_rules(), [
+    [work(1, 40, "2027-01-01", "")],
+    [work(1, 40, "2026-01-01", "")],
+    [work(1, 100, "2026-01-01", "")],
+  ])
+  rules = amended("2026-06-01", RuleSet { ..usual_set(), whole_day_percent: 40 })
+  expect shifts_under(rules, register, day("2026-12-31")).map(it => it.id) == ["B-2", "A-1"]
 }

@@ -63,6 +63,27 @@ pub fn Projection.next(self) -> (Milestone, Day)? {
     .min_by(((_, day)) => day)
 }
 
+// A day is none if the milestone is out of reach.
+pub data Move { name: Text, was: Day?, now: Day? }
+
+// Returns each milestone that's in both projections, with another date.
+pub fn Projection.moves_from(self, earlier: Projection) -> List<Move> {
+  var pairs: List<(Forecast, Forecast)> = [(earlier.forecasts[0], @forecasts[0])]
+  for now in @forecasts[1..] {
+    was = earlier.forecasts[1..].first_where(it => it.milestone.id == now.milestone.id)
+      else continue
+    pairs.push((was, now))
+  }
+
+  pairs
+    .map(((was, now)) => Move {
+      name: now.milestone.name,
+      was: was.status.day(),
+      now: now.status.day(),
+    })
+    .filter(it => it.was != it.now)
+}
+
 fn planned(periods: [Period], from: Day, plan: Plan) -> List<Period> {
   :working(share) = plan else return copy periods
   future = Span { from, until: end_of_time }

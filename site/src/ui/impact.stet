@@ -1,8 +1,11 @@
-// Whose service would change if the fund adopted other rules.
+// Whose service or milestones would change if the fund adopted other rules.
 import ../records/standing { shifts_under }
+import ../service/days { Day }
+import ../service/projection { years_ahead }
 import ../service/rules { Measure, Rules }
 import ../store
 import ./effect { Changed, EarlierCount }
+import ./words { day_text }
 
 const most_listed = 50
 
@@ -35,6 +38,14 @@ pub view Impact(rules: Rules) {
             <Changed was={shift.was} now={shift.now} measure={measure}/>
           </div>
         }
+        if shift.was == shift.now { <div class="muted">"No change in either total"</div> }
+        for i, move in shift.moves key i {
+          <div class="move">
+            <span class="muted">{move.name}</span>
+            " "
+            <span>"{date_text(move.was)} → {date_text(move.now)}"</span>
+          </div>
+        }
       </li>
     }
     if @shifts.size > most_listed {
@@ -42,3 +53,5 @@ pub view Impact(rules: Rules) {
     }
   </ul>
 }
+
+fn date_text(day: Day?) -> Text { day_text(day else return "Not within {years_ahead} years") }

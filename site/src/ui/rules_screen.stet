@@ -47,7 +47,7 @@ view RulesScreen() at "/rules" in Layout {
       <h2>"What would change"</h2>
       if not @is_changed {
         <p class="muted">
-          "Try changing a rule. You'll see whose service it moves, before anything is saved."
+          "Try changing a rule. You'll see whose service and milestones it moves, before anything is saved."
         </p>
       } else if @proposed is some(next) {
         <Impact rules={next.over(store.rules)}/>

@@ -25,10 +25,30 @@ test "a preview that's counted to an earlier day says what it leaves out" {
   tab = open_rules()
   tab.type("Counted to", "2020-01-01")
   tab.type("A whole day of eligibility needs", "75")
-  expect tab.is_visible("Nobody's service or vesting would change.")
+  expect tab.is_visible("No change in either total") and not tab.is_visible("No longer vested")
   expect tab.texts(css("aside .alert"))
     == ["This is counted to Jan 1, 2020, so it leaves out any effect since then."]
 }
+
+test "the preview gives each milestone whose date would move, with both dates" {
+  tab = open_rules()
+  tab.type("A gap is a break from", "400")
+  expect tab.is_visible("Nobody's service or vesting would change.")
+  tab.type("A member is vested after", "4")
+  expect tab.texts(css(".move")) == ["Vesting Dec 30, 2025 → Dec 30, 2024"]
+  tab.click("Discard")
+
+  // A milestone is followed through a new name and a new place in the list.
+  tab.click("Remove Early retirement")
+  tab.click("Add milestone")
+  tab.type("Name of milestone 1", "Top pension")
+  expect tab.is_visible("Nobody's service or vesting would change.")
+  tab.type("Years for milestone 1", "60")
+  expect tab.texts(css(".move")) == ["Top pension Dec 19, 2070 → Not within 60 years"]
+}
+
+// A shorter vesting period moves everyone's date.
+const the_others = "Amara Okafor, Bruno Silva, Chen Wei, Dana Kowalski, Farid Haddad, Greta Lindqvist, Hugo Marchand, Ines Navarro, Jonas Abara"
 
 test "each field changes the rule that it names" {
   tab = open_sample("/rules")
@@ -40,7 +60,7 @@ test "each field changes the rule that it names" {
     ("Bridge a gap of up to", "21", "Bruno Silva"),
     ("A gap is a break from", "1585", "Dana Kowalski"),
     ("At a break, unvested service", "Is kept", "Dana Kowalski"),
-    ("A member is vested after", "4", "Elif Demir Newly vested"),
+    ("A member is vested after", "4", "Elif Demir Newly vested, {the_others}"),
   ] {
     tab.type(label, typed)
     expect tab.texts(css(".impact strong")).join(", ") == affected
