@@ -3,6 +3,7 @@ import calls
 import editing { Draft }
 import ../records/changes { Settings, settings_of }
 import ../store
+import ./amendment_list { AmendmentList }
 import ./impact { Impact }
 import ./layout { Layout }
 import ./leaving { AskBeforeLeaving }
@@ -25,6 +26,7 @@ view RulesScreen() at "/rules" in Layout {
       <p>"How this fund turns time into service. A year of service is 365 credited days."</p>
     </hgroup>
   </header>
+  <AmendmentList/>
   <form
     class="rules"
     edits={edit @draft}
@@ -35,8 +37,18 @@ view RulesScreen() at "/rules" in Layout {
     }
   >
     <div class="groups">
-      <label class="fund">"Name of the fund" <input value={edit @draft.fund}/></label>
+      <hgroup>
+        <h2>"The original rules"</h2>
+        <p>
+          "A correction here reaches back over all their days, and alters no amendment. To change the rules from a given day, add an amendment."
+        </p>
+      </hgroup>
       <RuleSetFields rules={edit @draft.original}/>
+      <hgroup>
+        <h2>"For every day"</h2>
+        <p>"These have no date, so no amendment changes them."</p>
+      </hgroup>
+      <label class="fund">"Name of the fund" <input value={edit @draft.fund}/></label>
       <Milestones rules={edit @draft}/>
       <WorklistRules rules={edit @draft}/>
     </div>
