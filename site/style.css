@@ -88,6 +88,19 @@ div.evidence { padding-left: 0.9rem; border-left: 2px solid var(--border) }
 @media screen { .print-only { display: none } }
 @media print { .screen-only, .tools, .row-buttons { display: none } }
 
+/* A form for rules has what would change beside it. */
+.rules { display: grid; grid-template-columns: minmax(0, 1fr) 21rem; align-items: start; gap: 2.5rem; max-width: none }
+.rules .groups { display: grid; gap: 2rem }
+.rules .fund input { min-width: 0; max-width: none }
+.rules aside { position: sticky; top: 5rem }
+.form-dialog.roomy { width: min(68rem, 100vw - 2rem); max-width: none }
+.form-dialog .rules aside { top: 0 }
+
+@media (width < 60rem) {
+  .rules { grid-template-columns: 100% }
+  .rules aside { position: static }
+}
+
 .impact { display: grid; gap: 0.75rem; max-height: 50vh; margin: 0; padding: 0; overflow: auto; list-style: none }
 .impact:empty { display: none }
 .impact li { margin: 0 }

@@ -43,7 +43,7 @@ pub type Workload = Int where 100 <= it <= 1000, "Enter from 100 to 1,000."
 pub type Name = Text where not it.is_blank(), "Enter a name."
 
 // Only the first `limit` days of each unbroken spell count, or all of them if that's none.
-pub data LeaveRule { reason: Reason, counts: Counts, limit: DayCount? = none }
+pub data LeaveRule { key reason: Reason, counts: Counts, limit: DayCount? = none }
 
 pub data Milestone { key id: Int = 0, name: Name, years: Years, measure: Measure }
 

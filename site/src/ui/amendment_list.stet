@@ -1,10 +1,12 @@
 // The original rules, and then each amendment with what it changes from the set before.
+import icons
 import ../service/rules { Amendment }
 import ../store
 import ./differences { differences }
+import ./tables { RowButton }
 import ./words { day_text }
 
-pub view AmendmentList() {
+pub view AmendmentList(on.correct: Amendment) {
   <ol class="sets" aria-label="The original rules and their amendments">
     <li>
       <div class="set">
@@ -19,10 +21,19 @@ pub view AmendmentList() {
       </div>
     </li>
     for amendment in store.rules.amendments key amendment.from {
+      name = "the amendment from {day_text(amendment.from)}"
       <li>
         <div class="set">
           <strong>"From {day_text(amendment.from)}"</strong>
           <Changes amendment={amendment}/>
+        </div>
+        <div class="row-buttons">
+          <RowButton
+            verb="Correct"
+            row={name}
+            icon={icons.pencil}
+            on.click={on.correct(amendment)}
+          />
         </div>
       </li>
     }

@@ -1,8 +1,11 @@
 // The fund's rules. A change to them is tried on every member before it's adopted.
 import calls
 import editing { Draft }
+import icons { Icon }
 import ../records/changes { Settings, settings_of }
+import ../service/rules { Amendment }
 import ../store
+import ./amendment_form { AmendmentForm }
 import ./amendment_list { AmendmentList }
 import ./impact { Impact }
 import ./layout { Layout }
@@ -11,8 +14,11 @@ import ./rule_fields { Milestones, RuleSetFields, WorklistRules }
 
 live settings = settings_of(store.register)
 
+type OpenForm = amendment(Amendment?)
+
 view RulesScreen() at "/rules" in Layout {
   var draft = Draft.of(@settings)
+  var open_form: OpenForm? = none
   live proposed = @draft.value()
   live is_changed = @proposed != @settings
 
@@ -25,8 +31,11 @@ view RulesScreen() at "/rules" in Layout {
       <h1>"Rules"</h1>
       <p>"How this fund turns time into service. A year of service is 365 credited days."</p>
     </hgroup>
+    <button class="screen-only" on.click={@open_form = :amendment(none)}>
+      <Icon name={icons.plus}/>"Add amendment"
+    </button>
   </header>
-  <AmendmentList/>
+  <AmendmentList on.correct={@open_form = :amendment(value)}/>
   <form
     class="rules"
     edits={edit @draft}
@@ -71,6 +80,10 @@ view RulesScreen() at "/rules" in Layout {
       </div>
     </aside>
   </form>
+  match @open_form {
+    some(:amendment(was)) => <AmendmentForm was={was} on.close={@open_form = none}/>
+    none => {}
+  }
 }
 
 // Another tab's changes to other rules are kept.

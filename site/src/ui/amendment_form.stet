@@ -1,0 +1,86 @@
+// The form for adding an amendment, or correcting one. It shows what would change before it saves.
+import editing { Draft }
+import widgets/dialog
+import ../records/amendments { with_amendment }
+import ../service/days { date_of, day_of }
+import ../service/rules { Amendment, RuleSet, Rules }
+import ../store
+import ./impact { Impact }
+import ./rule_fields { RuleSetFields }
+
+type Preview = ready(Rules) | refused(Text)
+
+// `was` is the amendment to correct, or none to add one.
+pub view AmendmentForm(was: Amendment?, on.close) {
+  var first = was.map(it => date_of(it.from))
+  var problem: Text? = none
+
+  // In a new amendment, each rule that the clerk hasn't changed follows the first day. A date
+  // that's half typed doesn't move it.
+  var copied_on = store.today
+  live start = was?.rules else store.rules.in_force(@copied_on)
+
+  // allow(unchecked-edit): the change carries `was`, and is refused if that's no longer saved.
+  var draft = Draft.of(@start)
+
+  live title = if was is none { "Add an amendment" } else { "Correct an amendment" }
+  live preview: Preview = if @draft.value() is some(rules) {
+    Preview.ready(with_amendment(store.rules, was, @first, rules)) catch refusal {
+      Preview.refused(refusal.message)
+    }
+  } else {
+    :refused("Some of the rules are blank or don't fit. Press Save amendment to see which.")
+  }
+
+  task clear_problem {
+    restart on @first, @draft
+
+    @problem = none
+  }
+
+  fn save(rules: RuleSet) {
+    @problem = store.attempt(:save_amendment(was, @first, rules))
+    if @problem is none { on.close() }
+  }
+
+  <dialog.AlertDialog aria-label={@title} class="form-dialog roomy" on.close={on.close()}>
+    <form class="rules" edits={edit @draft} key="amendment" on.submit={save(form)}>
+      <div class="groups">
+        <h2>{@title}</h2>
+        <label>
+          "First day"
+          <input
+            type="date"
+            aria-label="First day"
+            value={edit @first}
+            on.input={@copied_on = day_of(@first else return) else return}
+          />
+          <small>
+            if was is none { "It starts as a copy of the rules in force on this day. " }
+            "It's in force until the next amendment begins, and alters no other."
+          </small>
+        </label>
+        <RuleSetFields rules={edit @draft}/>
+      </div>
+      <aside class="card stack">
+        <h2>"What would change"</h2>
+        if @problem is some(message) {
+          <p class="alert danger" role="alert">{message}</p>
+        } else {
+          <WouldChange preview={@preview}/>
+        }
+        <div class="row">
+          <button class="primary">"Save amendment"</button>
+          <button type="button" on.click={on.close()}>"Cancel"</button>
+        </div>
+      </aside>
+    </form>
+  </dialog.AlertDialog>
+}
+
+view WouldChange(preview: Preview) {
+  match preview {
+    :ready(rules) => <Impact rules={rules}/>
+    :refused(reason) => <p class="muted">{reason}</p>
+  }
+}

@@ -1,0 +1,161 @@
+import test_tabs { BrowserTab, css, open_tab, wait }
+import ../pages { exact_totals, fund_with, open_record, open_with, vesting }
+import ../service/fixtures { amended, day, transfer, work }
+import ../service/rules { usual_rules, usual_set }
+
+with test_tabs
+
+const threshold = "A whole day of eligibility needs"
+
+fn open_part_timer() -> BrowserTab {
+  open_with(fund_with(usual_rules(), [[work(1, 60, "2019-01-01", "")]]), "/rules")
+}
+
+fn open_rules(tab: BrowserTab) { tab.click(css("nav a", showing: "Rules")) }
+
+fn draft(tab: BrowserTab, first: Str, fields: [(Str, Str)]) {
+  open_rules(tab)
+  tab.click("Add amendment")
+  tab.type("First day", first)
+  for (label, typed) in fields { tab.type(label, typed) }
+}
+
+fn add(tab: BrowserTab, first: Str, fields: [(Str, Str)]) {
+  draft(tab, first, fields)
+  tab.click("Save amendment")
+}
+
+// The amendments as the list gives them.
+fn listed(tab: BrowserTab) -> List<Text> { tab.texts(css(".set > *"))[2..] }
+
+fn totals_now(tab: BrowserTab) -> List<Text> {
+  open_record(tab)
+  exact_totals(tab)
+}
+
+test "an amendment leaves earlier service alone, and can be redated" {
+  tab = open_part_timer()
+  expect totals_now(tab) == ["2,922", "1,753.2"]
+  draft(tab, "2023-01-01", [(threshold, "75")])
+  expect tab.texts(css(".changed")) == ["6 y 147 d (−584.4 d)"]
+  tab.click("Save amendment")
+  expect listed(tab) == ["From Jan 1, 2023", "{threshold}: 50% → 75%"]
+  expect totals_now(tab) == ["2,337.6", "1,753.2"] and vesting(tab)[1] == "Reached Aug 29, 2024"
+  tab.type("Counted to", "2022-12-31")
+  expect exact_totals(tab) == ["1,461", "876.6"]
+
+  tab.type("Counted to", "2026-12-31")
+  open_rules(tab)
+  tab.click("Correct the amendment from Jan 1, 2023")
+  tab.type("First day", "2025-01-01")
+  expect tab.texts(css(".changed")) == ["7 y 75 d (+292.4 d)"]
+  tab.click("Save amendment")
+  expect totals_now(tab)[0] == "2,630" and vesting(tab)[1] == "Reached Dec 30, 2023"
+}
+
+test "a new amendment copies the set before it, and correcting one set alters no other" {
+  periods = [
+    transfer("Old", 100, "2014-01-01", "2018-12-31"),
+    work(1, 60, "2019-01-01", ""),
+    work(2, 40, "2019-01-01", ""),
+  ]
+  tab = open_with(fund_with(usual_rules(), [periods]), "/rules")
+  add(tab, "2017-01-01", [("Transfers count toward", "Eligibility only")])
+  add(tab, "2023-01-01", [("Overlapping jobs, for the benefit", "Only the largest counts")])
+  first: List<Text> = [
+    "From Jan 1, 2017",
+    "Transfers count toward: Eligibility and benefit → Eligibility only",
+  ]
+  second: List<Text> = [
+    "From Jan 1, 2023",
+    "Overlapping jobs, for the benefit: Add up, to a full day at most → Only the largest counts",
+  ]
+  expect listed(tab) == first + second
+  expect totals_now(tab) == ["4,748", "3,433.6"] and vesting(tab)[1] == "Reached Dec 30, 2018"
+
+  open_rules(tab)
+  tab.type("A member is vested after", "3")
+  tab.click("Adopt rules")
+  expect listed(tab) == first + ["A member is vested after: 3 years → 5 years"] + second
+  expect totals_now(tab) == ["4,748", "3,433.6"]
+  expect vesting(tab) == ["3 years of eligibility service", "Reached Dec 30, 2016"]
+}
+
+test "a new amendment follows its first day, but for the rules that the clerk has changed" {
+  var later = RuleSet { ..usual_set(), whole_day_percent: 75, bridge_days: 10 }
+  later.leave[0].limit = 100
+  tab = open_with(fund_with(amended("2023-01-01", later), []), "/rules")
+  draft(tab, "2020-01-01", [("Medical leave limit", "90"), ("Bridge a gap of up to", "10")])
+  expect tab.value(threshold) == "50" and tab.value("Parental leave limit") == "365"
+  for half_typed in ["", "0202-01-01", "2021-01-01"] { tab.type("First day", half_typed) }
+  expect tab.value("Bridge a gap of up to") == "10"
+
+  tab.type("First day", "2024-01-01")
+  expect tab.value(threshold) == "75" and tab.value("Parental leave limit") == "100"
+  tab.click("Save amendment")
+  expect listed(tab)[4..] == ["From Jan 1, 2024", "Medical leave limit: 180 days → 90 days"]
+
+  // One that's redated keeps its own rules.
+  tab.click("Correct the amendment from Jan 1, 2024")
+  tab.type("First day", "2020-01-01")
+  tab.click("Save amendment")
+  expect listed(tab).size == 7 and listed(tab)[1] == "{threshold}: 50% → 75%"
+}
+
+test "a future amendment's preview has the dates that it would move, which the record then gives" {
+  tab = open_part_timer()
+  draft(tab, "2030-01-01", [(threshold, "75")])
+  expect tab.texts(css(".impact li > *"))
+    == ["Ann", "No change in either total", "Early retirement Dec 26, 2038 → Dec 22, 2044"]
+  tab.click("Save amendment")
+  open_record(tab)
+  expect tab.texts(css(".when span"))[1..] == ["Expected Dec 22, 2044", "Expected Dec 18, 2068"]
+  tab.click("Try different hours")
+  for (percent, date) in [("70", "Nov 2, 2042"), ("75", "Dec 26, 2038")] {
+    tab.type("Percent of full time from now on", percent)
+    expect tab.texts(css(".when span"))[1] == "Expected {date}"
+  }
+}
+
+fn open_twice_amended() -> BrowserTab {
+  tab = open_part_timer()
+  add(tab, "2023-01-01", [(threshold, "75")])
+  add(tab, "2030-01-01", [])
+  tab
+}
+
+const twice_amended: List<Text> = [
+  "From Jan 1, 2023",
+  "{threshold}: 50% → 75%",
+  "From Jan 1, 2030",
+  "Changes nothing",
+]
+
+test "an amendment that doesn't fit is refused with its reason, whether it's new or corrected" {
+  tab = open_twice_amended()
+  saved = tab.stored(:local, "register")
+  button = each("Add amendment", "Correct the amendment from Jan 1, 2030")
+  for (first, bridged, reason) in [
+    ("2023-01-01", "31", "There's already an amendment from that day."),
+    ("", "31", "Enter the first day."),
+    ("1899-12-31", "31", "Dates have to be in the years 1900 to 2199."),
+    ("2025-01-01", "400", "A break has to be longer than a gap that's bridged."),
+  ] {
+    tab.click(button)
+    tab.type("First day", first)
+    tab.type("Bridge a gap of up to", bridged)
+    tab.click("Save amendment")
+    expect tab.texts(css("dialog :is(.danger, .form-error, .field-error)")) == [reason]
+    tab.click("Cancel")
+  }
+
+  expect listed(tab) == twice_amended and tab.stored(:local, "register") == saved
+}
+
+test "a correction to the original rules keeps an amendment that was added meanwhile" {
+  tab = open_part_timer()
+  tab.type("A gap is a break from", "400")
+  add(if each(true, false) { tab } else { open_tab("/rules") }, "2023-01-01", [])
+  tab.click("Adopt rules")
+  expect listed(tab) == ["From Jan 1, 2023", "A gap is a break from: 400 days → 365 days"]
+}
