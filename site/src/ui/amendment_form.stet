@@ -1,12 +1,14 @@
-// The form for adding an amendment, or correcting one. It shows what would change before it saves.
+// The forms for adding, correcting and removing an amendment. Each shows what would change first.
 import editing { Draft }
 import widgets/dialog
-import ../records/amendments { with_amendment }
+import ../records/amendments { with_amendment, without_amendment }
 import ../service/days { date_of, day_of }
 import ../service/rules { Amendment, RuleSet, Rules }
 import ../store
+import ./form_dialog { FormDialog }
 import ./impact { Impact }
 import ./rule_fields { RuleSetFields }
+import ./words { day_text }
 
 type Preview = ready(Rules) | refused(Text)
 
@@ -76,6 +78,23 @@ pub view AmendmentForm(was: Amendment?, on.close) {
       </aside>
     </form>
   </dialog.AlertDialog>
+}
+
+pub view RemovalForm(was: Amendment, on.close) {
+  live preview = Preview.ready(without_amendment(store.rules, was)) catch refusal {
+    Preview.refused(refusal.message)
+  }
+
+  <FormDialog
+    title="Remove an amendment"
+    accept="Remove amendment"
+    change={:remove_amendment(was)}
+    on.close={on.close()}
+  >
+    <p>"The days of the amendment from {day_text(was.from)} would go by the set before it."</p>
+    <h3>"What would change"</h3>
+    <WouldChange preview={@preview}/>
+  </FormDialog>
 }
 
 view WouldChange(preview: Preview) {

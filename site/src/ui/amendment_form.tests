@@ -1,6 +1,6 @@
 import test_tabs { BrowserTab, css, open_tab, wait }
-import ../pages { exact_totals, fund_with, open_record, open_with, vesting }
-import ../service/fixtures { amended, day, transfer, work }
+import ../pages { choose, exact_totals, fund_with, open_record, open_with, restore, vesting }
+import ../service/fixtures { amended, transfer, work }
 import ../service/rules { usual_rules, usual_set }
 
 with test_tabs
@@ -25,6 +25,12 @@ fn add(tab: BrowserTab, first: Str, fields: [(Str, Str)]) {
   tab.click("Save amendment")
 }
 
+fn remove(tab: BrowserTab, first: Str) {
+  open_rules(tab)
+  tab.click("Remove the amendment from {first}")
+  tab.click("Remove amendment")
+}
+
 // The amendments as the list gives them.
 fn listed(tab: BrowserTab) -> List<Text> { tab.texts(css(".set > *"))[2..] }
 
@@ -33,7 +39,7 @@ fn totals_now(tab: BrowserTab) -> List<Text> {
   exact_totals(tab)
 }
 
-test "an amendment leaves earlier service alone, and can be redated" {
+test "an amendment leaves earlier service alone, and can be redated and removed" {
   tab = open_part_timer()
   expect totals_now(tab) == ["2,922", "1,753.2"]
   draft(tab, "2023-01-01", [(threshold, "75")])
@@ -51,6 +57,11 @@ test "an amendment leaves earlier service alone, and can be redated" {
   expect tab.texts(css(".changed")) == ["7 y 75 d (+292.4 d)"]
   tab.click("Save amendment")
   expect totals_now(tab)[0] == "2,630" and vesting(tab)[1] == "Reached Dec 30, 2023"
+
+  remove(tab, "Jan 1, 2025")
+  expect totals_now(tab)[0] == "2,922"
+  expect tab.texts(css(".why small"))
+    == ["60% meets the 50% that makes a whole day of eligibility."]
 }
 
 test "a new amendment copies the set before it, and correcting one set alters no other" {
@@ -158,4 +169,85 @@ test "a correction to the original rules keeps an amendment that was added meanw
   add(if each(true, false) { tab } else { open_tab("/rules") }, "2023-01-01", [])
   tab.click("Adopt rules")
   expect listed(tab) == ["From Jan 1, 2023", "A gap is a break from: 400 days → 365 days"]
+}
+
+test "a removal's effect is shown first" {
+  rules =
+    amended("2025-01-01", RuleSet { ..usual_set(), vesting_years: 10, forfeiture: :forfeited })
+  register = fund_with(rules, [
+    [work(1, 100, "2019-01-01", "2025-06-30")],
+    [work(1, 100, "2021-01-01", "2025-06-30")],
+    [work(1, 100, "2021-01-01", "")],
+  ])
+  tab = open_with(register, "/rules")
+  tab.click("Remove the amendment from Jan 1, 2025")
+  expect tab.texts(css(".impact strong")) == ["Cy Newly vested", "Bo"]
+  expect tab.texts(css(".changed")) == ["4 y 182 d (+1,642 d)", "4 y 182 d (+1,642 d)"]
+  expect tab.texts(css(".move")) == ["Vesting Dec 29, 2030 → Dec 30, 2025"]
+  tab.click("Cancel")
+  expect listed(tab)[0] == "From Jan 1, 2025" and tab.is_disabled("Undo last change")
+}
+
+test "amendments outlast a reload and are in a backup, and Undo brings one back" {
+  set_time_limit(120s)
+  tab = open_twice_amended()
+  tab.reload()
+  tab.type("Counted to", "2026-12-31")
+  expect listed(tab) == twice_amended and totals_now(tab)[0] == "2,337.6"
+
+  choose(tab, "Download a backup")
+  remove(tab, "Jan 1, 2023")
+  expect listed(tab) == ["From Jan 1, 2030", "{threshold}: 50% → 75%"]
+  tab.click("Undo last change")
+  expect listed(tab) == twice_amended
+
+  remove(tab, "Jan 1, 2023")
+  restore(tab, tab.downloads()[0].body)
+  tab.click("Replace")
+  expect totals_now(tab)[0] == "2,337.6"
+}
+
+test "a correction is refused once another tab has removed the amendment, which stays removed" {
+  (tab, other) = (open_twice_amended(), open_tab("/rules"))
+  tab.click("Correct the amendment from Jan 1, 2023")
+  tab.type(threshold, "80")
+  remove(other, "Jan 1, 2023")
+  tab.click("Save amendment")
+  expect tab.texts(css("dialog .danger"))
+    == ["That has been changed since you opened it. Close this and look again."]
+  tab.click("Cancel")
+  expect listed(tab) == ["From Jan 1, 2030", "{threshold}: 50% → 75%"]
+  expect listed(other) == listed(tab)
+}
+
+test "so is a removal once another has corrected it, and the second of two from one day" {
+  (tab, other) = (open_twice_amended(), open_tab("/rules"))
+  tab.click("Remove the amendment from Jan 1, 2030")
+  other.click("Correct the amendment from Jan 1, 2030")
+  other.type(threshold, "80")
+  other.click("Save amendment")
+  tab.click("Remove amendment")
+  expect tab.has_text(css("dialog .danger"), "That has been changed since you opened it.")
+  tab.click("Cancel")
+
+  draft(tab, "2040-01-01", [(threshold, "90")])
+  add(other, "2040-01-01", [])
+  tab.click("Save amendment")
+  expect tab.texts(css("dialog .danger")) == ["There's already an amendment from that day."]
+  expect listed(other)[2..]
+    == ["From Jan 1, 2030", "{threshold}: 75% → 80%", "From Jan 1, 2040", "Changes nothing"]
+}
+
+test "the forms fit a phone and a tablet" {
+  set_time_limit(120s)
+  tab = open_twice_amended()
+  for width in [360, 780, 1000] {
+    tab.resize(width, 800)
+    expect not tab.overflows_horizontally(css("html"))
+    for verb in ["Correct", "Remove"] {
+      tab.click("{verb} the amendment from Jan 1, 2023")
+      expect not tab.overflows_horizontally(css("dialog"))
+      tab.click("Cancel")
+    }
+  }
 }

@@ -6,7 +6,7 @@ import ./differences { differences }
 import ./tables { RowButton }
 import ./words { day_text }
 
-pub view AmendmentList(on.correct: Amendment) {
+pub view AmendmentList(on.correct: Amendment, on.remove: Amendment) {
   <ol class="sets" aria-label="The original rules and their amendments">
     <li>
       <div class="set">
@@ -34,6 +34,7 @@ pub view AmendmentList(on.correct: Amendment) {
             icon={icons.pencil}
             on.click={on.correct(amendment)}
           />
+          <RowButton verb="Remove" row={name} icon={icons.trash_2} on.click={on.remove(amendment)}/>
         </div>
       </li>
     }

@@ -5,7 +5,7 @@ import ../service/fixtures { work }
 
 with test_tabs
 
-type Preview = rules | correction | split | choice | last_day
+type Preview = rules | amendment | correction | split | choice | last_day
 
 fn open_preview(tab: BrowserTab, preview: Preview) {
   job = "Work at 100%, Jan 1, 2001 onward"
@@ -13,6 +13,11 @@ fn open_preview(tab: BrowserTab, preview: Preview) {
     :rules => {
       tab.click(css("nav a", showing: "Rules"))
       tab.type("A gap is a break from", "400")
+    }
+    :amendment => {
+      tab.click(css("nav a", showing: "Rules"))
+      tab.click("Add amendment")
+      tab.type("First day", "2020-01-01")
     }
     :correction => tab.click("Correct Work at 50%, Jan 1, 1999 – Dec 31, 1999")
     :split => {

@@ -5,7 +5,7 @@ import icons { Icon }
 import ../records/changes { Settings, settings_of }
 import ../service/rules { Amendment }
 import ../store
-import ./amendment_form { AmendmentForm }
+import ./amendment_form { AmendmentForm, RemovalForm }
 import ./amendment_list { AmendmentList }
 import ./impact { Impact }
 import ./layout { Layout }
@@ -14,7 +14,7 @@ import ./rule_fields { Milestones, RuleSetFields, WorklistRules }
 
 live settings = settings_of(store.register)
 
-type OpenForm = amendment(Amendment?)
+type OpenForm = amendment(Amendment?) | removal(Amendment)
 
 view RulesScreen() at "/rules" in Layout {
   var draft = Draft.of(@settings)
@@ -35,7 +35,7 @@ view RulesScreen() at "/rules" in Layout {
       <Icon name={icons.plus}/>"Add amendment"
     </button>
   </header>
-  <AmendmentList on.correct={@open_form = :amendment(value)}/>
+  <AmendmentList on.correct={@open_form = :amendment(value)} on.remove={@open_form = :removal(value)}/>
   <form
     class="rules"
     edits={edit @draft}
@@ -82,6 +82,7 @@ view RulesScreen() at "/rules" in Layout {
   </form>
   match @open_form {
     some(:amendment(was)) => <AmendmentForm was={was} on.close={@open_form = none}/>
+    some(:removal(was)) => <RemovalForm was={was} on.close={@open_form = none}/>
     none => {}
   }
 }
