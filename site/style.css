@@ -95,6 +95,7 @@ div.evidence { padding-left: 0.9rem; border-left: 2px solid var(--border) }
 .rules aside { position: sticky; top: 5rem }
 .form-dialog.roomy { width: min(68rem, 100vw - 2rem); max-width: none }
 .form-dialog .rules aside { top: 0 }
+.form-dialog .groups > h2 { margin-bottom: -1rem }
 
 @media (width < 60rem) {
   .rules { grid-template-columns: 100% }

@@ -35,7 +35,10 @@ view RulesScreen() at "/rules" in Layout {
       <Icon name={icons.plus}/>"Add amendment"
     </button>
   </header>
-  <AmendmentList on.correct={@open_form = :amendment(value)} on.remove={@open_form = :removal(value)}/>
+  <AmendmentList
+    on.correct={@open_form = :amendment(value)}
+    on.remove={@open_form = :removal(value)}
+  />
   <form
     class="rules"
     edits={edit @draft}
@@ -54,8 +57,8 @@ view RulesScreen() at "/rules" in Layout {
       </hgroup>
       <RuleSetFields rules={edit @draft.original}/>
       <hgroup>
-        <h2>"For every day"</h2>
-        <p>"These have no date, so no amendment changes them."</p>
+        <h2>"Settings with no date"</h2>
+        <p>"These apply to every day, and no amendment changes them."</p>
       </hgroup>
       <label class="fund">"Name of the fund" <input value={edit @draft.fund}/></label>
       <Milestones rules={edit @draft}/>
