@@ -173,7 +173,12 @@ spec fn replaces_what_was_seen(change: Change, register: Register) -> Bool {
 
 // These changes are never refused.
 spec fn is_sound(change: Change, register: Register) -> Bool {
+  amendments = register.rules.amendments
   match change {
+    :save_amendment(was, some(date), _) => day_of(date) is some(from)
+      and (if was is some(seen) { amendments.has(seen) })
+      and every other in amendments { other == was or other.from != from }
+    :remove_amendment(was) => amendments.has(was)
     :settle(id, finding, accepted) => register.can_settle(id, finding, accepted)
     :accept_last_day(id, finding) => register.has_finding(id, finding)
     else => false

@@ -4,7 +4,8 @@ import ./periods { Period, facts_on, split }
 import ./rules { Rules, full_day }
 import ./runs { Run, cut, cut_is_unique, is_cut, no_run_ends_later }
 import ./stretches {
-  Credit, Stretch, gap_stretch, is_fair, is_ruled_gap, keeps_the_limits, recorded_stretch,
+  Credit, Stretch, gap_stretch, is_before, is_fair, is_ruled_gap, keeps_the_limits,
+  recorded_stretch, vests_on_time,
 }
 
 // The stretches run from `start` up to `end`. Those before `kept_from` have been forfeited.
@@ -36,6 +37,14 @@ pub type Ledger {
   claim every stretch in @stretches[@kept_from..] { not stretch.forfeits() }
   claim @total.eligibility == @stretches[@kept_from..].sum(stretch => stretch.earned().eligibility)
   claim @total.benefit == @stretches[@kept_from..].sum(stretch => stretch.earned().benefit)
+  // A member who has vested stays vested, and forfeits nothing from then on.
+  claim if @vested_on is some(day) { @start <= day < @end }
+  claim every stretch in @stretches {
+    @start <= stretch.span.from
+      and stretch.span.until <= @end
+      and stretch.was_vested == is_before(@vested_on, stretch.span.from)
+      and not (stretch.was_vested and stretch.forfeits())
+  }
 
 pub fn Ledger.is_forfeited(self, index: Size) -> Bool { index < @kept_from }
 
@@ -43,14 +52,20 @@ pub fn Ledger.is_vested(self) -> Bool { @vested_on is not none }
 
 fn Ledger.add(edit self, take stretch: Stretch, rules: Rules) {
   proved require stretch.span.from == @end and stretch.before == @total
+  proved require stretch.was_vested == @is_vested() and is_fair(stretch, rules)
   claim @stretches == old @stretches + [stretch] and @end == stretch.span.until
   claim @start == old @start
+  claim if (old self).has_vested_on_time(rules) { @has_vested_on_time(rules) }
 
   @end = stretch.span.until
   @total = stretch.after()
   if stretch.forfeits() { @kept_from = @stretches.size + 1 }
   if @vested_on is none { @vested_on = stretch.vesting_day(rules) }
   @stretches.push(stretch)
+}
+
+spec fn Ledger.has_vested_on_time(self, rules: Rules) -> Bool {
+  every stretch in @stretches { vests_on_time(stretch, @vested_on, rules) }
 }
 
 // The stretch is fair, and has just what the record says about each of its days.
@@ -71,6 +86,7 @@ spec fn is_judged_whole(gap: Stretch, periods: [Period], end: Int, rules: Rules)
 // Counts the service on every day before `until`.
 pub fn ledger_of(periods: [Period], rules: Rules, until: Day) -> Ledger {
   claim result.end == until
+  claim result.has_vested_on_time(rules)
   claim every day in dawn..result.start { facts_on(periods, day).is_empty() }
   claim every stretch in result.stretches { is_true_to(stretch, periods, rules) }
   claim every stretch in result.stretches {
@@ -90,6 +106,7 @@ pub fn ledger_of(periods: [Period], rules: Rules, until: Day) -> Ledger {
 fn post(runs: [Run], rules: Rules) -> Ledger {
   proved require are_joined(runs)
   claim result.end == end_of(runs, runs.size)
+  claim result.has_vested_on_time(rules)
   claim result.start == dawn or (runs[0].facts.is_empty() and result.start == runs[0].span.until)
   claim every stretch in result.stretches { is_fair(stretch, rules) and is_in_a_run(stretch, runs) }
 
@@ -100,6 +117,7 @@ fn post(runs: [Run], rules: Rules) -> Ledger {
   start = if first == 1 { runs[0].span.until } else { dawn }
   var ledger = Ledger { start, end: start }
   for index in first..runs.size {
+    invariant ledger.has_vested_on_time(rules)
     invariant ledger.start == start and ledger.end == end_of(runs, index)
     invariant every stretch in ledger.stretches {
       is_fair(stretch, rules) and is_in_a_run(stretch, runs)
@@ -115,6 +133,7 @@ fn post(runs: [Run], rules: Rules) -> Ledger {
     }
 
     while ledger.end < run.span.until {
+      invariant ledger.has_vested_on_time(rules)
       invariant every stretch in ledger.stretches {
         is_fair(stretch, rules) and is_in_a_run(stretch, runs)
       }

@@ -80,6 +80,14 @@ pub data Rules {
 pub Rules is Json
 
 pub fn Rules.in_force(self, day: Int) -> read RuleSet {
+  // It's the latest amendment that has begun, or the original rules if none has.
+  claim if @amendments.all(it => day < it.from) { result == @original.value }
+  claim every latest in @amendments {
+    if latest.from <= day and @amendments.all(it => it.from <= latest.from or day < it.from) {
+      result == latest.rules
+    }
+  }
+
   if @amendment_on(day) is some(amendment) { amendment.rules } else { @original.value }
 }
 
@@ -88,6 +96,8 @@ pub fn Rules.amendment_on(self, day: Int) -> read Amendment? { @amendments.get(@
 
 // Returns the first day after this one on which an amendment begins.
 pub fn Rules.next_change(self, day: Int) -> Day {
+  claim every later in day..result { @in_force(later) == @in_force(day) }
+
   @amendments.get(@begun_by(day))?.from else end_of_time
 }
 

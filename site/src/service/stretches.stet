@@ -70,8 +70,27 @@ fn days_to_earn(credit: Int, rate: Int) -> Int {
 
 // Nobody vests in a gap, so a shorter vesting period only reaches them once they're back.
 pub fn Stretch.vesting_day(self, rules: Rules) -> Day? {
+  claim if result is some(day) { @span.has(day) }
+  claim if is_fair(self, rules) { vests_on_time(self, result, rules) }
+
   if @facts.is_empty() { return none }
   @first_day_with(:eligibility, rules.in_force(@span.from).vesting_years * full_year)
+}
+
+// Unless the member has vested already, they vest on each of the stretch's days just if that has a
+// period on record, and ends with their eligibility meeting the vesting period then in force.
+pub spec fn vests_on_time(stretch: Stretch, vested_on: Day?, rules: Rules) -> Bool {
+  every day in stretch.span.from..stretch.span.until {
+    served = stretch.before.eligibility + stretch.rate.eligibility * (day + 1 - stretch.span.from)
+    is_enough = served >= rules.in_force(day).vesting_years * 365 * full_day
+    if not is_before(vested_on, day) {
+      (vested_on is some(first) and first == day) == (is_enough and not stretch.facts.is_empty())
+    }
+  }
+}
+
+pub spec fn is_before(vested_on: Day?, day: Int) -> Bool {
+  vested_on is some(first) and first < day
 }
 
 // What a member can rely on of any stretch, whichever rules the fund has chosen.
