@@ -1,7 +1,7 @@
 // A member's history as stretches, with the totals that they add up to.
 import ./days { Day, dawn }
 import ./periods { Period, facts_on, split }
-import ./rules { Rules, full_day }
+import ./rules { Amendment, Rules, full_day }
 import ./runs { Run, cut, cut_is_unique, is_cut, no_run_ends_later }
 import ./stretches {
   Credit, Stretch, gap_stretch, is_before, is_fair, is_ruled_gap, keeps_the_limits,
@@ -100,7 +100,9 @@ pub fn ledger_of(periods: [Period], rules: Rules, until: Day) -> Ledger {
   runs = cut(periods, until)
   proof no_run_ends_later(runs, periods, until)
   prove every i in 1..runs.size { (runs[i].span.until < until) == (i + 1 < runs.size) }
-  post(runs, rules)
+
+  // An amendment that hasn't begun can't bear on the count, since it isn't even passed in.
+  post(runs, rules.before(until))
 }
 
 fn post(runs: [Run], rules: Rules) -> Ledger {
@@ -190,4 +192,17 @@ pub proof fn splitting_changes_nothing(
   claim ledger_of(split(periods, index, day), rules, until) == ledger_of(periods, rules, until)
 
   cut_is_unique(split(periods, index, day), periods, until)
+}
+
+// Counted to any day before an amendment begins, it changes no total, stretch or vesting.
+pub proof fn amendments_wait_for_their_day(
+  periods: [Period],
+  rules: Rules,
+  amendment: Amendment,
+  until: Day,
+) {
+  require not rules.has_amendment_from(amendment.from) and until <= amendment.from
+  claim ledger_of(periods, rules.adding(amendment), until) == ledger_of(periods, rules, until)
+
+  prove rules.adding(amendment).before(until) == rules.before(until)
 }

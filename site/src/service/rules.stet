@@ -1,7 +1,7 @@
 // The rules that each fund sets for itself.
 import format { Flat }
 import json { Json }
-import ./days { Day, end_of_time }
+import ./days { Day, dawn, end_of_time }
 import ./periods { Reason, full_time }
 
 pub const days_in_year = 365
@@ -110,7 +110,21 @@ pub fn Rules.adding(self, amendment: Amendment) -> Rules {
   Rules { ..self, amendments: @amendments[..index] + [amendment] + @amendments[index..] }
 }
 
-fn Rules.begun_by(self, day: Int) -> Size { @amendments.partition_point(it => it.from <= day) }
+// Leaves out the amendments that begin on this day or later.
+pub fn Rules.before(self, until: Int) -> Rules {
+  claim every day in dawn..until { result.in_force(day) == @in_force(day) }
+
+  earlier = Rules { ..self, amendments: @amendments[..@begun_by(until - 1)] }
+  prove every day in dawn..until { earlier.begun_by(day) == @begun_by(day) }
+  earlier
+}
+
+fn Rules.begun_by(self, day: Int) -> Size {
+  claim result <= @amendments.size
+  claim every i in 0..@amendments.size { (i < result) == (@amendments[i].from <= day) }
+
+  @amendments.partition_point(it => it.from <= day)
+}
 
 pub fn RuleSet.whole_day_from(self) -> Int { @whole_day_percent * 100 }
 
