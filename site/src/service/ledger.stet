@@ -32,6 +32,12 @@ pub type Ledger {
   }
   // Nobody has more service than there were days to serve it in.
   claim 0 <= @total.benefit <= @total.eligibility <= (@end - @start) * full_day
+  claim every stretch in @stretches {
+    0
+      <= stretch.before.benefit
+      <= stretch.before.eligibility
+      <= (stretch.span.from - @start) * full_day
+  }
   // Each total is the sum of its own column, since the last break that forfeited anything.
   claim @kept_from <= @stretches.size and (@kept_from == 0 or @stretches[@kept_from - 1].forfeits())
   claim every stretch in @stretches[@kept_from..] { not stretch.forfeits() }
@@ -64,19 +70,19 @@ fn Ledger.add(edit self, take stretch: Stretch, rules: Rules) {
   @stretches.push(stretch)
 }
 
-spec fn Ledger.has_vested_on_time(self, rules: Rules) -> Bool {
+pub spec fn Ledger.has_vested_on_time(self, rules: Rules) -> Bool {
   every stretch in @stretches { vests_on_time(stretch, @vested_on, rules) }
 }
 
 // The stretch is fair, and has just what the record says about each of its days.
-spec fn is_true_to(stretch: Stretch, periods: [Period], rules: Rules) -> Bool {
+pub spec fn is_true_to(stretch: Stretch, periods: [Period], rules: Rules) -> Bool {
   is_fair(stretch, rules) and every day in stretch.span.from..stretch.span.until {
     facts_on(periods, day) == stretch.facts
   }
 }
 
 // A gap is judged whole, from the day after one on record up to the next such day, or to `end`.
-spec fn is_judged_whole(gap: Stretch, periods: [Period], end: Int, rules: Rules) -> Bool {
+pub spec fn is_judged_whole(gap: Stretch, periods: [Period], end: Int, rules: Rules) -> Bool {
   has_ended = gap.span.until < end
   is_ruled_gap(gap, has_ended, rules.in_force(gap.span.from))
     and not facts_on(periods, gap.span.from - 1).is_empty()

@@ -40,6 +40,11 @@ pub fn facts_on(periods: [Period], day: Int) -> List<Fact> {
   periods.filter(period => period.span.has(day)).map(period => period.fact).sorted_by(Fact.order)
 }
 
+// The same, for a spec that recurses. A proof's list may be longer than any that code can take.
+pub spec fn spec_facts_on(periods: [Period], day: Int) -> List<Fact> {
+  if periods.size <= Size.max_items() { facts_on(periods, day) } else { [] }
+}
+
 fn Fact.order(self) -> (Int, Int, Text, Int) {
   match self {
     :work(employer, share) => (0, employer, "", share)

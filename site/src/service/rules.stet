@@ -126,6 +126,16 @@ fn Rules.begun_by(self, day: Int) -> Size {
   @amendments.partition_point(it => it.from <= day)
 }
 
+pub proof fn repeating_keeps_the_rules(rules: Rules, amendment: Amendment, day: Day) {
+  require not rules.has_amendment_from(amendment.from)
+  require amendment.rules == rules.in_force(amendment.from - 1)
+  claim rules.adding(amendment).in_force(day) == rules.in_force(day)
+
+  (amended, index) = (rules.adding(amendment), rules.begun_by(amendment.from))
+  prove rules.begun_by(amendment.from - 1) == index
+  prove amended.begun_by(day) == rules.begun_by(day) + if day < amendment.from { 0 } else { 1 }
+}
+
 pub fn RuleSet.whole_day_from(self) -> Int { @whole_day_percent * 100 }
 
 pub fn RuleSet.for_leave(self, reason: Reason) -> LeaveRule {

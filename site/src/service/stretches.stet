@@ -1,7 +1,7 @@
 // A stretch is a span of days that all earn the same credit, for the same reason.
 import ./daily { Rate, eligibility_only, no_credit, rate_of }
 import ./days { Day, Span }
-import ./periods { Fact, Period, Reason, facts_on }
+import ./periods { Fact, Period, Reason, spec_facts_on }
 import ./rules { Measure, RuleSet, Rules, full_day, full_year }
 import ./runs { Run, is_cut }
 
@@ -170,11 +170,28 @@ fn outcome_of(gap: Span, eligibility: Int, is_vested: Bool, rules: RuleSet) -> O
 // On each of the stretch's days, `spent` has just the kinds of leave that are past that day's
 // limit.
 pub spec fn keeps_the_limits(stretch: Stretch, periods: [Period], rules: Rules) -> Bool {
-  every reason: Reason {
+  is_in_order(stretch.spent) and every reason: Reason {
     every day in stretch.span.from..stretch.span.until {
       stretch.spent.has(reason) == is_past_limit(periods, reason, day, rules.in_force(day))
     }
   }
+}
+
+pub spec fn is_in_order(reasons: [Reason]) -> Bool {
+  reasons.strictly_sorted((a, b) => Int(a) < Int(b))
+}
+
+// The kinds of leave that are past their limit on this day, in order.
+pub spec fn spent_on(periods: [Period], day: Int, rules: RuleSet) -> List<Reason> {
+  if_spent(periods, :parental, day, rules)
+    + if_spent(periods, :medical, day, rules)
+    + if_spent(periods, :military, day, rules)
+    + if_spent(periods, :study, day, rules)
+    + if_spent(periods, :personal, day, rules)
+}
+
+spec fn if_spent(periods: [Period], reason: Reason, day: Int, rules: RuleSet) -> List<Reason> {
+  if is_past_limit(periods, reason, day, rules) { [reason] } else { [] }
 }
 
 // The member is on this leave, and has been on each of the `limit` days before.
@@ -184,7 +201,7 @@ spec fn is_past_limit(periods: [Period], reason: Reason, day: Int, rules: RuleSe
 }
 
 spec fn is_on_leave(periods: [Period], reason: Reason, day: Int) -> Bool {
-  any fact in facts_on(periods, day) { fact is :leave(_, taken) and taken == reason }
+  any fact in spec_facts_on(periods, day) { fact is :leave(_, taken) and taken == reason }
 }
 
 // Returns the stretch that begins on `from`, in the last of `runs`. It ends with that run, or
@@ -211,7 +228,7 @@ pub fn recorded_stretch(
   rules = all_rules.in_force(from)
   var until = min(run.span.until, all_rules.next_change(from)), spent = List<Reason>()
   for index, reason in Reason.all {
-    invariant every taken in spent { Int(taken) < index }
+    invariant is_in_order(spent) and every taken in spent { Int(taken) < index }
     invariant every periods: List<Period> {
       if is_cut(runs, periods, run.span.until) {
         every seen: Reason {
