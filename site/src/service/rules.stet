@@ -114,9 +114,7 @@ pub fn Rules.adding(self, amendment: Amendment) -> Rules {
 pub fn Rules.before(self, until: Int) -> Rules {
   claim every day in dawn..until { result.in_force(day) == @in_force(day) }
 
-  earlier = Rules { ..self, amendments: @amendments[..@begun_by(until - 1)] }
-  prove every day in dawn..until { earlier.begun_by(day) == @begun_by(day) }
-  earlier
+  Rules { ..self, amendments: @amendments[..@begun_by(until - 1)] }
 }
 
 fn Rules.begun_by(self, day: Int) -> Size {

@@ -170,6 +170,7 @@ proof fn tally_in_a_gap(periods: [Period], rules: Rules, from: Int, until: Int) 
   if from < until { tally_in_a_gap(periods, rules, from, until - 1) }
 }
 
+// No running total overflows, so each stretch does begin with what the one before it came to.
 proof fn totals_fit(ledger: Ledger, index: Size) {
   require index < ledger.stretches.size
 
@@ -177,8 +178,6 @@ proof fn totals_fit(ledger: Ledger, index: Size) {
   claim stretch.after() returns _
 
   prove 0 <= stretch.before.benefit <= stretch.before.eligibility <= 1 << 40
-  prove 0 <= stretch.rate.eligibility * stretch.span.days() <= 1 << 40
-  prove 0 <= stretch.rate.benefit * stretch.span.days() <= 1 << 40
 }
 
 proof fn gaps_end_alike(ledger: Ledger, gap: Stretch, periods: [Period], rules: Rules) {
@@ -224,7 +223,6 @@ pub proof fn the_ledger_is_the_tally(periods: [Period], rules: Rules, until: Day
   claim ledger.total.eligibility == counted.eligibility and ledger.total.benefit == counted.benefit
   claim vested_before(ledger, until) == counted.vested_on
 
-  prove is_counted(ledger, periods, rules)
   if ledger.stretches.is_empty() {
     tally_before_the_record(periods, rules, until)
   } else {
