@@ -1,8 +1,8 @@
 import ./fixtures { amended, day, leave, work }
 import ./model {
-  Career, Count, Entry, Fund, Pick, Small, count_by_day, history, horizon_of, set_on,
+  Amending, Career, Count, Entry, Fund, Pick, Small, count_by_day, history, horizon_of, set_on,
 }
-import ./rules { RuleSet, usual_rules, usual_set }
+import ./rules { Amendment, RuleSet, usual_rules, usual_set }
 
 // The milestones are 5 and 20 years of eligibility, and 30 of benefit service.
 fn statuses(
@@ -144,5 +144,54 @@ test "a projection uses future amendments, at other hours too" {
   for (share, date) in [(7000, "2042-11-02"), (7500, "2038-12-26")] {
     expect statuses(job, "2026-12-31", plan: :working(share), rules: rules)[1]
       == :expected(day(date))
+  }
+}
+
+// The milestones are near enough to fall among the amendments.
+fn Fund.with_milestones(self) -> Rules {
+  Rules {
+    ..@rules(),
+    milestones: [
+      Milestone { id: 1, name: "Time", years: 2, measure: :eligibility },
+      Milestone { id: 2, name: "Size", years: 1, measure: :benefit },
+    ],
+  }
+}
+
+fn outlook(periods: [Period], rules: Rules, as_of: Int, plan: Plan) -> Projection {
+  project(periods, rules, ledger_of(periods, rules, as_of + 1), plan)
+}
+
+test "an amendment that repeats the rules before it moves no milestone, at any hours" (
+  career: Career,
+  fund: Fund,
+  from: Elapsed,
+  as_of: Elapsed,
+) {
+  (periods, rules) = (career.periods(), fund.with_milestones())
+  if rules.has_amendment_from(from) { return }
+  repeated = rules.adding(Amendment { from, rules: set_on(from - 1, rules) })
+  for plan in [Plan.as_recorded, :working(4000)] {
+    expect outlook(periods, repeated, as_of, plan).forecasts
+      == outlook(periods, rules, as_of, plan).forecasts
+  }
+}
+
+test "no later amendment moves a milestone that was reached, or the vesting period that applied" (
+  career: Career,
+  fund: Fund,
+  later: Amending,
+) {
+  (periods, rules, from) = (career.periods(), fund.with_milestones(), later.day())
+  if rules.has_amendment_from(from) { return }
+  changed = rules.adding(Amendment { from, rules: later.choices.rules().original.value })
+  was = outlook(periods, rules, from - 1, :as_recorded).forecasts
+  now = outlook(periods, changed, from - 1, :as_recorded).forecasts
+  for i, forecast in was {
+    if forecast.status is :reached(_) { expect now[i] == forecast }
+  }
+
+  if was[0].status is :reached(_) {
+    expect outlook(periods, changed, from + 5000, :as_recorded).forecasts[0] == was[0]
   }
 }
