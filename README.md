@@ -8,12 +8,12 @@ It opens on an invented fund. Look round that, and then press **Start my own reg
 
 - **Members** lists everyone's service. Open a record to add, correct or split periods, see why each stretch earns what it does, and see when each milestone falls, at today's hours or at others. **Import a return** reads an employer's CSV file.
 - **Worklist** gathers gaps and reports that contradict each other. Choose the report that's right, accept a last day, or explain the finding in a note.
-- **Rules** has the fund's rules for part time, leave, transfers, breaks and milestones, and shows whom a change would affect before it's adopted.
+- **Rules** has the fund's rules for part time, leave, transfers, breaks and milestones, and the amendments that change them from a given day. It shows whom a change would affect before it's saved.
 - **Counted to**, in the top bar, gives every total as of another day. Beside it are Undo, and a menu with backups and a CSV of everyone's service.
 
 ## The rules that it keeps
 
-These are proved, for every history and every choice of rules. The proofs are about calls that return, so they don't rule out a panic.
+These are proved, for every history and every choice of rules, with any number of amendments. Each day goes by the rules in force on it, and a gap by those on its first day. The proofs are about calls that return, so they don't rule out a panic.
 
 **Counting** (service/)
 
@@ -21,8 +21,13 @@ These are proved, for every history and every choice of rules. The proofs are ab
 - **Splitting a period in two never changes the total,** or any stretch, forfeiture or finding. Nor does the order in which periods were entered.
 - **Eligibility is kept apart from benefit service.** Each total is the sum of its own credit since the last forfeiture. A gap never adds to the benefit, benefit service is never more than eligibility, and the rule for overlapping jobs has no bearing on a day's eligibility.
 - **A day earns just what its jobs and transfers add up to.** Eligibility is their sum, and a whole day from the fund's threshold up, so jobs that fall short of it between them never earn a whole day. The benefit is their sum or their largest, as the fund chooses, up to a day. A source that reports a day more than once is counted once, at its lowest share, and a job that isn't on leave always earns at least that.
-- **Leave and transfers count as the fund's rules say.** Leave suspends only the job that it's from, and the least generous reason counts. It stops counting just when its unbroken spell passes the limit.
+- **Leave and transfers count as the fund's rules say.** Leave suspends only the job that it's from, and the least generous reason counts. It's past its limit on just the days when its unbroken spell is longer than that day's limit.
 - **A gap is judged whole.** It's bridged just when it's short enough and the member is back. It forfeits just when it's a break, the member isn't vested, and the fund's rule says so. So vested service is never forfeited, and nor is any service by a shorter gap.
+- **A member vests on the first day that has a period on record, and ends with their eligibility meeting the vesting period then in force.**
+- **Both totals and the day of vesting are just what a count of each day gives,** wherever the stretches are cut (service/tally.stet).
+- **Counted to any day before an amendment begins,** the totals, each stretch and who is vested are the same with it as without it.
+- **Once a member is vested, no amendment that begins later, and no break, takes their vesting or the service that they've earned.** The day of vesting stays, and neither total ever falls.
+- **An amendment that repeats the rules before it changes no total, nor the day of vesting.** That it moves no other milestone is only tested.
 
 **The worklist** (service/findings.stet)
 
@@ -39,19 +44,21 @@ These are proved, for every history and every choice of rules. The proofs are ab
 - **Choosing a report or accepting a last day withdraws that finding's note,** so it's open if it ever comes back. Other concerns, and other days, keep their notes.
 - **A change to one member's record leaves every other member's alone.** A correction replaces just its own period, a note changes no period, and a split changes no day's reports. An import never alters or removes a period, a note or a member's details. Changing the rules or the employers changes nobody's details, periods or notes.
 - **An import never files a row that's remembered, and remembers each that it files.** No other change remembers or forgets one, except that removing a member or an employer forgets just theirs, and replacing the register replaces them all. That a row which is found on record is remembered too is only tested.
-- **A change to a period, a note, a member's details or an employer's name is refused if that has changed since the clerk saw it,** as in another tab. That each form passes on what it showed is only tested.
+- **Adding, correcting, redating or removing an amendment alters no other set of rules,** and nothing that has no date. Correcting the original rules alters no amendment. A change to an amendment is never refused if its day is free and in range, and it's still as the clerk saw it.
+- **A change to a period, a note, an amendment, a member's details or an employer's name is refused if that has changed since the clerk saw it,** as in another tab. That each form passes on what it showed is only tested.
 - **No period names an employer that isn't on the register,** and a change that's refused leaves the register as it was.
 
 The proofs stop at the ledger, the findings and `apply`. The rest is only tested:
 
-- The dates of milestones, and that no rule about the benefit changes a whole history's eligibility. The dates and both totals are compared with a separate count that's made a day at a time, on generated histories. Its threshold, vesting period, gaps and each kind of leave's limit are generated too.
+- The dates of the other milestones, the period that the Vesting milestone gives, and that no rule about the benefit changes a whole history's eligibility. The dates and both totals are compared with a separate count that's made a day at a time, on generated histories. Its threshold, vesting period, gaps and each kind of leave's limit are generated too, with up to four amendments.
 - Findings of overbooked jobs, overlapping transfers and leave with no job, that a contradiction is one finding for as long as it lasts, and which reports a review shows. These are compared with a separate search of each day.
 - That it's a rehire's own report that stays when a last day is accepted. That's tried on generated records, and on small ones with four like reports.
 - That a form or an import files what was written, which rows are the same or are on record, with or without a split, and which entries are refused. That every row is filed, on record or named as left out, and that a return which is sent again changes no period, are tried on generated runs of imports and corrections. That two spellings are one employer or one fund, and whom a former name means, are only tested too, since the proofs take each source as it was filed.
 - Saving, backups, the download of an unreadable register, Undo and the use of two tabs at once.
+- That a new amendment starts as a copy, and what the list says that each one changes.
 - The lists of members, the preview of a rule, the CSV and all that the page shows. Page tests read back its figures, sentences and drawings.
 
-Dates, shares and the numbers in the rules are kept in range by their types, which are checked at run time wherever that isn't proved.
+Dates, shares and the numbers in the rules are kept in range, and amendments in order with one to a day, by their types. Those are checked at run time wherever that isn't proved.
 
 To check it all, run `stet prove --thorough` and `stet test --thorough --scripts`.
 
@@ -59,18 +66,13 @@ To check it all, run `stet prove --thorough` and `stet test --thorough --scripts
 
 An amendment is a whole set of the rules for part time, overlaps, transfers, leave, gaps, breaks and vesting. It's in force from its first day until the next begins, and only one can begin on a day. The fund's name, the other milestones and the worklist's limits have no date. An older register has no amendments, and counts as it did.
 
-- A new amendment starts as a copy of the set in force on its first day. Changing one set never alters another, so a correction that should last has to be made in each later set too.
+- A new amendment starts as a copy of the set in force on its first day. If that day is changed before it's saved, the rules that the clerk hasn't changed follow it. One that's redated later keeps its own. Changing one set never alters another, so a correction that should last has to be made in each later set too.
 - **Correcting a set reaches back over its days,** and so can redating or removing one. That can undo someone's vesting, and the preview says when it would. The original rules can't be removed.
 - Each day of work, leave or transferred service earns by the rules in force on it, and its stretch ends where an amendment begins. A spell of leave goes on counting its days across an amendment, and each day is held to the limit in force on it.
 - A gap stays one stretch. The rules on its first day decide whether it's bridged, is a break, and forfeits.
 - **A member vests on the first day that has a period on record, and ends with their eligibility meeting the vesting period then in force.** So a longer period unvests nobody, and a shorter one reaches someone who's away only when they're back. The Vesting milestone gives the period that applied, or if it's out of reach, the one in force on the day counted to.
-- Projections use future amendments. So the preview of any change to the rules also gives each milestone whose date would move, with both dates.
-
-These always hold:
-
-- Counted to any day before an amendment begins, the totals, each stretch's credit and who is vested are the same with it as without it.
-- Once a member is vested, no amendment that begins later, and no break, takes their vesting or the service that they've earned.
-- An amendment that repeats the rules before it changes no total, and no milestone's date.
+- Projections use future amendments. So the preview of any change to the rules also gives each milestone whose date would move, with both dates. A milestone that's being added or removed has only one, and isn't listed. Members whose dates alone would move come last.
+- An amendment that repeats the rules before it moves no milestone's date, but still ends a stretch.
 
 ## A last day that's in dispute
 
@@ -120,4 +122,4 @@ It uses Stet's look, data tables, dialogs, toasts, tabs, menus, tooltips, shortc
 
 - extra/zoomable would enlarge the timeline's labels along with its dates. Buttons step through the stretches that are too short to click.
 - extra/panes would put a record in boxes that scroll, and it has to print as one statement.
-- extra/sortable has little to do, since periods are shown by date and the milestones' order affects nothing.
+- extra/sortable has little to do, since periods and amendments are shown by date and the milestones' order affects nothing.
