@@ -92,9 +92,20 @@ One bad row keeps the whole file out. That includes a known number with another 
 **Importing a return again never undoes what the clerk did to a period.** An import remembers each row that it files or finds on record. A remembered row that's no longer on record is left out, even if it begins before a date of birth that was entered since. The clerk can still type it in.
 
 - Rows are the same if they'd give one member the same period, whatever the reference.
-- They're kept in the register, and so in its backups. Undoing an import forgets what it newly remembered, and removing a member or an employer forgets their rows.
+- They're kept in the register, and so in its backups. Undoing an import forgets what it newly remembered, and removing a member or an employer forgets their rows. Merging an employer doesn't.
 - **An older register remembers nothing until its returns are imported again.** That import still files a row whose period had already been changed or removed, so check its preview.
 - A member's rows follow them to a new number. A return that still has the old number adds a new member, as its preview says.
+
+## Merging two employers
+
+**Merge**, on the Employers screen, moves every period of work or leave with that employer to the one that's kept, and then removes it. Overlapping reports are then one job, counted and questioned by the usual rules. Transfers and their funds aren't touched. The form says how many periods would move and what would change, and the merge is one step of Undo.
+
+- **A merge loses no period, adds none, and changes nothing in one but its employer.** So everyone's totals and findings are just what they'd be if those periods had been entered under the kept employer. Two reports that have become the same both stay.
+- **A member who had no period with the merged employer keeps their totals, findings and notes.**
+- Every name that meant the merged employer means the kept one, as a former name does.
+- **Its remembered rows become the kept employer's,** though removing an employer forgets them. Otherwise an old return would file again what the clerk had corrected or removed.
+- A note stays with a finding that changes only in its employer's name, or that also loses some days. If two findings become one and each had a note that covers it, it has both, with " / " between them. A note whose finding had already gone isn't carried over.
+- It's refused if another tab has renamed, removed or merged either employer since it was chosen. That includes merging a third employer into one of them.
 
 ## Other rules that you'd notice
 
