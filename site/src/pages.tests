@@ -1,11 +1,12 @@
 // What the page tests share.
 import json
 import test_tabs { BrowserTab, css, open_blank_tab }
+import ./records/changes { Change }
 import ./records/register { Person, Register }
 import ./records/sample { sample_register }
 import ./service/fixtures { day }
 import ./service/periods { Period }
-import ./service/rules { Rules }
+import ./service/rules { Rules, usual_rules }
 
 // Opens the page on a saved register, with service counted to the end of 2026.
 pub fn open_with(register: Register, address: Str) -> BrowserTab {
@@ -45,6 +46,22 @@ pub fn fund_with(rules: Rules, records: [List<Period>]) -> Register {
   }
 
   register
+}
+
+// The same under the usual rules, with the Libary as employer 3.
+pub fn misspelled_fund(records: [List<Period>]) -> Register {
+  var register = fund_with(usual_rules(), records.map(_ => []))
+  _ = register.add_employer("Libary")
+  for index, id in register.members.keys() {
+    for period in records[index] { register.add_period(id, period) }
+  }
+
+  register
+}
+
+// Both employers are as they are on the register now.
+pub fn merge_of(register: Register, merged: Int, kept: Int) -> Change {
+  :merge_employers(register.employer(merged) else panic("no employer"), register.employer(kept))
 }
 
 // The Vesting milestone's period and its day.

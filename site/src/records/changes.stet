@@ -9,9 +9,10 @@ import ../service/periods { EmployerId, Period, agree_on_every_day }
 import ../service/rules { Amendment, DayCount, Milestone, Name, RuleSet, Rules, Workload }
 import ./amendments { with_amendment, without_amendment }
 import ./details { Details, name_from, save_member }
+import ./merges { Merge }
 import ./refusals { Refusal }
 import ./register {
-  MemberId, Person, Register, closes_finding, differ_only_in_periods, files_only_new_rows,
+  Employer, MemberId, Person, Register, closes_finding, differ_only_in_periods, files_only_new_rows,
   forgets_just_rows_from, keeps_open_ends, keeps_the_others, member_id, only_adds,
 }
 import ./reports { Report, day_in_range, file_report }
@@ -56,6 +57,7 @@ pub type Change =
   | add_employer(name: Text)
   | rename_employer(id: EmployerId, name: Text, was: Text)
   | remove_employer(id: EmployerId)
+  | merge_employers(merged: Employer, kept: Employer?)
   | save_member(was: (MemberId, Person)?, details: Details)
   | remove_member(id: MemberId)
   | file_return(text: Text)
@@ -95,6 +97,7 @@ spec fn is_carried_out(change: Change, was: Register, now: Register) -> Bool {
     :add_employer(_) | :rename_employer(_, _, _) =>
       now.rules == was.rules and now.members == was.members
     :remove_employer(id) => now.rules == was.rules and forgets_just_rows_from(was, now, id)
+    :merge_employers(_, _) => now.rules == was.rules
     :save_member(none, _) | :file_return(_) => only_adds(was, now)
     :save_member(some((id, _)), details) => keeps_the_others(was, now, id)
       and member_id(details.number) is some(new_id)
@@ -141,7 +144,7 @@ spec fn remembers_imports(change: Change, was: Register, now: Register) -> Bool 
     :save_member(some((id, _)), details) =>
       member_id(details.number) is some(new_id) and now.imported_of(new_id) == was.imported_of(id)
     // `is_carried_out` says just what these take away.
-    :replace_all(_) | :remove_employer(_) | :remove_member(_) => true
+    :replace_all(_) | :remove_employer(_) | :merge_employers(_, _) | :remove_member(_) => true
     else => every id: MemberId { now.imported_of(id) == was.imported_of(id) }
   }
 }
@@ -157,6 +160,7 @@ spec fn replaces_what_was_seen(change: Change, register: Register) -> Bool {
   match change {
     :save_amendment(some(was), _, _) | :remove_amendment(was) => register.rules.amendments.has(was)
     :rename_employer(id, _, was) => register.employers.get(id) == was
+    :merge_employers(merged, kept) => are_as_chosen(merged, kept, register)
     :save_member(some((id, was)), _) => register.members.get(id)?.person == was
     :file_report(id, _, some(was)) | :split_period(id, was, _) | :remove_period(id, was) =>
       register.periods_of(id).has(was)
@@ -169,6 +173,10 @@ spec fn replaces_what_was_seen(change: Change, register: Register) -> Bool {
     // These are meant to take all that's there, and the form for rules merges by itself.
     :replace_all(_) | :remove_employer(_) | :remove_member(_) | :adopt(_) => true
   }
+}
+
+spec fn are_as_chosen(merged: Employer, kept: Employer?, register: Register) -> Bool {
+  register.employer(merged.id) == merged and kept is some(it) and register.employer(it.id) == it
 }
 
 // These changes are never refused.
@@ -204,6 +212,8 @@ fn carry_out(edit register: Register, change: Change) {
       register.rename_employer(id, name_from(name))
     }
     :remove_employer(id) => register.remove_employer(id)
+    :merge_employers(merged, kept) =>
+      merge_chosen(edit register, merged, kept else fail Refusal.none_to_keep)
     :save_member(none, details) => save_member(edit register, none, details)
     :save_member(some((id, was)), details) => {
       check_unchanged(register.member(id).person, was)
@@ -232,6 +242,12 @@ fn check_unchanged<T: Equal>(now: T, was: T) {
   if now != was { fail Refusal.outdated }
 }
 
+fn merge_chosen(edit register: Register, merged: Employer, kept: Employer) {
+  now = [merged, kept].map(it => register.employer(it.id) else fail Refusal.no_employer)
+  check_unchanged(now, [merged, kept])
+  register.merge_employers(Merge { merged: merged.id, kept: kept.id })
+}
+
 fn file_whole_return(edit register: Register, text: Str) {
   if text.is_blank() { fail Refusal.no_file }
   if not file_return(edit register, text).problems.is_empty() { fail Refusal.bad_file }
@@ -248,6 +264,7 @@ pub fn Change.news(self) -> Text {
     :add_employer(_) => "Employer added"
     :rename_employer(_, _, _) => "Employer renamed"
     :remove_employer(_) => "Employer removed"
+    :merge_employers(_, _) => "Employers merged"
     :save_member(none, _) => "Member added"
     :save_member(some(_), _) => "Details changed"
     :remove_member(_) => "Member removed"

@@ -1,6 +1,6 @@
 // Returns and a clerk's changes, made in any order.
 import json
-import ../pages { register_with }
+import ../pages { merge_of, register_with }
 import ../service/findings { findings_of }
 import ../service/periods { reported_spans }
 import ./reports { Kind }
@@ -126,7 +126,15 @@ test "a row is filed just if it's new and isn't on record, and every row is acco
 }
 
 type Title = library | school | zoo
-type Naming = add(Title) | rename(u8, Title) | remove(u8) | send(Title) | type_in(Title)
+
+type Naming =
+  | add(Title)
+  | rename(u8, Title)
+  | remove(u8)
+  | merge(u8, u8)
+  | send(Title)
+  | type_in(Title)
+
 type Namings = List<Naming> where it.size <= 16
 
 // Each period begins in a year of its own, and is removed again so that its employer can be.
@@ -155,6 +163,12 @@ test "a name means the employer on the register that had it last, whether it's s
         id = pick(register.employers.keys(), which) else continue
         apply(edit register, :remove_employer(id))
         given.retain(((_, other)) => other != id)
+      }
+      :merge(which, other) => {
+        merged = pick(register.employers.keys(), which) else continue
+        kept = pick(register.employers.keys().filter(id => id != merged), other) else continue
+        apply(edit register, merge_of(register, merged, kept))
+        given = given.map(((title, id)) => (title, if id == merged { kept } else { id }))
       }
       :send(title) | :type_in(title) => {
         (source, first) = (title.name.upper_ascii(), "{2000 + index}-01-01")

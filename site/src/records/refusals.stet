@@ -6,6 +6,8 @@ pub table Refusal    | message: Str {
   day_taken          | "There's already an amendment from that day."
   employer_in_use    | "That employer still has periods on record."
   no_employer        | "That employer is no longer on the register."
+  none_to_keep       | "Choose the employer to keep."
+  same_employer      | "An employer can't be merged into itself."
   no_member          | "That member is no longer on the register."
   outdated           | "That has been changed since you opened it. Close this and look again."
   not_a_choice       | "That isn't one of the reports to choose between."

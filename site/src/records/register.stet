@@ -9,6 +9,7 @@ import ../service/findings {
 }
 import ../service/periods { EmployerId, Fact, Period, agree_on_every_day, marked_for_split, split }
 import ../service/rules { Name, Rules, usual_rules }
+import ./merges { Merge }
 import ./refusals { Refusal }
 
 // A member's number is the fund's own, such as "HC-1042". It's kept in capitals.
@@ -43,6 +44,9 @@ pub fn member_id(typed: Str) -> MemberId? {
 
 data FormerName { name: Name, employer: EmployerId }
 
+// An employer as it was at some moment. Renaming it, or merging another into it, adds a former name.
+pub data Employer { id: EmployerId, name: Name, former_names: List<Name> }
+
 // `former_names` are in the order that they were given up.
 pub type Register {
   pub fund: Name = "Our pension fund",
@@ -69,6 +73,14 @@ fn is_known(fact: Fact, employers: Map<EmployerId, Name>) -> Bool {
 
 pub fn Register.employer_name(self, id: EmployerId) -> Text {
   @employers.get(id) else "A former employer"
+}
+
+pub fn Register.employer(self, id: EmployerId) -> Employer? {
+  Employer {
+    id,
+    name: try @employers.get(id),
+    former_names: @former_names.filter(it => it.employer == id).map(it => it.name),
+  }
 }
 
 // A name means the employer on the register that had it last.
@@ -132,6 +144,17 @@ fn Member.without_rows_from(take self, employer: EmployerId) -> Member {
   }
 
   Member { ..self, imported: @imported.filter(row => row.fact.employer() != employer) }
+}
+
+pub fn Register.merge_employers(edit self, merge: Merge) {
+  if merge.merged == merge.kept { fail Refusal.same_employer }
+  if not @employers.has(merge.kept) { fail Refusal.no_employer }
+  name = @employers.swap_remove(merge.merged) else fail Refusal.no_employer
+
+  // Its earlier names keep their places, since another employer may have had one since.
+  for edit former in @former_names { former.employer = merge.employer(former.employer) }
+  @former_names.push(FormerName { name, employer: merge.kept })
+  for _, edit member in @members { member = merge.member(member) }
 }
 
 pub fn Member.is_with(self, employer: EmployerId) -> Bool {

@@ -1,0 +1,94 @@
+import ../pages { merge_of, misspelled_fund, return_heading }
+import ../service/fixtures { day, leave, transfer, work }
+import ./changes { Change, apply }
+import ./refusals { Refusal }
+import ./register { Register }
+import ./returns { Tally, file_return }
+
+const library = 1
+const school = 2
+const libary = 3
+
+fn merge_libary(edit register: Register) {
+  apply(edit register, merge_of(register, libary, library))
+}
+
+fn mixed_record(employer: EmployerId) -> List<Period> {
+  [
+    work(library, 60, "2019-01-01", ""),
+    work(employer, 60, "2019-01-01", ""),
+    Period { ..work(employer, 20, "2020-01-01", "2020-06-30"), reference: "Return 7", split_id: 1 },
+    leave(employer, :study, "2021-01-01", "2021-12-31"),
+    work(school, 10, "2022-01-01", ""),
+    transfer("Libary", 50, "2010-01-01", "2018-12-31"),
+  ]
+}
+
+test "work and leave move with their references and splits, and nothing else does" {
+  var register = misspelled_fund([mixed_record(libary)])
+  merge_libary(edit register)
+  expect register.member("A-1").periods == mixed_record(library)
+  expect register.employers.values().sorted() == ["Library", "School"]
+}
+
+test "a name that another employer has had since goes on meaning that one" {
+  var register = misspelled_fund([])
+  register.rename_employer(libary, "Annex")
+  register.rename_employer(libary, "Libery")
+  register.rename_employer(school, "Annex")
+  register.rename_employer(school, "School")
+  merge_libary(edit register)
+  expect register.employer_named(each("Libary", "LIBERY", "Library")) == library
+  expect register.employer_named("Annex") == school
+}
+
+test "a return that's sent again after a merge doesn't undo what the clerk did" {
+  var register = misspelled_fund([[], []])
+  sent = """
+    {return_heading}
+    A-1,Ann,work,Library,2019-01-01,,60,,
+    A-1,Ann,work,Libary,2019-01-01,,60,,
+    B-2,Bo,work,Libary,2019-01-01,,100,,
+    """
+  apply(edit register, :file_return(sent))
+  apply(edit register, :remove_period("B-2", work(libary, 100, "2019-01-01", "")))
+  merge_libary(edit register)
+  expect register.member("A-1").imported.size == 1
+  expect file_return(edit register, sent) == Tally {
+    repeats: 2,
+    left_out: [
+      "Line 4: B-2 had this row before, and it has since been changed or removed. It's left out.",
+    ],
+    renamed: ["Libary is now Library."],
+  }
+}
+
+test "a merge needs another employer to keep" {
+  var register = misspelled_fund([])
+  merged = register.employer(libary) else panic("it's on the register")
+  expect apply(edit register, :merge_employers(merged, none)) fails Refusal.none_to_keep
+  expect apply(edit register, :merge_employers(merged, merged)) fails Refusal.same_employer
+}
+
+// Returns why the merge is refused, if it was chosen before these changes were made.
+fn refusal_after(changes: [Change]) -> Refusal? {
+  var register = misspelled_fund([])
+  chosen = merge_of(register, libary, library)
+  for change in changes { apply(edit register, change) }
+  apply(edit register, chosen) catch refusal { return refusal }
+  none
+}
+
+test "a merge is refused if either employer has been renamed, removed or merged since" {
+  fund = misspelled_fund([])
+  (id, other) = each((libary, library), (library, libary))
+  renaming = Change.rename_employer(id, "Annex", fund.employer_name(id))
+  expect refusal_after([renaming]) == :outdated
+  expect refusal_after([renaming, :rename_employer(id, fund.employer_name(id), "Annex")])
+    == :outdated
+  expect refusal_after([:remove_employer(id)]) == :no_employer
+  expect refusal_after([merge_of(fund, id, each(school, other))]) == :no_employer
+  expect refusal_after([merge_of(fund, school, id)]) == :outdated
+  expect refusal_after([:rename_employer(school, "College", "School"), :remove_employer(school)])
+    is none
+}
