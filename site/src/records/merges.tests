@@ -4,6 +4,7 @@ import ./changes { Change, apply }
 import ./refusals { Refusal }
 import ./register { Register }
 import ./returns { Tally, file_return }
+import ./worklist { worklist_of }
 
 const library = 1
 const school = 2
@@ -91,4 +92,96 @@ test "a merge is refused if either employer has been renamed, removed or merged 
   expect refusal_after([merge_of(fund, school, id)]) == :outdated
   expect refusal_after([:rename_employer(school, "College", "School"), :remove_employer(school)])
     is none
+}
+
+fn conflict(employer: EmployerId, first: Str, last: Str) -> List<Period> {
+  [work(employer, 60, first, last), work(employer, 80, first, last)]
+}
+
+// Writes a note on the first finding that's still open.
+fn explain_next(edit register: Register, text: Str) {
+  item = worklist_of(register).first_where(it => it.note is none) else panic("none is open")
+  apply(edit register, :explain(item.id, item.finding, text, none))
+}
+
+fn notes_shown(register: Register) -> List<Text> {
+  worklist_of(register).map(item => item.note else "open")
+}
+
+test "each kind of finding keeps its note, which can still be withdrawn" {
+  var register = misspelled_fund([
+    conflict(libary, "2010-01-01", "2010-12-31") + [
+      work(libary, 100, "2012-01-01", "2013-12-31"),
+      leave(libary, :study, "2012-01-01", "2012-06-30"),
+      leave(libary, :medical, "2012-01-01", "2012-06-30"),
+      work(school, 100, "2013-01-01", "2013-06-30"),
+      transfer("Libary", 100, "2013-07-01", "2013-12-31"),
+      leave(libary, :study, "2014-01-01", "2014-12-31"),
+      work(libary, 50, "2015-01-01", "2015-12-31"),
+      work(libary, 50, "2015-01-01", ""),
+    ],
+  ])
+  notes: List<Text> = ["Shares", "Gap", "Reasons", "Overbooked", "Transfer", "No job", "Last day"]
+  for note in notes { explain_next(edit register, note) }
+  merge_libary(edit register)
+  expect notes_shown(register) == notes
+
+  for item in worklist_of(register) {
+    apply(edit register, :reopen("A-1", item.finding, item.note))
+  }
+
+  expect notes_shown(register) == List<Text>.filled(notes.size, "open")
+}
+
+test "a finding keeps its note if it loses days, but not if it gains any or its figures change" {
+  stray = leave(libary, :study, "2020-01-01", "2021-12-31")
+  cases: [(List<Period>, Text)] = [
+    ([stray, work(library, 100, "2021-01-01", "")], "Asked"),
+    ([stray, leave(library, :study, "2022-01-01", "2022-01-01")], "open"),
+    (conflict(libary, "2020-01-01", "") + [work(library, 10, "2020-01-01", "")], "open"),
+  ]
+  for (periods, shown) in cases {
+    var register = misspelled_fund([periods])
+    explain_next(edit register, "Asked")
+    merge_libary(edit register)
+    expect notes_shown(register) == [shown]
+  }
+}
+
+test "two findings that become one keep both their notes, and the same words only once" {
+  (second, shown) = each(("Asked again", "Asked / Asked again"), ("Asked", "Asked"))
+  var register = misspelled_fund([
+    [library, libary].map(employer => leave(employer, :study, "2020-01-01", "2020-12-31")),
+  ])
+  explain_next(edit register, "Asked")
+  explain_next(edit register, second)
+  merge_libary(edit register)
+  expect notes_shown(register) == [shown]
+}
+
+// Ann's finding with `earlier` had a note, and then she was put down under `later` by hand.
+fn refiled(earlier: EmployerId, later: EmployerId) -> Register {
+  stray = leave(earlier, :study, "2020-01-01", "2020-12-31")
+  var register = misspelled_fund([[stray]])
+  explain_next(edit register, "Old")
+  register.replace_period("A-1", stray, [leave(later, :study, "2020-01-01", "2020-12-31")])
+  register
+}
+
+test "a note whose finding had gone doesn't hide one of the kept employer's" {
+  var register = refiled(libary, library)
+  if each(true, false) {
+    register.add_period("A-1", work(libary, 100, "2021-01-01", ""))
+  }
+
+  notes = copy register.member("A-1").notes
+  merge_libary(edit register)
+  expect notes_shown(register) == ["open"] and register.member("A-1").notes == notes
+}
+
+test "nor does it take the place of a note that's on show" {
+  var register = refiled(library, libary)
+  explain_next(edit register, "New")
+  merge_libary(edit register)
+  expect notes_shown(register) == ["New"]
 }

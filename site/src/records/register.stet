@@ -154,7 +154,7 @@ pub fn Register.merge_employers(edit self, merge: Merge) {
   // Its earlier names keep their places, since another employer may have had one since.
   for edit former in @former_names { former.employer = merge.employer(former.employer) }
   @former_names.push(FormerName { name, employer: merge.kept })
-  for _, edit member in @members { member = merge.member(member) }
+  for _, edit member in @members { member = merge.member(member, @rules) }
 }
 
 pub fn Member.is_with(self, employer: EmployerId) -> Bool {
