@@ -2,7 +2,7 @@
 import ../service/findings { Concern, Finding, Note, findings_of }
 import ../service/periods { EmployerId, Fact, Period }
 import ../service/rules { Rules }
-import ./register { ImportedRow, Member }
+import ./register { ImportedRow, Member, Register }
 
 pub data Merge { merged: EmployerId, kept: EmployerId }
 
@@ -58,4 +58,14 @@ fn Merge.carried_notes(self, member: Member, findings: [Finding], rules: Rules) 
   }
 
   carried
+}
+
+pub data Moving { periods: Int, members: Int }
+
+// How much merging this employer would move.
+pub fn count_moving(register: Register, merged: EmployerId) -> Moving {
+  counts = register.members.map(
+    (_, member) => member.periods.count(period => period.fact.employer() == merged)
+  )
+  Moving { periods: counts.sum(), members: counts.count(it => it > 0) }
 }

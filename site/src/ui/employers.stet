@@ -2,13 +2,14 @@
 import fields
 import icons { Icon }
 import extra/data_table { DataTable }
-import ../records/register { Register }
+import ../records/register { Employer, Register }
 import ../records/worklist { Item }
 import ../service/days { Day }
 import ../service/periods { EmployerId, Fact, facts_on }
 import ../store
 import ./form_dialog { FormDialog }
 import ./layout { Layout }
+import ./merge_form { MergeForm }
 import ./tables { RowButton }
 import ./words { day_text }
 
@@ -33,13 +34,14 @@ fn is_job_with(fact: Fact, id: EmployerId) -> Bool { fact is :work(employer, _) 
 view Employers() at "/employers" in Layout {
   var is_adding = false
   var renaming: EmployerRow? = none
+  var merging: Employer? = none
   live rows = rows_of(store.register, store.worklist, store.as_of)
   live columns = [
     data_table.column("name", "Employer"),
     data_table.column("employed", "Members employed", searchable: false),
     data_table.column("ever", "Members on record", searchable: false),
     data_table.column("open_findings", "Open findings", searchable: false),
-    data_table.actions_column("Actions", width: 120),
+    data_table.actions_column("Actions", width: 150),
   ]
   live table = data_table.table(@rows, row => "{row.id}", @columns, default_sort: "name")
 
@@ -63,6 +65,14 @@ view Employers() at "/employers" in Layout {
       if field == "actions" {
         <div class="row-buttons">
           <RowButton verb="Rename" row={row.name} icon={icons.pencil} on.click={@renaming = row}/>
+          if @rows.size > 1 {
+            <RowButton
+              verb="Merge"
+              row={row.name}
+              icon={icons.merge}
+              on.click={@merging = store.register.employer(row.id)}
+            />
+          }
           <RowButton
             verb="Remove"
             row={row.name}
@@ -77,6 +87,9 @@ view Employers() at "/employers" in Layout {
   </DataTable>
   if @is_adding { <EmployerForm was={none} on.close={@is_adding = false}/> }
   if @renaming is some(row) { <EmployerForm was={row} on.close={@renaming = none}/> }
+  if @merging is some(employer) {
+    <MergeForm merged={employer} on.close={@merging = none}/>
+  }
 }
 
 view EmployerForm(was: EmployerRow?, on.close) {

@@ -1,0 +1,143 @@
+import json
+import test_tabs { BrowserTab, css, open_tab }
+import ../pages { exact_totals, import_return, merge_of, misspelled_fund, open_record, open_with }
+import ../records/changes { apply }
+import ../service/fixtures { leave, transfer, work }
+import ../service/periods { Period }
+
+with test_tabs
+
+const library = 1
+const school = 2
+const libary = 3
+
+fn open_fund(records: [List<Period>]) -> BrowserTab {
+  open_with(misspelled_fund(records), "/employers")
+}
+
+fn open_part_timer() -> BrowserTab {
+  misfiled = Period { ..work(libary, 60, "2024-01-01", ""), reference: "Return 2024" }
+  open_fund([[work(library, 60, "2019-01-01", ""), misfiled]])
+}
+
+fn go_to(tab: BrowserTab, screen: Str) { tab.click(css("nav a", showing: screen)) }
+
+fn choose_library(tab: BrowserTab) {
+  go_to(tab, "Employers")
+  tab.click("Merge Libary")
+  tab.type("Employer to keep", "Library")
+}
+
+fn merge(tab: BrowserTab) {
+  choose_library(tab)
+  tab.click("Merge employers")
+}
+
+fn totals_now(tab: BrowserTab) -> List<Text> {
+  open_record(tab)
+  exact_totals(tab)
+}
+
+fn employers(tab: BrowserTab) -> List<Text> {
+  go_to(tab, "Employers")
+  tab.texts(css(".employers td:first-child"))
+}
+
+fn open_findings(tab: BrowserTab) -> List<Text> {
+  go_to(tab, "Worklist")
+  tab.texts(css(".finding span"))
+}
+
+// The open record's periods, each as its employer and its reference.
+fn reporters(tab: BrowserTab) -> List<Text> {
+  tab.texts(css(".periods td:nth-child(3), .periods td:nth-child(4)"))
+}
+
+test "a misspelled job becomes one job, and one Undo brings it back" {
+  tab = open_part_timer()
+  expect totals_now(tab) == ["2,922", "2,191.6"]
+  choose_library(tab)
+  expect tab.is_visible("This would move 1 period of 1 member.")
+  tab.click("Merge employers")
+  expect tab.is_visible("Employers merged")
+  expect totals_now(tab) == ["2,922", "1,753.2"]
+  expect reporters(tab) == ["Library", "", "Library", "Return 2024"]
+  expect open_findings(tab) == [] and employers(tab) == ["Library", "School"]
+
+  tab.click("Undo last change")
+  expect employers(tab) == ["Libary", "Library", "School"]
+  expect totals_now(tab) == ["2,922", "2,191.6"]
+  expect reporters(tab) == ["Library", "", "Libary", "Return 2024"]
+  expect tab.is_disabled("Undo last change")
+}
+
+test "the form counts just the merged employer's work and leave, and the members who have any" {
+  tab = open_fund([
+    [work(libary, 60, "2019-01-01", ""), leave(libary, :study, "2020-01-01", "2020-12-31")],
+    [work(library, 60, "2019-01-01", ""), transfer("Libary", 100, "2010-01-01", "2018-12-31")],
+    [work(libary, 60, "2030-01-01", ""), work(school, 60, "2019-01-01", "")],
+  ])
+  tab.click("Merge Libary")
+  expect tab.is_visible("This would move 3 periods of 2 members.")
+}
+
+test "each of the merged employer's names means the kept one, even after a reload" {
+  var register = misspelled_fund([])
+  for name in ["Libery", "Libary"] { register.rename_employer(libary, name) }
+  tab = open_with(register, "/employers")
+  choose_library(tab)
+  expect tab.is_visible("This would move 0 periods of 0 members.")
+  tab.click("Merge employers")
+  tab.reload()
+  rows: [Str] = ["C-3,Cy,work,Libary,2019-01-01,,100,,", "D-4,Di,work,Libery,2019-01-01,,100,,"]
+  expect import_return(tab, rows)
+    == ["2 periods to add", "2 new members", "Libary is now Library.", "Libery is now Library."]
+  expect employers(tab) == ["Library", "School"]
+  expect tab.texts(css(".employers td:nth-child(3)")) == ["2", "0"]
+}
+
+test "one of the other employers has to be chosen" {
+  tab = open_part_timer()
+  tab.click("Merge Libary")
+  expect tab.texts(css("dialog option")) == ["Choose one", "Library", "School"]
+  if each(false, true) {
+    for option in ["School", "Choose one"] { tab.type("Employer to keep", option) }
+  }
+
+  tab.click("Merge employers")
+  expect tab.texts(css("dialog .danger")) == ["Choose the employer to keep."]
+}
+
+const outdated = "That has been changed since you opened it. Close this and look again."
+
+test "a merge is refused if another tab has renamed either employer" {
+  (tab, other) = (open_part_timer(), open_tab("/employers"))
+  choose_library(tab)
+  (renamed, reporter) = each(("Library", "Libary"), ("Libary", "Annex"))
+  other.click("Rename {renamed}")
+  other.type("Name", "Annex")
+  other.click("Save employer")
+  tab.click("Merge employers")
+  expect tab.texts(css("dialog .danger")) == [outdated]
+  open_record(other)
+  expect reporters(other)[2] == reporter
+}
+
+test "or if another tab has merged the two the other way, and that hasn't been heard of yet" {
+  var register = misspelled_fund([[work(library, 60, "2019-01-01", "")]])
+  tab = open_with(register, "/employers")
+  choose_library(tab)
+  apply(edit register, merge_of(register, library, libary))
+  tab.store(:local, "register", json.encode(register), is_heard: false)
+  tab.click("Merge employers")
+  expect tab.texts(css("dialog .danger")) == ["That employer is no longer on the register."]
+  expect tab.stored(:local, "register") == json.encode(register)
+}
+
+test "no merge is offered for the only employer" {
+  tab = open_fund([])
+  tab.click("Remove School")
+  expect tab.is_visible("Merge Library") and tab.is_visible("Merge Libary")
+  merge(tab)
+  expect tab.is_visible("Rename Library") and not tab.is_visible("Merge Library")
+}
