@@ -62,7 +62,7 @@ pub fn activity_in(ledger: Ledger) -> Activity {
   if jobs.all(job => away_from.has(job.employer())) { :on_leave } else { :working }
 }
 
-// How other rules would move one member's service and milestones.
+// How a change would move one member's service and milestones.
 pub data Shift {
   id: MemberId,
   name: Text,
@@ -75,23 +75,48 @@ pub data Shift {
 
 fn Shift.changes_service(self) -> Bool { @was != @now or @was_vested != @is_vested }
 
+pub fn shifts_under(rules: Rules, register: Register, as_of: Day) -> List<Shift> {
+  worst_first(register.members.map((id, member) => {
+    shift_of(id, member, register.rules, member, rules, as_of)
+  }))
+}
+
+// The same for a change to members' periods, which would leave the register as `proposed`.
+pub fn shifts_to(proposed: Register, register: Register, as_of: Day) -> List<Shift> {
+  var shifts = List<Shift>()
+  for id, member in register.members {
+    if proposed.members.get(id) is some(changed) and changed.periods != member.periods {
+      shifts.push(shift_of(id, member, register.rules, changed, register.rules, as_of))
+    }
+  }
+
+  worst_first(shifts)
+}
+
+fn shift_of(
+  id: MemberId,
+  member: Member,
+  rules: Rules,
+  changed: Member,
+  new_rules: Rules,
+  as_of: Day,
+) -> Shift {
+  (was, now) = (ledger_to(member, rules, as_of), ledger_to(changed, new_rules, as_of))
+  ahead = project(member.periods, rules, was, :as_recorded)
+  Shift {
+    id,
+    name: member.person.name,
+    was: was.total,
+    now: now.total,
+    was_vested: was.is_vested(),
+    is_vested: now.is_vested(),
+    moves: project(changed.periods, new_rules, now, :as_recorded).moves_from(ahead),
+  }
+}
+
 // Leaves out whoever isn't affected. Those who would lose their vesting come first, and then those
 // who would lose the most eligibility. Those who would only have other dates come last.
-pub fn shifts_under(rules: Rules, register: Register, as_of: Day) -> List<Shift> {
-  shifts = register.members.map((id, member) => {
-    (was, now) = (ledger_to(member, register.rules, as_of), ledger_to(member, rules, as_of))
-    ahead = project(member.periods, register.rules, was, :as_recorded)
-    Shift {
-      id,
-      name: member.person.name,
-      was: was.total,
-      now: now.total,
-      was_vested: was.is_vested(),
-      is_vested: now.is_vested(),
-      moves: project(member.periods, rules, now, :as_recorded).moves_from(ahead),
-    }
-  })
-
+fn worst_first(shifts: [Shift]) -> List<Shift> {
   shifts
     .filter(it => it.changes_service() or not it.moves.is_empty())
     .sorted_by(

@@ -1,5 +1,5 @@
-// Whose service or milestones would change if the fund adopted other rules.
-import ../records/standing { shifts_under }
+// Whose service or milestones would change if the fund adopted other rules, or merged employers.
+import ../records/standing { Shift, shifts_under }
 import ../service/days { Day }
 import ../service/projection { years_ahead }
 import ../service/rules { Measure, Rules }
@@ -12,16 +12,20 @@ const most_listed = 50
 pub view Impact(rules: Rules) {
   live shifts = shifts_under(rules, store.register, store.as_of)
 
+  <ShiftList shifts={@shifts}/>
+}
+
+pub view ShiftList(shifts: [Shift]) {
   <p role="status">
-    if @shifts.is_empty() {
+    if shifts.is_empty() {
       "Nobody's service or vesting would change."
     } else {
-      "This would affect {@shifts.size.with_noun("member", "members")}."
+      "This would affect {shifts.size.with_noun("member", "members")}."
     }
   </p>
   <EarlierCount/>
   <ul class="impact">
-    for shift in @shifts[..min(@shifts.size, most_listed)] key shift.id {
+    for shift in shifts[..min(shifts.size, most_listed)] key shift.id {
       <li>
         <strong>
           {shift.name}
@@ -48,8 +52,8 @@ pub view Impact(rules: Rules) {
         }
       </li>
     }
-    if @shifts.size > most_listed {
-      <li class="muted">"And {(@shifts.size - most_listed).with_commas()} more."</li>
+    if shifts.size > most_listed {
+      <li class="muted">"And {(shifts.size - most_listed).with_commas()} more."</li>
     }
   </ul>
 }

@@ -1,6 +1,8 @@
 import json
 import test_tabs { BrowserTab, css, open_tab }
-import ../pages { exact_totals, import_return, merge_of, misspelled_fund, open_record, open_with }
+import ../pages {
+  exact_totals, import_return, merge_of, misspelled_fund, open_record, open_with, vesting,
+}
 import ../records/changes { apply }
 import ../service/fixtures { leave, transfer, work }
 import ../service/periods { Period }
@@ -33,8 +35,9 @@ fn merge(tab: BrowserTab) {
   tab.click("Merge employers")
 }
 
-fn totals_now(tab: BrowserTab) -> List<Text> {
-  open_record(tab)
+fn totals_now(tab: BrowserTab, name: Str = "Ann") -> List<Text> {
+  go_to(tab, "Members")
+  tab.click(name)
   exact_totals(tab)
 }
 
@@ -58,6 +61,8 @@ test "a misspelled job becomes one job, and one Undo brings it back" {
   expect totals_now(tab) == ["2,922", "2,191.6"]
   choose_library(tab)
   expect tab.is_visible("This would move 1 period of 1 member.")
+  expect tab.texts(css(".changed.benefit")) == ["4 y 293 d (−438.4 d)"]
+  expect tab.texts(css(".move")) == ["Full pension Dec 24, 2050 → Dec 18, 2068"]
   tab.click("Merge employers")
   expect tab.is_visible("Employers merged")
   expect totals_now(tab) == ["2,922", "1,753.2"]
@@ -69,6 +74,88 @@ test "a misspelled job becomes one job, and one Undo brings it back" {
   expect totals_now(tab) == ["2,922", "2,191.6"]
   expect reporters(tab) == ["Library", "", "Libary", "Return 2024"]
   expect tab.is_disabled("Undo last change")
+}
+
+test "reports that differ are then questioned, and the lowest counts" {
+  tab = open_fund([
+    [work(library, 80, "2019-01-01", ""), work(libary, 50, "2024-01-01", "2024-12-31")],
+  ])
+  expect totals_now(tab) == ["2,922", "2,410.8"] and open_findings(tab) == []
+  merge(tab)
+  expect totals_now(tab) == ["2,922", "2,227.8"]
+  expect open_findings(tab) == ["Library reports 50% and 80% for the same days."]
+}
+
+test "leave that had no job then suspends the kept employer's" {
+  tab = open_fund([
+    [work(library, 100, "2019-01-01", ""), leave(libary, :medical, "2022-01-01", "2022-12-31")],
+  ])
+  expect totals_now(tab) == ["2,922", "2,922"]
+  expect open_findings(tab) == ["Libary reports leave, but no job."]
+  merge(tab)
+  expect totals_now(tab) == ["2,737", "2,557"] and vesting(tab)[1] == "Reached Jul 2, 2024"
+  expect open_findings(tab) == []
+}
+
+test "the form marks whoever would lose their vesting, by the employer that's chosen" {
+  tab = open_fund([library, school].map(other => {
+    [work(other, 30, "2019-01-01", ""), work(libary, 30, "2019-01-01", "")]
+  }))
+
+  for name in ["Ann", "Bo"] { expect totals_now(tab, name: name) == ["2,922", "1,753.2"] }
+  choose_library(tab)
+  expect tab.is_visible("This would move 2 periods of 2 members.")
+  expect tab.texts(css(".impact strong")) == ["Ann No longer vested"]
+  tab.type("Employer to keep", "School")
+  expect tab.texts(css(".impact strong")) == ["Bo No longer vested"]
+
+  tab.type("Employer to keep", "Library")
+  tab.click("Merge employers")
+  expect totals_now(tab) == ["876.6", "876.6"]
+  expect totals_now(tab, name: "Bo") == ["2,922", "1,753.2"]
+}
+
+test "an overbooking becomes a last day that's in dispute" {
+  tab = open_fund([
+    [work(library, 100, "2019-01-01", ""), work(libary, 100, "2019-01-01", "2024-06-30")],
+  ])
+  expect open_findings(tab) == ["Employers report 200% of full time between them."]
+  merge(tab)
+  expect totals_now(tab) == ["2,922", "2,922"]
+  expect open_findings(tab)
+    == ["Library reports this job as ending on Jun 30, 2024, and as still going on."]
+  tab.click("Review Ann, Jul 1, 2024 onward")
+  tab.click("Accept the last day")
+  tab.click("Settle")
+  expect totals_now(tab) == ["2,008", "2,008"]
+}
+
+test "a conflict and a gap keep their notes" {
+  tab = open_fund([
+    [
+      work(libary, 60, "2020-01-01", "2020-12-31"),
+      work(libary, 80, "2020-01-01", "2020-12-31"),
+      work(library, 100, "2021-03-01", ""),
+    ],
+  ])
+  expect totals_now(tab) == ["2,498", "2,351.6"]
+  for (dates, note) in [
+    ("Jan 1, 2020 – Dec 31, 2020", "Asked payroll"),
+    ("Jan 1, 2021 – Feb 28, 2021", "Abroad"),
+  ] {
+    tab.click("Review {dates}")
+    tab.type("Explanation", note)
+    tab.click("Save note")
+  }
+
+  merge(tab)
+  expect open_findings(tab) == [] and totals_now(tab) == ["2,498", "2,351.6"]
+  expect tab.texts(css(".finding span, .finding q")) == [
+    "Library reports 60% and 80% for the same days.",
+    "Asked payroll",
+    "Nothing is on record for 59 days.",
+    "Abroad",
+  ]
 }
 
 test "the form counts just the merged employer's work and leave, and the members who have any" {
@@ -87,6 +174,7 @@ test "each of the merged employer's names means the kept one, even after a reloa
   tab = open_with(register, "/employers")
   choose_library(tab)
   expect tab.is_visible("This would move 0 periods of 0 members.")
+  expect tab.is_visible("Nobody's service or vesting would change.")
   tab.click("Merge employers")
   tab.reload()
   rows: [Str] = ["C-3,Cy,work,Libary,2019-01-01,,100,,", "D-4,Di,work,Libery,2019-01-01,,100,,"]
@@ -117,6 +205,7 @@ test "a merge is refused if another tab has renamed either employer" {
   other.click("Rename {renamed}")
   other.type("Name", "Annex")
   other.click("Save employer")
+  expect tab.is_visible(outdated) and tab.count(css(".impact li")) == 0
   tab.click("Merge employers")
   expect tab.texts(css("dialog .danger")) == [outdated]
   open_record(other)
