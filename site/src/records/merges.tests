@@ -1,9 +1,11 @@
 import ../pages { merge_of, misspelled_fund, return_heading }
 import ../service/fixtures { day, leave, transfer, work }
+import ../service/model { Career, Entry, Pick, history, last_day }
 import ./changes { Change, apply }
 import ./refusals { Refusal }
 import ./register { Register }
 import ./returns { Tally, file_return }
+import ./standing { shifts_to, standings }
 import ./worklist { worklist_of }
 
 const library = 1
@@ -184,4 +186,78 @@ test "nor does it take the place of a note that's on show" {
   explain_next(edit register, "New")
   merge_libary(edit register)
   expect notes_shown(register) == ["New"]
+}
+
+// Files generated records, whose three employers are numbered from 0, under the ones in `ids`.
+fn filed_under(ids: [EmployerId], records: [List<Period>]) -> Register {
+  misspelled_fund(records.map(periods => periods.map(period => {
+    fact: Fact = match period.fact {
+      :work(source, share) => :work(ids[source], share)
+      :leave(source, reason) => :leave(ids[source], reason)
+      :transfer(_, _) => period.fact
+    }
+
+    Period { ..period, fact }
+  })))
+}
+
+test "a merge gives what entering its periods under the kept employer would, as its preview says" (
+  entries: List<Entry>,
+  career: Career,
+  merged: Pick,
+  is_next_kept: Bool,
+) {
+  (records, ids) = ([history(entries), career.periods()], [library, school, libary])
+  kept = ids[(merged + if is_next_kept { 1 } else { 2 }) % 3]
+  before = filed_under(ids, records)
+  var after = copy before
+  apply(edit after, merge_of(before, ids[merged], kept))
+
+  entered = filed_under(ids.map(id => if id == ids[merged] { kept } else { id }), records)
+  expect after.members == entered.members and worklist_of(after) == worklist_of(entered)
+
+  shifts = shifts_to(after, before, last_day)
+  for index, now in standings(entered, last_day) {
+    was = standings(before, last_day)[index]
+    shift = shifts.first_where(it => it.id == now.id)
+    expect (shift?.now.eligibility else was.eligibility) == now.eligibility
+    expect (shift?.now.benefit else was.benefit) == now.benefit
+    expect (shift?.is_vested else was.is_vested) == now.is_vested
+  }
+}
+
+// Whom a concern names, and the rest of it. This shares no code with the merge.
+fn gist(concern: Concern, register: Register) -> (Text, Concern) {
+  (named, rest): (EmployerId, Concern) = match concern {
+    :shares_differ(:employer(id), shares) => (id, :shares_differ(:employer(0), shares))
+    :reasons_differ(id, reasons) => (id, :reasons_differ(0, reasons))
+    :leave_without_job(id) => (id, :leave_without_job(0))
+    :ends_differ(:work(id, share), last) => (id, :ends_differ(:work(0, share), last))
+    :ends_differ(:leave(id, reason), last) => (id, :ends_differ(:leave(0, reason), last))
+    else => return ("", concern)
+  }
+
+  (register.employer_name(named).replace("Libary", "Library"), rest)
+}
+
+test "a finding shows just the notes of those that read the same and had all its days" (
+  entries: List<Entry>,
+  career: Career,
+  is_noted: [Bool; 8],
+) {
+  var register = filed_under([library, libary, school], [history(entries), career.periods()])
+  for index, item in worklist_of(register) {
+    if is_noted[index % 8] { register.explain(item.id, item.finding, "Note {index}") }
+  }
+
+  earlier = worklist_of(register).map(item => (gist(item.finding.concern, register), item))
+  merge_libary(edit register)
+  for now in worklist_of(register) {
+    notes = earlier.filter_map(((said, was)) => {
+      is_same = was.id == now.id and said == gist(now.finding.concern, register)
+      if is_same and was.finding.span.covers(now.finding.span) { was.note } else { none }
+    })
+
+    expect (now.note else "") == notes.join(" / ")
+  }
 }
