@@ -9,7 +9,7 @@ import ../service/periods { EmployerId, Period, agree_on_every_day }
 import ../service/rules { Amendment, DayCount, Milestone, Name, RuleSet, Rules, Workload }
 import ./amendments { with_amendment, without_amendment }
 import ./details { Details, name_from, save_member }
-import ./merges { Merge }
+import ./merges { Merge, is_merged, moves_rows }
 import ./refusals { Refusal }
 import ./register {
   Employer, MemberId, Person, Register, closes_finding, differ_only_in_periods, files_only_new_rows,
@@ -97,7 +97,8 @@ spec fn is_carried_out(change: Change, was: Register, now: Register) -> Bool {
     :add_employer(_) | :rename_employer(_, _, _) =>
       now.rules == was.rules and now.members == was.members
     :remove_employer(id) => now.rules == was.rules and forgets_just_rows_from(was, now, id)
-    :merge_employers(_, _) => now.rules == was.rules
+    :merge_employers(merged, kept) =>
+      kept is some(it) and is_merged(was, now, Merge { merged: merged.id, kept: it.id })
     :save_member(none, _) | :file_return(_) => only_adds(was, now)
     :save_member(some((id, _)), details) => keeps_the_others(was, now, id)
       and member_id(details.number) is some(new_id)
@@ -143,8 +144,14 @@ spec fn remembers_imports(change: Change, was: Register, now: Register) -> Bool 
     :file_return(_) => files_only_new_rows(was, now)
     :save_member(some((id, _)), details) =>
       member_id(details.number) is some(new_id) and now.imported_of(new_id) == was.imported_of(id)
+    :merge_employers(merged, some(kept)) => every id: MemberId {
+      moves_rows(was.imported_of(id), now.imported_of(id), Merge {
+        merged: merged.id,
+        kept: kept.id,
+      })
+    }
     // `is_carried_out` says just what these take away.
-    :replace_all(_) | :remove_employer(_) | :merge_employers(_, _) | :remove_member(_) => true
+    :replace_all(_) | :remove_employer(_) | :remove_member(_) => true
     else => every id: MemberId { now.imported_of(id) == was.imported_of(id) }
   }
 }
@@ -187,6 +194,8 @@ spec fn is_sound(change: Change, register: Register) -> Bool {
       and (if was is some(seen) { amendments.has(seen) })
       and every other in amendments { other == was or other.from != from }
     :remove_amendment(was) => amendments.has(was)
+    :merge_employers(merged, kept) =>
+      are_as_chosen(merged, kept, register) and kept?.id != merged.id
     :settle(id, finding, accepted) => register.can_settle(id, finding, accepted)
     :accept_last_day(id, finding) => register.has_finding(id, finding)
     else => false

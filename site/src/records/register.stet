@@ -9,7 +9,7 @@ import ../service/findings {
 }
 import ../service/periods { EmployerId, Fact, Period, agree_on_every_day, marked_for_split, split }
 import ../service/rules { Name, Rules, usual_rules }
-import ./merges { Merge }
+import ./merges { Merge, is_merged, moves_rows }
 import ./refusals { Refusal }
 
 // A member's number is the fund's own, such as "HC-1042". It's kept in capitals.
@@ -44,7 +44,8 @@ pub fn member_id(typed: Str) -> MemberId? {
 
 data FormerName { name: Name, employer: EmployerId }
 
-// An employer as it was at some moment. Renaming it, or merging another into it, adds a former name.
+// An employer as it was at some moment. Renaming it, or merging another into it, adds a former
+// name.
 pub data Employer { id: EmployerId, name: Name, former_names: List<Name> }
 
 // `former_names` are in the order that they were given up.
@@ -76,6 +77,8 @@ pub fn Register.employer_name(self, id: EmployerId) -> Text {
 }
 
 pub fn Register.employer(self, id: EmployerId) -> Employer? {
+  claim result?.name == @employers.get(id)
+
   Employer {
     id,
     name: try @employers.get(id),
@@ -147,6 +150,15 @@ fn Member.without_rows_from(take self, employer: EmployerId) -> Member {
 }
 
 pub fn Register.merge_employers(edit self, merge: Merge) {
+  spec are_known = (old @employers).has(merge.merged) and (old @employers).has(merge.kept)
+  claim succeeds == (are_known and merge.merged != merge.kept)
+  claim if succeeds { is_merged(old self, self, merge) }
+  claim if succeeds {
+    every id: MemberId {
+      moves_rows((old self).imported_of(id), @imported_of(id), merge)
+    }
+  }
+
   if merge.merged == merge.kept { fail Refusal.same_employer }
   if not @employers.has(merge.kept) { fail Refusal.no_employer }
   name = @employers.swap_remove(merge.merged) else fail Refusal.no_employer
