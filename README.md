@@ -8,6 +8,7 @@ It opens on an invented fund. Look round that, and then press **Start my own reg
 
 - **Members** lists everyone's service. Open a record to add, correct or split periods, see why each stretch earns what it does, and see when each milestone falls, at today's hours or at others. **Import a return** reads an employer's CSV file.
 - **Worklist** gathers gaps and reports that contradict each other. Choose the report that's right, accept a last day, or explain the finding in a note.
+- **Employers** lists who reports to the fund. Rename one, or merge two that are really one.
 - **Rules** has the fund's rules for part time, leave, transfers, breaks and milestones, and the amendments that change them from a given day. It shows whom a change would affect before it's saved.
 - **Counted to**, in the top bar, gives every total as of another day. Beside it are Undo, and a menu with backups and a CSV of everyone's service.
 
@@ -42,8 +43,10 @@ These are proved, for every history and every choice of rules, with any number o
 - **No choice between reports takes an unanswered last day off the worklist while that job or leave is still reported after it.** That's checked on every choice, and one that would is refused. No other choice that the review offers is, unless the record or the rules have changed since.
 - **Accepting a last day changes no earlier day's reports, and no other job or leave.** Each later day loses just as many like reports as ran on past it. It's never refused while it's on the worklist, and splitting a period first makes no difference to the totals afterwards.
 - **Choosing a report or accepting a last day withdraws that finding's note,** so it's open if it ever comes back. Other concerns, and other days, keep their notes.
-- **A change to one member's record leaves every other member's alone.** A correction replaces just its own period, a note changes no period, and a split changes no day's reports. An import never alters or removes a period, a note or a member's details. Changing the rules or the employers changes nobody's details, periods or notes.
-- **An import never files a row that's remembered, and remembers each that it files.** No other change remembers or forgets one, except that removing a member or an employer forgets just theirs, and replacing the register replaces them all. That a row which is found on record is remembered too is only tested.
+- **A change to one member's record leaves every other member's alone.** A correction replaces just its own period, a note changes no period, and a split changes no day's reports. An import never alters or removes a period, a note or a member's details. Changing the rules, or adding, renaming or removing an employer, changes nobody's details, periods or notes.
+- **An import never files a row that's remembered, and remembers each that it files.** No other change remembers or forgets one, except that removing a member or an employer forgets just theirs, a merge moves the merged employer's to the kept one, and replacing the register replaces them all. That a row which is found on record is remembered too is only tested.
+- **A merge leaves each member just the periods that they'd have if the merged employer's had been entered under the kept one,** and so just those totals and findings. It removes that employer and no other, and changes no rule and nobody's details. A member who had no period with it keeps their periods and notes. It's refused if either employer has gone or has another name, and never if they're two employers and both are as they were chosen.
+- **After a merge, a finding has a note just if one already covered it,** or it's all or part of a finding that had one and differs only in its employer's name. That the note has the same words is only tested.
 - **Adding, correcting, redating or removing an amendment alters no other set of rules,** and nothing that has no date. Correcting the original rules alters no amendment. A change to an amendment is never refused if its day is free and in range, and it's still as the clerk saw it.
 - **A change to a period, a note, an amendment, a member's details or an employer's name is refused if that has changed since the clerk saw it,** as in another tab. That each form passes on what it showed is only tested.
 - **No period names an employer that isn't on the register,** and a change that's refused leaves the register as it was.
@@ -53,10 +56,11 @@ The proofs stop at the ledger, the findings and `apply`. The rest is only tested
 - The dates of the other milestones, the period that the Vesting milestone gives, and that no rule about the benefit changes a whole history's eligibility. The dates and both totals are compared with a separate count that's made a day at a time, on generated histories. Its threshold, vesting period, gaps and each kind of leave's limit are generated too, with up to four amendments.
 - Findings of overbooked jobs, overlapping transfers and leave with no job, that a contradiction is one finding for as long as it lasts, and which reports a review shows. These are compared with a separate search of each day.
 - That it's a rehire's own report that stays when a last day is accepted. That's tried on generated records, and on small ones with four like reports.
-- That a form or an import files what was written, which rows are the same or are on record, with or without a split, and which entries are refused. That every row is filed, on record or named as left out, and that a return which is sent again changes no period, are tried on generated runs of imports and corrections. That two spellings are one employer or one fund, and whom a former name means, are only tested too, since the proofs take each source as it was filed.
+- That a form or an import files what was written, which rows are the same or are on record, with or without a split, and which entries are refused. That every row is filed, on record or named as left out, and that a return which is sent again changes no period, are tried on generated runs of imports and corrections. That two spellings are one employer or one fund, and whom a former or merged name means, are only tested too, since the proofs take each source as it was filed.
+- That a merge is refused once a third employer has been merged into either, or either has been renamed and renamed back.
 - Saving, backups, the download of an unreadable register, Undo and the use of two tabs at once.
 - That a new amendment starts as a copy, and what the list says that each one changes.
-- The lists of members, the preview of a rule, the CSV and all that the page shows. Page tests read back its figures, sentences and drawings.
+- The lists of members, the preview of a rule or a merge, the CSV and all that the page shows. Page tests read back its figures, sentences and drawings.
 
 Dates, shares and the numbers in the rules are kept in range, and amendments in order with one to a day, by their types. Those are checked at run time wherever that isn't proved.
 
@@ -129,8 +133,9 @@ In site/src, service/ has the counting and its proofs, records/ has the register
 
 `stet release` writes the site to site/dist. Serve it at the top of its site, with index.html for any address that isn't a file.
 
-It uses Stet's look, data tables, dialogs, toasts, tabs, menus, tooltips, shortcuts, combobox, uploads and icons. There's no part for charts, so the timeline and the milestones' chart are drawn here. Three parts were left:
+It uses Stet's look, data tables, dialogs, toasts, tabs, menus, tooltips, shortcuts, combobox, uploads and icons. There's no part for charts, so the timeline and the milestones' chart are drawn here. Four parts were left:
 
 - extra/zoomable would enlarge the timeline's labels along with its dates. Buttons step through the stretches that are too short to click.
+- The combobox's SearchableSelect is for more options than can be scrolled through, so the employer to keep in a merge is a plain select.
 - extra/panes would put a record in boxes that scroll, and it has to print as one statement.
 - extra/sortable has little to do, since periods and amendments are shown by date and the milestones' order affects nothing.
