@@ -14,41 +14,45 @@ It opens on an invented fund. Look round that, and then press **Start my own reg
 
 ## The rules that it keeps
 
-These are proved, for every history and every choice of rules, with any number of amendments. Each day goes by the rules in force on it, and a gap by those on its first day. The proofs are about calls that return, so they don't rule out a panic.
+These are proved, for every history and every choice of rules, with any number of amendments. Each day goes by the rules in force on it, and a gap by those on its first day. The proofs don't rule out a panic, which stops a count or a change with an error.
+
+A *stretch* is a run of days that earn the same credit for the same reason. A *gap* is a run of days with nothing on record, after the member's first period, and a *break* is a gap that's long enough to put unvested service at risk. A *finding* is an item on the worklist.
+
+The rules take each employer or fund as it was filed. So a job that's filed under two spellings counts as two jobs, until those employers are merged.
 
 **Counting** (service/)
 
 - **No calendar day earns more than one day of credit.** Each day since the record began is in just one stretch, which has just what the periods report for that day. No stretch earns more than a day for each of its days, and neither total is more than the days since the record began.
 - **Splitting a period in two never changes the total,** or any stretch, forfeiture or finding. Nor does the order in which periods were entered.
 - **Eligibility is kept apart from benefit service.** Each total is the sum of its own credit since the last forfeiture. A gap never adds to the benefit, benefit service is never more than eligibility, and the rule for overlapping jobs has no bearing on a day's eligibility.
-- **A day earns just what its jobs and transfers add up to.** Eligibility is their sum, and a whole day from the fund's threshold up, so jobs that fall short of it between them never earn a whole day. The benefit is their sum or their largest, as the fund chooses, up to a day. A source that reports a day more than once is counted once, at its lowest share, and a job that isn't on leave always earns at least that.
-- **Leave and transfers count as the fund's rules say.** Leave suspends only the job that it's from, and the least generous reason counts. It's past its limit on just the days when its unbroken spell is longer than that day's limit.
+- **A day earns just what its jobs and transfers add up to.** For eligibility, the jobs' shares are added up, and make a whole day if they reach the fund's threshold. A transfer that counts makes a whole day by itself. The benefit is the sum of the shares or the largest, as the fund chooses, up to a day. An employer or fund that reports a day more than once is counted once, at its lowest share. A job that isn't on leave always earns at least that.
+- **Leave and transfers count as the fund's rules say.** Leave suspends only the job that it's from, and the least generous reason counts. A day of leave is past its limit just when the unbroken spell so far is longer than the limit in force that day.
 - **A gap is judged whole.** It's bridged just when it's short enough and the member is back. It forfeits just when it's a break, the member isn't vested, and the fund's rule says so. So vested service is never forfeited, and nor is any service by a shorter gap.
-- **A member vests on the first day that has a period on record, and ends with their eligibility meeting the vesting period then in force.**
+- **A member vests on the first day by whose end their eligibility meets the vesting period then in force,** but never during a gap.
 - **Both totals and the day of vesting are just what a count of each day gives,** wherever the stretches are cut (service/tally.stet).
 - **Counted to any day before an amendment begins,** the totals, each stretch and who is vested are the same with it as without it.
-- **Once a member is vested, no amendment that begins later, and no break, takes their vesting or the service that they've earned.** The day of vesting stays, and neither total ever falls.
+- **Once a member is vested, no amendment that begins later, and no break, takes their vesting or the service that they've earned.** The day of vesting stays, and neither total falls as time goes on. Changing their periods, merging employers or correcting earlier rules can still undo it.
 - **An amendment that repeats the rules before it changes no total, nor the day of vesting.** That it moves no other milestone is only tested.
 
 **The worklist** (service/findings.stet)
 
-- **It has every gap that's longer than the fund's limit,** and no other.
-- **It asks about every day for which one source gives two shares, or two reasons for leave.**
-- **A job or leave that's reported as ending and as still going on is found,** at its latest such end, by the rule under "A last day that's in dispute". No other end raises that finding.
-- **A note explains a finding just while** its figures are the same, and it has no day that the note didn't cover. Writing or withdrawing one leaves every other finding explained, even the other half of a gap that has been cut in two.
+- **It has every gap between two periods that's longer than the fund's limit,** and no other. The time since a member's last period isn't listed, even if it has forfeited their service.
+- **It asks about every day for which one employer or fund gives two shares, or two reasons for leave.**
+- **A job or leave that's reported as ending and as still going on is found, if both reports have the same percent or reason.** Only the latest such end is asked about, and not one that a like report takes over from on the next day. No other end raises that finding. See "A last day that's in dispute".
+- **A note explains a finding just while** its figures are the same, and it has no day that the note didn't cover. Writing or withdrawing one takes no note from any other finding, even the other half of a gap that has been cut in two.
 
 **Changes** (`apply` in records/changes.stet, which makes every change but Undo and Redo)
 
-- **Choosing a report takes just the disputed days out of just its rivals,** and each of those days keeps the chosen report.
-- **No choice between reports takes an unanswered last day off the worklist while that job or leave is still reported after it.** That's checked on every choice, and one that would is refused. No other choice that the review offers is, unless the record or the rules have changed since.
-- **Accepting a last day changes no earlier day's reports, and no other job or leave.** Each later day loses just as many like reports as ran on past it. It's never refused while it's on the worklist, and splitting a period first makes no difference to the totals afterwards.
-- **Choosing a report or accepting a last day withdraws that finding's note,** so it's open if it ever comes back. Other concerns, and other days, keep their notes.
+- **Choosing a report takes the disputed days out of the reports that contradict it,** and changes no other day or report. Each of those days keeps the chosen report.
+- **No choice between reports takes an unanswered last day off the worklist while that job or leave is still reported after it.** That's checked on every choice, and one that would is refused. The review's other choices are never refused, unless the record or the rules have changed since. An import or a merge isn't checked for this, and can take such a last day off.
+- **Accepting a last day changes no earlier day's reports, and no other job or leave.** Each later day loses one report of that job or leave for each that ran on past the last day. It's never refused while it's on the worklist, and splitting a period first makes no difference to the totals afterwards.
+- **Choosing a report or accepting a last day withdraws that finding's note,** so it's open if it ever comes back. Other findings keep their notes.
 - **A change to one member's record leaves every other member's alone.** A correction replaces just its own period, a note changes no period, and a split changes no day's reports. An import never alters or removes a period, a note or a member's details. Changing the rules, or adding, renaming or removing an employer, changes nobody's details, periods or notes.
 - **An import never files a row that's remembered, and remembers each that it files.** No other change remembers or forgets one, except that removing a member or an employer forgets just theirs, a merge moves the merged employer's to the kept one, and replacing the register replaces them all. That a row which is found on record is remembered too is only tested.
 - **A merge leaves each member just the periods that they'd have if the merged employer's had been entered under the kept one,** and so just those totals and findings. It removes that employer and no other, and changes no rule and nobody's details. A member who had no period with it keeps their periods and notes. It's refused if either employer has gone or has another name, and never if they're two employers and both are as they were chosen.
-- **After a merge, a finding has a note just if one already covered it,** or it's all or part of a finding that had one and differs only in its employer's name. That the note has the same words is only tested.
+- **A merge keeps the note of a finding that changes only in its employer's name,** or that also loses some days. Any other finding is open, unless a note on the record already covers it. That a note keeps its words is only tested.
 - **Adding, correcting, redating or removing an amendment alters no other set of rules,** and nothing that has no date. Correcting the original rules alters no amendment. A change to an amendment is never refused if its day is free and in range, and it's still as the clerk saw it.
-- **A change to a period, a note, an amendment, a member's details or an employer's name is refused if that has changed since the clerk saw it,** as in another tab. That each form passes on what it showed is only tested.
+- **A change to a period, a note, an amendment, a member's details or an employer's name is refused if that has changed since the clerk saw it,** as in another tab. That each form passes on what it showed, and that a tab has the other's latest changes, are only tested. Removing a member or replacing the register isn't checked in this way.
 - **No period names an employer that isn't on the register,** and a change that's refused leaves the register as it was.
 
 The proofs stop at the ledger, the findings and `apply`. The rest is only tested:
@@ -56,7 +60,7 @@ The proofs stop at the ledger, the findings and `apply`. The rest is only tested
 - The dates of the other milestones, the period that the Vesting milestone gives, and that no rule about the benefit changes a whole history's eligibility. The dates and both totals are compared with a separate count that's made a day at a time, on generated histories. Its threshold, vesting period, gaps and each kind of leave's limit are generated too, with up to four amendments.
 - Findings of overbooked jobs, overlapping transfers and leave with no job, that a contradiction is one finding for as long as it lasts, and which reports a review shows. These are compared with a separate search of each day.
 - That it's a rehire's own report that stays when a last day is accepted. That's tried on generated records, and on small ones with four like reports.
-- That a form or an import files what was written, which rows are the same or are on record, with or without a split, and which entries are refused. That every row is filed, on record or named as left out, and that a return which is sent again changes no period, are tried on generated runs of imports and corrections. That two spellings are one employer or one fund, and whom a former or merged name means, are only tested too, since the proofs take each source as it was filed.
+- That a form or an import files what was written, which rows are the same or are on record, with or without a split, and which entries are refused. That every row is filed, on record or named as left out, and that a return which is sent again changes no period, are tried on generated runs of imports and corrections. That a name in other capitals is the same employer or fund, and whom a former or merged name means, are only tested too.
 - That a merge is refused once a third employer has been merged into either, or either has been renamed and renamed back.
 - Saving, backups, the download of an unreadable register, Undo and the use of two tabs at once.
 - That a new amendment starts as a copy, and what the list says that each one changes.
@@ -74,7 +78,7 @@ An amendment is a whole set of the rules for part time, overlaps, transfers, lea
 - **Correcting a set reaches back over its days,** and so can redating or removing one. That can undo someone's vesting, and the preview says when it would. The original rules can't be removed.
 - Each day of work, leave or transferred service earns by the rules in force on it, and its stretch ends where an amendment begins. A spell of leave goes on counting its days across an amendment, and each day is held to the limit in force on it.
 - A gap stays one stretch. The rules on its first day decide whether it's bridged, is a break, and forfeits.
-- **A member vests on the first day that has a period on record, and ends with their eligibility meeting the vesting period then in force.** So a longer period unvests nobody, and a shorter one reaches someone who's away only when they're back. The Vesting milestone gives the period that applied, or if it's out of reach, the one in force on the day counted to.
+- **A member vests on the first day by whose end their eligibility meets the vesting period then in force,** but never during a gap. So a longer period unvests nobody, and a shorter one reaches someone who's away only when they're back. The Vesting milestone gives the period that applied, or if it's out of reach, the one in force on the day counted to.
 - Projections use future amendments. So the preview of any change to the rules also gives each milestone whose date would move, with both dates. A milestone that's being added or removed has only one, and isn't listed. Members whose dates alone would move come last.
 - An amendment that repeats the rules before it moves no milestone's date, but still ends a stretch.
 
