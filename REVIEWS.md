@@ -42,3 +42,31 @@ README.md names or allows each of these. I tried them, and each can leave someon
 8. **An old return adds a renumbered member again,** with the same name and service, so the list has her twice.
 
 Large imports are slow with many employers, and the page waits meanwhile. With 30,000 rows, the preview and the save each took about 4 s for 20 employers. For 400 they each took 10 to 12 s, or 20 to 38 s if the names had an accent.
+
+## 2027-01-09, a second look at the same code (ab31aeb)
+
+I drove the built page in Chromium, where the last review hadn't: shortcuts and Back with a form open, bad dates and numbers in the forms, the Rules screen in two tabs, odd member numbers, ragged CSV files, the years 1900 and 2199, other locales and time zones, the print layout, double taps on a phone, and one member with 2,000 periods. On 300 generated histories under generated rules and amendments, each milestone's date matched my own count of each day, as recorded and at full time. So did the sums of the stretches' table. I didn't try the three bugs above again, and no code has changed since.
+
+Each case below has the usual rules, and is counted to 2027-01-09.
+
+### One bug
+
+**Ctrl+Z in the Rules form takes back a saved period unseen, and Adopt rules then loses it for good.**
+
+- Input: Ann works at 100% at the Library from 2019-01-01. Add work at 100% at the School from 2010-01-01 to 2018-12-31, which gives her 6,218 days. Open Rules, and press Remove on the milestone "Early retirement". Press Ctrl+Z to get the milestone back. Then press Adopt rules.
+- Right: Ann keeps the School period, or the page says that it has gone. The clerk was taking back an edit to the form, and in that form's text fields the same keys leave the register alone.
+- Seen: the milestone stays removed, and not a word on the screen changes, so the keys seem to have done nothing. But the School period is out of the saved register, and Ann has 2,931 days, with no finding. Once the rules are adopted, neither Undo nor Redo brings it back.
+- It's the same after changing a choice such as "Transfers count toward". If the last change was an import, the whole return goes. In the period's dialog, Ctrl+Z did no harm.
+
+### For the owner to decide
+
+README.md names or allows the first five, and doesn't mention the last. In each, nothing is open on the worklist.
+
+1. **A leave with no last day outlasts the return to work.** Ann works at 100% at the Library from 2019-01-01, and has parental leave from 2020-01-01 with no last day. A later return has her at 100% there from 2021-01-01. She's still "On leave", with 730 and 365 days, and never vests. Should work that begins during an open leave be asked about?
+2. **Single days earn five times the eligibility of the same job as a percent.** Every Monday from 2021-01-04, each reported as a day at 100%, gives 2,192 days for 314 worked, since each gap is bridged. She's vested from Jan 5, 2026. Reported as 20%, it gives 439.4 days, and vesting in 2045.
+3. **A weekend between two reports starts a leave's limit again.** With the job in case 1, medical leave from 2022-07-04 to 2023-06-30 leaves her 2,749 days of eligibility. Reported as up to Friday 2022-12-30 and from Monday 2023-01-02, it leaves all 2,931, and she vests six months sooner.
+4. **An old note hides a new finding about another employer.** The Library and the School each report 100% for all of 2020. Note "School row is a mistake", and remove that period. Then import 100% at the Hospital for 2020. That overbooking arrives already explained, by the note about the School.
+5. **An import can file leave or a transfer as work.** A row of the kind `work` with the reason `personal` earns full credit, though a reason with no kind is refused. And if the column is headed "type" and not "kind", it's ignored. A transfer at 40% from 2010-01-01 to 2018-12-31 was then filed as a job, and gave 0 days in place of 3,287 and 1,314.8. The preview did list its fund as a new employer.
+6. **The CSV of everyone's service alters some member numbers.** `001043`, `12-345` and `2019/044` are each written with a `'` in front, and `1042` isn't. That stops a spreadsheet from changing them, but a program that matches on the number won't find those members.
+
+On a printed record 720 pixels wide, the date under "Next milestone" runs over the edge of its box.
