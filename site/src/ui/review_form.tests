@@ -1,0 +1,89 @@
+// A job with more than one last day in dispute, from the returns to the clerk's answers.
+import test_tabs { BrowserTab, css }
+import ../pages { exact_totals, import_return, job_goes_on, open_record, open_with, vesting }
+import ../records/register { Register }
+
+with test_tabs
+
+const leaves = "A-1,Ann,work,Library,2019-01-01,2020-06-30,100,,"
+const is_rehired = "A-1,Ann,work,Library,2023-01-01,2023-12-31,100,,"
+
+// Imports each row as a return of its own, and opens Ann's record.
+fn send(tab: BrowserTab, rows: [Str]) {
+  for row in rows { import_return(tab, [row]) }
+  open_record(tab)
+}
+
+fn open_days(tab: BrowserTab) -> List<Text> { tab.texts(css(".is-open .finding small")) }
+
+fn accept(tab: BrowserTab, days: Str) {
+  tab.click("Review {days}")
+  tab.click("Accept the last day")
+  tab.click("Settle")
+}
+
+fn explain(tab: BrowserTab, days: Str) {
+  tab.click("Review {days}")
+  tab.type("Explanation", "A yearly return")
+  tab.click("Save note")
+}
+
+test "a rehire doesn't hide the leaving date, which has to be answered first" {
+  set_time_limit(120s)
+  tab = open_with(Register(), "/")
+  send(tab, [job_goes_on])
+  if each(false, true) {
+    for (part, day) in [("Jan 1, 2019", "2020-07-01"), ("Jul 1, 2020", "2023-01-01")] {
+      tab.click("Split Work at 100%, {part} onward")
+      tab.type(css("dialog input"), day)
+      tab.click(css("dialog .primary"))
+    }
+  }
+
+  send(tab, [leaves, is_rehired])
+  expect open_days(tab) == ["Jul 1, 2020 onward", "Jan 1, 2024 onward"]
+  expect exact_totals(tab) == ["2,922", "2,922"]
+
+  saved = tab.stored(:local, "register")
+  accept(tab, "Jan 1, 2024 onward")
+  expect tab.texts(css("dialog .warning")) == [
+    "Library reports this job as ending on Jun 30, 2020, and as still going on. Review that first, since a later last day can't be accepted while it's open.",
+  ]
+  expect tab.texts(css("dialog .danger")) == ["Review the earlier last day first."]
+  expect tab.stored(:local, "register") == saved
+  tab.click("Cancel")
+
+  accept(tab, "Jul 1, 2020 onward")
+  expect tab.texts(css(".periods td:first-child"))
+    == ["Jan 1, 2019 – Jun 30, 2020", "Jan 1, 2019 – Jun 30, 2020", "Jan 1, 2023 – Dec 31, 2023"]
+  expect tab.texts(css(".finding > *"))
+    == ["Nothing is on record for 914 days.", "Jul 1, 2020 – Dec 31, 2022"]
+  expect tab.count(css(".person .badge")) == 0
+  tab.type("Counted to", "2023-12-31")
+  expect exact_totals(tab) == ["365", "365"]
+}
+
+test "a leaving date keeps its note when a rehire comes, whose last day can then be accepted" {
+  tab = open_with(Register(), "/")
+  send(tab, [job_goes_on, leaves])
+  explain(tab, "Jul 1, 2020 onward")
+  send(tab, [is_rehired])
+  expect tab.texts(css(".findings q")) == ["A yearly return"]
+  expect open_days(tab) == ["Jan 1, 2024 onward"]
+
+  accept(tab, "Jan 1, 2024 onward")
+  expect exact_totals(tab) == ["1,826", "1,826"] and vesting(tab)[1] == "Reached Dec 30, 2023"
+}
+
+test "yearly returns raise just their latest end, whether they overlap or meet" {
+  firsts = each([2019, 2019, 2019], [2019, 2020, 2021])
+  tab = open_with(Register(), "/")
+  import_return(tab, [job_goes_on])
+  for index, first in firsts {
+    send(tab, ["A-1,Ann,work,Library,{first}-01-01,{2019 + index}-12-31,100,,"])
+  }
+
+  expect tab.texts(css(".finding small")) == ["Jan 1, 2022 onward"]
+  accept(tab, "Jan 1, 2022 onward")
+  expect tab.count(css("dialog, .findings li")) == 0
+}
