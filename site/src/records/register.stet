@@ -267,6 +267,10 @@ pub spec fn Register.has_finding(self, id: MemberId, finding: Finding) -> Bool {
   @members.has(id) and findings_of(@periods_of(id), @rules).has(finding)
 }
 
+spec fn Register.is_open(self, id: MemberId, finding: Finding) -> Bool {
+  @has_finding(id, finding) and has_no_note(@notes_of(id), finding)
+}
+
 // The review offers this choice, and no last day that's still open would go with it.
 pub spec fn Register.can_settle(self, id: MemberId, finding: Finding, accepted: Period) -> Bool {
   @has_finding(id, finding)
@@ -278,10 +282,23 @@ pub spec fn Register.can_settle(self, id: MemberId, finding: Finding, accepted: 
 // A last day that had no answer is still open, if its job or leave is still reported after it.
 pub spec fn keeps_open_ends(was: Register, now: Register, id: MemberId) -> Bool {
   every asked: Finding {
-    if was.has_finding(id, asked)
-        and has_no_note(was.notes_of(id), asked)
-        and runs_past(now.periods_of(id), asked) {
-      now.has_finding(id, asked) and has_no_note(now.notes_of(id), asked)
+    if was.is_open(id, asked) and runs_past(now.periods_of(id), asked) { now.is_open(id, asked) }
+  }
+}
+
+// Every last day before the one that was answered is still open, if it was.
+pub spec fn keeps_earlier_ends(
+  was: Register,
+  now: Register,
+  id: MemberId,
+  answered: Finding,
+) -> Bool {
+  every asked: Finding {
+    if asked.concern is :ends_differ(_, day)
+        and answered.concern is :ends_differ(_, later)
+        and day < later
+        and was.is_open(id, asked) {
+      now.is_open(id, asked)
     }
   }
 }
@@ -356,6 +373,7 @@ pub fn Register.settle(edit self, id: MemberId, finding: Finding, accepted: Peri
 
 pub fn Register.accept_last_day(edit self, id: MemberId, finding: Finding) {
   claim succeeds == (old self).has_finding(id, finding)
+  claim if succeeds { keeps_earlier_ends(old self, self, id, finding) }
   claim if succeeds { closes_finding(old self, self, id, finding) } else { self == old self }
   claim if succeeds and finding.concern is :ends_differ(_, _) {
     is_accepted((old self).periods_of(id), @periods_of(id), finding)
@@ -379,6 +397,7 @@ pub fn Register.explain(edit self, id: MemberId, finding: Finding, text: Name?) 
   }
 
   claim keeps_other_explanations((old self).notes_of(id), @notes_of(id), finding)
+  claim keeps_earlier_ends(old self, self, id, finding)
   claim if succeeds {
     @members.get(id) is some(noted) and noted.note_on(finding) == text
   }

@@ -462,6 +462,27 @@ pub proof fn no_end_is_overlooked(periods: [Period], ended: Period, open: Period
   }
 }
 
+// If only reports with no last day run on past an end, that very end is asked about, whatever is
+// reported to begin later.
+pub proof fn no_later_report_hides_an_end(
+  periods: [Period],
+  ended: Period,
+  open: Period,
+  rules: Rules,
+) {
+  spec from = ended.span.until
+
+  require periods.has(ended) and periods.has(open)
+  require ended.fact is not :transfer(_, _) and open.reports(ended.fact, from)
+  require every it in periods {
+    if it.reports(ended.fact, from) { it.span.is_open() and it.span.from < from }
+  }
+
+  claim findings_of(periods, rules).has(end_finding(ended.fact, from))
+
+  just_disputed_ends_are_found(periods, ended.fact, from, rules)
+}
+
 // The worklist has every disputed end, and no other.
 pub proof fn just_disputed_ends_are_found(periods: [Period], fact: Fact, from: Day, rules: Rules) {
   require fact is not :transfer(_, _) and from > dawn and from < end_of_time
