@@ -38,14 +38,15 @@ The rules take each employer or fund as it was filed. So a job that's filed unde
 
 - **It has every gap between two periods that's longer than the fund's limit,** and no other. The time since a member's last period isn't listed, even if it has forfeited their service.
 - **It asks about every day for which one employer or fund gives two shares, or two reasons for leave.**
-- **A job or leave that's reported as ending and as still going on is found, if both reports have the same percent or reason.** Only the latest such end is asked about, and not one that a like report takes over from on the next day. No other end raises that finding. See "A last day that's in dispute".
+- **A job or leave that's reported as ending and as still going on is found, if both reports have the same percent or reason.** An end is asked about whenever only reports with no last day run on past it, whatever begins later, but not if a like report takes over from it on the next day. Nor is it if none ran on, or some later day has fewer than did. See "A last day that's in dispute".
 - **A note explains a finding just while** its figures are the same, and it has no day that the note didn't cover. Writing or withdrawing one takes no note from any other finding, even the other half of a gap that has been cut in two.
 
 **Changes** (`apply` in records/changes.stet, which makes every change but Undo and Redo)
 
 - **Choosing a report takes the disputed days out of the reports that contradict it,** and changes no other day or report. Each of those days keeps the chosen report.
 - **No choice between reports takes an unanswered last day off the worklist while that job or leave is still reported after it.** That's checked on every choice, and one that would is refused. The review's other choices are never refused, unless the record or the rules have changed since. An import or a merge isn't checked for this, and can take such a last day off.
-- **Accepting a last day changes no earlier day's reports, and no other job or leave.** Each later day loses one report of that job or leave for each that ran on past the last day. It's never refused while it's on the worklist, and splitting a period first makes no difference to the totals afterwards.
+- **Accepting a last day changes no earlier day's reports, and no other job or leave.** Each later day loses one report of that job or leave for each that ran on past the last day. It's refused just when it's no longer on the worklist, or an earlier last day of that job or leave is open. Splitting a period first makes no difference to the totals afterwards.
+- **Answering one last day, by accepting it or with a note, never takes an earlier, unanswered one off the worklist.** That the review names the earliest is only tested.
 - **Choosing a report or accepting a last day withdraws that finding's note,** so it's open if it ever comes back. Other findings keep their notes.
 - **A change to one member's record leaves every other member's alone.** A correction replaces just its own period, a note changes no period, and a split changes no day's reports. An import never alters or removes a period, a note or a member's details. Changing the rules, or adding, renaming or removing an employer, changes nobody's details, periods or notes.
 - **An import never files a row that's remembered, and remembers each that it files.** No other change remembers or forgets one, except that removing a member or an employer forgets just theirs, a merge moves the merged employer's to the kept one, and replacing the register replaces them all. That a row which is found on record is remembered too is only tested.
@@ -84,14 +85,16 @@ An amendment is a whole set of the rules for part time, overlaps, transfers, lea
 
 ## A last day that's in dispute
 
-The worklist asks when one of an employer's reports ends, with none like it taking over the next day, while another like it goes on with no last day. Alike means work at the same percent, or leave for the same reason. Among like reports, only the latest such end is asked about.
+The worklist asks when one of an employer's reports ends, with none like it taking over the next day, while another like it goes on with no last day. Alike means work at the same percent, or leave for the same reason. Each such end is a finding with its own note, so long as every like report that runs on past it has no last day. So a rehire doesn't hide a leaving date, and yearly returns raise only their latest end.
 
 No credit changes until the clerk accepts the last day, which ends the like reports that ran on past it. One that began later, as for a rehire, stays. Or the clerk leaves a note, and a different last day brings the finding back.
 
+- **A last day can't be accepted while an earlier one is open among like reports.** Its review warns of that, and names the earliest. If the earlier one has a note, accepting the later one keeps the credit for the days between them.
 - Accepting a last day keeps both reports. If a like job then begins on the very next day, with no last day, the question comes back. A note answers it, and accepting again would remove that job.
 - **Reports at different percents, or that both have a last day, don't raise this finding.**
 - Choosing a report at another percent, or for another reason, can cut a hole in the one that goes on. What follows then looks like a rehire, and the last day would no longer be asked about. So the review warns of that choice, and it's refused until that day is accepted or has a note.
 - Like reports that meet are taken as one, since that's just how a split period looks. So accepting also removes a report that took over from one that ran on, and its reference with it. And each report takes over from only one: if two end on a day and one begins on the next, with no last day, that's asked about.
+- For the same reason, it makes no difference which of two overlapping like reports has the last day, since a split can make the two records the same. So if a report with a last day runs on past an end, and one with none begins before it's over, that end is still asked about. Accepting it cuts the later report short, as the review says first.
 
 ## Importing a return
 

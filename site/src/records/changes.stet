@@ -200,7 +200,7 @@ spec fn is_sound(change: Change, register: Register) -> Bool {
     :merge_employers(merged, kept) =>
       are_as_chosen(merged, kept, register) and kept?.id != merged.id
     :settle(id, finding, accepted) => register.can_settle(id, finding, accepted)
-    :accept_last_day(id, finding) => register.has_finding(id, finding)
+    :accept_last_day(id, finding) => register.can_accept(id, finding)
     else => false
   }
 }

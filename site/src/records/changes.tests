@@ -75,7 +75,9 @@ fn Step.change(self, register: Register) -> Change? {
 // A step may be refused just for a day outside the period, or for a last day that's still open.
 fn Step.make(self, edit register: Register) {
   _ = apply(edit register, @change(register) else return) catch refusal {
-    expect (self, refusal) is (:split(_, _), :split_outside) | (:choose(_, _), :last_day_first)
+    expect (self, refusal) is (:split(_, _), :split_outside)
+      | (:choose(_, _), :last_day_first)
+      | (:accept(_), :earlier_day_first)
   }
 }
 

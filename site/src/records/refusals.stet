@@ -12,6 +12,7 @@ pub table Refusal    | message: Str {
   outdated           | "That has been changed since you opened it. Close this and look again."
   not_a_choice       | "That isn't one of the reports to choose between."
   last_day_first     | "Review the disputed last day first."
+  earlier_day_first  | "Review the earlier last day first."
   no_name            | "Enter a name."
   no_number          | "Enter a member number, with a letter or a digit, and no part that's just dots."
   no_note            | "Write an explanation."

@@ -5,7 +5,7 @@ import ../service/days { Day, Span }
 import ../service/findings {
   Finding, Note, accept_last_day, choices_cover_their_days, findings_of, found_ends_are_disputed,
   has_no_note, is_accepted, is_offered, is_settled, keeps_other_explanations, leaves_no_day_bare,
-  runs_past, settle, withdraw_notes,
+  other_ends_stay, runs_past, settle, withdraw_notes,
 }
 import ../service/periods { EmployerId, Fact, Period, agree_on_every_day, marked_for_split, split }
 import ../service/rules { Name, Rules, usual_rules }
@@ -279,6 +279,12 @@ pub spec fn Register.can_settle(self, id: MemberId, finding: Finding, accepted: 
     and not member.would_drop_an_end(settle(member.periods, finding, accepted.fact), @rules)
 }
 
+// It's on the worklist, and no earlier last day of the same job or leave is open.
+pub spec fn Register.can_accept(self, id: MemberId, finding: Finding) -> Bool {
+  @has_finding(id, finding)
+    and every asked: Finding { not (asked.ends_before(finding) and @is_open(id, asked)) }
+}
+
 // A last day that had no answer is still open, if its job or leave is still reported after it.
 pub spec fn keeps_open_ends(was: Register, now: Register, id: MemberId) -> Bool {
   every asked: Finding {
@@ -297,8 +303,9 @@ pub spec fn keeps_earlier_ends(
     if asked.concern is :ends_differ(_, day)
         and answered.concern is :ends_differ(_, later)
         and day < later
-        and was.is_open(id, asked) {
-      now.is_open(id, asked)
+        and was.is_open(id, asked)
+        and findings_of(now.periods_of(id), now.rules) returns left {
+      left.has(asked) and has_no_note(now.notes_of(id), asked)
     }
   }
 }
@@ -372,7 +379,7 @@ pub fn Register.settle(edit self, id: MemberId, finding: Finding, accepted: Peri
 }
 
 pub fn Register.accept_last_day(edit self, id: MemberId, finding: Finding) {
-  claim succeeds == (old self).has_finding(id, finding)
+  claim succeeds == (old self).can_accept(id, finding)
   claim if succeeds { keeps_earlier_ends(old self, self, id, finding) }
   claim if succeeds { closes_finding(old self, self, id, finding) } else { self == old self }
   claim if succeeds and finding.concern is :ends_differ(_, _) {
@@ -381,13 +388,37 @@ pub fn Register.accept_last_day(edit self, id: MemberId, finding: Finding) {
 
   periods = @member(id).periods
   if not findings_of(periods, @rules).has(finding) { fail Refusal.outdated }
+  if @member(id).open_end_before(finding, @rules) is not none { fail Refusal.earlier_day_first }
   proof found_ends_are_disputed(periods, finding, @rules)
   @set_periods(id, accept_last_day(periods, finding))
   @explain(id, finding, none)
+  proof earlier_ends_stay(old self, self, id, finding)
+}
+
+// None was open for the same job or leave, and the others' reports haven't changed.
+proof fn earlier_ends_stay(was: Register, now: Register, id: MemberId, finding: Finding) {
+  require was.can_accept(id, finding) and now.members.has(id) and now.rules == was.rules
+  require now.periods_of(id) == accept_last_day(was.periods_of(id), finding)
+  require now.notes_of(id) == withdraw_notes(was.notes_of(id), finding)
+  claim keeps_earlier_ends(was, now, id, finding)
+
+  prove every asked: Finding {
+    if asked.concern is :ends_differ(other, _)
+        and finding.concern is :ends_differ(fact, _)
+        and other != fact
+        and was.has_finding(id, asked)
+        and findings_of(now.periods_of(id), now.rules) returns left {
+      left.has(asked)
+    }
+  } by {
+    other_ends_stay(was.periods_of(id), finding, asked, was.rules)
+  }
 }
 
 // Replaces any note on the finding's days. With no text, it goes back on the worklist.
 pub fn Register.explain(edit self, id: MemberId, finding: Finding, text: Name?) {
+  claim succeeds == (old @members).has(id)
+
   // A note changes nobody's periods, and so no credit.
   claim every other, was in old @members { @members.get(other)?.periods == was.periods }
 
@@ -410,6 +441,16 @@ pub fn Register.explain(edit self, id: MemberId, finding: Finding, text: Name?) 
 
 pub fn Member.note_on(self, finding: Finding) -> Text? {
   @notes.last_where(note => note.explains(finding))?.text
+}
+
+// Returns the earliest open finding about a last day before this one, for the same job or leave.
+// Accepting the later day would take it off the worklist, and credit the time between them.
+pub fn Member.open_end_before(self, finding: Finding, rules: Rules) -> Finding? {
+  claim (result is none) == every asked in findings_of(@periods, rules) {
+    not (asked.ends_before(finding) and has_no_note(@notes, asked))
+  }
+
+  findings_of(@periods, rules).first_where(it => it.ends_before(finding) and @note_on(it) is none)
 }
 
 // Returns the open findings about a last day that would go if these were the member's periods,

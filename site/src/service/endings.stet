@@ -12,50 +12,63 @@ pub spec fn count_on(periods: [Period], fact: Fact, day: Int) -> Int {
   periods.count(period => period.reports(fact, day))
 }
 
-// Fewer reports go on into `from` than there were the day before, but some go on for ever.
+// Fewer reports go on into `from` than there were the day before, and those go on for ever.
 pub spec fn is_disputed(periods: [Period], fact: Fact, from: Int) -> Bool {
   dawn < from < end_of_time
     and count_on(periods, fact, from - 1) > count_on(periods, fact, from) > 0
-    and none_ends(periods, fact, from)
+    and all_go_on(periods, fact, from)
 }
 
-// From this day on, no report ends without another taking over.
-spec fn none_ends(periods: [Period], fact: Fact, from: Int) -> Bool {
-  every day in from..end_of_time {
-    every later in day..end_of_time {
-      count_on(periods, fact, day) <= count_on(periods, fact, later)
-    }
+// No later day has fewer reports. Others may come and go meanwhile, as a rehire's does.
+spec fn all_go_on(periods: [Period], fact: Fact, from: Int) -> Bool {
+  every later in from..end_of_time {
+    count_on(periods, fact, from) <= count_on(periods, fact, later)
   }
 }
 
-// Returns the day after the latest end that no like report takes over from, unless the others have
-// all ended by then too.
-pub fn disputed_end(runs: [Run], fact: Fact) -> Day? {
+// Returns the day after each end that no like report takes over from, if some run on past it and
+// none of those has a last day.
+pub fn disputed_ends(runs: [Run], fact: Fact) -> List<Day> {
   claim every periods: List<Period> {
     if is_cut(runs, periods, end_of_time) {
-      every day: Day { (result == day) == is_disputed(periods, fact, day) }
+      every day: Day { result.has(day) == is_disputed(periods, fact, day) }
     }
   }
 
+  var ends = List<Day>(), fewest = runs.last()?.facts.count(it => it == fact) else 0
   for index in reverse 1..runs.size {
     invariant every periods: List<Period> {
-      if is_cut(runs, periods, end_of_time) { none_ends(periods, fact, runs[index - 1].span.from) }
+      if is_cut(runs, periods, end_of_time) {
+        is_fewest(fewest, periods, fact, min(runs[index - 1].span.until, end_of_time - 1))
+          and every day: Day {
+            ends.has(day) == (day >= runs[index - 1].span.until and is_disputed(periods, fact, day))
+          }
+      }
     }
 
     reports = runs[index].facts.count(it => it == fact)
     prove every periods: List<Period> {
       if is_cut(runs, periods, end_of_time) {
-        count_on(periods, fact, runs[index].span.from) == reports
+        (every day in runs[index].span.from..runs[index].span.until {
+          count_on(periods, fact, day) == reports
+        })
           and count_on(periods, fact, runs[index].span.from - 1)
             == runs[index - 1].facts.count(it => it == fact)
       }
     }
 
-    if reports == 0 { return none }
-    if runs[index - 1].facts.count(it => it == fact) > reports { return runs[index].span.from }
+    fewest = min(fewest, reports)
+    if 0 < reports == fewest and runs[index - 1].facts.count(it => it == fact) > reports {
+      ends.push(runs[index].span.from)
+    }
   }
 
-  none
+  ends
+}
+
+spec fn is_fewest(reports: Int, periods: [Period], fact: Fact, from: Int) -> Bool {
+  (every day in from..end_of_time { reports <= count_on(periods, fact, day) })
+    and any day in from..end_of_time { reports == count_on(periods, fact, day) }
 }
 
 // Ends each report of `fact` that runs on into `from`, along with those that take over from it. One
@@ -109,7 +122,8 @@ fn end_one_report(edit periods: List<Period>, fact: Fact, from: Day) {
     }
 
     // A rehire may begin, or have been split, on the same day. Only a split's parts share a
-    // reference, so this follows its own report if it can, and leaves another's alone.
+    // reference, so this follows its own report if it can, and leaves another's alone. Failing that
+    // it follows the longest, since a rehire may have a last day.
     part = periods
         .filter(period => period.reports(fact, day))
         .max_by(
@@ -117,6 +131,7 @@ fn end_one_report(edit periods: List<Period>, fact: Fact, from: Day) {
             period.span.from,
             period.reference == reference,
             not is_a_later_part(period, periods),
+            period.span.until,
           )
         )
       else return
@@ -186,9 +201,9 @@ pub proof fn last_end_is_disputed(periods: [Period], ended: Period, open: Period
   search_back(periods, ended.fact, until, end_of_time - 1)
 }
 
-// Going back from `day`, the first fall in the count is the disputed end.
+// Going back from `day`, the first fall in the count is a disputed end.
 proof fn search_back(periods: [Period], fact: Fact, first: Int, day: Int) {
-  require dawn < first <= day < end_of_time and none_ends(periods, fact, day)
+  require dawn < first <= day < end_of_time and all_go_on(periods, fact, day)
   require count_on(periods, fact, first - 1) > count_on(periods, fact, first)
   require every later in first..end_of_time { count_on(periods, fact, later) > 0 }
   claim any from in first..end_of_time { is_disputed(periods, fact, from) }
@@ -216,6 +231,19 @@ pub proof fn ends_the_same(x: [Period], y: [Period], fact: Fact, from: Day, day:
   }
 
   same_facts(a, b, day)
+}
+
+// Ending one job or leave neither raises a dispute about another, nor hides one.
+pub proof fn other_disputes_stay(periods: [Period], fact: Fact, from: Day, other: Fact, end: Day) {
+  require other != fact
+  claim is_disputed(end_reports(periods, fact, from), other, end)
+    == is_disputed(periods, other, end)
+
+  rest = end_reports(periods, fact, from)
+  prove every day: Int { count_on(rest, other, day) == count_on(periods, other, day) } by {
+    others_are_kept(rest, fact, other, day)
+    others_are_kept(periods, fact, other, day)
+  }
 }
 
 proof fn others_are_kept(periods: [Period], fact: Fact, other: Fact, day: Int) {

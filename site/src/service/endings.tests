@@ -2,7 +2,7 @@
 import ./findings { Finding, accept_last_day, findings_of }
 import ./fixtures { day, leave, span, work }
 import ./ledger { ledger_of }
-import ./periods { facts_on, split }
+import ./periods { facts_on, marked_for_split, split }
 import ./rules { usual_rules }
 
 // A few days and a few facts, so that like reports often meet and overlap.
@@ -56,16 +56,39 @@ fn joined(periods: [Period]) -> List<Period> {
   whole
 }
 
-fn modeled_findings(periods: [Period]) -> List<Finding> {
-  whole = joined(periods)
-  var findings = List<Finding>()
-  for fact in Set.of(whole.map(it => it.fact)) {
-    alike = whole.filter(it => it.fact == fact)
-    ends = alike.filter(it => not it.span.is_open()).map(it => it.span.until)
-    disputed = ends.filter(end => alike.any(it => it.span.is_open() and it.span.from < end))
-    from = disputed.max() else continue
-    findings.push(Finding {
-      concern: :ends_differ(fact, from - 1),
+// Once periods may have been split anywhere, nothing says which of two overlapping reports is the
+// one that ends. So this pieces them together from their days, and ends the one that began last.
+fn pieced_together(periods: [Period]) -> List<Period> {
+  var whole = List<Period>()
+  for fact in Set.of(periods.map(it => it.fact)) {
+    var going = List<Period>()
+    for day in 0..10 {
+      reports = periods.count(it => it.fact == fact and it.span.has(day))
+      while going.size < reports {
+        going.push(Period { span: Span { from: day, until: end_of_time }, fact })
+      }
+
+      while going.size > reports {
+        from = going.pop()?.span.from else panic("there's one")
+        whole.push(Period { span: Span { from, until: day }, fact })
+      }
+    }
+
+    whole.append(going)
+  }
+
+  whole
+}
+
+// An end is asked about if like reports run on past it, and none of them has a last day.
+fn modeled_findings(whole: [Period]) -> Set<Finding> {
+  var findings = Set<Finding>()
+  for ended in whole {
+    from = ended.span.until
+    run_on = whole.filter(it => it.fact == ended.fact and it.span.has(from))
+    if run_on.is_empty() or not run_on.all(it => it.span.is_open()) { continue }
+    findings.add(Finding {
+      concern: :ends_differ(ended.fact, from - 1),
       span: Span { from, until: end_of_time },
     })
   }
@@ -81,8 +104,9 @@ test "the worklist asks about just the ends that the model does, in the order th
   sketches: List<Sketch>,
 ) {
   periods = history(sketches)
-  (found, expected) = (ends_found(periods), modeled_findings(periods))
-  expect found.size == expected.size and expected.all(it => found.has(it))
+  (found, expected) = (ends_found(periods), modeled_findings(pieced_together(periods)))
+  expect found.size == expected.size and Set.of(found) == expected
+  for finding in modeled_findings(joined(periods)) { expect found.has(finding) }
 
   starts = findings_of(periods, usual_rules()).map(it => it.span.from)
   expect starts == starts.sorted()
@@ -136,10 +160,12 @@ test "so it does for every four like reports, in either order, with any one of t
 fn check_accepting(periods: [Period], parts: [Period]) {
   expect ends_found(parts) == ends_found(periods)
 
+  as_reported = modeled_findings(joined(periods))
   for finding in ends_found(periods) {
     from = finding.span.from
     accepted = accept_last_day(parts, finding)
-    expected = joined(periods).flat_map(it => {
+    whole = if as_reported.has(finding) { joined(periods) } else { pieced_together(periods) }
+    expected = whole.flat_map(it => {
       has_run_on = finding.concern.involves(it.fact) and it.span.has(from)
       if has_run_on {
         [Period { ..it, span: Span { from: it.span.from, until: from } }]
@@ -149,7 +175,9 @@ fn check_accepting(periods: [Period], parts: [Period]) {
     })
 
     for day in 0..10 { expect facts_on(accepted, day) == facts_on(expected, day) }
-    expect ends_found(accepted) == ends_found(periods).filter(it => it != finding)
+    expect Set.of(ends_found(accepted)) == modeled_findings(pieced_together(expected))
+    expect ends_found(accepted).all(it => it != finding and ends_found(periods).has(it))
+    if not as_reported.has(finding) { continue }
 
     // A rehire keeps its own report, even if it begins on the day of a split.
     for rehire in periods.filter(it => it.span.from > from) {
@@ -227,4 +255,25 @@ test "a rehire stays whole, even if it was split on the day that another report 
   cut_short = Period { ..runs_on, span: ends.span }
   expect once_accepted(rehire + [ends, runs_on, takes_over]) == rehire + [ends, cut_short]
   expect once_accepted([takes_over, ends, runs_on] + rehire) == [ends, cut_short] + rehire
+}
+
+test "a rehire with a last day stays, though no reference tells it from a part of the open report" {
+  (ends, rehire) =
+    (work(1, 100, "2019-01-01", "2020-06-30"), work(1, 100, "2023-01-01", "2023-12-31"))
+  parts = split(marked_for_split([work(1, 100, "2019-01-01", "")], 0), 0, day("2023-01-01"))
+  for periods in [parts + [ends, rehire], [rehire, ends] + parts] {
+    expect accept_last_day(periods, ends_found(periods)[0]).has(rehire)
+  }
+}
+
+test "it makes no difference which of two overlapping reports ends, since a split can swap them" {
+  leaver: List<Period> = [work(1, 100, "2019-01-01", ""), work(1, 100, "2019-01-01", "2020-06-30")]
+  inner_ends = leaver + [work(1, 100, "2020-01-01", ""), work(1, 100, "2021-01-01", "2022-12-31")]
+  outer_ends = leaver + [work(1, 100, "2020-01-01", "2022-12-31"), work(1, 100, "2021-01-01", "")]
+  expect Set.of(split(inner_ends, 2, day("2023-01-01")))
+    == Set.of(split(outer_ends, 3, day("2023-01-01")))
+  for periods in [inner_ends, outer_ends] {
+    expect ends_found(periods).map(it => it.span)
+      == [span("2020-07-01", ""), span("2023-01-01", "")]
+  }
 }

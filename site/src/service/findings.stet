@@ -3,8 +3,8 @@ import json { Json }
 import ./daily { Source, parts_of, reasons_for_leave, report_in }
 import ./days { Day, Span, dawn, end_of_time }
 import ./endings {
-  count_on, disputed_end, end_reports, ends_the_same, keeps_the_rest, facts_are_counted,
-  is_disputed, last_end_is_disputed, loses_what_ran_on,
+  count_on, disputed_ends, end_reports, ends_the_same, keeps_the_rest, facts_are_counted,
+  is_disputed, last_end_is_disputed, loses_what_ran_on, other_disputes_stay,
 }
 import ./ledger { ledger_of }
 import ./periods {
@@ -101,24 +101,34 @@ pub spec fn runs_past(periods: [Period], finding: Finding) -> Bool {
   any period in periods { period.fact == fact and period.span.until - 1 > last_day }
 }
 
+// Both are about a last day of the same job or leave, and this one's comes first.
+pub fn Finding.ends_before(self, other: Finding) -> Bool {
+  @concern is :ends_differ(fact, day)
+    and other.concern is :ends_differ(same, later)
+    and fact == same
+    and day < later
+}
+
 // The last run has whatever goes on with no last day.
 fn ends_in(runs: [Run]) -> List<Finding> {
   claim every fact in runs.last()?.facts else [] {
-    if fact is not :transfer(_, _) and disputed_end(runs, fact) is some(from) {
-      result.has(end_finding(fact, from))
+    if fact is not :transfer(_, _) {
+      every from in disputed_ends(runs, fact) { result.has(end_finding(fact, from)) }
     }
   }
 
   claim every finding in result {
     finding.concern is :ends_differ(fact, last_day)
-      and disputed_end(runs, fact) == finding.span.from
+      and disputed_ends(runs, fact).has(finding.span.from)
       and finding.span.from == last_day + 1
+      and finding.span.is_open()
+      and fact is not :transfer(_, _)
   }
 
   var findings = List<Finding>()
   for fact in Set.of(runs.last()?.facts else []) {
     if fact is :transfer(_, _) { continue }
-    findings.push(end_finding(fact, disputed_end(runs, fact) else continue))
+    findings.append(disputed_ends(runs, fact).map(from => end_finding(fact, from)))
   }
 
   findings
@@ -489,7 +499,7 @@ pub proof fn just_disputed_ends_are_found(periods: [Period], fact: Fact, from: D
   claim findings_of(periods, rules).has(end_finding(fact, from)) == is_disputed(periods, fact, from)
 
   runs = cut(periods, end_of_time)
-  prove (disputed_end(runs, fact) == from) == is_disputed(periods, fact, from)
+  prove disputed_ends(runs, fact).has(from) == is_disputed(periods, fact, from)
   facts_are_counted(periods, fact, end_of_time - 1)
   prove ends_in(runs).has(end_finding(fact, from)) == is_disputed(periods, fact, from)
 }
@@ -574,6 +584,26 @@ pub proof fn choices_cover_their_days(
 pub proof fn found_ends_are_disputed(periods: [Period], finding: Finding, rules: Rules) {
   require findings_of(periods, rules).has(finding)
   claim if finding.concern is :ends_differ(_, _) { is_a_disputed_end(finding, periods) }
+}
+
+// Accepting a last day leaves those of every other job or leave on the worklist.
+pub proof fn other_ends_stay(periods: [Period], accepted: Finding, asked: Finding, rules: Rules) {
+  claim if accepted.concern is :ends_differ(fact, _)
+      and asked.concern is :ends_differ(other, _)
+      and other != fact
+      and findings_of(periods, rules).has(asked) {
+    findings_of(accept_last_day(periods, accepted), rules).has(asked)
+  }
+
+  if accepted.concern is :ends_differ(fact, _)
+      and asked.concern is :ends_differ(other, _)
+      and other != fact
+      and findings_of(periods, rules).has(asked) {
+    found_ends_are_disputed(periods, asked, rules)
+    prove ends_in(cut(periods, end_of_time)).has(asked)
+    other_disputes_stay(periods, fact, accepted.span.from, other, asked.span.from)
+    just_disputed_ends_are_found(accept_last_day(periods, accepted), other, asked.span.from, rules)
+  }
 }
 
 // Splitting a period neither raises a finding nor hides one.

@@ -3,7 +3,7 @@
 import ../records/changes { Change }
 import ../records/register { MemberId }
 import ../records/worklist { Item, topic_of }
-import ../service/findings { accept_last_day, settle }
+import ../service/findings { Finding, accept_last_day, settle }
 import ../service/periods { Period }
 import ../store
 import ./effect { Effect }
@@ -56,6 +56,7 @@ pub view ReviewForm(item: Item, on.close) {
         <Choice answer={:last_day} chosen={edit @answer}>"Accept the last day"</Choice>
         <Choice answer={:note} chosen={edit @answer}>"Leave them as they are, with a note"</Choice>
       </fieldset>
+      <EarlierEnd item={item}/>
     }
     if @answer is :report(period) {
       <p class="muted">"These days will be taken out of the reports that disagree with it."</p>
@@ -66,7 +67,9 @@ pub view ReviewForm(item: Item, on.close) {
       <p class="muted">
         "The reports that ran on past that day will end on it. One that began later, as for a rehire, stays."
       </p>
-      <Effect before={@periods} after={accept_last_day(@periods, item.finding)}/>
+      accepted = accept_last_day(@periods, item.finding)
+      <CutShort before={@periods} after={accepted} finding={item.finding}/>
+      <Effect before={@periods} after={accepted}/>
     } else {
       <label>
         "Explanation"
@@ -77,6 +80,24 @@ pub view ReviewForm(item: Item, on.close) {
       </label>
     }
   </FormDialog>
+}
+
+view EarlierEnd(item: Item) {
+  member = store.register.members.get(item.id) else return
+  earlier = member.open_end_before(item.finding, store.rules) else return
+
+  <p class="alert warning">
+    "{finding_text(earlier, store.register)} Review that first, since a later last day can't be accepted while it's open."
+  </p>
+}
+
+// A report that began later doesn't stay whole if it's all that carries on from one that ran on.
+view CutShort(before: [Period], after: [Period], finding: Finding) {
+  for i, rest in after.filter(it => it.span.from > finding.span.from and not before.has(it)) key i {
+    <p class="alert warning">
+      "But the report from {day_text(rest.span.from)} would end on {day_text(rest.span.last())}, since it's taken to carry on from one that ends then."
+    </p>
+  }
 }
 
 view DroppedEnds(id: MemberId, settled: [Period]) {

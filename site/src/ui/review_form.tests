@@ -1,7 +1,10 @@
 // A job with more than one last day in dispute, from the returns to the clerk's answers.
 import test_tabs { BrowserTab, css }
-import ../pages { exact_totals, import_return, job_goes_on, open_record, open_with, vesting }
+import ../pages {
+  exact_totals, import_return, job_goes_on, open_record, open_with, register_with, vesting,
+}
 import ../records/register { Register }
+import ../service/fixtures { leave, work }
 
 with test_tabs
 
@@ -86,4 +89,41 @@ test "yearly returns raise just their latest end, whether they overlap or meet" 
   expect tab.texts(css(".finding small")) == ["Jan 1, 2022 onward"]
   accept(tab, "Jan 1, 2022 onward")
   expect tab.count(css("dialog, .findings li")) == 0
+}
+
+test "the review names the earliest last day that's open, and only for the same job or leave" {
+  away = [("2020-01-01", "2020-01-31"), ("2021-01-01", "2021-01-31"), ("2022-01-01", "2022-01-31")]
+  periods = away.map(((first, last)) => leave(1, :study, first, last)) + [
+    leave(1, :study, "2020-01-01", ""),
+    work(1, 100, "2019-01-01", ""),
+    work(1, 100, "2019-01-01", "2019-06-30"),
+  ]
+  tab = open_with(register_with(periods), "/members/M-1")
+  for year in [2020, 2021] {
+    tab.click("Review Feb 1, 2022 onward")
+    expect tab.has_text(css("dialog .warning"), "this leave as ending on Jan 31, {year},")
+    tab.click("Cancel")
+    explain(tab, "Feb 1, {year} onward")
+  }
+
+  accept(tab, "Feb 1, 2022 onward")
+  expect tab.count(css("dialog")) == 0 and open_days(tab) == ["Jul 1, 2019 onward"]
+}
+
+test "a note on a later last day leaves the earlier one open" {
+  tab = open_with(Register(), "/")
+  send(tab, [job_goes_on, leaves, is_rehired])
+  explain(tab, "Jan 1, 2024 onward")
+  expect open_days(tab) == ["Jul 1, 2020 onward"]
+}
+
+test "a later report that accepting would cut short is named first" {
+  tab = open_with(Register(), "/")
+  import_return(tab, [job_goes_on, leaves, "A-1,Ann,work,Library,2020-01-01,2022-12-31,100,,"])
+  send(tab, ["A-1,Ann,work,Library,2021-01-01,,100,,"])
+  tab.click("Review Jul 1, 2020 onward")
+  tab.click("Accept the last day")
+  expect tab.texts(css("dialog .warning")) == [
+    "But the report from Jan 1, 2021 would end on Dec 31, 2022, since it's taken to carry on from one that ends then.",
+  ]
 }

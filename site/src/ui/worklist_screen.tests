@@ -92,7 +92,7 @@ test "a job that's reported as ending and as going on is asked about, in either 
   expect tab.texts(css(".worklist .badge")) == ["Conflicting reports"]
 }
 
-test "only the latest end is asked about, and another last day undoes its note" {
+test "reports that meet have one end, and another last day undoes its note" {
   tab = open_with(Register(), "/")
   import_return(tab, [
     job_goes_on,
