@@ -80,6 +80,7 @@ pub const older_rules = `{"whole_day_percent":70,"overlap":"largest","transfers"
 pub const return_heading = "number,name,kind,employer,first_day,last_day,percent,reason,reference"
 pub const job_goes_on = "A-1,Ann,work,Library,2019-01-01,,100,,"
 pub const job_ends = "A-1,Ann,work,Library,2019-01-01,2022-06-30,100,,"
+pub const job_at_school = "A-1,Ann,work,School,2010-01-01,2018-12-31,100,,"
 
 // Presses Import periods, and returns what the preview said.
 pub fn import_return(tab: BrowserTab, rows: [Str]) -> ignorable List<Text> {
@@ -96,6 +97,9 @@ pub fn open_record(tab: BrowserTab) {
   tab.click(css("nav a", showing: "Members"))
   tab.click("Ann")
 }
+
+// What each toast says, the oldest first.
+pub fn toasts(tab: BrowserTab) -> List<Text> { tab.texts(css(".toast > span")) }
 
 pub fn choose(tab: BrowserTab, item: Str) {
   tab.click("Files")

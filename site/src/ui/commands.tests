@@ -1,5 +1,9 @@
-import test_tabs { css }
-import ../pages { open_sample, open_with, register_with, totals }
+import test_tabs { BrowserTab, css }
+import ../pages {
+  exact_totals, import_return, job_at_school, job_goes_on, open_record, open_sample, open_with,
+  register_with, toasts, totals,
+}
+import ../records/register { Register }
 import ../service/fixtures { work }
 
 with test_tabs
@@ -20,4 +24,34 @@ test "the keys undo and redo" {
   expect totals(tab) == ["1 y 0 d", "1 y 0 d"]
   tab.press("control+shift+z")
   expect totals(tab) == ["0 y 0 d", "0 y 0 d"]
+}
+
+fn open_with_two_imports() -> BrowserTab {
+  tab = open_with(Register(), "/")
+  for row in [job_goes_on, job_at_school] { import_return(tab, [row]) }
+  tab
+}
+
+test "Ctrl+Z in the Rules form doesn't take back an import" {
+  tab = open_with_two_imports()
+  tab.click(css("nav a", showing: "Rules"))
+  if each(true, false) {
+    tab.click("Remove Early retirement")
+  } else {
+    tab.type("Transfers count toward", "Nothing")
+  }
+
+  tab.press("control+z")
+  tab.click("Adopt rules")
+  open_record(tab)
+  expect exact_totals(tab) == ["6,209", "6,209"]
+}
+
+test "on a record it does, and says so, as Redo does" {
+  tab = open_with_two_imports()
+  open_record(tab)
+  tab.press("control+z")
+  expect exact_totals(tab) == ["2,922", "2,922"] and toasts(tab) == ["Undone: Return imported"]
+  tab.click("Redo")
+  expect exact_totals(tab) == ["6,209", "6,209"] and toasts(tab).last() == "Redone: Return imported"
 }
