@@ -131,6 +131,7 @@ One bad row keeps the whole file out. That includes a known number with another 
 - A short gap is bridged only once the member is back. A break forfeits service as soon as it's long enough, whether or not they come back.
 - The worklist covers the whole record, whatever day is counted to. A note changes no credit, and its finding comes back if it grows or its figures change.
 - A projection looks 60 years ahead, and assumes that periods with no last day go on.
+- Every Undo and Redo says which change it took back or made again. While the Rules form has changes that aren't adopted, their keys do nothing to the register, though their buttons still work.
 - Undo goes back 30 steps, and is forgotten at a reload or when another tab makes a change. A browser has room for about 5 MB, which is some 30,000 imported periods with their remembered rows. It may clear that, so download backups.
 - If the saved register can't be read, the page warns and opens the sample. While the browser holds that text, the Files menu offers it just as it was saved. If that has happened more than once, each earlier text has an item too.
 

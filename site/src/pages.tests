@@ -98,7 +98,7 @@ pub fn open_record(tab: BrowserTab) {
   tab.click("Ann")
 }
 
-// What each toast says, the oldest first.
+// What each toast says, the latest first.
 pub fn toasts(tab: BrowserTab) -> List<Text> { tab.texts(css(".toast > span")) }
 
 pub fn choose(tab: BrowserTab, item: Str) {

@@ -9,8 +9,12 @@ import ./records/sample { sample_register }
 import ./records/worklist { worklist_of }
 import ./service/days { Day, day_of }
 
+// `news` is what the page said of the change that made this register.
+data Version { register: Register, news: Text }
+
 // Each step of Undo is a whole register, so only so many are kept.
-var history = undo.History<Register>.new(max_steps: 30)
+var history = undo.History<Version>.new(max_steps: 30)
+var latest_news = ""
 
 const slot_key = "register"
 
@@ -53,8 +57,9 @@ pub fn attempt(change: Change) -> Text? {
   before = copy @register
   @slot.change(saved => apply(edit saved, change)) catch refusal { return refusal.message }
   if before != @register {
-    @history.record(before)
-    announce(change.news())
+    @history.record(Version { register: before, news: @latest_news })
+    @latest_news = change.news()
+    announce(@latest_news)
   }
 
   none
@@ -65,7 +70,7 @@ pub fn make(change: Change) {
   if attempt(change) is some(problem) { toasts.show(problem, kind: :error) }
 }
 
-// Only the latest change has a toast, since its button undoes whatever was done last.
+// Only the latest change has this toast, since its button undoes whatever was done last.
 action announce(news: Text) {
   restart if running
 
@@ -77,9 +82,15 @@ pub fn step_forward() { travel(is_back: false) }
 
 fn travel(is_back: Bool = true) {
   @slot.read_again()
-  var shown = copy @register
+  var shown = Version { register: @register, news: @latest_news }
   has_moved = if is_back { @history.undo(edit shown) } else { @history.redo(edit shown) }
-  if has_moved { @slot.set(shown) }
+  if has_moved {
+    // What has changed may not be on this screen.
+    toasts.show(if is_back { "Undone: {@latest_news}" } else { "Redone: {shown.news}" })
+    @latest_news = shown.news
+    @slot.set(shown.register)
+  }
+
   announce.stop()
 }
 

@@ -17,6 +17,8 @@ var is_finding = false
 pub fn run(action: Action) {
   match action {
     :find => @is_finding = true
+    // The clerk means an edit to the form, and not the last change to the register.
+    :undo | :redo if leaving.has_unsaved_work => {}
     :undo => store.step_back()
     :redo => store.step_forward()
     :open_member(id) => leaving.go_to("/members/{id}")

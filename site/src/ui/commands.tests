@@ -53,5 +53,5 @@ test "on a record it does, and says so, as Redo does" {
   tab.press("control+z")
   expect exact_totals(tab) == ["2,922", "2,922"] and toasts(tab) == ["Undone: Return imported"]
   tab.click("Redo")
-  expect exact_totals(tab) == ["6,209", "6,209"] and toasts(tab).last() == "Redone: Return imported"
+  expect exact_totals(tab) == ["6,209", "6,209"] and toasts(tab)[0] == "Redone: Return imported"
 }

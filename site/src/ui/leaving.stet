@@ -4,6 +4,7 @@ import widgets/dialog
 
 // What to ask before leaving, while the screen has something to lose.
 var question: Text? = none
+pub live has_unsaved_work = @question is not none
 
 // Draw this for as long as there's unsaved work.
 pub view AskBeforeLeaving(words: Str) {
