@@ -1,6 +1,9 @@
 // Undo and Redo, against a plain list of the registers that have been saved.
-import test_tabs { BrowserTab, css, wait }
-import ./pages { open_with, register_with, toasts }
+import test_tabs { BrowserTab, css, open_tab, wait }
+import ./pages {
+  choose, exact_totals, import_return, job_at_school, job_goes_on, open_record, open_with,
+  register_with, toasts,
+}
 
 with test_tabs
 
@@ -88,4 +91,54 @@ test "each Undo and Redo names its change, and the keys do nothing while rules a
     expect saved(tab) == versions[at].text
     expect toasts(tab) == said
   }
+}
+
+const failed_warning =
+  "This browser couldn't save the last change. Download a backup before you leave."
+
+const overtaken_warning = "This browser couldn't save a change made here, and another tab has changed the register since. This tab has to be reloaded, and until then it saves nothing and has no Undo or Redo. To keep its unsaved changes, download a backup first."
+
+fn warnings(tab: BrowserTab) -> List<Text> { tab.texts(css("main > .danger")) }
+
+fn backup(tab: BrowserTab) -> Text {
+  choose(tab, "Download a backup")
+  tab.downloads().last()?.text() else panic("no download")
+}
+
+// Ann's job is saved, but her year at the Harbor couldn't be. There's room again now.
+fn open_after_a_failed_save() -> BrowserTab {
+  tab = open_with(Register(), "/")
+  import_return(tab, [job_goes_on])
+  tab.set_storage_full(true)
+  import_return(tab, ["A-1,Ann,work,Harbor,2005-01-01,2005-12-31,100,,"])
+  expect warnings(tab) == [failed_warning]
+  tab.set_storage_full(false)
+  tab
+}
+
+test "after a failed save, Undo doesn't erase what another tab has saved since" {
+  set_time_limit(120s)
+  (tab, other) = (open_after_a_failed_save(), open_tab("/"))
+  import_return(other, [job_at_school])
+  theirs = saved(other)
+  tab.press("control+z")
+  expect saved(tab) == theirs
+  expect tab.is_disabled("Undo last change")
+    and tab.is_disabled("Redo")
+    and not tab.is_visible("Undo")
+  expect warnings(tab) == [overtaken_warning] and backup(tab).contains("Harbor")
+
+  for either in [tab, other] {
+    either.reload()
+    either.type("Counted to", "2026-12-31")
+    open_record(either)
+    expect exact_totals(either) == ["6,209", "6,209"] and warnings(either).is_empty()
+    expect not either.has_text(css(".periods"), "Harbor")
+  }
+}
+
+test "with no other tab's save, Undo takes back what couldn't be saved, and the warning goes" {
+  tab = open_after_a_failed_save()
+  tab.click("Undo last change")
+  expect warnings(tab).is_empty() and not backup(tab).contains("Harbor")
 }
