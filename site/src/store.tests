@@ -1,4 +1,5 @@
 // Undo and Redo, against a plain list of the registers that have been saved.
+import json
 import test_tabs { BrowserTab, css, open_tab, wait }
 import ./pages {
   choose, exact_totals, import_return, job_at_school, job_goes_on, open_record, open_with,
@@ -141,4 +142,99 @@ test "with no other tab's save, Undo takes back what couldn't be saved, and the 
   tab = open_after_a_failed_save()
   tab.click("Undo last change")
   expect warnings(tab).is_empty() and not backup(tab).contains("Harbor")
+}
+
+test "a save that a failed tab hasn't heard of isn't erased either, and nor is one that was undone" {
+  tab = open_with(register_with([]), "/employers")
+  before = saved(tab)
+  tab.set_storage_full(true)
+  add_employer(tab, "Harbor")
+  tab.set_storage_full(false)
+
+  is_undone = each(false, true)
+  tab.store(:local, "register", json.encode(Register()), is_heard: is_undone)
+  if is_undone { tab.store(:local, "register", before) }
+  theirs = saved(tab)
+  if each(true, false) { tab.press("control+z") } else { add_employer(tab, "Zoo") }
+  expect saved(tab) == theirs and warnings(tab) == [overtaken_warning]
+  expect backup(tab).contains("Harbor")
+}
+
+fn add_employer(tab: BrowserTab, name: Str) {
+  tab.click("Add employer")
+  tab.type("Name", name)
+  tab.click("Save employer")
+}
+
+type Act = add | undo | redo | reload
+type Standing = in_step | failed | overtaken
+data Turn { is_second: Bool, act: Act, is_full: Bool }
+type Turns = List<Turn> where it.size <= 10
+
+// What one tab should have. A version is the names of its employers.
+data Model { versions: List<List<Text>>, at: Int = 0, standing: Standing = :in_step }
+
+fn Model.shown(self) -> List<Text> { @versions[@at] }
+
+// Returns whether there's anything to save.
+fn Model.act(edit self, act: Act, name: Text) -> Bool {
+  was = @at
+  match act {
+    :add => (@versions, @at) = (@versions[..@at + 1] + [@shown() + [name]], @at + 1)
+    :undo if @standing is not :overtaken => @at = max(@at - 1, 0)
+    :redo if @standing is not :overtaken => @at = min(@at + 1, @versions.size - 1)
+    else => {}
+  }
+
+  @at != was and @standing is not :overtaken
+}
+
+test "two tabs never erase each other's saves, whenever storage is full" (turns: Turns) {
+  tabs = [open_with(Register(), "/employers"), open_tab("/employers")]
+  var stored = List<Text>(), models = List.filled(2, Model { versions: [[]] })
+  for index, turn in turns {
+    (mine, theirs) = (Int(turn.is_second), Int(not turn.is_second))
+    (tab, name) = (tabs[mine], "Firm {index}")
+    tab.set_storage_full(turn.is_full)
+    match turn.act {
+      :add => add_employer(tab, name)
+      :undo => tab.press("control+z")
+      :redo => tab.press("control+shift+z")
+      :reload => {
+        tab.reload()
+        models[mine] = Model { versions: [stored] }
+      }
+    }
+
+    if models[mine].act(turn.act, name) {
+      shown = models[mine].shown()
+      fits = not turn.is_full or shown == stored
+      models[mine].standing = if fits { :in_step } else { :failed }
+      if fits and shown != stored {
+        stored = shown
+        if models[theirs].standing is :in_step {
+          models[theirs] = Model { versions: [stored] }
+        } else {
+          models[theirs].standing = :overtaken
+        }
+      }
+    }
+
+    wait(1s)
+    expect json.decode<Register>(saved(tab)).employers.values() == stored
+    for which, model in models { check_tab(tabs[which], model) }
+  }
+}
+
+fn check_tab(tab: BrowserTab, model: Model) {
+  is_free = model.standing is not :overtaken
+  expect tab.texts(css(".employers td", showing: "Firm")) == model.shown()
+  expect tab.is_enabled("Undo last change") == (is_free and model.at > 0)
+  expect tab.is_enabled("Redo") == (is_free and model.at < model.versions.size - 1)
+  expect is_free or not tab.is_visible("Undo")
+  expect warnings(tab) == match model.standing {
+    :in_step => []
+    :failed => [failed_warning]
+    :overtaken => [overtaken_warning]
+  }
 }
