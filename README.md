@@ -63,7 +63,7 @@ The proofs stop at the ledger, the findings and `apply`. The rest is only tested
 - That it's a rehire's own report that stays when a last day is accepted. That's tried on generated records, and on small ones with four like reports.
 - That a form or an import files what was written, which rows are the same or are on record, with or without a split, and which entries are refused. That every row is filed, on record or named as left out, and that a return which is sent again changes no period, are tried on generated runs of imports and corrections. That a name in other capitals is the same employer or fund, and whom a former or merged name means, are only tested too.
 - That a merge is refused once a third employer has been merged into either, or either has been renamed and renamed back.
-- Saving, backups, the download of an unreadable register, Undo and the use of two tabs at once.
+- Saving, backups, the download of an unreadable register, Undo and the use of two tabs at once. That each Undo and Redo names its change, and that none erases another tab's save, are tried on generated runs, the second with saves that fail.
 - That a new amendment starts as a copy, and what the list says that each one changes.
 - The lists of members, the preview of a rule or a merge, the CSV and all that the page shows. Page tests read back its figures, sentences and drawings.
 
@@ -133,6 +133,7 @@ One bad row keeps the whole file out. That includes a known number with another 
 - A projection looks 60 years ahead, and assumes that periods with no last day go on.
 - Every Undo and Redo says which change it took back or made again. While the Rules form has changes that aren't adopted, their keys do nothing to the register, though their buttons still work.
 - Undo goes back 30 steps, and is forgotten at a reload or when another tab makes a change. A browser has room for about 5 MB, which is some 30,000 imported periods with their remembered rows. It may clear that, so download backups.
+- If a save fails, the tab warns and keeps the change. Once another tab has saved, the one that failed has no Undo or Redo, and saves nothing until it's reloaded. Changes can still be made there, and a backup from it has them all.
 - If the saved register can't be read, the page warns and opens the sample. While the browser holds that text, the Files menu offers it just as it was saved. If that has happened more than once, each earlier text has an item too.
 
 ## The code

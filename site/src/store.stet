@@ -25,10 +25,17 @@ live slot = storage.slot(
   on.outside_change: forget_history(),
 )
 
-pub live register = @slot.value
+// After a failed save, the slot keeps this tab's changes and no longer hears of another's. So this
+// tab watches for those itself, and then keeps its own register apart until it's reloaded.
+live other_tabs = storage.watch(slot_key, on.outside_change: catch_up())
+var last_stored: Text? = none
+var overtaken: Register? = none
+
+pub live register = @overtaken else @slot.value
 pub live rules = @register.rules
 pub live worklist = worklist_of(@register)
 pub live has_save_failed = @slot.has_failed
+pub live is_overtaken = @overtaken is not none
 pub live is_unreadable = @slot.is_unreadable
 pub live can_undo = @history.can_undo()
 pub live can_redo = @history.can_redo()
@@ -53,7 +60,13 @@ pub fn count_to(day: Day) { @as_of = day }
 
 // Makes and announces a change. If it's refused, this returns why.
 pub fn attempt(change: Change) -> Text? {
-  @slot.read_again()
+  catch_up()
+  if edit @overtaken is some(unsaved) {
+    apply(edit unsaved, change) catch refusal { return refusal.message }
+    toasts.show("{change.news()}, but only in this tab", kind: :warning)
+    return none
+  }
+
   before = copy @register
   @slot.change(saved => apply(edit saved, change)) catch refusal { return refusal.message }
   if before != @register {
@@ -81,7 +94,7 @@ pub fn step_back() { travel(is_back: true) }
 pub fn step_forward() { travel(is_back: false) }
 
 fn travel(is_back: Bool = true) {
-  @slot.read_again()
+  catch_up()
   var shown = Version { register: @register, news: @latest_news }
   has_moved = if is_back { @history.undo(edit shown) } else { @history.redo(edit shown) }
   if has_moved {
@@ -101,6 +114,19 @@ pub fn unreadable_texts() -> List<Text> {
   keys.sort_by(key => (key.size, key[..]))
   if @is_unreadable { keys.push(slot_key) }
   Set.of(keys.reversed().filter_map(key => Storage.get(:local, key))).into_list()
+}
+
+// This comes before every save, since the news of another tab's may still be on its way.
+fn catch_up() {
+  if @is_overtaken { return }
+  stored = Storage.get(:local, slot_key)
+  if not @has_save_failed {
+    @last_stored = stored
+    @slot.read_again()
+  } else if stored != @last_stored {
+    @overtaken = @slot.value
+    forget_history()
+  }
 }
 
 // An Undo after another tab's change would erase that tab's work.

@@ -1,6 +1,6 @@
 // Undo and Redo, against a plain list of the registers that have been saved.
 import json
-import test_tabs { BrowserTab, css, open_tab, wait }
+import test_tabs { BrowserTab, css, open_tab, role, wait }
 import ./pages {
   choose, exact_totals, import_return, job_at_school, job_goes_on, open_record, open_with,
   register_with, toasts,
@@ -126,8 +126,12 @@ test "after a failed save, Undo doesn't erase what another tab has saved since" 
   expect saved(tab) == theirs
   expect tab.is_disabled("Undo last change")
     and tab.is_disabled("Redo")
-    and not tab.is_visible("Undo")
+    and not tab.is_visible(role(:button, "Undo"))
   expect warnings(tab) == [overtaken_warning] and backup(tab).contains("Harbor")
+  choose(tab, "Start an empty register")
+  expect tab.has_text(css("dialog"), "This tab has no Undo")
+  tab.click("Replace")
+  expect toasts(tab) == ["Register replaced, but only in this tab"] and saved(tab) == theirs
 
   for either in [tab, other] {
     either.reload()
@@ -231,7 +235,7 @@ fn check_tab(tab: BrowserTab, model: Model) {
   expect tab.texts(css(".employers td", showing: "Firm")) == model.shown()
   expect tab.is_enabled("Undo last change") == (is_free and model.at > 0)
   expect tab.is_enabled("Redo") == (is_free and model.at < model.versions.size - 1)
-  expect is_free or not tab.is_visible("Undo")
+  expect is_free or not tab.is_visible(role(:button, "Undo"))
   expect warnings(tab) == match model.standing {
     :in_step => []
     :failed => [failed_warning]

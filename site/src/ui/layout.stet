@@ -117,7 +117,11 @@ view UndoButtons() {
 }
 
 view StorageWarnings() {
-  if store.has_save_failed {
+  if store.is_overtaken {
+    <p class="alert danger" role="alert">
+      "This browser couldn't save a change made here, and another tab has changed the register since. This tab has to be reloaded, and until then it saves nothing and has no Undo or Redo. To keep its unsaved changes, download a backup first."
+    </p>
+  } else if store.has_save_failed {
     <p class="alert danger" role="alert">
       "This browser couldn't save the last change. Download a backup before you leave."
     </p>
