@@ -113,6 +113,21 @@ test "a new amendment follows its first day, but for the rules that the clerk ha
   expect listed(tab).size == 7 and listed(tab)[1] == "{threshold}: 50% → 75%"
 }
 
+test "a rule that was typed stays, though another first day has the same value" {
+  rules = amended("2020-01-01", RuleSet { ..usual_set(), vesting_years: 3, bridge_days: 60 })
+  tab = open_with(fund_with(rules, [[work(1, 100, "2024-01-01", "")]]), "/rules")
+  draft(tab, "2025-01-01", [("A member is vested after", "5")])
+  for (first, bridged) in [("2015-01-01", "31"), ("2025-01-01", "60")] {
+    tab.type("First day", first)
+    expect tab.value("A member is vested after") == "5"
+    expect tab.value("Bridge a gap of up to") == bridged
+  }
+
+  tab.click("Save amendment")
+  open_record(tab)
+  expect vesting(tab)[1] == "Expected Dec 29, 2028"
+}
+
 test "a future amendment's preview has the dates that it would move, which the record then gives" {
   tab = open_part_timer()
   draft(tab, "2030-01-01", [(threshold, "75")])
