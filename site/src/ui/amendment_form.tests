@@ -1,7 +1,7 @@
 import test_tabs { BrowserTab, css, open_tab, wait }
 import ../pages { choose, exact_totals, fund_with, open_record, open_with, restore, vesting }
 import ../service/fixtures { amended, transfer, work }
-import ../service/rules { usual_rules, usual_set }
+import ../service/rules { LeaveRule, usual_rules, usual_set }
 
 with test_tabs
 
@@ -126,6 +126,84 @@ test "a rule that was typed stays, though another first day has the same value" 
   tab.click("Save amendment")
   open_record(tab)
   expect vesting(tab)[1] == "Expected Dec 29, 2028"
+}
+
+// Each field's label, with what it shows under the usual rules and under `unusual_set`.
+const every_field: List<(Text, Text, Text)> = [
+  (threshold, "50", "70"),
+  ("Overlapping jobs, for the benefit", "add_up", "largest"),
+  ("Transfers count toward", "both", "nothing"),
+  ("Parental leave counts toward", "eligibility", "both"),
+  ("Parental leave limit", "365", ""),
+  ("Medical leave counts toward", "eligibility", "nothing"),
+  ("Medical leave limit", "180", "1"),
+  ("Military leave counts toward", "both", "eligibility"),
+  ("Military leave limit", "", "2"),
+  ("Study leave counts toward", "nothing", "both"),
+  ("Study leave limit", "", "3"),
+  ("Personal leave counts toward", "nothing", "eligibility"),
+  ("Personal leave limit", "", "4"),
+  ("Bridge a gap of up to", "31", "60"),
+  ("A gap is a break from", "365", "200"),
+  ("A member is vested after", "5", "3"),
+  ("At a break, unvested service", "parity", "kept"),
+]
+
+// Its kinds of leave are in another order, as a restored backup's can be.
+const unusual_set = RuleSet {
+  whole_day_percent: 70,
+  overlap: :largest,
+  transfers: :nothing,
+  leave: [
+    LeaveRule { reason: :personal, counts: :eligibility, limit: 4 },
+    LeaveRule { reason: :study, counts: :both, limit: 3 },
+    LeaveRule { reason: :military, counts: :eligibility, limit: 2 },
+    LeaveRule { reason: :medical, counts: :nothing, limit: 1 },
+    LeaveRule { reason: :parental, counts: :both },
+  ],
+  bridge_days: 60,
+  break_days: 200,
+  forfeiture: :kept,
+  vesting_years: 3,
+}
+
+fn shown_under(is_unusual: Bool) -> List<Text> {
+  every_field.map(((_, usual, unusual)) => if is_unusual { unusual } else { usual })
+}
+
+fn shown_in(tab: BrowserTab) -> List<Text> { every_field.map(((label, _, _)) => tab.value(label)) }
+
+test "any rule that's typed or chosen is saved so, whatever first days follow, and no other stays" {
+  set_time_limit(120s)
+  tab = open_with(fund_with(amended("2020-01-01", unusual_set), []), "/rules")
+  draft(tab, "2025-01-01", [])
+  expect tab.count(css("dialog fieldset :is(input, select)")) == every_field.size
+
+  // The second entry puts back what the field had, which is still the clerk's choice.
+  (entered, is_put_back) = (each(0..every_field.size), each(false, true))
+  (label, usual, unusual) = every_field[entered]
+  tab.type(label, usual)
+  if is_put_back { tab.type(label, unusual) }
+
+  var expected = List<Text>()
+  for year in [2015, 2025, 2016, if is_put_back { 2017 } else { 2026 }] {
+    tab.type("First day", "{year}-01-01")
+    expected = shown_under(year >= 2020)
+    expected[entered] = if is_put_back { unusual } else { usual }
+    expect shown_in(tab) == expected
+  }
+
+  tab.click("Save amendment")
+  tab.click("Correct the amendment from Jan 1, {if is_put_back { 2017 } else { 2026 }}")
+  expect shown_in(tab) == expected
+}
+
+test "what doesn't fit stays too, and the other rules follow another tab's correction" {
+  (tab, other) = (open_part_timer(), open_tab("/rules"))
+  draft(tab, "2025-01-01", [("A member is vested after", "five")])
+  other.type(threshold, "75")
+  other.click("Adopt rules")
+  expect tab.value("A member is vested after") == "five" and tab.value(threshold) == "75"
 }
 
 test "a future amendment's preview has the dates that it would move, which the record then gives" {
