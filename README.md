@@ -64,7 +64,7 @@ The proofs stop at the ledger, the findings and `apply`. The rest is only tested
 - That a form or an import files what was written, which rows are the same or are on record, with or without a split, and which entries are refused. That every row is filed, on record or named as left out, and that a return which is sent again changes no period, are tried on generated runs of imports and corrections. That a name in other capitals is the same employer or fund, and whom a former or merged name means, are only tested too.
 - That a merge is refused once a third employer has been merged into either, or either has been renamed and renamed back.
 - Saving, backups, the download of an unreadable register, Undo and the use of two tabs at once. That each Undo and Redo names its change, and that none erases another tab's save, are tried on generated runs, the second with saves that fail.
-- That a new amendment starts as a copy, and what the list says that each one changes.
+- That a new amendment starts as a copy and keeps each rule that was typed or chosen, and what the list says that each one changes.
 - The lists of members, the preview of a rule or a merge, the CSV and all that the page shows. Page tests read back its figures, sentences and drawings.
 
 Dates, shares and the numbers in the rules are kept in range, and amendments in order with one to a day, by their types. Those are checked at run time wherever that isn't proved.
@@ -75,7 +75,7 @@ To check it all, run `stet prove --thorough` and `stet test --thorough --scripts
 
 An amendment is a whole set of the rules for part time, overlaps, transfers, leave, gaps, breaks and vesting. It's in force from its first day until the next begins, and only one can begin on a day. The fund's name, the other milestones and the worklist's limits have no date. An older register has no amendments, and counts as it did.
 
-- A new amendment starts as a copy of the set in force on its first day. If that day is changed before it's saved, the rules that the clerk hasn't changed follow it. One that's redated later keeps its own. Changing one set never alters another, so a correction that should last has to be made in each later set too.
+- A new amendment starts as a copy of the set in force on its first day. If that day is changed before it's saved, each rule that the clerk has typed or chosen keeps that value, and the others follow the day. One that's redated later keeps its own. Changing one set never alters another, so a correction that should last has to be made in each later set too.
 - **Correcting a set reaches back over its days,** and so can redating or removing one. That can undo someone's vesting, and the preview says when it would. The original rules can't be removed.
 - Each day of work, leave or transferred service earns by the rules in force on it, and its stretch ends where an amendment begins. A spell of leave goes on counting its days across an amendment, and each day is held to the limit in force on it.
 - A gap stays one stretch. The rules on its first day decide whether it's bridged, is a break, and forfeits.

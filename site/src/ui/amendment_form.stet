@@ -7,7 +7,7 @@ import ../service/rules { Amendment, RuleSet, Rules }
 import ../store
 import ./form_dialog { FormDialog }
 import ./impact { Impact }
-import ./rule_fields { RuleSetFields }
+import ./rule_fields { Field, RuleSetFields }
 import ./words { day_text }
 
 type Preview = ready(Rules) | refused(Text)
@@ -17,13 +17,17 @@ pub view AmendmentForm(was: Amendment?, on.close) {
   var first = was.map(it => date_of(it.from))
   var problem: Text? = none
 
-  // In a new amendment, each rule that the clerk hasn't changed follows the first day. A date
-  // that's half typed doesn't move it.
+  // In a new amendment, each rule that the clerk hasn't typed or chosen follows the first day.
+  // A date that's half typed doesn't move it.
   var copied_on = store.today
   live start = was?.rules else store.rules.in_force(@copied_on)
+  var entered = Set<Field>()
+
+  // A draft that followed `start` by itself would forget an entry whenever `start` had that value.
+  var opened_with = @start
 
   // allow(unchecked-edit): the change carries `was`, and is refused if that's no longer saved.
-  var draft = Draft.of(@start)
+  var draft = Draft.of(@opened_with)
 
   live title = if was is none { "Add an amendment" } else { "Correct an amendment" }
   live preview: Preview = if @draft.value() is some(rules) {
@@ -32,6 +36,14 @@ pub view AmendmentForm(was: Amendment?, on.close) {
     }
   } else {
     :refused("Some of the rules are blank or don't fit. Press Save amendment to see which.")
+  }
+
+  task follow_the_first_day {
+    restart on @start
+
+    var fresh = Draft.of(@start)
+    for field in @entered { field.carry(@draft, edit fresh) }
+    @draft = fresh
   }
 
   task clear_problem {
@@ -62,7 +74,7 @@ pub view AmendmentForm(was: Amendment?, on.close) {
             "It's in force until the next amendment begins, and alters no other."
           </small>
         </label>
-        <RuleSetFields rules={edit @draft}/>
+        <RuleSetFields rules={edit @draft} on.enter={@entered.add(value)}/>
       </div>
       <aside class="card stack">
         <h2>"What would change"</h2>

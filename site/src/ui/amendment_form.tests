@@ -198,6 +198,17 @@ test "any rule that's typed or chosen is saved so, whatever first days follow, a
   expect shown_in(tab) == expected
 }
 
+test "a kind of leave keeps what was chosen, though the new first day's set leaves that kind out" {
+  tab = open_with(
+    fund_with(amended("2020-01-01", RuleSet { ..usual_set(), leave: [] }), []),
+    "/rules",
+  )
+  draft(tab, "2015-01-01", [("Medical leave counts toward", "Eligibility and benefit")])
+  tab.type("First day", "2025-01-01")
+  tab.click("Save amendment")
+  expect listed(tab).last() == "Medical leave counts toward: Nothing → Eligibility and benefit"
+}
+
 test "what doesn't fit stays too, and the other rules follow another tab's correction" {
   (tab, other) = (open_part_timer(), open_tab("/rules"))
   draft(tab, "2025-01-01", [("A member is vested after", "five")])

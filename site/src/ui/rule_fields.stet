@@ -2,48 +2,86 @@
 import editing { Draft }
 import icons { Icon }
 import ../records/changes { Settings }
-import ../service/rules { Counts, Forfeiture, Measure, Milestone, Overlap, RuleSet }
+import ../service/periods { Reason }
+import ../service/rules { Counts, Forfeiture, LeaveRule, Measure, Milestone, Overlap, RuleSet }
 
-pub view RuleSetFields(edit rules: Draft<RuleSet>) {
-  <WorkRules rules={edit @rules}/>
-  <LeaveRules rules={edit @rules}/>
-  <BreakRules rules={edit @rules}/>
+pub type Field =
+  | whole_day_percent
+  | overlap
+  | transfers
+  | leave_counts(Reason)
+  | leave_limit(Reason)
+  | bridge_days
+  | break_days
+  | vesting_years
+  | forfeiture
+
+// Copies what the field shows, whether or not that fits.
+pub fn Field.carry(self, from: Draft<RuleSet>, edit to: Draft<RuleSet>) {
+  match self {
+    :whole_day_percent => to.whole_day_percent = from.whole_day_percent
+    :overlap => to.overlap = from.overlap
+    :transfers => to.transfers = from.transfers
+    :leave_counts(reason) | :leave_limit(reason) => {
+      row = from.leave.first_where(it => it.reason.value() == reason) else panic("it had a field")
+
+      // A restored backup's set may leave out a kind of leave, which then counts for nothing.
+      if not to.leave.any(it => it.reason.value() == reason) {
+        to.leave.push(Draft.of(LeaveRule { reason, counts: :nothing }))
+      }
+
+      edit rule = to.leave.first_where(it => it.reason.value() == reason) else panic("it's there")
+      if self is :leave_counts(_) { rule.counts = row.counts } else { rule.limit = row.limit }
+    }
+    :bridge_days => to.bridge_days = from.bridge_days
+    :break_days => to.break_days = from.break_days
+    :vesting_years => to.vesting_years = from.vesting_years
+    :forfeiture => to.forfeiture = from.forfeiture
+  }
 }
 
-view WorkRules(edit rules: Draft<RuleSet>) {
+// `on.enter` comes whenever the clerk types or chooses in a field.
+pub view RuleSetFields(edit rules: Draft<RuleSet>, on.enter: Field) {
+  <WorkRules rules={edit @rules} on.enter={on.enter(value)}/>
+  <LeaveRules rules={edit @rules} on.enter={on.enter(value)}/>
+  <BreakRules rules={edit @rules} on.enter={on.enter(value)}/>
+}
+
+view WorkRules(edit rules: Draft<RuleSet>, on.enter: Field) {
   <fieldset>
     <legend>"Part time, overlaps and transfers"</legend>
     <NumberField
       label="A whole day of eligibility needs"
       unit="%"
       hint="Less than this counts in proportion, as it always does for the benefit."
-      value={edit @rules.whole_day_percent}
+      value={edit @rules.whole_day_percent} on.input={on.enter(:whole_day_percent)}
     />
     <label>
       "Overlapping jobs, for the benefit"
-      <select value={edit @rules.overlap}>
+      <select value={edit @rules.overlap} on.input={on.enter(:overlap)}>
         for choice in Overlap.all { <option value={choice.name}>{choice.label}</option> }
       </select>
     </label>
-    <label>"Transfers count toward" <CountsSelect value={edit @rules.transfers}/></label>
+    <label>"Transfers count toward" <CountsSelect value={edit @rules.transfers} on.input={on.enter(:transfers)}/></label>
   </fieldset>
 }
 
-view LeaveRules(edit rules: Draft<RuleSet>) {
+view LeaveRules(edit rules: Draft<RuleSet>, on.enter: Field) {
   <fieldset>
     <legend>"Unpaid leave"</legend>
     <p class="muted whole">"What each kind counts toward, and for how many days in a row."</p>
     for i, rule in @rules.leave key i {
-      label = (rule.reason.value() else continue).label
+      reason = rule.reason.value() else continue
+      label = reason.label
       <div class="leave-rule whole">
         <span>{label}</span>
-        <CountsSelect aria-label="{label} leave counts toward" value={edit @rules.leave[i].counts}/>
+        <CountsSelect aria-label="{label} leave counts toward" value={edit @rules.leave[i].counts} on.input={on.enter(:leave_counts(reason))}/>
         <span class="input">
           <input
             aria-label="{label} leave limit"
             inputmode="numeric"
             placeholder="No limit"
-            value={edit @rules.leave[i].limit}
+            value={edit @rules.leave[i].limit} on.input={on.enter(:leave_limit(reason))}
           />
           <span>"days"</span>
         </span>
@@ -52,30 +90,30 @@ view LeaveRules(edit rules: Draft<RuleSet>) {
   </fieldset>
 }
 
-view BreakRules(edit rules: Draft<RuleSet>) {
+view BreakRules(edit rules: Draft<RuleSet>, on.enter: Field) {
   <fieldset>
     <legend>"Gaps and breaks"</legend>
     <NumberField
       label="Bridge a gap of up to"
       unit="days"
       hint="It counts toward eligibility, once the member is back."
-      value={edit @rules.bridge_days}
+      value={edit @rules.bridge_days} on.input={on.enter(:bridge_days)}
     />
     <NumberField
       label="A gap is a break from"
       unit="days"
       hint="A shorter one never costs earlier service."
-      value={edit @rules.break_days}
+      value={edit @rules.break_days} on.input={on.enter(:break_days)}
     />
     <NumberField
       label="A member is vested after"
       unit="years"
       hint="That's of eligibility. No break can take vested service."
-      value={edit @rules.vesting_years}
+      value={edit @rules.vesting_years} on.input={on.enter(:vesting_years)}
     />
     <label>
       "At a break, unvested service"
-      <select value={edit @rules.forfeiture}>
+      <select value={edit @rules.forfeiture} on.input={on.enter(:forfeiture)}>
         for choice in Forfeiture.all { <option value={choice.name}>{choice.label}</option> }
       </select>
     </label>
