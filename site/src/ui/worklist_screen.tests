@@ -48,6 +48,24 @@ test "a note takes a gap off the list, until it's reopened" {
   expect tab.texts(css("nav .badge")) == ["1"]
 }
 
+test "a double click on Reopen leaves the next finding's note" {
+  periods = [(1, 60), (1, 80), (2, 100)].map(
+    ((id, percent)) => work(id, percent, "2020-01-01", "2020-12-31")
+  )
+  tab = open_with(register_with(periods), "/worklist")
+  for note in ["First", "Second"] {
+    tab.click(css("tbody tr:first-child button"))
+    tab.type("Explanation", note)
+    tab.click("Save note")
+  }
+
+  tab.click("Explained (2)")
+  tab.double_click(css("tbody tr:first-child button", text: "Reopen"))
+  expect tab.texts(css(".finding q")) == ["Second"] and tab.texts(css("nav .badge")) == ["1"]
+  tab.click("Undo last change")
+  expect tab.texts(css(".finding q")) == ["First", "Second"]
+}
+
 test "a note that another tab has written meanwhile isn't overwritten" {
   periods = [work(1, 100, "2025-01-01", "2025-06-30"), work(1, 100, "2025-09-01", "")]
   (tab, other) = (open_with(register_with(periods), "/worklist"), open_tab("/members/M-1"))
