@@ -2,8 +2,10 @@
 import json
 import test_tabs { css, open_tab, wait }
 import ./pages { open_sample, open_with, register_with, totals }
-import ./records/register { Person }
+import ./records/register { Person, Register }
+import ./records/worklist { worklist_of }
 import ./service/fixtures { transfer, work }
+import ./service/rules { Amendment, usual_set }
 
 with test_tabs
 
@@ -49,6 +51,53 @@ test "the earliest and latest dates can be drawn, counted to either end" {
 
     expect totals(tab) == ["0 y 1 d", "0 y 1 d"]
     tab.close()
+  }
+}
+
+// Its rows are as alike as they can be, so that each could be taken for the one before it.
+fn register_of_twins() -> Register {
+  jobs = [(1, 60), (1, 80), (2, 90), (2, 100)]
+  var register = register_with(
+    jobs.flat_map(((id, percent)) => List.filled(2, work(id, percent, "2020-01-01", "2020-12-31")))
+  )
+  register.rules.query_percent = 100
+  register.rules.amendments = [7001, 7002, 7003].map(from => Amendment { from, rules: usual_set() })
+  for name in ["Firm 1", "Firm 2", "Firm 3"] { _ = register.add_employer(name) }
+  for item in worklist_of(register) { register.explain(item.id, item.finding, "Checked") }
+  register
+}
+
+test "a double click on a row's button does just what one click does" {
+  set_time_limit(120s)
+  (address, rows, first) = each(
+    ("/worklist?shelf=explained", ".worklist tbody tr", 1),
+    ("/members/M-1", ".findings li", 1),
+    ("/members/M-1", ".periods tbody tr", 1),
+    ("/employers", ".employers tbody tr", 1),
+    ("/rules", ".sets li", 2),
+    ("/rules", ".milestone-rule", 2),
+  )
+
+  register = register_of_twins()
+  buttons = "{rows}:nth-child({first}) button"
+  tab = open_with(register, address)
+  count = tab.count(css(buttons))
+  expect count > 0 and tab.count(css(rows)) > 1
+  tab.close()
+
+  for place in 1..=count {
+    var outcomes = List<(Text?, Int, Int)>()
+    for is_double in [false, true] {
+      fresh = open_with(register, address)
+      button = css("{buttons}:nth-of-type({place})")
+      if is_double { fresh.double_click(button) } else { fresh.click(button) }
+      outcomes.push(
+        (fresh.stored(:local, "register"), fresh.count(css(rows)), fresh.count(css("dialog")))
+      )
+      fresh.close()
+    }
+
+    expect outcomes[1] == outcomes[0]
   }
 }
 
