@@ -107,7 +107,10 @@ view Worklist(edit shelf: Shelf = :open) at "/worklist" in Layout {
           </div>
           "topic" => <TopicBadge item={item}/>
           "text" => <ItemText item={item}/>
+          // The next finding may take over this row. It gets buttons of its own, or a double click
+          // on Reopen would take its note too.
           else => <ItemButtons
+            key={(item.id, item.finding)}
             item={item}
             name="{row.name}, {row.dates}"
             on.review={@reviewing = item}
