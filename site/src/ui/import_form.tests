@@ -37,6 +37,18 @@ test "one bad row keeps the whole file out" {
   expect tab.texts(css(".members .amount")) == ["0 y 0 d", "0 y 0 d"]
 }
 
+test "a percent with three decimals is refused for that, and one over 100 for its size" {
+  (percent, said, is_imported) = each(
+    ("33.333", "Line 4: A percent can have at most two decimals.", false),
+    ("33.33", "3 periods to add", true),
+    ("101", "Line 4: The share of full time has to be over 0%, and at most 100%.", false),
+  )
+  tab = choose_return(good_rows + "M-3,Cy,Zoo,2025-01-01,,{percent}\n")
+  expect tab.texts(css(".preview li"))[0] == said
+  tab.click("Import periods")
+  expect tab.count(css(".members tbody tr")) == if is_imported { 3 } else { 1 }
+}
+
 test "an empty file says so" {
   tab = choose_return("")
   tab.click("Import periods")
