@@ -232,6 +232,33 @@ test "each bad row is reported with its line" {
   ]
 }
 
+type FinePercent = Decimal(3)
+type Units = Int where -200 <= it <= 101_000
+
+test "a percent is filed exactly, or is refused for a reason that's true of it" (
+  thousandths: Units,
+  is_transfer: Bool,
+  has_comma: Bool,
+) {
+  percent = FinePercent.units(thousandths)
+  typed = if has_comma { "\"{percent} %\"".replace(".", ",") } else { "{percent}" }
+  row =
+    "M-1,,{if is_transfer { "transfer" } else { "work" }},Library,2020-01-01,2020-12-31,{typed},"
+  var register = register_with([])
+  problems = file_return(edit register, heading + row).problems
+
+  is_in_range = (if is_transfer { 0 } else { 1 }) <= thousandths <= 100_000
+  out_of_range = if is_transfer { Refusal.bad_transfer_share } else { Refusal.bad_share }
+  if not is_in_range {
+    expect problems == ["Line 2: {out_of_range.message}"]
+  } else if thousandths % 10 != 0 {
+    expect problems == ["Line 2: A percent can have at most two decimals."]
+  } else {
+    expect problems.is_empty()
+    expect report_of(register.member("M-1").periods[0], register).percent?.units == thousandths / 10
+  }
+}
+
 const no_kind = "Give the kind, since this row has a reason."
 
 const part_time_leave =
