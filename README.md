@@ -98,7 +98,7 @@ No credit changes until the clerk accepts the last day, which ends the like repo
 
 ## Importing a return
 
-One bad row keeps the whole file out. That includes a known number with another name, a reason with no kind, and leave whose percent is neither blank nor 100. A row with no kind and no reason is work. If none is bad, every row is filed, is already on record, or is named in the preview as left out. The parts of a split period are still one report on record, while they meet and are alike.
+One bad row keeps the whole file out. That includes a known number with another name, a reason with no kind, a percent with more than two decimals, and leave whose percent is neither blank nor 100. A row with no kind and no reason is work. If none is bad, every row is filed, is already on record, or is named in the preview as left out. The parts of a split period are still one report on record, while they meet and are alike.
 
 **Importing a return again never undoes what the clerk did to a period.** An import remembers each row that it files or finds on record. A remembered row that's no longer on record is left out, even if it begins before a date of birth that was entered since. The clerk can still type it in.
 

@@ -26,6 +26,7 @@ pub table Refusal    | message: Str {
   before_birth       | "Service can't begin before the member was born."
   bad_share          | "The share of full time has to be over 0%, and at most 100%."
   bad_transfer_share | "The share that counts toward the benefit has to be from 0% to 100%."
+  too_many_decimals  | "A percent can have at most two decimals."
   other_name         | "That number belongs to a member with another name."
   unknown_kind       | "The kind has to be work, leave or transfer."
   unknown_reason     | "The reason has to be parental, medical, military, study or personal."

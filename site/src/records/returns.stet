@@ -127,12 +127,13 @@ fn report_in(row: csv.Reader) -> Report {
     Kind.from_name(kind_name) else fail Refusal.unknown_kind
   }
 
+  percent = cell(row, "percent").replace("%", "").replace(",", ".").trim()
   var report = Report {
     kind,
     source: cell(row, "employer"),
     first: date_in(cell(row, "first_day")),
     last: date_in(cell(row, "last_day")),
-    percent: Percent.read(cell(row, "percent").replace("%", "").replace(",", ".").trim()),
+    percent: Percent.read(percent),
     reference: cell(row, "reference"),
   }
 
@@ -140,6 +141,10 @@ fn report_in(row: csv.Reader) -> Report {
     report.reason =
       Reason.from_name(cell(row, "reason").lower_ascii()) else fail Refusal.unknown_reason
     if cell(row, "percent") != "" and report.percent != 100 { fail Refusal.part_time_leave }
+  } else if report.percent is none
+      and percent.to_float() is some(number)
+      and 0.0 <= number <= 100.0 {
+    fail Refusal.too_many_decimals
   }
 
   report
