@@ -100,6 +100,8 @@ No credit changes until the clerk accepts the last day, which ends the like repo
 
 One bad row keeps the whole file out. That includes a known number with another name, a reason with no kind, a percent with more than two decimals, and leave whose percent is neither blank nor 100. A row with no kind and no reason is work. If none is bad, every row is filed, is already on record, or is named in the preview as left out. The parts of a split period are still one report on record, while they meet and are alike.
 
+**An import ignores columns that it doesn't know,** with no warning. It reads number, name, kind, employer, first_day, last_day, percent, reason and reference, in any case, and with a space for the underscore. So under a heading of "type" in place of "kind", a transfer is filed as work, and under "full name" no name is checked.
+
 **Importing a return again never undoes what the clerk did to a period.** An import remembers each row that it files or finds on record. A remembered row that's no longer on record is left out, even if it begins before a date of birth that was entered since. The clerk can still type it in.
 
 - Rows are the same if they'd give one member the same period, whatever the reference.
@@ -130,6 +132,7 @@ One bad row keeps the whole file out. That includes a known number with another 
 - Any leave or transfer on record prevents a break, even if it earns nothing, and a short gap before it is bridged.
 - A short gap is bridged only once the member is back. A break forfeits service as soon as it's long enough, whether or not they come back.
 - The worklist covers the whole record, whatever day is counted to. A note changes no credit, and its finding comes back if it grows or its figures change.
+- The CSV of everyone's service puts `'` before a member number that a spreadsheet would alter, such as `001043`, `12-345` or `2019/044`, but not `1042`. It does the same for such a name, or one that would run as a formula. A program that matches on the number has to take that off.
 - A projection looks 60 years ahead, and assumes that periods with no last day go on.
 - Every Undo and Redo says which change it took back or made again. While the Rules form has changes that aren't adopted, their keys do nothing to the register, though their buttons still work.
 - Undo goes back 30 steps, and is forgotten at a reload or when another tab makes a change. A browser has room for about 5 MB, which is some 30,000 imported periods with their remembered rows. It may clear that, so download backups.

@@ -23,6 +23,13 @@ test "a spreadsheet's marks, semicolons and blank rows are taken in stride" {
   expect register.member("M-1").periods == [work(1, 60, "2020-01-01", "")]
 }
 
+test "a column that isn't known is ignored" {
+  var register = register_with([])
+  text = "number,full name,type,employer,first_day,last_day,percent\nM-1,Bo,transfer,Library,2020-01-01,2020-12-31,40"
+  expect file_return(edit register, text) == Tally { periods: 1 }
+  expect register.member("M-1").periods == [work(1, 40, "2020-01-01", "2020-12-31")]
+}
+
 test "each kind of row is filed as it's written, under a name in any case" {
   var register = register_with([])
   text = """

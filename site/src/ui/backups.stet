@@ -73,7 +73,12 @@ action replace_with(register: Register, name: Text) {
   skip if running
 
   members = store.register.members.size.with_noun("member", "members")
-  way_back = if store.is_overtaken { "This tab has no Undo to bring back its unsaved changes." } else { "Undo brings them back until you close or reload the page." }
+  way_back = if store.is_overtaken {
+    "This tab has no Undo to bring back its unsaved changes."
+  } else {
+    "Undo brings them back until you close or reload the page."
+  }
+
   detail = "Its {members}, its employers and its rules will go. {way_back}"
   is_expendable = store.register == sample_register() or store.register == Register()
   if is_expendable

@@ -143,6 +143,18 @@ test "the CSV has exact days, and no name in it can run as a formula" {
   ]
 }
 
+test "the CSV marks just the member numbers that a spreadsheet would alter" {
+  var register = Register()
+  for id in ["001043", "1042", "12-345", "2019/044"] {
+    register.add_member(id, Person { name: "Bo" })
+  }
+
+  tab = open_with(register, "/")
+  choose(tab, "Download service as CSV")
+  expect tab.downloads()[0].text().lines()[1..].map(line => line.cut(',').0)
+    == [`"'001043"`, "1042", `"'12-345"`, `"'2019/044"`]
+}
+
 test "the CSV is in order of number, and counts each member's open findings" {
   var register = register_with([work(1, 100, "2026-01-01", ""), work(2, 100, "2026-01-01", "")])
   register.add_member("A-1", Person { name: "Bo" })
