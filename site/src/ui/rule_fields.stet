@@ -54,7 +54,8 @@ view WorkRules(edit rules: Draft<RuleSet>, on.enter: Field) {
       label="A whole day of eligibility needs"
       unit="%"
       hint="Less than this counts in proportion, as it always does for the benefit."
-      value={edit @rules.whole_day_percent} on.input={on.enter(:whole_day_percent)}
+      value={edit @rules.whole_day_percent}
+      on.input={on.enter(:whole_day_percent)}
     />
     <label>
       "Overlapping jobs, for the benefit"
@@ -62,7 +63,10 @@ view WorkRules(edit rules: Draft<RuleSet>, on.enter: Field) {
         for choice in Overlap.all { <option value={choice.name}>{choice.label}</option> }
       </select>
     </label>
-    <label>"Transfers count toward" <CountsSelect value={edit @rules.transfers} on.input={on.enter(:transfers)}/></label>
+    <label>
+      "Transfers count toward"
+      <CountsSelect value={edit @rules.transfers} on.input={on.enter(:transfers)}/>
+    </label>
   </fieldset>
 }
 
@@ -75,13 +79,18 @@ view LeaveRules(edit rules: Draft<RuleSet>, on.enter: Field) {
       label = reason.label
       <div class="leave-rule whole">
         <span>{label}</span>
-        <CountsSelect aria-label="{label} leave counts toward" value={edit @rules.leave[i].counts} on.input={on.enter(:leave_counts(reason))}/>
+        <CountsSelect
+          aria-label="{label} leave counts toward"
+          value={edit @rules.leave[i].counts}
+          on.input={on.enter(:leave_counts(reason))}
+        />
         <span class="input">
           <input
             aria-label="{label} leave limit"
             inputmode="numeric"
             placeholder="No limit"
-            value={edit @rules.leave[i].limit} on.input={on.enter(:leave_limit(reason))}
+            value={edit @rules.leave[i].limit}
+            on.input={on.enter(:leave_limit(reason))}
           />
           <span>"days"</span>
         </span>
@@ -97,19 +106,22 @@ view BreakRules(edit rules: Draft<RuleSet>, on.enter: Field) {
       label="Bridge a gap of up to"
       unit="days"
       hint="It counts toward eligibility, once the member is back."
-      value={edit @rules.bridge_days} on.input={on.enter(:bridge_days)}
+      value={edit @rules.bridge_days}
+      on.input={on.enter(:bridge_days)}
     />
     <NumberField
       label="A gap is a break from"
       unit="days"
       hint="A shorter one never costs earlier service."
-      value={edit @rules.break_days} on.input={on.enter(:break_days)}
+      value={edit @rules.break_days}
+      on.input={on.enter(:break_days)}
     />
     <NumberField
       label="A member is vested after"
       unit="years"
       hint="That's of eligibility. No break can take vested service."
-      value={edit @rules.vesting_years} on.input={on.enter(:vesting_years)}
+      value={edit @rules.vesting_years}
+      on.input={on.enter(:vesting_years)}
     />
     <label>
       "At a break, unvested service"
