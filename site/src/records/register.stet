@@ -3,9 +3,9 @@ import json { Json }
 import unicode
 import ../service/days { Day, Span }
 import ../service/findings {
-  Finding, Note, accept_last_day, choices_cover_their_days, findings_of, found_ends_are_disputed,
-  has_no_note, is_accepted, is_offered, is_settled, keeps_other_explanations, leaves_no_day_bare,
-  other_ends_stay, runs_past, settle, withdraw_notes,
+  Finding, Note, accept_last_day, are_ends_of_two, choices_cover_their_days, findings_of,
+  found_ends_are_disputed, has_no_note, is_accepted, is_offered, is_settled,
+  keeps_other_explanations, leaves_no_day_bare, other_ends_stay, runs_past, settle, withdraw_notes,
 }
 import ../service/periods { EmployerId, Fact, Period, agree_on_every_day, marked_for_split, split }
 import ../service/rules { Name, Rules, usual_rules }
@@ -403,9 +403,7 @@ proof fn earlier_ends_stay(was: Register, now: Register, id: MemberId, finding: 
   claim keeps_earlier_ends(was, now, id, finding)
 
   prove every asked: Finding {
-    if asked.concern is :ends_differ(other, _)
-        and finding.concern is :ends_differ(fact, _)
-        and other != fact
+    if are_ends_of_two(finding, asked)
         and was.has_finding(id, asked)
         and findings_of(now.periods_of(id), now.rules) returns left {
       left.has(asked)

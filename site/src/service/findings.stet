@@ -146,6 +146,7 @@ fn findings_in(runs: [Run], rules: Rules) -> List<Finding> {
 
   var findings = List<Finding>()
   for index, run in runs {
+    // Each of the claims holds of the runs so far.
     invariant lists_the_gaps(findings, runs, index, rules)
     invariant every finding in findings { is_true_of(finding, runs) }
     invariant every done in runs[..index] { asks_about_rivals(findings, done) }
@@ -588,22 +589,17 @@ pub proof fn found_ends_are_disputed(periods: [Period], finding: Finding, rules:
 
 // Accepting a last day leaves those of every other job or leave on the worklist.
 pub proof fn other_ends_stay(periods: [Period], accepted: Finding, asked: Finding, rules: Rules) {
-  claim if accepted.concern is :ends_differ(fact, _)
-      and asked.concern is :ends_differ(other, _)
-      and other != fact
-      and findings_of(periods, rules).has(asked) {
-    findings_of(accept_last_day(periods, accepted), rules).has(asked)
-  }
+  require findings_of(periods, rules).has(asked) and are_ends_of_two(accepted, asked)
+  claim findings_of(accept_last_day(periods, accepted), rules).has(asked)
 
-  if accepted.concern is :ends_differ(fact, _)
-      and asked.concern is :ends_differ(other, _)
-      and other != fact
-      and findings_of(periods, rules).has(asked) {
-    found_ends_are_disputed(periods, asked, rules)
-    prove ends_in(cut(periods, end_of_time)).has(asked)
+  if (accepted.concern, asked.concern) is (:ends_differ(fact, _), :ends_differ(other, _)) {
     other_disputes_stay(periods, fact, accepted.span.from, other, asked.span.from)
     just_disputed_ends_are_found(accept_last_day(periods, accepted), other, asked.span.from, rules)
   }
+}
+
+pub spec fn are_ends_of_two(a: Finding, b: Finding) -> Bool {
+  (a.concern, b.concern) is (:ends_differ(fact, _), :ends_differ(other, _)) and fact != other
 }
 
 // Splitting a period neither raises a finding nor hides one.
