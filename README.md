@@ -134,6 +134,7 @@ One bad row keeps the whole file out. That includes a known number with another 
 - The worklist covers the whole record, whatever day is counted to. A note changes no credit, and its finding comes back if it grows or its figures change.
 - The CSV of everyone's service puts `'` before a member number that a spreadsheet would alter, such as `001043`, `12-345` or `2019/044`, but not `1042`. It does the same for such a name, or one that would run as a formula. A program that matches on the number has to take that off.
 - A projection looks 60 years ahead, and assumes that periods with no last day go on.
+- A double click on a row's button acts on that row alone.
 - Every Undo and Redo says which change it took back or made again. While the Rules form has changes that aren't adopted, their keys do nothing to the register, though their buttons still work.
 - Undo goes back 30 steps, and is forgotten at a reload or when another tab makes a change. A browser has room for about 5 MB, which is some 30,000 imported periods with their remembered rows. It may clear that, so download backups.
 - If a save fails, the tab warns and keeps the change. Once another tab has saved, the one that failed has no Undo or Redo, and saves nothing until it's reloaded. Changes can still be made there, and a backup from it has them all.

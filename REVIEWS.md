@@ -1,5 +1,7 @@
 # Reviews
 
+The four bugs below have since been fixed, and an earlier last day is now asked about. The owner has settled the other questions as built.
+
 ## 2027-01-09, after merging was added (00934f1)
 
 I read the code, and drove the built page in Chromium with real keys and clicks. I tried odd and repeated CSV files, merges with notes and remembered rows, amendments, a split, double clicks, two tabs, full storage, damaged backups and 30,000 periods. On 1,200 generated histories under generated rules and amendments, the downloaded totals and vesting matched my own count of each day, both before and after a merge.
