@@ -114,6 +114,7 @@ fn end_one_report(edit periods: List<Period>, fact: Fact, from: Day) {
     }
   }
 
+  leading_on = reports_that_lead_on(periods, fact)
   var day = from, reference = ""
   while day < end_of_time {
     invariant from <= day and keeps_the_rest(old periods, periods, fact, from)
@@ -123,7 +124,7 @@ fn end_one_report(edit periods: List<Period>, fact: Fact, from: Day) {
 
     // A rehire may begin, or have been split, on the same day. Only a split's parts share a
     // reference, so this follows its own report if it can, and leaves another's alone. Failing that
-    // it follows the longest, since a rehire may have a last day.
+    // it follows one that leads on for ever, and then the longest, since a rehire may end.
     part = periods
         .filter(period => period.reports(fact, day))
         .max_by(
@@ -131,6 +132,7 @@ fn end_one_report(edit periods: List<Period>, fact: Fact, from: Day) {
             period.span.from,
             period.reference == reference,
             not is_a_later_part(period, periods),
+            leading_on.has(period),
             period.span.until,
           )
         )
@@ -138,6 +140,21 @@ fn end_one_report(edit periods: List<Period>, fact: Fact, from: Day) {
     periods = stopped(periods, periods.find(part) else panic("it's one of the periods"), day)
     (day, reference) = (part.span.until, part.reference)
   }
+}
+
+// Returns the like reports that have no last day, or that lead to such a one through those that
+// take over. A split's parts take over only from each other.
+fn reports_that_lead_on(periods: [Period], fact: Fact) -> List<Period> {
+  alike = periods.filter(it => it.fact == fact).sorted_by(it => it.span.from)
+  var leading = List<Period>()
+  for period in reverse alike {
+    meeting = alike.filter(it => it.span.from == period.span.until)
+    own = meeting.filter(it => it.reference == period.reference)
+    next = if own.is_empty() { meeting.filter(it => not is_a_later_part(it, alike)) } else { own }
+    if period.span.is_open() or next.any(it => leading.has(it)) { leading.push(period) }
+  }
+
+  leading
 }
 
 fn is_a_later_part(part: Period, periods: [Period]) -> Bool {

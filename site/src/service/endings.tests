@@ -266,6 +266,23 @@ test "a rehire with a last day stays, though no reference tells it from a part o
   }
 }
 
+fn jobs(shapes: [(Start, Length?)]) -> List<Period> {
+  history(shapes.map(((start, length)) => Sketch { subject: :job, start, length }))
+}
+
+test "a rehire stays whole, though the longer of two reports that could take over leads nowhere" {
+  short_part = jobs([(0, 3), (0, 1), (3, none), (4, none), (3, 2)])
+  check_accepting(short_part, split(short_part, 2, 4))
+
+  // Here it ends on just the day before the rehire's second part.
+  short_report = jobs([(4, 1), (0, none), (0, 1), (0, 2), (5, none), (2, 2), (3, none), (4, 2)])
+  check_accepting(short_report, split(short_report, 6, 6))
+
+  // And here it was split on the day that the rehire began.
+  split_report = jobs([(3, 1), (1, 2), (5, none), (4, none), (1, 1), (3, 3)])
+  check_accepting(split_report, split(split_report, 5, 5))
+}
+
 test "it makes no difference which of two overlapping reports ends, since a split can swap them" {
   leaver: List<Period> = [work(1, 100, "2019-01-01", ""), work(1, 100, "2019-01-01", "2020-06-30")]
   inner_ends = leaver + [work(1, 100, "2020-01-01", ""), work(1, 100, "2021-01-01", "2022-12-31")]
