@@ -1,7 +1,8 @@
 // Tests of the page as a whole. Each screen's own are beside it, in ui/.
 import json
 import test_tabs { css, open_tab, wait }
-import ./pages { open_sample, open_with, register_with, totals }
+import ./pages { open_sample, open_with, totals }
+import ./records/funds { register_with }
 import ./records/register { Person, Register }
 import ./records/worklist { worklist_of }
 import ./service/fixtures { transfer, work }

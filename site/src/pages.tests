@@ -1,12 +1,8 @@
 // What the page tests share.
 import json
 import test_tabs { BrowserTab, css, open_blank_tab }
-import ./records/changes { Change }
-import ./records/register { Person, Register }
+import ./records/register { Register }
 import ./records/sample { sample_register }
-import ./service/fixtures { day }
-import ./service/periods { Period }
-import ./service/rules { Rules, usual_rules }
 
 // Opens the page on a saved register, with service counted to the end of 2026.
 pub fn open_with(register: Register, address: Str) -> BrowserTab {
@@ -22,46 +18,6 @@ pub fn open_sample(address: Str) -> BrowserTab { open_with(sample_register(), ad
 
 pub fn totals(tab: BrowserTab) -> List<Text> {
   tab.texts(css(".figure.eligibility .amount, .figure.benefit .amount"))
-}
-
-// Employer 1 is the Library and 2 is the School. The only member is Ada, whose number is M-1.
-pub fn register_with(periods: [Period]) -> Register {
-  var register = Register()
-  _ = register.add_employer("Library")
-  _ = register.add_employer("School")
-  register.add_member("M-1", Person { name: "Ada", born: day("1980-06-15") })
-  for period in periods { register.add_period("M-1", period) }
-  register
-}
-
-// The members are Ann, Bo and Cy, as far as there are records, with the numbers A-1, B-2 and C-3.
-pub fn fund_with(rules: Rules, records: [List<Period>]) -> Register {
-  var register = register_with([])
-  register.remove_member("M-1")
-  register.rules = rules
-  for index, periods in records {
-    (id, name) = [("A-1", "Ann"), ("B-2", "Bo"), ("C-3", "Cy")][index]
-    register.add_member(id, Person { name })
-    for period in periods { register.add_period(id, period) }
-  }
-
-  register
-}
-
-// The same under the usual rules, with the Libary as employer 3.
-pub fn misspelled_fund(records: [List<Period>]) -> Register {
-  var register = fund_with(usual_rules(), records.map(_ => []))
-  _ = register.add_employer("Libary")
-  for index, id in register.members.keys() {
-    for period in records[index] { register.add_period(id, period) }
-  }
-
-  register
-}
-
-// Both employers are as they are on the register now.
-pub fn merge_of(register: Register, merged: Int, kept: Int) -> Change {
-  :merge_employers(register.employer(merged) else panic("no employer"), register.employer(kept))
 }
 
 // The Vesting milestone's period and its day.

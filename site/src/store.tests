@@ -2,9 +2,9 @@
 import json
 import test_tabs { BrowserTab, css, open_tab, role, wait }
 import ./pages {
-  choose, exact_totals, import_return, job_at_school, job_goes_on, open_record, open_with,
-  register_with, toasts,
+  choose, exact_totals, import_return, job_at_school, job_goes_on, open_record, open_with, toasts,
 }
+import ./records/funds { register_with }
 
 with test_tabs
 

@@ -1,8 +1,8 @@
 // Returns and a clerk's changes, made in any order.
 import json
-import ../pages { merge_of, register_with }
 import ../service/findings { findings_of }
 import ../service/periods { reported_spans }
+import ./funds { merge_of, register_with }
 import ./reports { Kind }
 
 // A few days of January 2020, so that rows often repeat, meet and disagree.

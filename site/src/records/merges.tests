@@ -1,7 +1,8 @@
-import ../pages { merge_of, misspelled_fund, return_heading }
+import ../pages { return_heading }
 import ../service/fixtures { day, leave, transfer, work }
 import ../service/model { Career, Entry, Pick, history, last_day }
 import ./changes { Change, apply }
+import ./funds { merge_of, misspelled_fund }
 import ./refusals { Refusal }
 import ./register { Register }
 import ./returns { Tally, file_return }

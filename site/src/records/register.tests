@@ -1,15 +1,9 @@
 import ../service/fixtures { day, span, work }
 import ../service/model { Career, Fund }
 import ../service/rules { Amendment, usual_set }
+import ./funds { register_with }
 
-// Employer 1 is the library, and M-1 is Ada, who has worked there since 2001.
-fn small_register() -> Register {
-  var register = Register()
-  library = register.add_employer("Library")
-  register.add_member("M-1", Person { name: "Ada" })
-  register.add_period("M-1", work(library, 100, "2001-01-01", ""))
-  register
-}
+const job = work(1, 100, "2001-01-01", "")
 
 expect member_id(" hc-1 ") == "HC-1"
 expect member_id("..") is none
@@ -26,7 +20,7 @@ test "any number that's accepted can be in the address of its record" {
 }
 
 test "a name or a number can't be taken twice" {
-  var register = small_register()
+  var register = register_with([job])
   expect register.add_employer("LIBRARY") fails Refusal.name_taken
   expect register.add_member("M-1", Person { name: "Bo" }) fails Refusal.number_taken
   register.add_member("M-2", Person { name: "Bo" })
@@ -36,23 +30,22 @@ test "a name or a number can't be taken twice" {
 }
 
 test "an employer can be removed only when no period names it" {
-  var register = small_register()
+  var register = register_with([job])
   expect register.remove_employer(1) fails Refusal.employer_in_use
-  register.replace_period("M-1", work(1, 100, "2001-01-01", ""), [])
+  register.replace_period("M-1", job, [])
   register.remove_employer(1)
-  expect register.add_period("M-1", work(1, 100, "2001-01-01", "")) fails Refusal.no_employer
+  expect register.add_period("M-1", job) fails Refusal.no_employer
 }
 
 test "a change to a period that has since changed is refused" {
-  var register = small_register()
-  seen = work(1, 100, "2001-01-01", "")
-  register.split_period("M-1", seen, day("2005-01-01"))
-  expect register.replace_period("M-1", seen, []) fails Refusal.outdated
-  expect register.split_period("M-1", seen, day("2006-01-01")) fails Refusal.outdated
+  var register = register_with([job])
+  register.split_period("M-1", job, day("2005-01-01"))
+  expect register.replace_period("M-1", job, []) fails Refusal.outdated
+  expect register.split_period("M-1", job, day("2006-01-01")) fails Refusal.outdated
 }
 
 test "a note can be replaced and withdrawn" {
-  var register = small_register()
+  var register = register_with([job])
   gap = Finding { concern: :gap, span: span("2000-01-01", "2000-12-31") }
   register.explain("M-1", gap, "Abroad")
   register.explain("M-1", gap, "At sea")
@@ -62,7 +55,7 @@ test "a note can be replaced and withdrawn" {
 }
 
 test "a note outlasts the others, and a change of the member's number" {
-  var register = small_register()
+  var register = register_with([job])
   first = Finding { concern: :gap, span: span("1998-01-01", "1998-12-31") }
   second = Finding { concern: :gap, span: span("2000-01-01", "2000-12-31") }
   register.explain("M-1", first, "Abroad")
@@ -73,7 +66,7 @@ test "a note outlasts the others, and a change of the member's number" {
 }
 
 test "a note on a gap that has been cut in two stays on one half, when the other's is changed" {
-  var register = small_register()
+  var register = register_with([job])
   register.explain(
     "M-1",
     Finding { concern: :gap, span: span("1997-01-01", "1999-12-31") },
@@ -91,9 +84,9 @@ test "any record is read back whole, with its rules and a note on each kind of f
   career: Career,
   fund: Fund,
 ) {
-  var register = small_register()
+  var register = register_with([job])
   register.rules = fund.rules()
-  for name in ["School", "Zoo"] { _ = register.add_employer(name) }
+  _ = register.add_employer("Zoo")
   for period in career.periods() {
     // A generated record's employers are numbered from 0, and a register's from 1.
     fact: Fact = match period.fact {
@@ -113,13 +106,13 @@ test "any record is read back whole, with its rules and a note on each kind of f
 }
 
 test "saved text is read back, unless it names an unknown employer" {
-  text = json.encode(small_register())
-  expect json.try_decode<Register>(text) == small_register()
+  text = json.encode(register_with([job]))
+  expect json.try_decode<Register>(text) == register_with([job])
   expect json.try_decode<Register>(text.replace(`"work":[1,`, `"work":[7,`)) is none
 }
 
 test "saved amendments aren't read back if they're out of order, or if two share a day" {
-  var register = small_register()
+  var register = register_with([job])
   register.rules.amendments = [7001, 7002].map(from => Amendment { from, rules: usual_set() })
   text = json.encode(register)
   expect json.try_decode<Register>(text) == register
@@ -127,7 +120,7 @@ test "saved amendments aren't read back if they're out of order, or if two share
 }
 
 test "a last day can't be accepted once a later one has been reported" {
-  var register = small_register()
+  var register = register_with([job])
   register.add_period("M-1", work(1, 100, "2001-01-01", "2001-12-31"))
   seen = findings_of(register.member("M-1").periods, register.rules)[0]
   register.add_period("M-1", work(1, 100, "2002-01-01", "2002-12-31"))
@@ -135,7 +128,7 @@ test "a last day can't be accepted once a later one has been reported" {
 }
 
 test "a conflict that comes back after a report was chosen has no note, and other notes stay" {
-  var register = small_register()
+  var register = register_with([job])
   halved = work(1, 50, "2002-01-01", "2002-12-31")
   register.add_period("M-1", halved)
   register.add_period("M-1", work(1, 100, "1999-01-01", "1999-12-31"))
@@ -143,7 +136,7 @@ test "a conflict that comes back after a report was chosen has no note, and othe
     findings_of(register.member("M-1").periods, register.rules) else panic("there should be two")
   register.explain("M-1", gap, "Abroad")
   register.explain("M-1", conflict, "Asked the Library")
-  register.settle("M-1", conflict, work(1, 100, "2001-01-01", ""))
+  register.settle("M-1", conflict, job)
 
   register.add_period("M-1", halved)
   member = register.member("M-1")
@@ -152,10 +145,9 @@ test "a conflict that comes back after a report was chosen has no note, and othe
 }
 
 test "a finding is settled only for one of the reports that it offers" {
-  var register = small_register()
+  var register = register_with([job])
   (halved, elsewhere) = (work(1, 50, "2002-01-01", "2002-12-31"), work(2, 100, "2005-01-01", ""))
   earlier = work(1, 80, "2000-01-01", "2000-12-31")
-  _ = register.add_employer("School")
   for period in [halved, elsewhere, earlier] { register.add_period("M-1", period) }
   [conflict, overbooked] =
     findings_of(register.member("M-1").periods, register.rules) else panic("there should be two")

@@ -1,5 +1,5 @@
-import ../pages { register_with }
 import ../service/fixtures { day, leave, transfer, work }
+import ./funds { register_with }
 import ./standing { ledger_to }
 
 fn report(first: Str, last: Str) -> Report {

@@ -1,7 +1,7 @@
-import ../pages { register_with }
 import ../service/fixtures { day, leave, span, transfer, work }
 import ../service/periods { Fact, Period, facts_on }
 import ./changes { apply }
+import ./funds { register_with }
 import ./register { Person }
 import ./reports { report_of }
 import ./standing { ledger_to }

@@ -1,7 +1,7 @@
-import ../pages { fund_with }
 import ../service/fixtures { amended, day, leave, unamended, work }
 import ../service/periods { Period }
 import ../service/rules { RuleSet, usual_rules, usual_set }
+import ./funds { fund_with }
 import ./register { Person }
 import ./sample { sample_register }
 

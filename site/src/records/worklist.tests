@@ -1,6 +1,6 @@
-import ../pages { fund_with }
 import ../service/fixtures { amended, day, span, work }
 import ../service/rules { RuleSet, usual_set }
+import ./funds { fund_with }
 
 test topic_of {
   :gap                                       => :gap

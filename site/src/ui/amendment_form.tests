@@ -1,5 +1,6 @@
 import test_tabs { BrowserTab, css, open_tab, wait }
-import ../pages { choose, exact_totals, fund_with, open_record, open_with, restore, vesting }
+import ../pages { choose, exact_totals, open_record, open_with, restore, vesting }
+import ../records/funds { fund_with }
 import ../service/fixtures { amended, transfer, work }
 import ../service/rules { LeaveRule, usual_rules, usual_set }
 

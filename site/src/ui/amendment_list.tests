@@ -1,5 +1,6 @@
 import test_tabs { css }
-import ../pages { fund_with, open_sample, open_with }
+import ../pages { open_sample, open_with }
+import ../records/funds { fund_with }
 import ../service/fixtures { amended, day }
 import ../service/rules { RuleSet, usual_set }
 

@@ -1,7 +1,6 @@
 import test_tabs { BrowserTab, css, open_blank_tab, open_tab, wait }
-import ../pages {
-  choose, exact_totals, older_rules, open_record, open_sample, open_with, register_with, restore,
-}
+import ../pages { choose, exact_totals, older_rules, open_record, open_sample, open_with, restore }
+import ../records/funds { register_with }
 import ../records/register { Person }
 import ../service/fixtures { work }
 

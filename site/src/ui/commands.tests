@@ -1,8 +1,9 @@
 import test_tabs { BrowserTab, css }
 import ../pages {
   exact_totals, import_return, job_at_school, job_goes_on, open_record, open_sample, open_with,
-  register_with, toasts, totals,
+  toasts, totals,
 }
+import ../records/funds { register_with }
 import ../records/register { Register }
 import ../service/fixtures { work }
 

@@ -1,6 +1,7 @@
 import test_tabs { BrowserTab, css }
 import time
-import ../pages { open_with, register_with }
+import ../pages { open_with }
+import ../records/funds { register_with }
 import ../service/fixtures { work }
 
 with test_tabs

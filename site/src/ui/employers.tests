@@ -1,5 +1,6 @@
 import test_tabs { BrowserTab, css, open_tab }
-import ../pages { exact_totals, import_return, open_record, open_sample, open_with, register_with }
+import ../pages { exact_totals, import_return, open_record, open_sample, open_with }
+import ../records/funds { register_with }
 import ../records/register { Register }
 
 with test_tabs

@@ -1,5 +1,5 @@
 import messages
-import ../pages { register_with }
+import ../records/funds { register_with }
 import ../service/fixtures { amended, day, leave, transfer, unamended, work }
 import ../service/ledger { ledger_of }
 import ../service/periods { Period }

@@ -1,9 +1,10 @@
 import json
 import test_tabs { BrowserTab, css, open_blank_tab }
 import ../pages {
-  choose, exact_totals, import_return, job_ends, job_goes_on, open_record, open_with, register_with,
-  restore, return_heading,
+  choose, exact_totals, import_return, job_ends, job_goes_on, open_record, open_with, restore,
+  return_heading,
 }
+import ../records/funds { register_with }
 import ../records/register { Register }
 import ../service/rules { usual_rules }
 

@@ -1,7 +1,6 @@
 import test_tabs { css }
-import ../pages {
-  choose, exact_totals, fund_with, open_sample, open_with, register_with, totals, vesting,
-}
+import ../pages { choose, exact_totals, open_sample, open_with, totals, vesting }
+import ../records/funds { fund_with, register_with }
 import ../records/register { Person }
 import ../service/fixtures { amended, work }
 import ../service/rules { RuleSet, usual_set }

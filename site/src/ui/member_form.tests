@@ -1,5 +1,6 @@
 import test_tabs { css, open_tab }
-import ../pages { open_sample, open_with, register_with, totals }
+import ../pages { open_sample, open_with, totals }
+import ../records/funds { register_with }
 import ../service/fixtures { work }
 
 with test_tabs

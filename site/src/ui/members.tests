@@ -1,5 +1,6 @@
 import test_tabs { css, open_tab, wait }
-import ../pages { open_sample, open_with, register_with }
+import ../pages { open_sample, open_with }
+import ../records/funds { register_with }
 import ../records/register { Register }
 import ../service/fixtures { day, work }
 

@@ -1,9 +1,8 @@
 import json
 import test_tabs { BrowserTab, css, open_tab }
-import ../pages {
-  exact_totals, import_return, merge_of, misspelled_fund, open_record, open_with, vesting,
-}
+import ../pages { exact_totals, import_return, open_record, open_with, vesting }
 import ../records/changes { apply }
+import ../records/funds { merge_of, misspelled_fund }
 import ../service/fixtures { leave, transfer, work }
 import ../service/periods { Period }
 

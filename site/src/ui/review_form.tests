@@ -1,8 +1,7 @@
 // A job with more than one last day in dispute, from the returns to the clerk's answers.
 import test_tabs { BrowserTab, css }
-import ../pages {
-  exact_totals, import_return, job_goes_on, open_record, open_with, register_with, vesting,
-}
+import ../pages { exact_totals, import_return, job_goes_on, open_record, open_with, vesting }
+import ../records/funds { register_with }
 import ../records/register { Register }
 import ../service/fixtures { leave, work }
 

@@ -1,5 +1,6 @@
 import test_tabs { css }
-import ../pages { open_with, register_with }
+import ../pages { open_with }
+import ../records/funds { register_with }
 import ../service/fixtures { leave, work }
 
 with test_tabs

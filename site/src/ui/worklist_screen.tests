@@ -1,9 +1,9 @@
 import json
 import test_tabs { BrowserTab, css, open_tab }
 import ../pages {
-  exact_totals, import_return, job_ends, job_goes_on, open_record, open_sample, open_with,
-  register_with, totals,
+  exact_totals, import_return, job_ends, job_goes_on, open_record, open_sample, open_with, totals,
 }
+import ../records/funds { register_with }
 import ../records/register { Register }
 import ../service/findings { findings_of, settle }
 import ../service/fixtures { day, work }
