@@ -1,7 +1,7 @@
 // Tests of the page as a whole. Each screen's own are beside it, in ui/.
 import json
 import test_tabs { css, open_tab, wait }
-import ./pages { open_sample, open_with, totals }
+import ./pages { open_sample, open_with, rename_employer, saved, take_backup, totals }
 import ./records/funds { register_with }
 import ./records/register { Person, Register }
 import ./records/worklist { worklist_of }
@@ -87,14 +87,12 @@ test "a double click on a row's button does just what one click does" {
   tab.close()
 
   for place in 1..=count {
-    var outcomes = List<(Text?, Int, Int)>()
+    var outcomes = List<(Text, Int, Int)>()
     for is_double in [false, true] {
       fresh = open_with(register, address)
       button = css("{buttons}:nth-of-type({place})")
       if is_double { fresh.double_click(button) } else { fresh.click(button) }
-      outcomes.push(
-        (fresh.stored(:local, "register"), fresh.count(css(rows)), fresh.count(css("dialog")))
-      )
+      outcomes.push((saved(fresh), fresh.count(css(rows)), fresh.count(css("dialog"))))
       fresh.close()
     }
 
@@ -109,7 +107,7 @@ test "Undo doesn't erase a change from another tab that hasn't been heard of yet
   register.add_member("M-2", Person { name: "Bo" })
   tab.store(:local, "register", json.encode(register), is_heard: false)
   tab.click("Undo last change")
-  expect tab.stored(:local, "register") == json.encode(register)
+  expect saved(tab) == json.encode(register)
 }
 
 test "nor does undoing a change that was made after it" {
@@ -119,7 +117,7 @@ test "nor does undoing a change that was made after it" {
   tab.store(:local, "register", json.encode(register), is_heard: false)
   tab.click("Remove Work at 100%, Jan 1, 2026 onward")
   tab.click("Undo last change")
-  expect tab.stored(:local, "register") == json.encode(register)
+  expect saved(tab) == json.encode(register)
 }
 
 test "Undo goes back 30 steps, and no further" {
@@ -140,10 +138,6 @@ test "changes that couldn't be saved are still in a backup" {
   tab = open_with(register_with([]), "/employers")
   tab.set_storage_full(true)
   tab.click("Remove Library")
-  tab.click("Rename School")
-  tab.type("Name", "College")
-  tab.click("Save employer")
-  tab.click("Files")
-  tab.click("Download a backup")
-  expect tab.downloads()[0].text().contains(`"employers":[[2,"College"]]`)
+  rename_employer(tab, "School", "College")
+  expect take_backup(tab).contains(`"employers":[[2,"College"]]`)
 }

@@ -2,15 +2,12 @@
 import json
 import test_tabs { BrowserTab, css, open_tab, role, wait }
 import ./pages {
-  choose, exact_totals, import_return, job_at_school, job_goes_on, open_record, open_with, toasts,
+  add_employer, choose_in_files, count_to_2026, go_to, import_return, job_at_school, job_goes_on,
+  open_with, rename_employer, saved, take_backup, toasts, totals_now,
 }
 import ./records/funds { register_with }
 
 with test_tabs
-
-fn saved(tab: BrowserTab) -> Text {
-  tab.stored(:local, "register") else panic("nothing is saved")
-}
 
 // Each way to leave the Rules form with a change that isn't adopted.
 type FormEdit = remove_row | add_row | choose | type_in | blank
@@ -39,11 +36,9 @@ test "each Undo and Redo names its change, and the keys do nothing while rules a
   var versions: List<Saved> = [Saved { text: saved(tab), news: "" }]
   tab.click("Remove Library")
   versions.push(Saved { text: saved(tab), news: "Employer removed" })
-  tab.click("Rename School")
-  tab.type("Name", "College")
-  tab.click("Save employer")
+  rename_employer(tab, "School", "College")
   versions.push(Saved { text: saved(tab), news: "Employer renamed" })
-  tab.click(css("nav a", showing: "Rules"))
+  go_to(tab, "Rules")
 
   var at = 2, is_edited = false
   for index, step in steps {
@@ -101,11 +96,6 @@ const overtaken_warning = "This browser couldn't save a change made here, and an
 
 fn warnings(tab: BrowserTab) -> List<Text> { tab.texts(css("main > .danger")) }
 
-fn backup(tab: BrowserTab) -> Text {
-  choose(tab, "Download a backup")
-  tab.downloads().last()?.text() else panic("no download")
-}
-
 // Ann's job is saved, but her year at the Harbor couldn't be. There's room again now.
 fn open_after_a_failed_save() -> BrowserTab {
   tab = open_with(Register(), "/")
@@ -127,17 +117,16 @@ test "after a failed save, Undo doesn't erase what another tab has saved since" 
   expect tab.is_disabled("Undo last change")
     and tab.is_disabled("Redo")
     and not tab.is_visible(role(:button, "Undo"))
-  expect warnings(tab) == [overtaken_warning] and backup(tab).contains("Harbor")
-  choose(tab, "Start an empty register")
+  expect warnings(tab) == [overtaken_warning] and take_backup(tab).contains("Harbor")
+  choose_in_files(tab, "Start an empty register")
   expect tab.has_text(css("dialog"), "This tab has no Undo")
   tab.click("Replace")
   expect toasts(tab) == ["Register replaced, but only in this tab"] and saved(tab) == theirs
 
   for either in [tab, other] {
     either.reload()
-    either.type("Counted to", "2026-12-31")
-    open_record(either)
-    expect exact_totals(either) == ["6,209", "6,209"] and warnings(either).is_empty()
+    count_to_2026(either)
+    expect totals_now(either) == ["6,209", "6,209"] and warnings(either).is_empty()
     expect not either.has_text(css(".periods"), "Harbor")
   }
 }
@@ -145,7 +134,7 @@ test "after a failed save, Undo doesn't erase what another tab has saved since" 
 test "with no other tab's save, Undo takes back what couldn't be saved, and the warning goes" {
   tab = open_after_a_failed_save()
   tab.click("Undo last change")
-  expect warnings(tab).is_empty() and not backup(tab).contains("Harbor")
+  expect warnings(tab).is_empty() and not take_backup(tab).contains("Harbor")
 }
 
 test "a save that a failed tab hasn't heard of isn't erased either, and nor is one that was undone" {
@@ -161,13 +150,7 @@ test "a save that a failed tab hasn't heard of isn't erased either, and nor is o
   theirs = saved(tab)
   if each(true, false) { tab.press("control+z") } else { add_employer(tab, "Zoo") }
   expect saved(tab) == theirs and warnings(tab) == [overtaken_warning]
-  expect backup(tab).contains("Harbor")
-}
-
-fn add_employer(tab: BrowserTab, name: Str) {
-  tab.click("Add employer")
-  tab.type("Name", name)
-  tab.click("Save employer")
+  expect take_backup(tab).contains("Harbor")
 }
 
 type Act = add | undo | redo | reload

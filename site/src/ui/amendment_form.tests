@@ -1,5 +1,8 @@
 import test_tabs { BrowserTab, css, open_tab, wait }
-import ../pages { choose, exact_totals, open_record, open_with, restore, vesting }
+import ../pages {
+  count_to_2026, exact_totals, go_to, open_record, open_with, outdated, restore, saved, take_backup,
+  totals_now, vesting,
+}
 import ../records/funds { fund_with }
 import ../service/fixtures { amended, transfer, work }
 import ../service/rules { LeaveRule, usual_rules, usual_set }
@@ -12,10 +15,8 @@ fn open_part_timer() -> BrowserTab {
   open_with(fund_with(usual_rules(), [[work(1, 60, "2019-01-01", "")]]), "/rules")
 }
 
-fn open_rules(tab: BrowserTab) { tab.click(css("nav a", showing: "Rules")) }
-
 fn draft(tab: BrowserTab, first: Str, fields: [(Str, Str)]) {
-  open_rules(tab)
+  go_to(tab, "Rules")
   tab.click("Add amendment")
   tab.type("First day", first)
   for (label, typed) in fields { tab.type(label, typed) }
@@ -27,18 +28,13 @@ fn add(tab: BrowserTab, first: Str, fields: [(Str, Str)]) {
 }
 
 fn remove(tab: BrowserTab, first: Str) {
-  open_rules(tab)
+  go_to(tab, "Rules")
   tab.click("Remove the amendment from {first}")
   tab.click("Remove amendment")
 }
 
 // The amendments as the list gives them.
 fn listed(tab: BrowserTab) -> List<Text> { tab.texts(css(".set > *"))[2..] }
-
-fn totals_now(tab: BrowserTab) -> List<Text> {
-  open_record(tab)
-  exact_totals(tab)
-}
 
 test "an amendment leaves earlier service alone, and can be redated and removed" {
   tab = open_part_timer()
@@ -52,7 +48,7 @@ test "an amendment leaves earlier service alone, and can be redated and removed"
   expect exact_totals(tab) == ["1,461", "876.6"]
 
   tab.type("Counted to", "2026-12-31")
-  open_rules(tab)
+  go_to(tab, "Rules")
   tab.click("Correct the amendment from Jan 1, 2023")
   tab.type("First day", "2025-01-01")
   expect tab.texts(css(".changed")) == ["7 y 75 d (+292.4 d)"]
@@ -85,7 +81,7 @@ test "a new amendment copies the set before it, and correcting one set alters no
   expect listed(tab) == first + second
   expect totals_now(tab) == ["4,748", "3,433.6"] and vesting(tab)[1] == "Reached Dec 30, 2018"
 
-  open_rules(tab)
+  go_to(tab, "Rules")
   tab.type("A member is vested after", "3")
   tab.click("Adopt rules")
   expect listed(tab) == first + ["A member is vested after: 3 years → 5 years"] + second
@@ -249,7 +245,7 @@ const twice_amended: List<Text> = [
 
 test "an amendment that doesn't fit is refused with its reason, whether it's new or corrected" {
   tab = open_twice_amended()
-  saved = tab.stored(:local, "register")
+  before = saved(tab)
   button = each("Add amendment", "Correct the amendment from Jan 1, 2030")
   for (first, bridged, reason) in [
     ("2023-01-01", "31", "There's already an amendment from that day."),
@@ -265,7 +261,7 @@ test "an amendment that doesn't fit is refused with its reason, whether it's new
     tab.click("Cancel")
   }
 
-  expect listed(tab) == twice_amended and tab.stored(:local, "register") == saved
+  expect listed(tab) == twice_amended and saved(tab) == before
 }
 
 test "a correction to the original rules keeps an amendment that was added meanwhile" {
@@ -297,17 +293,17 @@ test "amendments outlast a reload and are in a backup, and Undo brings one back"
   set_time_limit(120s)
   tab = open_twice_amended()
   tab.reload()
-  tab.type("Counted to", "2026-12-31")
+  count_to_2026(tab)
   expect listed(tab) == twice_amended and totals_now(tab)[0] == "2,337.6"
 
-  choose(tab, "Download a backup")
+  backup = take_backup(tab)
   remove(tab, "Jan 1, 2023")
   expect listed(tab) == ["From Jan 1, 2030", "{threshold}: 50% → 75%"]
   tab.click("Undo last change")
   expect listed(tab) == twice_amended
 
   remove(tab, "Jan 1, 2023")
-  restore(tab, tab.downloads()[0].body)
+  restore(tab, backup)
   tab.click("Replace")
   expect totals_now(tab)[0] == "2,337.6"
 }
@@ -318,8 +314,7 @@ test "a correction is refused once another tab has removed the amendment, which 
   tab.type(threshold, "80")
   remove(other, "Jan 1, 2023")
   tab.click("Save amendment")
-  expect tab.texts(css("dialog .danger"))
-    == ["That has been changed since you opened it. Close this and look again."]
+  expect tab.texts(css("dialog .danger")) == [outdated]
   tab.click("Cancel")
   expect listed(tab) == ["From Jan 1, 2030", "{threshold}: 50% → 75%"]
   expect listed(other) == listed(tab)

@@ -1,5 +1,8 @@
 import test_tabs { BrowserTab, css, open_blank_tab, open_tab, wait }
-import ../pages { choose, exact_totals, older_rules, open_record, open_sample, open_with, restore }
+import ../pages {
+  choose_in_files, download, open_sample, open_with, open_with_text, restore, take_backup,
+  totals_now,
+}
 import ../records/funds { register_with }
 import ../records/register { Person }
 import ../service/fixtures { work }
@@ -8,14 +11,17 @@ with test_tabs
 
 test "a backup brings the register back" {
   tab = open_with(register_with([work(1, 60, "2023-01-01", "")]), "/")
-  choose(tab, "Download a backup")
-  choose(tab, "Start an empty register")
+  backup = take_backup(tab)
+  choose_in_files(tab, "Start an empty register")
   tab.click("Replace")
   expect tab.is_visible("Nobody is on the register yet.")
 
-  restore(tab, tab.downloads()[0].body)
+  restore(tab, backup)
   expect tab.texts(css(".members .amount")) == ["4 y 1 d", "2 y 146 d"]
 }
+
+// Rules as they were saved before there were amendments. None of them is the usual one.
+const older_rules = `{"whole_day_percent":70,"overlap":"largest","transfers":"eligibility","leave":[{"reason":"parental","counts":"both"},{"reason":"medical","counts":"both","limit":100},{"reason":"military","counts":"nothing"},{"reason":"study","counts":"eligibility"},{"reason":"personal","counts":"eligibility","limit":5}],"bridge_days":60,"break_days":200,"forfeiture":"forfeited","vesting_years":4,"milestones":[{"id":7,"name":"Long service","years":10,"measure":"benefit"}],"query_gap_days":90,"query_percent":110}`
 
 // A year's work in 2010 is forfeited. Then come a transfer in 2018, a bridged gap of 40 days, 60%
 // at the Library, medical leave for all of 2022, and 20% at the School as well from 2025.
@@ -23,16 +29,15 @@ const older_records = `"is_sample":false,"employers":[[1,"Library"],[2,"School"]
 
 test "a backup from before there were amendments has the totals and dates that it had" {
   tab = open_sample("/")
-  restore(tab, (`{"fund":"Mine","rules":` + older_rules + "," + older_records + "}").bytes)
-  open_record(tab)
-  expect exact_totals(tab) == ["2,251.2", "1,594.2"]
+  restore(tab, `{"fund":"Mine","rules":` + older_rules + "," + older_records + "}")
+  expect totals_now(tab) == ["2,251.2", "1,594.2"]
   expect tab.texts(css(".when span")) == ["Reached Sep 20, 2024", "Expected May 19, 2036"]
   expect not tab.has_text(css(".stretches"), "Under the")
 }
 
 test "a clerk's own register is replaced only if they agree" {
   tab = open_with(register_with([]), "/")
-  choose(tab, "Load the sample fund")
+  choose_in_files(tab, "Load the sample fund")
   tab.click("Cancel")
   expect tab.is_visible("Ada")
 }
@@ -46,21 +51,17 @@ test "the untouched sample goes without a question" {
 
 test "a file that isn't a backup changes nothing" {
   tab = open_sample("/")
-  restore(tab, `{"members": 3}`.bytes)
+  restore(tab, `{"members": 3}`)
   expect tab.has_text(css("dialog"), "That isn't a backup") and tab.is_disabled("Undo last change")
 }
 
 test "a saved register that can't be read is reported" {
-  tab = open_blank_tab()
-  tab.store(:local, "register", "not a register")
-  tab.visit("/")
+  tab = open_with_text("not a register", "/")
   expect tab.has_text(css("main > .danger"), "can't be read")
 }
 
 test "that warning is as wide as the sample's notice, and has as much room below it" {
-  tab = open_blank_tab()
-  tab.store(:local, "register", "not a register")
-  tab.visit("/")
+  tab = open_with_text("not a register", "/")
   [warning, heading, notice, figures] =
     tab.bounding_boxes(css("main > :is(.alert, header, .stats)")) else panic("each is shown once")
   expect warning.width == notice.width
@@ -70,17 +71,9 @@ test "that warning is as wide as the sample's notice, and has as much room below
 
 const download_unreadable = "Download the unreadable register"
 
-fn download(tab: BrowserTab, item: Str) -> Text? {
-  choose(tab, item)
-  wait(200ms)  // Only ten downloads can begin every 1.2 s.
-  tab.downloads().last()?.text()
-}
-
 test "an unreadable register can be downloaded, even after a fresh start and a reload" {
   text = `{"fund":"Mine","members":`
-  tab = open_blank_tab()
-  tab.store(:local, "register", text)
-  tab.visit("/")
+  tab = open_with_text(text, "/")
   expect tab.has_text(css("main > .danger"), "choose “{download_unreadable}” in the Files menu")
   expect download(tab, download_unreadable) == text
 
@@ -121,7 +114,12 @@ test "each text that couldn't be read is offered just as it was, the latest firs
   items = tab.texts(css("[role=menuitem]")).filter(item => item.contains("unreadable"))
   tab.press("escape")
   expect items.first() == download_unreadable
-  expect items.map(item => download(tab, item) else panic("no download")) == texts.reversed()
+  downloaded = items.map(item => {
+    wait(200ms)  // Only ten downloads can begin every 1.2 s.
+    download(tab, item)
+  })
+
+  expect downloaded == texts.reversed()
 }
 
 test "a browser that has never held one has no such item" {
@@ -135,8 +133,7 @@ test "the CSV has exact days, and no name in it can run as a formula" {
   var register = register_with([work(1, 60, "2021-01-01", "")])
   register.add_member("M-2", Person { name: "=1+1" })
   tab = open_with(register, "/")
-  choose(tab, "Download service as CSV")
-  expect tab.downloads()[0].text().lines()[1..] == [
+  expect download(tab, "Download service as CSV").lines()[1..] == [
     "M-1,Ada,2026-12-31,2191.0000,1314.6000,yes,0",
     `"M-2","'=1+1","2026-12-31","0.0000","0.0000","no","0"`,
   ]
@@ -149,8 +146,7 @@ test "the CSV marks just the member numbers that a spreadsheet would alter" {
   }
 
   tab = open_with(register, "/")
-  choose(tab, "Download service as CSV")
-  expect tab.downloads()[0].text().lines()[1..].map(line => line.cut(',').0)
+  expect download(tab, "Download service as CSV").lines()[1..].map(line => line.cut(',').0)
     == [`"'001043"`, "1042", `"'12-345"`, `"'2019/044"`]
 }
 
@@ -158,8 +154,7 @@ test "the CSV is in order of number, and counts each member's open findings" {
   var register = register_with([work(1, 100, "2026-01-01", ""), work(2, 100, "2026-01-01", "")])
   register.add_member("A-1", Person { name: "Bo" })
   tab = open_with(register, "/")
-  choose(tab, "Download service as CSV")
-  expect tab.downloads()[0].text().lines()[1..] == [
+  expect download(tab, "Download service as CSV").lines()[1..] == [
     "A-1,Bo,2026-12-31,0.0000,0.0000,no,0",
     "M-1,Ada,2026-12-31,365.0000,365.0000,no,1",
   ]

@@ -1,7 +1,7 @@
 import test_tabs { BrowserTab, css }
 import ../pages {
-  exact_totals, import_return, job_at_school, job_goes_on, open_record, open_sample, open_with,
-  toasts, totals,
+  exact_totals, go_to, import_return, job_at_school, job_goes_on, open_record, open_sample,
+  open_with, toasts, totals, totals_now,
 }
 import ../records/funds { register_with }
 import ../records/register { Register }
@@ -35,7 +35,7 @@ fn open_with_two_imports() -> BrowserTab {
 
 test "Ctrl+Z in the Rules form doesn't take back an import" {
   tab = open_with_two_imports()
-  tab.click(css("nav a", showing: "Rules"))
+  go_to(tab, "Rules")
   if each(true, false) {
     tab.click("Remove Early retirement")
   } else {
@@ -44,8 +44,7 @@ test "Ctrl+Z in the Rules form doesn't take back an import" {
 
   tab.press("control+z")
   tab.click("Adopt rules")
-  open_record(tab)
-  expect exact_totals(tab) == ["6,209", "6,209"]
+  expect totals_now(tab) == ["6,209", "6,209"]
 }
 
 test "on a record it does, and says so, as Redo does" {

@@ -1,6 +1,6 @@
 import test_tabs { BrowserTab, css }
 import time
-import ../pages { open_with }
+import ../pages { go_to, open_with }
 import ../records/funds { register_with }
 import ../service/fixtures { work }
 
@@ -12,11 +12,11 @@ fn open_preview(tab: BrowserTab, preview: Preview) {
   job = "Work at 100%, Jan 1, 2001 onward"
   match preview {
     :rules => {
-      tab.click(css("nav a", showing: "Rules"))
+      go_to(tab, "Rules")
       tab.type("A gap is a break from", "400")
     }
     :amendment => {
-      tab.click(css("nav a", showing: "Rules"))
+      go_to(tab, "Rules")
       tab.click("Add amendment")
       tab.type("First day", "2020-01-01")
     }

@@ -1,5 +1,7 @@
 import test_tabs { BrowserTab, css, open_tab }
-import ../pages { exact_totals, import_return, open_record, open_sample, open_with }
+import ../pages {
+  add_employer, go_to, import_return, open_sample, open_with, outdated, rename_employer, totals_now,
+}
 import ../records/funds { register_with }
 import ../records/register { Register }
 
@@ -23,9 +25,7 @@ test "each employer has its members now, its members ever and its open findings"
 
 test "a new name shows on every record, but can't be another employer's" {
   tab = open_sample("/employers")
-  tab.click("Rename Water Board")
-  tab.type("Name", "city library")
-  tab.click("Save employer")
+  rename_employer(tab, "Water Board", "city library")
   expect tab.is_visible("Another employer has that name.")
   tab.type("Name", "Waterworks")
   tab.click("Save employer")
@@ -37,9 +37,7 @@ test "only an employer with no periods can be removed" {
   tab = open_sample("/employers")
   tab.click("Remove Water Board")
   expect tab.is_visible("That employer still has periods on record.")
-  tab.click("Add employer")
-  tab.type("Name", "Zoo")
-  tab.click("Save employer")
+  add_employer(tab, "Zoo")
   expect tab.count(column(1)) == 6
   tab.click("Remove Zoo")
   expect tab.count(column(1)) == 5
@@ -48,27 +46,19 @@ test "only an employer with no periods can be removed" {
 test "a name that another tab has changed meanwhile isn't overwritten" {
   (tab, other) = (open_with(register_with([]), "/employers"), open_tab("/employers"))
   tab.click("Rename School")
-  other.click("Rename School")
-  other.type("Name", "College")
-  other.click("Save employer")
+  rename_employer(other, "School", "College")
   tab.click("Save employer")
   expect other.is_visible("Rename College")
-  expect tab.is_visible("That has been changed since you opened it. Close this and look again.")
-}
-
-fn rename(tab: BrowserTab, was: Str, name: Str) {
-  tab.click(css("nav a", showing: "Employers"))
-  tab.click("Rename {was}")
-  tab.type("Name", name)
-  tab.click("Save employer")
+  expect tab.is_visible(outdated)
 }
 
 test "a return may use an employer's former names, until another employer is given one" {
   set_time_limit(120s)
   tab = open_with(Register(), "/")
   import_return(tab, ["A-1,Ann,work,Library,2019-01-01,,50,,"])
-  rename(tab, "Library", "City Library")
-  rename(tab, "City Library", "Town Library")
+  go_to(tab, "Employers")
+  rename_employer(tab, "Library", "City Library")
+  rename_employer(tab, "City Library", "Town Library")
   preview = import_return(tab, [
     "A-1,Ann,work,LIBRARY,2019-01-01,,50,,",
     "A-1,Ann,leave,City Library,2020-01-01,2020-12-31,,personal,",
@@ -79,22 +69,19 @@ test "a return may use an employer's former names, until another employer is giv
     "Library is now Town Library.",
     "City Library is now Town Library.",
   ]
-  open_record(tab)
-  expect exact_totals(tab) == ["2,556", "1,278"]
+  expect totals_now(tab) == ["2,556", "1,278"]
 
-  tab.click(css("nav a", showing: "Employers"))
-  tab.click("Add employer")
-  tab.type("Name", "Library")
-  tab.click("Save employer")
+  go_to(tab, "Employers")
+  add_employer(tab, "Library")
   expect import_return(tab, ["B-2,Bo,work,Library,2019-01-01,,100,,"])
     == ["1 period to add", "1 new member"]
-  tab.click(css("nav a", showing: "Employers"))
+  go_to(tab, "Employers")
   expect tab.texts(column(1)) == ["Library", "Town Library"] and tab.texts(column(3)) == ["1", "1"]
 }
 
 test "a former name that's typed for a period means that employer, even after a reload" {
-  tab = open_with(register_with([]), "/")
-  rename(tab, "Library", "City Library")
+  tab = open_with(register_with([]), "/employers")
+  rename_employer(tab, "Library", "City Library")
   tab.visit("/members/M-1")
   tab.click("Add period")
   tab.type("Employer", "library")

@@ -1,8 +1,9 @@
 import json
 import test_tabs { BrowserTab, css, open_blank_tab }
 import ../pages {
-  choose, exact_totals, import_return, job_ends, job_goes_on, open_record, open_with, restore,
-  return_heading,
+  choose_in_files, choose_return, count_to_2026, exact_totals, import_return, job_ends, job_goes_on,
+  open_days, open_record, open_with, open_with_text, restore, return_heading, settle_last_day,
+  take_backup, totals_now, write_note,
 }
 import ../records/funds { register_with }
 import ../records/register { Register }
@@ -12,16 +13,14 @@ with test_tabs
 
 const good_rows = "number,name,employer,first_day,last_day,percent\nM-1,Ada,Library,2026-01-01,,100\nM-2,Bo,Zoo,2025-01-01,,50\n"
 
-fn choose_return(text: Str) -> BrowserTab {
+fn open_return(text: Str) -> BrowserTab {
   tab = open_with(register_with([]), "/")
-  tab.click("Import a return")
-  tab.add_file("return.csv", "text/csv", text.bytes)
-  tab.drop_files(css(".drop-zone"), ["return.csv"])
+  choose_return(tab, text)
   tab
 }
 
 test "a return is previewed, imported, and undone in one step" {
-  tab = choose_return(good_rows)
+  tab = open_return(good_rows)
   expect tab.texts(css(".preview li")) == ["2 periods to add", "1 new member", "New employers: Zoo"]
   tab.click("Import periods")
   expect tab.texts(css(".members .amount")) == ["1 y 0 d", "1 y 0 d", "2 y 0 d", "1 y 0 d"]
@@ -30,7 +29,7 @@ test "a return is previewed, imported, and undone in one step" {
 }
 
 test "one bad row keeps the whole file out" {
-  tab = choose_return(good_rows + "M-3,Cy,Zoo,2025-01-01,2024-01-01,50\n")
+  tab = open_return(good_rows + "M-3,Cy,Zoo,2025-01-01,2024-01-01,50\n")
   expect tab.texts(css(".preview li")) == ["Line 4: The last day can't be before the first."]
   tab.click("Import periods")
   expect tab.is_visible("Nothing was imported. Mend the file, and choose it again.")
@@ -44,14 +43,14 @@ test "a percent with three decimals is refused for that, and one over 100 for it
     ("33.33", "3 periods to add", true),
     ("101", "Line 4: The share of full time has to be over 0%, and at most 100%.", false),
   )
-  tab = choose_return(good_rows + "M-3,Cy,Zoo,2025-01-01,,{percent}\n")
+  tab = open_return(good_rows + "M-3,Cy,Zoo,2025-01-01,,{percent}\n")
   expect tab.texts(css(".preview li"))[0] == said
   tab.click("Import periods")
   expect tab.count(css(".members tbody tr")) == if is_imported { 3 } else { 1 }
 }
 
 test "an empty file says so" {
-  tab = choose_return("")
+  tab = open_return("")
   tab.click("Import periods")
   expect tab.is_visible("It's empty, or it wasn't saved as UTF-8.")
     and tab.is_visible("Choose a file to import.")
@@ -61,12 +60,6 @@ const the_job = "Work at 100%, Jan 1, 2019 onward"
 
 const left_out =
   "Line 2: A-1 had this row before, and it has since been changed or removed. It's left out."
-
-fn totals_now(tab: BrowserTab) -> List<Text> {
-  open_record(tab)
-  tab.type("Counted to", "2026-12-31")
-  exact_totals(tab)
-}
 
 fn correct_first_day(tab: BrowserTab) {
   open_record(tab)
@@ -89,12 +82,8 @@ fn open_a_leaver() -> BrowserTab {
   import_return(tab, [job_goes_on])
   import_return(tab, [job_ends])
   open_record(tab)
-  tab.click("Review Jul 1, 2022 onward")
-  tab.type("Explanation", "Asked the Library")
-  tab.click("Save note")
-  tab.click("Review Jul 1, 2022 onward")
-  tab.click("Accept the last day")
-  tab.click("Settle")
+  write_note(tab, "Jul 1, 2022 onward", "Asked the Library")
+  settle_last_day(tab, "Jul 1, 2022 onward")
   tab
 }
 
@@ -105,12 +94,15 @@ test "an old return doesn't undo an accepted last day, even after a reload or fr
   tab = open_a_leaver()
   match each(Meanwhile.nothing, :reload, :backup) {
     :nothing => {}
-    :reload => tab.reload()
+    :reload => {
+      tab.reload()
+      count_to_2026(tab)
+    }
     :backup => {
-      choose(tab, "Download a backup")
-      choose(tab, "Start an empty register")
+      backup = take_backup(tab)
+      choose_in_files(tab, "Start an empty register")
       tab.click("Replace")
-      restore(tab, tab.downloads()[0].body)
+      restore(tab, backup)
     }
   }
 
@@ -126,7 +118,7 @@ test "a leaver's job can still be typed in, and its last day is then asked about
   expect import_return(tab, [job_goes_on]) == ["0 periods to add", left_out]
   type_the_job(tab)
   expect exact_totals(tab) == ["2,922", "2,922"]
-  expect tab.texts(css(".is-open .finding small")) == ["Jul 1, 2022 onward"]
+  expect open_days(tab) == ["Jul 1, 2022 onward"]
   expect tab.count(css(".findings q")) == 0
 }
 
@@ -170,13 +162,8 @@ test "an import is forgotten when it's undone, and when its member is removed" {
 
 // Ann and her job, as they were saved before imports were remembered.
 fn open_an_older_register() -> BrowserTab {
-  tab = open_blank_tab()
-  tab.store(
-    :local,
-    "register",
-    `{"fund":"Mine","rules":` + json.encode(usual_rules()) + older_records,
-  )
-  tab.visit("/")
+  tab = open_with_text(`{"fund":"Mine","rules":` + json.encode(usual_rules()) + older_records, "/")
+  count_to_2026(tab)
   tab
 }
 

@@ -1,5 +1,5 @@
 import test_tabs { css }
-import ../pages { choose, exact_totals, open_sample, open_with, totals, vesting }
+import ../pages { download, exact_totals, open_sample, open_with, totals, vesting }
 import ../records/funds { fund_with, register_with }
 import ../records/register { Person }
 import ../service/fixtures { amended, work }
@@ -74,8 +74,7 @@ test "after a longer vesting period, the record, the list and the CSV agree on w
   tab = open_with(register, "/")
   expect tab.texts(css(".stats dd"))[1] == "1"
   expect tab.texts(css(".members .two-lines.next > *")) == ["Vesting", "Dec 29, 2030"]
-  choose(tab, "Download service as CSV")
-  expect tab.downloads()[0].text().lines()[1..] == [
+  expect download(tab, "Download service as CSV").lines()[1..] == [
     "A-1,Ann,2026-12-31,2373.0000,2373.0000,yes,0",
     "B-2,Bo,2026-12-31,0.0000,0.0000,no,0",
     "C-3,Cy,2026-12-31,2191.0000,2191.0000,no,0",

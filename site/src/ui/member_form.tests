@@ -1,5 +1,5 @@
 import test_tabs { css, open_tab }
-import ../pages { open_sample, open_with, totals }
+import ../pages { open_sample, open_with, outdated, totals }
 import ../records/funds { register_with }
 import ../service/fixtures { work }
 
@@ -75,5 +75,5 @@ test "details that another tab has changed meanwhile aren't overwritten" {
   tab.type("Name", "Ada King")
   tab.click("Save member")
   expect other.is_visible("Born Jan 2, 1990")
-  expect tab.is_visible("That has been changed since you opened it. Close this and look again.")
+  expect tab.is_visible(outdated)
 }

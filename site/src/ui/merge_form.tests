@@ -1,6 +1,9 @@
 import json
 import test_tabs { BrowserTab, css, open_tab }
-import ../pages { exact_totals, import_return, open_record, open_with, vesting }
+import ../pages {
+  go_to, import_return, open_record, open_with, outdated, rename_employer, saved, settle_last_day,
+  totals_now, vesting, write_note,
+}
 import ../records/changes { apply }
 import ../records/funds { merge_of, misspelled_fund }
 import ../service/fixtures { leave, transfer, work }
@@ -21,8 +24,6 @@ fn open_part_timer() -> BrowserTab {
   open_fund([[work(library, 60, "2019-01-01", ""), misfiled]])
 }
 
-fn go_to(tab: BrowserTab, screen: Str) { tab.click(css("nav a", showing: screen)) }
-
 fn choose_library(tab: BrowserTab) {
   go_to(tab, "Employers")
   tab.click("Merge Libary")
@@ -32,12 +33,6 @@ fn choose_library(tab: BrowserTab) {
 fn merge(tab: BrowserTab) {
   choose_library(tab)
   tab.click("Merge employers")
-}
-
-fn totals_now(tab: BrowserTab, name: Str = "Ann") -> List<Text> {
-  go_to(tab, "Members")
-  tab.click(name)
-  exact_totals(tab)
 }
 
 fn employers(tab: BrowserTab) -> List<Text> {
@@ -123,9 +118,7 @@ test "an overbooking becomes a last day that's in dispute" {
   expect totals_now(tab) == ["2,922", "2,922"]
   expect open_findings(tab)
     == ["Library reports this job as ending on Jun 30, 2024, and as still going on."]
-  tab.click("Review Ann, Jul 1, 2024 onward")
-  tab.click("Accept the last day")
-  tab.click("Settle")
+  settle_last_day(tab, "Ann, Jul 1, 2024 onward")
   expect totals_now(tab) == ["2,008", "2,008"]
 }
 
@@ -142,9 +135,7 @@ test "a conflict and a gap keep their notes" {
     ("Jan 1, 2020 – Dec 31, 2020", "Asked payroll"),
     ("Jan 1, 2021 – Feb 28, 2021", "Abroad"),
   ] {
-    tab.click("Review {dates}")
-    tab.type("Explanation", note)
-    tab.click("Save note")
+    write_note(tab, dates, note)
   }
 
   merge(tab)
@@ -195,15 +186,11 @@ test "one of the other employers has to be chosen" {
   expect tab.texts(css("dialog .danger")) == ["Choose the employer to keep."]
 }
 
-const outdated = "That has been changed since you opened it. Close this and look again."
-
 test "a merge is refused if another tab has renamed either employer" {
   (tab, other) = (open_part_timer(), open_tab("/employers"))
   choose_library(tab)
   (renamed, reporter) = each(("Library", "Libary"), ("Libary", "Annex"))
-  other.click("Rename {renamed}")
-  other.type("Name", "Annex")
-  other.click("Save employer")
+  rename_employer(other, renamed, "Annex")
   expect tab.is_visible(outdated) and tab.count(css(".impact li")) == 0
   tab.click("Merge employers")
   expect tab.texts(css("dialog .danger")) == [outdated]
@@ -219,7 +206,7 @@ test "or if another tab has merged the two the other way, and that hasn't been h
   tab.store(:local, "register", json.encode(register), is_heard: false)
   tab.click("Merge employers")
   expect tab.texts(css("dialog .danger")) == ["That employer is no longer on the register."]
-  expect tab.stored(:local, "register") == json.encode(register)
+  expect saved(tab) == json.encode(register)
 }
 
 test "no merge is offered for the only employer" {

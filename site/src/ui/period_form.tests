@@ -1,5 +1,5 @@
 import test_tabs { BrowserTab, css, open_tab, role }
-import ../pages { open_with, totals }
+import ../pages { open_with, outdated, totals }
 import ../records/funds { register_with }
 import ../service/fixtures { work }
 
@@ -113,7 +113,7 @@ test "two tabs can't overwrite or undo each other's work" {
   other.type("Percent of full time", "80")
   other.click("Save period")
   tab.click("Save period")
-  expect tab.is_visible("That has been changed since you opened it. Close this and look again.")
+  expect tab.is_visible(outdated)
 
   tab.click("Cancel")
   expect other.is_enabled("Undo last change")

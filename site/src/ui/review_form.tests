@@ -1,6 +1,9 @@
 // A job with more than one last day in dispute, from the returns to the clerk's answers.
 import test_tabs { BrowserTab, css }
-import ../pages { exact_totals, import_return, job_goes_on, open_record, open_with, vesting }
+import ../pages {
+  exact_totals, import_return, job_goes_on, open_days, open_record, open_with, saved,
+  settle_last_day, vesting, write_note,
+}
 import ../records/funds { register_with }
 import ../records/register { Register }
 import ../service/fixtures { leave, work }
@@ -14,20 +17,6 @@ const is_rehired = "A-1,Ann,work,Library,2023-01-01,2023-12-31,100,,"
 fn send(tab: BrowserTab, rows: [Str]) {
   for row in rows { import_return(tab, [row]) }
   open_record(tab)
-}
-
-fn open_days(tab: BrowserTab) -> List<Text> { tab.texts(css(".is-open .finding small")) }
-
-fn accept(tab: BrowserTab, days: Str) {
-  tab.click("Review {days}")
-  tab.click("Accept the last day")
-  tab.click("Settle")
-}
-
-fn explain(tab: BrowserTab, days: Str) {
-  tab.click("Review {days}")
-  tab.type("Explanation", "A yearly return")
-  tab.click("Save note")
 }
 
 test "a rehire doesn't hide the leaving date, which has to be answered first" {
@@ -46,16 +35,16 @@ test "a rehire doesn't hide the leaving date, which has to be answered first" {
   expect open_days(tab) == ["Jul 1, 2020 onward", "Jan 1, 2024 onward"]
   expect exact_totals(tab) == ["2,922", "2,922"]
 
-  saved = tab.stored(:local, "register")
-  accept(tab, "Jan 1, 2024 onward")
+  before = saved(tab)
+  settle_last_day(tab, "Jan 1, 2024 onward")
   expect tab.texts(css("dialog .warning")) == [
     "Library reports this job as ending on Jun 30, 2020, and as still going on. Review that first, since a later last day can't be accepted while it's open.",
   ]
   expect tab.texts(css("dialog .danger")) == ["Review the earlier last day first."]
-  expect tab.stored(:local, "register") == saved
+  expect saved(tab) == before
   tab.click("Cancel")
 
-  accept(tab, "Jul 1, 2020 onward")
+  settle_last_day(tab, "Jul 1, 2020 onward")
   expect tab.texts(css(".periods td:first-child"))
     == ["Jan 1, 2019 – Jun 30, 2020", "Jan 1, 2019 – Jun 30, 2020", "Jan 1, 2023 – Dec 31, 2023"]
   expect tab.texts(css(".finding > *"))
@@ -68,12 +57,12 @@ test "a rehire doesn't hide the leaving date, which has to be answered first" {
 test "a leaving date keeps its note when a rehire comes, whose last day can then be accepted" {
   tab = open_with(Register(), "/")
   send(tab, [job_goes_on, leaves])
-  explain(tab, "Jul 1, 2020 onward")
+  write_note(tab, "Jul 1, 2020 onward", "A yearly return")
   send(tab, [is_rehired])
   expect tab.texts(css(".findings q")) == ["A yearly return"]
   expect open_days(tab) == ["Jan 1, 2024 onward"]
 
-  accept(tab, "Jan 1, 2024 onward")
+  settle_last_day(tab, "Jan 1, 2024 onward")
   expect exact_totals(tab) == ["1,826", "1,826"] and vesting(tab)[1] == "Reached Dec 30, 2023"
 }
 
@@ -86,7 +75,7 @@ test "yearly returns raise just their latest end, whether they overlap or meet" 
   }
 
   expect tab.texts(css(".finding small")) == ["Jan 1, 2022 onward"]
-  accept(tab, "Jan 1, 2022 onward")
+  settle_last_day(tab, "Jan 1, 2022 onward")
   expect tab.count(css("dialog, .findings li")) == 0
 }
 
@@ -102,17 +91,17 @@ test "the review names the earliest last day that's open, and only for the same 
     tab.click("Review Feb 1, 2022 onward")
     expect tab.has_text(css("dialog .warning"), "this leave as ending on Jan 31, {year},")
     tab.click("Cancel")
-    explain(tab, "Feb 1, {year} onward")
+    write_note(tab, "Feb 1, {year} onward", "A yearly return")
   }
 
-  accept(tab, "Feb 1, 2022 onward")
+  settle_last_day(tab, "Feb 1, 2022 onward")
   expect tab.count(css("dialog")) == 0 and open_days(tab) == ["Jul 1, 2019 onward"]
 }
 
 test "a note on a later last day leaves the earlier one open" {
   tab = open_with(Register(), "/")
   send(tab, [job_goes_on, leaves, is_rehired])
-  explain(tab, "Jan 1, 2024 onward")
+  write_note(tab, "Jan 1, 2024 onward", "A yearly return")
   expect open_days(tab) == ["Jul 1, 2020 onward"]
 }
 

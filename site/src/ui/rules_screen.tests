@@ -1,5 +1,5 @@
 import test_tabs { BrowserTab, css, open_tab, wait }
-import ../pages { open_sample, open_with }
+import ../pages { choose_in_files, go_to, open_sample, open_with }
 import ../records/funds { register_with }
 import ../service/fixtures { work }
 
@@ -18,7 +18,7 @@ test "a rule's effect is shown first, and applies once it's adopted" {
 
   tab.click("Adopt rules")
   expect tab.is_disabled("Adopt rules")
-  tab.click("Members")
+  go_to(tab, "Members")
   expect tab.texts(css(".members .amount")) == ["3 y 219 d", "3 y 219 d"]
 }
 
@@ -84,7 +84,7 @@ test "rules that don't fit are refused" {
 test "leaving with rules that aren't adopted asks first" {
   tab = open_rules()
   tab.type("Name of the fund", "New name")
-  tab.click("Members")
+  go_to(tab, "Members")
   expect tab.address() == "/rules"
 }
 
@@ -101,7 +101,7 @@ test "so does jumping to a member" {
   expect tab.address() == "/members/M-1"
 
   // Now there's nothing left to ask about.
-  tab.click("Members")
+  go_to(tab, "Members")
   tab.click("Find a member")
   tab.press("enter")
   expect tab.address() == "/members/M-1"
@@ -110,8 +110,7 @@ test "so does jumping to a member" {
 test "and so does replacing a register that would otherwise go without a question" {
   tab = open_sample("/rules")
   tab.type("A gap is a break from", "400")
-  tab.click("Files")
-  tab.click("Start an empty register")
+  choose_in_files(tab, "Start an empty register")
   expect tab.address() == "/rules"
   tab.click("Cancel")
   expect tab.value("A gap is a break from") == "400"
@@ -127,7 +126,7 @@ test "milestones can be added and removed, and the form follows Undo" {
   expect tab.value("Name of milestone 1") == "Early retirement" and tab.is_disabled("Adopt rules")
 
   tab.click("Redo")
-  tab.click("Members")
+  go_to(tab, "Members")
   expect tab.texts(css(".members .next > *")) == ["Long service", "Dec 29, 2030"]
 }
 

@@ -1,7 +1,9 @@
 import json
 import test_tabs { BrowserTab, css, open_tab }
 import ../pages {
-  exact_totals, import_return, job_ends, job_goes_on, open_record, open_sample, open_with, totals,
+  choose_report, count_to_2026, exact_totals, go_to, import_return, job_ends, job_goes_on,
+  open_days, open_record, open_sample, open_with, outdated, saved, settle_last_day, totals,
+  totals_now, write_note,
 }
 import ../records/funds { register_with }
 import ../records/register { Register }
@@ -41,7 +43,7 @@ test "a note takes a gap off the list, until it's reopened" {
     and tab.count(css("nav .badge")) == 0
 
   tab.visit("/members/M-1")
-  tab.type("Counted to", "2026-12-31")
+  count_to_2026(tab)
   expect tab.texts(css(".findings q")) == ["Summer at sea"]
     and totals(tab) == ["1 y 303 d", "1 y 303 d"]
   tab.click("Reopen Jul 1, 2025 – Aug 31, 2025")
@@ -71,12 +73,10 @@ test "a note that another tab has written meanwhile isn't overwritten" {
   (tab, other) = (open_with(register_with(periods), "/worklist"), open_tab("/members/M-1"))
   tab.click("Review Ada, Jul 1, 2025 – Aug 31, 2025")
   tab.type("Explanation", "No reply yet")
-  other.click("Review Jul 1, 2025 – Aug 31, 2025")
-  other.type("Explanation", "Summer at sea")
-  other.click("Save note")
+  write_note(other, "Jul 1, 2025 – Aug 31, 2025", "Summer at sea")
   tab.click("Save note")
   expect other.texts(css(".findings q")) == ["Summer at sea"]
-  expect tab.is_visible("That has been changed since you opened it. Close this and look again.")
+  expect tab.is_visible(outdated)
   expect tab.value("Explanation") == "No reply yet"
 }
 
@@ -100,10 +100,9 @@ test "a job that's reported as ending and as going on is asked about, in either 
   tab = open_with(Register(), "/")
   import_return(tab, [first])
   import_return(tab, [second])
-  open_record(tab)
-  expect exact_totals(tab) == ["2,922", "2,922"]
+  expect totals_now(tab) == ["2,922", "2,922"]
 
-  tab.click(css("nav a", showing: "Worklist"))
+  go_to(tab, "Worklist")
   expect tab.texts(css(".finding span"))
     == ["Library reports this job as ending on Jun 30, 2022, and as still going on."]
   expect tab.texts(css(".finding small")) == ["Jul 1, 2022 onward"]
@@ -118,7 +117,7 @@ test "reports that meet have one end, and another last day undoes its note" {
     "A-1,Ann,work,Library,2024-01-01,2024-12-31,100,,",
   ])
   open_record(tab)
-  expect tab.texts(css(".is-open .finding small")) == ["Jan 1, 2025 onward"]
+  expect open_days(tab) == ["Jan 1, 2025 onward"]
   tab.click("Review Jan 1, 2025 onward")
   expect tab.texts(css(".evidence small")) == ["Jan 1, 2019 onward", "Jan 1, 2024 – Dec 31, 2024"]
   tab.type("Explanation", "A yearly return")
@@ -127,7 +126,7 @@ test "reports that meet have one end, and another last day undoes its note" {
 
   import_return(tab, ["A-1,Ann,work,Library,2025-01-01,2025-09-30,100,,"])
   open_record(tab)
-  expect tab.texts(css(".is-open .finding small")) == ["Oct 1, 2025 onward"]
+  expect open_days(tab) == ["Oct 1, 2025 onward"]
   expect tab.count(css(".findings li")) == 1
 }
 
@@ -159,7 +158,7 @@ test "accepting a leaver's last day is previewed, stops their service, and can b
   tab.type("Counted to", "2026-12-31")
   tab.click("Undo last change")
   expect exact_totals(tab) == ["2,922", "2,922"]
-  expect tab.texts(css(".is-open .finding small")) == ["Jul 1, 2022 onward"]
+  expect open_days(tab) == ["Jul 1, 2022 onward"]
 }
 
 test "accepting the last day of a leave puts the member back at work" {
@@ -187,25 +186,21 @@ test "a last day that another tab has overtaken is refused, and changes nothing"
   newer = json.encode(register_with(periods + [work(1, 100, "2022-07-01", "2023-12-31")]))
   tab.store(:local, "register", newer, is_heard: each(true, false))
   tab.click("Settle")
-  expect tab.is_visible("That has been changed since you opened it. Close this and look again.")
-  expect tab.stored(:local, "register") == newer
+  expect tab.is_visible(outdated)
+  expect saved(tab) == newer
 }
 
 test "the latest last day that can be entered is asked about, and its note is saved" {
   periods = [work(1, 100, "2019-01-01", ""), work(1, 100, "2199-12-31", "2199-12-31")]
   tab = open_with(register_with(periods), "/members/M-1")
-  tab.click("Review Jan 1, 2200 onward")
-  tab.type("Explanation", "A placeholder")
-  tab.click("Save note")
+  write_note(tab, "Jan 1, 2200 onward", "A placeholder")
   tab.reload()
   expect tab.texts(css(".findings q")) == ["A placeholder"]
 }
 
 test "a note can be rewritten from its review" {
   tab = open_sample("/members/HC-1188")
-  tab.click("Review Dec 1, 2012 – Apr 2, 2017")
-  tab.type("Explanation", "Studied abroad")
-  tab.click("Save note")
+  write_note(tab, "Dec 1, 2012 – Apr 2, 2017", "Studied abroad")
   expect tab.texts(css(".findings q")) == ["Studied abroad"]
 }
 
@@ -255,7 +250,7 @@ test "it's warned of and refused just when the question would go and the job run
 }
 
 fn saved_periods(tab: BrowserTab) -> List<Period> {
-  json.decode<Register>(tab.stored(:local, "register") else "").member("M-1").periods
+  json.decode<Register>(saved(tab)).member("M-1").periods
 }
 
 const last_day_first = "Review the disputed last day first."
@@ -270,30 +265,22 @@ fn open_a_doubtful_leaver() -> BrowserTab {
   open_with(register_with(periods), "/members/M-1")
 }
 
-fn choose_report(tab: BrowserTab, days: Str, report: Str) {
-  tab.click("Review {days}")
-  tab.click(css("label", showing: report))
-  tab.click("Settle")
-}
-
 test "a choice that would drop a disputed last day is refused, until that day has a note" {
   tab = open_a_doubtful_leaver()
-  saved = tab.stored(:local, "register")
+  before = saved(tab)
   expect exact_totals(tab) == ["2,850", "2,850"] and tab.count(css(".findings .is-open")) == 2
   choose_report(tab, "Jan 1, 2023 – Mar 31, 2023", "Work at 20%")
-  expect tab.is_visible(last_day_first) and tab.stored(:local, "register") == saved
+  expect tab.is_visible(last_day_first) and saved(tab) == before
   tab.click("Cancel")
 
-  tab.click("Review Jul 1, 2022 onward")
-  tab.type("Explanation", "A yearly return")
-  tab.click("Save note")
+  write_note(tab, "Jul 1, 2022 onward", "A yearly return")
   choose_report(tab, "Jan 1, 2023 – Mar 31, 2023", "Work at 20%")
   expect exact_totals(tab) == ["2,850", "2,850"] and tab.count(css("dialog, .findings li")) == 0
 }
 
 test "accepting that last day instead leaves only a gap" {
   tab = open_a_doubtful_leaver()
-  choose_report(tab, "Jul 1, 2022 onward", "Accept the last day")
+  settle_last_day(tab, "Jul 1, 2022 onward")
   expect exact_totals(tab) == ["0", "0"]
   expect tab.texts(css(".finding span")) == ["Nothing is on record for 184 days."]
 }
