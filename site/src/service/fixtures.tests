@@ -2,7 +2,7 @@
 import format { Flat }
 import time
 import ./days { Day, Span, day_of, end_of_time }
-import ./periods { Fact, Period, Reason, Share }
+import ./periods { Period, Reason }
 import ./rules { Amendment, RuleSet, Rules, usual_rules }
 
 pub fn day(text: Str) -> Day {

@@ -1,4 +1,4 @@
-import test_tabs { BrowserTab, css, open_tab, wait }
+import test_tabs { BrowserTab, css, open_tab }
 import ../pages {
   count_to_2026, exact_totals, go_to, open_record, open_with, outdated, restore, saved, take_backup,
   totals_now, vesting,

@@ -1,4 +1,4 @@
-import test_tabs { BrowserTab, css, open_blank_tab, open_tab, wait }
+import test_tabs { css, open_blank_tab, open_tab, wait }
 import ../pages {
   choose_in_files, download, open_sample, open_with, open_with_text, restore, take_backup,
   totals_now,

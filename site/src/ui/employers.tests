@@ -1,4 +1,4 @@
-import test_tabs { BrowserTab, css, open_tab }
+import test_tabs { css, open_tab }
 import ../pages {
   add_employer, go_to, import_return, open_sample, open_with, outdated, rename_employer, totals_now,
 }

@@ -1,5 +1,5 @@
 import json
-import test_tabs { BrowserTab, css, open_blank_tab }
+import test_tabs { BrowserTab, css }
 import ../pages {
   choose_in_files, choose_return, count_to_2026, exact_totals, import_return, job_ends, job_goes_on,
   open_days, open_record, open_with, open_with_text, restore, return_heading, settle_last_day,
