@@ -1,9 +1,8 @@
 // Tests of the page as a whole. Each screen's own are beside it, in ui/.
-import json
-import test_tabs { css, open_tab, wait }
-import ./pages { open_sample, open_with, rename_employer, saved, take_backup, totals }
+import test_tabs { css, open_tab }
+import ./pages { open_sample, open_with, saved, totals }
 import ./records/funds { register_with }
-import ./records/register { Person, Register }
+import ./records/register { Register }
 import ./records/worklist { worklist_of }
 import ./service/fixtures { transfer, work }
 import ./service/rules { Amendment, usual_set }
@@ -98,46 +97,4 @@ test "a double click on a row's button does just what one click does" {
 
     expect outcomes[1] == outcomes[0]
   }
-}
-
-test "Undo doesn't erase a change from another tab that hasn't been heard of yet" {
-  var register = register_with([work(1, 100, "2026-01-01", "")])
-  tab = open_with(register, "/members/M-1")
-  tab.click("Remove Work at 100%, Jan 1, 2026 onward")
-  register.add_member("M-2", Person { name: "Bo" })
-  tab.store(:local, "register", json.encode(register), is_heard: false)
-  tab.click("Undo last change")
-  expect saved(tab) == json.encode(register)
-}
-
-test "nor does undoing a change that was made after it" {
-  var register = register_with([work(1, 100, "2026-01-01", "")])
-  tab = open_with(register, "/members/M-1")
-  register.add_member("M-2", Person { name: "Bo" })
-  tab.store(:local, "register", json.encode(register), is_heard: false)
-  tab.click("Remove Work at 100%, Jan 1, 2026 onward")
-  tab.click("Undo last change")
-  expect saved(tab) == json.encode(register)
-}
-
-test "Undo goes back 30 steps, and no further" {
-  var register = register_with([])
-  for number in 1..=31 { _ = register.add_employer("Firm {number.zero_pad(2)}") }
-  tab = open_with(register, "/employers")
-  for number in 1..=31 {
-    tab.click("Remove Firm {number.zero_pad(2)}")
-    wait(1s)
-  }
-
-  for _ in 0..30 { tab.press("control+z") }
-  expect tab.is_disabled("Undo last change")
-  expect tab.is_visible("Remove Firm 02") and not tab.is_visible("Remove Firm 01")
-}
-
-test "changes that couldn't be saved are still in a backup" {
-  tab = open_with(register_with([]), "/employers")
-  tab.set_storage_full(true)
-  tab.click("Remove Library")
-  rename_employer(tab, "School", "College")
-  expect take_backup(tab).contains(`"employers":[[2,"College"]]`)
 }

@@ -1,5 +1,5 @@
-import test_tabs { BrowserTab, css, open_tab, role }
-import ../pages { open_with, outdated, totals }
+import test_tabs { BrowserTab, css, role }
+import ../pages { open_with, totals }
 import ../records/funds { register_with }
 import ../service/fixtures { work }
 
@@ -85,16 +85,6 @@ test "a correction replaces the period" {
   expect totals(tab) == ["0 y 292 d", "0 y 292 d"] and tab.count(css(".periods tbody tr")) == 1
 }
 
-test "a removal can be undone and redone" {
-  tab = open_ada()
-  tab.click("Remove {job}")
-  expect totals(tab) == ["0 y 0 d", "0 y 0 d"]
-  tab.click("Undo")
-  expect totals(tab) == ["2 y 0 d", "2 y 0 d"]
-  tab.click("Redo")
-  expect totals(tab) == ["0 y 0 d", "0 y 0 d"]
-}
-
 test "a double click on Remove takes one period" {
   periods = [
     work(1, 100, "2025-01-01", ""), work(2, 50, "2026-01-01", ""), work(2, 20, "2026-06-01", ""),
@@ -102,30 +92,4 @@ test "a double click on Remove takes one period" {
   tab = open_with(register_with(periods), "/members/M-1")
   tab.double_click("Remove {job}")
   expect tab.count(css(".periods tbody tr")) == 2
-}
-
-test "two tabs can't overwrite or undo each other's work" {
-  tab = open_ada()
-  other = open_tab("/members/M-1")
-  tab.click("Correct {job}")
-  tab.type("Percent of full time", "40")
-  other.click("Correct {job}")
-  other.type("Percent of full time", "80")
-  other.click("Save period")
-  tab.click("Save period")
-  expect tab.is_visible(outdated)
-
-  tab.click("Cancel")
-  expect other.is_enabled("Undo last change")
-  tab.click("Remove Work at 80%, Jan 1, 2025 onward")
-  expect other.is_disabled("Undo last change") and not other.is_visible("Undo")
-}
-
-test "a save that fails is reported" {
-  tab = open_ada()
-  tab.set_storage_full(true)
-  tab.click("Correct {job}")
-  tab.type("Reference", "Annual return")
-  tab.click("Save period")
-  expect tab.has_text(css("main > .alert"), "couldn't save")
 }

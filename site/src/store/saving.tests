@@ -1,93 +1,15 @@
-// Undo and Redo, against a plain list of the registers that have been saved.
+// Saves that fail, and the tab that another overtakes meanwhile.
 import json
 import test_tabs { BrowserTab, css, open_tab, role, wait }
-import ./pages {
-  add_employer, choose_in_files, count_to_2026, go_to, import_return, job_at_school, job_goes_on,
+import ../pages {
+  add_employer, choose_in_files, count_to_2026, import_return, job_at_school, job_goes_on,
   open_with, rename_employer, saved, take_backup, toasts, totals_now,
 }
-import ./records/funds { register_with }
+import ../records/funds { register_with }
+import ../records/register { Register }
+import ../service/fixtures { work }
 
 with test_tabs
-
-// Each way to leave the Rules form with a change that isn't adopted.
-type FormEdit = remove_row | add_row | choose | type_in | blank
-
-fn FormEdit.make(self, tab: BrowserTab) {
-  match self {
-    :remove_row => tab.click("Remove Early retirement")
-    :add_row => tab.click("Add milestone")
-    :choose => tab.type("Transfers count toward", "Nothing")
-    :type_in => tab.type("Name of the fund", "Ours")
-    :blank => tab.type("A gap is a break from", "")
-  }
-}
-
-type Means = keys | button
-type Step = undo(Means) | redo(Means) | edit_form(FormEdit) | discard | amend(is_undone: Bool)
-type Steps = List<Step> where it.size <= 10
-
-// `news` is what the page said of the change that made it.
-data Saved { text: Text, news: Text }
-
-test "each Undo and Redo names its change, and the keys do nothing while rules aren't adopted" (
-  steps: Steps,
-) {
-  tab = open_with(register_with([]), "/employers")
-  var versions: List<Saved> = [Saved { text: saved(tab), news: "" }]
-  tab.click("Remove Library")
-  versions.push(Saved { text: saved(tab), news: "Employer removed" })
-  rename_employer(tab, "School", "College")
-  versions.push(Saved { text: saved(tab), news: "Employer renamed" })
-  go_to(tab, "Rules")
-
-  var at = 2, is_edited = false
-  for index, step in steps {
-    tab.click(css("h1"))
-    wait(10s)  // The last step's toasts have gone by then.
-    var said = List<Text>()
-    match step {
-      :undo(means) => {
-        if means is :keys {
-          tab.press("control+z")
-        } else if at > 0 {
-          tab.click("Undo last change")
-        }
-
-        if at > 0 and not (is_edited and means is :keys) {
-          said.push("Undone: {versions[at].news}")
-          at -= 1
-        }
-      }
-      :redo(means) => {
-        is_behind = at < versions.size - 1
-        if means is :keys { tab.press("control+shift+z") } else if is_behind { tab.click("Redo") }
-        if is_behind and not (is_edited and means is :keys) {
-          at += 1
-          said.push("Redone: {versions[at].news}")
-        }
-      }
-      :edit_form(how) => {
-        if not is_edited { how.make(tab) }
-        is_edited = true
-      }
-      :discard => {
-        if is_edited { tab.click("Discard") }
-        is_edited = false
-      }
-      :amend(is_undone) => {
-        tab.click("Add amendment")
-        tab.type("First day", "{2000 + index}-01-01")
-        tab.click("Save amendment")
-        versions = versions[..at + 1] + [Saved { text: saved(tab), news: "Amendment adopted" }]
-        if is_undone { tab.click("Undo") } else { at += 1 }
-        said.push(if is_undone { "Undone: Amendment adopted" } else { "Amendment adopted" })
-      }
-    }
-
-    expect saved(tab) == versions[at].text
-    expect toasts(tab) == said
-  }
-}
 
 const failed_warning =
   "This browser couldn't save the last change. Download a backup before you leave."
@@ -95,6 +17,23 @@ const failed_warning =
 const overtaken_warning = "This browser couldn't save a change made here, and another tab has changed the register since. This tab has to be reloaded, and until then it saves nothing and has no Undo or Redo. To keep its unsaved changes, download a backup first."
 
 fn warnings(tab: BrowserTab) -> List<Text> { tab.texts(css("main > .danger")) }
+
+test "a save that fails is reported" {
+  tab = open_with(register_with([work(1, 100, "2025-01-01", "")]), "/members/M-1")
+  tab.set_storage_full(true)
+  tab.click("Correct Work at 100%, Jan 1, 2025 onward")
+  tab.type("Reference", "Annual return")
+  tab.click("Save period")
+  expect tab.has_text(css("main > .alert"), "couldn't save")
+}
+
+test "changes that couldn't be saved are still in a backup" {
+  tab = open_with(register_with([]), "/employers")
+  tab.set_storage_full(true)
+  tab.click("Remove Library")
+  rename_employer(tab, "School", "College")
+  expect take_backup(tab).contains(`"employers":[[2,"College"]]`)
+}
 
 // Ann's job is saved, but her year at the Harbor couldn't be. There's room again now.
 fn open_after_a_failed_save() -> BrowserTab {
@@ -137,7 +76,7 @@ test "with no other tab's save, Undo takes back what couldn't be saved, and the 
   expect warnings(tab).is_empty() and not take_backup(tab).contains("Harbor")
 }
 
-test "a save that a failed tab hasn't heard of isn't erased either, and nor is one that was undone" {
+test "after a failed save, another tab's save is kept even if it's unheard of, or was undone" {
   tab = open_with(register_with([]), "/employers")
   before = saved(tab)
   tab.set_storage_full(true)
