@@ -26,7 +26,7 @@ test "an amendment needs a first day that's in range, and is its own" {
   panic("it should be refused")
 }
 
-test "one that has been corrected, redated or removed since it was seen can't be changed" {
+test "an amendment that was corrected, redated or removed since it was seen can't be changed" {
   seen = Amendment { from: day("2023-01-01"), rules: needing(75) }
   now = each(amended("2023-01-01", needing(76)), amended("2023-01-02", needing(75)), usual_rules())
   expect with_amendment(now, seen, date_of(seen.from), needing(80)) fails Refusal.outdated

@@ -182,7 +182,7 @@ test "a note whose finding had gone doesn't hide one of the kept employer's" {
   expect notes_shown(register) == ["open"] and register.member("A-1").notes == notes
 }
 
-test "nor does it take the place of a note that's on show" {
+test "a note whose finding had gone doesn't take the place of one that's on show" {
   var register = refiled(library, libary)
   explain_next(edit register, "New")
   merge_libary(edit register)

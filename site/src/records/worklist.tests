@@ -19,7 +19,7 @@ test "a gap is on the worklist whether or not an amendment stops it being bridge
     == [Finding { concern: :gap, span: span("2022-12-22", "2023-01-10") }]
 }
 
-test "so is a break, whether or not an amendment makes it forfeit" {
+test "a break is on the worklist whether or not an amendment makes it forfeit" {
   rules =
     amended(each("2018-01-02", "2018-01-01"), RuleSet { ..usual_set(), forfeiture: :forfeited })
   jobs = [work(1, 100, "2015-01-01", "2017-12-31"), work(1, 100, "2019-07-01", "")]

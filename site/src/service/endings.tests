@@ -140,7 +140,7 @@ test "accepting ends the reports that ran on, and no others, however they've bee
 }
 
 // Generated records seldom have several like reports meeting on the very day of a split.
-test "so it does for every four like reports, in either order, with any one of them split" {
+test "accepting ends just what ran on, for any four like reports in either order, with one split" {
   lengths: [Length?] = [1, 2, 3, none]
   shapes = List.filled_by(16, i => Sketch { subject: :job, start: i / 4, length: lengths[i % 4] })
   for code in 0..16 * 16 * 16 * 16 {

@@ -137,7 +137,7 @@ test "the rules on a gap's first day decide whether it forfeits" {
   expect ledger_to("2026-12-31", jobs, rules: amended("2018-01-01", strict)).days() == (2741, 2741)
 }
 
-test "and whether it's bridged" {
+test "the rules on a gap's first day decide whether it's bridged" {
   jobs = [work(1, 100, "2019-01-01", "2022-12-21"), work(1, 100, "2023-01-11", "")]
   strict = RuleSet { ..usual_set(), bridge_days: 0 }
   expect ledger_to("2026-12-31", jobs, rules: amended("2023-01-01", strict)).days() == (2922, 2902)
@@ -153,7 +153,7 @@ test "a longer vesting period unvests nobody" {
     == (0, 0)
 }
 
-test "a shorter one reaches someone who's away only when they're back" {
+test "a shorter vesting period reaches someone who's away only when they're back" {
   rules = amended("2025-01-01", RuleSet { ..usual_set(), vesting_years: 3 })
   stayed = [work(1, 100, "2021-01-01", "")]
   expect not ledger_to("2024-12-31", stayed, rules: rules).is_vested()

@@ -233,7 +233,10 @@ test "the ledger agrees with a count made a day at a time" (entries: List<Entry>
   }
 }
 
-test "so does a career's ledger, on each side of every edge" (career: Career, fund: Fund) {
+test "a career's ledger agrees with a count of each day, on each side of every edge" (
+  career: Career,
+  fund: Fund,
+) {
   (periods, rules) = (career.periods(), fund.rules())
   expected = count_by_day(periods, rules, last: horizon_of(periods) + step)
   for edge in step..horizon_of(periods) by step {

@@ -206,7 +206,7 @@ test "a kind of leave keeps what was chosen, though the new first day's set leav
   expect listed(tab).last() == "Medical leave counts toward: Nothing → Eligibility and benefit"
 }
 
-test "what doesn't fit stays too, and the other rules follow another tab's correction" {
+test "a typed rule stays even if it doesn't fit, while the others follow another tab's correction" {
   (tab, other) = (open_part_timer(), open_tab("/rules"))
   draft(tab, "2025-01-01", [("A member is vested after", "five")])
   other.type(threshold, "75")
@@ -320,7 +320,7 @@ test "a correction is refused once another tab has removed the amendment, which 
   expect listed(other) == listed(tab)
 }
 
-test "so is a removal once another has corrected it, and the second of two from one day" {
+test "an amendment can't be removed once another tab has corrected it, or added once its day is taken" {
   (tab, other) = (open_twice_amended(), open_tab("/rules"))
   tab.click("Remove the amendment from Jan 1, 2030")
   other.click("Correct the amendment from Jan 1, 2030")

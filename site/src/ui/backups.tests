@@ -60,7 +60,7 @@ test "a saved register that can't be read is reported" {
   expect tab.has_text(css("main > .danger"), "can't be read")
 }
 
-test "that warning is as wide as the sample's notice, and has as much room below it" {
+test "an unreadable register's warning is as wide as the sample's notice, with as much room below" {
   tab = open_with_text("not a register", "/")
   [warning, heading, notice, figures] =
     tab.bounding_boxes(css("main > :is(.alert, header, .stats)")) else panic("each is shown once")
@@ -122,7 +122,7 @@ test "each text that couldn't be read is offered just as it was, the latest firs
   expect downloaded == texts.reversed()
 }
 
-test "a browser that has never held one has no such item" {
+test "the Files menu offers no unreadable register if the browser has never held one" {
   tab = open_sample("/")
   tab.click("Start my own register")
   tab.click("Files")

@@ -16,7 +16,7 @@ fn told(periods: [Period], rules: Rules = usual_rules()) -> List<Text> {
   })
 }
 
-test "part time and overlapping jobs" {
+test "part time and overlapping jobs are explained by the threshold and the rule for overlaps" {
   periods = [
     work(1, 30, "2001-01-01", ""), work(2, 20, "2002-01-01", "2002-12-31"),
     work(2, 80, "2003-01-01", ""),
@@ -30,7 +30,7 @@ test "part time and overlapping jobs" {
     .ends_with(": Only the largest share counts toward the benefit.")
 }
 
-test "repeated and conflicting reports" {
+test "a stretch with repeated or conflicting reports says which of them counts" {
   job = work(1, 100, "2001-01-01", "")
   expect told([job, job])
     == ["Library at 100%: Library reports these days more than once, and they count once."]
@@ -38,7 +38,7 @@ test "repeated and conflicting reports" {
     .starts_with("Library at 40%: Library reports 40% and 100%, and the lowest counts")
 }
 
-test "leave and transfers" {
+test "a stretch of leave or a transfer says what it counts toward" {
   job = work(1, 100, "2001-01-01", "")
   expect told([job, leave(1, :medical, "2001-01-01", "")]) == [
     "Medical leave from Library: Medical leave counts toward eligibility only, for up to 180 days in a row.",

@@ -70,7 +70,7 @@ test "a misspelled job becomes one job, and one Undo brings it back" {
   expect tab.is_disabled("Undo last change")
 }
 
-test "reports that differ are then questioned, and the lowest counts" {
+test "after a merge, reports that differ are questioned, and the lowest counts" {
   tab = open_fund([
     [work(library, 80, "2019-01-01", ""), work(libary, 50, "2024-01-01", "2024-12-31")],
   ])
@@ -80,7 +80,7 @@ test "reports that differ are then questioned, and the lowest counts" {
   expect open_findings(tab) == ["Library reports 50% and 80% for the same days."]
 }
 
-test "leave that had no job then suspends the kept employer's" {
+test "after a merge, leave that had no job suspends the kept employer's" {
   tab = open_fund([
     [work(library, 100, "2019-01-01", ""), leave(libary, :medical, "2022-01-01", "2022-12-31")],
   ])
@@ -109,7 +109,7 @@ test "the form marks whoever would lose their vesting, by the employer that's ch
   expect totals_now(tab, name: "Bo") == ["2,922", "1,753.2"]
 }
 
-test "an overbooking becomes a last day that's in dispute" {
+test "a merge can turn an overbooking into a last day that's in dispute" {
   tab = open_fund([
     [work(library, 100, "2019-01-01", ""), work(libary, 100, "2019-01-01", "2024-06-30")],
   ])
@@ -122,7 +122,7 @@ test "an overbooking becomes a last day that's in dispute" {
   expect totals_now(tab) == ["2,008", "2,008"]
 }
 
-test "a conflict and a gap keep their notes" {
+test "a conflict and a gap keep their notes through a merge" {
   tab = open_fund([
     [
       work(libary, 60, "2020-01-01", "2020-12-31"),
@@ -198,7 +198,7 @@ test "a merge is refused if another tab has renamed either employer" {
   expect reporters(other)[2] == reporter
 }
 
-test "or if another tab has merged the two the other way, and that hasn't been heard of yet" {
+test "a merge is refused if another tab has merged the two the other way, even unheard of" {
   var register = misspelled_fund([[work(library, 60, "2019-01-01", "")]])
   tab = open_with(register, "/employers")
   choose_library(tab)

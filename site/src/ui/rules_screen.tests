@@ -88,7 +88,7 @@ test "leaving with rules that aren't adopted asks first" {
   expect tab.address() == "/rules"
 }
 
-test "so does jumping to a member" {
+test "jumping to a member with rules that aren't adopted asks first" {
   tab = open_rules()
   tab.type("Name of the fund", "New name")
   for answer in ["Cancel", "Leave"] {
@@ -107,7 +107,7 @@ test "so does jumping to a member" {
   expect tab.address() == "/members/M-1"
 }
 
-test "and so does replacing a register that would otherwise go without a question" {
+test "replacing even the untouched sample asks before leaving rules that aren't adopted" {
   tab = open_sample("/rules")
   tab.type("A gap is a break from", "400")
   choose_in_files(tab, "Start an empty register")
