@@ -92,6 +92,22 @@ test "after a failed save, another tab's save is kept even if it's unheard of, o
   expect take_backup(tab).contains("Harbor")
 }
 
+test "an overtaken tab's changes are checked against its own register, and aren't saved" {
+  (tab, other) = (open_with(Register(), "/employers"), open_tab("/employers"))
+  tab.set_storage_full(true)
+  add_employer(tab, "Zoo")
+  tab.set_storage_full(false)
+  add_employer(other, "Museum")
+  theirs = saved(other)
+  expect json.decode<Register>(theirs).employers.values() == ["Museum"]
+
+  add_employer(tab, "Zoo")
+  expect tab.texts(css("dialog .danger")) == ["Another employer has that name."]
+  tab.click("Cancel")
+  add_employer(tab, "Museum")
+  expect toasts(tab) == ["Employer added, but only in this tab"] and saved(tab) == theirs
+}
+
 type Act = add | undo | redo | reload
 type Standing = in_step | failed | overtaken
 data Turn { is_second: Bool, act: Act, is_full: Bool }

@@ -4,6 +4,7 @@ import ../pages {
   totals_now, vesting,
 }
 import ../records/funds { fund_with }
+import ../records/register { Register }
 import ../service/fixtures { amended, transfer, work }
 import ../service/rules { LeaveRule, usual_rules, usual_set }
 
@@ -262,6 +263,20 @@ test "an amendment that doesn't fit is refused with its reason, whether it's new
   }
 
   expect listed(tab) == twice_amended and saved(tab) == before
+}
+
+test "in place of a preview, the form says that a rule is blank or that the day is taken" {
+  tab = open_with(Register(), "/rules")
+  preview = css("dialog aside p")
+  draft(tab, "2025-01-01", [("A member is vested after", "")])
+  expect tab.texts(preview)
+    == ["Some of the rules are blank or don't fit. Press Save amendment to see which."]
+  tab.type("A member is vested after", "4")
+  expect tab.texts(preview)[0] == "Nobody's service or vesting would change."
+  tab.click("Save amendment")
+
+  draft(tab, "2025-01-01", [])
+  expect tab.texts(preview) == ["There's already an amendment from that day."]
 }
 
 test "a correction to the original rules keeps an amendment that was added meanwhile" {

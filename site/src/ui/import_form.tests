@@ -3,7 +3,7 @@ import test_tabs { BrowserTab, css }
 import ../pages {
   choose_in_files, choose_return, count_to_2026, exact_totals, import_return, job_ends, job_goes_on,
   open_days, open_record, open_with, open_with_text, restore, return_heading, settle_last_day,
-  take_backup, totals_now, write_note,
+  take_backup, totals_now, vesting, write_note,
 }
 import ../records/funds { register_with }
 import ../records/register { Register }
@@ -28,6 +28,18 @@ test "a return is previewed, imported, and undone in one step" {
   expect tab.texts(css(".members .amount")) == ["0 y 0 d", "0 y 0 d"]
 }
 
+test "the example that the form offers is imported, and raises no finding" {
+  tab = open_with(Register(), "/")
+  tab.click("Import a return")
+  tab.click("Download an example")
+  tab.click("Cancel")
+  expect choose_return(tab, tab.downloads()[0].text())
+    == ["3 periods to add", "1 new member", "New employers: City Library"]
+  tab.click("Import periods")
+  expect totals_now(tab, name: "Sam Example") == ["4,505", "3,794.8"]
+  expect vesting(tab)[1] == "Reached Aug 30, 2019" and tab.count(css(".findings li")) == 0
+}
+
 test "one bad row keeps the whole file out" {
   tab = open_return(good_rows + "M-3,Cy,Zoo,2025-01-01,2024-01-01,50\n")
   expect tab.texts(css(".preview li")) == ["Line 4: The last day can't be before the first."]
@@ -35,6 +47,13 @@ test "one bad row keeps the whole file out" {
   expect tab.is_visible("Nothing was imported. Mend the file, and choose it again.")
   tab.click("Cancel")
   expect tab.texts(css(".members .amount")) == ["0 y 0 d", "0 y 0 d"]
+}
+
+test "the preview names the first six bad rows, and counts any others" {
+  named = List.filled_by(6, i => "Line {i + 2}: The last day can't be before the first.")
+  (count, lines) = each((8, named + ["And 2 more."]), (6, named))
+  rows = "A-1,Ann,work,Library,2020-01-01,2019-12-31,100,,\n".repeat(count)
+  expect choose_return(open_with(Register(), "/"), "{return_heading}\n{rows}") == lines
 }
 
 test "a percent with three decimals is refused for that, and one over 100 for its size" {

@@ -3,7 +3,8 @@ import json
 import test_tabs { BrowserTab, css, open_tab }
 import ../pages {
   choose_report, exact_totals, import_return, job_ends, job_goes_on, open_days, open_record,
-  open_sample, open_with, outdated, saved, settle_last_day, totals, vesting, write_note,
+  open_sample, open_with, outdated, saved, settle_last_day, toasts, totals, totals_now, vesting,
+  write_note,
 }
 import ../records/funds { register_with }
 import ../records/register { Register }
@@ -52,6 +53,22 @@ test "choosing a report takes the disputed days out of the other" {
   expect tab.texts(css(".periods td:first-child"))
     == ["Jan 1, 2025 – Jun 30, 2025", "Jul 1, 2025 – Jul 10, 2025", "Jul 11, 2025 onward"]
   expect totals(tab) == ["2 y 0 d", "1 y 361 d"] and tab.count(css(".findings li")) == 0
+}
+
+test "choosing between two reasons for a leave counts it by the one that's chosen" {
+  tab = open_with(Register(), "/")
+  import_return(tab, [
+    job_goes_on,
+    "A-1,Ann,leave,Library,2020-01-01,2020-03-31,,parental,",
+    "A-1,Ann,leave,Library,2020-01-01,2020-03-31,,personal,",
+  ])
+  expect totals_now(tab) == ["2,831", "2,831"]
+  expect tab.texts(css(".finding span"))
+    == ["Library reports parental and personal leave for the same days."]
+
+  choose_report(tab, "Jan 1, 2020 – Mar 31, 2020", "Parental leave")
+  expect toasts(tab) == ["Reports settled"] and tab.count(css(".findings li")) == 0
+  expect exact_totals(tab) == ["2,922", "2,831"]
 }
 
 test "accepting a leaver's last day is previewed, stops their service, and can be undone" {
@@ -168,6 +185,52 @@ test "a leaving date keeps its note when a rehire comes, whose last day can then
 
   settle_last_day(tab, "Jan 1, 2024 onward")
   expect exact_totals(tab) == ["1,826", "1,826"] and vesting(tab)[1] == "Reached Dec 30, 2023"
+}
+
+test "a leaving date that's reopened has to be answered first again, until that's undone" {
+  tab = open_with(Register(), "/")
+  import_return(tab, [job_goes_on, leaves, is_rehired])
+  open_record(tab)
+  write_note(tab, "Jul 1, 2020 onward", "A yearly return")
+  tab.click("Reopen Jul 1, 2020 onward")
+  settle_last_day(tab, "Jan 1, 2024 onward")
+  expect tab.texts(css("dialog .danger")) == ["Review the earlier last day first."]
+  tab.click("Cancel")
+
+  tab.click("Undo last change")
+  expect toasts(tab) == ["Undone: Put back on the worklist"]
+  settle_last_day(tab, "Jan 1, 2024 onward")
+  expect toasts(tab)[0] == "Last day accepted" and exact_totals(tab) == ["1,826", "1,826"]
+}
+
+test "of two reports that could take over, accepting ends the one with the same reference" {
+  leaver: List<Text> = [
+    "Jan 1, 2019 – Dec 31, 2019",
+    "Leaver",
+    "Jan 1, 2019 – Dec 31, 2019",
+    "Payroll",
+  ]
+  cases: [(Str, Str, List<Text>)] = [
+    ("Payroll", "Rehired", ["Jan 1, 2023 onward", "Rehired"]),
+    (
+      "Rehired",
+      "Payroll",
+      ["Jan 1, 2023 – Dec 31, 2024", "Rehired", "Jan 1, 2025 onward", "Rehired"],
+    ),
+  ]
+  (in_two_rows, in_one_row, rehire) = cases[each(0, 1)]
+  tab = open_with(Register(), "/")
+  import_return(tab, [
+    "A-1,Ann,work,Library,2019-01-01,2019-12-31,100,,Leaver",
+    "A-1,Ann,work,Library,2019-01-01,2022-12-31,100,,Payroll",
+    "A-1,Ann,work,Library,2023-01-01,2024-12-31,100,,{in_two_rows}",
+    "A-1,Ann,work,Library,2025-01-01,,100,,{in_two_rows}",
+    "A-1,Ann,work,Library,2023-01-01,,100,,{in_one_row}",
+  ])
+  open_record(tab)
+  settle_last_day(tab, "Jan 1, 2020 onward")
+  expect tab.texts(css(".periods td:first-child, .periods td:nth-child(4)")) == leaver + rehire
+  expect exact_totals(tab) == ["1,461", "1,461"]
 }
 
 test "yearly returns raise just their latest end, whether they overlap or meet" {

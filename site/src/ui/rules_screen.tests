@@ -1,6 +1,7 @@
 import test_tabs { BrowserTab, css, open_tab, wait }
-import ../pages { choose_in_files, go_to, open_sample, open_with }
+import ../pages { choose_in_files, go_to, import_return, open_sample, open_with }
 import ../records/funds { register_with }
+import ../records/register { Register }
 import ../service/fixtures { work }
 
 with test_tabs
@@ -20,6 +21,19 @@ test "a rule's effect is shown first, and applies once it's adopted" {
   expect tab.is_disabled("Adopt rules")
   go_to(tab, "Members")
   expect tab.texts(css(".members .amount")) == ["3 y 219 d", "3 y 219 d"]
+}
+
+test "the preview names the first fifty members that it would affect, and counts any others" {
+  (count, rest) = each((52, some("And 2 more.")), (50, none))
+  names = List.filled_by(count, i => "Member {i + 1}")
+  rows = List.filled_by(count, i => "M-{i + 1},{names[i]},work,Library,2019-01-01,,60,,")
+  tab = open_with(Register(), "/")
+  import_return(tab, rows.map(row => row[..]))
+  go_to(tab, "Rules")
+  tab.type("A whole day of eligibility needs", "75")
+  expect tab.is_visible("This would affect {count} members.")
+  expect tab.texts(css(".impact strong")) == names[..50].map(name => "{name} No longer vested")
+  expect tab.texts(css(".impact li")).get(50) == rest
 }
 
 test "a preview that's counted to an earlier day says what it leaves out" {
