@@ -115,15 +115,16 @@ test "a row is filed just if it's new and isn't on record, and every row is acco
       gist = Line { ..line, is_in_capitals: false }.report()
       is_on_record = reported_spans(before, period.fact).has(period.span)
       is_new = not is_on_record and not seen.has(gist)
-      tally = file_return(edit register, return_of([line], ""))
+      summary = file_return(edit register, return_of([line], ""))
       expect register.member("M-1").periods == if is_new { before + [period] } else { before }
-      expect (tally.periods, tally.repeats) == (Int(is_new), Int(is_on_record))
-      expect tally.left_out.size == Int(not is_new and not is_on_record)
+      expect (summary.periods, summary.repeats) == (Int(is_new), Int(is_on_record))
+      expect summary.left_out.size == Int(not is_new and not is_on_record)
       seen.push(gist)
     }
 
-    tally = file_return(edit whole, return_of(lines, ""))
-    expect whole == register and tally.periods + tally.repeats + tally.left_out.size == lines.size
+    summary = file_return(edit whole, return_of(lines, ""))
+    expect whole == register
+      and summary.periods + summary.repeats + summary.left_out.size == lines.size
   }
 }
 

@@ -5,7 +5,7 @@ import ./changes { Change, apply }
 import ./funds { merge_of, misspelled_fund }
 import ./refusals { Refusal }
 import ./register { Register }
-import ./returns { Tally, file_return }
+import ./returns { ImportSummary, file_return }
 import ./standing { shifts_to, standings }
 import ./worklist { worklist_of }
 
@@ -58,7 +58,7 @@ test "a return that's sent again after a merge doesn't undo what the clerk did" 
   apply(edit register, :remove_period("B-2", work(libary, 100, "2019-01-01", "")))
   merge_libary(edit register)
   expect register.member("A-1").imported.size == 1
-  expect file_return(edit register, sent) == Tally {
+  expect file_return(edit register, sent) == ImportSummary {
     repeats: 2,
     left_out: [
       "Line 4: B-2 had this row before, and it has since been changed or removed. It's left out.",

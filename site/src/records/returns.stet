@@ -20,7 +20,7 @@ const needed_columns: List<Text> = ["number", "employer", "first_day", "last_day
 
 // What a return adds. `repeats` counts the rows that were on record already, and `left_out`
 // names each of those that once were. `renamed` tells of each employer's former name that it uses.
-pub data Tally {
+pub data ImportSummary {
   periods: Int = 0,
   repeats: Int = 0,
   left_out: List<Text> = [],
@@ -31,57 +31,57 @@ pub data Tally {
 }
 
 // Files every row that it can, and lists what's wrong with the others.
-pub fn file_return(edit register: Register, text: Str) -> Tally {
+pub fn file_return(edit register: Register, text: Str) -> ImportSummary {
   claim only_adds(old register, register) and files_only_new_rows(old register, register)
 
   (members, employers) = (register.members.size, register.employers.size)
-  var tally = Tally {}
-  file_rows(edit register, text, edit tally) catch error {
-    tally.problems.push("It can't be read as CSV: {error}")
+  var summary = ImportSummary {}
+  file_rows(edit register, text, edit summary) catch error {
+    summary.problems.push("It can't be read as CSV: {error}")
   }
 
-  tally.members = register.members.size - members
-  tally.employers = register.employers.values()[employers..]
-  tally
+  summary.members = register.members.size - members
+  summary.employers = register.employers.values()[employers..]
+  summary
 }
 
-fn file_rows(edit register: Register, text: Str, edit tally: Tally) {
+fn file_rows(edit register: Register, text: Str, edit summary: ImportSummary) {
   claim only_adds(old register, register) and files_only_new_rows(old register, register)
 
   var rows = csv.named_reader(text, csv.guess_separator(text))
   rows.rename_columns(name => name.trim().lower_ascii().replace(" ", "_"))
   missing = needed_columns.filter(name => not rows.names.has(name))
   if not missing.is_empty() {
-    return tally.problems.push("Its first row doesn't name these columns: {missing.join(", ")}.")
+    return summary.problems.push("Its first row doesn't name these columns: {missing.join(", ")}.")
   }
 
   while rows.next() {
     invariant only_adds(old register, register) and files_only_new_rows(old register, register)
 
     if rows.row.all(cell => cell.is_blank()) { continue }
-    file_row(edit register, rows, edit tally) catch refusal {
-      tally.problems.push("Line {rows.line}: {refusal.message}")
+    file_row(edit register, rows, edit summary) catch refusal {
+      summary.problems.push("Line {rows.line}: {refusal.message}")
     }
   }
 }
 
-fn file_row(edit register: Register, row: csv.Reader, edit tally: Tally) {
+fn file_row(edit register: Register, row: csv.Reader, edit summary: ImportSummary) {
   claim only_adds(old register, register) and files_only_new_rows(old register, register)
 
   id = member_id(cell(row, "number")) else fail Refusal.no_number
   find_or_add_member(edit register, id, cell(row, "name"))
 
-  report = report_in(row)
+  report = report_from_row(row)
   if report.kind is not :transfer
       and register.news_of_name(report.source) is some(news)
-      and not tally.renamed.has(news) {
-    tally.renamed.push(news)
+      and not summary.renamed.has(news) {
+    summary.renamed.push(news)
   }
 
   match file_once(edit register, id, report) {
-    :filed => tally.periods += 1
-    :on_record => tally.repeats += 1
-    :left_out => tally.left_out.push(
+    :filed => summary.periods += 1
+    :on_record => summary.repeats += 1
+    :left_out => summary.left_out.push(
       "Line {row.line}: {id} had this row before, and it has since been changed or removed. It's left out."
     )
   }
@@ -118,37 +118,53 @@ fn find_or_add_member(edit register: Register, id: MemberId, name: Str) {
   }
 }
 
-fn report_in(row: csv.Reader) -> Report {
-  kind_name = cell(row, "kind").lower_ascii()
-  kind = if kind_name == "" {
-    if cell(row, "reason") != "" { fail Refusal.no_kind }
-    Kind.work
-  } else {
-    Kind.from_name(kind_name) else fail Refusal.unknown_kind
-  }
-
-  percent = cell(row, "percent").replace("%", "").replace(",", ".").trim()
+fn report_from_row(row: csv.Reader) -> Report {
   var report = Report {
-    kind,
+    kind: kind_in(row),
     source: cell(row, "employer"),
     first: date_in(cell(row, "first_day")),
     last: date_in(cell(row, "last_day")),
-    percent: Percent.read(percent),
     reference: cell(row, "reference"),
   }
 
-  if kind is :leave {
+  if report.kind is :leave {
     report.reason =
       Reason.from_name(cell(row, "reason").lower_ascii()) else fail Refusal.unknown_reason
-    if cell(row, "percent") != "" and report.percent != 100 { fail Refusal.part_time_leave }
-  } else if report.percent is none
-      and percent.to_float() is some(number)
-      and 0.0 <= number <= 100.0 {
-    fail Refusal.too_many_decimals
+    check_whole_job(cell(row, "percent"))
+  } else {
+    report.percent = percent_in(cell(row, "percent"))
   }
 
   report
 }
+
+fn kind_in(row: csv.Reader) -> Kind {
+  name = cell(row, "kind").lower_ascii()
+  if name != "" { return Kind.from_name(name) else fail Refusal.unknown_kind }
+  if cell(row, "reason") != "" { fail Refusal.no_kind }
+  :work
+}
+
+// Leave has no share of its own. So any percent but 100 is refused as part-time leave, however many
+// decimals it has.
+fn check_whole_job(percent: Str) {
+  if percent != "" and Percent.read(bare_number(percent)) != 100 { fail Refusal.part_time_leave }
+}
+
+// The share of work or a transfer. One that can't be read is refused later for its range, and that
+// wouldn't be true of 33.333, so this gives such a number its own reason.
+fn percent_in(text: Str) -> Percent? {
+  written = bare_number(text)
+  percent = Percent.read(written)
+  if percent is none and written.to_float() is some(number) and 0.0 <= number <= 100.0 {
+    fail Refusal.too_many_decimals
+  }
+
+  percent
+}
+
+// A spreadsheet may write 62.5 as "62,5 %".
+fn bare_number(percent: Str) -> Text { percent.replace("%", "").replace(",", ".").trim() }
 
 // Other ways to write a date are refused, since 03/04/2020 is two different days.
 fn date_in(text: Str) -> time.Date? {

@@ -12,21 +12,21 @@ const heading = "Number,Name,Kind,Employer,First day,Last day,Percent,Reason\n"
 test "the example is filed, and filing it again adds nothing" {
   var register = register_with([])
   expect file_return(edit register, example_return)
-    == Tally { periods: 3, members: 1, employers: ["City Library"] }
-  expect file_return(edit register, example_return) == Tally { repeats: 3 }
+    == ImportSummary { periods: 3, members: 1, employers: ["City Library"] }
+  expect file_return(edit register, example_return) == ImportSummary { repeats: 3 }
 }
 
 test "a spreadsheet's marks, semicolons and blank rows are taken in stride" {
   var register = register_with([])
   text = "\u{feff}number;employer;first_day;last_day;percent\r\nm-1; LIBRARY ;2020-01-01;;60,0%\r\n;;;;\r\n"
-  expect file_return(edit register, text) == Tally { periods: 1 }
+  expect file_return(edit register, text) == ImportSummary { periods: 1 }
   expect register.member("M-1").periods == [work(1, 60, "2020-01-01", "")]
 }
 
 test "a column that isn't known is ignored" {
   var register = register_with([])
   text = "number,full name,type,employer,first_day,last_day,percent\nM-1,Bo,transfer,Library,2020-01-01,2020-12-31,40"
-  expect file_return(edit register, text) == Tally { periods: 1 }
+  expect file_return(edit register, text) == ImportSummary { periods: 1 }
   expect register.member("M-1").periods == [work(1, 40, "2020-01-01", "2020-12-31")]
 }
 
@@ -38,7 +38,7 @@ test "each kind of row is filed as it's written, under a name in any case" {
     M-1,ada,leave,School,2021-01-01,2021-06-30,,Military,Form 3
     M-1,,transfer,Old,2010-01-01,2019-12-31,25,,
     """
-  expect file_return(edit register, text) == Tally { periods: 3 }
+  expect file_return(edit register, text) == ImportSummary { periods: 3 }
   expect register.member("M-1").periods == [
     Period { ..work(1, 60, "2020-01-01", ""), reference: "Return 7" },
     Period { ..leave(2, :military, "2021-01-01", "2021-06-30"), reference: "Form 3" },
@@ -48,16 +48,16 @@ test "each kind of row is filed as it's written, under a name in any case" {
 
 test "a row is a repeat only if its days and its fact are on record, whatever the reference" {
   known = Period { ..work(1, 60, "2020-01-01", "2020-12-31"), reference: "Return 7" }
-  for (row, tally) in [
-    ("M-1,,,Library,2020-01-01,2020-12-31,60,", Tally { repeats: 1 }),
-    ("M-1,,,Library,2020-01-02,2020-12-31,60,", Tally { periods: 1 }),
-    ("M-1,,,Library,2020-01-01,2020-12-30,60,", Tally { periods: 1 }),
-    ("M-1,,,Library,2020-01-01,2020-12-31,61,", Tally { periods: 1 }),
-    ("M-1,,,School,2020-01-01,2020-12-31,60,", Tally { periods: 1 }),
-    ("M-2,Bo,,Library,2020-01-01,2020-12-31,60,", Tally { periods: 1, members: 1 }),
+  for (row, summary) in [
+    ("M-1,,,Library,2020-01-01,2020-12-31,60,", ImportSummary { repeats: 1 }),
+    ("M-1,,,Library,2020-01-02,2020-12-31,60,", ImportSummary { periods: 1 }),
+    ("M-1,,,Library,2020-01-01,2020-12-30,60,", ImportSummary { periods: 1 }),
+    ("M-1,,,Library,2020-01-01,2020-12-31,61,", ImportSummary { periods: 1 }),
+    ("M-1,,,School,2020-01-01,2020-12-31,60,", ImportSummary { periods: 1 }),
+    ("M-2,Bo,,Library,2020-01-01,2020-12-31,60,", ImportSummary { periods: 1, members: 1 }),
   ] {
     var register = register_with([known])
-    expect file_return(edit register, heading + row) == tally
+    expect file_return(edit register, heading + row) == summary
   }
 }
 
@@ -66,7 +66,7 @@ test "a last day is asked about, even if the job had been split on the day after
   var register = register_with([job])
   register.split_period("M-1", job, day("2022-07-01"))
   expect file_return(edit register, heading + "M-1,,,Library,2019-01-01,2022-06-30,100,")
-    == Tally { periods: 1 }
+    == ImportSummary { periods: 1 }
   expect worklist_of(register).map(it => it.finding.span) == [span("2022-07-01", "")]
 }
 
@@ -75,21 +75,24 @@ test "a row is still a repeat once its period has been split" {
   var register = register_with([first, work(1, 100, "2022-07-01", "")])
   register.split_period("M-1", first, day("2020-07-01"))
   expect file_return(edit register, heading + "M-1,,,Library,2019-01-01,2022-06-30,100,")
-    == Tally { repeats: 1 }
+    == ImportSummary { repeats: 1 }
   expect worklist_of(register).is_empty()
 }
 
 test "corrected parts are one report just while they're alike" {
   job = work(1, 100, "2019-01-01", "")
   first_part = heading + "M-1,,,Library,2019-01-01,2022-06-30,100,"
-  cases: [(Percent, Tally)] = [(100, Tally { periods: 1 }), (60, Tally { repeats: 1 })]
-  for (percent, tally) in cases {
+  cases: [(Percent, ImportSummary)] = [
+    (100, ImportSummary { periods: 1 }),
+    (60, ImportSummary { repeats: 1 }),
+  ]
+  for (percent, summary) in cases {
     var register = register_with([job])
     register.split_period("M-1", job, day("2022-07-01"))
     second = register.member("M-1").periods[1]
     correction = Report { ..report_of(second, register), percent, reference: "Letter" }
     file_report(edit register, "M-1", correction, second)
-    expect file_return(edit register, first_part) == tally
+    expect file_return(edit register, first_part) == summary
   }
 }
 
@@ -125,7 +128,7 @@ test "returns file the same rows, however the record is split between them" (
   for (rows, cuts) in rounds {
     expect file_return(edit parts, return_of(rows)) == file_return(edit whole, return_of(rows))
     split_up(edit parts, cuts)
-    expect file_return(edit parts, return_of(rows)) == Tally { repeats: rows.size }
+    expect file_return(edit parts, return_of(rows)) == ImportSummary { repeats: rows.size }
   }
 
   for date in day("2020-01-01")..day("2020-01-09") {
@@ -144,7 +147,7 @@ test "a transfer that was removed is left out, however its fund is spelled" {
   _ = file_return(edit register, heading + row)
   register.replace_period("M-1", transfer("Old Fund", 100, "2014-01-01", "2018-12-31"), [])
   expect file_return(edit register, heading + row.replace("Old Fund", "OLD FUND"))
-    == Tally { left_out: [left_out(2, "M-1")] }
+    == ImportSummary { left_out: [left_out(2, "M-1")] }
   expect register.member("M-1").periods.is_empty()
 }
 
@@ -156,14 +159,14 @@ test "a row is remembered for just its own member, under any number, until its e
   register.amend_member("M-1", "M-2", Person { name: "Ada" })
   renumbered = first.replace("M-1", "M-2")
   expect file_return(edit register, renumbered)
-    == Tally { left_out: [left_out(2, "M-2"), left_out(3, "M-2")] }
+    == ImportSummary { left_out: [left_out(2, "M-2"), left_out(3, "M-2")] }
 
   register.remove_employer(1)
   expect register.member("M-2").imported.map(row => row.fact) == [:work(2, 10_000)]
   expect file_return(edit register, renumbered)
-    == Tally { periods: 1, left_out: [left_out(3, "M-2")], employers: ["Library"] }
+    == ImportSummary { periods: 1, left_out: [left_out(3, "M-2")], employers: ["Library"] }
   expect file_return(edit register, heading + "M-1,Bo,,School,2020-01-01,,100,")
-    == Tally { periods: 1, members: 1 }
+    == ImportSummary { periods: 1, members: 1 }
 }
 
 test "a row from before a birth that was entered later is left out, and only a new one is refused" {
@@ -172,7 +175,8 @@ test "a row from before a birth that was entered later is left out, and only a n
   _ = file_return(edit register, heading + row)
   register.replace_period("M-2", work(1, 100, "1919-01-01", ""), [work(1, 100, "2019-01-01", "")])
   register.amend_member("M-2", "M-2", Person { name: "Bo", born: day("1990-01-01") })
-  expect file_return(edit register, heading + row) == Tally { left_out: [left_out(2, "M-2")] }
+  expect file_return(edit register, heading + row)
+    == ImportSummary { left_out: [left_out(2, "M-2")] }
   expect file_return(edit register, heading + row.replace("1919", "1920")).problems
     == ["Line 2: Service can't begin before the member was born."]
 }
@@ -185,7 +189,7 @@ test "a former name is told of once, still finds its remembered rows, and means 
   register.rename_employer(1, "City Library")
   register.rename_employer(2, "College")
   rows = row + "M-1,,,library,2021-01-01,,100,\nM-1,,transfer,School,2010-01-01,2010-12-31,100,"
-  expect file_return(edit register, heading + rows) == Tally {
+  expect file_return(edit register, heading + rows) == ImportSummary {
     periods: 2,
     left_out: [left_out(2, "M-1")],
     renamed: ["Library is now City Library."],
@@ -216,7 +220,7 @@ test "a name or a word means the same however it's written, in any column" (
   var register = register_with([])
   _ = file_return(edit register, heading + cells.join(","))
   rewritten = List.filled_by(8, i => written(cells[i], writings[i]))
-  expect file_return(edit register, heading + rewritten.join(",")) == Tally { repeats: 1 }
+  expect file_return(edit register, heading + rewritten.join(",")) == ImportSummary { repeats: 1 }
 }
 
 test "each bad row is reported with its line" {

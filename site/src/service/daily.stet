@@ -4,6 +4,13 @@ import ./rules { Counts, Measure, Overlap, RuleSet, full_day }
 
 pub type Source = employer(EmployerId) | fund(Text)
 
+pub fn source_of(fact: Fact) -> Source {
+  match fact {
+    :work(employer, _) | :leave(employer, _) => :employer(employer)
+    :transfer(fund, _) => :fund(fund)
+  }
+}
+
 // One job or one transfer, however many reports there are of it.
 pub data Part { source: Source, share: Share, leave: Reason?, counts: Counts }
 

@@ -1,12 +1,11 @@
 // Says in words what a stretch is, why it earns what it does, and what a finding is about.
 import locale
 import ../records/register { Register }
-import ../service/daily { Part, Source, parts_of, report_in }
+import ../service/daily { Part, Source, parts_of, report_in, source_of }
 import ../service/findings { Finding }
 import ../service/periods { Fact, Reason, full_time }
 import ../service/rules { RuleSet }
 import ../service/stretches { Credit, Outcome, Stretch }
-import ./geometry { source_of }
 import ./words { day_text, days_text, percent_text, service_text }
 
 pub fn source_name(source: Source, register: Register) -> Text {

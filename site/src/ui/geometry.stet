@@ -1,8 +1,8 @@
 // Where things go in the drawings. Positions are percentages of the drawing's width.
 import time
-import ../service/daily { Source }
+import ../service/daily { Source, source_of }
 import ../service/days { Day, Span, date_of, end_of_time }
-import ../service/periods { Fact, Period }
+import ../service/periods { Period }
 
 // An axis of whole years.
 pub data Scale { first_year: Int, end_year: Int, from: Int, until: Int }
@@ -57,11 +57,4 @@ pub fn lanes_of(periods: [Period]) -> List<Lane> {
   }
 
   lanes.values()
-}
-
-pub fn source_of(fact: Fact) -> Source {
-  match fact {
-    :work(employer, _) | :leave(employer, _) => :employer(employer)
-    :transfer(fund, _) => :fund(fund)
-  }
 }

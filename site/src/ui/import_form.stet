@@ -3,7 +3,7 @@
 import browser
 import locale
 import ../records/register { Register }
-import ../records/returns { Tally, example_return, file_return }
+import ../records/returns { ImportSummary, example_return, file_return }
 import ../store
 import ./backups { FileChooser }
 import ./form_dialog { FormDialog }
@@ -43,38 +43,41 @@ pub view ImportForm(on.close) {
         if @text.is_blank() {
           <p>"It's empty, or it wasn't saved as UTF-8."</p>
         } else {
-          <Preview tally={trial(store.register, @text)}/>
+          <Preview summary={trial(store.register, @text)}/>
         }
       </div>
     }
   </FormDialog>
 }
 
-fn trial(take register: Register, text: Str) -> Tally { file_return(edit register, text) }
+fn trial(take register: Register, text: Str) -> ImportSummary { file_return(edit register, text) }
 
-view Preview(tally: Tally) {
-  <ul class.danger={not tally.problems.is_empty()}>
-    for i, line in lines_of(tally) key i { <li>{line}</li> }
+view Preview(summary: ImportSummary) {
+  <ul class.danger={not summary.problems.is_empty()}>
+    for i, line in lines_of(summary) key i { <li>{line}</li> }
   </ul>
 }
 
-fn lines_of(tally: Tally) -> List<Text> {
-  more = tally.problems.size - most_problems
+fn lines_of(summary: ImportSummary) -> List<Text> {
+  more = summary.problems.size - most_problems
   if more > 0 {
-    return tally.problems[..most_problems] + ["And {more.with_commas()} more."]
+    return summary.problems[..most_problems] + ["And {more.with_commas()} more."]
   }
 
-  if not tally.problems.is_empty() { return tally.problems }
+  if not summary.problems.is_empty() { return summary.problems }
 
-  var lines: List<Text> = ["{tally.periods.with_noun("period", "periods")} to add"]
-  if tally.repeats > 0 {
-    lines.push("{tally.repeats.with_commas()} already on record, to leave out")
+  var lines: List<Text> = ["{summary.periods.with_noun("period", "periods")} to add"]
+  if summary.repeats > 0 {
+    lines.push("{summary.repeats.with_commas()} already on record, to leave out")
   }
 
-  if tally.members > 0 {
-    lines.push(tally.members.with_noun("new member", "new members"))
+  if summary.members > 0 {
+    lines.push(summary.members.with_noun("new member", "new members"))
   }
 
-  if not tally.employers.is_empty() { lines.push("New employers: {locale.list(tally.employers)}") }
-  lines + tally.renamed + tally.left_out
+  if not summary.employers.is_empty() {
+    lines.push("New employers: {locale.list(summary.employers)}")
+  }
+
+  lines + summary.renamed + summary.left_out
 }

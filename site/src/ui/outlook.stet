@@ -6,7 +6,7 @@ import ../service/days { Day, date_of }
 import ../service/ledger { Ledger }
 import ../service/periods { full_time }
 import ../service/projection { Forecast, Plan, Projection, project, years_ahead }
-import ../service/rules { Measure, full_year }
+import ../service/rules { Measure, full_day, full_year }
 import ../store
 import ./growth { chart_for }
 import ./timeline { YearLines }
@@ -84,9 +84,7 @@ fn detail_text(day: Day?, born: Day?, missing: Int) -> Text {
   if day is some(on) and born is some(birthday) { details.push("at age {age_on(on, birthday)}") }
 
   // What's missing is rounded up, as what's been served is rounded down.
-  if missing > 0 {
-    details.push("{service_text(missing + full_time - 1)} to go")
-  }
+  if missing > 0 { details.push("{service_text(missing + full_day - 1)} to go") }
 
   details.join(", ")
 }

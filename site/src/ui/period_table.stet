@@ -6,9 +6,9 @@ import ../records/register { Register }
 import ../service/periods { Period }
 import ../store
 import ./explanations { source_name }
-import ./geometry { source_of }
 import ./tables { RowButton, one_page }
 import ./words { fact_text, span_text }
+import ../service/daily { source_of }
 
 data PeriodRow { index: Size, from: Int, what: Text, source: Text, reference: Text }
 PeriodRow is fields.Fields

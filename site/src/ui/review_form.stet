@@ -9,8 +9,8 @@ import ../store
 import ./effect { Effect }
 import ./explanations { finding_text, source_name }
 import ./form_dialog { FormDialog }
-import ./geometry { source_of }
 import ./words { day_text, fact_text, span_text }
+import ../service/daily { source_of }
 
 type Answer = note | report(Period) | last_day
 
