@@ -1,5 +1,4 @@
-// The page's state: the register, which the browser saves, and the day that service is counted to.
-import locale
+// The page's register, which the browser saves.
 import storage
 import extra/undo
 import widgets/toasts
@@ -7,7 +6,6 @@ import ./records/changes { Change, apply }
 import ./records/register { Register }
 import ./records/sample { sample_register }
 import ./records/worklist { worklist_of }
-import ./service/days { Day, day_of }
 
 // `news` is what the page said of the change that made this register.
 data Version { register: Register, news: Text }
@@ -39,24 +37,6 @@ pub live is_overtaken = @overtaken is not none
 pub live is_unreadable = @slot.is_unreadable
 pub live can_undo = @history.can_undo()
 pub live can_redo = @history.can_redo()
-
-pub var today = read_today()
-pub var as_of = @today
-
-// In a tab that's left open overnight, the figures stay as they were and Today offers the new date.
-task follow_the_calendar {
-  loop {
-    await sleep(10m)
-    @today = read_today()
-  }
-}
-
-fn read_today() -> Day {
-  date = locale.local_date(Clock.now()) else panic("the clock has no date")
-  day_of(date) else panic("the clock is centuries out")
-}
-
-pub fn count_to(day: Day) { @as_of = day }
 
 // Makes and announces a change. If it's refused, this returns why.
 pub fn attempt(change: Change) -> Text? {

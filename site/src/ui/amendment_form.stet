@@ -5,6 +5,7 @@ import ../records/amendments { with_amendment, without_amendment }
 import ../service/days { date_of, day_of }
 import ../service/rules { Amendment, RuleSet, Rules }
 import ../store
+import ../store/calendar
 import ./form_dialog { FormDialog }
 import ./impact { Impact }
 import ./rule_fields { Field, RuleSetFields }
@@ -19,7 +20,7 @@ pub view AmendmentForm(was: Amendment?, on.close) {
 
   // In a new amendment, each rule that the clerk hasn't typed or chosen follows the first day.
   // A date that's half typed doesn't move it.
-  var copied_on = store.today
+  var copied_on = calendar.today
   live start = was?.rules else store.rules.in_force(@copied_on)
   var entered = Set<Field>()
 

@@ -10,6 +10,7 @@ import ../records/register { Register }
 import ../records/sample { sample_register }
 import ../service/days { date_of }
 import ../store
+import ../store/calendar
 import ./leaving
 
 pub view FilesMenu() {
@@ -61,12 +62,12 @@ pub view SampleNotice() {
 
 fn download_service() {
   Files.download(
-    File([service_csv(store.register, store.as_of)], "service-{date_of(store.as_of)}.csv")
+    File([service_csv(store.register, calendar.as_of)], "service-{date_of(calendar.as_of)}.csv")
   )
 }
 
 fn download_backup() {
-  Files.download(File([json.encode(store.register)], "register-{date_of(store.today)}.json"))
+  Files.download(File([json.encode(store.register)], "register-{date_of(calendar.today)}.json"))
 }
 
 action replace_with(register: Register, name: Text) {

@@ -4,11 +4,12 @@ import ../service/periods { Period }
 import ../service/rules { Measure }
 import ../service/stretches { Credit }
 import ../store
+import ../store/calendar
 import ./words { change_text, day_text, service_text }
 
 pub view Effect(before: [Period], after: [Period]) {
-  live was = ledger_of(before, store.rules, store.as_of + 1).total
-  live now = ledger_of(after, store.rules, store.as_of + 1).total
+  live was = ledger_of(before, store.rules, calendar.as_of + 1).total
+  live now = ledger_of(after, store.rules, calendar.as_of + 1).total
 
   <div class="effect">
     for measure in Measure.all {
@@ -23,9 +24,9 @@ pub view Effect(before: [Period], after: [Period]) {
 
 // A change can look harmless on an earlier day, and still take away service or vesting today.
 pub view EarlierCount() {
-  if store.as_of < store.today {
+  if calendar.as_of < calendar.today {
     <p class="alert" role="note">
-      "This is counted to {day_text(store.as_of)}, so it leaves out any effect since then."
+      "This is counted to {day_text(calendar.as_of)}, so it leaves out any effect since then."
     </p>
   }
 }

@@ -7,6 +7,7 @@ import ../records/worklist { Item }
 import ../service/days { Day }
 import ../service/periods { EmployerId, Fact, facts_on }
 import ../store
+import ../store/calendar
 import ./form_dialog { FormDialog }
 import ./layout { Layout }
 import ./merge_form { MergeForm }
@@ -35,7 +36,7 @@ view Employers() at "/employers" in Layout {
   var is_adding = false
   var renaming: EmployerRow? = none
   var merging: Employer? = none
-  live rows = rows_of(store.register, store.worklist, store.as_of)
+  live rows = rows_of(store.register, store.worklist, calendar.as_of)
   live columns = [
     data_table.column("name", "Employer"),
     data_table.column("employed", "Members employed", searchable: false),
@@ -49,7 +50,9 @@ view Employers() at "/employers" in Layout {
   <header>
     <hgroup>
       <h1>"Employers"</h1>
-      <p>"Who reports to the fund, and how many members each employs on {day_text(store.as_of)}"</p>
+      <p>
+        "Who reports to the fund, and how many members each employs on {day_text(calendar.as_of)}"
+      </p>
     </hgroup>
     <button class="primary" on.click={@is_adding = true}>
       <Icon name={icons.plus}/>"Add employer"

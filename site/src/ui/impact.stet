@@ -4,13 +4,14 @@ import ../service/days { Day }
 import ../service/projection { years_ahead }
 import ../service/rules { Measure, Rules }
 import ../store
+import ../store/calendar
 import ./effect { Changed, EarlierCount }
 import ./words { day_text }
 
 const most_listed = 50
 
 pub view Impact(rules: Rules) {
-  live shifts = shifts_under(rules, store.register, store.as_of)
+  live shifts = shifts_under(rules, store.register, calendar.as_of)
 
   <ShiftList shifts={@shifts}/>
 }

@@ -8,6 +8,7 @@ import widgets/toasts
 import widgets/tooltips
 import ../service/days { Day, date_of, day_of }
 import ../store
+import ../store/calendar
 import ./backups { FilesMenu }
 import ./commands
 
@@ -72,26 +73,26 @@ view Navigation() {
 // The count follows the date as it's typed. If the field is left without a usable date, the count
 // goes back to where it was, and doesn't stay on one of the half-typed ones.
 view CountedTo() {
-  var typed: time.Date? = date_of(store.as_of)
-  var settled = store.as_of
+  var typed: time.Date? = date_of(calendar.as_of)
+  var settled = calendar.as_of
   live typed_day = if @typed is some(date) { day_of(date) } else { none }
 
   fn settle_on(day: Day) {
-    store.count_to(day)
+    calendar.count_to(day)
     (@typed, @settled) = (date_of(day), day)
   }
 
-  <label class="counted-to" class.is-moved={store.as_of != store.today}>
+  <label class="counted-to" class.is-moved={calendar.as_of != calendar.today}>
     <span>"Counted to"</span>
     <input
       type="date"
       value={edit @typed}
-      on.input={store.count_to(@typed_day else return)}
+      on.input={calendar.count_to(@typed_day else return)}
       on.blur={settle_on(@typed_day else @settled)}
     />
   </label>
-  if store.as_of != store.today {
-    <button class="ghost small" on.click={settle_on(store.today)}>"Today"</button>
+  if calendar.as_of != calendar.today {
+    <button class="ghost small" on.click={settle_on(calendar.today)}>"Today"</button>
   }
 }
 

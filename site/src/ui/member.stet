@@ -11,6 +11,7 @@ import ../service/periods { Period }
 import ../service/rules { Measure }
 import ../service/stretches { Credit }
 import ../store
+import ../store/calendar
 import ./layout { Layout }
 import ./leaving
 import ./member_form { MemberForm }
@@ -41,7 +42,7 @@ type OpenForm = details(Person) | period(Period?) | split(Period)
 
 view Record(id: MemberId, member: Member) {
   var open_form: OpenForm? = none
-  live ledger = ledger_to(member, store.rules, store.as_of)
+  live ledger = ledger_to(member, store.rules, calendar.as_of)
   live items = items_for(id, member, store.rules)
 
   <header>
@@ -154,7 +155,7 @@ view Figure(total: Credit, measure: Measure, purpose: Str) {
   <div class="figure {measure.name}">
     <dt>"{measure.label} service"</dt>
     <dd class="amount">{service_text(total.toward(measure))}</dd>
-    <dd class="exact">"{credit_text(total.toward(measure))} days to {day_text(store.as_of)}"</dd>
+    <dd class="exact">"{credit_text(total.toward(measure))} days to {day_text(calendar.as_of)}"</dd>
     <dd class="muted">{purpose}</dd>
   </div>
 }

@@ -7,6 +7,7 @@ import ../records/register { MemberId, Register }
 import ../records/standing { Activity, Standing, ledger_to, standings }
 import ../service/days { Day }
 import ../store
+import ../store/calendar
 import ./backups { SampleNotice }
 import ./geometry { scale_over }
 import ./import_form { ImportForm }
@@ -16,7 +17,7 @@ import ./timeline { Strip }
 import ./words { day_text, service_text }
 
 // All the histories are drawn on one axis, so that they can be compared.
-live history_scale = scale_over(first_day(store.register) else store.as_of, store.as_of)
+live history_scale = scale_over(first_day(store.register) else calendar.as_of, calendar.as_of)
 
 fn first_day(register: Register) -> Day? {
   register.members
@@ -41,14 +42,14 @@ fn columns() -> List<data_table.Column> {
 view Members() at "/" in Layout {
   var is_adding = false
   var is_importing = false
-  live rows = standings(store.register, store.as_of)
+  live rows = standings(store.register, calendar.as_of)
   live table = data_table.table(@rows, row => row.id, columns(), default_sort: "name")
 
   <title>"Members · Service Record"</title>
   <header>
     <hgroup>
       <h1>{store.register.fund}</h1>
-      <p>"Credited service to {day_text(store.as_of)}"</p>
+      <p>"Credited service to {day_text(calendar.as_of)}"</p>
     </hgroup>
     <div class="row screen-only">
       <button class="ghost" on.click={@is_importing = true}>
@@ -73,7 +74,7 @@ view Members() at "/" in Layout {
 }
 
 view Totals(rows: [Standing]) {
-  year_on = store.as_of + 365
+  year_on = calendar.as_of + 365
 
   <dl class="stats">
     <div><dt>"Members"</dt><dd>{rows.size.with_commas()}</dd></div>
@@ -124,7 +125,7 @@ view MemberCell(row: Standing, field: Text) {
 view History(id: MemberId) {
   member = store.register.members.get(id) else return
 
-  <Strip ledger={ledger_to(member, store.rules, store.as_of)} scale={@history_scale}/>
+  <Strip ledger={ledger_to(member, store.rules, calendar.as_of)} scale={@history_scale}/>
 }
 
 pub view ActivityStatus(activity: Activity) {

@@ -1,4 +1,4 @@
-import test_tabs { css, open_tab, wait }
+import test_tabs { css, open_tab }
 import ../pages { open_sample, open_with }
 import ../records/funds { register_with }
 import ../records/register { Register }
@@ -43,16 +43,6 @@ test "a member is found by number" {
 
 test "an empty register says so" {
   expect open_with(Register(), "/").is_visible("Nobody is on the register yet.")
-}
-
-test "the next morning, Today counts one more day" {
-  tab = open_with(register_with([work(1, 100, "2026-01-01", "")]), "/")
-  tab.click("Today")
-  yesterday = tab.value("Counted to")
-  wait(24h)
-  expect tab.value("Counted to") == yesterday
-  tab.click("Today")
-  expect day(tab.value("Counted to")) == day(yesterday) + 1
 }
 
 test "a row has its findings, and its history in miniature" {

@@ -5,6 +5,7 @@ import ../records/register { Employer, Register }
 import ../records/standing { Shift, shifts_to }
 import ../service/days { Day }
 import ../store
+import ../store/calendar
 import ./form_dialog { FormDialog }
 import ./impact { ShiftList }
 
@@ -58,7 +59,7 @@ fn preview_of(change: Change, register: Register, as_of: Day) -> Preview {
 }
 
 view WouldChange(change: Change) {
-  live preview = preview_of(change, store.register, store.as_of)
+  live preview = preview_of(change, store.register, calendar.as_of)
 
   match @preview {
     :ready(shifts) => <ShiftList shifts={shifts}/>

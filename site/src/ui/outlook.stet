@@ -8,6 +8,7 @@ import ../service/periods { full_time }
 import ../service/projection { Forecast, Plan, Projection, project, years_ahead }
 import ../service/rules { Measure, full_day, full_year }
 import ../store
+import ../store/calendar
 import ./growth { chart_for }
 import ./timeline { YearLines }
 import ./words { day_text, percent_text, service_text }
@@ -42,7 +43,7 @@ pub view Outlook(member: Member, counted: Ledger) {
             value={edit @percent}
           />
           <small>
-            "These dates assume one job at {percent_text(@share)} after {day_text(store.as_of)}, with no leave. Nothing is saved."
+            "These dates assume one job at {percent_text(@share)} after {day_text(calendar.as_of)}, with no leave. Nothing is saved."
           </small>
         } else {
           <small>"These dates assume that periods with no last day go on as they are."</small>

@@ -7,6 +7,7 @@ import ../service/periods { Fact, Period }
 import ../service/rules { Measure }
 import ../service/stretches { Stretch }
 import ../store
+import ../store/calendar
 import ./explanations { finding_text, source_name, stretch_reasons, stretch_title }
 import ./geometry { Lane, Scale, lanes_of, scale_for }
 import ./words { credit_text, days_text, fact_text, percent_text, service_text, span_text }
@@ -14,8 +15,8 @@ import ./words { credit_text, days_text, fact_text, percent_text, service_text, 
 pub view Timeline(periods: [Period], ledger: Ledger, open_findings: [Finding], on.open: Period) {
   // The choice is kept as a day, so that it stays in place when the stretches are cut anew.
   var chosen_day: Day? = none
-  live scale = scale_for(periods, store.as_of)
-  live chosen = ledger.stretches.find_where(it => it.span.has(@chosen_day else store.as_of))
+  live scale = scale_for(periods, calendar.as_of)
+  live chosen = ledger.stretches.find_where(it => it.span.has(@chosen_day else calendar.as_of))
 
   fn choose(index: Int) {
     @chosen_day = (ledger.stretches.get(index) else return).span.from
