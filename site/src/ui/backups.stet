@@ -11,6 +11,8 @@ import ../records/sample { sample_register }
 import ../service/days { date_of }
 import ../store
 import ../store/calendar
+import ../store/saving
+import ../store/unreadable
 import ./leaving
 
 pub view FilesMenu() {
@@ -34,7 +36,7 @@ pub view FilesMenu() {
 
 // This is only drawn while the menu is open, so storage is read afresh each time.
 view UnreadableItems() {
-  var texts = store.unreadable_texts()
+  var texts = unreadable.texts()
 
   for index, text in @texts key index {
     <menus.MenuItem on.click={Files.download(File([text], "unreadable-register.txt"))}>
@@ -74,7 +76,7 @@ action replace_with(register: Register, name: Text) {
   skip if running
 
   members = store.register.members.size.with_noun("member", "members")
-  way_back = if store.is_overtaken {
+  way_back = if saving.status is :overtaken {
     "This tab has no Undo to bring back its unsaved changes."
   } else {
     "Undo brings them back until you close or reload the page."

@@ -2,6 +2,7 @@
 import widgets/shortcuts
 import ../records/register { MemberId }
 import ../store
+import ../store/history
 import ./leaving
 
 pub type Action = find | undo | redo | open_member(MemberId)
@@ -19,8 +20,8 @@ pub fn run(action: Action) {
     :find => @is_finding = true
     // The clerk means an edit to the form, and not the last change to the register.
     :undo | :redo if leaving.has_unsaved_work => {}
-    :undo => store.step_back()
-    :redo => store.step_forward()
+    :undo => history.step_back()
+    :redo => history.step_forward()
     :open_member(id) => leaving.go_to("/members/{id}")
   }
 }

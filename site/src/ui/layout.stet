@@ -9,6 +9,8 @@ import widgets/tooltips
 import ../service/days { Day, date_of, day_of }
 import ../store
 import ../store/calendar
+import ../store/history
+import ../store/saving
 import ./backups { FilesMenu }
 import ./commands
 
@@ -101,8 +103,8 @@ view UndoButtons() {
     class="ghost icon"
     aria-label="Undo last change"
     data-tip="Undo"
-    disabled={not store.can_undo}
-    on.click={store.step_back()}
+    disabled={not history.can_undo}
+    on.click={history.step_back()}
   >
     <Icon name={icons.undo_2}/>
   </button>
@@ -110,24 +112,24 @@ view UndoButtons() {
     class="ghost icon wide-only"
     aria-label="Redo"
     data-tip="Redo"
-    disabled={not store.can_redo}
-    on.click={store.step_forward()}
+    disabled={not history.can_redo}
+    on.click={history.step_forward()}
   >
     <Icon name={icons.redo_2}/>
   </button>
 }
 
 view StorageWarnings() {
-  if store.is_overtaken {
-    <p class="alert danger" role="alert">
-      "This browser couldn't save a change made here, and another tab has changed the register since. This tab has to be reloaded, and until then it saves nothing and has no Undo or Redo. To keep its unsaved changes, download a backup first."
-    </p>
-  } else if store.has_save_failed {
-    <p class="alert danger" role="alert">
+  match saving.status {
+    :in_step => {}
+    :failed => <p class="alert danger" role="alert">
       "This browser couldn't save the last change. Download a backup before you leave."
     </p>
+    :overtaken => <p class="alert danger" role="alert">
+      "This browser couldn't save a change made here, and another tab has changed the register since. This tab has to be reloaded, and until then it saves nothing and has no Undo or Redo. To keep its unsaved changes, download a backup first."
+    </p>
   }
-  if store.is_unreadable {
+  if saving.is_unreadable {
     <p class="alert danger" role="alert">
       "The saved register can't be read, so this is the sample. To get its text, choose “Download the unreadable register” in the Files menu, at the top right. Restore a backup if you have one."
     </p>
