@@ -3,15 +3,13 @@ import editing { Draft }
 import widgets/dialog
 import ../records/amendments { with_amendment, without_amendment }
 import ../service/days { date_of, day_of }
-import ../service/rules { Amendment, RuleSet, Rules }
+import ../service/rules { Amendment, RuleSet }
 import ../store
 import ../store/calendar
 import ./form_dialog { FormDialog }
-import ./impact { Impact }
+import ./preview { Proposal, WouldChange, unfit_rules }
 import ./rule_fields { Field, RuleSetFields }
 import ./words { day_text }
-
-type Preview = ready(Rules) | refused(Text)
 
 // `was` is the amendment to correct, or none to add one.
 pub view AmendmentForm(was: Amendment?, on.close) {
@@ -31,12 +29,12 @@ pub view AmendmentForm(was: Amendment?, on.close) {
   var draft = Draft.of(@opened_with)
 
   live title = if was is none { "Add an amendment" } else { "Correct an amendment" }
-  live preview: Preview = if @draft.value() is some(rules) {
-    Preview.ready(with_amendment(store.rules, was, @first, rules)) catch refusal {
-      Preview.refused(refusal.message)
+  live proposal: Proposal = if @draft.value() is some(rules) {
+    Proposal.rules(with_amendment(store.rules, was, @first, rules)) catch refusal {
+      Proposal.nothing(refusal.message)
     }
   } else {
-    :refused("Some of the rules are blank or don't fit. Press Save amendment to see which.")
+    unfit_rules("Save amendment")
   }
 
   task follow_the_first_day {
@@ -82,7 +80,7 @@ pub view AmendmentForm(was: Amendment?, on.close) {
         if @problem is some(message) {
           <p class="alert danger" role="alert">{message}</p>
         } else {
-          <WouldChange preview={@preview}/>
+          <WouldChange proposal={@proposal}/>
         }
         <div class="row">
           <button class="primary">"Save amendment"</button>
@@ -94,8 +92,8 @@ pub view AmendmentForm(was: Amendment?, on.close) {
 }
 
 pub view RemovalForm(was: Amendment, on.close) {
-  live preview = Preview.ready(without_amendment(store.rules, was)) catch refusal {
-    Preview.refused(refusal.message)
+  live proposal = Proposal.rules(without_amendment(store.rules, was)) catch refusal {
+    Proposal.nothing(refusal.message)
   }
 
   <FormDialog
@@ -106,13 +104,6 @@ pub view RemovalForm(was: Amendment, on.close) {
   >
     <p>"The days of the amendment from {day_text(was.from)} would go by the set before it."</p>
     <h3>"What would change"</h3>
-    <WouldChange preview={@preview}/>
+    <WouldChange proposal={@proposal}/>
   </FormDialog>
-}
-
-view WouldChange(preview: Preview) {
-  match preview {
-    :ready(rules) => <Impact rules={rules}/>
-    :refused(reason) => <p class="muted">{reason}</p>
-  }
 }

@@ -7,9 +7,9 @@ import ../service/rules { Amendment }
 import ../store
 import ./amendment_form { AmendmentForm, RemovalForm }
 import ./amendment_list { AmendmentList }
-import ./impact { Impact }
 import ./layout { Layout }
 import ./leaving { AskBeforeLeaving }
+import ./preview { Proposal, WouldChange, unfit_rules }
 import ./rule_fields { Milestones, RuleSetFields, WorklistRules }
 
 live settings = settings_of(store.register)
@@ -19,8 +19,17 @@ type OpenForm = amendment(Amendment?) | removal(Amendment)
 view RulesScreen() at "/rules" in Layout {
   var draft = Draft.of(@settings)
   var open_form: OpenForm? = none
-  live proposed = @draft.value()
-  live is_changed = @proposed != @settings
+  live entered = @draft.value()
+  live is_changed = @entered != @settings
+  live proposal: Proposal = if not @is_changed {
+    :nothing(
+      "Try changing a rule. You'll see whose service and milestones it moves, before anything is saved."
+    )
+  } else if @entered is some(next) {
+    :rules(next.over(store.rules))
+  } else {
+    unfit_rules("Adopt rules")
+  }
 
   <title>"Rules · Service Record"</title>
   if @is_changed {
@@ -66,17 +75,7 @@ view RulesScreen() at "/rules" in Layout {
     </div>
     <aside class="card stack">
       <h2>"What would change"</h2>
-      if not @is_changed {
-        <p class="muted">
-          "Try changing a rule. You'll see whose service and milestones it moves, before anything is saved."
-        </p>
-      } else if @proposed is some(next) {
-        <Impact rules={next.over(store.rules)}/>
-      } else {
-        <p class="muted">
-          "Some of the rules are blank or don't fit. Press Adopt rules to see which."
-        </p>
-      }
+      <WouldChange proposal={@proposal}/>
       <div class="row">
         <button class="primary" disabled={not @is_changed}>"Adopt rules"</button>
         <button type="button" disabled={not @is_changed} on.click={form.reset()}>"Discard"</button>

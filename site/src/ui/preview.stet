@@ -1,5 +1,7 @@
 // Whose service or milestones would change if the fund adopted other rules, or merged employers.
-import ../records/standing { Shift, shifts_under }
+import ../records/changes { Change, apply }
+import ../records/register { Register }
+import ../records/standing { Shift, shifts_to, shifts_under }
 import ../service/days { Day }
 import ../service/projection { years_ahead }
 import ../service/rules { Measure, Rules }
@@ -10,13 +12,44 @@ import ./words { day_text }
 
 const most_listed = 50
 
-pub view Impact(rules: Rules) {
-  live shifts = shifts_under(rules, store.register, calendar.as_of)
+// What a form would do as it's filled in now.
+pub type Proposal =
+  // The fund would have these rules, and everyone the same periods.
+  | rules(Rules)
+  // The change would alter members' periods, and no rule.
+  | periods(Change)
+  // There's nothing to preview, and this says why.
+  | nothing(reason: Text)
 
-  <ShiftList shifts={@shifts}/>
+// `button` is the one that marks the fields at fault.
+pub fn unfit_rules(button: Str) -> Proposal {
+  :nothing("Some of the rules are blank or don't fit. Press {button} to see which.")
 }
 
-pub view ShiftList(shifts: [Shift]) {
+type Preview = ready(List<Shift>) | refused(Text)
+
+fn preview_of(proposal: Proposal, register: Register, as_of: Day) -> Preview {
+  match proposal {
+    :rules(rules) => :ready(shifts_under(rules, register, as_of))
+    :periods(change) => {
+      var proposed = copy register
+      apply(edit proposed, change) catch refusal { return :refused(refusal.message) }
+      :ready(shifts_to(proposed, register, as_of))
+    }
+    :nothing(reason) => :refused(reason)
+  }
+}
+
+pub view WouldChange(proposal: Proposal) {
+  live preview = preview_of(proposal, store.register, calendar.as_of)
+
+  match @preview {
+    :ready(shifts) => <ShiftList shifts={shifts}/>
+    :refused(reason) => <p class="muted">{reason}</p>
+  }
+}
+
+view ShiftList(shifts: [Shift]) {
   <p role="status">
     if shifts.is_empty() {
       "Nobody's service or vesting would change."
