@@ -1,12 +1,13 @@
 // The forms for adding, correcting and removing an amendment. Each shows what would change first.
 import editing { Draft }
+import time
 import widgets/dialog
 import ../records/amendments { with_amendment, without_amendment }
 import ../service/days { date_of, day_of }
 import ../service/rules { Amendment, RuleSet }
 import ../store
 import ../store/calendar
-import ./form_dialog { FormDialog }
+import ./form_dialog { FormDialog, submission }
 import ./preview { Proposal, WouldChange, unfit_rules }
 import ./rule_fields { Field, RuleSetFields }
 import ./words { day_text }
@@ -14,20 +15,15 @@ import ./words { day_text }
 // `was` is the amendment to correct, or none to add one.
 pub view AmendmentForm(was: Amendment?, on.close) {
   var first = was.map(it => date_of(it.from))
-  var problem: Text? = none
 
-  // In a new amendment, each rule that the clerk hasn't typed or chosen follows the first day.
-  // A date that's half typed doesn't move it.
-  var copied_on = calendar.today
-  live start = was?.rules else store.rules.in_force(@copied_on)
-  var entered = Set<Field>()
-
-  // A draft that followed `start` by itself would forget an entry whenever `start` had that value.
-  var opened_with = @start
+  // A draft that followed the saved rules by itself would forget an entry whenever they had that
+  // value. So it's given a copy that never changes.
+  var opened_with = was?.rules else store.rules.in_force(calendar.today)
 
   // allow(unchecked-edit): the change carries `was`, and is refused if that's no longer saved.
   var draft = Draft.of(@opened_with)
 
+  live sending = submission((@first, @draft))
   live title = if was is none { "Add an amendment" } else { "Correct an amendment" }
   live proposal: Proposal = if @draft.value() is some(rules) {
     Proposal.rules(with_amendment(store.rules, was, @first, rules)) catch refusal {
@@ -37,23 +33,8 @@ pub view AmendmentForm(was: Amendment?, on.close) {
     unfit_rules("Save amendment")
   }
 
-  task follow_the_first_day {
-    restart on @start
-
-    var fresh = Draft.of(@start)
-    for field in @entered { field.carry(@draft, edit fresh) }
-    @draft = fresh
-  }
-
-  task clear_problem {
-    restart on @first, @draft
-
-    @problem = none
-  }
-
   fn save(rules: RuleSet) {
-    @problem = store.attempt(:save_amendment(was, @first, rules))
-    if @problem is none { on.close() }
+    if @sending.submit(:save_amendment(was, @first, rules)) { on.close() }
   }
 
   <dialog.AlertDialog aria-label={@title} class="form-dialog roomy" on.close={on.close()}>
@@ -62,22 +43,21 @@ pub view AmendmentForm(was: Amendment?, on.close) {
         <h2>{@title}</h2>
         <label>
           "First day"
-          <input
-            type="date"
-            aria-label="First day"
-            value={edit @first}
-            on.input={@copied_on = day_of(@first else return) else return}
-          />
+          <input type="date" aria-label="First day" value={edit @first}/>
           <small>
             if was is none { "It starts as a copy of the rules in force on this day. " }
             "It's in force until the next amendment begins, and alters no other."
           </small>
         </label>
-        <RuleSetFields rules={edit @draft} on.enter={@entered.add(value)}/>
+        if was is none {
+          <FollowingFields first={@first} rules={edit @draft}/>
+        } else {
+          <RuleSetFields rules={edit @draft}/>
+        }
       </div>
       <aside class="card stack">
         <h2>"What would change"</h2>
-        if @problem is some(message) {
+        if @sending.refusal is some(message) {
           <p class="alert danger" role="alert">{message}</p>
         } else {
           <WouldChange proposal={@proposal}/>
@@ -89,6 +69,30 @@ pub view AmendmentForm(was: Amendment?, on.close) {
       </aside>
     </form>
   </dialog.AlertDialog>
+}
+
+// A new amendment's fields. Each that the clerk hasn't typed or chosen follows the rules in force
+// on the first day.
+view FollowingFields(first: time.Date?, edit rules: Draft<RuleSet>) {
+  var day = calendar.today
+  var entered = Set<Field>()
+  live in_force = store.rules.in_force(@day)
+
+  task skip_half_typed_dates {
+    restart on first
+
+    @day = day_of(first else return) else return
+  }
+
+  task follow {
+    restart on @in_force
+
+    var fresh = Draft.of(@in_force)
+    for field in @entered { field.carry(@rules, edit fresh) }
+    @rules = fresh
+  }
+
+  <RuleSetFields rules={edit @rules} on.enter={@entered.add(value)}/>
 }
 
 pub view RemovalForm(was: Amendment, on.close) {
