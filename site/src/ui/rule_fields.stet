@@ -5,6 +5,7 @@ import ../records/changes { Settings }
 import ../service/periods { Reason }
 import ../service/rules { Counts, Forfeiture, LeaveRule, Measure, Milestone, Overlap, RuleSet }
 
+// One rule of a set.
 pub type Field =
   | whole_day_percent
   | overlap
@@ -15,6 +16,26 @@ pub type Field =
   | break_days
   | vesting_years
   | forfeiture
+
+// In the order that the form has them.
+pub fn all_fields() -> List<Field> {
+  for_leave = Reason.all.flat_map(it => [Field.leave_counts(it), :leave_limit(it)])
+  [Field.whole_day_percent, :overlap, :transfers]
+    + for_leave
+    + [Field.bridge_days, :break_days, :vesting_years, :forfeiture]
+}
+
+pub table Field.label(self) -> Text {
+  :whole_day_percent    => "A whole day of eligibility needs"
+  :overlap              => "Overlapping jobs, for the benefit"
+  :transfers            => "Transfers count toward"
+  :leave_counts(reason) => "{reason.label} leave counts toward"
+  :leave_limit(reason)  => "{reason.label} leave limit"
+  :bridge_days          => "Bridge a gap of up to"
+  :break_days           => "A gap is a break from"
+  :vesting_years        => "A member is vested after"
+  :forfeiture           => "At a break, unvested service"
+}
 
 // Copies what the field shows, whether or not that fits.
 pub fn Field.carry(self, from: Draft<RuleSet>, edit to: Draft<RuleSet>) {
@@ -51,20 +72,20 @@ view WorkRules(edit rules: Draft<RuleSet>, on.enter: Field) {
   <fieldset>
     <legend>"Part time, overlaps and transfers"</legend>
     <NumberField
-      label="A whole day of eligibility needs"
+      label={Field.whole_day_percent.label()}
       unit="%"
       hint="Less than this counts in proportion, as it always does for the benefit."
       value={edit @rules.whole_day_percent}
       on.input={on.enter(:whole_day_percent)}
     />
     <label>
-      "Overlapping jobs, for the benefit"
+      {Field.overlap.label()}
       <select value={edit @rules.overlap} on.input={on.enter(:overlap)}>
         for choice in Overlap.all { <option value={choice.name}>{choice.label}</option> }
       </select>
     </label>
     <label>
-      "Transfers count toward"
+      {Field.transfers.label()}
       <CountsSelect value={edit @rules.transfers} on.input={on.enter(:transfers)}/>
     </label>
   </fieldset>
@@ -76,17 +97,16 @@ view LeaveRules(edit rules: Draft<RuleSet>, on.enter: Field) {
     <p class="muted whole">"What each kind counts toward, and for how many days in a row."</p>
     for i, rule in @rules.leave key i {
       reason = rule.reason.value() else continue
-      label = reason.label
       <div class="leave-rule whole">
-        <span>{label}</span>
+        <span>{reason.label}</span>
         <CountsSelect
-          aria-label="{label} leave counts toward"
+          aria-label={Field.leave_counts(reason).label()}
           value={edit @rules.leave[i].counts}
           on.input={on.enter(:leave_counts(reason))}
         />
         <span class="input">
           <input
-            aria-label="{label} leave limit"
+            aria-label={Field.leave_limit(reason).label()}
             inputmode="numeric"
             placeholder="No limit"
             value={edit @rules.leave[i].limit}
@@ -103,28 +123,28 @@ view BreakRules(edit rules: Draft<RuleSet>, on.enter: Field) {
   <fieldset>
     <legend>"Gaps and breaks"</legend>
     <NumberField
-      label="Bridge a gap of up to"
+      label={Field.bridge_days.label()}
       unit="days"
       hint="It counts toward eligibility, once the member is back."
       value={edit @rules.bridge_days}
       on.input={on.enter(:bridge_days)}
     />
     <NumberField
-      label="A gap is a break from"
+      label={Field.break_days.label()}
       unit="days"
       hint="A shorter one never costs earlier service."
       value={edit @rules.break_days}
       on.input={on.enter(:break_days)}
     />
     <NumberField
-      label="A member is vested after"
+      label={Field.vesting_years.label()}
       unit="years"
       hint="That's of eligibility. No break can take vested service."
       value={edit @rules.vesting_years}
       on.input={on.enter(:vesting_years)}
     />
     <label>
-      "At a break, unvested service"
+      {Field.forfeiture.label()}
       <select value={edit @rules.forfeiture} on.input={on.enter(:forfeiture)}>
         for choice in Forfeiture.all { <option value={choice.name}>{choice.label}</option> }
       </select>
