@@ -4,13 +4,8 @@
 // A split ends one report and begins another on the next day. So what matters is how many like
 // reports each day has, and never where one of them happens to stop.
 import ./days { Day, Span, dawn, end_of_time }
-import ./periods { Fact, Period, facts_on, same_facts }
+import ./periods { Fact, Period, count_on, facts_on, same_facts }
 import ./runs { Run, is_cut }
-
-// How many like reports the day has.
-pub spec fn count_on(periods: [Period], fact: Fact, day: Int) -> Int {
-  periods.count(period => period.reports(fact, day))
-}
 
 // Fewer reports go on into `from` than there were the day before, and those go on for ever.
 pub spec fn is_disputed(periods: [Period], fact: Fact, from: Int) -> Bool {
@@ -26,8 +21,9 @@ spec fn all_go_on(periods: [Period], fact: Fact, from: Int) -> Bool {
   }
 }
 
-// Returns the day after each end that no like report takes over from, if some run on past it and
-// none of those has a last day.
+// Returns each day that has fewer like reports than the day before, but still has some, if no later
+// day has fewer. It goes by those counts alone. So a report with a last day may be among those that
+// run on, if one with none begins before it's over.
 pub fn disputed_ends(runs: [Run], fact: Fact) -> List<Day> {
   claim every periods: List<Period> {
     if is_cut(runs, periods, end_of_time) {
@@ -104,7 +100,8 @@ pub spec fn loses_what_ran_on(before: [Period], after: [Period], fact: Fact, fro
   }
 }
 
-// Takes one report's worth out of every day from `from` on, following it across any splits.
+// Takes one report's worth out of every day from `from` on. It ends a report that has that day,
+// then one that has the day after that report's last, and so on.
 fn end_one_report(edit periods: List<Period>, fact: Fact, from: Day) {
   spec goes_on = every later in from..end_of_time { count_on(old periods, fact, later) > 0 }
   claim keeps_the_rest(old periods, periods, fact, from)
@@ -122,46 +119,75 @@ fn end_one_report(edit periods: List<Period>, fact: Fact, from: Day) {
       count_on(periods, fact, later) == count_on(old periods, fact, later) - Int(later < day)
     }
 
-    // A rehire may begin, or have been split, on the same day. Only a split's parts share a
-    // reference, so this follows its own report if it can, and leaves another's alone. Failing that
-    // it follows one that leads on for ever, and then the longest, since a rehire may end.
-    part = periods
-        .filter(period => period.reports(fact, day))
-        .max_by(
-          period => (
-            period.span.from,
-            period.reference == reference,
-            not is_a_later_part(period, periods),
-            leading_on.has(period),
-            period.span.until,
-          )
-        )
-      else return
+    part = report_to_end(periods, fact, day, reference, leading_on) else return
     periods = stopped(periods, periods.find(part) else panic("it's one of the periods"), day)
     (day, reference) = (part.span.until, part.reference)
   }
 }
 
+// Chooses which of the like reports of `day` to end. `reference` is that of the one that was ended
+// last, and is blank at first. Any choice gives the same credit, so this only decides whose dates
+// and reference stay on record. The aim is to end the job that ran on, and leave a rehire whole.
+fn report_to_end(
+  periods: [Period],
+  fact: Fact,
+  day: Day,
+  reference: Str,
+  leading_on: [Period],
+) -> Period? {
+  periods.filter(it => it.reports(fact, day)).max_by(it => Likelihood {
+    first_day: it.span.from,
+    has_same_reference: it.reference == reference,
+    begins_afresh: not continues_its_reference(it, periods),
+    leads_on: leading_on.has(it),
+    until: it.span.until,
+  })
+}
+
+// How likely a report is to be the job that ran on. Each field only breaks a tie in those above it.
+data Likelihood {
+  // One that begins on this very day takes over from the last, and can go whole. Failing that, one
+  // has to be cut short, and the one that began latest is taken to carry on.
+  first_day: Day,
+  // A split's parts share a reference. So can all the rows of a return, and so do all that have
+  // none. That makes it only a hint, but unlike `split_id` it follows a return's rows too.
+  has_same_reference: Bool,
+  // Otherwise it's likelier the next part of some other job, such as a rehire that was split.
+  begins_afresh: Bool,
+  // The job that ran on has no last day, while a rehire may have one.
+  leads_on: Bool,
+  // The longer report leaves fewer choices to make.
+  until: Day,
+}
+
+Likelihood is Ordered
+
 // Returns the like reports that have no last day, or that lead to such a one through those that
-// take over. A split's parts take over only from each other.
+// take over. Those with its own reference take over from a report, or else those that begin afresh.
 fn reports_that_lead_on(periods: [Period], fact: Fact) -> List<Period> {
   alike = periods.filter(it => it.fact == fact).sorted_by(it => it.span.from)
   var leading = List<Period>()
   for period in reverse alike {
     meeting = alike.filter(it => it.span.from == period.span.until)
     own = meeting.filter(it => it.reference == period.reference)
-    next = if own.is_empty() { meeting.filter(it => not is_a_later_part(it, alike)) } else { own }
+    next = if own.is_empty() {
+      meeting.filter(it => not continues_its_reference(it, alike))
+    } else {
+      own
+    }
+
     if period.span.is_open() or next.any(it => leading.has(it)) { leading.push(period) }
   }
 
   leading
 }
 
-fn is_a_later_part(part: Period, periods: [Period]) -> Bool {
+// Whether a like report with the same reference, or likewise with none, ends the day before.
+fn continues_its_reference(report: Period, periods: [Period]) -> Bool {
   periods.any(
-    it => it.fact == part.fact
-      and it.reference == part.reference
-      and it.span.until == part.span.from
+    it => it.fact == report.fact
+      and it.reference == report.reference
+      and it.span.until == report.span.from
   )
 }
 
@@ -195,15 +221,6 @@ fn stopped(periods: [Period], index: Size, from: Day) -> List<Period> {
 }
 
 // The rest of this file is only for the prover.
-
-pub proof fn facts_are_counted(periods: [Period], fact: Fact, day: Int) {
-  about count_on
-  claim facts_on(periods, day).count(it => it == fact) == count_on(periods, fact, day)
-
-  unsorted = periods.filter(period => period.span.has(day)).map(period => period.fact)
-  prove unsorted.count(it => it == fact) == count_on(periods, fact, day)
-  permutation_filter(facts_on(periods, day), unsorted, it => it == fact)
-}
 
 // If a report ends while a like one is open, then that end or a later one is disputed.
 pub proof fn last_end_is_disputed(periods: [Period], ended: Period, open: Period) {

@@ -3,13 +3,13 @@ import json { Json }
 import ./daily { Source, parts_of, reasons_for_leave, report_in }
 import ./days { Day, Span, dawn, end_of_time }
 import ./endings {
-  count_on, disputed_ends, end_reports, ends_the_same, keeps_the_rest, facts_are_counted,
-  is_disputed, last_end_is_disputed, loses_what_ran_on, other_disputes_stay,
+  disputed_ends, end_reports, ends_the_same, is_disputed, keeps_the_rest, last_end_is_disputed,
+  loses_what_ran_on, other_disputes_stay,
 }
 import ./ledger { ledger_of }
 import ./periods {
   EmployerId, Fact, Period, Reason, Share, agree_on_every_day, any_order_has_the_same_facts,
-  facts_on, split,
+  count_on, days_have_their_periods, facts_on, split,
 }
 import ./rules { Name, Rules }
 import ./runs { Run, cut, cut_is_unique, run_with }
@@ -501,7 +501,7 @@ pub proof fn just_disputed_ends_are_found(periods: [Period], fact: Fact, from: D
 
   runs = cut(periods, end_of_time)
   prove disputed_ends(runs, fact).has(from) == is_disputed(periods, fact, from)
-  facts_are_counted(periods, fact, end_of_time - 1)
+  days_have_their_periods(periods, fact, end_of_time - 1)
   prove ends_in(runs).has(end_finding(fact, from)) == is_disputed(periods, fact, from)
 }
 

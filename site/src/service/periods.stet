@@ -53,6 +53,11 @@ fn Fact.order(self) -> (Int, Int, Text, Int) {
   }
 }
 
+// How many like reports the day has.
+pub spec fn count_on(periods: [Period], fact: Fact, day: Int) -> Int {
+  periods.count(period => period.reports(fact, day))
+}
+
 pub spec fn agree_on_every_day(a: [Period], b: [Period]) -> Bool {
   every day: Int { facts_on(a, day) == facts_on(b, day) }
 }
@@ -71,10 +76,15 @@ pub proof fn same_facts(a: [Period], b: [Period], day: Int) {
 
 // A day has one fact for each period that covers it, and no others.
 pub proof fn days_have_their_periods(periods: [Period], fact: Fact, day: Int) {
+  about count_on
+  claim facts_on(periods, day).count(it => it == fact) == count_on(periods, fact, day)
+
+  // This spells the days out, so that a slip in `Span.has` can't pass.
   claim facts_on(periods, day).count(it => it == fact)
     == periods.count(it => it.fact == fact and it.span.from <= day and day < it.span.until)
 
   unsorted = periods.filter(period => period.span.has(day)).map(period => period.fact)
+  prove unsorted.count(it => it == fact) == count_on(periods, fact, day)
   permutation_filter(facts_on(periods, day), unsorted, it => it == fact)
 }
 
