@@ -1,10 +1,10 @@
 // Everything that a clerk can do to the register. Each is one step of Undo.
 import format { Flat }
 import time
+import ../service/choices { is_settled, leaves_no_day_bare }
 import ../service/days { day_of }
-import ../service/findings {
-  Finding, has_no_note, is_accepted, is_settled, keeps_other_explanations, leaves_no_day_bare,
-}
+import ../service/findings { Finding, is_accepted }
+import ../service/notes { has_no_note, keeps_other_explanations }
 import ../service/periods { EmployerId, Period, agree_on_every_day }
 import ../service/rules { Amendment, DayCount, Milestone, Name, RuleSet, Rules, Workload }
 import ./amendments { with_amendment, without_amendment }

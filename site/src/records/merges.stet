@@ -1,5 +1,6 @@
 // What becomes of a member's record when two employers turn out to be one.
-import ../service/findings { Concern, Finding, Note, findings_of, has_no_note }
+import ../service/findings { Concern, Finding, findings_of }
+import ../service/notes { Note, has_no_note }
 import ../service/periods { EmployerId, Fact, Period }
 import ../service/rules { Rules }
 import ./register { ImportedRow, Member, MemberId, Register }

@@ -1,12 +1,13 @@
 // Everything that the page saves: the fund's rules, its employers and its members.
 import json { Json }
 import unicode
+import ../service/choices { is_offered, is_settled, leaves_no_day_bare, settle }
 import ../service/days { Day, Span }
 import ../service/findings {
-  Finding, Note, accept_last_day, are_ends_of_two, choices_cover_their_days, findings_of,
-  found_ends_are_disputed, has_no_note, is_accepted, is_offered, is_settled,
-  keeps_other_explanations, leaves_no_day_bare, other_ends_stay, runs_past, settle, withdraw_notes,
+  Finding, accept_last_day, are_ends_of_two, choices_cover_their_days, findings_of,
+  found_ends_are_disputed, is_accepted, other_ends_stay, runs_past,
 }
+import ../service/notes { Note, has_no_note, keeps_other_explanations, withdraw_notes }
 import ../service/periods { EmployerId, Fact, Period, agree_on_every_day, marked_for_split, split }
 import ../service/rules { Name, Rules, usual_rules }
 import ./merges { Merge, is_merged, moves_rows }

@@ -1,5 +1,5 @@
 // What the worklist asks about: gaps in a record, and reports that can't both be right.
-import json { Json }
+import ./choices { is_offered }
 import ./daily { Source, parts_of, reasons_for_leave, report_in }
 import ./days { Day, Span, dawn, end_of_time }
 import ./endings {
@@ -11,7 +11,7 @@ import ./periods {
   EmployerId, Fact, Period, Reason, Share, agree_on_every_day, any_order_has_the_same_facts,
   count_on, days_have_their_periods, facts_on, split,
 }
-import ./rules { Name, Rules }
+import ./rules { Rules }
 import ./runs { Run, cut, cut_is_unique, run_with }
 
 pub type Concern =
@@ -24,65 +24,6 @@ pub type Concern =
   | ends_differ(fact: Fact, last_day: Day)
 
 pub data Finding { concern: Concern, span: Span }
-
-// A clerk's account of a finding. It takes that off the worklist, and has no effect on credit.
-pub data Note { finding: Finding, text: Name }
-pub Note is Json
-
-// The finding comes back if it grows past the days that were explained, or its figures change.
-pub fn Note.explains(self, finding: Finding) -> Bool {
-  // A note never hides a day or a figure that its writer didn't see, and holds for all that they
-  // did.
-  spec seen = @finding.span
-  claim result
-    == (@finding.concern == finding.concern
-      and every day in finding.span.from..finding.span.until { seen.from <= day < seen.until })
-
-  @finding.concern == finding.concern and @finding.span.covers(finding.span)
-}
-
-// Takes the finding's days out of each note that explains it. A note may cover more than that, as
-// when its gap has been cut in two, and it stays on those other days.
-pub fn withdraw_notes(notes: [Note], finding: Finding) -> List<Note> {
-  claim every note in result { not note.explains(finding) }
-  claim every note in notes { note.explains(finding) or result.has(note) }
-  claim keeps_other_explanations(notes, result, finding)
-  claim every other: Finding {
-    if has_no_note(notes, other) { has_no_note(result, other) }
-  }
-
-  notes.flat_map(note => if note.explains(finding) { note.around(finding.span) } else { [note] })
-}
-
-fn Note.around(self, hole: Span) -> List<Note> {
-  seen = @finding.span
-  var rest = List<Note>()
-  if seen.from < hole.from { rest.push(@over(Span { from: seen.from, until: hole.from })) }
-  if hole.until < seen.until {
-    rest.push(@over(Span { from: hole.until, until: seen.until }))
-  }
-
-  rest
-}
-
-fn Note.over(self, span: Span) -> Note { Note { ..self, finding: Finding { ..@finding, span } } }
-
-// So the finding is open if it ever comes back.
-pub spec fn has_no_note(notes: [Note], finding: Finding) -> Bool {
-  every note in notes { not note.explains(finding) }
-}
-
-// Whatever was explained still is, in the same words, if it's another concern or on other days.
-pub spec fn keeps_other_explanations(before: [Note], after: [Note], changed: Finding) -> Bool {
-  every note in before {
-    every other: Finding {
-      is_apart = other.concern != changed.concern or not other.span.overlaps(changed.span)
-      if is_apart and note.explains(other) {
-        any kept in after { kept.text == note.text and kept.explains(other) }
-      }
-    }
-  }
-}
 
 // Returns what is odd about the whole record, past and future, in the order that it begins.
 pub fn findings_of(periods: [Period], rules: Rules) -> List<Finding> {
@@ -373,56 +314,6 @@ pub spec fn are_rivals(a: Fact, b: Fact) -> Bool {
     (:transfer(one, _), :transfer(other, _)) => one == other
     else => false
   }
-}
-
-// The rivals of the accepted fact have lost just the days in `span`, and no other period is
-// touched.
-pub spec fn is_settled(before: [Period], after: [Period], span: Span, accepted: Fact) -> Bool {
-  after.filter(it => not are_rivals(it.fact, accepted))
-      == before.filter(it => not are_rivals(it.fact, accepted))
-    and every fact: Fact {
-      every day: Int {
-        is_overruled = are_rivals(fact, accepted) and span.from <= day < span.until
-        count_on(after, fact, day) == if is_overruled { 0 } else { count_on(before, fact, day) }
-      }
-    }
-}
-
-// The period is one of those that the finding's review lets the clerk choose between.
-pub spec fn is_offered(period: Period, finding: Finding, periods: [Period]) -> Bool {
-  finding.concern.is_a_choice() and finding.evidence(periods).has(period)
-}
-
-// Each day that was in dispute has the accepted report, so settling can't open a gap.
-pub spec fn leaves_no_day_bare(after: [Period], span: Span, accepted: Fact) -> Bool {
-  every day in span.from..span.until { count_on(after, accepted, day) > 0 }
-}
-
-// Settles a finding in favor of one fact, by taking the finding's days out of the reports against
-// it.
-pub fn settle(periods: [Period], finding: Finding, accepted: Fact) -> List<Period> {
-  claim every rest in result { periods.any(it => it.fact == rest.fact) }
-  claim if finding.concern.is_a_choice() and finding.concern.involves(accepted) {
-    is_settled(periods, result, finding.span, accepted)
-  }
-
-  var settled = List<Period>()
-  for index, period in periods {
-    invariant if finding.concern.is_a_choice() and finding.concern.involves(accepted) {
-      is_settled(periods[..index], settled, finding.span, accepted)
-    }
-
-    is_overruled = finding.concern.involves(period.fact) and period.fact != accepted
-    rest = if is_overruled { period.without(finding.span) } else { [period] }
-
-    prove if finding.concern.is_a_choice() and finding.concern.involves(accepted) {
-      is_settled([period], rest, finding.span, accepted)
-    }
-
-    settled.append(rest)
-  }
-
-  settled
 }
 
 // It's a finding about a last day, and just the reports that ran on past that day have ended.

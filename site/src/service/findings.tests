@@ -1,6 +1,4 @@
 import ./fixtures { leave, span, transfer, work }
-import ./model { Choices, Entry, history, last_day }
-import ./periods { facts_on }
 import ./rules { usual_rules }
 
 fn found(periods: [Period]) -> List<(Concern, Span)> {
@@ -52,52 +50,8 @@ test "a transfer shouldn't overlap other service" {
   expect found(periods) == [(:transfer_overlaps("Old"), span("2001-01-01", "2001-01-31"))]
 }
 
-test "a note stops explaining a gap that has grown" {
-  note = Note {
-    finding: Finding { concern: :gap, span: span("2002-01-01", "2002-03-31") },
-    text: "Abroad",
-  }
-
-  expect note.explains(Finding { concern: :gap, span: span("2002-02-01", "2002-03-31") })
-  expect not note.explains(Finding { concern: :gap, span: span("2002-01-01", "2002-04-01") })
-  expect not note.explains(Finding { concern: :overbooked(20_000), span: note.finding.span })
-  expect note.explains(Finding { concern: :gap, span: span("2002-01-01", "2002-03-30") })
-  expect not note.explains(Finding { concern: :gap, span: span("2001-12-31", "2002-03-31") })
-}
-
-test "a note stops explaining a finding whose figures have changed" {
-  year = span("2002-01-01", "2002-12-31")
-  changes: [(Concern, Concern)] = [
-    (:overbooked(16_000), :overbooked(20_000)),
-    (:shares_differ(:employer(1), [6000, 8000]), :shares_differ(:employer(1), [2000, 8000])),
-  ]
-  for (was, now) in changes {
-    note = Note { finding: Finding { concern: was, span: year }, text: "Checked" }
-    expect note.explains(note.finding) and not note.explains(Finding { concern: now, span: year })
-  }
-}
-
 test "a last day's review leaves out a report that was over before that day" {
   (goes_on, ends) = (work(1, 100, "2001-01-01", ""), work(1, 100, "2001-01-01", "2001-06-30"))
   periods = [goes_on, work(1, 100, "2001-01-01", "2001-06-29"), ends]
   expect findings_of(periods, usual_rules()).map(it => it.evidence(periods)) == [[goes_on, ends]]
-}
-
-test "settling ends the finding, keeps the choice and leaves other days alone" (
-  entries: List<Entry>,
-  choices: Choices,
-) {
-  (periods, rules) = (history(entries), choices.rules())
-  finding = findings_of(periods, rules).first_where(it => it.concern.is_a_choice()) else return
-  for accepted in finding.evidence(periods) {
-    settled = settle(periods, finding, accepted.fact)
-    expect not findings_of(settled, rules).has(finding)
-    for day in 0..last_day by 36 {
-      if finding.span.has(day) {
-        expect facts_on(settled, day).has(accepted.fact)
-      } else {
-        expect facts_on(settled, day) == facts_on(periods, day)
-      }
-    }
-  }
 }

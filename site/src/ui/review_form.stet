@@ -3,7 +3,8 @@
 import ../records/changes { Change }
 import ../records/register { MemberId }
 import ../records/worklist { Item, topic_of }
-import ../service/findings { Finding, accept_last_day, settle }
+import ../service/choices { settle }
+import ../service/findings { Finding, accept_last_day }
 import ../service/periods { Period }
 import ../store
 import ./effect { Effect }
