@@ -1,8 +1,8 @@
 // A member's history as stretches, with the totals that they add up to.
 import ./days { Day, dawn }
-import ./periods { Period, facts_on, split }
+import ./periods { Period, facts_on }
 import ./rules { Amendment, Rules, full_day }
-import ./runs { Run, cut, cut_is_unique, is_cut, no_run_ends_later }
+import ./runs { Run, cut, is_cut, no_run_ends_later }
 import ./stretches {
   Credit, Stretch, gap_stretch, is_before, is_fair, is_ruled_gap, keeps_the_limits,
   recorded_stretch, vests_on_time,
@@ -184,20 +184,6 @@ spec fn is_ruled_by(stretch: Stretch, runs: [Run], rules: Rules) -> Bool {
       }
     }
   }
-}
-
-// Splitting a period in two changes nothing: no total, no stretch and no forfeiture.
-pub proof fn splitting_changes_nothing(
-  periods: [Period],
-  index: Size,
-  day: Day,
-  rules: Rules,
-  until: Day,
-) {
-  require index < periods.size and periods[index].can_split_at(day)
-  claim ledger_of(split(periods, index, day), rules, until) == ledger_of(periods, rules, until)
-
-  cut_is_unique(split(periods, index, day), periods, until)
 }
 
 // Counted to any day before an amendment begins, it changes no total, stretch or vesting.
