@@ -3,7 +3,8 @@ import format { Flat }
 import time
 import ../service/choices { is_settled, leaves_no_day_bare }
 import ../service/days { day_of }
-import ../service/findings { Finding, is_accepted }
+import ../service/findings { Finding }
+import ../service/last_days { is_accepted }
 import ../service/notes { has_no_note, keeps_other_explanations }
 import ../service/periods { EmployerId, Period, agree_on_every_day }
 import ../service/rules { Amendment, DayCount, Milestone, Name, RuleSet, Rules, Workload }

@@ -3,11 +3,12 @@ import json { Json }
 import unicode
 import ../service/choices { is_offered, is_settled, leaves_no_day_bare, settle }
 import ../service/days { Day, Span }
-import ../service/findings {
-  Finding, accept_last_day, are_ends_of_two, choices_cover_their_days, findings_of,
-  found_ends_are_disputed, is_accepted, other_ends_stay, runs_past,
+import ../service/findings { Finding, choices_cover_their_days, findings_of }
+import ../service/last_days {
+  accept_last_day, are_ends_of_two, ends_dropped_by, found_ends_are_disputed, is_accepted,
+  is_an_earlier_end, open_end_before, other_ends_stay, runs_past, would_drop_an_end,
 }
-import ../service/notes { Note, has_no_note, keeps_other_explanations, withdraw_notes }
+import ../service/notes { Note, has_no_note, keeps_other_explanations, note_on, withdraw_notes }
 import ../service/periods { EmployerId, Fact, Period, agree_on_every_day, marked_for_split, split }
 import ../service/rules { Name, Rules, usual_rules }
 import ./merges { Merge, is_merged, moves_rows }
@@ -277,13 +278,19 @@ pub spec fn Register.can_settle(self, id: MemberId, finding: Finding, accepted: 
   @has_finding(id, finding)
     and is_offered(accepted, finding, @periods_of(id))
     and @members.get(id) is some(member)
-    and not member.would_drop_an_end(settle(member.periods, finding, accepted.fact), @rules)
+    and not would_drop_an_end(
+      member.periods,
+      settle(member.periods, finding, accepted.fact),
+      member.notes,
+      @rules,
+    )
 }
 
 // It's on the worklist, and no earlier last day of the same job or leave is open.
 pub spec fn Register.can_accept(self, id: MemberId, finding: Finding) -> Bool {
-  @has_finding(id, finding)
-    and every asked: Finding { not (asked.ends_before(finding) and @is_open(id, asked)) }
+  @has_finding(id, finding) and every asked: Finding {
+    not (is_an_earlier_end(asked, finding) and @is_open(id, asked))
+  }
 }
 
 // A last day that had no answer is still open, if its job or leave is still reported after it.
@@ -374,7 +381,10 @@ pub fn Register.settle(edit self, id: MemberId, finding: Finding, accepted: Peri
 
   proof choices_cover_their_days(periods, finding, accepted, @rules)
   settled = settle(periods, finding, accepted.fact)
-  if not @member(id).ends_dropped_by(settled, @rules).is_empty() { fail Refusal.last_day_first }
+  if not ends_dropped_by(periods, settled, @member(id).notes, @rules).is_empty() {
+    fail Refusal.last_day_first
+  }
+
   @set_periods(id, settled)
   @explain(id, finding, none)
 }
@@ -389,7 +399,10 @@ pub fn Register.accept_last_day(edit self, id: MemberId, finding: Finding) {
 
   periods = @member(id).periods
   if not findings_of(periods, @rules).has(finding) { fail Refusal.outdated }
-  if @member(id).open_end_before(finding, @rules) is not none { fail Refusal.earlier_day_first }
+  if open_end_before(finding, periods, @member(id).notes, @rules) is not none {
+    fail Refusal.earlier_day_first
+  }
+
   proof found_ends_are_disputed(periods, finding, @rules)
   @set_periods(id, accept_last_day(periods, finding))
   @explain(id, finding, none)
@@ -438,39 +451,4 @@ pub fn Register.explain(edit self, id: MemberId, finding: Finding, text: Name?) 
   @members[id] = member
 }
 
-pub fn Member.note_on(self, finding: Finding) -> Text? {
-  @notes.last_where(note => note.explains(finding))?.text
-}
-
-// Returns the earliest open finding about a last day before this one, for the same job or leave.
-// Accepting the later day would take it off the worklist, and credit the time between them.
-pub fn Member.open_end_before(self, finding: Finding, rules: Rules) -> Finding? {
-  claim (result is none) == every asked in findings_of(@periods, rules) {
-    not (asked.ends_before(finding) and has_no_note(@notes, asked))
-  }
-
-  findings_of(@periods, rules).first_where(it => it.ends_before(finding) and @note_on(it) is none)
-}
-
-// Returns the open findings about a last day that would go if these were the member's periods,
-// though the job or leave is still reported after that day. A hole in the open report does that,
-// since what follows it looks like a rehire.
-pub fn Member.ends_dropped_by(self, periods: [Period], rules: Rules) -> List<Finding> {
-  claim result.is_empty() == not @would_drop_an_end(periods, rules)
-
-  kept = findings_of(periods, rules)
-  findings_of(@periods, rules).filter(finding => {
-    finding.concern is :ends_differ(fact, last_day)
-      and @note_on(finding) is none
-      and not kept.has(finding)
-      and periods.any(it => it.fact == fact and it.span.last() > last_day)
-  })
-}
-
-spec fn Member.would_drop_an_end(self, periods: [Period], rules: Rules) -> Bool {
-  any asked in findings_of(@periods, rules) {
-    has_no_note(@notes, asked)
-      and runs_past(periods, asked)
-      and not findings_of(periods, rules).has(asked)
-  }
-}
+pub fn Member.note_on(self, finding: Finding) -> Text? { note_on(@notes, finding) }

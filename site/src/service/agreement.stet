@@ -2,7 +2,8 @@
 // neither depends on the order of the periods, or on where they've been split.
 import ./days { Day, end_of_time }
 import ./endings { end_reports, ends_the_same }
-import ./findings { Finding, accept_last_day, findings_of, found_ends_are_disputed }
+import ./findings { Finding, findings_of }
+import ./last_days { accept_last_day, found_ends_are_disputed }
 import ./ledger { ledger_of }
 import ./periods { Period, agree_on_every_day, any_order_has_the_same_facts, facts_on, split }
 import ./rules { Rules }

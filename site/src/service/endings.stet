@@ -1,71 +1,8 @@
-// A job or a leave that one report ends, while another like it goes on with no last day. Reports
-// are alike if they have the same fact.
-//
-// A split ends one report and begins another on the next day. So what matters is how many like
-// reports each day has, and never where one of them happens to stop.
+// Ends the reports that ran on past a last day, once that's accepted. The rule is in
+// last_days.stet.
 import ./days { Day, Span, dawn, end_of_time }
+import ./last_days { is_disputed }
 import ./periods { Fact, Period, count_on, facts_on, same_facts }
-import ./runs { Run, is_cut }
-
-// Fewer reports go on into `from` than there were the day before, and those go on for ever.
-pub spec fn is_disputed(periods: [Period], fact: Fact, from: Int) -> Bool {
-  dawn < from < end_of_time
-    and count_on(periods, fact, from - 1) > count_on(periods, fact, from) > 0
-    and all_go_on(periods, fact, from)
-}
-
-// No later day has fewer reports. Others may come and go meanwhile, as a rehire's does.
-spec fn all_go_on(periods: [Period], fact: Fact, from: Int) -> Bool {
-  every later in from..end_of_time {
-    count_on(periods, fact, from) <= count_on(periods, fact, later)
-  }
-}
-
-// Returns each day that has fewer like reports than the day before, but still has some, if no later
-// day has fewer. It goes by those counts alone. So a report with a last day may be among those that
-// run on, if one with none begins before it's over.
-pub fn disputed_ends(runs: [Run], fact: Fact) -> List<Day> {
-  claim every periods: List<Period> {
-    if is_cut(runs, periods, end_of_time) {
-      every day: Day { result.has(day) == is_disputed(periods, fact, day) }
-    }
-  }
-
-  var ends = List<Day>(), fewest = runs.last()?.facts.count(it => it == fact) else 0
-  for index in reverse 1..runs.size {
-    invariant every periods: List<Period> {
-      if is_cut(runs, periods, end_of_time) {
-        is_fewest(fewest, periods, fact, min(runs[index - 1].span.until, end_of_time - 1))
-          and every day: Day {
-            ends.has(day) == (day >= runs[index - 1].span.until and is_disputed(periods, fact, day))
-          }
-      }
-    }
-
-    reports = runs[index].facts.count(it => it == fact)
-    prove every periods: List<Period> {
-      if is_cut(runs, periods, end_of_time) {
-        (every day in runs[index].span.from..runs[index].span.until {
-          count_on(periods, fact, day) == reports
-        })
-          and count_on(periods, fact, runs[index].span.from - 1)
-            == runs[index - 1].facts.count(it => it == fact)
-      }
-    }
-
-    fewest = min(fewest, reports)
-    if 0 < reports == fewest and runs[index - 1].facts.count(it => it == fact) > reports {
-      ends.push(runs[index].span.from)
-    }
-  }
-
-  ends
-}
-
-spec fn is_fewest(reports: Int, periods: [Period], fact: Fact, from: Int) -> Bool {
-  (every day in from..end_of_time { reports <= count_on(periods, fact, day) })
-    and any day in from..end_of_time { reports == count_on(periods, fact, day) }
-}
 
 // Ends each report of `fact` that runs on into `from`, along with those that take over from it. One
 // that only began later stays.
@@ -221,30 +158,6 @@ fn stopped(periods: [Period], index: Size, from: Day) -> List<Period> {
 }
 
 // The rest of this file is only for the prover.
-
-// If a report ends while a like one is open, then that end or a later one is disputed.
-pub proof fn last_end_is_disputed(periods: [Period], ended: Period, open: Period) {
-  spec until = ended.span.until
-
-  require periods.has(ended) and periods.has(open)
-  require open.span.is_open() and open.reports(ended.fact, until)
-  require not periods.any(next => next.fact == ended.fact and next.span.from == until)
-
-  claim any from in until..end_of_time { is_disputed(periods, ended.fact, from) }
-
-  search_back(periods, ended.fact, until, end_of_time - 1)
-}
-
-// Going back from `day`, the first fall in the count is a disputed end.
-proof fn search_back(periods: [Period], fact: Fact, first: Int, day: Int) {
-  require dawn < first <= day < end_of_time and all_go_on(periods, fact, day)
-  require count_on(periods, fact, first - 1) > count_on(periods, fact, first)
-  require every later in first..end_of_time { count_on(periods, fact, later) > 0 }
-  claim any from in first..end_of_time { is_disputed(periods, fact, from) }
-  decreases day - first
-
-  if not is_disputed(periods, fact, day) { search_back(periods, fact, first, day - 1) }
-}
 
 // Two records that agree about every day still do, once the same last day is accepted in both.
 pub proof fn ends_the_same(x: [Period], y: [Period], fact: Fact, from: Day, day: Int) {

@@ -1,14 +1,9 @@
 // What the worklist asks about: gaps in a record, and reports that can't both be right.
 import ./choices { is_offered }
 import ./daily { Source, parts_of, reasons_for_leave, report_in }
-import ./days { Day, Span, dawn, end_of_time }
-import ./endings {
-  disputed_ends, end_reports, is_disputed, keeps_the_rest, last_end_is_disputed, loses_what_ran_on,
-  other_disputes_stay,
-}
-import ./periods {
-  EmployerId, Fact, Period, Reason, Share, count_on, days_have_their_periods, facts_on,
-}
+import ./days { Day, Span, end_of_time }
+import ./last_days { ends_in }
+import ./periods { EmployerId, Fact, Period, Reason, Share, count_on, facts_on }
 import ./rules { Rules }
 import ./runs { Run, cut, run_with }
 
@@ -27,54 +22,6 @@ pub data Finding { concern: Concern, span: Span }
 pub fn findings_of(periods: [Period], rules: Rules) -> List<Finding> {
   runs = cut(periods, end_of_time)
   (ends_in(runs) + findings_in(runs, rules)).sorted_by(finding => finding.span.from)
-}
-
-pub spec fn is_a_disputed_end(finding: Finding, periods: [Period]) -> Bool {
-  :ends_differ(fact, last_day) = finding.concern else return false
-  finding.span.from == last_day + 1 and is_disputed(periods, fact, finding.span.from)
-}
-
-// It's a finding about a last day, and that job or leave is reported on some later day.
-pub spec fn runs_past(periods: [Period], finding: Finding) -> Bool {
-  :ends_differ(fact, last_day) = finding.concern else return false
-  any period in periods { period.fact == fact and period.span.until - 1 > last_day }
-}
-
-// Both are about a last day of the same job or leave, and this one's comes first.
-pub fn Finding.ends_before(self, other: Finding) -> Bool {
-  @concern is :ends_differ(fact, day)
-    and other.concern is :ends_differ(same, later)
-    and fact == same
-    and day < later
-}
-
-// The last run has whatever goes on with no last day.
-fn ends_in(runs: [Run]) -> List<Finding> {
-  claim every fact in runs.last()?.facts else [] {
-    if fact is not :transfer(_, _) {
-      every from in disputed_ends(runs, fact) { result.has(end_finding(fact, from)) }
-    }
-  }
-
-  claim every finding in result {
-    finding.concern is :ends_differ(fact, last_day)
-      and disputed_ends(runs, fact).has(finding.span.from)
-      and finding.span.from == last_day + 1
-      and finding.span.is_open()
-      and fact is not :transfer(_, _)
-  }
-
-  var findings = List<Finding>()
-  for fact in Set.of(runs.last()?.facts else []) {
-    if fact is :transfer(_, _) { continue }
-    findings.append(disputed_ends(runs, fact).map(from => end_finding(fact, from)))
-  }
-
-  findings
-}
-
-fn end_finding(fact: Fact, from: Day) -> Finding {
-  Finding { concern: :ends_differ(fact, from - 1), span: Span { from, until: end_of_time } }
 }
 
 fn findings_in(runs: [Run], rules: Rules) -> List<Finding> {
@@ -314,85 +261,7 @@ pub spec fn are_rivals(a: Fact, b: Fact) -> Bool {
   }
 }
 
-// It's a finding about a last day, and just the reports that ran on past that day have ended.
-pub spec fn is_accepted(before: [Period], after: [Period], finding: Finding) -> Bool {
-  :ends_differ(fact, last_day) = finding.concern else return false
-  from = finding.span.from
-  from == last_day + 1
-    and keeps_the_rest(before, after, fact, from)
-    and loses_what_ran_on(before, after, fact, from)
-}
-
-// Settles a finding about a last day in favor of that day. No other finding has one to accept.
-pub fn accept_last_day(periods: [Period], finding: Finding) -> List<Period> {
-  claim if finding.concern is :ends_differ(fact, _) {
-    keeps_the_rest(periods, result, fact, finding.span.from)
-  } else {
-    result == periods
-  }
-
-  claim if is_a_disputed_end(finding, periods) { is_accepted(periods, result, finding) }
-
-  :ends_differ(fact, _) = finding.concern else return periods
-  end_reports(periods, fact, finding.span.from)
-}
-
 // The rest of this file is only for the prover.
-
-// No job or leave runs on for ever, past a last day that its employer gave, without being asked
-// about.
-pub proof fn no_end_is_overlooked(periods: [Period], ended: Period, open: Period, rules: Rules) {
-  require periods.has(ended) and periods.has(open)
-  require ended.fact == open.fact and ended.fact is not :transfer(_, _)
-  require open.span.is_open() and open.span.has(ended.span.until)
-  require not periods.any(next => next.fact == ended.fact and next.span.from == ended.span.until)
-  claim any finding in findings_of(periods, rules) {
-    finding.concern.involves(ended.fact)
-      and finding.span.is_open()
-      and finding.span.from >= ended.span.until
-  }
-
-  last_end_is_disputed(periods, ended, open)
-  prove every from: Day {
-    if is_disputed(periods, ended.fact, from) {
-      findings_of(periods, rules).has(end_finding(ended.fact, from))
-    }
-  } by {
-    just_disputed_ends_are_found(periods, ended.fact, from, rules)
-  }
-}
-
-// If only reports with no last day run on past an end, that very end is asked about, whatever is
-// reported to begin later.
-pub proof fn no_later_report_hides_an_end(
-  periods: [Period],
-  ended: Period,
-  open: Period,
-  rules: Rules,
-) {
-  spec from = ended.span.until
-
-  require periods.has(ended) and periods.has(open)
-  require ended.fact is not :transfer(_, _) and open.reports(ended.fact, from)
-  require every it in periods {
-    if it.reports(ended.fact, from) { it.span.is_open() and it.span.from < from }
-  }
-
-  claim findings_of(periods, rules).has(end_finding(ended.fact, from))
-
-  just_disputed_ends_are_found(periods, ended.fact, from, rules)
-}
-
-// The worklist has every disputed end, and no other.
-pub proof fn just_disputed_ends_are_found(periods: [Period], fact: Fact, from: Day, rules: Rules) {
-  require fact is not :transfer(_, _) and from > dawn and from < end_of_time
-  claim findings_of(periods, rules).has(end_finding(fact, from)) == is_disputed(periods, fact, from)
-
-  runs = cut(periods, end_of_time)
-  prove disputed_ends(runs, fact).has(from) == is_disputed(periods, fact, from)
-  days_have_their_periods(periods, fact, end_of_time - 1)
-  prove ends_in(runs).has(end_finding(fact, from)) == is_disputed(periods, fact, from)
-}
 
 // The worklist has every gap that's longer than the fund's limit, whole, and no other.
 pub proof fn just_long_gaps_are_found(periods: [Period], span: Span, rules: Rules) {
@@ -468,25 +337,4 @@ pub proof fn choices_cover_their_days(
   prove every day in finding.span.from..finding.span.until {
     facts_on(periods, day).has(chosen.fact)
   }
-}
-
-// So a last day that's on the worklist is one that can be accepted.
-pub proof fn found_ends_are_disputed(periods: [Period], finding: Finding, rules: Rules) {
-  require findings_of(periods, rules).has(finding)
-  claim if finding.concern is :ends_differ(_, _) { is_a_disputed_end(finding, periods) }
-}
-
-// Accepting a last day leaves those of every other job or leave on the worklist.
-pub proof fn other_ends_stay(periods: [Period], accepted: Finding, asked: Finding, rules: Rules) {
-  require findings_of(periods, rules).has(asked) and are_ends_of_two(accepted, asked)
-  claim findings_of(accept_last_day(periods, accepted), rules).has(asked)
-
-  if (accepted.concern, asked.concern) is (:ends_differ(fact, _), :ends_differ(other, _)) {
-    other_disputes_stay(periods, fact, accepted.span.from, other, asked.span.from)
-    just_disputed_ends_are_found(accept_last_day(periods, accepted), other, asked.span.from, rules)
-  }
-}
-
-pub spec fn are_ends_of_two(a: Finding, b: Finding) -> Bool {
-  (a.concern, b.concern) is (:ends_differ(fact, _), :ends_differ(other, _)) and fact != other
 }

@@ -1,5 +1,5 @@
 // A slow search for findings, a day at a time. It shares no code with the worklist, which is
-// compared with it. Disputed last days have a model of their own, in endings.tests.
+// compared with it. Disputed last days have a model of their own, in last_days.tests.
 import ./days { Span, end_of_time }
 import ./findings { Concern, Finding, findings_of }
 import ./model { Career, Choices, Entry, Fund, history, horizon_of }

@@ -20,6 +20,11 @@ pub fn Note.explains(self, finding: Finding) -> Bool {
   @finding.concern == finding.concern and @finding.span.covers(finding.span)
 }
 
+// A finding is open if this is none.
+pub fn note_on(notes: [Note], finding: Finding) -> Text? {
+  notes.last_where(note => note.explains(finding))?.text
+}
+
 // Takes the finding's days out of each note that explains it. A note may cover more than that, as
 // when its gap has been cut in two, and it stays on those other days.
 pub fn withdraw_notes(notes: [Note], finding: Finding) -> List<Note> {

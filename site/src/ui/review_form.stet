@@ -4,7 +4,8 @@ import ../records/changes { Change }
 import ../records/register { MemberId }
 import ../records/worklist { Item, topic_of }
 import ../service/choices { settle }
-import ../service/findings { Finding, accept_last_day }
+import ../service/findings { Finding }
+import ../service/last_days { accept_last_day, ends_dropped_by, open_end_before }
 import ../service/periods { Period }
 import ../store
 import ./effect { Effect }
@@ -85,7 +86,7 @@ pub view ReviewForm(item: Item, on.close) {
 
 view EarlierEnd(item: Item) {
   member = store.register.members.get(item.id) else return
-  earlier = member.open_end_before(item.finding, store.rules) else return
+  earlier = open_end_before(item.finding, member.periods, member.notes, store.rules) else return
 
   <p class="alert warning">
     "{finding_text(earlier, store.register)} Review that first, since a later last day can't be accepted while it's open."
@@ -103,8 +104,9 @@ view CutShort(before: [Period], after: [Period], finding: Finding) {
 
 view DroppedEnds(id: MemberId, settled: [Period]) {
   member = store.register.members.get(id) else return
+  dropped = ends_dropped_by(member.periods, settled, member.notes, store.rules)
 
-  for finding in member.ends_dropped_by(settled, store.rules) key finding {
+  for finding in dropped key finding {
     <p class="alert warning">
       "{finding_text(finding, store.register)} This choice would take that off the worklist unanswered, so review it first."
     </p>

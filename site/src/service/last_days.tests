@@ -1,5 +1,5 @@
 // The rule for a disputed end, against a slow model that pieces split reports together again.
-import ./findings { Finding, accept_last_day, findings_of }
+import ./findings { Finding, findings_of }
 import ./fixtures { day, span, work }
 import ./ledger { ledger_of }
 import ./periods { facts_on, marked_for_split, split }
