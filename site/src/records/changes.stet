@@ -13,9 +13,9 @@ import ./details { Details, name_from, save_member }
 import ./merges { Merge, is_merged, moves_rows }
 import ./refusals { Refusal }
 import ./register {
-  Employer, MemberId, Person, Register, closes_finding, differ_only_in_periods, files_only_new_rows,
-  forgets_just_rows_from, keeps_earlier_ends, keeps_open_ends, keeps_the_others, member_id,
-  only_adds,
+  Employer, MemberId, Person, Register, answer_hides_no_earlier_day, choice_hides_no_last_day,
+  closes_finding, differ_only_in_periods, files_only_new_rows, forgets_just_rows_from,
+  keeps_the_others, member_id, only_adds,
 }
 import ./reports { Report, day_in_range, file_report }
 import ./returns { file_return }
@@ -118,19 +118,19 @@ spec fn is_carried_out(change: Change, was: Register, now: Register) -> Bool {
       and is_permutation(now.periods_of(id) + [period], was.periods_of(id))
     :settle(id, finding, accepted) => closes_finding(was, now, id, finding)
       and has_no_note(now.notes_of(id), finding)
-      and keeps_open_ends(was, now, id)
+      and choice_hides_no_last_day(was, now, id)
       and is_settled(was.periods_of(id), now.periods_of(id), finding.span, accepted.fact)
       and leaves_no_day_bare(now.periods_of(id), finding.span, accepted.fact)
     :accept_last_day(id, finding) => closes_finding(was, now, id, finding)
       and has_no_note(now.notes_of(id), finding)
-      and keeps_earlier_ends(was, now, id, finding)
+      and answer_hides_no_earlier_day(was, now, id, finding)
       and if finding.concern is :ends_differ(_, _) {
         is_accepted(was.periods_of(id), now.periods_of(id), finding)
       }
     :explain(id, finding, _, _) | :reopen(id, finding, _) => keeps_the_others(was, now, id)
       and now.periods_of(id) == was.periods_of(id)
       and keeps_other_explanations(was.notes_of(id), now.notes_of(id), finding)
-      and keeps_earlier_ends(was, now, id, finding)
+      and answer_hides_no_earlier_day(was, now, id, finding)
   }
 }
 

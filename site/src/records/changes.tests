@@ -76,8 +76,8 @@ fn Step.change(self, register: Register) -> Change? {
 fn Step.make(self, edit register: Register) {
   _ = apply(edit register, @change(register) else return) catch refusal {
     expect (self, refusal) is (:split(_, _), :split_outside)
-      | (:choose(_, _), :last_day_first)
-      | (:accept(_), :earlier_day_first)
+      | (:choose(_, _), :choice_hides_last_day)
+      | (:accept(_), :earlier_day_is_open)
   }
 }
 

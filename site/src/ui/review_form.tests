@@ -305,7 +305,7 @@ test "a choice that would take a disputed last day off the worklist says so firs
   ]
 }
 
-const last_day_first = "Review the disputed last day first."
+const choice_hides_last_day = "Review the disputed last day first."
 
 fn saved_periods(tab: BrowserTab) -> List<Period> {
   json.decode<Register>(saved(tab)).member("M-1").periods
@@ -330,7 +330,7 @@ test "a choice is warned of and refused just when a last day would go while the 
   is_asked = findings_of(settled, usual_rules())
     .any(it => it.concern == :ends_differ(:work(1, 10_000), day("2022-06-30")))
   expect was_warned == (runs_on and not is_asked)
-  expect tab.is_visible(last_day_first) == was_warned
+  expect tab.is_visible(choice_hides_last_day) == was_warned
   expect saved_periods(tab) == if was_warned { before } else { settled }
 }
 
@@ -349,7 +349,7 @@ test "a choice that would drop a disputed last day is refused, until that day ha
   before = saved(tab)
   expect exact_totals(tab) == ["2,850", "2,850"] and tab.count(css(".findings .is-open")) == 2
   choose_report(tab, "Jan 1, 2023 – Mar 31, 2023", "Work at 20%")
-  expect tab.is_visible(last_day_first) and saved(tab) == before
+  expect tab.is_visible(choice_hides_last_day) and saved(tab) == before
   tab.click("Cancel")
 
   write_note(tab, "Jul 1, 2022 onward", "A yearly return")

@@ -17,7 +17,7 @@ pub fn Register.explain(edit self, id: MemberId, finding: Finding, text: Name?) 
   }
 
   claim keeps_other_explanations((old self).notes_of(id), @notes_of(id), finding)
-  claim keeps_earlier_ends(old self, self, id, finding)
+  claim answer_hides_no_earlier_day(old self, self, id, finding)
   claim if succeeds {
     @members.get(id) is some(noted) and noted.note_on(finding) == text
   }
@@ -31,7 +31,7 @@ pub fn Register.explain(edit self, id: MemberId, finding: Finding, text: Name?) 
 pub fn Register.settle(edit self, id: MemberId, finding: Finding, accepted: Period) {
   spec was = (old self).periods_of(id)
   claim succeeds == (old self).can_settle(id, finding, accepted)
-  claim if succeeds { keeps_open_ends(old self, self, id) }
+  claim if succeeds { choice_hides_no_last_day(old self, self, id) }
   claim if succeeds { closes_finding(old self, self, id, finding) } else { self == old self }
   claim if succeeds {
     is_settled(was, @periods_of(id), finding.span, accepted.fact)
@@ -53,7 +53,7 @@ pub fn Register.settle(edit self, id: MemberId, finding: Finding, accepted: Peri
   proof choices_cover_their_days(periods, finding, accepted, @rules)
   settled = settle(periods, finding, accepted.fact)
   if not ends_dropped_by(periods, settled, @member(id).notes, @rules).is_empty() {
-    fail Refusal.last_day_first
+    fail Refusal.choice_hides_last_day
   }
 
   @set_periods(id, settled)
@@ -62,7 +62,7 @@ pub fn Register.settle(edit self, id: MemberId, finding: Finding, accepted: Peri
 
 pub fn Register.accept_last_day(edit self, id: MemberId, finding: Finding) {
   claim succeeds == (old self).can_accept(id, finding)
-  claim if succeeds { keeps_earlier_ends(old self, self, id, finding) }
+  claim if succeeds { answer_hides_no_earlier_day(old self, self, id, finding) }
   claim if succeeds { closes_finding(old self, self, id, finding) } else { self == old self }
   claim if succeeds and finding.concern is :ends_differ(_, _) {
     is_accepted((old self).periods_of(id), @periods_of(id), finding)
@@ -71,7 +71,7 @@ pub fn Register.accept_last_day(edit self, id: MemberId, finding: Finding) {
   periods = @member(id).periods
   if not findings_of(periods, @rules).has(finding) { fail Refusal.outdated }
   if open_end_before(finding, periods, @member(id).notes, @rules) is not none {
-    fail Refusal.earlier_day_first
+    fail Refusal.earlier_day_is_open
   }
 
   proof found_ends_are_disputed(periods, finding, @rules)
@@ -119,15 +119,16 @@ pub spec fn closes_finding(was: Register, now: Register, id: MemberId, finding: 
     and keeps_other_explanations(was.notes_of(id), now.notes_of(id), finding)
 }
 
-// A last day that had no answer is still open, if its job or leave is still reported after it.
-pub spec fn keeps_open_ends(was: Register, now: Register, id: MemberId) -> Bool {
+// After a choice between reports, each last day that was open still is, if its job or leave is
+// still reported after it.
+pub spec fn choice_hides_no_last_day(was: Register, now: Register, id: MemberId) -> Bool {
   every asked: Finding {
     if was.is_open(id, asked) and runs_past(now.periods_of(id), asked) { now.is_open(id, asked) }
   }
 }
 
-// Every last day before the one that was answered is still open, if it was.
-pub spec fn keeps_earlier_ends(
+// After one last day is accepted or has a note, each earlier one that was open still is.
+pub spec fn answer_hides_no_earlier_day(
   was: Register,
   now: Register,
   id: MemberId,
@@ -149,7 +150,7 @@ proof fn earlier_ends_stay(was: Register, now: Register, id: MemberId, finding: 
   require was.can_accept(id, finding) and now.members.has(id) and now.rules == was.rules
   require now.periods_of(id) == accept_last_day(was.periods_of(id), finding)
   require now.notes_of(id) == withdraw_notes(was.notes_of(id), finding)
-  claim keeps_earlier_ends(was, now, id, finding)
+  claim answer_hides_no_earlier_day(was, now, id, finding)
 
   prove every asked: Finding {
     if are_ends_of_two(finding, asked)
