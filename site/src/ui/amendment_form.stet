@@ -15,13 +15,10 @@ import ./words { day_text }
 // `was` is the amendment to correct, or none to add one.
 pub view AmendmentForm(was: Amendment?, on.close) {
   var first = was.map(it => date_of(it.from))
-
-  // A draft that followed the saved rules by itself would forget an entry whenever they had that
-  // value. So it's given a copy that never changes.
-  var opened_with = was?.rules else store.rules.in_force(calendar.today)
+  live start = starting_rules(was)
 
   // allow(unchecked-edit): the change carries `was`, and is refused if that's no longer saved.
-  var draft = Draft.of(@opened_with)
+  var draft = Draft.of(@start.at_opening)
 
   live sending = submission((@first, @draft))
   live title = if was is none { "Add an amendment" } else { "Correct an amendment" }
@@ -31,6 +28,12 @@ pub view AmendmentForm(was: Amendment?, on.close) {
     }
   } else {
     unfit_rules("Save amendment")
+  }
+
+  task follow_the_first_day {
+    restart on @start.rules
+
+    @draft = @start.with_entries_from(@draft)
   }
 
   fn save(rules: RuleSet) {
@@ -43,17 +46,18 @@ pub view AmendmentForm(was: Amendment?, on.close) {
         <h2>{@title}</h2>
         <label>
           "First day"
-          <input type="date" aria-label="First day" value={edit @first}/>
+          <input
+            type="date"
+            aria-label="First day"
+            value={edit @first}
+            on.input={@start.move_to(@first)}
+          />
           <small>
             if was is none { "It starts as a copy of the rules in force on this day. " }
             "It's in force until the next amendment begins, and alters no other."
           </small>
         </label>
-        if was is none {
-          <FollowingFields first={@first} rules={edit @draft}/>
-        } else {
-          <RuleSetFields rules={edit @draft}/>
-        }
+        <RuleSetFields rules={edit @draft} on.enter={@start.keep(value)}/>
       </div>
       <aside class="card stack">
         <h2>"What would change"</h2>
@@ -71,28 +75,26 @@ pub view AmendmentForm(was: Amendment?, on.close) {
   </dialog.AlertDialog>
 }
 
-// A new amendment's fields. Each that the clerk hasn't typed or chosen follows the rules in force
-// on the first day.
-view FollowingFields(first: time.Date?, edit rules: Draft<RuleSet>) {
+// What each field shows until the clerk types or chooses in it. A new amendment follows the rules
+// in force on its first day, and a correction keeps its own.
+helper starting_rules(was: Amendment?) {
   var day = calendar.today
   var entered = Set<Field>()
-  live in_force = store.rules.in_force(@day)
+  pub live rules = was?.rules else store.rules.in_force(@day)
 
-  task skip_half_typed_dates {
-    restart on first
+  // A draft that followed `rules` by itself would forget an entry whenever they had that value.
+  pub var at_opening = @rules
 
-    @day = day_of(first else return) else return
+  // A date that's half typed doesn't move it.
+  pub fn move_to(first: time.Date?) { @day = day_of(first else return) else return }
+
+  pub fn keep(field: Field) { @entered.add(field) }
+
+  pub fn with_entries_from(draft: Draft<RuleSet>) -> Draft<RuleSet> {
+    var fresh = Draft.of(@rules)
+    for field in @entered { field.carry(draft, edit fresh) }
+    fresh
   }
-
-  task follow {
-    restart on @in_force
-
-    var fresh = Draft.of(@in_force)
-    for field in @entered { field.carry(@rules, edit fresh) }
-    @rules = fresh
-  }
-
-  <RuleSetFields rules={edit @rules} on.enter={@entered.add(value)}/>
 }
 
 pub view RemovalForm(was: Amendment, on.close) {
